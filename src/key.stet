@@ -8,7 +8,7 @@ pub type KeyColumn = int(Int) | text(Text)
 // numeric order and texts in the order of their UTF-8 bytes.
 //
 // The columns are encoded so that comparing the bytes gives that order.
-pub type RowKey { encoded: List<u8> }
+pub type RowKey { internal readonly encoded: List<u8> }
 
 RowKey is Ordered
 
