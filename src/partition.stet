@@ -1,0 +1,51 @@
+// The whole key space, divided into ranges that each hold a value.
+//
+// Only the cuts between the ranges are stored, so there's no way to write a gap or an overlap.
+
+import ./key { KeyRange, RowKey }
+
+pub type Partition<V: Owned + Copy> { cuts: List<RowKey>, pub readonly values: List<V> }
+  claim @values.size == @cuts.size + 1
+  claim every i in 1..@cuts.size { @cuts[i - 1] < @cuts[i] }
+
+pub fn Partition.whole(take value: V) -> Partition<V> { Partition { cuts: [], values: [value] } }
+
+pub fn Partition.range(self, index: Int) -> KeyRange {
+  require 0 <= index < @values.size
+
+  KeyRange { from: @cuts.get(index - 1), until: @cuts.get(index) }
+}
+
+// Returns the index of the one range that has this key.
+pub fn Partition.find(self, key: RowKey) -> Int {
+  claim 0 <= result < @values.size
+  claim every index in 0..@values.size { @range(index).has(key) == (index == result) }
+
+  @cuts.partition_point(cut => cut <= key)
+}
+
+// Returns the index of exactly this range, or none if it has since been cut.
+pub fn Partition.find_range(self, range: KeyRange) -> Int? {
+  claim if result is some(index) { 0 <= index < @values.size and @range(index) == range }
+
+  index = if range.from is some(from) { @find(from) } else { 0 }
+  if @range(index) == range { index } else { none }
+}
+
+pub fn Partition.value_at(self, key: RowKey) -> read V { @values[@find(key)] }
+
+pub fn Partition.set(edit self, index: Int, take value: V) {
+  require 0 <= index < @values.size
+
+  @values[index] = value
+}
+
+// Makes a range begin at this key. Both halves keep the value that the range had.
+pub fn Partition.cut_at(edit self, cut: RowKey) {
+  claim every key: RowKey { identical(@value_at(key), (old self).value_at(key)) }
+
+  index = @find(cut)
+  if index > 0 and @cuts[index - 1] == cut { return }
+  @cuts.insert(index, cut)
+  @values.insert(index, @values[index])
+}
