@@ -10,3 +10,5 @@ pub fn row_with(number: Int, take fields: List<(Text, Text?)>) -> Row {
 }
 
 pub fn named(number: Int, name: Str) -> Row { row_with(number, [("name", name)]) }
+
+pub fn second(number: Int) -> Moment { Moment.from_seconds(number) }

@@ -1,0 +1,109 @@
+// Tells real damage from a write that's still in transit.
+//
+// A row that differs between the stores is a suspect. It's read from both again once the delay has
+// passed, and is wrong only if neither side has changed. The source then held one value for longer
+// than the delay, and the target still didn't have it.
+
+import ./key { RowKey }
+import ./row { Row }
+
+// The longest that a write to the source may take to show in the target.
+pub type Delay = Duration where it >= 0s
+
+// The same keys, read directly from the target and after that from the source. Both reads happened
+// between `began` and `ended`.
+//
+// The order matters. If the source were read first, the target could receive a write that the
+// source's read hadn't seen.
+pub data Reading {
+  target: Map<RowKey, Row>,
+  source: Map<RowKey, Row>,
+  began: Moment,
+  ended: Moment,
+}
+
+pub fn Reading.agrees_on(self, key: RowKey) -> Bool {
+  source = @source.get(key) else return not @target.has(key)
+  @target.get(key) is some(target) and source.fields == target.fields
+}
+
+// A disagreement that a reading showed, and when that reading ended.
+pub type Suspect {
+  pub readonly key: RowKey,
+  pub readonly source: Row?,
+  pub readonly target: Row?,
+  pub readonly seen: Moment,
+}
+  claim differ(@source, @target)
+
+// A wrong row, with the evidence. The stores held these two rows in a reading that ended at
+// `first_seen`, and again in one that began at `confirmed`. A side is none if it had no such row.
+pub type Finding {
+  pub readonly key: RowKey,
+  pub readonly source: Row?,
+  pub readonly target: Row?,
+  pub readonly first_seen: Moment,
+  pub readonly confirmed: Moment,
+}
+  claim differ(@source, @target)
+
+Finding is Equal
+
+spec fn differ(source: Row?, target: Row?) -> Bool { source?.fields != target?.fields }
+
+// Returns a suspect for each row that differs, in the order of their keys.
+pub fn Reading.suspects(self) -> List<Suspect> {
+  claim every suspect in result { @shows(suspect) and suspect.seen == @ended }
+  claim every key: RowKey {
+    @agrees_on(key) or any suspect in result { suspect.key == key }
+  }
+
+  keys = (@source.keys() + @target.keys().filter(key => not @source.has(key))).sorted()
+  prove every key: RowKey { @agrees_on(key) or keys.has(key) }
+  keys.filter_map(key => @suspect_at(key))
+}
+
+fn Reading.suspect_at(self, key: RowKey) -> Suspect? {
+  claim (result is not none) == differ(@source.get(key), @target.get(key))
+
+  if @agrees_on(key) { return none }
+  Suspect { key, source: @source.get(key), target: @target.get(key), seen: @ended }
+}
+
+// Whether both sides are just as the suspect recorded them, including their versions.
+pub fn Reading.shows(self, suspect: Suspect) -> Bool {
+  @source.get(suspect.key) == suspect.source and @target.get(suspect.key) == suspect.target
+}
+
+pub type Verdict = caught_up | wrong(Finding) | undecided(Suspect)
+
+pub fn Suspect.judge(self, reading: Reading, delay: Delay) -> Verdict {
+  claim (result is :caught_up) == reading.agrees_on(@key)
+  claim (result is :wrong(_)) == (reading.shows(self) and reading.began - @seen > delay)
+  claim if result is :wrong(finding) { finding.confirms(self, reading) }
+  claim if result is :undecided(suspect) { suspect.key == @key and reading.shows(suspect) }
+
+  latest = reading.suspect_at(@key) else return :caught_up
+
+  // This is a new disagreement, which gets the whole delay to itself.
+  if not reading.shows(self) { return :undecided(latest) }
+  if reading.began - @seen <= delay { return :undecided(self) }
+
+  :wrong(Finding {
+    key: @key,
+    source: @source,
+    target: @target,
+    first_seen: @seen,
+    confirmed: reading.began,
+  })
+}
+
+// Whether this finding is the suspect's disagreement, seen again in a later reading.
+pub spec fn Finding.confirms(self, suspect: Suspect, reading: Reading) -> Bool {
+  @key == suspect.key
+    and @source == suspect.source
+    and @target == suspect.target
+    and @first_seen == suspect.seen
+    and @confirmed == reading.began
+    and reading.shows(suspect)
+}
