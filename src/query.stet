@@ -61,7 +61,7 @@ internal fn Reply.into_rows(take self, query: Query) -> Map<RowKey, Row> fails R
   var by_key = Map<RowKey, Row>()
   spec given = rows
   for at, row in take rows {
-    invariant are_same_rows(given[..at], by_key)
+    invariant every key: RowKey { identical(by_key.get(key), row_in(given[..at], key)) }
 
     if not query.covers(row.key) { fail :unexpected_key(row.key) }
     if by_key.has(row.key) { fail :repeated_key(row.key) }
@@ -73,9 +73,14 @@ internal fn Reply.into_rows(take self, query: Query) -> Map<RowKey, Row> fails R
 
 // Whether these are exactly the reply's rows, each under its own key.
 internal spec fn Reply.holds(self, by_key: Map<RowKey, Row>) -> Bool {
-  self is :rows(rows) and are_same_rows(rows, by_key)
+  self is :rows(_) and every key: RowKey { identical(by_key.get(key), @row(key)) }
 }
 
-spec fn are_same_rows(rows: [Row], by_key: Map<RowKey, Row>) -> Bool {
-  by_key.size == rows.size and every row in rows { identical(by_key.get(row.key), some(row)) }
+internal spec fn Reply.row(self, key: RowKey) -> Row? {
+  if self is :rows(rows) { row_in(rows, key) } else { none }
+}
+
+spec fn row_in(rows: [Row], key: RowKey) -> Row? {
+  last = rows.last() else return none
+  if last.key == key { last } else { row_in(rows[..rows.size - 1], key) }
 }

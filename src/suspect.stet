@@ -49,7 +49,7 @@ pub type Finding {
 
 Finding is Equal
 
-spec fn differ(source: Row?, target: Row?) -> Bool { source?.fields != target?.fields }
+pub spec fn differ(source: Row?, target: Row?) -> Bool { source?.fields != target?.fields }
 
 // Returns a suspect for each row that differs, in the order of their keys.
 pub fn Reading.suspects(self) -> List<Suspect> {
@@ -99,11 +99,15 @@ pub fn Suspect.judge(self, reading: Reading, delay: Delay) -> Verdict {
 }
 
 // Whether this finding is the suspect's disagreement, seen again in a later reading.
-pub spec fn Finding.confirms(self, suspect: Suspect, reading: Reading) -> Bool {
-  @key == suspect.key
-    and @source == suspect.source
-    and @target == suspect.target
-    and @first_seen == suspect.seen
-    and @confirmed == reading.began
-    and reading.shows(suspect)
+internal spec fn Finding.confirms(self, suspect: Suspect, reading: Reading) -> Bool {
+  @began_as(suspect) and @confirmed == reading.began and reading.shows(suspect)
 }
+
+internal spec fn Finding.began_as(self, suspect: Suspect) -> Bool {
+  @key == suspect.key
+    and identical(@source, suspect.source)
+    and identical(@target, suspect.target)
+    and @first_seen == suspect.seen
+}
+
+pub spec fn Finding.outlasted(self, delay: Delay) -> Bool { @confirmed - @first_seen > delay }

@@ -1,0 +1,244 @@
+// The work on one range of keys: what to ask next, and what to make of each reply.
+
+import ./key { KeyRange, RowKey }
+import ./options { Options }
+import ./query { Positive, Query, Refusal, Reply, Side }
+import ./row { Row, Summary }
+import ./suspect { Delay, Finding, Reading, Suspect, differ }
+
+pub type Status = matched | mismatched | unchecked
+
+pub type Stage =
+  // Holds whichever side's summary came first.
+  | summarizing(first: (Side, Summary)?)
+  | splitting(larger: Side, piece_size: Positive)
+  | reading_target
+  | reading_source(TargetRead)
+  | rereading_target(due: Moment)
+  | rereading_source(TargetRead)
+  // Every row in the range has either agreed or been found wrong.
+  | settled
+  // The range or its rows kept changing, for as long as the options allow.
+  | given_up
+
+// The first half of a Reading.
+pub data TargetRead { rows: Map<RowKey, Row>, began: Moment, ended: Moment }
+
+// A query and its reply. The store was read between the two times.
+pub data Exchange { side: Side, query: Query, reply: Reply, began: Moment, ended: Moment }
+
+pub type Segment {
+  pub readonly stage: Stage = :summarizing(none),
+  pub readonly suspects: List<Suspect> = [],
+  pub readonly findings: List<Finding> = [],
+  // How many suspects turned out to be writes in transit.
+  pub readonly caught_up: Size = 0,
+  depth: Size = 0,
+  rechecks: Size = 0,
+}
+
+pub fn Segment.new() -> Segment { Segment {} }
+
+pub fn Segment.status(self) -> Status {
+  if not @findings.is_empty() { return :mismatched }
+  if @stage is :settled { :matched } else { :unchecked }
+}
+
+pub fn Segment.is_finished(self) -> Bool { @stage is :settled | :given_up }
+
+// Returns what this segment needs from one store, if anything.
+pub fn Segment.query(self, side: Side, range: KeyRange, options: Options) -> Query? {
+  if not @needs(side) { return none }
+  match @stage {
+    :summarizing(_) => :summary(range)
+    :splitting(_, piece_size) => :every_nth_key(range, piece_size)
+    // The extra row shows whether the range has outgrown the limit since it was counted.
+    :reading_target | :reading_source(_) => :rows(range, options.row_limit + 1)
+    :rereading_target(_) | :rereading_source(_) =>
+      :rows_by_key(Set.of(@suspects.map(suspect => suspect.key)))
+    :settled | :given_up => none
+  }
+}
+
+pub fn Segment.needs(self, side: Side) -> Bool {
+  match @stage {
+    :summarizing(first) => not (first is some((answered, _)) and answered == side)
+    :splitting(larger, _) => side == larger
+    :reading_target | :rereading_target(_) => side is :target
+    :reading_source(_) | :rereading_source(_) => side is :source
+    :settled | :given_up => false
+  }
+}
+
+// Returns when the next query may begin, if that's later than `now`.
+pub fn Segment.waits_until(self, now: Moment) -> Moment? {
+  earliest = match @stage {
+    :rereading_target(due) => due
+    :reading_source(target) | :rereading_source(target) => target.ended
+    :summarizing(_) | :splitting(_, _) | :reading_target | :settled | :given_up => return none
+  }
+
+  if now < earliest { earliest } else { none }
+}
+
+// Takes the reply to `query`. Returns the keys at which to cut the range, and each piece then
+// starts as a copy of this segment.
+pub fn Segment.accept(edit self, take exchange: Exchange, options: Options) -> List<RowKey>
+    fails Refusal {
+  claim if succeeds and @stage is :settled and @findings.is_empty() {
+    (old self).is_shown_to_match_by(old exchange)
+  }
+
+  claim every finding in @findings {
+    (old @findings).has(finding)
+      or (old self).is_shown_wrong_by(finding, (old exchange).reply, options.delay)
+  }
+
+  // What's kept for the second half of a reading is what the target replied.
+  claim if succeeds and @stage is :reading_source(target) | :rereading_source(target) {
+    (old exchange).side is :target
+      and (old exchange).reply.holds(target.rows)
+      and target.began == (old exchange).began
+  }
+
+  Exchange { side, query, reply, began, ended } = take exchange
+  if not @needs(side) or @waits_until(began) is not none { fail :not_needed }
+  match @stage {
+    :summarizing(first) => @compare_summaries(first, side, reply.into_summary(), options)
+    :splitting(_, _) => {
+      cuts = reply.into_keys(query)
+      @narrow()
+      return cuts
+    }
+    :reading_target => {
+      rows = reply.into_rows(query)
+      if rows.size > options.row_limit {
+        @count_again(options)
+      } else {
+        @stage = :reading_source(TargetRead { rows, began, ended })
+      }
+    }
+    :reading_source(target) => {
+      rows = reply.into_rows(query)
+      if rows.size > options.row_limit {
+        @count_again(options)
+      } else {
+        @watch(target.followed_by(rows, ended).suspects(), options)
+      }
+    }
+    :rereading_target(_) =>
+      @stage = :rereading_source(TargetRead { rows: reply.into_rows(query), began, ended })
+    :rereading_source(target) =>
+      @judge_suspects(target.followed_by(reply.into_rows(query), ended), options)
+    :settled | :given_up => panic("a finished segment needs neither side")
+  }
+
+  []
+}
+
+fn TargetRead.followed_by(self, take source: Map<RowKey, Row>, ended: Moment) -> Reading {
+  Reading { target: @rows, source, began: @began, ended }
+}
+
+fn Segment.compare_summaries(
+  edit self,
+  first: (Side, Summary)?,
+  side: Side,
+  summary: Summary,
+  options: Options,
+) {
+  (other_side, other) = first else {
+    @stage = :summarizing((side, summary))
+    return
+  }
+
+  count = max(summary.count, other.count)
+  @stage = if summary == other {
+    :settled
+  } else if count <= options.row_limit {
+    :reading_target
+  } else if @depth < options.max_depth {
+    :splitting(
+      if summary.count > other.count { side } else { other_side },
+      piece_size(count, options),
+    )
+  } else {
+    :given_up
+  }
+}
+
+// Pieces of less than half the row limit would cost more in summaries than they'd save in rows.
+fn piece_size(count: Size, options: Options) -> Positive {
+  claim if count > options.row_limit { result < count }
+
+  max(count.ceil_div(options.fan_out), options.row_limit.ceil_div(2))
+}
+
+fn Segment.narrow(edit self) {
+  @stage = :summarizing(none)
+  @depth += 1
+}
+
+// The range has grown since it was counted, so the reply holds only some of its rows.
+fn Segment.count_again(edit self, options: Options) {
+  if @depth < options.max_depth { @narrow() } else { @stage = :given_up }
+}
+
+fn Segment.judge_suspects(edit self, reading: Reading, options: Options) {
+  var undecided = List<Suspect>()
+  for at, suspect in @suspects {
+    invariant every finding in @findings {
+      (old @findings).has(finding)
+        or finding.outlasted(options.delay)
+          and any earlier in @suspects { finding.confirms(earlier, reading) }
+    }
+
+    invariant if undecided.is_empty() and @findings.is_empty() {
+      every judged in @suspects[..at] { reading.agrees_on(judged.key) }
+    }
+
+    match suspect.judge(reading, options.delay) {
+      :caught_up => @caught_up += 1
+      :wrong(finding) => @findings.push(finding)
+      :undecided(latest) => undecided.push(latest)
+    }
+  }
+
+  @rechecks += 1
+  @watch(undecided, options)
+}
+
+// Plans the next reading of these suspects, for the first moment that's past all of their delays.
+fn Segment.watch(edit self, take suspects: List<Suspect>, options: Options) {
+  @stage = match suspects.map(suspect => suspect.seen).max() {
+    none => :settled
+    some(_) if @rechecks >= options.max_rechecks => :given_up
+    some(seen) => :rereading_target(seen + options.delay + 1us)
+  }
+
+  @suspects = suspects
+}
+
+// Whether this exchange completes two equal summaries, or a reading in which nothing differs.
+spec fn Segment.is_shown_to_match_by(self, exchange: Exchange) -> Bool {
+  reply = exchange.reply
+  match @stage {
+    :summarizing(some((side, summary))) => side != exchange.side and reply == :summary(summary)
+    :reading_source(target) => exchange.side is :source
+      and every key: RowKey { not differ(reply.row(key), target.rows.get(key)) }
+    :rereading_source(target) => exchange.side is :source and every suspect in @suspects {
+      not differ(reply.row(suspect.key), target.rows.get(suspect.key))
+    }
+    else => false
+  }
+}
+
+// Whether the finding's rows are a suspect's, and were read again from each side after the delay.
+spec fn Segment.is_shown_wrong_by(self, finding: Finding, source: Reply, delay: Delay) -> Bool {
+  @stage is :rereading_source(target)
+    and source.row(finding.key) == finding.source
+    and target.rows.get(finding.key) == finding.target
+    and target.began == finding.confirmed
+    and finding.outlasted(delay)
+    and any suspect in @suspects { finding.began_as(suspect) }
+}
