@@ -49,3 +49,12 @@ pub fn Partition.cut_at(edit self, cut: RowKey) {
   @cuts.insert(index, cut)
   @values.insert(index, @values[index])
 }
+
+pub fn Partition.cut_at_each(edit self, cuts: [RowKey]) {
+  claim every key: RowKey { identical(@value_at(key), (old self).value_at(key)) }
+  claim every value in @values {
+    any earlier in old @values { identical(value, earlier) }
+  }
+
+  for cut in cuts { @cut_at(cut) }
+}

@@ -1,6 +1,9 @@
 // Shorthand that the other tests share.
 
+import ./check { Check }
 import ./key { RowKey }
+import ./memory_store { MemoryStore }
+import ./query { Reply }
 import ./row { Row }
 
 pub fn id(number: Int) -> RowKey { RowKey.of_int(number) }
@@ -12,3 +15,30 @@ pub fn row_with(number: Int, take fields: List<(Text, Text?)>) -> Row {
 pub fn named(number: Int, name: Str) -> Row { row_with(number, [("name", name)]) }
 
 pub fn second(number: Int) -> Moment { Moment.from_seconds(number) }
+
+pub fn numbered_store(count: Int) -> MemoryStore {
+  var store = MemoryStore()
+  for number in 0..count { store.put(named(number, "row {number}")) }
+  store
+}
+
+// Runs a check on stores that don't change, and returns the replies that it took.
+pub fn run_to_end(
+  edit check: Check,
+  source: MemoryStore,
+  target: MemoryStore,
+) -> ignorable List<Reply> {
+  var now = second(0), replies = List<Reply>()
+  loop {
+    match check.next(now) {
+      :ask(requests) => for request in requests {
+        store = if request.side is :source { source } else { target }
+        reply = store.run(request.query)
+        check.answer(request, reply, now)
+        replies.push(reply)
+      }
+      :wait_until(due) => now = due
+      :done => return replies
+    }
+  }
+}

@@ -1,0 +1,101 @@
+// A whole check: the requests that are due, and the replies that advance it.
+
+import ./key { KeyRange, RowKey }
+import ./options { Options }
+import ./partition { Partition }
+import ./query { Positive, Query, Refusal, Reply, Side }
+import ./segment { Exchange, Segment, Status }
+
+// A comparison of two stores. It reads neither them nor the clock: call `next` for requests, run
+// them, and pass each reply to `answer`.
+pub type Check { pub readonly options: Options, internal readonly segments: Partition<Segment> }
+  claim every segment in @segments.values {
+    every finding in segment.findings { finding.outlasted(@options.delay) }
+  }
+
+// A query to run on one of the stores.
+pub type Request {
+  pub readonly side: Side,
+  pub readonly query: Query,
+  range: KeyRange,
+  asked_at: Moment,
+}
+
+pub type Step =
+  // These can be run in any order, or all at once.
+  | ask(List<Request>)
+  // All that's left is to read some rows again, once the delay has passed.
+  | wait_until(Moment)
+  | done
+
+// Starts a check of the whole key space. The first summaries are of the ranges between `cuts`, so
+// give some if a summary of a whole store would take too long for one query.
+pub fn Check.new(options: Options, cuts: [RowKey] = []) -> Check {
+  claim every key: RowKey { result.status_of(key) is :unchecked }
+
+  var segments = Partition.whole(Segment())
+  segments.cut_at_each(cuts)
+  Check { options, segments }
+}
+
+// Returns the status of the range that has this key.
+pub fn Check.status_of(self, key: RowKey) -> Status { @segments.value_at(key).status() }
+
+// Says what to do now, with at most `limit` requests. A request is offered until it's answered, so
+// there's nothing to report if a query fails or is lost.
+pub fn Check.next(self, now: Moment, limit: Positive = 64) -> Step {
+  claim (result is :done) == every segment in @segments.values { segment.is_finished() }
+  claim if result is :ask(requests) { 1 <= requests.size <= limit }
+  claim if result is :ask(requests) {
+    every request in requests { request.asked_at == now }
+  }
+
+  claim if result is :wait_until(due) { due > now }
+
+  var requests = List<Request>(), wake: Moment? = none
+  for index, segment in @segments.values {
+    invariant requests.size < limit and every request in requests { request.asked_at == now }
+    invariant if wake is some(due) { due > now }
+    invariant (requests.is_empty() and wake is none)
+      == every earlier in @segments.values[..index] { earlier.is_finished() }
+
+    if segment.is_finished() { continue }
+    if segment.waits_until(now) is some(due) {
+      wake = min(due, wake else due)
+      continue
+    }
+
+    range = @segments.range(index)
+    for side in [Side.source, Side.target] {
+      query = segment.query(side, range, @options) else continue
+      requests.push(Request { side, query, range, asked_at: now })
+      if requests.size == limit { return :ask(requests) }
+    }
+  }
+
+  if not requests.is_empty() { return :ask(requests) }
+  if wake is some(due) { :wait_until(due) } else { :done }
+}
+
+// Takes the reply to a request. The store has to be read after `next` returned the request, and not
+// from a cache or an older snapshot, and `now` has to be taken after that read.
+pub fn Check.answer(edit self, request: Request, take reply: Reply, now: Moment) fails Refusal {
+  claim if fails { identical(self, old self) }
+  claim every key: RowKey {
+    request.range.has(key) or @status_of(key) == (old self).status_of(key)
+  }
+
+  index = @segments.find_range(request.range) else fail :not_needed
+  var segment = @segments.values[index]
+  if segment.query(request.side, request.range, @options) != request.query { fail :not_needed }
+
+  // If the clock was set back during the read, the later time is the safe one to wait from.
+  began = request.asked_at
+  ended = max(began, now)
+  cuts = segment.accept(
+    Exchange { side: request.side, query: request.query, reply, began, ended },
+    @options,
+  )
+  @segments.set(index, segment)
+  @segments.cut_at_each(cuts)
+}

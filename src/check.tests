@@ -1,0 +1,90 @@
+import ./memory_store { MemoryStore }
+import ./samples { id, named, numbered_store, run_to_end, second }
+
+const small = Options { delay: 10s, row_limit: 8, fan_out: 4 }
+
+fn Check.requests(self, now: Int = 0, limit: Positive = 64) -> List<Request> {
+  :ask(requests) = @next(second(now), limit) else panic("nothing is due")
+  requests
+}
+
+fn Check.answer_all(edit self, source: MemoryStore, target: MemoryStore, now: Int) {
+  for request in @requests(now) {
+    store = if request.side is :source { source } else { target }
+    @answer(request, store.run(request.query), second(now))
+  }
+}
+
+test "equal stores take one summary each" {
+  store = numbered_store(each(0, 500))
+  var check = Check(small)
+  expect run_to_end(edit check, store, store).size == 2
+  expect check.status_of(id(-1)) is :matched
+}
+
+test "a bad row is located by reading just the rows around it" {
+  source = numbered_store(1000)
+  var target = copy source, check = Check(small)
+  target.put(named(617, "damaged"))
+  replies = run_to_end(edit check, source, target)
+  expect replies.sum(reply => if reply is :rows(rows) { rows.size } else { 0 }) == 2 * 4 + 2
+  expect check.status_of(id(617)) is :mismatched and check.status_of(id(600)) is :matched
+}
+
+test "the first cuts may be unsorted or repeated" {
+  check = Check(small, [id(20), id(10), id(20)])
+  expect check.requests()
+      .filter(request => request.side is :source)
+      .map(request => "{request.range}")
+    == ["..10", "10..20", "20.."]
+  expect check.requests(limit: 3).size == 3
+}
+
+test "a request is offered until it's answered, and can't be answered twice" {
+  var check = Check(small)
+  request = check.requests()[0]
+  expect check.answer(request, :rows([]), second(0)) fails :wrong_kind
+  expect check.requests().has(request)
+
+  reply = numbered_store(3).run(request.query)
+  check.answer(request, reply, second(0))
+  expect not check.requests().has(request)
+  expect check.answer(request, reply, second(0)) fails :not_needed
+}
+
+test "a late summary of a range isn't taken for one of its pieces" {
+  var check = Check(small)
+  late = check.requests()[0]
+  for _ in 0..2 { check.answer_all(numbered_store(99), numbered_store(0), 0) }
+  expect check.answer(late, numbered_store(0).run(late.query), second(0)) fails :not_needed
+}
+
+test "the check sleeps until the first recheck is due" {
+  var check = Check(small, [id(1)])
+  for now in 0..8 {
+    request = check.requests(now, 1)[0]
+    store = numbered_store(if request.side is :source { 2 } else { 0 })
+    check.answer(request, store.run(request.query), second(now))
+  }
+
+  expect check.next(second(13)) == :wait_until(second(13) + 1us)
+  expect check.requests(14).map(request => request.query) == [:rows_by_key(Set.of([id(0)]))]
+}
+
+test "a reply from one recheck can't be used for the next" {
+  var source = numbered_store(1), check = Check(small)
+  for _ in 0..3 { check.answer_all(source, numbered_store(0), 0) }
+  earlier = check.requests(11)[0]
+  source.put(named(0, "changed"))
+  for _ in 0..2 { check.answer_all(source, numbered_store(0), 11) }
+  expect check.requests(99)[0].query == earlier.query
+  expect check.answer(earlier, :rows([]), second(99)) fails :not_needed
+}
+
+test "a clock that's set back during a read doesn't shorten the delay" {
+  var check = Check(small)
+  for _ in 0..2 { check.answer_all(numbered_store(1), numbered_store(0), 100) }
+  request = check.requests(100)[0]
+  check.answer(request, numbered_store(1).run(request.query), second(40))
+  expect check.next(second(101)) == :wait_until(second(110) + 1us)
+}
