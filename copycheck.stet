@@ -1,4 +1,4 @@
-// Verifies a migration or a replica without reading both stores in full.
+// Verifies a migration or a replica without reading both stores in full. Start with Check.
 
 pub module
 
@@ -7,33 +7,36 @@ import ./src/key
 import ./src/memory_store
 import ./src/options
 import ./src/query
+import ./src/report
 import ./src/row
 import ./src/segment
 import ./src/suspect
 
-pub type Status = segment.Status
-
-pub type FanOut = options.FanOut
-
-pub type RowLimit = options.RowLimit
-
-pub type Delay = suspect.Delay
-
+// Running a check.
+pub type Check = check.Check
+pub type Step = check.Step
+pub type Request = check.Request
 pub type Options = options.Options
-
+pub type Delay = suspect.Delay
+pub type RowLimit = options.RowLimit
+pub type FanOut = options.FanOut
 pub type Positive = query.Positive
 
+// Answering its requests.
+pub type Side = query.Side
+pub type Query = query.Query
+pub type Reply = query.Reply
+pub type Refusal = query.Refusal
 pub type RowKey = key.RowKey
 pub type KeyColumn = key.KeyColumn
 pub type KeyRange = key.KeyRange
 pub type Row = row.Row
 pub type Summary = row.Summary
 pub type Summarizer = row.Summarizer
-pub type Side = query.Side
-pub type Query = query.Query
-pub type Reply = query.Reply
-pub type Refusal = query.Refusal
 pub type MemoryStore = memory_store.MemoryStore
-pub type Check = check.Check
-pub type Step = check.Step
-pub type Request = check.Request
+
+// Reading its results.
+pub type Report = report.Report
+pub type Span = report.Span
+pub type Status = segment.Status
+pub type Finding = suspect.Finding

@@ -4,6 +4,7 @@ import ./key { KeyRange, RowKey }
 import ./options { Options }
 import ./partition { Partition }
 import ./query { Positive, Query, Refusal, Reply, Side }
+import ./report { Report, covers_once }
 import ./segment { Exchange, Segment, Status }
 
 // A comparison of two stores. It reads neither them nor the clock: call `next` for requests, run
@@ -98,4 +99,12 @@ pub fn Check.answer(edit self, request: Request, take reply: Reply, now: Moment)
   )
   @segments.set(index, segment)
   @segments.cut_at_each(cuts)
+}
+
+// Returns what has been found so far. It can be called at any point.
+pub fn Check.report(self) -> Report {
+  claim every key: RowKey { covers_once(result.spans, key, @status_of(key)) }
+  claim every finding in result.findings { finding.confirmed - finding.first_seen > @options.delay }
+
+  Report.of(@segments)
 }

@@ -58,3 +58,38 @@ pub fn Partition.cut_at_each(edit self, cuts: [RowKey]) {
 
   for cut in cuts { @cut_at(cut) }
 }
+
+// Replaces each value by its label, and joins neighbors whose labels are equal.
+pub fn Partition.merged_by<V: Owned + Copy, Label: Owned + Copy + Equal>(
+  self,
+  label_of: fn(V) -> Label,
+) -> Partition<Label> {
+  claim every key: RowKey { result.value_at(key) == label_of(@value_at(key)) }
+
+  var merged = Partition.whole(label_of(@values[0]))
+  for index, cut in @cuts {
+    invariant if merged.cuts.last() is some(last) { index > 0 and last <= @cuts[index - 1] }
+    invariant merged.values.last() == label_of(@values[index])
+    invariant every key: RowKey {
+      merged.value_at(key) == label_of(@values[min(@find(key), index)])
+    }
+
+    label = label_of(@values[index + 1])
+    prove every key: RowKey { (key >= cut) == (@find(key) > index) }
+    if merged.values.last() != label { merged.set_from(cut, label) }
+  }
+
+  merged
+}
+
+// Gives a value to every key from `cut` on, which has to be past the other cuts.
+fn Partition.set_from(edit self, cut: RowKey, value: V) {
+  proved require not (@cuts.last() is some(last) and last >= cut)
+  claim @cuts.last() == cut and identical(@values.last(), some(value))
+  claim every key: RowKey {
+    identical(@value_at(key), if key >= cut { value } else { (old self).value_at(key) })
+  }
+
+  @cuts.push(cut)
+  @values.push(value)
+}

@@ -1,0 +1,76 @@
+// What a check has found so far.
+
+import ./key { KeyRange, RowKey }
+import ./partition { Partition }
+import ./segment { Segment, Status }
+import ./suspect { Finding }
+
+pub data Span { range: KeyRange, status: Status }
+
+// Every list is in the order of its keys.
+pub data Report {
+  // These cover the key space exactly once. A mismatched span has at least one wrong row.
+  spans: List<Span>,
+  findings: List<Finding>,
+  // Rows that differed when they were last read, but may only have been in transit.
+  undecided: List<RowKey>,
+  // How many rows differed at first and then agreed.
+  caught_up: Int,
+}
+
+internal fn Report.of(segments: Partition<Segment>) -> Report {
+  Report {
+    spans: spans_of(segments.merged_by(segment => segment.status())),
+    findings: segments.values.flat_map(segment => segment.findings),
+    undecided: segments.values.flat_map(segment => segment.suspects.map(suspect => suspect.key)),
+    caught_up: segments.values.sum(segment => segment.caught_up),
+  }
+}
+
+fn spans_of(statuses: Partition<Status>) -> List<Span> {
+  claim every key: RowKey { covers_once(result, key, statuses.value_at(key)) }
+
+  spans = List.filled_by(statuses.values.size, index => Span {
+    range: statuses.range(index),
+    status: statuses.values[index],
+  })
+
+  prove every key: RowKey { spans[statuses.find(key)].range.has(key) }
+  spans
+}
+
+// Whether exactly one span has the key, and that span has this status.
+pub spec fn covers_once(spans: [Span], key: RowKey, status: Status) -> Bool {
+  any index in 0..spans.size {
+    spans[index].status == status
+      and every other in 0..spans.size { spans[other].range.has(key) == (other == index) }
+  }
+}
+
+// The status of the stores as a whole. One wrong row makes them mismatched, even if some ranges are
+// still unchecked.
+pub fn Report.status(self) -> Status {
+  claim (result is :matched) == every span in @spans { span.status is :matched }
+
+  if @spans.any(span => span.status is :mismatched) { return :mismatched }
+  if @spans.any(span => span.status is :unchecked) { :unchecked } else { :matched }
+}
+
+pub fn Report.ranges(self, status: Status) -> List<KeyRange> {
+  @spans.filter(span => span.status == status).map(span => span.range)
+}
+
+// Keys that only the source has.
+pub fn Report.missing(self) -> List<RowKey> { @keys_where(finding => finding.target is none) }
+
+// Keys that only the target has.
+pub fn Report.extra(self) -> List<RowKey> { @keys_where(finding => finding.source is none) }
+
+// Keys that both have, with different fields.
+pub fn Report.altered(self) -> List<RowKey> {
+  @keys_where(finding => finding.source is not none and finding.target is not none)
+}
+
+fn Report.keys_where(self, is_wanted: fn(Finding) -> Bool) -> List<RowKey> {
+  @findings.filter_map(finding => if is_wanted(finding) { some(finding.key) } else { none })
+}

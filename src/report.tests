@@ -1,0 +1,58 @@
+import ./check { Check }
+import ./memory_store { MemoryStore }
+import ./options { Options }
+import ./samples { id, named, numbered_store, run_to_end }
+
+test "a new check has checked nothing" {
+  report = Check(Options { delay: 1s }, [id(3)]).report()
+  expect report.spans == [Span { range: KeyRange {}, status: :unchecked }]
+  expect report.status() is :unchecked
+}
+
+test "neighboring ranges with one status are reported as one" {
+  source = numbered_store(1000)
+  var target = copy source, check = Check(Options { delay: 1s, row_limit: 10, fan_out: 10 })
+  for number in [345, 351] { target.remove(id(number)) }
+  run_to_end(edit check, source, target)
+  report = check.report()
+  expect report.ranges(:mismatched).map(range => "{range}") == ["340..360"]
+  expect report.ranges(:matched).map(range => "{range}") == ["..340", "360.."]
+}
+
+type Fate = kept | missing | extra | altered
+type Few = Int where 1 <= it <= 4
+
+test "it finds exactly the damage that was done" (
+  fates: Map<Int, Fate>,
+  row_limit: Few,
+  more_pieces: Few,
+  cuts: List<Int>,
+) {
+  var source = MemoryStore(), target = MemoryStore()
+  for number, fate in fates {
+    if fate is not :extra { source.put(named(number, "right")) }
+    if fate is not :missing {
+      target.put(named(number, if fate is :kept { "right" } else { "wrong" }))
+    }
+  }
+
+  var check = Check(Options { delay: 0s, row_limit, fan_out: 1 + more_pieces }, cuts.map(id))
+  run_to_end(edit check, source, target)
+  report = check.report()
+  for (fate, keys) in [
+    (Fate.missing, report.missing()),
+    (Fate.extra, report.extra()),
+    (Fate.altered, report.altered()),
+  ] {
+    expect keys == fates.keys().filter(number => fates.get(number) == fate).sorted().map(id)
+  }
+
+  is_intact = fates.all((_, fate) => fate is :kept)
+  expect report.status() == if is_intact { :matched } else { :mismatched }
+  expect report.ranges(:unchecked).is_empty() and report.undecided.is_empty()
+  for number, fate in fates {
+    [span] = report.spans.filter(each_span => each_span.range.has(id(number)))
+      else panic("key {number} isn't covered once")
+    expect fate is :kept or span.status is :mismatched
+  }
+}
