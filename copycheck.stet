@@ -16,6 +16,7 @@ import ./src/suspect
 pub type Check = check.Check
 pub type Step = check.Step
 pub type Request = check.Request
+pub type UnreadableSave = check.UnreadableSave
 pub type Options = options.Options
 pub type Delay = suspect.Delay
 pub type RowLimit = options.RowLimit

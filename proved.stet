@@ -1,8 +1,12 @@
 // Laws that span several calls. This file is only here for its proofs.
 
+import ./src/check { Check }
 import ./src/key { RowKey }
 import ./src/row { Row }
 import ./src/suspect { Delay, Reading }
+
+// A resumed check is the one that was saved, so it has all the same work left to do.
+pub proof fn resuming_skips_nothing(check: Check) { claim Check.resume(check.save()) == check }
 
 // One state of a row in the source, and how long it lasted. The row is none while it doesn't exist.
 pub data Period { row: Row?, from: Moment, until: Moment }

@@ -1,5 +1,7 @@
 // A whole check: the requests that are due, and the replies that advance it.
 
+import bytes { Bytes }
+import sha256
 import ./key { KeyRange, RowKey }
 import ./options { Options }
 import ./partition { Partition }
@@ -13,6 +15,8 @@ pub type Check { pub readonly options: Options, internal readonly segments: Part
   claim every segment in @segments.values {
     every finding in segment.findings { finding.outlasted(@options.delay) }
   }
+
+Check is Bytes
 
 // A query to run on one of the stores.
 pub type Request {
@@ -107,4 +111,26 @@ pub fn Check.report(self) -> Report {
   claim every finding in result.findings { finding.confirmed - finding.first_seen > @options.delay }
 
   Report.of(@segments)
+}
+
+pub data UnreadableSave {}
+
+UnreadableSave is Shown {
+  fn text(self) -> Text { "the saved check is damaged, or is from a later release" }
+}
+
+const checksum_size = 32
+
+// Returns the whole state of the check, including any rows that it's holding.
+pub fn Check.save(self) -> List<u8> {
+  // Without a checksum, one flipped bit could move a cut and put unread keys in a matched range.
+  state = bytes.encode(self)
+  concat([sha256.sha256(state), state])
+}
+
+// Carries on from a save. Any request that hadn't been answered by then is offered again.
+pub fn Check.resume(saved: [u8]) -> Check fails UnreadableSave {
+  state = saved.slice(checksum_size, saved.size) else fail UnreadableSave {}
+  if sha256.sha256(state) != saved[..checksum_size] { fail UnreadableSave {} }
+  bytes.try_decode<Check>(state) else fail UnreadableSave {}
 }

@@ -88,3 +88,34 @@ test "a clock that's set back during a read doesn't shorten the delay" {
   check.answer(request, numbered_store(1).run(request.query), second(40))
   expect check.next(second(101)) == :wait_until(second(110) + 1us)
 }
+
+test "a check that's resumed after every answer carries on just as it would have" {
+  source = numbered_store(40)
+  var target = copy source, check = Check(small), now = second(0)
+  target.remove(id(7))
+  loop {
+    resumed = Check.resume(check.save())
+    expect resumed.next(now) == check.next(now) and resumed.report() == check.report()
+    check = resumed
+    match check.next(now, limit: 1) {
+      :ask(requests) => {
+        store = if requests[0].side is :source { source } else { target }
+        check.answer(requests[0], store.run(requests[0].query), now)
+      }
+      :wait_until(due) => now = due
+      :done => break
+    }
+  }
+
+  expect check.report().missing() == [id(7)]
+}
+
+test "a save that's cut short or has a flipped bit is refused" {
+  saved = Check(small, [id(5)]).save()
+  for at in 0..saved.size {
+    var flipped = copy saved
+    flipped[at] ^= 1
+    expect Check.resume(flipped) fails UnreadableSave {}
+    expect Check.resume(saved[..at]) fails UnreadableSave {}
+  }
+}

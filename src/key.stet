@@ -1,5 +1,6 @@
 // Row keys and ranges of them.
 
+import bytes { Bytes }
 import json
 
 pub type KeyColumn = int(Int) | text(Text)
@@ -11,6 +12,7 @@ pub type KeyColumn = int(Int) | text(Text)
 pub type RowKey { internal readonly encoded: List<u8> }
 
 RowKey is Ordered
+pub RowKey is Bytes
 
 const int_tag: u8 = 1
 const text_tag: u8 = 2

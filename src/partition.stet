@@ -2,11 +2,14 @@
 //
 // Only the cuts between the ranges are stored, so there's no way to write a gap or an overlap.
 
+import bytes { Bytes }
 import ./key { KeyRange, RowKey }
 
 pub type Partition<V: Owned + Copy> { cuts: List<RowKey>, pub readonly values: List<V> }
   claim @values.size == @cuts.size + 1
   claim every i in 1..@cuts.size { @cuts[i - 1] < @cuts[i] }
+
+pub Partition<V: Owned + Copy + Bytes<For>> is Bytes
 
 pub fn Partition.whole(take value: V) -> Partition<V> { Partition { cuts: [], values: [value] } }
 

@@ -1,5 +1,6 @@
 // The work on one range of keys: what to ask next, and what to make of each reply.
 
+import bytes { Bytes }
 import ./key { KeyRange, RowKey }
 import ./options { Options }
 import ./query { Positive, Query, Refusal, Reply, Side }
@@ -36,6 +37,8 @@ pub type Segment {
   depth: Size = 0,
   rechecks: Size = 0,
 }
+
+pub Segment is Bytes
 
 pub fn Segment.new() -> Segment { Segment {} }
 

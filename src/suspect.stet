@@ -4,6 +4,7 @@
 // passed, and is wrong only if neither side has changed. The source then held one value for longer
 // than the delay, and the target still didn't have it.
 
+import bytes { Bytes }
 import ./key { RowKey }
 import ./row { Row }
 
@@ -36,6 +37,8 @@ pub type Suspect {
 }
   claim differ(@source, @target)
 
+pub Suspect is Bytes
+
 // A wrong row, with the evidence. The stores held these two rows in a reading that ended at
 // `first_seen`, and again in one that began at `confirmed`. A side is none if it had no such row.
 pub type Finding {
@@ -48,6 +51,7 @@ pub type Finding {
   claim differ(@source, @target)
 
 Finding is Equal
+pub Finding is Bytes
 
 pub spec fn differ(source: Row?, target: Row?) -> Bool { source?.fields != target?.fields }
 
