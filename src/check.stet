@@ -105,6 +105,16 @@ pub fn Check.answer(edit self, request: Request, take reply: Reply, now: Moment)
   @segments.cut_at_each(cuts)
 }
 
+// Gives another round to the rows and ranges that kept changing, for when the writes have died
+// down.
+pub fn Check.retry(edit self) {
+  for index in 0..@segments.values.size {
+    var segment = @segments.values[index]
+    segment.retry(@options)
+    @segments.set(index, segment)
+  }
+}
+
 // Returns what has been found so far. It can be called at any point.
 pub fn Check.report(self) -> Report {
   claim every key: RowKey { covers_once(result.spans, key, @status_of(key)) }

@@ -119,3 +119,34 @@ test "a save that's cut short or has a flipped bit is refused" {
     expect Check.resume(saved[..at]) fails UnreadableSave {}
   }
 }
+
+test "a check ends though a row never stops changing, and a retry can then judge it" {
+  var source = numbered_store(2), check = Check(small), round = 0
+  while check.next(second(round * 60)) is not :done {
+    source.put(named(1, "write {round}"))
+    check.answer_all(source, numbered_store(0), round * 60)
+    round += 1
+  }
+
+  expect check.report().missing() == [id(0)] and check.report().undecided == [id(1)]
+
+  check.retry()
+  run_to_end(edit check, source, numbered_store(0))
+  expect check.report().missing() == [id(0), id(1)] and check.report().undecided.is_empty()
+}
+
+test "a check ends though its last range never stops growing, and a retry can then match it" {
+  var check = Check(Options { ..small, max_depth: 3 }), size = 100
+  while check.next(second(size)) is not :done {
+    check.answer_all(numbered_store(size), numbered_store(size - 1), size)
+    size += 100
+  }
+
+  report = check.report()
+  expect report.status() is :unchecked
+  expect report.ranges(:unchecked) is [tail] and tail.from is not none and tail.until is none
+
+  check.retry()
+  run_to_end(edit check, numbered_store(size), numbered_store(size))
+  expect check.report().status() is :matched
+}

@@ -139,6 +139,16 @@ pub fn Segment.accept(edit self, take exchange: Exchange, options: Options) -> L
   []
 }
 
+// Takes the work up again if it was given up on.
+pub fn Segment.retry(edit self, options: Options) {
+  claim identical(@findings, old @findings) and @status() == (old self).status()
+
+  if @stage is not :given_up { return }
+  @depth = 0
+  @rechecks = 0
+  if @suspects.is_empty() { @stage = :summarizing(none) } else { @watch(@suspects, options) }
+}
+
 fn TargetRead.followed_by(self, take source: Map<RowKey, Row>, ended: Moment) -> Reading {
   Reading { target: @rows, source, began: @began, ended }
 }
