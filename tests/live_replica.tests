@@ -1,0 +1,139 @@
+// Checks a replica while it's being written to, through workers that are slow, lose replies, repeat
+// each other's work and outlive a crash.
+
+import copycheck { Check, MemoryStore, Options, Reply, Request, Row, RowKey }
+import random
+
+const delay = 10s
+const key_count = 40
+
+fn row_of(number: Int, value: Int, version: Int) -> Row {
+  Row {
+    key: RowKey.of_int(number),
+    fields: Map.of_pairs([("value", "{value}")]),
+    version: "{version}",
+  }
+}
+
+// A write that has no row is a deletion.
+data Write { number: Int, row: Row?, arrives: Moment }
+
+fn apply(write: Write, edit store: MemoryStore) {
+  if write.row is some(row) { store.put(row) } else { store.remove(RowKey.of_int(write.number)) }
+}
+
+type Stores {
+  source: MemoryStore = MemoryStore(),
+  target: MemoryStore = MemoryStore(),
+  in_transit: Deque<Write> = Deque(),
+  damaged: List<RowKey> = [],
+  writes: Int = 0,
+}
+
+fn Stores.new(edit rng: random.Rng) -> Stores {
+  var stores = Stores {}
+  for number in 0..key_count {
+    fate = rng.below(30)
+    if fate != 0 { stores.source.put(row_of(number, 0, 0)) }
+    if fate != 1 {
+      stores.target.put(row_of(number, if fate == 2 { 1 } else { 0 }, 0))
+    }
+
+    if fate <= 2 { stores.damaged.push(RowKey.of_int(number)) }
+  }
+
+  stores
+}
+
+// Most writes go to a few rows, which have only two values, so they often change and change back.
+fn Stores.write(edit self, edit rng: random.Rng, now: Moment) {
+  number = if rng.below(4) == 0 { rng.below(key_count + 10) } else { rng.below(3) }
+  if @damaged.has(RowKey.of_int(number)) { return }
+
+  @writes += 1
+  row: Row? = if rng.below(3) == 0 { none } else { row_of(number, rng.below(2), @writes) }
+  lag = if rng.below(2) == 0 { delay } else { rng.below(delay.seconds()) * 1s }
+  write = Write { number, row, arrives: now + lag }
+  apply(write, edit @source)
+  @in_transit.push_back(write)
+}
+
+fn Stores.replicate(edit self, now: Moment) {
+  while @in_transit.first() is some(write) and write.arrives <= now {
+    apply(write, edit @target)
+    _ = @in_transit.pop_front()
+  }
+}
+
+// A worker's request, with its reply once the store has been read.
+data Job { request: Request, reply: Reply? = none }
+
+type World {
+  rng: random.Rng,
+  stores: Stores,
+  check: Check,
+  saved: List<u8>,
+  jobs: List<Job> = [],
+  now: Moment = Moment.epoch(),
+}
+
+fn World.run_to_end(edit self, is_written_to: Bool) {
+  while @check.next(@now) is not :done {
+    @stores.replicate(@now)
+    match @rng.below(200) {
+      0 => @check = Check.resume(@saved)
+      1..=9 => @save_and_inspect()
+      10..=39 => @now += 1s
+      40..=79 => if is_written_to { @stores.write(edit @rng, @now) }
+      80..=94 => if @check.next(@now, limit: 3) is :ask(requests) {
+        @jobs.append(requests.map(request => Job { request }))
+      }
+      else => @advance_a_job()
+    }
+  }
+
+  @save_and_inspect()
+}
+
+fn World.advance_a_job(edit self) {
+  if @jobs.is_empty() { return }
+  job = @jobs.swap_remove(@rng.below(@jobs.size))
+  is_lost = @rng.below(10) == 0
+  if is_lost { return }
+
+  if job.reply is some(reply) {
+    @check.answer(job.request, reply, @now) catch :not_needed {}
+  } else {
+    store = if job.request.side is :source { @stores.source } else { @stores.target }
+    @jobs.push(Job { request: job.request, reply: store.run(job.request.query) })
+  }
+}
+
+fn World.save_and_inspect(edit self) {
+  @saved = @check.save()
+  report = @check.report()
+  expect report.findings.all(finding => @stores.damaged.has(finding.key))
+  for number in -1..=key_count + 10 {
+    key = RowKey.of_int(number)
+    spans = report.spans.filter(span => span.range.has(key))
+    expect spans.size == 1
+    expect not (@stores.damaged.has(key) and spans[0].status is :matched)
+  }
+}
+
+test "all of the damage is found, and no write in transit is taken for it" (seed: u64) {
+  var rng = random.new(seed)
+  stores = Stores(edit rng)
+  check = Check(Options { delay, row_limit: 1 + rng.below(8), fan_out: 2 + rng.below(3) })
+  var world = World { rng, stores, saved: check.save(), check }
+
+  world.run_to_end(is_written_to: true)
+  expect world.check.report().findings.map(finding => finding.key) == world.stores.damaged
+
+  world.check.retry()
+  world.save_and_inspect()
+  world.run_to_end(is_written_to: false)
+  report = world.check.report()
+  expect report.findings.map(finding => finding.key) == world.stores.damaged
+  expect report.undecided.is_empty() and report.ranges(:unchecked).is_empty()
+}
