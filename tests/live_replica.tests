@@ -73,6 +73,7 @@ type World {
   stores: Stores,
   check: Check,
   saved: List<u8>,
+  tick: Duration,
   jobs: List<Job> = [],
   now: Moment = Moment.epoch(),
 }
@@ -83,10 +84,12 @@ fn World.run_to_end(edit self, is_written_to: Bool) {
     match @rng.below(200) {
       0 => @check = Check.resume(@saved)
       1..=9 => @save_and_inspect()
-      10..=39 => @now += 1s
+      10..=39 => @now += @tick
       40..=79 => if is_written_to { @stores.write(edit @rng, @now) }
-      80..=94 => if @check.next(@now, limit: 3) is :ask(requests) {
-        @jobs.append(requests.map(request => Job { request }))
+      80..=94 => match @check.next(@now, limit: 3) {
+        :ask(requests) => @jobs.append(requests.map(request => Job { request }))
+        :wait_until(due) => @now = due
+        :done => {}
       }
       else => @advance_a_job()
     }
@@ -125,7 +128,10 @@ test "all of the damage is found, and no write in transit is taken for it" (seed
   var rng = random.new(seed)
   stores = Stores(edit rng)
   check = Check(Options { delay, row_limit: 1 + rng.below(8), fan_out: 2 + rng.below(3) })
-  var world = World { rng, stores, saved: check.save(), check }
+
+  // Slow workers meet more writes, and quick ones would expose a wait that's a little too short.
+  tick = if rng.below(2) == 0 { 1s } else { 1ms }
+  var world = World { rng, stores, saved: check.save(), check, tick }
 
   world.run_to_end(is_written_to: true)
   expect world.check.report().findings.map(finding => finding.key) == world.stores.damaged
