@@ -2,10 +2,12 @@
 
 pub module
 
+import ./src/alteration
 import ./src/check
 import ./src/key
 import ./src/memory_store
 import ./src/options
+import ./src/pattern
 import ./src/query
 import ./src/report
 import ./src/row
@@ -41,3 +43,7 @@ pub type Report = report.Report
 pub type Span = report.Span
 pub type Status = segment.Status
 pub type Finding = suspect.Finding
+pub type Alteration = alteration.Alteration
+pub type Group = alteration.Group
+pub type Cell = pattern.Cell
+pub type Pattern = pattern.Pattern

@@ -1,6 +1,7 @@
 // Guesses how a value was altered. A pattern only describes a difference, and never excuses one.
 
 import big { Nat }
+import json
 import unicode
 import zone { Zone }
 
@@ -24,6 +25,16 @@ pub table Pattern     | description: Str {
 
 // What one store has for a field of a row.
 pub type Cell = absent | null | text(Text)
+
+Cell is Shown {
+  fn text(self) -> Text {
+    match self {
+      :absent => "absent"
+      :null => "null"
+      :text(text) => json.quote(text)
+    }
+  }
+}
 
 // Returns the first pattern that fits two cells that differ.
 pub fn pattern_of(source: Cell, target: Cell) -> Pattern {

@@ -1,7 +1,9 @@
 // What a check has found so far.
 
+import ./alteration { Alteration, Group }
 import ./key { KeyRange, RowKey }
 import ./partition { Partition }
+import ./pattern { Pattern }
 import ./segment { Segment, Status }
 import ./suspect { Finding }
 
@@ -73,4 +75,52 @@ pub fn Report.altered(self) -> List<RowKey> {
 
 fn Report.keys_where(self, is_wanted: fn(Finding) -> Bool) -> List<RowKey> {
   @findings.filter_map(finding => if is_wanted(finding) { some(finding.key) } else { none })
+}
+
+// Returns each field that differs, in each altered row.
+pub fn Report.alterations(self) -> List<Alteration> {
+  var alterations = List<Alteration>()
+  for finding in @findings {
+    if finding.source is some(source) and finding.target is some(target) {
+      alterations.append(alteration.between(source, target))
+    }
+  }
+
+  alterations
+}
+
+pub fn Report.by_field(self) -> Map<Text, List<Alteration>> {
+  @alterations().group_by(change => copy change.field)
+}
+
+pub fn Report.by_pattern(self) -> Map<Pattern, List<Alteration>> {
+  @alterations().group_by(change => change.pattern)
+}
+
+// Groups the alterations by field and pattern together, with the largest group first.
+pub fn Report.groups(self) -> List<Group> { alteration.grouped(@alterations()) }
+
+// An overview for a person to read.
+Report is Shown {
+  fn text(self) -> Text {
+    lines = [
+      "status: {@status()}",
+      "missing: {tally(@missing())}",
+      "extra: {tally(@extra())}",
+      "altered: {tally(@altered())}{@groups().map(group => "\n  {group}").join("")}",
+      "caught up: {@caught_up}",
+      "undecided: {tally(@undecided)}",
+      "unchecked ranges: {tally(@ranges(:unchecked))}",
+    ]
+
+    lines.join("\n")
+  }
+}
+
+const examples_shown = 5
+
+fn tally<T: Shown>(items: [T]) -> Text {
+  if items.is_empty() { return "0" }
+  examples = items.first_items(examples_shown).map(item => "{item}").join(", ")
+  "{items.size} ({examples}{if items.size > examples_shown { ", and more" } else { "" }})"
 }

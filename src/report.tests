@@ -56,3 +56,26 @@ test "it finds exactly the damage that was done" (
     expect fate is :kept or span.status is :mismatched
   }
 }
+
+test "a report groups its alterations, and gives an overview" {
+  source = numbered_store(20)
+  var target = numbered_store(27), check = Check(Options { delay: 1s })
+  target.remove(id(4))
+  for (number, name) in [(7, "ROW 7"), (11, "row"), (12, "row")] { target.put(named(number, name)) }
+  run_to_end(edit check, source, target)
+  report = check.report()
+  expect report.by_field().map((field, changes) => "{field} {changes.size}") == ["name 3"]
+  expect report.by_pattern().map((kind, changes) => "{kind} {changes.size}")
+    == ["case_changed 1", "truncated 2"]
+  expect "{report}" == """
+    status: mismatched
+    missing: 1 (4)
+    extra: 7 (20, 21, 22, 23, 24, and more)
+    altered: 3 (7, 11, 12)
+      name: truncated in 2 rows (11: "row 11" -> "row")
+      name: letter case changed in 1 row (7: "row 7" -> "ROW 7")
+    caught up: 0
+    undecided: 0
+    unchecked ranges: 0
+    """
+}
