@@ -94,7 +94,11 @@ pub fn Segment.accept(edit self, take exchange: Exchange, options: Options) -> L
 
   claim every finding in @findings {
     (old @findings).has(finding)
-      or (old self).is_shown_wrong_by(finding, (old exchange).reply, options.delay)
+      or (old self).is_shown_wrong_by(finding, old exchange, options.delay)
+  }
+
+  claim every suspect in @suspects {
+    (old @suspects).has(suspect) or (old self).is_shown_to_differ_by(suspect, old exchange)
   }
 
   // What's kept for the second half of a reading is what the target replied.
@@ -102,6 +106,7 @@ pub fn Segment.accept(edit self, take exchange: Exchange, options: Options) -> L
     (old exchange).side is :target
       and (old exchange).reply.holds(target.rows)
       and target.began == (old exchange).began
+      and target.ended == (old exchange).ended
   }
 
   Exchange { side, query, reply, began, ended } = take exchange
@@ -206,6 +211,10 @@ fn Segment.judge_suspects(edit self, reading: Reading, options: Options) {
           and any earlier in @suspects { finding.confirms(earlier, reading) }
     }
 
+    invariant every latest in undecided {
+      @suspects.has(latest) or reading.shows(latest) and latest.seen == reading.ended
+    }
+
     invariant if undecided.is_empty() and @findings.is_empty() {
       every judged in @suspects[..at] { reading.agrees_on(judged.key) }
     }
@@ -246,10 +255,27 @@ spec fn Segment.is_shown_to_match_by(self, exchange: Exchange) -> Bool {
   }
 }
 
+// Whether the suspect's rows are the ones in the reading that this exchange completes.
+spec fn Segment.is_shown_to_differ_by(self, suspect: Suspect, exchange: Exchange) -> Bool {
+  @stage is :reading_source(target) | :rereading_source(target)
+    and exchange.side is :source
+    and exchange.began >= target.ended
+    and exchange.reply.row(suspect.key) == suspect.source
+    and target.rows.get(suspect.key) == suspect.target
+    and suspect.seen == exchange.ended
+}
+
 // Whether the finding's rows are a suspect's, and were read again from each side after the delay.
-spec fn Segment.is_shown_wrong_by(self, finding: Finding, source: Reply, delay: Delay) -> Bool {
+spec fn Segment.is_shown_wrong_by(
+  self,
+  finding: Finding,
+  exchange: Exchange,
+  delay: Delay,
+) -> Bool {
   @stage is :rereading_source(target)
-    and source.row(finding.key) == finding.source
+    and exchange.side is :source
+    and exchange.began >= target.ended
+    and exchange.reply.row(finding.key) == finding.source
     and target.rows.get(finding.key) == finding.target
     and target.began == finding.confirmed
     and finding.outlasted(delay)

@@ -86,6 +86,7 @@ pub fn Suspect.judge(self, reading: Reading, delay: Delay) -> Verdict {
   claim (result is :wrong(_)) == (reading.shows(self) and reading.began - @seen > delay)
   claim if result is :wrong(finding) { finding.confirms(self, reading) }
   claim if result is :undecided(suspect) { suspect.key == @key and reading.shows(suspect) }
+  claim if result is :undecided(suspect) { suspect == self or suspect.seen == reading.ended }
 
   latest = reading.suspect_at(@key) else return :caught_up
 
