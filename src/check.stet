@@ -26,6 +26,12 @@ pub type Request {
   asked_at: Moment,
 }
 
+// Whether two requests ask for the same thing, so that a caller can skip one that's already
+// running.
+pub fn Request.repeats(self, other: Request) -> Bool {
+  @side == other.side and @query == other.query
+}
+
 pub type Step =
   // These can be run in any order, or all at once.
   | ask(List<Request>)
