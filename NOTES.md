@@ -1,5 +1,12 @@
 # Notes
 
+## Open questions
+- Should a damaged row that's also written to constantly be called wrong? Its disagreement can't be
+  told from a string of writes in transit, so today it's reported as undecided, and its range is
+  never matched.
+- Can a store hold two rows with one key? Keys are taken to be unique. A reply that repeats one is
+  refused, naming the key, and its range stays unchecked.
+
 ## Rules that must always hold
 1. Every key is in exactly one range, which is matched, mismatched or unchecked.
 2. A row is called wrong only after it was read from both stores, and the disagreement outlasted
@@ -7,3 +14,16 @@
 3. A write that is only in transit is never reported as damage.
 4. A range is called matched only if the two stores were seen to agree on it.
 5. Resuming a saved check never skips a range.
+
+## Other rules
+- The delay runs from the end of one reading to the start of the next, and has to be exceeded. A
+  change to the row in either store starts it again.
+- The caller's clock is trusted. If it's set back, the check waits longer, and if it jumps forward,
+  the wait is cut short.
+- A verdict is about the time of the reading. A matched range or a wrong row isn't looked at again,
+  even after a resume or a retry.
+- A mismatched range has at least one wrong row, and may have good or undecided ones too.
+- A null, an empty text and an absent field all differ. The order of fields doesn't matter.
+- Each altered field gets one pattern, and truncation is the last to be tried. So `1.25` to `1.2` is
+  rounded, and a lost trailing space is a change of whitespace.
+- A save doesn't record which stores it's about, so the caller has to resume it on the same two.

@@ -1,3 +1,110 @@
 # copycheck
 
 A Stet package that verifies a migration or a replica without reading both stores in full.
+
+It asks you for counts and fingerprints of key ranges, splits the ranges that disagree, and asks for
+rows once they are few. A row that differs is read again after your replication delay, to tell real
+damage from a write in transit. You get the missing, extra and altered keys, with the alterations
+grouped by field and pattern. This is what demo/main.stet prints:
+
+    status: mismatched
+    missing: 1 (1200)
+    extra: 1 (77000)
+    altered: 4 (9000, 31000, 31001, 31002)
+      name: truncated in 3 rows (31000: "Customer 31000" -> "Customer 3")
+      balance: rounded in 1 row (9000: "10.25" -> "10.00")
+    caught up: 1
+    undecided: 0
+    unchecked ranges: 0
+
+## Using it
+
+Add it with `stet add DIR local/copycheck`, where DIR is this folder. The package never touches a
+store, a file or the clock, so you run the loop:
+
+```stet
+import local/copycheck { Check, MemoryStore, Options, Row, RowKey }
+import tasks
+
+fn main() {
+  var source = MemoryStore(), target = MemoryStore()
+  source.put(Row { key: RowKey.of_int(1), fields: Map.of_pairs([("name", "Bartholomew")]) })
+  target.put(Row { key: RowKey.of_int(1), fields: Map.of_pairs([("name", "Bartholo")]) })
+
+  var check = Check(Options { delay: 2s })
+  loop {
+    match check.next(Clock.now()) {
+      :ask(requests) => for request in requests {
+        store = if request.side is :source { source } else { target }
+        reply = store.run(request.query)  // Query your own database here.
+        check.answer(request, reply, Clock.now())
+      }
+      :wait_until(due) => if tasks.sleep(due - Clock.now()) is not :woke { break }
+      :done => break
+    }
+  }
+
+  Console.print("{check.report()}")
+}
+```
+
+Read the store after `next` returns the request, and not from a cache or an older snapshot. Take the
+time for `answer` after the read. Requests can run in any order or all at once, and each is offered
+until it's answered, so a failed query can just be dropped. `answer` fails, and changes nothing, if a
+reply doesn't fit its query or is `:not_needed` any more.
+
+| Call | What it does |
+|-|-|
+| `Check(options, cuts)` | Starts from the ranges between some keys, if one summary of a whole store would take too long. src/options.stet lists the options. |
+| `check.save()`, `Check.resume(saved)` | Turn a check into bytes and back, at any point. The bytes include the rows under inspection and the wrong ones, so guard them as you do the data. |
+| `check.retry()` | Gives another round to whatever kept changing. |
+| `check.report()` | Returns what's known so far. |
+| `report.status()`, `report.ranges(status)` | Say what's `:matched`, `:mismatched` or `:unchecked`. |
+| `report.missing()`, `extra()`, `altered()` | Return the wrong rows' keys. `report.findings` has the rows themselves. |
+| `report.by_field()`, `by_pattern()`, `groups()` | Group the alterations by field, by pattern or by both. src/pattern.stet lists the patterns. |
+
+A check that's `:done` may still have unchecked ranges and `undecided` keys, where rows changed at
+every reading. Only a status of `:matched` says that the whole copy is good.
+
+## Connecting a store
+
+A store answers four queries. A range includes `from` and not `until`, and either may be open.
+
+| Query | Reply | In SQL, roughly |
+|-|-|-|
+| `:summary(range)` | `:summary(Summary { count, fingerprint })` | `count(*)`, and a sum of a hash of each row |
+| `:every_nth_key(range, n)` | `:keys(keys)` | the keys whose `row_number()` is n + 1, 2n + 1, … |
+| `:rows(range, limit)` | `:rows(rows)` | `where id >= $from and id < $until limit $limit` |
+| `:rows_by_key(keys)` | `:rows(rows)` | `where id = any($keys)` |
+
+- **Keys** are numbers, texts or several of them: `RowKey.of([:text("eu"), :int(7)])`. `columns()`,
+  `as_int()` and `as_text()` read one back. Every key in a query is one that you supplied. Compare
+  texts by their bytes, as with `collate "C"`, and write a binary key in hex.
+- **Fields** are texts or nulls. Write a value the same way for both stores.
+- **Fingerprints** can be anything that covers the keys and fields and is worked out alike on both
+  sides. A range whose summaries are equal isn't read, so use a good hash. `Summarizer` has one.
+- **Replies** have to be whole. If your store returns pages, fetch them all, up to `limit`.
+- **Versions.** If the source is being written to, set `Row.version` to something that changes with
+  every write. Without it, a row that changes and changes back in step with the check can be blamed.
+
+test/millions.stet checks 3 million rows, of which 20,100 are wrong, by reading 65,000 from the two
+stores. Optimized, that takes about 4 s and 33 MB, including the stores' work. Wrong rows are kept in
+memory, so with all 3 million wrong it takes about 25 s and 4 GB.
+
+## What's proved
+
+- In every report, each possible key is in exactly one matched, mismatched or unchecked range.
+- A row is called wrong only if the replies from both stores showed it differing, and showed the same
+  two rows again in a reading that began more than the delay later.
+- A range becomes matched only by equal summaries from the two stores, or by replies in which its
+  rows agree, or in which the rows that had differed now do.
+- The rule that judges a row never blames a write in transit, given that the target is at most the
+  delay behind, and that both stores carry the row's version.
+- Resuming a save gives back the same check, and a check is done only when every range has been
+  settled or given up on.
+- A refused reply changes nothing, and no reply changes the status of a key outside its range.
+
+The rest is only tested: that each query asks for the right keys and its reply is tied to it with the
+right times, that a check ends, that every wrong row reaches the report under the right heading, the
+order of keys, fingerprints, patterns and groups, and the refusal of a damaged save. One test runs a
+check against a live replica, with lost and repeated replies and with crashes.
