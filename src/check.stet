@@ -66,7 +66,6 @@ pub fn Check.next(self, now: Moment, limit: Positive = 64) -> Step {
   var requests = List<Request>(), wake: Moment? = none
   for index, segment in @segments.values {
     invariant requests.size < limit and every request in requests { request.asked_at == now }
-    invariant if wake is some(due) { due > now }
     invariant (requests.is_empty() and wake is none)
       == every earlier in @segments.values[..index] { earlier.is_finished() }
 

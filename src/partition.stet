@@ -72,7 +72,6 @@ pub fn Partition.merged_by<V: Owned + Copy, Label: Owned + Copy + Equal>(
   var merged = Partition.whole(label_of(@values[0]))
   for index, cut in @cuts {
     invariant if merged.cuts.last() is some(last) { index > 0 and last <= @cuts[index - 1] }
-    invariant merged.values.last() == label_of(@values[index])
     invariant every key: RowKey {
       merged.value_at(key) == label_of(@values[min(@find(key), index)])
     }

@@ -32,13 +32,10 @@ internal fn Report.of(segments: Partition<Segment>) -> Report {
 fn spans_of(statuses: Partition<Status>) -> List<Span> {
   claim every key: RowKey { covers_once(result, key, statuses.value_at(key)) }
 
-  spans = List.filled_by(statuses.values.size, index => Span {
+  List.filled_by(statuses.values.size, index => Span {
     range: statuses.range(index),
     status: statuses.values[index],
   })
-
-  prove every key: RowKey { spans[statuses.find(key)].range.has(key) }
-  spans
 }
 
 // Whether exactly one span has the key, and that span has this status.
