@@ -37,6 +37,7 @@ pub type Segment {
   depth: Size = 0,
   rechecks: Size = 0,
 }
+  claim @suspects.is_empty() or @stage is :rereading_target(_) | :rereading_source(_) | :given_up
 
 pub Segment is Bytes
 
@@ -99,6 +100,19 @@ pub fn Segment.accept(edit self, take exchange: Exchange, options: Options) -> L
 
   claim every suspect in @suspects {
     (old @suspects).has(suspect) or (old self).is_shown_to_differ_by(suspect, old exchange)
+  }
+
+  // No row that differs is overlooked, or forgotten before it's seen to agree.
+  claim if succeeds and old @stage is :reading_source(target) and @stage is :rereading_target(_) {
+    every key: RowKey {
+      @has_doubt_about(key) or target.agrees_with((old exchange).reply, key)
+    }
+  }
+
+  claim every key: RowKey {
+    if (old self).has_doubt_about(key) and not @has_doubt_about(key) {
+      old @stage is :rereading_source(target) and target.agrees_with((old exchange).reply, key)
+    }
   }
 
   // What's kept for the second half of a reading is what the target replied.
@@ -165,6 +179,8 @@ fn Segment.compare_summaries(
   summary: Summary,
   options: Options,
 ) {
+  proved require @suspects.is_empty()
+
   (other_side, other) = first else {
     @stage = :summarizing((side, summary))
     return
@@ -193,12 +209,16 @@ fn piece_size(count: Size, options: Options) -> Positive {
 }
 
 fn Segment.narrow(edit self) {
+  proved require @suspects.is_empty()
+
   @stage = :summarizing(none)
   @depth += 1
 }
 
 // The range has grown since it was counted, so the reply holds only some of its rows.
 fn Segment.count_again(edit self, options: Options) {
+  proved require @suspects.is_empty()
+
   if @depth < options.max_depth { @narrow() } else { @stage = :given_up }
 }
 
@@ -215,8 +235,9 @@ fn Segment.judge_suspects(edit self, reading: Reading, options: Options) {
       @suspects.has(latest) or reading.shows(latest) and latest.seen == reading.ended
     }
 
-    invariant if undecided.is_empty() and @findings.is_empty() {
-      every judged in @suspects[..at] { reading.agrees_on(judged.key) }
+    invariant every earlier in old @findings { is_listed(earlier.key, undecided, @findings) }
+    invariant every judged in @suspects[..at] {
+      reading.agrees_on(judged.key) or is_listed(judged.key, undecided, @findings)
     }
 
     match suspect.judge(reading, options.delay) {
@@ -241,16 +262,25 @@ fn Segment.watch(edit self, take suspects: List<Suspect>, options: Options) {
   @suspects = suspects
 }
 
+spec fn Segment.has_doubt_about(self, key: RowKey) -> Bool { is_listed(key, @suspects, @findings) }
+
+spec fn is_listed(key: RowKey, suspects: [Suspect], findings: [Finding]) -> Bool {
+  (any suspect in suspects { suspect.key == key }) or any finding in findings { finding.key == key }
+}
+
+spec fn TargetRead.agrees_with(self, source: Reply, key: RowKey) -> Bool {
+  not differ(source.row(key), @rows.get(key))
+}
+
 // Whether this exchange completes two equal summaries, or a reading in which nothing differs.
 spec fn Segment.is_shown_to_match_by(self, exchange: Exchange) -> Bool {
   reply = exchange.reply
   match @stage {
     :summarizing(some((side, summary))) => side != exchange.side and reply == :summary(summary)
     :reading_source(target) => exchange.side is :source
-      and every key: RowKey { not differ(reply.row(key), target.rows.get(key)) }
-    :rereading_source(target) => exchange.side is :source and every suspect in @suspects {
-      not differ(reply.row(suspect.key), target.rows.get(suspect.key))
-    }
+      and every key: RowKey { target.agrees_with(reply, key) }
+    :rereading_source(target) => exchange.side is :source
+      and every suspect in @suspects { target.agrees_with(reply, suspect.key) }
     else => false
   }
 }
