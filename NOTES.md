@@ -6,6 +6,9 @@
   never matched.
 - Can a store hold two rows with one key? Keys are taken to be unique. A reply that repeats one is
   refused, naming the key, and its range stays unchecked.
+- Should the check ask again for the keys that a `:rows_by_key` reply leaves out? There's no count to
+  hold that reply to, so today a row that's left out is taken not to exist. Asking until a reply is
+  empty would cope with a store that cuts it short, but would cost every other store more queries.
 
 ## Rules that must always hold
 1. Every key is in exactly one range, which is matched, mismatched or unchecked.
@@ -20,6 +23,9 @@
   change to the row in either store starts it again.
 - The caller's clock is trusted. If it's set back, the check waits longer, and if it jumps forward,
   the wait is cut short.
+- A range's rows aren't compared if a store returns fewer than its summary counted. The range is
+  halved and counted again, or just counted again if the reply was empty. That uses up `max_depth`,
+  and then the range is left unchecked.
 - A verdict is about the time of the reading. A matched range or a wrong row isn't looked at again,
   even after a resume or a retry.
 - A mismatched range has at least one wrong row, and may have good or undecided ones too.

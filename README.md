@@ -83,7 +83,10 @@ A store answers four queries. A range includes `from` and not `until`, and eithe
 - **Fields** are texts or nulls. Write a value the same way for both stores.
 - **Fingerprints** can be anything that covers the keys and fields and is worked out alike on both
   sides. A range whose summaries are equal isn't read, so use a good hash. `Summarizer` has one.
-- **Replies** have to be whole. If your store returns pages, fetch them all, up to `limit`.
+- **Replies** have to be whole. If your store returns pages, fetch them all, up to `limit`. A
+  reply with fewer rows than the range's summary counted is noticed, and the range is split until its
+  rows fit. A short reply can't be noticed if new rows make up the count, or if it's to
+  `:rows_by_key`.
 - **Versions.** If the source is being written to, set `Row.version` to something that changes with
   every write. Without it, a row that changes and changes back in step with the check can be blamed.
 

@@ -25,6 +25,13 @@ pub type Stage =
 // The first half of a Reading.
 pub data TargetRead { rows: Map<RowKey, Row>, began: Moment, ended: Moment }
 
+// How many rows each store's summary counted.
+pub data Counts { source: Size = 0, target: Size = 0 }
+
+fn Counts.on(self, side: Side) -> Size {
+  if side is :source { @source } else { @target }
+}
+
 // A query and its reply. The store was read between the two times.
 pub data Exchange { side: Side, query: Query, reply: Reply, began: Moment, ended: Moment }
 
@@ -36,6 +43,7 @@ pub type Segment {
   pub readonly caught_up: Size = 0,
   depth: Size = 0,
   rechecks: Size = 0,
+  counted: Counts = Counts {},
 }
   claim @suspects.is_empty() or @stage is :rereading_target(_) | :rereading_source(_) | :given_up
 
@@ -134,18 +142,18 @@ pub fn Segment.accept(edit self, take exchange: Exchange, options: Options) -> L
     }
     :reading_target => {
       rows = reply.into_rows(query)
-      if rows.size > options.row_limit {
-        @count_again(options)
-      } else {
+      if @is_whole(side, rows.size, options) {
         @stage = :reading_source(TargetRead { rows, began, ended })
+      } else {
+        @start_over(side, rows.size, options)
       }
     }
     :reading_source(target) => {
       rows = reply.into_rows(query)
-      if rows.size > options.row_limit {
-        @count_again(options)
-      } else {
+      if @is_whole(side, rows.size, options) {
         @watch(target.followed_by(rows, ended).suspects(), options)
+      } else {
+        @start_over(side, rows.size, options)
       }
     }
     :rereading_target(_) =>
@@ -186,6 +194,11 @@ fn Segment.compare_summaries(
     return
   }
 
+  @counted = match side {
+    :source => Counts { source: summary.count, target: other.count }
+    :target => Counts { source: other.count, target: summary.count }
+  }
+
   count = max(summary.count, other.count)
   @stage = if summary == other {
     :settled
@@ -215,11 +228,26 @@ fn Segment.narrow(edit self) {
   @depth += 1
 }
 
-// The range has grown since it was counted, so the reply holds only some of its rows.
-fn Segment.count_again(edit self, options: Options) {
+// Whether a reply of this many rows can be taken for all that the store has in the range. With
+// fewer than were counted, it may have been cut short, and with more than the limit, the range has
+// grown.
+fn Segment.is_whole(self, side: Side, row_count: Size, options: Options) -> Bool {
+  @counted.on(side) <= row_count <= options.row_limit
+}
+
+// Sets aside a reply that may hold only some of the range's rows.
+fn Segment.start_over(edit self, side: Side, row_count: Size, options: Options) {
   proved require @suspects.is_empty()
 
-  if @depth < options.max_depth { @narrow() } else { @stage = :given_up }
+  counted = @counted.on(side)
+  if @depth >= options.max_depth {
+    @stage = :given_up
+  } else if 0 < row_count < counted {
+    // If the store returns pages, asking again wouldn't help, but half of the range may fit in one.
+    @stage = :splitting(side, counted.ceil_div(2))
+  } else {
+    @narrow()
+  }
 }
 
 fn Segment.judge_suspects(edit self, reading: Reading, options: Options) {

@@ -42,10 +42,26 @@ test "a range that has outgrown the limit is counted again, but not forever" {
   too_many = Reply.rows([named(1, "a"), named(2, "b"), named(3, "c")])
   segment.give_counts(2, 2)
   segment.give(:target, too_many)
-  segment.give_counts(2, 2)
+  segment.give_counts(2, 0)
   segment.give(:target, :rows([]))
   segment.give(:source, too_many, 1)
   expect segment.is_finished() and segment.status() is :unchecked
+}
+
+test "a reply with fewer rows than its store counted isn't compared, and the range is halved" {
+  side = each(Side.all)
+  var segment = Segment()
+  segment.give_counts(2, 2)
+  if side is :source { segment.give(:target, :rows([named(1, "a"), named(2, "b")])) }
+  segment.give(side, :rows([named(1, "a")]), 1)
+  expect segment.suspects.is_empty() and segment.asks(side) == :every_nth_key(KeyRange {}, 1)
+}
+
+test "a range whose rows were deleted after they were counted is counted again" {
+  var segment = Segment()
+  segment.give_counts(0, 2)
+  segment.give(:target, :rows([]))
+  expect Side.all.all(side => segment.asks(side) == :summary(KeyRange {}))
 }
 
 test "only the rows that differed are read again, and not before the delay has passed" {
@@ -61,8 +77,9 @@ test "only the rows that differed are read again, and not before the delay has p
 
 test "the source's read can't begin until the target's has ended" {
   var segment = Segment()
-  segment.give_counts(1, 1)
+  segment.give_counts(1, 0)
   segment.give(:target, :rows([]), 5)
+  expect segment.asks(:source) is not none
   expect segment.give(:source, :rows([]), 5) fails :not_needed
 }
 
