@@ -4,8 +4,8 @@
 - Should a damaged row that's also written to constantly be called wrong? Its disagreement can't be
   told from a string of writes in transit, so today it's reported as undecided, and its range is
   never matched.
-- Can a store hold two rows with one key? Keys are taken to be unique. A reply that repeats one is
-  refused, naming the key, and its range stays unchecked.
+- Should a key that a store holds twice be called wrong? It's not missing, extra or altered, so today
+  it's reported as undecided and repeated, and its range is never matched once its rows are read.
 - Should the check ask again for the keys that a `:rows_by_key` reply leaves out? There's no count to
   hold that reply to, so today a row that's left out is taken not to exist. Asking until a reply is
   empty would cope with a store that cuts it short, but would cost every other store more queries.
@@ -26,6 +26,9 @@
 - A range's rows aren't compared if a store returns fewer than its summary counted. The range is
   halved and counted again, or just counted again if the reply was empty. That uses up `max_depth`,
   and then the range is left unchecked.
+- A repeated key is read again like any row that differs, and the other rows in its range are judged
+  as usual. Where both stores repeat the same rows, their summaries are equal, so it may not be seen.
+  A key with more than half of `row_limit` rows may leave a range unchecked, without being named.
 - A verdict is about the time of the reading. A matched range or a wrong row isn't looked at again,
   even after a resume or a retry.
 - A mismatched range has at least one wrong row, and may have good or undecided ones too.

@@ -64,7 +64,8 @@ reply doesn't fit its query or is `:not_needed` any more.
 | `report.by_field()`, `by_pattern()`, `groups()` | Group the alterations by field, by pattern or by both. src/pattern.stet lists the patterns. |
 
 A check that's `:done` may still have unchecked ranges and `undecided` keys, where rows changed at
-every reading. Only a status of `:matched` says that the whole copy is good.
+every reading, or where a store holds a key more than once, which `report.repeated` lists. Only a
+status of `:matched` says that the whole copy is good.
 
 ## Connecting a store
 

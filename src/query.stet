@@ -23,7 +23,7 @@ pub type Query =
 pub type Reply = summary(Summary) | keys(List<RowKey>) | rows(List<Row>)
 
 // Why a reply wasn't used. Each of these would otherwise hide a bad row or blame a good one.
-pub type Refusal = not_needed | wrong_kind | unexpected_key(RowKey) | repeated_key(RowKey)
+pub type Refusal = not_needed | wrong_kind | unexpected_key(RowKey)
 
 Refusal is Shown {
   fn text(self) -> Text {
@@ -31,7 +31,6 @@ Refusal is Shown {
       :not_needed => "the check isn't waiting for a reply to this request"
       :wrong_kind => "the reply isn't of the kind that the query asks for"
       :unexpected_key(key) => "key {key} wasn't asked for; does the store order keys another way?"
-      :repeated_key(key) => "more than one row has the key {key}"
     }
   }
 }
@@ -54,27 +53,41 @@ internal fn Reply.into_keys(take self, query: Query) -> List<RowKey> fails Refus
   keys
 }
 
-internal fn Reply.into_rows(take self, query: Query) -> Map<RowKey, Row> fails Refusal {
-  claim if succeeds { (old self).holds(result) }
+// A reply's rows. If several have one key, `by_key` has the last, and `count` includes them all.
+internal data Rows { by_key: Map<RowKey, Row>, repeated: Set<RowKey>, count: Size }
+
+internal fn Reply.into_rows(take self, query: Query) -> Rows fails Refusal {
+  claim if succeeds { (old self).holds(result.by_key, result.repeated) }
 
   :rows(rows) = take self else fail :wrong_kind
-  var by_key = Map<RowKey, Row>()
+  count = rows.size
+  var by_key = Map<RowKey, Row>(), repeated = Set<RowKey>()
   spec given = rows
   for at, row in take rows {
     invariant every key: RowKey { identical(by_key.get(key), row_in(given[..at], key)) }
+    invariant every key: RowKey { by_key.has(key) == (copies_in(given[..at], key) > 0) }
+    invariant every key: RowKey { repeated.has(key) == (copies_in(given[..at], key) > 1) }
 
     if not query.covers(row.key) { fail :unexpected_key(row.key) }
-    if by_key.has(row.key) { fail :repeated_key(row.key) }
+    if by_key.has(row.key) { repeated.add(row.key) }
     by_key[row.key] = row
   }
 
-  by_key
+  Rows { by_key, repeated, count }
 }
 
-// Whether these are exactly the reply's rows, each under its own key.
-internal spec fn Reply.holds(self, by_key: Map<RowKey, Row>) -> Bool {
-  self is :rows(_) and every key: RowKey { identical(by_key.get(key), @row(key)) }
+// Whether these are exactly the reply's rows, each under its own key, and the keys that it repeats.
+internal spec fn Reply.holds(self, by_key: Map<RowKey, Row>, repeated: Set<RowKey>) -> Bool {
+  self is :rows(_) and every key: RowKey {
+    identical(by_key.get(key), @row(key)) and repeated.has(key) == @repeats(key)
+  }
 }
+
+internal spec fn Reply.repeats(self, key: RowKey) -> Bool {
+  self is :rows(rows) and copies_in(rows, key) > 1
+}
+
+spec fn copies_in(rows: [Row], key: RowKey) -> Int { rows.count(row => row.key == key) }
 
 internal spec fn Reply.row(self, key: RowKey) -> Row? {
   if self is :rows(rows) { row_in(rows, key) } else { none }

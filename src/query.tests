@@ -4,7 +4,7 @@ fn teens() -> KeyRange { KeyRange { from: id(13), until: id(20) } }
 
 test "rows are accepted in any order" {
   rows = Reply.rows([named(19, "Bo"), named(13, "Al")]).into_rows(:rows(teens(), 5))
-  expect rows == Map.of_pairs([(id(13), named(13, "Al")), (id(19), named(19, "Bo"))])
+  expect rows.by_key == Map.of_pairs([(id(13), named(13, "Al")), (id(19), named(19, "Bo"))])
 }
 
 test "a key that wasn't asked for is refused" {
@@ -13,9 +13,10 @@ test "a key that wasn't asked for is refused" {
   expect Reply.keys([id(12)]).into_keys(:every_nth_key(teens(), 2)) fails :unexpected_key(_)
 }
 
-test "two rows with one key are refused" {
-  twice = Reply.rows([named(13, "Al"), named(13, "Bo")])
-  expect twice.into_rows(:rows(teens(), 5)) fails :repeated_key(_)
+test "two rows with one key are both counted, and the key is noted" {
+  twice = Reply.rows([named(13, "Al"), named(14, "Cy"), named(13, "Bo")])
+  rows = twice.into_rows(:rows(teens(), 5))
+  expect rows.count == 3 and rows.repeated == Set.of([id(13)])
 }
 
 test "a reply of another kind is refused, even if it's empty" {

@@ -14,8 +14,10 @@ pub data Report {
   // These cover the key space exactly once. A mismatched span has at least one wrong row.
   spans: List<Span>,
   findings: List<Finding>,
-  // Rows that differed when they were last read, but may only have been in transit.
+  // Rows that differed when they were last read, but may only have been in transit or are repeated.
   undecided: List<RowKey>,
+  // The undecided keys for which a store returned more than one row.
+  repeated: List<RowKey> = [],
   // How many rows differed at first and then agreed.
   caught_up: Int,
 }
@@ -25,6 +27,7 @@ internal fn Report.of(segments: Partition<Segment>) -> Report {
     spans: spans_of(segments.merged_by(segment => segment.status())),
     findings: segments.values.flat_map(segment => segment.findings),
     undecided: segments.values.flat_map(segment => segment.suspects.map(suspect => suspect.key)),
+    repeated: segments.values.flat_map(segment => segment.repeated_keys()),
     caught_up: segments.values.sum(segment => segment.caught_up),
   }
 }
@@ -100,13 +103,14 @@ pub fn Report.groups(self) -> List<Group> { alteration.grouped(@alterations()) }
 // An overview for a person to read.
 Report is Shown {
   fn text(self) -> Text {
+    repeats = if @repeated.is_empty() { "" } else { "\n  with a repeated key: {tally(@repeated)}" }
     lines = [
       "status: {@status()}",
       "missing: {tally(@missing())}",
       "extra: {tally(@extra())}",
       "altered: {tally(@altered())}{@groups().map(group => "\n  {group}").join("")}",
       "caught up: {@caught_up}",
-      "undecided: {tally(@undecided)}",
+      "undecided: {tally(@undecided)}{repeats}",
       "unchecked ranges: {tally(@ranges(:unchecked))}",
     ]
 

@@ -3,7 +3,7 @@
 import bytes { Bytes }
 import ./key { KeyRange, RowKey }
 import ./options { Options }
-import ./query { Positive, Query, Refusal, Reply, Side }
+import ./query { Positive, Query, Refusal, Reply, Rows, Side }
 import ./row { Row, Summary }
 import ./suspect { Delay, Finding, Reading, Suspect, differ }
 
@@ -19,11 +19,17 @@ pub type Stage =
   | rereading_source(TargetRead)
   // Every row in the range has either agreed or been found wrong.
   | settled
-  // The range or its rows kept changing, for as long as the options allow.
+  // The range or its rows kept changing, or its replies kept falling short or repeating a key, for
+  // as long as the options allow.
   | given_up
 
 // The first half of a Reading.
-pub data TargetRead { rows: Map<RowKey, Row>, began: Moment, ended: Moment }
+pub data TargetRead {
+  rows: Map<RowKey, Row>,
+  began: Moment,
+  ended: Moment,
+  repeated: Set<RowKey> = Set(),
+}
 
 // How many rows each store's summary counted.
 pub data Counts { source: Size = 0, target: Size = 0 }
@@ -57,6 +63,10 @@ pub fn Segment.status(self) -> Status {
 }
 
 pub fn Segment.is_finished(self) -> Bool { @stage is :settled | :given_up }
+
+pub fn Segment.repeated_keys(self) -> List<RowKey> {
+  @suspects.filter(suspect => suspect.is_repeated).map(suspect => suspect.key)
+}
 
 // Returns what this segment needs from one store, if anything.
 pub fn Segment.query(self, side: Side, range: KeyRange, options: Options) -> Query? {
@@ -126,7 +136,7 @@ pub fn Segment.accept(edit self, take exchange: Exchange, options: Options) -> L
   // What's kept for the second half of a reading is what the target replied.
   claim if succeeds and @stage is :reading_source(target) | :rereading_source(target) {
     (old exchange).side is :target
-      and (old exchange).reply.holds(target.rows)
+      and (old exchange).reply.holds(target.rows, target.repeated)
       and target.began == (old exchange).began
       and target.ended == (old exchange).ended
   }
@@ -142,22 +152,22 @@ pub fn Segment.accept(edit self, take exchange: Exchange, options: Options) -> L
     }
     :reading_target => {
       rows = reply.into_rows(query)
-      if @is_whole(side, rows.size, options) {
-        @stage = :reading_source(TargetRead { rows, began, ended })
+      if @is_whole(side, rows.count, options) {
+        @stage = :reading_source(TargetRead.of(rows, began, ended))
       } else {
-        @start_over(side, rows.size, options)
+        @start_over(side, rows.count, options)
       }
     }
     :reading_source(target) => {
       rows = reply.into_rows(query)
-      if @is_whole(side, rows.size, options) {
+      if @is_whole(side, rows.count, options) {
         @watch(target.followed_by(rows, ended).suspects(), options)
       } else {
-        @start_over(side, rows.size, options)
+        @start_over(side, rows.count, options)
       }
     }
     :rereading_target(_) =>
-      @stage = :rereading_source(TargetRead { rows: reply.into_rows(query), began, ended })
+      @stage = :rereading_source(TargetRead.of(reply.into_rows(query), began, ended))
     :rereading_source(target) =>
       @judge_suspects(target.followed_by(reply.into_rows(query), ended), options)
     :settled | :given_up => panic("a finished segment needs neither side")
@@ -176,8 +186,13 @@ pub fn Segment.retry(edit self, options: Options) {
   if @suspects.is_empty() { @stage = :summarizing(none) } else { @watch(@suspects, options) }
 }
 
-fn TargetRead.followed_by(self, take source: Map<RowKey, Row>, ended: Moment) -> Reading {
-  Reading { target: @rows, source, began: @began, ended }
+fn TargetRead.of(take rows: Rows, began: Moment, ended: Moment) -> TargetRead {
+  TargetRead { rows: rows.by_key, began, ended, repeated: rows.repeated }
+}
+
+fn TargetRead.followed_by(self, take source: Rows, ended: Moment) -> Reading {
+  repeated = @repeated.union(source.repeated)
+  Reading { target: @rows, source: source.by_key, began: @began, ended, repeated }
 }
 
 fn Segment.compare_summaries(
@@ -297,7 +312,7 @@ spec fn is_listed(key: RowKey, suspects: [Suspect], findings: [Finding]) -> Bool
 }
 
 spec fn TargetRead.agrees_with(self, source: Reply, key: RowKey) -> Bool {
-  not differ(source.row(key), @rows.get(key))
+  not (differ(source.row(key), @rows.get(key)) or source.repeats(key) or @repeated.has(key))
 }
 
 // Whether this exchange completes two equal summaries, or a reading in which nothing differs.

@@ -21,9 +21,12 @@ pub data Reading {
   source: Map<RowKey, Row>,
   began: Moment,
   ended: Moment,
+  // The keys for which either store returned more than one row.
+  repeated: Set<RowKey> = Set(),
 }
 
 pub fn Reading.agrees_on(self, key: RowKey) -> Bool {
+  if @repeated.has(key) { return false }
   source = @source.get(key) else return not @target.has(key)
   @target.get(key) is some(target) and source.fields == target.fields
 }
@@ -34,8 +37,11 @@ pub type Suspect {
   pub readonly source: Row?,
   pub readonly target: Row?,
   pub readonly seen: Moment,
+  // A store had several rows with this key. There's no one row to judge, so for as long as that
+  // lasts, the key is neither cleared nor called wrong.
+  pub readonly is_repeated: Bool = false,
 }
-  claim differ(@source, @target)
+  claim @is_repeated or differ(@source, @target)
 
 pub Suspect is Bytes
 
@@ -62,28 +68,37 @@ pub fn Reading.suspects(self) -> List<Suspect> {
     @agrees_on(key) or any suspect in result { suspect.key == key }
   }
 
-  keys = (@source.keys() + @target.keys().filter(key => not @source.has(key))).sorted()
+  keys = Set.of(@source.keys() + @target.keys() + @repeated.keys()).keys().sorted()
   prove every key: RowKey { @agrees_on(key) or keys.has(key) }
   keys.filter_map(key => @suspect_at(key))
 }
 
 fn Reading.suspect_at(self, key: RowKey) -> Suspect? {
-  claim (result is not none) == differ(@source.get(key), @target.get(key))
+  claim (result is not none) == (@repeated.has(key) or differ(@source.get(key), @target.get(key)))
 
   if @agrees_on(key) { return none }
-  Suspect { key, source: @source.get(key), target: @target.get(key), seen: @ended }
+  Suspect {
+    key,
+    source: @source.get(key),
+    target: @target.get(key),
+    seen: @ended,
+    is_repeated: @repeated.has(key),
+  }
 }
 
 // Whether both sides are just as the suspect recorded them, including their versions.
 pub fn Reading.shows(self, suspect: Suspect) -> Bool {
-  @source.get(suspect.key) == suspect.source and @target.get(suspect.key) == suspect.target
+  @source.get(suspect.key) == suspect.source
+    and @target.get(suspect.key) == suspect.target
+    and @repeated.has(suspect.key) == suspect.is_repeated
 }
 
 pub type Verdict = caught_up | wrong(Finding) | undecided(Suspect)
 
 pub fn Suspect.judge(self, reading: Reading, delay: Delay) -> Verdict {
   claim (result is :caught_up) == reading.agrees_on(@key)
-  claim (result is :wrong(_)) == (reading.shows(self) and reading.began - @seen > delay)
+  claim (result is :wrong(_))
+    == (reading.shows(self) and not @is_repeated and reading.began - @seen > delay)
   claim if result is :wrong(finding) { finding.confirms(self, reading) }
   claim if result is :undecided(suspect) { suspect.key == @key and reading.shows(suspect) }
   claim if result is :undecided(suspect) { suspect == self or suspect.seen == reading.ended }
@@ -92,7 +107,7 @@ pub fn Suspect.judge(self, reading: Reading, delay: Delay) -> Verdict {
 
   // This is a new disagreement, which gets the whole delay to itself.
   if not reading.shows(self) { return :undecided(latest) }
-  if reading.began - @seen <= delay { return :undecided(self) }
+  if @is_repeated or reading.began - @seen <= delay { return :undecided(self) }
 
   :wrong(Finding {
     key: @key,
@@ -110,6 +125,7 @@ internal spec fn Finding.confirms(self, suspect: Suspect, reading: Reading) -> B
 
 internal spec fn Finding.began_as(self, suspect: Suspect) -> Bool {
   @key == suspect.key
+    and not suspect.is_repeated
     and identical(@source, suspect.source)
     and identical(@target, suspect.target)
     and @first_seen == suspect.seen

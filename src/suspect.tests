@@ -48,3 +48,17 @@ test "a change on either side starts the delay again" {
   verdict = stale_name().judge(reading_at(second(60), [source], [target]), 10s)
   expect verdict is :undecided(suspect) and suspect.seen == second(61)
 }
+
+test "a repeated key is neither cleared nor blamed, and gets a whole delay once it's single" {
+  (source, target) = ([named(1, "new")], [named(1, each("new", "old"))])
+  first = Reading { ..reading_at(second(0), source, target), repeated: Set.of([id(1)]) }
+  [suspect] = first.suspects() else panic("the key isn't a suspect")
+  expect suspect.judge(Reading { ..first, began: second(60) }, 10s) == :undecided(suspect)
+
+  verdict = suspect.judge(reading_at(second(60), source, target), 10s)
+  if source == target {
+    expect verdict is :caught_up
+  } else {
+    expect verdict is :undecided(latest) and latest.seen == second(61) and not latest.is_repeated
+  }
+}

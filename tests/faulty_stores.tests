@@ -1,13 +1,18 @@
 // Checks stores whose replies aren't all that they should be.
 
-import copycheck { Check, MemoryStore, Options, Query, Reply, Report, RowKey, Side }
+import copycheck { Check, MemoryStore, Options, Query, Reply, Report, Row, RowKey, Side, Summary }
 import /src/samples { id, named, numbered_store }
 
 // A check that takes more replies than this is taken to go on forever.
 const reply_limit = 100_000
 
 fn report_on(options: Options, run: fn(Side, Query) -> Reply) -> Report {
-  var check = Check(options), now = Moment.epoch()
+  var check = Check(options)
+  finish(edit check, run)
+}
+
+fn finish(edit check: Check, run: fn(Side, Query) -> Reply) -> Report {
+  var now = Moment.epoch()
   for _ in 0..reply_limit {
     match check.next(now, limit: 1) {
       :ask(requests) => check.answer(requests[0], run(requests[0].side, requests[0].query), now)
@@ -80,4 +85,84 @@ test "whatever the size of each store's pages, it finds exactly the damage that 
 
 fn keys_with(fates: [Fate], wanted: Fate) -> List<RowKey> {
   List.filled_by(fates.size, number => number).filter(number => fates[number] == wanted).map(id)
+}
+
+// Answers from a table that has no unique index. Its rows are in the order of their keys.
+fn run_on(table: [Row], query: Query) -> Reply {
+  rows = table.filter(row => query.covers(row.key))
+  match query {
+    :summary(_) => :summary(Summary.of(rows))
+    :every_nth_key(_, n) => {
+      var keys = List<RowKey>()
+      for at in n..rows.size by n { keys.push(rows[at].key) }
+      :keys(keys)
+    }
+    :rows(_, limit) => :rows(rows.first_items(limit))
+    :rows_by_key(_) => :rows(rows)
+  }
+}
+
+test "a key that's held twice is named, and doesn't hide the damage beside it" {
+  source = [named(1, "a"), named(2, "b"), named(3, "c")]
+  target = [named(1, "a"), named(1, each("a", "other")), named(2, "damaged"), named(3, "c")]
+  report = report_on(Options { delay: 1s }, (side, query) => {
+    run_on(if side is :source { source[..] } else { target[..] }, query)
+  })
+
+  expect report.altered() == [id(2)] and report.findings.size == 1
+  expect report.undecided == [id(1)] and report.repeated == [id(1)]
+  expect "{report}".contains("undecided: 1 (1)\n  with a repeated key: 1 (1)\n")
+}
+
+test "a repeated key keeps its range from matching, until it's mended and retried" {
+  faulty = each(Side.all)
+  (once, twice) = ([named(1, "a")], [named(1, "a"), named(1, "a")])
+  var check = Check(Options { delay: 1s })
+  report = finish(edit check, (side, query) => {
+    run_on(if side == faulty { twice[..] } else { once[..] }, query)
+  })
+
+  expect report.status() is :unchecked and report.repeated == [id(1)]
+
+  check.retry()
+  mended = finish(edit check, (_, query) => run_on(once, query))
+  expect mended.status() is :matched and mended.repeated.is_empty()
+}
+
+test "a key with more rows than the limit leaves its range unchecked, and the rest is checked" {
+  source = List.filled_by(40, number => named(number, "right"))
+  target = source[..5] + List.filled(20, named(5, "right")) + source[6..39]
+  report = report_on(Options { delay: 1s, row_limit: 4 }, (side, query) => {
+    run_on(if side is :source { source } else { target }, query)
+  })
+
+  expect report.missing() == [id(39)]
+  expect report.ranges(:unchecked) is [range] and range.has(id(5))
+}
+
+type Copies = Int where 0 <= it <= 3
+
+test "however many rows each key has, a check ends and accounts for every one that differs" (
+  copies: List<(Copies, Copies)>,
+  spare: Few,
+) {
+  var source = List<Row>(), target = List<Row>()
+  for number, (in_source, in_target) in copies {
+    source.grow_by(in_source, named(number, "right"))
+    target.grow_by(in_target, named(number, "right"))
+  }
+
+  // A range can always be split while no key has more than half of the limit.
+  report = report_on(Options { delay: 1s, row_limit: 5 + spare }, (side, query) => {
+    run_on(if side is :source { source } else { target }, query)
+  })
+
+  for number, pair in copies {
+    expect report.missing().has(id(number)) == (pair == (1, 0))
+    expect report.extra().has(id(number)) == (pair == (0, 1))
+    if pair.0 != pair.1 {
+      expect report.repeated.has(id(number)) == (max(pair.0, pair.1) > 1)
+      expect not report.ranges(:matched).any(range => range.has(id(number)))
+    }
+  }
 }
