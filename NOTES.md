@@ -1,6 +1,9 @@
 # Notes
 
 ## Open questions
+- Should a row be called wrong if it has no version? No number of readings can tell damage from a row
+  that changes and changes back in step with them, so rule 3 can't hold without its condition. Today
+  such a row is blamed, since otherwise stores with no versions could never be shown to differ.
 - Should a damaged row that's also written to constantly be called wrong? Its disagreement can't be
   told from a string of writes in transit, so today it's reported as undecided, and its range is
   never matched.
@@ -14,7 +17,9 @@
 1. Every key is in exactly one range, which is matched, mismatched or unchecked.
 2. A row is called wrong only after it was read from both stores, and the disagreement outlasted
    the allowed delay.
-3. A write that is only in transit is never reported as damage.
+3. A write that is only in transit is never reported as damage, if the target keeps to the delay and
+   each store gives the row a version that changes with every write. The versions needn't be alike.
+   A row needs none if no write ever gives it fields that it has had before.
 4. A range is called matched only if the two stores were seen to agree on it.
 5. Resuming a saved check never skips a range.
 

@@ -88,8 +88,11 @@ A store answers four queries. A range includes `from` and not `until`, and eithe
   reply with fewer rows than the range's summary counted is noticed, and the range is split until its
   rows fit. A short reply can't be noticed if new rows make up the count, or if it's to
   `:rows_by_key`.
-- **Versions.** If the source is being written to, set `Row.version` to something that changes with
-  every write. Without it, a row that changes and changes back in step with the check can be blamed.
+- **Versions.** If the source is being written to, set `Row.version` **in both stores** to something
+  that changes with every write. Each may use its own, but the target's has to change even if it
+  merges several writes that leave the row as it was. With no versions, a good row that changes and
+  changes back in step with the check can be blamed. With them on the source alone, one that's
+  deleted and put back can still be called extra, and with them on the target alone, missing.
 
 test/millions.stet checks 3 million rows, of which 20,100 are wrong, by reading 65,000 from the two
 stores. Optimized, that takes about 4 s and 33 MB, including the stores' work. Wrong rows are kept in
@@ -103,7 +106,7 @@ memory, so with all 3 million wrong it takes about 25 s and 4 GB.
 - A range becomes matched only by equal summaries from the two stores, or by replies in which its
   rows agree, or in which the rows that had differed now do.
 - The rule that judges a row never blames a write in transit, given that the target is at most the
-  delay behind, and that both stores carry the row's version.
+  delay behind, and that each store has a version of its own for the row.
 - Resuming a save gives back the same check, and a check is done only when every range has been
   settled or given up on.
 - A refused reply changes nothing, and no reply changes the status of a key outside its range.

@@ -3,34 +3,43 @@
 import ./src/check { Check }
 import ./src/key { RowKey }
 import ./src/row { Row }
-import ./src/suspect { Delay, Reading }
+import ./src/suspect { Delay, Reading, Suspect, differ }
 
 // A resumed check is the one that was saved, so it has all the same work left to do.
 pub proof fn resuming_skips_nothing(check: Check) { claim Check.resume(check.save()) == check }
 
-// One state of a row in the source, and how long it lasted. The row is none while it doesn't exist.
-pub data Period { row: Row?, from: Moment, until: Moment }
+// A row's fields, or none if there's no such row.
+pub type Contents = Map<Text, Text?>?
 
-// Whether these could be periods of one row's history. They don't overlap, and the row never
-// returns to an earlier value, which is what a version ensures. It may be deleted more than once.
+// What one write left in the source's row, and how long that lasted.
+pub data Period { contents: Contents, from: Moment, until: Moment }
+
+// Whether these could be periods of one row's history, in which it may return to an earlier value.
 spec fn are_of_one_history(a: Period, b: Period) -> Bool {
-  identical(a, b) or (a.until <= b.from or b.until <= a.from) and (a.row is none or a.row != b.row)
+  identical(a, b) or a.until <= b.from or b.until <= a.from
 }
 
 // When each side of a reading was really read, and which period of the source's history it saw.
 pub data Timing { target_at: Moment, target: Period, source_at: Moment, source: Period }
 
-// The source shows its current row, and the target one that was current at most `delay` ago.
+// The source shows its current fields, and the target some that were current at most `delay` ago.
 spec fn is_healthy(reading: Reading, timing: Timing, key: RowKey, delay: Delay) -> Bool {
   reading.began <= timing.target_at <= timing.source_at <= reading.ended
-    and identical(reading.source.get(key), timing.source.row)
+    and reading.source.get(key)?.fields == timing.source.contents
     and timing.source.from <= timing.source_at < timing.source.until
-    and identical(reading.target.get(key), timing.target.row)
+    and reading.target.get(key)?.fields == timing.target.contents
     and timing.target.from <= timing.target_at
     and timing.target_at - timing.target.until <= delay
 }
 
-// However the source is written to, a target that's only behind by the delay is never blamed.
+// Whether a store returns the same row twice only if both times it's showing the same write. A
+// version of its own ensures that. A deleted row has no version, so nothing is asked of those.
+spec fn tells_writes_apart(first: Row?, shown: Period, later: Row?, shown_later: Period) -> Bool {
+  first is none or first != later or identical(shown, shown_later)
+}
+
+// However the source is written to, if the target is only behind by the delay, a row that's held by
+// a store with versions is never blamed. So with versions in both stores, no row is.
 pub proof fn a_write_in_transit_is_not_damage(
   first: Reading,
   first_timing: Timing,
@@ -40,20 +49,50 @@ pub proof fn a_write_in_transit_is_not_damage(
   delay: Delay,
 ) {
   require is_healthy(first, first_timing, key, delay), is_healthy(later, later_timing, key, delay)
-  require are_of_one_history(first_timing.source, later_timing.source)
-  require are_of_one_history(first_timing.target, later_timing.target)
   require are_of_one_history(first_timing.source, later_timing.target)
 
+  spec source_has_versions = tells_writes_apart(
+    first.source.get(key),
+    first_timing.source,
+    later.source.get(key),
+    later_timing.source,
+  )
+  spec target_has_versions = tells_writes_apart(
+    first.target.get(key),
+    first_timing.target,
+    later.target.get(key),
+    later_timing.target,
+  )
+
   claim every suspect in first.suspects() {
-    if suspect.key == key { suspect.judge(later, delay) is not :wrong(_) }
+    if suspect.key == key and suspect.judge(later, delay) is :wrong(finding) {
+      (finding.source is none or not source_has_versions)
+        and (finding.target is none or not target_has_versions)
+        and not (source_has_versions and target_has_versions)
+    }
   } by {
     if suspect.key == key {
-      equality_carries_over(first_timing.source.row, suspect.source, later_timing.source.row)
-      equality_carries_over(first_timing.target.row, suspect.target, later_timing.target.row)
+      equality_carries_over(first.source.get(key), suspect.source, later.source.get(key))
+      equality_carries_over(first.target.get(key), suspect.target, later.target.get(key))
+      one_write_cannot_differ(
+        suspect,
+        first.source.get(key),
+        later.target.get(key),
+        first_timing.source.contents,
+      )
     }
   }
 }
 
 proof fn equality_carries_over(a: Row?, shared: Row?, b: Row?) {
   claim if a == shared and b == shared { a == b }
+}
+
+proof fn one_write_cannot_differ(suspect: Suspect, source: Row?, target: Row?, contents: Contents) {
+  claim if source == suspect.source
+      and target == suspect.target
+      and source?.fields == contents
+      and target?.fields == contents {
+    not differ(suspect.source, suspect.target)
+  }
 }

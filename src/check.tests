@@ -1,4 +1,5 @@
 import ./memory_store { MemoryStore }
+import ./row { Row }
 import ./samples { id, named, numbered_store, run_to_end, second }
 
 const small = Options { delay: 10s, row_limit: 8, fan_out: 4 }
@@ -149,4 +150,16 @@ test "a check ends though its last range never stops growing, and a retry can th
   check.retry()
   run_to_end(edit check, numbered_store(size), numbered_store(size))
   expect check.report().status() is :matched
+}
+
+test "a row that's put back and deleted again between readings is blamed only if it has no version" {
+  has_versions = each(true, false)
+  var target = MemoryStore(), check = Check(small)
+  for (now, version) in [(0, "1"), (0, "1"), (0, "1"), (11, "2"), (11, "2")] {
+    target.put(Row { ..named(0, "same"), version: if has_versions { some(version) } else { none } })
+    check.answer_all(MemoryStore(), target, now)
+  }
+
+  report = check.report()
+  expect (if has_versions { report.undecided } else { report.extra() }) == [id(0)]
 }

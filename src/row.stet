@@ -9,7 +9,7 @@ import ./key { RowKey }
 //
 // `version` is anything that changes with every write to the row, such as a transaction id. It's
 // only compared with an earlier read of the same store, to notice a row that changed and changed
-// back.
+// back. So both stores need one, but they needn't be alike.
 pub data Row { key: RowKey, fields: Map<Text, Text?>, version: Text? = none }
 
 // How many rows a store has in a range, and a fingerprint of their keys and fields. Any fingerprint

@@ -1,7 +1,7 @@
 // Checks a replica while it's being written to, through workers that are slow, lose replies, repeat
 // each other's work and outlive a crash.
 
-import copycheck { Check, MemoryStore, Options, Reply, Request, Row, RowKey }
+import copycheck { Check, Finding, MemoryStore, Options, Reply, Request, Row, RowKey }
 import random
 
 const delay = 10s
@@ -15,14 +15,43 @@ fn row_of(number: Int, value: Int, version: Int) -> Row {
   }
 }
 
+// Which stores have versions. `copied` gives the target the source's, and `own` its own.
+type Versions = copied | own | source_only | target_only
+
+// A store with no versions can't show that a row that only it holds was deleted and put back.
+fn Versions.excuses(self, finding: Finding) -> Bool {
+  match self {
+    :copied | :own => false
+    :source_only => finding.source is none
+    :target_only => finding.target is none
+  }
+}
+
+fn Versions.in_source(self, row: Row) -> Row {
+  if self is :target_only { Row { ..row, version: none } } else { row }
+}
+
+fn Versions.in_target(self, row: Row, writes_applied: Int) -> Row {
+  match self {
+    :copied => row
+    :own | :target_only => Row { ..row, version: "copy {writes_applied}" }
+    :source_only => Row { ..row, version: none }
+  }
+}
+
 // A write that has no row is a deletion.
 data Write { number: Int, row: Row?, arrives: Moment }
 
-fn apply(write: Write, edit store: MemoryStore) {
-  if write.row is some(row) { store.put(row) } else { store.remove(RowKey.of_int(write.number)) }
+fn apply(write: Write, edit store: MemoryStore, as_stored: fn(Row) -> Row) {
+  if write.row is some(row) {
+    store.put(as_stored(row))
+  } else {
+    store.remove(RowKey.of_int(write.number))
+  }
 }
 
 type Stores {
+  versions: Versions,
   source: MemoryStore = MemoryStore(),
   target: MemoryStore = MemoryStore(),
   in_transit: Deque<Write> = Deque(),
@@ -30,13 +59,13 @@ type Stores {
   writes: Int = 0,
 }
 
-fn Stores.new(edit rng: random.Rng) -> Stores {
-  var stores = Stores {}
+fn Stores.new(edit rng: random.Rng, versions: Versions) -> Stores {
+  var stores = Stores { versions }
   for number in 0..key_count {
     fate = rng.below(30)
-    if fate != 0 { stores.source.put(row_of(number, 0, 0)) }
+    if fate != 0 { stores.source.put(versions.in_source(row_of(number, 0, 0))) }
     if fate != 1 {
-      stores.target.put(row_of(number, if fate == 2 { 1 } else { 0 }, 0))
+      stores.target.put(versions.in_target(row_of(number, if fate == 2 { 1 } else { 0 }, 0), 0))
     }
 
     if fate <= 2 { stores.damaged.push(RowKey.of_int(number)) }
@@ -54,15 +83,23 @@ fn Stores.write(edit self, edit rng: random.Rng, now: Moment) {
   row: Row? = if rng.below(3) == 0 { none } else { row_of(number, rng.below(2), @writes) }
   lag = if rng.below(2) == 0 { delay } else { rng.below(delay.seconds()) * 1s }
   write = Write { number, row, arrives: now + lag }
-  apply(write, edit @source)
+  apply(write, edit @source, written => @versions.in_source(written))
   @in_transit.push_back(write)
 }
 
 fn Stores.replicate(edit self, now: Moment) {
   while @in_transit.first() is some(write) and write.arrives <= now {
-    apply(write, edit @target)
+    applied = @writes - @in_transit.size + 1
+    apply(write, edit @target, row => @versions.in_target(row, applied))
     _ = @in_transit.pop_front()
   }
+}
+
+// Returns the keys that a check calls wrong, less any that a lack of versions excuses.
+fn Stores.blamed_by(self, check: Check) -> List<RowKey> {
+  check.report().findings
+    .filter(finding => @damaged.has(finding.key) or not @versions.excuses(finding))
+    .map(finding => finding.key)
 }
 
 // A worker's request, with its reply once the store has been read.
@@ -115,7 +152,7 @@ fn World.advance_a_job(edit self) {
 fn World.save_and_inspect(edit self) {
   @saved = @check.save()
   report = @check.report()
-  expect report.findings.all(finding => @stores.damaged.has(finding.key))
+  expect @stores.blamed_by(@check).all(key => @stores.damaged.has(key))
   for number in -1..=key_count + 10 {
     key = RowKey.of_int(number)
     spans = report.spans.filter(span => span.range.has(key))
@@ -126,7 +163,7 @@ fn World.save_and_inspect(edit self) {
 
 test "all of the damage is found, and no write in transit is taken for it" (seed: u64) {
   var rng = random.new(seed)
-  stores = Stores(edit rng)
+  stores = Stores(edit rng, each(Versions.all))
   check = Check(Options { delay, row_limit: 1 + rng.below(8), fan_out: 2 + rng.below(3) })
 
   // Slow workers meet more writes, and quick ones would expose a wait that's a little too short.
@@ -134,12 +171,12 @@ test "all of the damage is found, and no write in transit is taken for it" (seed
   var world = World { rng, stores, saved: check.save(), check, tick }
 
   world.run_to_end(is_written_to: true)
-  expect world.check.report().findings.map(finding => finding.key) == world.stores.damaged
+  expect world.stores.blamed_by(world.check) == world.stores.damaged
 
   world.check.retry()
   world.save_and_inspect()
   world.run_to_end(is_written_to: false)
   report = world.check.report()
-  expect report.findings.map(finding => finding.key) == world.stores.damaged
+  expect world.stores.blamed_by(world.check) == world.stores.damaged
   expect report.undecided.is_empty() and report.ranges(:unchecked).is_empty()
 }
