@@ -22,6 +22,7 @@
    A row needs none if no write ever gives it fields that it has had before.
 4. A range is called matched only if the two stores were seen to agree on it.
 5. Resuming a saved check never skips a range.
+6. A check ends if its requests are answered, whatever rows the stores hold.
 
 ## Other rules
 - The delay runs from the end of one reading to the start of the next, and has to be exceeded. A

@@ -109,9 +109,13 @@ memory, so with all 3 million wrong it takes about 25 s and 4 GB.
   delay behind, and that each store has a version of its own for the row.
 - Resuming a save gives back the same check, and a check is done only when every range has been
   settled or given up on.
+- A check can't go on forever or stall. A reply to a request that's still needed is accepted if it's
+  of the right kind and has only keys that were asked about, and a wait always ends in requests.
+  Between retries, at most `5 * max_depth + 2 * max_rechecks + 4` replies are accepted about any one
+  key, whatever they say.
 - A refused reply changes nothing, and no reply changes the status of a key outside its range.
 
 The rest is only tested: that each query asks for the right keys and its reply is tied to it with the
-right times, that a check ends, that every wrong row reaches the report under the right heading, the
+right times, that every wrong row reaches the report under the right heading, the
 order of keys, fingerprints, patterns and groups, and the refusal of a damaged save. One test runs a
 check against a live replica, with lost and repeated replies and with crashes.

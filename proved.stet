@@ -1,12 +1,43 @@
 // Laws that span several calls. This file is only here for its proofs.
 
-import ./src/check { Check }
+import ./src/check { Check, Request, most_replies_for_a_key }
 import ./src/key { RowKey }
+import ./src/options { Options }
+import ./src/query { Reply }
 import ./src/row { Row }
 import ./src/suspect { Delay, Reading, Suspect, differ }
 
 // A resumed check is the one that was saved, so it has all the same work left to do.
 pub proof fn resuming_skips_nothing(check: Check) { claim Check.resume(check.save()) == check }
+
+// The arguments of one call of `answer`.
+pub data Answer { request: Request, reply: Reply, now: Moment }
+
+// A check can't go on forever: whatever the replies are, it accepts only so many about any one key.
+pub fn replies_run_out(
+  key: RowKey,
+  options: Options,
+  cuts: [RowKey],
+  answers: [Answer],
+) -> ProofOnly<Bool> {
+  claim result
+
+  var check = Check(options, cuts)
+  spec var accepted = 0
+  for answer in answers {
+    invariant accepted + check.replies_left(key) <= most_replies_for_a_key(options)
+
+    check.answer(answer.request, answer.reply, answer.now) catch _ { continue }
+    spec accepted += if answer.request.is_about(key) { 1 } else { 0 }
+  }
+
+  proof_only(accepted <= most_replies_for_a_key(options))
+}
+
+// Nor can it stall: once a wait is over, it has something to ask.
+pub proof fn a_wait_ends_in_requests(check: Check, now: Moment, later: Moment) {
+  claim if check.next(now) is :wait_until(due) and later >= due { check.next(later) is :ask(_) }
+}
 
 // A row's fields, or none if there's no such row.
 pub type Contents = Map<Text, Text?>?

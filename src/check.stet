@@ -43,6 +43,7 @@ pub type Step =
 // give some if a summary of a whole store would take too long for one query.
 pub fn Check.new(options: Options, cuts: [RowKey] = []) -> Check {
   claim every key: RowKey { result.status_of(key) is :unchecked }
+  claim every key: RowKey { result.replies_left(key) == most_replies_for_a_key(options) }
 
   var segments = Partition.whole(Segment())
   segments.cut_at_each(cuts)
@@ -58,14 +59,19 @@ pub fn Check.next(self, now: Moment, limit: Positive = 64) -> Step {
   claim (result is :done) == every segment in @segments.values { segment.is_finished() }
   claim if result is :ask(requests) { 1 <= requests.size <= limit }
   claim if result is :ask(requests) {
-    every request in requests { request.asked_at == now }
+    every request in requests { request.asked_at == now and @awaits(request) }
   }
 
-  claim if result is :wait_until(due) { due > now }
+  claim (result is :ask(_)) == @has_work_at(now)
+  claim if result is :wait_until(due) { due > now and @has_work_at(due) }
 
   var requests = List<Request>(), wake: Moment? = none
   for index, segment in @segments.values {
     invariant requests.size < limit and every request in requests { request.asked_at == now }
+    invariant every request in requests { @awaits(request) }
+    invariant requests.is_empty()
+      == every earlier in @segments.values[..index] { not earlier.is_due_at(now) }
+    invariant if wake is some(due) { due > now and @has_work_at(due) }
     invariant (requests.is_empty() and wake is none)
       == every earlier in @segments.values[..index] { earlier.is_finished() }
 
@@ -90,7 +96,14 @@ pub fn Check.next(self, now: Moment, limit: Positive = 64) -> Step {
 // Takes the reply to a request. The store has to be read after `next` returned the request, and not
 // from a cache or an older snapshot, and `now` has to be taken after that read.
 pub fn Check.answer(edit self, request: Request, take reply: Reply, now: Moment) fails Refusal {
+  claim succeeds == ((old self).awaits(request) and (old reply).fits(request.query))
   claim if fails { identical(self, old self) }
+  claim if succeeds {
+    every key: RowKey {
+      @replies_left(key) <= (old self).replies_left(key) - if request.is_about(key) { 1 } else { 0 }
+    }
+  }
+
   claim every key: RowKey {
     request.range.has(key) or @status_of(key) == (old self).status_of(key)
   }
@@ -126,6 +139,32 @@ pub fn Check.report(self) -> Report {
   claim every finding in result.findings { finding.confirmed - finding.first_seen > @options.delay }
 
   Report.of(@segments)
+}
+
+pub spec fn Request.is_about(self, key: RowKey) -> Bool { @range.has(key) }
+
+// Whether the check still needs a reply to this request.
+pub spec fn Check.awaits(self, request: Request) -> Bool {
+  any index, segment in @segments.values {
+    @segments.range(index) == request.range
+      and segment.query(request.side, request.range, @options) == request.query
+      and segment.waits_until(request.asked_at) is none
+  }
+}
+
+pub spec fn Check.has_work_at(self, now: Moment) -> Bool {
+  any segment in @segments.values { segment.is_due_at(now) }
+}
+
+// The most replies that the check may still accept about ranges that have this key.
+pub spec fn Check.replies_left(self, key: RowKey) -> Int {
+  claim result >= 0
+
+  @segments.value_at(key).replies_left(@options)
+}
+
+pub spec fn most_replies_for_a_key(options: Options) -> Int {
+  5 * options.max_depth + 4 + 2 * options.max_rechecks
 }
 
 pub data UnreadableSave {}

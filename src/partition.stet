@@ -30,6 +30,9 @@ pub fn Partition.find(self, key: RowKey) -> Int {
 // Returns the index of exactly this range, or none if it has since been cut.
 pub fn Partition.find_range(self, range: KeyRange) -> Int? {
   claim if result is some(index) { 0 <= index < @values.size and @range(index) == range }
+  claim every index in 0..@values.size {
+    if @range(index) == range { result == index }
+  }
 
   index = if range.from is some(from) { @find(from) } else { 0 }
   if @range(index) == range { index } else { none }

@@ -42,6 +42,16 @@ pub fn Query.covers(self, key: RowKey) -> Bool {
   }
 }
 
+// Whether a reply is of the kind that the query asks for, and has only keys that it asks about.
+pub spec fn Reply.fits(self, query: Query) -> Bool {
+  match self {
+    :summary(_) => query is :summary(_)
+    :keys(keys) => query is :every_nth_key(_, _) and every key in keys { query.covers(key) }
+    :rows(rows) => query is :rows(_, _) | :rows_by_key(_)
+      and every row in rows { query.covers(row.key) }
+  }
+}
+
 internal fn Reply.into_summary(take self) -> Summary fails Refusal {
   :summary(summary) = take self else fail :wrong_kind
   summary
@@ -57,6 +67,7 @@ internal fn Reply.into_keys(take self, query: Query) -> List<RowKey> fails Refus
 internal data Rows { by_key: Map<RowKey, Row>, repeated: Set<RowKey>, count: Size }
 
 internal fn Reply.into_rows(take self, query: Query) -> Rows fails Refusal {
+  claim succeeds == (old self is :rows(all) and every row in all { query.covers(row.key) })
   claim if succeeds { (old self).holds(result.by_key, result.repeated) }
 
   :rows(rows) = take self else fail :wrong_kind
@@ -64,6 +75,7 @@ internal fn Reply.into_rows(take self, query: Query) -> Rows fails Refusal {
   var by_key = Map<RowKey, Row>(), repeated = Set<RowKey>()
   spec given = rows
   for at, row in take rows {
+    invariant every earlier in given[..at] { query.covers(earlier.key) }
     invariant every key: RowKey { identical(by_key.get(key), row_in(given[..at], key)) }
     invariant every key: RowKey { by_key.has(key) == (copies_in(given[..at], key) > 0) }
     invariant every key: RowKey { repeated.has(key) == (copies_in(given[..at], key) > 1) }

@@ -107,6 +107,12 @@ pub fn Segment.waits_until(self, now: Moment) -> Moment? {
 // starts as a copy of this segment.
 pub fn Segment.accept(edit self, take exchange: Exchange, options: Options) -> List<RowKey>
     fails Refusal {
+  claim if (old self).awaits((old exchange).side, (old exchange).query, (old exchange).began) {
+    succeeds == (old exchange).reply.fits((old exchange).query)
+  }
+
+  claim if succeeds { @replies_left(options) < (old self).replies_left(options) }
+
   claim if succeeds and @stage is :settled and @findings.is_empty() {
     (old self).is_shown_to_match_by(old exchange)
   }
@@ -303,6 +309,40 @@ fn Segment.watch(edit self, take suspects: List<Suspect>, options: Options) {
   }
 
   @suspects = suspects
+}
+
+internal spec fn Segment.is_due_at(self, now: Moment) -> Bool {
+  not @is_finished() and @waits_until(now) is none
+}
+
+// Whether this segment is ready for the reply to a query of this kind, asked at this time.
+internal spec fn Segment.awaits(self, side: Side, query: Query, asked_at: Moment) -> Bool {
+  @needs(side) and @waits_until(asked_at) is none and match @stage {
+    :summarizing(_) => query is :summary(_)
+    :splitting(_, _) => query is :every_nth_key(_, _)
+    :reading_target | :reading_source(_) => query is :rows(_, _)
+    :rereading_target(_) | :rereading_source(_) => query is :rows_by_key(_)
+    :settled | :given_up => false
+  }
+}
+
+// The most replies that any one key in the range may still take. Each level of narrowing takes at
+// most two summaries, two reads and a split, and each recheck two reads.
+internal spec fn Segment.replies_left(self, options: Options) -> Int {
+  claim result >= 0 and (result == 0) == @is_finished()
+
+  levels = max(options.max_depth - @depth, 0)
+  rechecks = max(options.max_rechecks - @rechecks, 1)
+  after_reading = 5 * levels + 2 * options.max_rechecks
+  match @stage {
+    :summarizing(first) => after_reading + if first is none { 4 } else { 3 }
+    :reading_target => after_reading + 2
+    :reading_source(_) => after_reading + 1
+    :splitting(_, _) => 5 * max(levels, 1) + 2 * options.max_rechecks
+    :rereading_target(_) => 2 * rechecks
+    :rereading_source(_) => 2 * rechecks - 1
+    :settled | :given_up => 0
+  }
 }
 
 spec fn Segment.has_doubt_about(self, key: RowKey) -> Bool { is_listed(key, @suspects, @findings) }
