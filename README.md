@@ -107,6 +107,8 @@ memory, so with all 3 million wrong it takes about 25 s and 4 GB.
   rows agree, or in which the rows that had differed now do.
 - The rule that judges a row never blames a write in transit, given that the target is at most the
   delay behind, and that each store has a version of its own for the row.
+- No later reply or retry takes a finding back. Every finding reaches the report, under the right one
+  of missing, extra and altered, and so does every undecided key.
 - Resuming a save gives back the same check, and a check is done only when every range has been
   settled or given up on.
 - A check can't go on forever or stall. A reply to a request that's still needed is accepted if it's
@@ -116,6 +118,6 @@ memory, so with all 3 million wrong it takes about 25 s and 4 GB.
 - A refused reply changes nothing, and no reply changes the status of a key outside its range.
 
 The rest is only tested: that each query asks for the right keys and its reply is tied to it with the
-right times, that every wrong row reaches the report under the right heading, the
+right times, the
 order of keys, fingerprints, patterns and groups, and the refusal of a damaged save. One test runs a
 check against a live replica, with lost and repeated replies and with crashes.

@@ -8,6 +8,7 @@ import ./partition { Partition }
 import ./query { Positive, Query, Refusal, Reply, Side }
 import ./report { Report, covers_once }
 import ./segment { Exchange, Segment, Status }
+import ./suspect { Finding, includes }
 
 // A comparison of two stores. It reads neither them nor the clock: call `next` for requests, run
 // them, and pass each reply to `answer`.
@@ -98,6 +99,10 @@ pub fn Check.next(self, now: Moment, limit: Positive = 64) -> Step {
 pub fn Check.answer(edit self, request: Request, take reply: Reply, now: Moment) fails Refusal {
   claim succeeds == ((old self).awaits(request) and (old reply).fits(request.query))
   claim if fails { identical(self, old self) }
+  claim every finding: Finding {
+    if (old self).has_found(finding) { @has_found(finding) }
+  }
+
   claim if succeeds {
     every key: RowKey {
       @replies_left(key) <= (old self).replies_left(key) - if request.is_about(key) { 1 } else { 0 }
@@ -126,6 +131,9 @@ pub fn Check.answer(edit self, request: Request, take reply: Reply, now: Moment)
 // Gives another round to the rows and ranges that kept changing, for when the writes have died
 // down.
 pub fn Check.retry(edit self) {
+  claim every finding: Finding { @has_found(finding) == (old self).has_found(finding) }
+  claim every key: RowKey { @status_of(key) == (old self).status_of(key) }
+
   for index in 0..@segments.values.size {
     var segment = @segments.values[index]
     segment.retry(@options)
@@ -137,11 +145,23 @@ pub fn Check.retry(edit self) {
 pub fn Check.report(self) -> Report {
   claim every key: RowKey { covers_once(result.spans, key, @status_of(key)) }
   claim every finding in result.findings { finding.confirmed - finding.first_seen > @options.delay }
+  claim every finding: Finding { includes(result.findings, finding) == @has_found(finding) }
+  claim every key: RowKey { result.undecided.has(key) == @suspects(key) }
 
   Report.of(@segments)
 }
 
 pub spec fn Request.is_about(self, key: RowKey) -> Bool { @range.has(key) }
+
+pub spec fn Check.has_found(self, finding: Finding) -> Bool {
+  any segment in @segments.values { includes(segment.findings, finding) }
+}
+
+pub spec fn Check.suspects(self, key: RowKey) -> Bool {
+  any segment in @segments.values {
+    any suspect in segment.suspects { suspect.key == key }
+  }
+}
 
 // Whether the check still needs a reply to this request.
 pub spec fn Check.awaits(self, request: Request) -> Bool {

@@ -62,6 +62,10 @@ pub fn Partition.cut_at_each(edit self, cuts: [RowKey]) {
     any earlier in old @values { identical(value, earlier) }
   }
 
+  claim every earlier in old @values {
+    any value in @values { identical(value, earlier) }
+  }
+
   for cut in cuts { @cut_at(cut) }
 }
 

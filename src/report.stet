@@ -53,24 +53,53 @@ pub spec fn covers_once(spans: [Span], key: RowKey, status: Status) -> Bool {
 // still unchecked.
 pub fn Report.status(self) -> Status {
   claim (result is :matched) == every span in @spans { span.status is :matched }
+  claim (result is :mismatched) == any span in @spans { span.status is :mismatched }
 
   if @spans.any(span => span.status is :mismatched) { return :mismatched }
   if @spans.any(span => span.status is :unchecked) { :unchecked } else { :matched }
 }
 
 pub fn Report.ranges(self, status: Status) -> List<KeyRange> {
+  claim every span in @spans { span.status != status or result.has(span.range) }
+  claim every range in result { @spans.has(Span { range, status }) }
+
   @spans.filter(span => span.status == status).map(span => span.range)
 }
 
 // Keys that only the source has.
-pub fn Report.missing(self) -> List<RowKey> { @keys_where(finding => finding.target is none) }
+pub fn Report.missing(self) -> List<RowKey> {
+  claim every key: RowKey {
+    result.has(key) == @finds(key, in_source: true, in_target: false)
+  }
+
+  @keys_where(finding => finding.target is none)
+}
 
 // Keys that only the target has.
-pub fn Report.extra(self) -> List<RowKey> { @keys_where(finding => finding.source is none) }
+pub fn Report.extra(self) -> List<RowKey> {
+  claim every key: RowKey {
+    result.has(key) == @finds(key, in_source: false, in_target: true)
+  }
+
+  @keys_where(finding => finding.source is none)
+}
 
 // Keys that both have, with different fields.
 pub fn Report.altered(self) -> List<RowKey> {
+  claim every key: RowKey {
+    result.has(key) == @finds(key, in_source: true, in_target: true)
+  }
+
   @keys_where(finding => finding.source is not none and finding.target is not none)
+}
+
+// Whether there's a finding for this key, with a row in just these stores.
+pub spec fn Report.finds(self, key: RowKey, in_source: Bool, in_target: Bool) -> Bool {
+  any finding in @findings {
+    finding.key == key
+      and (finding.source is not none) == in_source
+      and (finding.target is not none) == in_target
+  }
 }
 
 fn Report.keys_where(self, is_wanted: fn(Finding) -> Bool) -> List<RowKey> {

@@ -5,7 +5,7 @@ import ./key { KeyRange, RowKey }
 import ./options { Options }
 import ./query { Positive, Query, Refusal, Reply, Rows, Side }
 import ./row { Row, Summary }
-import ./suspect { Delay, Finding, Reading, Suspect, differ }
+import ./suspect { Delay, Finding, Reading, Suspect, differ, includes }
 
 pub type Status = matched | mismatched | unchecked
 
@@ -113,6 +113,7 @@ pub fn Segment.accept(edit self, take exchange: Exchange, options: Options) -> L
 
   claim if succeeds { @replies_left(options) < (old self).replies_left(options) }
 
+  claim every finding in old @findings { includes(@findings, finding) }
   claim if succeeds and @stage is :settled and @findings.is_empty() {
     (old self).is_shown_to_match_by(old exchange)
   }
@@ -280,6 +281,7 @@ fn Segment.judge_suspects(edit self, reading: Reading, options: Options) {
           and any earlier in @suspects { finding.confirms(earlier, reading) }
     }
 
+    invariant every finding in old @findings { includes(@findings, finding) }
     invariant every latest in undecided {
       @suspects.has(latest) or reading.shows(latest) and latest.seen == reading.ended
     }

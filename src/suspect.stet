@@ -132,3 +132,8 @@ internal spec fn Finding.began_as(self, suspect: Suspect) -> Bool {
 }
 
 pub spec fn Finding.outlasted(self, delay: Delay) -> Bool { @confirmed - @first_seen > delay }
+
+// Like `has`, but it also tells apart rows whose fields are in another order.
+pub spec fn includes(findings: [Finding], wanted: Finding) -> Bool {
+  any finding in findings { identical(finding, wanted) }
+}
