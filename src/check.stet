@@ -5,9 +5,9 @@ import sha256
 import ./key { KeyRange, RowKey }
 import ./options { Options }
 import ./partition { Partition }
-import ./query { Positive, Query, Refusal, Reply, Side }
+import ./query { Exchange, Positive, Query, Refusal, Reply, Side }
 import ./report { Report, covers_once }
-import ./segment { Exchange, Segment, Status }
+import ./segment { Segment, Status }
 import ./suspect { Finding, includes }
 
 // A comparison of two stores. It reads neither them nor the clock: call `next` for requests, run

@@ -69,6 +69,7 @@ internal data Rows { by_key: Map<RowKey, Row>, repeated: Set<RowKey>, count: Siz
 internal fn Reply.into_rows(take self, query: Query) -> Rows fails Refusal {
   claim succeeds == (old self is :rows(all) and every row in all { query.covers(row.key) })
   claim if succeeds { (old self).holds(result.by_key, result.repeated) }
+  claim if succeeds { old self is :rows(all) and result.count == all.size }
 
   :rows(rows) = take self else fail :wrong_kind
   count = rows.size
@@ -106,6 +107,11 @@ internal spec fn Reply.row(self, key: RowKey) -> Row? {
 }
 
 spec fn row_in(rows: [Row], key: RowKey) -> Row? {
+  claim result is none or any row in rows { row.key == key }
+
   last = rows.last() else return none
   if last.key == key { last } else { row_in(rows[..rows.size - 1], key) }
 }
+
+// A query and its reply. The store was read between the two times.
+pub data Exchange { side: Side, query: Query, reply: Reply, began: Moment, ended: Moment }

@@ -1,9 +1,15 @@
 // The work on one range of keys: what to ask next, and what to make of each reply.
 
+part segment_evidence
+
 import bytes { Bytes }
+import ./evidence {
+  Sighting, is_logged, is_reading, is_whole, was_counted, was_seen_by, was_seen_to_agree,
+  was_shown_wrong, was_summarized,
+}
 import ./key { KeyRange, RowKey }
 import ./options { Options }
-import ./query { Positive, Query, Refusal, Reply, Rows, Side }
+import ./query { Exchange, Positive, Query, Refusal, Reply, Rows, Side }
 import ./row { Row, Summary }
 import ./suspect { Delay, Finding, Reading, Suspect, differ, includes }
 
@@ -37,9 +43,6 @@ pub data Counts { source: Size = 0, target: Size = 0 }
 fn Counts.on(self, side: Side) -> Size {
   if side is :source { @source } else { @target }
 }
-
-// A query and its reply. The store was read between the two times.
-pub data Exchange { side: Side, query: Query, reply: Reply, began: Moment, ended: Moment }
 
 pub type Segment {
   pub readonly stage: Stage = :summarizing(none),
@@ -119,24 +122,26 @@ pub fn Segment.accept(edit self, take exchange: Exchange, options: Options) -> L
   }
 
   claim every finding in @findings {
-    (old @findings).has(finding)
-      or (old self).is_shown_wrong_by(finding, old exchange, options.delay)
+    includes(old @findings, finding) or (old self).is_shown_wrong_by(finding, old exchange, options)
   }
 
   claim every suspect in @suspects {
-    (old @suspects).has(suspect) or (old self).is_shown_to_differ_by(suspect, old exchange)
+    (any earlier in old @suspects { identical(earlier, suspect) })
+      or (old self).is_shown_to_differ_by(suspect, old exchange, options)
   }
 
   // No row that differs is overlooked, or forgotten before it's seen to agree.
-  claim if succeeds and old @stage is :reading_source(target) and @stage is :rereading_target(_) {
-    every key: RowKey {
+  claim if succeeds and old @stage is :reading_source(target) and @has_compared_rows() {
+    (old self).completes_a_reading(old exchange, options) and every key: RowKey {
       @has_doubt_about(key) or target.agrees_with((old exchange).reply, key)
     }
   }
 
   claim every key: RowKey {
     if (old self).has_doubt_about(key) and not @has_doubt_about(key) {
-      old @stage is :rereading_source(target) and target.agrees_with((old exchange).reply, key)
+      old @stage is :rereading_source(target)
+        and (old self).completes_a_reading(old exchange, options)
+        and target.agrees_with((old exchange).reply, key)
     }
   }
 
@@ -146,6 +151,36 @@ pub fn Segment.accept(edit self, take exchange: Exchange, options: Options) -> L
       and (old exchange).reply.holds(target.rows, target.repeated)
       and target.began == (old exchange).began
       and target.ended == (old exchange).ended
+  }
+
+  // All that it knows is in any log that has the replies that it accepted.
+  claim every log: List<Exchange> {
+    every range: KeyRange {
+      if succeeds and (old self).is_ready_for(old exchange, log, range, options) {
+        @rests_on(log, range, options)
+      }
+    }
+  } by {
+    if succeeds and (old self).is_ready_for(old exchange, log, range, options) {
+      prove @stage_rests_on(log, range, options)
+      prove every suspect in @suspects { range.has(suspect.key) and was_sighted(suspect, log) } by {
+        a_new_suspect_was_sighted(old self, suspect, old exchange, log, range, options)
+      }
+
+      prove every finding in @findings {
+        range.has(finding.key) and was_shown_wrong(finding, options.delay, log)
+      } by {
+        a_new_finding_was_shown_wrong(old self, finding, old exchange, log, range, options)
+      }
+
+      prove if @has_compared_rows() {
+        every key: RowKey {
+          if range.has(key) { @has_doubt_about(key) or was_seen_to_agree(key, log) }
+        }
+      } by {
+        agreement_is_logged(old self, old exchange, log, range, options)
+      }
+    }
   }
 
   Exchange { side, query, reply, began, ended } = take exchange
@@ -186,6 +221,11 @@ pub fn Segment.accept(edit self, take exchange: Exchange, options: Options) -> L
 // Takes the work up again if it was given up on.
 pub fn Segment.retry(edit self, options: Options) {
   claim identical(@findings, old @findings) and @status() == (old self).status()
+  claim every log: List<Exchange> {
+    every range: KeyRange {
+      if (old self).rests_on(log, range, options) { @rests_on(log, range, options) }
+    }
+  }
 
   if @stage is not :given_up { return }
   @depth = 0
@@ -276,14 +316,17 @@ fn Segment.judge_suspects(edit self, reading: Reading, options: Options) {
   var undecided = List<Suspect>()
   for at, suspect in @suspects {
     invariant every finding in @findings {
-      (old @findings).has(finding)
+      includes(old @findings, finding)
         or finding.outlasted(options.delay)
           and any earlier in @suspects { finding.confirms(earlier, reading) }
     }
 
     invariant every finding in old @findings { includes(@findings, finding) }
     invariant every latest in undecided {
-      @suspects.has(latest) or reading.shows(latest) and latest.seen == reading.ended
+      any earlier in @suspects {
+        identical(earlier, latest)
+          or earlier.key == latest.key and reading.shows(latest) and latest.seen == reading.ended
+      }
     }
 
     invariant every earlier in old @findings { is_listed(earlier.key, undecided, @findings) }
@@ -354,7 +397,11 @@ spec fn is_listed(key: RowKey, suspects: [Suspect], findings: [Finding]) -> Bool
 }
 
 spec fn TargetRead.agrees_with(self, source: Reply, key: RowKey) -> Bool {
-  not (differ(source.row(key), @rows.get(key)) or source.repeats(key) or @repeated.has(key))
+  not (differ(source.row(key), @rows.get(key)) or @repeats_with(source, key))
+}
+
+spec fn TargetRead.repeats_with(self, source: Reply, key: RowKey) -> Bool {
+  @repeated.has(key) or source.repeats(key)
 }
 
 // Whether this exchange completes two equal summaries, or a reading in which nothing differs.
@@ -370,14 +417,29 @@ spec fn Segment.is_shown_to_match_by(self, exchange: Exchange) -> Bool {
   }
 }
 
-// Whether the suspect's rows are the ones in the reading that this exchange completes.
-spec fn Segment.is_shown_to_differ_by(self, suspect: Suspect, exchange: Exchange) -> Bool {
+// Whether this is the source's half of a reading, begun after the target's had ended.
+spec fn Segment.completes_a_reading(self, exchange: Exchange, options: Options) -> Bool {
   @stage is :reading_source(target) | :rereading_source(target)
     and exchange.side is :source
     and exchange.began >= target.ended
+    and exchange.reply is :rows(rows)
+    and (@stage is :rereading_source(_) or @counted.source <= rows.size <= options.row_limit)
+}
+
+// Whether the suspect's rows are the ones in the reading that this exchange completes.
+spec fn Segment.is_shown_to_differ_by(
+  self,
+  suspect: Suspect,
+  exchange: Exchange,
+  options: Options,
+) -> Bool {
+  @stage is :reading_source(target) | :rereading_source(target)
+    and @completes_a_reading(exchange, options)
     and exchange.reply.row(suspect.key) == suspect.source
     and target.rows.get(suspect.key) == suspect.target
+    and suspect.is_repeated == target.repeats_with(exchange.reply, suspect.key)
     and suspect.seen == exchange.ended
+    and (@stage is :reading_source(_) or any earlier in @suspects { earlier.key == suspect.key })
 }
 
 // Whether the finding's rows are a suspect's, and were read again from each side after the delay.
@@ -385,14 +447,14 @@ spec fn Segment.is_shown_wrong_by(
   self,
   finding: Finding,
   exchange: Exchange,
-  delay: Delay,
+  options: Options,
 ) -> Bool {
   @stage is :rereading_source(target)
-    and exchange.side is :source
-    and exchange.began >= target.ended
+    and @completes_a_reading(exchange, options)
     and exchange.reply.row(finding.key) == finding.source
     and target.rows.get(finding.key) == finding.target
+    and not target.repeats_with(exchange.reply, finding.key)
     and target.began == finding.confirmed
-    and finding.outlasted(delay)
+    and finding.outlasted(options.delay)
     and any suspect in @suspects { finding.began_as(suspect) }
 }

@@ -101,7 +101,9 @@ pub fn Suspect.judge(self, reading: Reading, delay: Delay) -> Verdict {
     == (reading.shows(self) and not @is_repeated and reading.began - @seen > delay)
   claim if result is :wrong(finding) { finding.confirms(self, reading) }
   claim if result is :undecided(suspect) { suspect.key == @key and reading.shows(suspect) }
-  claim if result is :undecided(suspect) { suspect == self or suspect.seen == reading.ended }
+  claim if result is :undecided(suspect) {
+    identical(suspect, self) or suspect.seen == reading.ended
+  }
 
   latest = reading.suspect_at(@key) else return :caught_up
 

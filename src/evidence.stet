@@ -1,0 +1,103 @@
+// What a log of replies shows. The claims of a check are stated in these terms, which use nothing
+// of its own state.
+
+import ./key { KeyRange, RowKey }
+import ./query { Exchange, Side }
+import ./row { Row, Summary }
+import ./suspect { Delay, Finding, differ }
+
+pub spec fn is_logged(exchange: Exchange, log: [Exchange]) -> Bool {
+  any logged in log { identical(logged, exchange) }
+}
+
+pub spec fn was_summarized(range: KeyRange, side: Side, summary: Summary, log: [Exchange]) -> Bool {
+  any logged in log {
+    logged.side == side and logged.query == :summary(range) and logged.reply == :summary(summary)
+  }
+}
+
+// Whether a store gave a summary of the range that counted no more rows than this.
+pub spec fn was_counted(range: KeyRange, side: Side, at_most: Int, log: [Exchange]) -> Bool {
+  any logged in log {
+    logged.side == side
+      and logged.query == :summary(range)
+      and logged.reply is :summary(summary)
+      and summary.count <= at_most
+  }
+}
+
+// Whether this is a reply of rows, with no sign of having been cut short.
+pub spec fn is_whole(exchange: Exchange, log: [Exchange]) -> Bool {
+  exchange.reply is :rows(rows) and exchange.reply.fits(exchange.query) and match exchange.query {
+    :rows(range, limit) => rows.size < limit and was_counted(range, exchange.side, rows.size, log)
+    :rows_by_key(_) => true
+    :summary(_) | :every_nth_key(_, _) => false
+  }
+}
+
+// Whether a store was asked for this key's row, and replied with one or none.
+pub spec fn reads(exchange: Exchange, side: Side, key: RowKey, log: [Exchange]) -> Bool {
+  exchange.side == side
+    and exchange.query.covers(key)
+    and is_whole(exchange, log)
+    and not exchange.reply.repeats(key)
+}
+
+// Whether a key was read from the target, and after that from the source.
+pub spec fn is_reading(target: Exchange, source: Exchange, key: RowKey, log: [Exchange]) -> Bool {
+  reads(target, :target, key, log)
+    and reads(source, :source, key, log)
+    and target.ended <= source.began
+}
+
+// Whether both stores gave the same summary of a range that has this key, or the same row for it.
+pub spec fn was_seen_to_agree(key: RowKey, log: [Exchange]) -> Bool {
+  any target in log {
+    any source in log {
+      are_equal_summaries(target, source, key)
+        or is_reading(target, source, key, log)
+          and not differ(source.reply.row(key), target.reply.row(key))
+    }
+  }
+}
+
+spec fn are_equal_summaries(target: Exchange, source: Exchange, key: RowKey) -> Bool {
+  target.side is :target
+    and source.side is :source
+    and target.query is :summary(range)
+    and range.has(key)
+    and source.query == target.query
+    and target.reply is :summary(_)
+    and source.reply == target.reply
+}
+
+// The two rows that a reading showed for a key.
+pub spec data Sighting { key: RowKey, source: Row?, target: Row? }
+
+pub spec fn shows(target: Exchange, source: Exchange, rows: Sighting, log: [Exchange]) -> Bool {
+  is_reading(target, source, rows.key, log)
+    and source.reply.row(rows.key) == rows.source
+    and target.reply.row(rows.key) == rows.target
+}
+
+pub spec fn was_seen_by(ended: Moment, rows: Sighting, log: [Exchange]) -> Bool {
+  any target in log {
+    any source in log { shows(target, source, rows, log) and source.ended == ended }
+  }
+}
+
+pub spec fn was_seen_from(began: Moment, rows: Sighting, log: [Exchange]) -> Bool {
+  any target in log {
+    any source in log { shows(target, source, rows, log) and target.began == began }
+  }
+}
+
+// Whether two readings showed the finding's rows, which differ, and the second began more than the
+// delay after the first had ended.
+pub spec fn was_shown_wrong(finding: Finding, delay: Delay, log: [Exchange]) -> Bool {
+  rows = Sighting { key: finding.key, source: finding.source, target: finding.target }
+  differ(finding.source, finding.target)
+    and was_seen_by(finding.first_seen, rows, log)
+    and was_seen_from(finding.confirmed, rows, log)
+    and finding.confirmed - finding.first_seen > delay
+}
