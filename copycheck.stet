@@ -47,3 +47,6 @@ pub type Alteration = alteration.Alteration
 pub type Group = alteration.Group
 pub type Cell = pattern.Cell
 pub type Pattern = pattern.Pattern
+
+// Only claims use this.
+pub type Exchange = query.Exchange

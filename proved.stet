@@ -1,9 +1,11 @@
 // Laws that span several calls. This file is only here for its proofs.
 
-import ./src/check { Check, Request, most_replies_for_a_key }
+import ./src/check { Check, Request, an_equal_check_rests_on_it_too, most_replies_for_a_key }
+import ./src/evidence { is_logged }
 import ./src/key { RowKey }
 import ./src/options { Options }
-import ./src/query { Reply }
+import ./src/query { Exchange, Reply }
+import ./src/report { Report }
 import ./src/row { Row }
 import ./src/suspect { Delay, Reading, Suspect, differ }
 
@@ -12,6 +14,43 @@ pub proof fn resuming_skips_nothing(check: Check) { claim Check.resume(check.sav
 
 // The arguments of one call of `answer`.
 pub data Answer { request: Request, reply: Reply, now: Moment }
+
+// Everything that a caller can do to change a check.
+pub type Call = answer(Answer) | retry | save_and_resume
+
+pub spec fn log_of(calls: [Call]) -> [Exchange] {
+  calls.filter_map(call => if call is :answer(given) {
+    some(given.request.exchange(given.reply, given.now))
+  } else {
+    none
+  })
+}
+
+// After any calls at all, the report says only what the replies and their times show.
+pub fn report_after(options: Options, cuts: [RowKey], calls: [Call]) -> Report {
+  claim succeeds and result.is_shown_by(log_of(calls), options.delay)
+
+  var check = Check(options, cuts)
+  for call in calls {
+    invariant check.options == options and check.rests_on(log_of(calls))
+
+    prove if call is :answer(given) {
+      is_logged(given.request.exchange(given.reply, given.now), log_of(calls))
+    }
+
+    match call {
+      :answer(given) => check.answer(given.request, given.reply, given.now) catch _ {}
+      :retry => check.retry()
+      :save_and_resume => {
+        resumed = Check.resume(check.save())
+        proof an_equal_check_rests_on_it_too(check, resumed, log_of(calls))
+        check = resumed
+      }
+    }
+  }
+
+  check.report()
+}
 
 // A check can't go on forever: whatever the replies are, it accepts only so many about any one key.
 pub fn replies_run_out(

@@ -2,12 +2,13 @@
 
 import bytes { Bytes }
 import sha256
+import ./evidence { is_logged, was_seen_to_agree }
 import ./key { KeyRange, RowKey }
 import ./options { Options }
 import ./partition { Partition }
 import ./query { Exchange, Positive, Query, Refusal, Reply, Side }
 import ./report { Report, covers_once }
-import ./segment { Segment, Status }
+import ./segment { Segment, Status, an_equal_segment_rests_on_it_too }
 import ./suspect { Finding, includes }
 
 // A comparison of two stores. It reads neither them nor the clock: call `next` for requests, run
@@ -45,6 +46,7 @@ pub type Step =
 pub fn Check.new(options: Options, cuts: [RowKey] = []) -> Check {
   claim every key: RowKey { result.status_of(key) is :unchecked }
   claim every key: RowKey { result.replies_left(key) == most_replies_for_a_key(options) }
+  claim every log: List<Exchange> { result.rests_on(log) }
 
   var segments = Partition.whole(Segment())
   segments.cut_at_each(cuts)
@@ -113,6 +115,12 @@ pub fn Check.answer(edit self, request: Request, take reply: Reply, now: Moment)
     request.range.has(key) or @status_of(key) == (old self).status_of(key)
   }
 
+  claim every log: List<Exchange> {
+    if (old self).rests_on(log) and is_logged(request.exchange(old reply, now), log) {
+      @rests_on(log)
+    }
+  }
+
   index = @segments.find_range(request.range) else fail :not_needed
   var segment = @segments.values[index]
   if segment.query(request.side, request.range, @options) != request.query { fail :not_needed }
@@ -133,6 +141,9 @@ pub fn Check.answer(edit self, request: Request, take reply: Reply, now: Moment)
 pub fn Check.retry(edit self) {
   claim every finding: Finding { @has_found(finding) == (old self).has_found(finding) }
   claim every key: RowKey { @status_of(key) == (old self).status_of(key) }
+  claim every log: List<Exchange> {
+    if (old self).rests_on(log) { @rests_on(log) }
+  }
 
   for index in 0..@segments.values.size {
     var segment = @segments.values[index]
@@ -147,14 +158,71 @@ pub fn Check.report(self) -> Report {
   claim every finding in result.findings { finding.confirmed - finding.first_seen > @options.delay }
   claim every finding: Finding { includes(result.findings, finding) == @has_found(finding) }
   claim every key: RowKey { result.undecided.has(key) == @suspects(key) }
+  claim every log: List<Exchange> {
+    if @rests_on(log) { result.is_shown_by(log, @options.delay) }
+  } by {
+    if @rests_on(log) {
+      prove every key: RowKey { result.may_give(@status_of(key), key, log) } by {
+        a_key_is_judged_in_its_own_range(self, key, log)
+        prove (any finding in result.findings { finding.key == key }) == @blames(key)
+      }
+    }
+  }
 
   Report.of(@segments)
 }
 
 pub spec fn Request.is_about(self, key: RowKey) -> Bool { @range.has(key) }
 
+// What's known of a read, from the times at which it was asked for and answered.
+pub spec fn Request.exchange(self, reply: Reply, now: Moment) -> Exchange {
+  Exchange { side: @side, query: @query, reply, began: @asked_at, ended: max(@asked_at, now) }
+}
+
+// Whether everything that the check knows is in this log of replies.
+pub spec fn Check.rests_on(self, log: [Exchange]) -> Bool {
+  every index, segment in @segments.values {
+    segment.rests_on(log, @segments.range(index), @options)
+  }
+}
+
+pub proof fn an_equal_check_rests_on_it_too(check: Check, other: Check, log: [Exchange]) {
+  require check.rests_on(log), other == check
+
+  claim other.rests_on(log)
+
+  prove every index, segment in other.segments.values {
+    segment.rests_on(log, other.segments.range(index), other.options)
+  } by {
+    an_equal_segment_rests_on_it_too(
+      check.segments.values[index],
+      segment,
+      log,
+      check.segments.range(index),
+      check.options,
+    )
+  }
+}
+
 pub spec fn Check.has_found(self, finding: Finding) -> Bool {
   any segment in @segments.values { includes(segment.findings, finding) }
+}
+
+spec fn Check.blames(self, key: RowKey) -> Bool {
+  any segment in @segments.values {
+    any finding in segment.findings { finding.key == key }
+  }
+}
+
+proof fn a_key_is_judged_in_its_own_range(check: Check, key: RowKey, log: [Exchange]) {
+  require check.rests_on(log)
+
+  claim if check.blames(key) { check.status_of(key) is :mismatched }
+  claim if check.suspects(key) { check.status_of(key) is not :matched }
+  claim check.status_of(key) is :unchecked
+    or was_seen_to_agree(key, log)
+    or check.blames(key)
+    or check.suspects(key)
 }
 
 pub spec fn Check.suspects(self, key: RowKey) -> Bool {

@@ -92,12 +92,52 @@ pub spec fn was_seen_from(began: Moment, rows: Sighting, log: [Exchange]) -> Boo
   }
 }
 
+pub spec fn rows_of(finding: Finding) -> Sighting {
+  Sighting { key: finding.key, source: finding.source, target: finding.target }
+}
+
 // Whether two readings showed the finding's rows, which differ, and the second began more than the
 // delay after the first had ended.
 pub spec fn was_shown_wrong(finding: Finding, delay: Delay, log: [Exchange]) -> Bool {
-  rows = Sighting { key: finding.key, source: finding.source, target: finding.target }
+  rows = rows_of(finding)
   differ(finding.source, finding.target)
     and was_seen_by(finding.first_seen, rows, log)
     and was_seen_from(finding.confirmed, rows, log)
     and finding.confirmed - finding.first_seen > delay
+}
+
+// Equal rows may have their fields in different orders, so the prover has to be told this.
+pub proof fn equal_rows_are_alike(a: Row?, b: Row?) {
+  claim if a == b { b == a }
+  claim if a == b {
+    every other: Row? { (other == a) == (other == b) }
+  }
+
+  claim if a == b {
+    every other: Row? { differ(other, a) == differ(other, b) }
+  }
+}
+
+pub proof fn equal_sightings_are_alike(a: Sighting, b: Sighting, at: Moment, log: [Exchange]) {
+  require b.key == a.key, b.source == a.source, b.target == a.target
+
+  claim if was_seen_by(at, a, log) { was_seen_by(at, b, log) }
+  claim if was_seen_from(at, a, log) { was_seen_from(at, b, log) }
+
+  equal_rows_are_alike(b.source, a.source)
+  equal_rows_are_alike(b.target, a.target)
+  prove every target in log {
+    every source in log {
+      if shows(target, source, a, log) { shows(target, source, b, log) }
+    }
+  }
+}
+
+pub proof fn equal_findings_are_alike(a: Finding, b: Finding, delay: Delay, log: [Exchange]) {
+  require b == a, was_shown_wrong(a, delay, log)
+
+  claim was_shown_wrong(b, delay, log)
+
+  equal_sightings_are_alike(rows_of(a), rows_of(b), a.first_seen, log)
+  equal_sightings_are_alike(rows_of(a), rows_of(b), a.confirmed, log)
 }

@@ -1,11 +1,13 @@
 // What a check has found so far.
 
 import ./alteration { Alteration, Group }
+import ./evidence { was_seen_to_agree, was_shown_wrong }
 import ./key { KeyRange, RowKey }
 import ./partition { Partition }
 import ./pattern { Pattern }
+import ./query { Exchange }
 import ./segment { Segment, Status }
-import ./suspect { Finding }
+import ./suspect { Delay, Finding }
 
 pub data Span { range: KeyRange, status: Status }
 
@@ -46,6 +48,24 @@ pub spec fn covers_once(spans: [Span], key: RowKey, status: Status) -> Bool {
   any index in 0..spans.size {
     spans[index].status == status
       and every other in 0..spans.size { spans[other].range.has(key) == (other == index) }
+  }
+}
+
+// Whether this log of replies bears out every finding, and the status of every key.
+pub spec fn Report.is_shown_by(self, log: [Exchange], delay: Delay) -> Bool {
+  (every finding in @findings { was_shown_wrong(finding, delay, log) }) and every span in @spans {
+    every key: RowKey {
+      if span.range.has(key) { @may_give(span.status, key, log) }
+    }
+  }
+}
+
+internal spec fn Report.may_give(self, status: Status, key: RowKey, log: [Exchange]) -> Bool {
+  is_wrong = any finding in @findings { finding.key == key }
+  match status {
+    :matched => was_seen_to_agree(key, log) and not is_wrong and not @undecided.has(key)
+    :mismatched => was_seen_to_agree(key, log) or is_wrong or @undecided.has(key)
+    :unchecked => not is_wrong
   }
 }
 

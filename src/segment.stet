@@ -4,8 +4,9 @@ part segment_evidence
 
 import bytes { Bytes }
 import ./evidence {
-  Sighting, is_logged, is_reading, is_whole, was_counted, was_seen_by, was_seen_to_agree,
-  was_shown_wrong, was_summarized,
+  Sighting, equal_findings_are_alike, equal_rows_are_alike, equal_sightings_are_alike, is_logged,
+  is_reading, is_whole, was_counted, was_seen_by, was_seen_to_agree, was_shown_wrong,
+  was_summarized,
 }
 import ./key { KeyRange, RowKey }
 import ./options { Options }
@@ -115,6 +116,12 @@ pub fn Segment.accept(edit self, take exchange: Exchange, options: Options) -> L
   }
 
   claim if succeeds { @replies_left(options) < (old self).replies_left(options) }
+
+  claim if succeeds {
+    every cut in result {
+      (old exchange).query.covers(cut) and @stage is :summarizing(none)
+    }
+  }
 
   claim every finding in old @findings { includes(@findings, finding) }
   claim if succeeds and @stage is :settled and @findings.is_empty() {

@@ -42,8 +42,11 @@ spec fn Segment.accounts_for(self, range: KeyRange, log: [Exchange]) -> Bool {
 }
 
 spec fn was_sighted(suspect: Suspect, log: [Exchange]) -> Bool {
-  rows = Sighting { key: suspect.key, source: suspect.source, target: suspect.target }
-  suspect.is_repeated or was_seen_by(suspect.seen, rows, log)
+  suspect.is_repeated or was_seen_by(suspect.seen, sighting_of(suspect), log)
+}
+
+spec fn sighting_of(suspect: Suspect) -> Sighting {
+  Sighting { key: suspect.key, source: suspect.source, target: suspect.target }
 }
 
 spec fn Counts.rests_on(self, log: [Exchange], range: KeyRange) -> Bool {
@@ -53,9 +56,12 @@ spec fn Counts.rests_on(self, log: [Exchange], range: KeyRange) -> Bool {
 spec fn TargetRead.is_from(self, exchange: Exchange, log: [Exchange]) -> Bool {
   exchange.side is :target
     and is_whole(exchange, log)
-    and exchange.reply.holds(@rows, @repeated)
     and @began == exchange.began
     and @ended == exchange.ended
+    and every key: RowKey {
+      exchange.reply.row(key) == @rows.get(key)
+        and exchange.reply.repeats(key) == @repeated.has(key)
+    }
 }
 
 // Whether the log backs this segment, and has this exchange, which is of the query that it asks.
@@ -98,7 +104,7 @@ proof fn a_reading_is_logged(
       and before.asks_for(key, range) {
     any logged in log {
       is_reading(logged, exchange, key, log)
-        and identical(logged.reply.row(key), target.rows.get(key))
+        and logged.reply.row(key) == target.rows.get(key)
         and logged.began == target.began
     }
   }
@@ -119,6 +125,9 @@ proof fn a_new_suspect_was_sighted(
   }
 
   a_reading_is_logged(before, suspect.key, exchange, log, range, options)
+  if before.stage is :reading_source(target) | :rereading_source(target) {
+    equal_rows_are_alike(target.rows.get(suspect.key), suspect.target)
+  }
 }
 
 proof fn a_new_finding_was_shown_wrong(
@@ -136,6 +145,9 @@ proof fn a_new_finding_was_shown_wrong(
   }
 
   a_reading_is_logged(before, finding.key, exchange, log, range, options)
+  if before.stage is :rereading_source(target) {
+    equal_rows_are_alike(target.rows.get(finding.key), finding.target)
+  }
 }
 
 proof fn agreement_is_logged(
@@ -164,5 +176,60 @@ proof fn agreement_is_logged(
     }
   } by {
     a_reading_is_logged(before, key, exchange, log, range, options)
+    if before.stage is :reading_source(target) | :rereading_source(target) {
+      prove every logged in log {
+        if logged.reply.row(key) == target.rows.get(key)
+            and not differ(exchange.reply.row(key), target.rows.get(key)) {
+          not differ(exchange.reply.row(key), logged.reply.row(key))
+        }
+      } by {
+        equal_rows_are_alike(logged.reply.row(key), target.rows.get(key))
+      }
+    }
   }
+}
+
+// A resumed segment is equal to the one that was saved, but its maps aren't known to be identical.
+internal proof fn an_equal_segment_rests_on_it_too(
+  segment: Segment,
+  other: Segment,
+  log: [Exchange],
+  range: KeyRange,
+  options: Options,
+) {
+  require segment.rests_on(log, range, options), other == segment
+
+  claim other.rests_on(log, range, options)
+
+  prove every at, suspect in other.suspects {
+    range.has(suspect.key) and was_sighted(suspect, log)
+  } by {
+    equal_sightings_are_alike(
+      sighting_of(segment.suspects[at]),
+      sighting_of(suspect),
+      suspect.seen,
+      log,
+    )
+  }
+
+  prove every at, finding in other.findings {
+    range.has(finding.key) and was_shown_wrong(finding, options.delay, log)
+  } by {
+    equal_findings_are_alike(segment.findings[at], finding, options.delay, log)
+  }
+
+  prove every key: RowKey { other.has_doubt_about(key) == segment.has_doubt_about(key) }
+
+  if segment.stage is :reading_source(saved) | :rereading_source(saved)
+      and other.stage is :reading_source(resumed) | :rereading_source(resumed) {
+    prove every logged in log {
+      if saved.is_from(logged, log) { resumed.is_from(logged, log) }
+    } by {
+      prove every key: RowKey { logged.reply.row(key) == resumed.rows.get(key) } by {
+        equal_rows_are_alike(resumed.rows.get(key), saved.rows.get(key))
+      }
+    }
+  }
+
+  prove other.stage_rests_on(log, range, options)
 }
