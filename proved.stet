@@ -1,13 +1,13 @@
 // Laws that span several calls. This file is only here for its proofs.
 
 import ./src/check { Check, Request, an_equal_check_rests_on_it_too, most_replies_for_a_key }
-import ./src/evidence { is_logged }
+import ./src/evidence { is_logged, was_seen_to_agree }
 import ./src/key { RowKey }
 import ./src/options { Options }
 import ./src/query { Exchange, Reply }
 import ./src/report { Report }
-import ./src/row { Row }
-import ./src/suspect { Delay, Reading, Suspect, differ }
+import ./src/suspect { Delay }
+import ./src/transit { Truth, a_healthy_row_with_a_version_is_not_blamed, has_versions, is_healthy }
 
 // A resumed check is the one that was saved, so it has all the same work left to do.
 pub proof fn resuming_skips_nothing(check: Check) { claim Check.resume(check.save()) == check }
@@ -26,7 +26,8 @@ pub spec fn log_of(calls: [Call]) -> [Exchange] {
   })
 }
 
-// After any calls at all, the report says only what the replies and their times show.
+// After any calls at all, the report says only what the replies and their times show. The next two
+// laws follow from that.
 pub fn report_after(options: Options, cuts: [RowKey], calls: [Call]) -> Report {
   claim succeeds and result.is_shown_by(log_of(calls), options.delay)
 
@@ -50,6 +51,52 @@ pub fn report_after(options: Options, cuts: [RowKey], calls: [Call]) -> Report {
   }
 
   check.report()
+}
+
+// The stores are called matched only if they were seen to agree on every key.
+pub proof fn a_match_overlooks_nothing(report: Report, log: [Exchange], delay: Delay) {
+  require report.is_shown_by(log, delay)
+
+  claim if report.status() is :matched {
+    report.findings.is_empty()
+      and report.undecided.is_empty()
+      and every key: RowKey { was_seen_to_agree(key, log) }
+  }
+
+  prove if report.findings.first() is some(finding) {
+    any span in report.spans { span.range.has(finding.key) }
+  }
+
+  prove if report.undecided.first() is some(key) {
+    any span in report.spans { span.range.has(key) }
+  }
+}
+
+// However the source is written to, if the target is only behind by the delay, a row that's held by
+// a store with versions is never blamed. So with versions in both stores, no row is.
+pub proof fn a_write_in_transit_is_not_damage(
+  report: Report,
+  log: [Exchange],
+  delay: Delay,
+  key: RowKey,
+  truths: [Truth],
+) {
+  require report.is_shown_by(log, delay), is_healthy(key, delay, log, truths)
+
+  spec source_has_versions = has_versions(:source, key, log, truths)
+  spec target_has_versions = has_versions(:target, key, log, truths)
+
+  claim every finding in report.findings {
+    if finding.key == key {
+      (finding.source is none or not source_has_versions)
+        and (finding.target is none or not target_has_versions)
+        and not (source_has_versions and target_has_versions)
+    }
+  } by {
+    if finding.key == key {
+      a_healthy_row_with_a_version_is_not_blamed(finding, delay, log, truths)
+    }
+  }
 }
 
 // A check can't go on forever: whatever the replies are, it accepts only so many about any one key.
@@ -76,93 +123,4 @@ pub fn replies_run_out(
 // Nor can it stall: once a wait is over, it has something to ask.
 pub proof fn a_wait_ends_in_requests(check: Check, now: Moment, later: Moment) {
   claim if check.next(now) is :wait_until(due) and later >= due { check.next(later) is :ask(_) }
-}
-
-// A row's fields, or none if there's no such row.
-pub type Contents = Map<Text, Text?>?
-
-// What one write left in the source's row, and how long that lasted.
-pub data Period { contents: Contents, from: Moment, until: Moment }
-
-// Whether these could be periods of one row's history, in which it may return to an earlier value.
-spec fn are_of_one_history(a: Period, b: Period) -> Bool {
-  identical(a, b) or a.until <= b.from or b.until <= a.from
-}
-
-// When each side of a reading was really read, and which period of the source's history it saw.
-pub data Timing { target_at: Moment, target: Period, source_at: Moment, source: Period }
-
-// The source shows its current fields, and the target some that were current at most `delay` ago.
-spec fn is_healthy(reading: Reading, timing: Timing, key: RowKey, delay: Delay) -> Bool {
-  reading.began <= timing.target_at <= timing.source_at <= reading.ended
-    and reading.source.get(key)?.fields == timing.source.contents
-    and timing.source.from <= timing.source_at < timing.source.until
-    and reading.target.get(key)?.fields == timing.target.contents
-    and timing.target.from <= timing.target_at
-    and timing.target_at - timing.target.until <= delay
-}
-
-// Whether a store returns the same row twice only if both times it's showing the same write. A
-// version of its own ensures that. A deleted row has no version, so nothing is asked of those.
-spec fn tells_writes_apart(first: Row?, shown: Period, later: Row?, shown_later: Period) -> Bool {
-  first is none or first != later or identical(shown, shown_later)
-}
-
-// However the source is written to, if the target is only behind by the delay, a row that's held by
-// a store with versions is never blamed. So with versions in both stores, no row is.
-pub proof fn a_write_in_transit_is_not_damage(
-  first: Reading,
-  first_timing: Timing,
-  later: Reading,
-  later_timing: Timing,
-  key: RowKey,
-  delay: Delay,
-) {
-  require is_healthy(first, first_timing, key, delay), is_healthy(later, later_timing, key, delay)
-  require are_of_one_history(first_timing.source, later_timing.target)
-
-  spec source_has_versions = tells_writes_apart(
-    first.source.get(key),
-    first_timing.source,
-    later.source.get(key),
-    later_timing.source,
-  )
-  spec target_has_versions = tells_writes_apart(
-    first.target.get(key),
-    first_timing.target,
-    later.target.get(key),
-    later_timing.target,
-  )
-
-  claim every suspect in first.suspects() {
-    if suspect.key == key and suspect.judge(later, delay) is :wrong(finding) {
-      (finding.source is none or not source_has_versions)
-        and (finding.target is none or not target_has_versions)
-        and not (source_has_versions and target_has_versions)
-    }
-  } by {
-    if suspect.key == key {
-      equality_carries_over(first.source.get(key), suspect.source, later.source.get(key))
-      equality_carries_over(first.target.get(key), suspect.target, later.target.get(key))
-      one_write_cannot_differ(
-        suspect,
-        first.source.get(key),
-        later.target.get(key),
-        first_timing.source.contents,
-      )
-    }
-  }
-}
-
-proof fn equality_carries_over(a: Row?, shared: Row?, b: Row?) {
-  claim if a == shared and b == shared { a == b }
-}
-
-proof fn one_write_cannot_differ(suspect: Suspect, source: Row?, target: Row?, contents: Contents) {
-  claim if source == suspect.source
-      and target == suspect.target
-      and source?.fields == contents
-      and target?.fields == contents {
-    not differ(suspect.source, suspect.target)
-  }
 }

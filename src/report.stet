@@ -53,11 +53,15 @@ pub spec fn covers_once(spans: [Span], key: RowKey, status: Status) -> Bool {
 
 // Whether this log of replies bears out every finding, and the status of every key.
 pub spec fn Report.is_shown_by(self, log: [Exchange], delay: Delay) -> Bool {
-  (every finding in @findings { was_shown_wrong(finding, delay, log) }) and every span in @spans {
-    every key: RowKey {
-      if span.range.has(key) { @may_give(span.status, key, log) }
+  (every finding in @findings { was_shown_wrong(finding, delay, log) })
+    and (every key: RowKey {
+      any span in @spans { span.range.has(key) }
+    })
+    and every span in @spans {
+      every key: RowKey {
+        if span.range.has(key) { @may_give(span.status, key, log) }
+      }
     }
-  }
 }
 
 internal spec fn Report.may_give(self, status: Status, key: RowKey, log: [Exchange]) -> Bool {
