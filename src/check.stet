@@ -139,6 +139,7 @@ pub fn Check.answer(edit self, request: Request, take reply: Reply, now: Moment)
 // Gives another round to the rows and ranges that kept changing, for when the writes have died
 // down.
 pub fn Check.retry(edit self) {
+  claim every segment in @segments.values { segment.stage is not :given_up }
   claim every finding: Finding { @has_found(finding) == (old self).has_found(finding) }
   claim every key: RowKey { @status_of(key) == (old self).status_of(key) }
   claim every log: List<Exchange> {
@@ -162,6 +163,18 @@ pub fn Check.report(self) -> Report {
     if @rests_on(log) { result.is_shown_by(log, @options.delay) }
   } by {
     if @rests_on(log) {
+      prove every segment in @segments.values {
+        if segment.findings.first() is some(finding) { includes(result.findings, finding) }
+      }
+
+      prove every index, segment in @segments.values {
+        if segment.status() is :mismatched { result.finds_one_in(@segments.range(index)) }
+      }
+
+      prove every span in result.spans {
+        span.status is not :mismatched or result.finds_one_in(span.range)
+      }
+
       prove every key: RowKey { result.may_give(@status_of(key), key, log) } by {
         a_key_is_judged_in_its_own_range(self, key, log)
         prove (any finding in result.findings { finding.key == key }) == @blames(key)

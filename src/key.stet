@@ -98,6 +98,12 @@ pub fn KeyRange.has(self, key: RowKey) -> Bool {
   not (@from is some(from) and key < from) and not (@until is some(until) and key >= until)
 }
 
+pub spec fn KeyRange.is_within(self, other: KeyRange) -> Bool {
+  every key: RowKey {
+    if @has(key) { other.has(key) }
+  }
+}
+
 KeyRange is Shown {
   fn text(self) -> Text {
     "{@from.map(key => "{key}") else ""}..{@until.map(key => "{key}") else ""}"

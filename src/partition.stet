@@ -89,12 +89,25 @@ pub fn Partition.merged_by<V: Owned + Copy, Label: Owned + Copy + Equal>(
   label_of: fn(V) -> Label,
 ) -> Partition<Label> {
   claim every key: RowKey { result.value_at(key) == label_of(@value_at(key)) }
+  claim every at, label in result.values {
+    any index, value in @values {
+      label == label_of(value) and @range(index).is_within(result.range(at))
+    }
+  }
 
   var merged = Partition.whole(label_of(@values[0]))
   for index, cut in @cuts {
     invariant if merged.cuts.last() is some(last) { index > 0 and last <= @cuts[index - 1] }
     invariant every key: RowKey {
       merged.value_at(key) == label_of(@values[min(@find(key), index)])
+    }
+
+    invariant every at, kept in merged.values {
+      any first in 0..=index {
+        kept == label_of(@values[first])
+          and merged.cuts.get(at - 1) == @cuts.get(first - 1)
+          and (at == merged.cuts.size or first < index and @cuts[first] <= merged.cuts[at])
+      }
     }
 
     label = label_of(@values[index + 1])
@@ -108,7 +121,7 @@ pub fn Partition.merged_by<V: Owned + Copy, Label: Owned + Copy + Equal>(
 // Gives a value to every key from `cut` on, which has to be past the other cuts.
 fn Partition.set_from(edit self, cut: RowKey, value: V) {
   proved require not (@cuts.last() is some(last) and last >= cut)
-  claim @cuts.last() == cut and identical(@values.last(), some(value))
+  claim @cuts == old @cuts + [cut] and identical(@values, old @values + [value])
   claim every key: RowKey {
     identical(@value_at(key), if key >= cut { value } else { (old self).value_at(key) })
   }

@@ -25,6 +25,12 @@ pub data Report {
 }
 
 internal fn Report.of(segments: Partition<Segment>) -> Report {
+  claim every span in result.spans {
+    any index, segment in segments.values {
+      segment.status() == span.status and segments.range(index).is_within(span.range)
+    }
+  }
+
   Report {
     spans: spans_of(segments.merged_by(segment => segment.status())),
     findings: segments.values.flat_map(segment => segment.findings),
@@ -36,6 +42,9 @@ internal fn Report.of(segments: Partition<Segment>) -> Report {
 
 fn spans_of(statuses: Partition<Status>) -> List<Span> {
   claim every key: RowKey { covers_once(result, key, statuses.value_at(key)) }
+  claim result.size == statuses.values.size and every index, span in result {
+    span.range == statuses.range(index) and span.status == statuses.values[index]
+  }
 
   List.filled_by(statuses.values.size, index => Span {
     range: statuses.range(index),
@@ -57,11 +66,16 @@ pub spec fn Report.is_shown_by(self, log: [Exchange], delay: Delay) -> Bool {
     and (every key: RowKey {
       any span in @spans { span.range.has(key) }
     })
+    and (every span in @spans { span.status is not :mismatched or @finds_one_in(span.range) })
     and every span in @spans {
       every key: RowKey {
         if span.range.has(key) { @may_give(span.status, key, log) }
       }
     }
+}
+
+internal spec fn Report.finds_one_in(self, range: KeyRange) -> Bool {
+  any finding in @findings { range.has(finding.key) }
 }
 
 internal spec fn Report.may_give(self, status: Status, key: RowKey, log: [Exchange]) -> Bool {

@@ -228,6 +228,7 @@ pub fn Segment.accept(edit self, take exchange: Exchange, options: Options) -> L
 // Takes the work up again if it was given up on.
 pub fn Segment.retry(edit self, options: Options) {
   claim identical(@findings, old @findings) and @status() == (old self).status()
+  claim @stage is not :given_up
   claim every log: List<Exchange> {
     every range: KeyRange {
       if (old self).rests_on(log, range, options) { @rests_on(log, range, options) }
