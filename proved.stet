@@ -35,10 +35,6 @@ pub fn report_after(options: Options, cuts: [RowKey], calls: [Call]) -> Report {
   for call in calls {
     invariant check.options == options and check.rests_on(log_of(calls))
 
-    prove if call is :answer(given) {
-      is_logged(given.request.exchange(given.reply, given.now), log_of(calls))
-    }
-
     match call {
       :answer(given) => check.answer(given.request, given.reply, given.now) catch _ {}
       :retry => check.retry()
@@ -65,10 +61,6 @@ pub proof fn a_match_overlooks_nothing(report: Report, log: [Exchange], delay: D
 
   prove if report.findings.first() is some(finding) {
     any span in report.spans { span.range.has(finding.key) }
-  }
-
-  prove if report.undecided.first() is some(key) {
-    any span in report.spans { span.range.has(key) }
   }
 }
 

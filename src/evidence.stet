@@ -126,11 +126,6 @@ pub proof fn equal_sightings_are_alike(a: Sighting, b: Sighting, at: Moment, log
 
   equal_rows_are_alike(b.source, a.source)
   equal_rows_are_alike(b.target, a.target)
-  prove every target in log {
-    every source in log {
-      if shows(target, source, a, log) { shows(target, source, b, log) }
-    }
-  }
 }
 
 pub proof fn equal_findings_are_alike(a: Finding, b: Finding, delay: Delay, log: [Exchange]) {

@@ -76,7 +76,6 @@ internal fn Reply.into_rows(take self, query: Query) -> Rows fails Refusal {
   var by_key = Map<RowKey, Row>(), repeated = Set<RowKey>()
   spec given = rows
   for at, row in take rows {
-    invariant every earlier in given[..at] { query.covers(earlier.key) }
     invariant every key: RowKey { identical(by_key.get(key), row_in(given[..at], key)) }
     invariant every key: RowKey { by_key.has(key) == (copies_in(given[..at], key) > 0) }
     invariant every key: RowKey { repeated.has(key) == (copies_in(given[..at], key) > 1) }

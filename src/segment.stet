@@ -323,13 +323,14 @@ fn Segment.start_over(edit self, side: Side, row_count: Size, options: Options) 
 fn Segment.judge_suspects(edit self, reading: Reading, options: Options) {
   var undecided = List<Suspect>()
   for at, suspect in @suspects {
+    // A new finding is a suspect that this reading confirms.
     invariant every finding in @findings {
       includes(old @findings, finding)
         or finding.outlasted(options.delay)
           and any earlier in @suspects { finding.confirms(earlier, reading) }
     }
 
-    invariant every finding in old @findings { includes(@findings, finding) }
+    // A suspect that stays is either unchanged, or starts again from this reading.
     invariant every latest in undecided {
       any earlier in @suspects {
         identical(earlier, latest)

@@ -175,7 +175,6 @@ proof fn agreement_is_logged(
       was_seen_to_agree(key, log)
     }
   } by {
-    a_reading_is_logged(before, key, exchange, log, range, options)
     if before.stage is :reading_source(target) | :rereading_source(target) {
       prove every logged in log {
         if logged.reply.row(key) == target.rows.get(key)

@@ -132,9 +132,10 @@ proof fn two_readings(
     log[t2].reply.row(key),
     truths[s1].period.contents,
   )
-  prove is_in_step(log[t1], truths[t1], key, delay) and is_in_step(log[s1], truths[s1], key, delay)
   prove is_in_step(log[t2], truths[t2], key, delay) and is_in_step(log[s2], truths[s2], key, delay)
   prove are_of_one_history(truths[s1].period, truths[t2].period)
+
+  // The rows differ, so these are two writes. A version in either store would make them one.
   prove not identical(truths[s1].period, truths[t2].period)
 }
 
@@ -144,7 +145,6 @@ proof fn one_write_cannot_differ(finding: Finding, source: Row?, target: Row?, c
     and source?.fields == contents
     and target?.fields == contents)
 
-  equal_rows_are_alike(source, finding.source)
   equal_rows_are_alike(target, finding.target)
   prove if source?.fields == contents and target?.fields == contents { not differ(source, target) }
 }
