@@ -27,3 +27,33 @@ test "groups are by field and pattern, with the largest first" {
     `name: letter case changed in 1 row (0: "Anna" -> "ANNA")`,
   ]
 }
+
+type Field = name | city
+type Value = upper | cut | nulled
+
+test "each alteration is in exactly one group, which is of its field and its pattern" (
+  changes: List<(Field, Value)>,
+) {
+  var alterations = List<Alteration>()
+  for number, (field, value) in changes {
+    after: Text? = match value {
+      :upper => "PARIS"
+      :cut => "Par"
+      :nulled => none
+    }
+
+    alterations.append(
+      between(row_with(number, [(field.name, "Paris")]), row_with(number, [(field.name, after)]))
+    )
+  }
+
+  groups = grouped(alterations)
+  expect groups.size == Set.of(changes).size
+  expect groups.flat_map(group => group.alterations).sorted_by(change => copy change.key)
+    == alterations
+  for group in groups {
+    expect group.alterations.all(
+      change => change.field == group.field and change.pattern == group.pattern
+    )
+  }
+}

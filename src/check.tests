@@ -163,3 +163,16 @@ test "a row that's put back and deleted again between readings is blamed only if
   report = check.report()
   expect (if has_versions { report.undecided } else { report.extra() }) == [id(0)]
 }
+
+test "a store that orders its keys another way is told so, and its range stays unchecked" {
+  var check = Check(small, [id(5)])
+  check.answer_all(numbered_store(2), numbered_store(1), 0)
+  request = check.requests()[0]
+  var message = ""
+  check.answer(request, :rows([named(7, "stray")]), second(0)) catch refusal {
+    message = "{refusal}"
+  }
+
+  expect message == "key 7 wasn't asked for; does the store order keys another way?"
+  expect check.requests().has(request) and check.status_of(id(1)) is :unchecked
+}
