@@ -8,7 +8,7 @@
   told from a string of writes in transit, so today it's reported as undecided, and its range is
   never matched.
 - Should a key that a store holds twice be called wrong? It's not missing, extra or altered, so today
-  it's reported as undecided and repeated, and its range is never matched once its rows are read.
+  it's reported as undecided and repeated, and its range isn't matched while it stays repeated.
 - Should the check ask again for the keys that a `:rows_by_key` reply leaves out? There's no count to
   hold that reply to, so today a row that's left out is taken not to exist. Asking until a reply is
   empty would cope with a store that cuts it short, but would cost every other store more queries.
@@ -22,7 +22,7 @@
    A row needs none if no write ever gives it fields that it has had before.
 4. A range is called matched only if the two stores were seen to agree on it.
 5. Resuming a saved check never skips a range.
-6. A check ends if its requests are answered, whatever rows the stores hold.
+6. A check ends if each request gets a reply that fits its query, whatever rows the stores hold.
 
 ## Other rules
 - The delay runs from the end of one reading to the start of the next, and has to be exceeded. A

@@ -57,15 +57,15 @@ reply doesn't fit its query or is `:not_needed` any more.
 |-|-|
 | `Check(options, cuts)` | Starts from the ranges between some keys, if one summary of a whole store would take too long. src/options.stet lists the options. |
 | `check.save()`, `Check.resume(saved)` | Turn a check into bytes and back, at any point. The bytes include the rows under inspection and the wrong ones, so guard them as you do the data. |
-| `check.retry()` | Gives another round to whatever kept changing. |
+| `check.retry()` | Gives another round to whatever was left unchecked or undecided. |
 | `check.report()` | Returns what's known so far. |
 | `report.status()`, `report.ranges(status)` | Say what's `:matched`, `:mismatched` or `:unchecked`. |
 | `report.missing()`, `extra()`, `altered()` | Return the wrong rows' keys. `report.findings` has the rows themselves. |
 | `report.by_field()`, `by_pattern()`, `groups()` | Group the alterations by field, by pattern or by both. src/pattern.stet lists the patterns. |
 
 A check that's `:done` may still have unchecked ranges and `undecided` keys, where rows changed at
-every reading, or where a store holds a key more than once, which `report.repeated` lists. Only a
-status of `:matched` says that the whole copy is good.
+every reading, where replies kept falling short, or where a store holds a key more than once, which
+`report.repeated` lists. Only a status of `:matched` says that the whole copy is good.
 
 ## Connecting a store
 
@@ -100,24 +100,43 @@ memory, so with all 3 million wrong it takes about 25 s and 4 GB.
 
 ## What's proved
 
+These hold after any series of answers, retries and resumes, whatever the replies are. proved.stet
+has the laws, and src/evidence.stet says what counts as a reading.
+
 - In every report, each possible key is in exactly one matched, mismatched or unchecked range.
-- A row is called wrong only if the replies from both stores showed it differing, and showed the same
-  two rows again in a reading that began more than the delay later.
-- A range becomes matched only by equal summaries from the two stores, or by replies in which its
-  rows agree, or in which the rows that had differed now do.
-- The rule that judges a row never blames a write in transit, given that the target is at most the
-  delay behind, and that each store has a version of its own for the row.
+- A row is called wrong only if your replies from both stores showed it differing, and showed the
+  same two rows again in a reading that was asked for more than the delay after the first was
+  answered.
+- A key is in a matched range only if your replies had equal summaries of a range around it, or the
+  same fields for it, or no row for it in either store. A reply doesn't count for a key that it
+  repeats, or if it reached its `limit`, or has fewer rows than that store's summaries of the range.
+- In a mismatched range, every key was seen to agree in that way, or is reported as wrong or
+  undecided, and at least one is wrong.
+- A write in transit is never blamed, if the target is at most the delay behind, replies are whole,
+  and each store's version changes with every write. If just one store has versions, a good row can
+  only be blamed when that store doesn't have it.
 - No later reply or retry takes a finding back. Every finding reaches the report, under the right one
   of missing, extra and altered, and so does every undecided key.
-- Resuming a save gives back the same check, and a check is done only when every range has been
+- Resuming a save gives back an equal check, and a check is done only when every range has been
   settled or given up on.
 - A check can't go on forever or stall. A reply to a request that's still needed is accepted if it's
   of the right kind and has only keys that were asked about, and a wait always ends in requests.
   Between retries, at most `5 * max_depth + 2 * max_rechecks + 4` replies are accepted about any one
-  key, whatever they say.
+  key.
 - A refused reply changes nothing, and no reply changes the status of a key outside its range.
 
-The rest is only tested: that each query asks for the right keys and its reply is tied to it with the
-right times, the
-order of keys, fingerprints, patterns and groups, and the refusal of a damaged save. One test runs a
-check against a live replica, with lost and repeated replies and with crashes.
+The proofs stop at your replies. They take your word for what each store held and when, and take
+equal summaries for equal rows. They're about calls that return: overflow and indexes are checked at
+run time.
+
+The rest is only tested:
+- That a check reaches a verdict instead of leaving a range unchecked or a row undecided, and how few
+  queries and rows that takes.
+- The order of keys and which keys a range has, which the proofs share with the code.
+- Fingerprints, `MemoryStore`, and the refusal of a damaged save.
+- In a report: patterns, groups, `repeated`, `caught_up`, the printed text, and that each list is in
+  order and has no key twice.
+
+One test runs a check against a live replica, with lost and repeated replies, with crashes, and with
+versions in one store or both. Others use stores that return pages or hold a key more than once. No
+real database has been tried.
