@@ -1,7 +1,7 @@
 import ./check { Check }
 import ./memory_store { MemoryStore }
 import ./options { Options }
-import ./samples { id, named, numbered_store, run_to_end }
+import ./samples { id, named, numbered_store, run_to_end, second }
 
 test "a new check has checked nothing" {
   report = Check(Options { delay: 1s }, [id(3)]).report()
@@ -78,4 +78,19 @@ test "a report groups its alterations, and gives an overview" {
     undecided: 0
     unchecked ranges: 0
     """
+}
+
+test "a wrong row that's confirmed later than its neighbors is still listed in key order" {
+  var source = numbered_store(3), check = Check(Options { delay: 1s })
+  while check.next(second(0)) is :ask(requests) {
+    for request in requests {
+      reply = (if request.side is :source { source } else { MemoryStore() }).run(request.query)
+      check.answer(request, reply, second(0))
+    }
+  }
+
+  // This write restarts the first row's delay.
+  source.put(named(0, "changed"))
+  run_to_end(edit check, source, MemoryStore())
+  expect check.report().missing() == [id(0), id(1), id(2)]
 }
