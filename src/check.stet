@@ -158,6 +158,7 @@ pub fn Check.report(self) -> Report {
   claim every key: RowKey { covers_once(result.spans, key, @status_of(key)) }
   claim every finding in result.findings { finding.confirmed - finding.first_seen > @options.delay }
   claim every finding: Finding { includes(result.findings, finding) == @has_found(finding) }
+  claim every i in 1..result.findings.size { result.findings[i - 1].key <= result.findings[i].key }
   claim every key: RowKey { result.undecided.has(key) == @suspects(key) }
   claim every log: List<Exchange> {
     if @rests_on(log) { result.is_shown_by(log, @options.delay) }

@@ -94,3 +94,44 @@ test "a wrong row that's confirmed later than its neighbors is still listed in k
   run_to_end(edit check, source, MemoryStore())
   expect check.report().missing() == [id(0), id(1), id(2)]
 }
+
+// For how many seconds of the check a row goes on being written to.
+type BusyFor = Int where 0 <= it <= 8
+
+test "whenever each row stops changing, every list is in key order and has no key twice" (
+  rows: List<(Fate, BusyFor)>,
+  row_limit: Few,
+) {
+  var check = Check(Options { delay: 500ms, row_limit: 2 * row_limit }), now = 0
+  while check.next(second(now)) is not :done {
+    var source = MemoryStore(), target = MemoryStore()
+    for number, (fate, busy_for) in rows {
+      row = named(number, "write {min(now, busy_for)}")
+      if fate is not :extra { source.put(row) }
+      if fate is not :missing {
+        target.put(if fate is :altered { named(number, "") } else { row })
+      }
+    }
+
+    while check.next(second(now)) is :ask(requests) {
+      for request in requests {
+        store = if request.side is :source { source } else { target }
+        check.answer(request, store.run(request.query), second(now))
+      }
+    }
+
+    report = check.report()
+    for keys in [
+      report.findings.map(finding => finding.key),
+      report.missing(),
+      report.extra(),
+      report.altered(),
+      report.alterations().map(change => change.key),
+      report.undecided,
+    ] {
+      expect keys == Set.of(keys).keys().sorted()
+    }
+
+    now += 1
+  }
+}
