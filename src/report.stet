@@ -7,7 +7,7 @@ import ./partition { Partition }
 import ./pattern { Pattern }
 import ./query { Exchange }
 import ./segment { Segment, Status }
-import ./suspect { Delay, Finding }
+import ./suspect { Delay, Finding, includes }
 
 pub data Span { range: KeyRange, status: Status }
 
@@ -31,9 +31,30 @@ internal fn Report.of(segments: Partition<Segment>) -> Report {
     }
   }
 
+  claim every finding: Finding {
+    includes(result.findings, finding)
+      == any segment in segments.values { includes(segment.findings, finding) }
+  }
+
+  claim every key: RowKey {
+    (any finding in result.findings { finding.key == key }) == any segment in segments.values {
+      any finding in segment.findings { finding.key == key }
+    }
+  }
+
+  claim every key: RowKey {
+    result.undecided.has(key) == any segment in segments.values {
+      any suspect in segment.suspects { suspect.key == key }
+    }
+  }
+
+  // A segment has its findings in the order that they were confirmed.
+  var findings = segments.values.flat_map(segment => segment.findings)
+  findings.sort_with((a, b) => a.key < b.key)
+
   Report {
     spans: spans_of(segments.merged_by(segment => segment.status())),
-    findings: segments.values.flat_map(segment => segment.findings),
+    findings,
     undecided: segments.values.flat_map(segment => segment.suspects.map(suspect => suspect.key)),
     repeated: segments.values.flat_map(segment => segment.repeated_keys()),
     caught_up: segments.values.sum(segment => segment.caught_up),
