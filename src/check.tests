@@ -90,6 +90,21 @@ test "a clock that's set back during a read doesn't shorten the delay" {
   expect check.next(second(101)) == :wait_until(second(110) + 1us)
 }
 
+test "nor can a slow reply from one recheck be used for the next after the clock is set back" {
+  var source = numbered_store(1), target = MemoryStore(), check = Check(small)
+  for _ in 0..3 { check.answer_all(source, target, 0) }
+  slow = check.requests(100)[0]
+  slow_reply = target.run(slow.query)
+
+  // The clock goes back to 50, and another worker's reading sees a write that's in transit.
+  source.put(Row { ..named(0, "in transit"), version: "2" })
+  for _ in 0..2 { check.answer_all(source, target, 50) }
+  check.answer(slow, slow_reply, second(51)) catch :not_needed {}
+
+  run_to_end(edit check, source, source)
+  expect check.report().missing().is_empty()
+}
+
 test "a check that's resumed after every answer carries on just as it would have" {
   source = numbered_store(40)
   var target = copy source, check = Check(small), now = second(0)
