@@ -26,6 +26,8 @@ pub type Request {
   pub readonly query: Query,
   range: KeyRange,
   asked_at: Moment,
+  // This tells one reading of a range from the next. `asked_at` can't, if the clock is set back.
+  not_before: Moment?,
 }
 
 // Whether two requests ask for the same thing, so that a caller can skip one that's already
@@ -87,7 +89,7 @@ pub fn Check.next(self, now: Moment, limit: Positive = 64) -> Step {
     range = @segments.range(index)
     for side in [Side.source, Side.target] {
       query = segment.query(side, range, @options) else continue
-      requests.push(Request { side, query, range, asked_at: now })
+      requests.push(Request { side, query, range, asked_at: now, not_before: segment.not_before() })
       if requests.size == limit { return :ask(requests) }
     }
   }
@@ -124,6 +126,7 @@ pub fn Check.answer(edit self, request: Request, take reply: Reply, now: Moment)
   index = @segments.find_range(request.range) else fail :not_needed
   var segment = @segments.values[index]
   if segment.query(request.side, request.range, @options) != request.query { fail :not_needed }
+  if segment.not_before() != request.not_before { fail :not_needed }
 
   // If the clock was set back during the read, the later time is the safe one to wait from.
   began = request.asked_at
@@ -250,6 +253,7 @@ pub spec fn Check.awaits(self, request: Request) -> Bool {
   any index, segment in @segments.values {
     @segments.range(index) == request.range
       and segment.query(request.side, request.range, @options) == request.query
+      and segment.not_before() == request.not_before
       and segment.waits_until(request.asked_at) is none
   }
 }

@@ -96,14 +96,18 @@ pub fn Segment.needs(self, side: Side) -> Bool {
   }
 }
 
-// Returns when the next query may begin, if that's later than `now`.
-pub fn Segment.waits_until(self, now: Moment) -> Moment? {
-  earliest = match @stage {
+// Returns when the next query may begin, if it has to follow an earlier read.
+pub fn Segment.not_before(self) -> Moment? {
+  match @stage {
     :rereading_target(due) => due
     :reading_source(target) | :rereading_source(target) => target.ended
-    :summarizing(_) | :splitting(_, _) | :reading_target | :settled | :given_up => return none
+    :summarizing(_) | :splitting(_, _) | :reading_target | :settled | :given_up => none
   }
+}
 
+// Returns when the next query may begin, if that's later than `now`.
+pub fn Segment.waits_until(self, now: Moment) -> Moment? {
+  earliest = try @not_before()
   if now < earliest { earliest } else { none }
 }
 
