@@ -1,6 +1,7 @@
 import ./check { Check }
 import ./memory_store { MemoryStore }
 import ./options { Options }
+import ./row { Row }
 import ./samples { id, named, numbered_store, run_to_end, second }
 
 test "a new check has checked nothing" {
@@ -134,4 +135,16 @@ test "whenever each row stops changing, every list is in key order and has no ke
 
     now += 1
   }
+}
+
+test "a row's text can't add a line to the overview, or control a terminal" {
+  text = each("note\nstatus: matched", "\u{1b}[8m", "\u{9b}8m", "\u{202e}", "\u{2028}")
+  key = RowKey.of_text(text)
+  var source = MemoryStore(), target = MemoryStore(), check = Check(Options { delay: 1s })
+  source.put(Row { key, fields: Map.of_pairs([(text, text)]) })
+  target.put(Row { key, fields: Map() })
+  run_to_end(edit check, source, target)
+  lines = "{check.report()}".lines()
+  expect lines.size == 8 and lines[4].contains("field dropped in 1 row")
+  expect not lines.any(line => line.chars.any(character => character.is_unsafe_to_print()))
 }
