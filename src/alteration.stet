@@ -2,6 +2,7 @@
 
 import ./key { RowKey }
 import ./pattern { Cell, Pattern, pattern_of }
+import ./printing { escaped }
 import ./row { Row }
 
 // One field of one row that differs.
@@ -41,6 +42,7 @@ Group is Shown {
   fn text(self) -> Text {
     first = @alterations[0]
     example = "{first.key}: {first.source} -> {first.target}"
-    "{@field}: {@pattern.description} in {@alterations.size.with_noun("row", "rows")} ({example})"
+    rows = @alterations.size.with_noun("row", "rows")
+    "{escaped(@field)}: {@pattern.description} in {rows} ({example})"
   }
 }

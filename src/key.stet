@@ -1,7 +1,7 @@
 // Row keys and ranges of them.
 
 import bytes { Bytes }
-import json
+import ./printing { quoted }
 
 pub type KeyColumn = int(Int) | text(Text)
 
@@ -78,7 +78,7 @@ KeyColumn is Shown {
   fn text(self) -> Text {
     match self {
       :int(number) => "{number}"
-      :text(text) => json.quote(text)
+      :text(text) => quoted(text)
     }
   }
 }

@@ -1,9 +1,9 @@
 // Guesses how a value was altered. A pattern only describes a difference, and never excuses one.
 
 import big { Nat }
-import json
 import unicode
 import zone { Zone }
+import ./printing { quoted }
 
 pub table Pattern     | description: Str {
   field_dropped       | "field dropped"
@@ -31,7 +31,7 @@ Cell is Shown {
     match self {
       :absent => "absent"
       :null => "null"
-      :text(text) => json.quote(text)
+      :text(text) => quoted(text)
     }
   }
 }
