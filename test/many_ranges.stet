@@ -1,33 +1,54 @@
-// Checks that the work of choosing a request doesn't grow with the number of ranges. The check is
-// timed against the store that answers it, turn by turn, so that a busy machine slows both alike.
+// Checks that the work for each reply doesn't grow with the number of ranges, however a caller runs
+// the loop. The check is timed against the stores, turn by turn, so that a busy machine slows both
+// alike.
 
-import copycheck { Check, MemoryStore, Options, Row, RowKey }
+import copycheck { Check, Delay, MemoryStore, Options, Positive, Row, RowKey }
+import random
 
 const row_count = 30_000
 
-fn main() {
-  // Every row is missing, and gets a range of its own.
-  var source = MemoryStore()
-  for id in 0..row_count { source.put(Row { key: RowKey.of_int(id), fields: Map() }) }
-  target = MemoryStore()
+// How a caller runs a check. It answers one request for each call of `next`, and a reply takes a
+// `tick` of its clock.
+data Caller { name: Str, limit: Positive, tick: Duration, delay: Delay }
 
-  var check = Check(Options { delay: 30s, row_limit: 1 }), now = Moment.epoch(), in_stores = 0s
+// Every row is missing, and gets a range of its own.
+fn is_quick_for(caller: Caller, source: MemoryStore) -> Bool {
+  target = MemoryStore()
   started = Clock.monotonic()
+  var check = Check(Options { delay: caller.delay, row_limit: 1 })
+  var now = Moment.epoch(), in_stores = 0s, rng = random.new(1)
   loop {
-    match check.next(now, limit: 1) {
+    match check.next(now, caller.limit) {
       :ask(requests) => {
+        request = requests[rng.below(requests.size)]
         asked = Clock.monotonic()
-        reply = (if requests[0].side is :source { source } else { target }).run(requests[0].query)
+        reply = (if request.side is :source { source } else { target }).run(request.query)
         in_stores += Clock.monotonic() - asked
-        check.answer(requests[0], reply, now)
+        now += caller.tick
+        check.answer(request, reply, now)
       }
-      :wait_until(due) => now = due
+      :wait_until(due) => now = due + 1s
       :done => break
     }
   }
 
   in_check = Clock.monotonic() - started - in_stores
-  Console.print("{in_check} in the check, and {in_stores} in the stores")
+  Console.print("{caller.name}: {in_check} in the check, and {in_stores} in the stores")
   if check.report().missing().size != row_count { panic("every row is missing") }
-  if in_check > 30 * in_stores { panic("the check was too slow") }
+  in_check <= 20 * in_stores
+}
+
+fn main() {
+  var source = MemoryStore()
+  for id in 0..row_count { source.put(Row { key: RowKey.of_int(id), fields: Map() }) }
+
+  too_slow = [
+    Caller { name: "a clock that stands still", limit: 1, tick: 0s, delay: 30s },
+    Caller { name: "no delay", limit: 1, tick: 1ms, delay: 0s },
+    Caller { name: "rechecks along the way", limit: 1, tick: 1ms, delay: 30s },
+    Caller { name: "a long delay", limit: 1, tick: 1ms, delay: 1h },
+    Caller { name: "a pool of workers", limit: 4, tick: 1ms, delay: 30s },
+  ].count(caller => not is_quick_for(caller, source))
+
+  if too_slow > 0 { panic("the check was too slow") }
 }
