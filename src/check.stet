@@ -13,12 +13,20 @@ import ./suspect { Finding, includes }
 
 // A comparison of two stores. It reads neither them nor the clock: call `next` for requests, run
 // them, and pass each reply to `answer`.
-pub type Check { pub readonly options: Options, internal readonly segments: Partition<Segment> }
+pub type Check {
+  pub readonly options: Options,
+  internal readonly segments: Partition<Segment>,
+  bookmark: Bookmark = Bookmark {},
+}
   claim every segment in @segments.values {
     every finding in segment.findings { finding.outlasted(@options.delay) }
   }
 
 Check is Bytes
+
+// The segment at which `next` starts to look for work, and the second in which it was put there.
+// It only saves time, since `next` goes round all the segments until it has enough requests.
+data Bookmark { index: Size = 0, second: Int = 0 }
 
 // A query to run on one of the stores.
 pub type Request {
@@ -71,15 +79,22 @@ pub fn Check.next(self, now: Moment, limit: Positive = 64) -> Step {
   claim if result is :wait_until(due) { due > now and @has_work_at(due) }
 
   var requests = List<Request>(), wake: Moment? = none
-  for index, segment in @segments.values {
+  count = @segments.values.size
+  start = min(@bookmark.index, count)
+  for step in 0..count {
     invariant requests.size < limit and every request in requests { request.asked_at == now }
     invariant every request in requests { @awaits(request) }
-    invariant requests.is_empty()
-      == every earlier in @segments.values[..index] { not earlier.is_due_at(now) }
-    invariant if wake is some(due) { due > now and @has_work_at(due) }
-    invariant (requests.is_empty() and wake is none)
-      == every earlier in @segments.values[..index] { earlier.is_finished() }
+    invariant requests.is_empty() == every at, earlier in @segments.values {
+      steps_to(at, start, count) >= step or not earlier.is_due_at(now)
+    }
 
+    invariant if wake is some(due) { due > now and @has_work_at(due) }
+    invariant (requests.is_empty() and wake is none) == every at, earlier in @segments.values {
+      steps_to(at, start, count) >= step or earlier.is_finished()
+    }
+
+    index = if start + step < count { start + step } else { start + step - count }
+    segment = @segments.values[index]
     if segment.is_finished() { continue }
     if segment.waits_until(now) is some(due) {
       wake = min(due, wake else due)
@@ -96,6 +111,11 @@ pub fn Check.next(self, now: Moment, limit: Positive = 64) -> Step {
 
   if not requests.is_empty() { return :ask(requests) }
   if wake is some(due) { :wait_until(due) } else { :done }
+}
+
+// How far it is from `start` to `index`, going round a list of this size.
+spec fn steps_to(index: Int, start: Int, size: Int) -> Int {
+  if index >= start { index - start } else { index + size - start }
 }
 
 // Takes the reply to a request. The store has to be read after `next` returned the request, and not
@@ -137,6 +157,15 @@ pub fn Check.answer(edit self, request: Request, take reply: Reply, now: Moment)
   )
   @segments.set(index, segment)
   @segments.cut_at_each(cuts)
+  @bookmark = @bookmark.moved_on(@segments.values, index, ended)
+}
+
+// Passes the segments that are finished or waiting. It starts again from the first once a second,
+// to pick up the rechecks that have come due.
+fn Bookmark.moved_on(self, segments: [Segment], answered: Size, now: Moment) -> Bookmark {
+  var index = if now.seconds() == @second { min(@index, answered) } else { 0 }
+  while index < segments.size and not segments[index].is_due_at(now) { index += 1 }
+  Bookmark { index, second: now.seconds() }
 }
 
 // Gives another round to the rows and ranges that kept changing, for when the writes have died

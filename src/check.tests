@@ -72,6 +72,17 @@ test "the check sleeps until the first recheck is due" {
   expect check.requests(14).map(request => request.query) == [:rows_by_key(Set.of([id(0)]))]
 }
 
+test "a recheck that comes due isn't put off until the other ranges have been read" {
+  var check = Check(small, List.filled_by(100, number => id(number + 1)))
+  for now in 0..17 {
+    request = check.requests(now, 1)[0]
+    store = numbered_store(if request.side is :source { 1 } else { 0 })
+    check.answer(request, store.run(request.query), second(now))
+  }
+
+  expect check.report().missing() == [id(0)] and check.status_of(id(50)) is :unchecked
+}
+
 test "a reply from one recheck can't be used for the next" {
   var source = numbered_store(1), check = Check(small)
   for _ in 0..3 { check.answer_all(source, numbered_store(0), 0) }

@@ -111,6 +111,10 @@ pub fn Segment.waits_until(self, now: Moment) -> Moment? {
   if now < earliest { earliest } else { none }
 }
 
+pub fn Segment.is_due_at(self, now: Moment) -> Bool {
+  not @is_finished() and @waits_until(now) is none
+}
+
 // Takes the reply to `query`. Returns the keys at which to cut the range, and each piece then
 // starts as a copy of this segment.
 pub fn Segment.accept(edit self, take exchange: Exchange, options: Options) -> List<RowKey>
@@ -367,10 +371,6 @@ fn Segment.watch(edit self, take suspects: List<Suspect>, options: Options) {
   }
 
   @suspects = suspects
-}
-
-internal spec fn Segment.is_due_at(self, now: Moment) -> Bool {
-  not @is_finished() and @waits_until(now) is none
 }
 
 // Whether this segment is ready for the reply to a query of this kind, asked at this time.
