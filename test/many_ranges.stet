@@ -38,7 +38,18 @@ fn is_quick_for(caller: Caller, source: MemoryStore) -> Bool {
   in_check <= 20 * in_stores
 }
 
+fn time_to_start(cuts: [RowKey]) -> Duration {
+  started = Clock.monotonic()
+  if Check(Options { delay: 1s }, cuts).next(Moment.epoch()) is :done { panic("nothing was asked") }
+  Clock.monotonic() - started
+}
+
 fn main() {
+  cuts = List.filled_by(row_count, RowKey.of_int)
+  (in_order, reversed) = (time_to_start(cuts), time_to_start(cuts.reversed()))
+  Console.print("cuts: {in_order} in order, and {reversed} reversed")
+  if reversed > 20 * in_order + 1s { panic("unsorted cuts were too slow") }
+
   var source = MemoryStore()
   for id in 0..row_count { source.put(Row { key: RowKey.of_int(id), fields: Map() }) }
 
