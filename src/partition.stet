@@ -69,7 +69,8 @@ pub fn Partition.cut_at_each(edit self, cuts: [RowKey]) {
 
   claim @is_cut_from(old self, cuts)
 
-  for cut in cuts { @cut_at(cut) }
+  // In any other order, each cut would have to move the ranges that the earlier ones made.
+  for cut in cuts.sorted() { @cut_at(cut) }
 }
 
 // Whether each range has the value of an earlier one, and is all of it unless that had a cut.
