@@ -10,8 +10,18 @@
 - Should a key that a store holds twice be called wrong? It's not missing, extra or altered, so today
   it's reported as undecided and repeated, and its range isn't matched while it stays repeated.
 - Should the check ask again for the keys that a `:rows_by_key` reply leaves out? There's no count to
-  hold that reply to, so today a row that's left out is taken not to exist. Asking until a reply is
-  empty would cope with a store that cuts it short, but would cost every other store more queries.
+  hold that reply to, so today a row that's left out is taken not to exist, and a wrong row that both
+  stores leave out is counted as caught up. Asking until a reply is empty would cope with a store
+  that cuts it short, but would cost every other store more queries.
+- Should a range be matched if its summaries differed and its rows then agree? Today it is, since
+  that's how a write that has just arrived looks. But so does a short reply whose count new rows made
+  up, or a fingerprint of more than the fields. Waiting for equal summaries would catch those, but
+  would leave busy ranges unchecked.
+- Should a key with more rows than `row_limit` be named? Today its range is split in vain until
+  `max_depth`, and left unchecked along with the rows just after it, and a retry doesn't help.
+  Cutting just past the key would mend that, but queries would then have keys that no store supplied.
+- Should a caller be able to give up on a request? Today one that always fails is offered forever,
+  and if as many fail as the `limit` of `next`, no other range is checked either.
 
 ## Rules that must always hold
 1. Every key is in exactly one range, which is matched, mismatched or unchecked.
@@ -35,10 +45,12 @@
 - A repeated key is read again like any row that differs, and the other rows in its range are judged
   as usual. Where both stores repeat the same rows, their summaries are equal, so it may not be seen.
   A key with more than half of `row_limit` rows may leave a range unchecked, without being named.
+- While other ranges have work to do, a recheck that's due may wait up to a second longer.
 - A verdict is about the time of the reading. A matched range or a wrong row isn't looked at again,
   even after a resume or a retry.
 - A mismatched range has at least one wrong row, and may have good or undecided ones too.
 - A null, an empty text and an absent field all differ. The order of fields doesn't matter.
 - Each altered field gets one pattern, and truncation is the last to be tried. So `1.25` to `1.2` is
   rounded, and a lost trailing space is a change of whitespace.
+- A printed report escapes control characters and direction marks in keys, field names and values.
 - A save doesn't record which stores it's about, so the caller has to resume it on the same two.

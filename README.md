@@ -50,8 +50,9 @@ fn main() {
 
 Read the store after `next` returns the request, and not from a cache or an older snapshot. Take the
 time for `answer` after the read. Requests can run in any order or all at once, and each is offered
-until it's answered, so a failed query can just be dropped. `answer` fails, and changes nothing, if a
-reply doesn't fit its query or is `:not_needed` any more.
+until it's answered, so a failed query can just be dropped. A query that always fails keeps the check
+from ending, so limit your tries. `answer` fails, and changes nothing, if a reply doesn't fit its
+query or is `:not_needed` any more.
 
 | Call | What it does |
 |-|-|
@@ -87,7 +88,8 @@ A store answers four queries. A range includes `from` and not `until`, and eithe
 - **Replies** have to be whole. If your store returns pages, fetch them all, up to `limit`. A
   reply with fewer rows than the range's summary counted is noticed, and the range is split until its
   rows fit. A short reply can't be noticed if new rows make up the count, or if it's to
-  `:rows_by_key`.
+  `:rows_by_key`, and a bad row that it leaves out **may be called matched**. A `:rows_by_key` has at
+  most twice `row_limit` keys, so split it up if your store takes fewer at a time.
 - **Versions.** If the source is being written to, set `Row.version` **in both stores** to something
   that changes with every write. Each may use its own, but the target's has to change even if it
   merges several writes that leave the row as it was. With no versions, a good row that changes and
@@ -116,11 +118,11 @@ has the laws, and src/evidence.stet says what counts as a reading.
   and each store's version changes with every write. If just one store has versions, a good row can
   only be blamed when that store doesn't have it.
 - No later reply or retry takes a finding back. Every finding reaches the report, under the right one
-  of missing, extra and altered, and so does every undecided key.
+  of missing, extra and altered, and so does every undecided key. `report.findings` is in key order.
 - Resuming a save gives back an equal check, and a check is done only when every range has been
   settled or given up on.
-- A check can't go on forever or stall. A reply to a request that's still needed is accepted if it's
-  of the right kind and has only keys that were asked about, and a wait always ends in requests.
+- A check ends if you answer its requests. A reply to one that's still needed is accepted if it's of
+  the right kind and has only keys that were asked about, and a wait always ends in requests.
   Between retries, at most `5 * max_depth + 2 * max_rechecks + 4` replies are accepted about any one
   key.
 - A refused reply changes nothing, and no reply changes the status of a key outside its range.
@@ -131,11 +133,12 @@ run time.
 
 The rest is only tested:
 - That a check reaches a verdict instead of leaving a range unchecked or a row undecided, and how few
-  queries and rows that takes.
+  queries and rows and how little time that takes.
+- That a clock that's set back doesn't get a write in transit blamed.
 - The order of keys and which keys a range has, which the proofs share with the code.
 - Fingerprints, `MemoryStore`, and the refusal of a damaged save.
-- In a report: patterns, groups, `repeated`, `caught_up`, the printed text, and that each list is in
-  order and has no key twice.
+- In a report: patterns, groups, `repeated`, `caught_up`, the printed text, the order of the other
+  lists, and that no list has a key twice.
 
 One test runs a check against a live replica, with lost and repeated replies, with crashes, and with
 versions in one store or both. Others use stores that return pages or hold a key more than once. No
