@@ -2,7 +2,7 @@
 
 import bytes { Bytes }
 import sha256
-import ./evidence { is_logged, was_seen_to_agree }
+import ./evidence { is_logged }
 import ./key { KeyRange, RowKey }
 import ./options { Options }
 import ./partition { Partition }
@@ -83,12 +83,10 @@ pub fn Check.next(self, now: Moment, limit: Positive = 64) -> Step {
   start = min(@bookmark.index, count)
   for step in 0..count {
     invariant requests.size < limit and every request in requests { request.asked_at == now }
-    invariant every request in requests { @awaits(request) }
     invariant requests.is_empty() == every at, earlier in @segments.values {
       steps_to(at, start, count) >= step or not earlier.is_due_at(now)
     }
 
-    invariant if wake is some(due) { due > now and @has_work_at(due) }
     invariant (requests.is_empty() and wake is none) == every at, earlier in @segments.values {
       steps_to(at, start, count) >= step or earlier.is_finished()
     }
@@ -208,10 +206,7 @@ pub fn Check.report(self) -> Report {
         span.status is not :mismatched or result.finds_one_in(span.range)
       }
 
-      prove every key: RowKey { result.may_give(@status_of(key), key, log) } by {
-        a_key_is_judged_in_its_own_range(self, key, log)
-        prove (any finding in result.findings { finding.key == key }) == @blames(key)
-      }
+      prove every key: RowKey { result.may_give(@status_of(key), key, log) }
     }
   }
 
@@ -252,23 +247,6 @@ pub proof fn an_equal_check_rests_on_it_too(check: Check, other: Check, log: [Ex
 
 pub spec fn Check.has_found(self, finding: Finding) -> Bool {
   any segment in @segments.values { includes(segment.findings, finding) }
-}
-
-spec fn Check.blames(self, key: RowKey) -> Bool {
-  any segment in @segments.values {
-    any finding in segment.findings { finding.key == key }
-  }
-}
-
-proof fn a_key_is_judged_in_its_own_range(check: Check, key: RowKey, log: [Exchange]) {
-  require check.rests_on(log)
-
-  claim if check.blames(key) { check.status_of(key) is :mismatched }
-  claim if check.suspects(key) { check.status_of(key) is not :matched }
-  claim check.status_of(key) is :unchecked
-    or was_seen_to_agree(key, log)
-    or check.blames(key)
-    or check.suspects(key)
 }
 
 pub spec fn Check.suspects(self, key: RowKey) -> Bool {

@@ -133,6 +133,8 @@ proof fn two_readings(
     truths[s1].period.contents,
   )
   prove is_in_step(log[t2], truths[t2], key, delay) and is_in_step(log[s2], truths[s2], key, delay)
+
+  // The source's first read and the target's second show one write, or two that don't overlap.
   prove are_of_one_history(truths[s1].period, truths[t2].period)
 
   // The rows differ, so these are two writes. A version in either store would make them one.
