@@ -1,36 +1,8 @@
 // Checks stores whose replies aren't all that they should be.
 
-import copycheck { Check, MemoryStore, Options, Query, Reply, Report, Row, RowKey, Side, Summary }
+import copycheck { Check, MemoryStore, Options, Row, RowKey, Side }
+import ./harness { finish, first_page, report_on, run_on }
 import /src/samples { id, named, numbered_store }
-
-// A check that takes more replies than this is taken to go on forever.
-const reply_limit = 100_000
-
-fn report_on(options: Options, run: fn(Side, Query) -> Reply) -> Report {
-  var check = Check(options)
-  finish(edit check, run)
-}
-
-fn finish(edit check: Check, run: fn(Side, Query) -> Reply) -> Report {
-  var now = Moment.epoch()
-  for _ in 0..reply_limit {
-    match check.next(now, limit: 1) {
-      :ask(requests) => check.answer(requests[0], run(requests[0].side, requests[0].query), now)
-      :wait_until(due) => now = due
-      :done => return check.report()
-    }
-  }
-
-  panic("the check didn't end")
-}
-
-fn first_page(reply: Reply, page_size: Size) -> Reply {
-  match reply {
-    :rows(rows) => :rows(rows.first_items(page_size))
-    :keys(keys) => :keys(keys.first_items(page_size))
-    :summary(_) => reply
-  }
-}
 
 test "a bad row past the first page is found, if both stores cut their replies short" {
   source = numbered_store(200)
@@ -85,21 +57,6 @@ test "whatever the size of each store's pages, it finds exactly the damage that 
 
 fn keys_with(fates: [Fate], wanted: Fate) -> List<RowKey> {
   List.filled_by(fates.size, number => number).filter(number => fates[number] == wanted).map(id)
-}
-
-// Answers from a table that has no unique index. Its rows are in the order of their keys.
-fn run_on(table: [Row], query: Query) -> Reply {
-  rows = table.filter(row => query.covers(row.key))
-  match query {
-    :summary(_) => :summary(Summary.of(rows))
-    :every_nth_key(_, n) => {
-      var keys = List<RowKey>()
-      for at in n..rows.size by n { keys.push(rows[at].key) }
-      :keys(keys)
-    }
-    :rows(_, limit) => :rows(rows.first_items(limit))
-    :rows_by_key(_) => :rows(rows)
-  }
 }
 
 test "a key that's held twice is named, and doesn't hide the damage beside it" {
