@@ -1,6 +1,7 @@
 // Stores that misbehave, and a loop that runs a check on them.
 
 import copycheck { Check, Options, Query, Reply, Report, Row, RowKey, Side, Summary }
+import /src/samples { id, named }
 
 // A check that takes more replies than this is taken to go on forever.
 const reply_limit = 100_000
@@ -21,6 +22,13 @@ pub fn finish(edit check: Check, run: fn(Side, Query) -> Reply) -> Report {
   }
 
   panic("the check didn't end")
+}
+
+// Answers requests until the check first has to wait, so that a test can then change the stores.
+pub fn read_once(edit check: Check, run: fn(Side, Query) -> Reply) {
+  while check.next(Moment.epoch(), limit: 1) is :ask(requests) {
+    check.answer(requests[0], run(requests[0].side, requests[0].query), Moment.epoch())
+  }
 }
 
 pub fn first_page(reply: Reply, page_size: Size) -> Reply {
@@ -44,4 +52,34 @@ pub fn run_on(table: [Row], query: Query) -> Reply {
     :rows(_, limit) => :rows(rows.first_items(limit))
     :rows_by_key(_) => :rows(rows)
   }
+}
+
+pub fn rows_named(name: Str, from: Int, until: Int) -> List<Row> {
+  List.filled_by(until - from, at => Row { ..named(from + at, name), version: name })
+}
+
+pub fn ids(from: Int, until: Int) -> List<RowKey> {
+  List.filled_by(until - from, at => id(from + at))
+}
+
+// A table, and the most rows that it returns to a query by key.
+pub data Table { rows: List<Row>, cap: Size? = none }
+
+pub data Tables { source: Table, target: Table }
+
+pub fn Tables.run(self, side: Side, query: Query) -> Reply {
+  table = if side is :source { @source } else { @target }
+  reply = run_on(table.rows, query)
+  if query is :rows_by_key(_) and table.cap is some(cap) { first_page(reply, cap) } else { reply }
+}
+
+// Checks tables that are as `before` for the first reading, and as `after` from then on.
+pub fn report_on_change(options: Options, before: Tables, after: Tables) -> Report {
+  var check = Check(options)
+  read_once(edit check, (side, query) => before.run(side, query))
+  finish(edit check, (side, query) => after.run(side, query))
+}
+
+pub fn Tables.report(self, options: Options = Options { delay: 1s }) -> Report {
+  report_on_change(options, self, self)
 }
