@@ -26,21 +26,30 @@ pub spec fn was_counted(range: KeyRange, side: Side, at_most: Int, log: [Exchang
   }
 }
 
-// Whether this is a reply of rows, with no sign of having been cut short.
-pub spec fn is_whole(exchange: Exchange, log: [Exchange]) -> Bool {
-  exchange.reply is :rows(rows) and exchange.reply.fits(exchange.query) and match exchange.query {
-    :rows(range, limit) => rows.size < limit and was_counted(range, exchange.side, rows.size, log)
-    :rows_by_key(_) => true
+// Whether a reply says what its store has for this key. A range's rows do, if there's no sign that
+// they were cut short. A reply by key may leave out any rows but one, so it only says that a row
+// doesn't exist if it's empty.
+pub spec fn tells_of(exchange: Exchange, key: RowKey, log: [Exchange]) -> Bool {
+  exchange.query.covers(key) and match exchange.query {
+    :rows(_, _) => is_whole(exchange, log)
+    :rows_by_key(_) =>
+      exchange.reply is :rows(rows) and (rows.is_empty() or exchange.reply.row(key) is not none)
     :summary(_) | :every_nth_key(_, _) => false
   }
 }
 
+// Whether this is a reply of a range's rows, with no sign of having been cut short.
+pub spec fn is_whole(exchange: Exchange, log: [Exchange]) -> Bool {
+  exchange.query is :rows(range, limit)
+    and exchange.reply is :rows(rows)
+    and exchange.reply.fits(exchange.query)
+    and rows.size < limit
+    and was_counted(range, exchange.side, rows.size, log)
+}
+
 // Whether a store was asked for this key's row, and replied with one or none.
 pub spec fn reads(exchange: Exchange, side: Side, key: RowKey, log: [Exchange]) -> Bool {
-  exchange.side == side
-    and exchange.query.covers(key)
-    and is_whole(exchange, log)
-    and not exchange.reply.repeats(key)
+  exchange.side == side and tells_of(exchange, key, log) and not exchange.reply.repeats(key)
 }
 
 // Whether a key was read from the target, and after that from the source.
@@ -50,12 +59,15 @@ pub spec fn is_reading(target: Exchange, source: Exchange, key: RowKey, log: [Ex
     and target.ended <= source.began
 }
 
-// Whether both stores gave the same summary of a range that has this key, or the same row for it.
+// Whether both stores gave the same summary of a range that has this key, or the same row for it
+// among a range's rows. A reply by key never counts, since it may have left out a second copy.
 pub spec fn was_seen_to_agree(key: RowKey, log: [Exchange]) -> Bool {
   any target in log {
     any source in log {
       are_equal_summaries(target, source, key)
         or is_reading(target, source, key, log)
+          and is_whole(target, log)
+          and is_whole(source, log)
           and not differ(source.reply.row(key), target.reply.row(key))
     }
   }

@@ -21,10 +21,13 @@ spec fn Segment.stage_rests_on(self, log: [Exchange], range: KeyRange, options: 
     :summarizing(some((side, summary))) => was_summarized(range, side, summary, log)
     :reading_target => @counted.rests_on(log, range)
     :reading_source(target) => @counted.rests_on(log, range) and any logged in log {
-      target.is_from(logged, log) and logged.query == :rows(range, options.row_limit + 1)
+      target.is_from(logged)
+        and is_whole(logged, log)
+        and logged.query == :rows(range, options.row_limit + 1)
     }
     :rereading_source(target) => any logged in log {
-      target.is_from(logged, log)
+      target.is_from(logged)
+        and logged.query is :rows_by_key(_)
         and every suspect in @suspects { logged.query.covers(suspect.key) }
     }
     :summarizing(none) | :splitting(_, _) | :rereading_target(_) | :settled | :given_up => true
@@ -53,9 +56,10 @@ spec fn Counts.rests_on(self, log: [Exchange], range: KeyRange) -> Bool {
   was_counted(range, :source, @source, log) and was_counted(range, :target, @target, log)
 }
 
-spec fn TargetRead.is_from(self, exchange: Exchange, log: [Exchange]) -> Bool {
+spec fn TargetRead.is_from(self, exchange: Exchange) -> Bool {
   exchange.side is :target
-    and is_whole(exchange, log)
+    and exchange.reply is :rows(rows)
+    and rows.is_empty() == @rows.is_empty()
     and @began == exchange.began
     and @ended == exchange.ended
     and every key: RowKey {
@@ -222,7 +226,7 @@ internal proof fn an_equal_segment_rests_on_it_too(
   if segment.stage is :reading_source(saved) | :rereading_source(saved)
       and other.stage is :reading_source(resumed) | :rereading_source(resumed) {
     prove every logged in log {
-      if saved.is_from(logged, log) { resumed.is_from(logged, log) }
+      if saved.is_from(logged) { resumed.is_from(logged) }
     } by {
       prove every key: RowKey { logged.reply.row(key) == resumed.rows.get(key) } by {
         equal_rows_are_alike(resumed.rows.get(key), saved.rows.get(key))

@@ -1,7 +1,7 @@
 // Why a write in transit isn't blamed. This describes the stores as they really are, which a check
 // never sees, and is only here for its proofs.
 
-import ./evidence { equal_rows_are_alike, is_whole, rows_of, shows, was_shown_wrong }
+import ./evidence { equal_rows_are_alike, rows_of, shows, tells_of, was_shown_wrong }
 import ./key { RowKey }
 import ./query { Exchange, Side }
 import ./row { Row }
@@ -28,15 +28,11 @@ spec fn is_in_step(exchange: Exchange, truth: Truth, key: RowKey, delay: Delay) 
     }
 }
 
-spec fn is_about(exchange: Exchange, key: RowKey, log: [Exchange]) -> Bool {
-  exchange.query.covers(key) and is_whole(exchange, log)
-}
-
 // Whether every read of this key fits one history of it. `truths` has an item for each exchange.
 pub spec fn is_healthy(key: RowKey, delay: Delay, log: [Exchange], truths: [Truth]) -> Bool {
   truths.size == log.size
     and (every at, exchange in log {
-      if is_about(exchange, key, log) { is_in_step(exchange, truths[at], key, delay) }
+      if tells_of(exchange, key, log) { is_in_step(exchange, truths[at], key, delay) }
     })
     and every a in truths {
       every b in truths { are_of_one_history(a.period, b.period) }
@@ -54,8 +50,8 @@ pub spec fn has_versions(side: Side, key: RowKey, log: [Exchange], truths: [Trut
     every j, b in log {
       if a.side == side
           and b.side == side
-          and is_about(a, key, log)
-          and is_about(b, key, log)
+          and tells_of(a, key, log)
+          and tells_of(b, key, log)
           and a.reply.row(key) is not none
           and a.reply.row(key) == b.reply.row(key) {
         identical(truths[i].period, truths[j].period)

@@ -1,8 +1,9 @@
 // Checks stores that return only some of the rows that are asked for by key.
 
-import copycheck { Options }
-import ./harness { Table, Tables, ids, report_on_change, rows_named }
-import /src/samples { id }
+import copycheck { Check, Options, Query, Reply, Row, Side }
+import random
+import ./harness { Table, Tables, finish, ids, read_once, report_on_change, rows_named, run_on }
+import /src/samples { id, named }
 
 const defaults = Options { delay: 1s }
 
@@ -72,4 +73,96 @@ test "a reply by key that stops between two copies of a row doesn't clear it" {
   )
 
   expect report.status() is :unchecked and report.repeated == [id(0)] and report.caught_up == 0
+}
+
+// What a store has for one key.
+type Held = nothing | right | wrong | twice
+
+// What each store has for a key at the first reading, and from then on.
+data Story { source: (Held, Held), target: (Held, Held) }
+
+fn rows_for(number: Int, held: Held) -> List<Row> {
+  match held {
+    :nothing => []
+    :right | :wrong => [named(number, held.name)]
+    :twice => [named(number, "right"), named(number, "wrong")]
+  }
+}
+
+fn table_of(held: [Held]) -> List<Row> {
+  List.filled_by(held.size, number => rows_for(number, held[number])).flat_map(rows => rows)
+}
+
+type Outcome = unlisted | caught_up | missing | extra | altered | repeated
+
+table outcome_of(source: Held, target: Held) -> Outcome {
+  :twice   | _        => :repeated
+  _        | :twice   => :repeated
+  :nothing | :nothing => :caught_up
+  :right   | :right   => :caught_up
+  :wrong   | :wrong   => :caught_up
+  _        | :nothing => :missing
+  :nothing | _        => :extra
+  _        | _        => :altered
+}
+
+fn Story.on(self, side: Side) -> (Held, Held) {
+  if side is :source { @source } else { @target }
+}
+
+fn Story.first_outcome(self) -> Outcome { outcome_of(@source.0, @target.0) }
+
+// A row that agrees at the first reading isn't looked at again.
+fn Story.outcome(self) -> Outcome {
+  if @first_outcome() is :caught_up { :unlisted } else { outcome_of(@source.1, @target.1) }
+}
+
+// Keeps any of the rows of a reply by key, but at least one.
+fn cut_short(query: Query, reply: Reply, edit rng: random.Rng) -> Reply {
+  if query is not :rows_by_key(_) { return reply }
+  :rows(all) = reply else panic("a query by key gets rows")
+  var rows = copy all
+  rng.shuffle(edit rows)
+  :rows(rows.first_items(1 + rng.below(rows.size + 1)))
+}
+
+type Few = Int where 1 <= it <= 8
+
+test "whichever rows a reply by key leaves out, each row that differed gets its due" (
+  drawn: List<Story>,
+  spare: Few,
+  seed: u64,
+) {
+  // Where both stores repeat a key, it may go unseen.
+  stories = drawn.filter(story => {
+    (story.source.0, story.target.0) != (:twice, :twice)
+      and (story.source.1, story.target.1) != (:twice, :twice)
+  })
+
+  var rng = random.new(seed)
+  var check = Check(Options { ..defaults, row_limit: 3 + spare, max_rechecks: 2 })
+  read_once(edit check, (side, query) => {
+    run_on(table_of(stories.map(story => story.on(side).0)), query)
+  })
+
+  report = finish(edit check, (side, query) => {
+    cut_short(query, run_on(table_of(stories.map(story => story.on(side).1)), query), edit rng)
+  })
+
+  expect report.caught_up == stories.count(story => story.outcome() is :caught_up)
+  expect report.undecided == report.repeated
+  for number, story in stories {
+    key = id(number)
+    is_wrong = report.findings.any(finding => finding.key == key)
+    outcome = story.outcome()
+    if outcome is :repeated and story.first_outcome() is not :repeated {
+      // No reply by key can show that a row that differs hasn't just gained a second copy.
+      expect report.repeated.has(key) != is_wrong
+    } else {
+      expect report.missing().has(key) == (outcome is :missing)
+      expect report.extra().has(key) == (outcome is :extra)
+      expect report.altered().has(key) == (outcome is :altered)
+      expect report.repeated.has(key) == (outcome is :repeated)
+    }
+  }
 }
