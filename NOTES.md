@@ -9,10 +9,6 @@
   never matched.
 - Should a key that a store holds twice be called wrong? It's not missing, extra or altered, so today
   it's reported as undecided and repeated, and its range isn't matched while it stays repeated.
-- Should the check ask again for the keys that a `:rows_by_key` reply leaves out? There's no count to
-  hold that reply to, so today a row that's left out is taken not to exist, and a wrong row that both
-  stores leave out is counted as caught up. Asking until a reply is empty would cope with a store
-  that cuts it short, but would cost every other store more queries.
 - Should a range be matched if its summaries differed and its rows then agree? Today it is, since
   that's how a write that has just arrived looks. But so does a short reply whose count new rows made
   up, or a fingerprint of more than the fields. Waiting for equal summaries would catch those, but
@@ -33,6 +29,7 @@
 4. A range is called matched only if the two stores were seen to agree on it.
 5. Resuming a saved check never skips a range.
 6. A check ends if each request gets a reply that fits its query, whatever rows the stores hold.
+7. A reply by key that's cut short never gets a bad row cleared or a good row blamed.
 
 ## Other rules
 - The delay runs from the end of one reading to the start of the next, and has to be exceeded. A
@@ -42,6 +39,13 @@
 - A range's rows aren't compared if a store returns fewer than its summary counted. The range is
   halved and counted again, or just counted again if the reply was empty. That uses up `max_depth`,
   and then the range is left unchecked.
+- A reply by key never clears a row, since it may have left out the row or a second copy of it. If a
+  row seems to agree, seems no longer repeated, or is left out of a reply that has other rows, its
+  range is summarized again, and read or narrowed if need be. That's part of the same recheck, has a
+  `max_depth` of its own, and only judges the rows that differed. So a row that's written again just
+  after it agreed by key waits for the next recheck.
+- A row that differs and then gains a second copy is called wrong, and not repeated, if the replies
+  by key only ever show a copy that differs.
 - A repeated key is read again like any row that differs, and the other rows in its range are judged
   as usual. Where both stores repeat the same rows, their summaries are equal, so it may not be seen.
   A key with more than half of `row_limit` rows may leave a range unchecked, without being named.

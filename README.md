@@ -85,11 +85,13 @@ A store answers four queries. A range includes `from` and not `until`, and eithe
 - **Fields** are texts or nulls. Write a value the same way for both stores.
 - **Fingerprints** can be anything that covers the keys and fields and is worked out alike on both
   sides. A range whose summaries are equal isn't read, so use a good hash. `Summarizer` has one.
-- **Replies** have to be whole. If your store returns pages, fetch them all, up to `limit`. A
+- **A range's rows** have to be whole. If your store returns pages, fetch them all, up to `limit`. A
   reply with fewer rows than the range's summary counted is noticed, and the range is split until its
-  rows fit. A short reply can't be noticed if new rows make up the count, or if it's to
-  `:rows_by_key`, and a bad row that it leaves out **may be called matched**. A `:rows_by_key` has at
-  most twice `row_limit` keys, so split it up if your store takes fewer at a time.
+  rows fit. A short reply can't be noticed if new rows make up the count, and a bad row that it
+  leaves out **may be called matched**.
+- **Rows by key** may be cut short, so long as you return at least one row if there is any. What such
+  a reply can't settle is read by range. A store that wrongly returns no rows by key **may get a row
+  called missing or extra**. A `:rows_by_key` has at most twice `row_limit` keys.
 - **Versions.** If the source is being written to, set `Row.version` **in both stores** to something
   that changes with every write. Each may use its own, but the target's has to change even if it
   merges several writes that leave the row as it was. With no versions, a good row that changes and

@@ -154,8 +154,16 @@ pub fn Check.answer(edit self, request: Request, take reply: Reply, now: Moment)
     @options,
   )
   @segments.set(index, segment)
-  @segments.cut_at_each(cuts)
+  for cut in cuts.sorted() { @cut_at(cut) }
   @bookmark = @bookmark.moved_on(@segments.values, index, ended)
+}
+
+// Makes a range begin at this key, and gives each half the suspects and findings that it has.
+fn Check.cut_at(edit self, cut: RowKey) {
+  index = @segments.find(cut)
+  if @segments.range(index).from == cut { return }
+  (below, above) = @segments.values[index].halves(cut)
+  @segments.split(index, cut, below, above)
 }
 
 // Passes the segments that are finished or waiting. It starts again from the first once a second,
@@ -277,7 +285,7 @@ pub spec fn Check.replies_left(self, key: RowKey) -> Int {
 }
 
 pub spec fn most_replies_for_a_key(options: Options) -> Int {
-  5 * options.max_depth + 4 + 2 * options.max_rechecks
+  (5 * options.max_depth + 6) * (options.max_rechecks + 1)
 }
 
 pub data UnreadableSave {}

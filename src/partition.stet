@@ -46,6 +46,15 @@ pub fn Partition.set(edit self, index: Int, take value: V) {
   @values[index] = value
 }
 
+// Replaces a range by the part of it that's below a cut, and the rest.
+pub fn Partition.split(edit self, index: Int, cut: RowKey, take below: V, take above: V) {
+  require 0 <= index < @values.size, @range(index).has(cut), @range(index).from != cut
+
+  @cuts.insert(index, cut)
+  @values[index] = above
+  @values.insert(index, below)
+}
+
 // Makes a range begin at this key. Both halves keep the value that the range had.
 pub fn Partition.cut_at(edit self, cut: RowKey) {
   claim every key: RowKey { identical(@value_at(key), (old self).value_at(key)) }

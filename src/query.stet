@@ -16,7 +16,7 @@ pub type Query =
   | every_nth_key(range: KeyRange, n: Positive)
   // Reply with all the `rows` in the range, or with any `limit` of them if there are more.
   | rows(range: KeyRange, limit: Positive)
-  // Reply with all the `rows` that have one of these keys.
+  // Reply with the `rows` that have one of these keys. You may leave out some, but not all of them.
   | rows_by_key(keys: Set<RowKey>)
 
 // Keys and rows may be in any order.

@@ -1,4 +1,8 @@
 // The work on one range of keys: what to ask next, and what to make of each reply.
+//
+// A survey narrows the range by summaries until its rows can be read. The rows that differ are then
+// rechecked by key. If that isn't enough to judge them all, the recheck ends with another survey,
+// which is only about the suspects.
 
 part segment_evidence
 
@@ -54,8 +58,10 @@ pub type Segment {
   depth: Size = 0,
   rechecks: Size = 0,
   counted: Counts = Counts {},
+  // When the survey may begin, if it's part of a recheck.
+  survey_due: Moment? = none,
 }
-  claim @suspects.is_empty() or @stage is :rereading_target(_) | :rereading_source(_) | :given_up
+  claim @suspects.is_empty() or @stage is not :settled
 
 pub Segment is Bytes
 
@@ -101,7 +107,8 @@ pub fn Segment.not_before(self) -> Moment? {
   match @stage {
     :rereading_target(due) => due
     :reading_source(target) | :rereading_source(target) => target.ended
-    :summarizing(_) | :splitting(_, _) | :reading_target | :settled | :given_up => none
+    :summarizing(_) | :splitting(_, _) | :reading_target => @survey_due
+    :settled | :given_up => none
   }
 }
 
@@ -115,8 +122,7 @@ pub fn Segment.is_due_at(self, now: Moment) -> Bool {
   not @is_finished() and @waits_until(now) is none
 }
 
-// Takes the reply to `query`. Returns the keys at which to cut the range, and each piece then
-// starts as a copy of this segment.
+// Takes the reply to `query`. Returns the keys at which to cut the range.
 pub fn Segment.accept(edit self, take exchange: Exchange, options: Options) -> List<RowKey>
     fails Refusal {
   claim if (old self).awaits((old exchange).side, (old exchange).query, (old exchange).began) {
@@ -218,19 +224,42 @@ pub fn Segment.accept(edit self, take exchange: Exchange, options: Options) -> L
     :reading_source(target) => {
       rows = reply.into_rows(query)
       if @is_whole(side, rows.count, options) {
-        @watch(target.followed_by(rows, ended).suspects(), options)
+        @compare_rows(target.followed_by(rows, ended), options)
       } else {
         @start_over(side, rows.count, options)
       }
     }
     :rereading_target(_) =>
       @stage = :rereading_source(TargetRead.of(reply.into_rows(query), began, ended))
-    :rereading_source(target) =>
-      @judge_suspects(target.followed_by(reply.into_rows(query), ended), options)
+    :rereading_source(target) => @recheck(
+      Reading { ..target.followed_by(reply.into_rows(query), ended), is_by_key: true },
+      options,
+    )
     :settled | :given_up => panic("a finished segment needs neither side")
   }
 
   []
+}
+
+// Returns the work on the keys below a cut, and on the rest.
+pub fn Segment.halves(self, cut: RowKey) -> (Segment, Segment) {
+  (@piece(KeyRange { until: cut }, @caught_up), @piece(KeyRange { from: cut }, 0))
+}
+
+fn Segment.piece(self, range: KeyRange, caught_up: Size) -> Segment {
+  suspects = @suspects.filter(suspect => range.has(suspect.key))
+  Segment {
+    ..self,
+    stage: if @has_compared_rows() and suspects.is_empty() { :settled } else { @stage },
+    suspects,
+    findings: @findings.filter(finding => range.has(finding.key)),
+    caught_up,
+  }
+}
+
+// Whether every key in the range has been seen to agree, apart from the suspects and the findings.
+fn Segment.has_compared_rows(self) -> Bool {
+  @stage is :rereading_target(_) | :rereading_source(_) | :settled or not @suspects.is_empty()
 }
 
 // Takes the work up again if it was given up on.
@@ -246,7 +275,7 @@ pub fn Segment.retry(edit self, options: Options) {
   if @stage is not :given_up { return }
   @depth = 0
   @rechecks = 0
-  if @suspects.is_empty() { @stage = :summarizing(none) } else { @watch(@suspects, options) }
+  if @suspects.is_empty() { @stage = :summarizing(none) } else { @plan_recheck(options) }
 }
 
 fn TargetRead.of(take rows: Rows, began: Moment, ended: Moment) -> TargetRead {
@@ -265,8 +294,6 @@ fn Segment.compare_summaries(
   summary: Summary,
   options: Options,
 ) {
-  proved require @suspects.is_empty()
-
   (other_side, other) = first else {
     @stage = :summarizing((side, summary))
     return
@@ -277,10 +304,16 @@ fn Segment.compare_summaries(
     :target => Counts { source: other.count, target: summary.count }
   }
 
+  // Summaries are also equal if both stores repeat a key.
+  if summary == other and not @suspects.any(suspect => suspect.is_repeated) {
+    @caught_up += @suspects.size
+    @suspects.clear()
+    @stage = :settled
+    return
+  }
+
   count = max(summary.count, other.count)
-  @stage = if summary == other {
-    :settled
-  } else if count <= options.row_limit {
+  @stage = if count <= options.row_limit {
     :reading_target
   } else if @depth < options.max_depth {
     :splitting(
@@ -300,8 +333,6 @@ fn piece_size(count: Size, options: Options) -> Positive {
 }
 
 fn Segment.narrow(edit self) {
-  proved require @suspects.is_empty()
-
   @stage = :summarizing(none)
   @depth += 1
 }
@@ -315,8 +346,6 @@ fn Segment.is_whole(self, side: Side, row_count: Size, options: Options) -> Bool
 
 // Sets aside a reply that may hold only some of the range's rows.
 fn Segment.start_over(edit self, side: Side, row_count: Size, options: Options) {
-  proved require @suspects.is_empty()
-
   counted = @counted.on(side)
   if @depth >= options.max_depth {
     @stage = :given_up
@@ -326,6 +355,26 @@ fn Segment.start_over(edit self, side: Side, row_count: Size, options: Options) 
   } else {
     @narrow()
   }
+}
+
+// Takes all of the range's rows. Only the first such reading looks for suspects, or a busy range
+// would never run out of them.
+fn Segment.compare_rows(edit self, reading: Reading, options: Options) {
+  if @has_compared_rows() {
+    @judge_suspects(reading, options)
+  } else {
+    @suspects = reading.suspects()
+  }
+
+  @plan_recheck(options)
+}
+
+// Takes the rows that were asked for by key.
+fn Segment.recheck(edit self, reading: Reading, options: Options) {
+  is_enough = @suspects.all(suspect => reading.can_judge(suspect))
+  @judge_suspects(reading, options)
+  @rechecks += 1
+  if is_enough { @plan_recheck(options) } else { @plan_survey(reading.ended) }
 }
 
 fn Segment.judge_suspects(edit self, reading: Reading, options: Options) {
@@ -351,6 +400,11 @@ fn Segment.judge_suspects(edit self, reading: Reading, options: Options) {
       reading.agrees_on(judged.key) or is_listed(judged.key, undecided, @findings)
     }
 
+    if not reading.can_judge(suspect) {
+      undecided.push(suspect)
+      continue
+    }
+
     match suspect.judge(reading, options.delay) {
       :caught_up => @caught_up += 1
       :wrong(finding) => @findings.push(finding)
@@ -358,19 +412,22 @@ fn Segment.judge_suspects(edit self, reading: Reading, options: Options) {
     }
   }
 
-  @rechecks += 1
-  @watch(undecided, options)
+  @suspects = undecided
 }
 
-// Plans the next reading of these suspects, for the first moment that's past all of their delays.
-fn Segment.watch(edit self, take suspects: List<Suspect>, options: Options) {
-  @stage = match suspects.map(suspect => suspect.seen).max() {
+// Plans the next reading of the suspects, for the first moment that's past all of their delays.
+fn Segment.plan_recheck(edit self, options: Options) {
+  @stage = match @suspects.map(suspect => suspect.seen).max() {
     none => :settled
     some(_) if @rechecks >= options.max_rechecks => :given_up
     some(seen) => :rereading_target(seen + options.delay + 1us)
   }
+}
 
-  @suspects = suspects
+fn Segment.plan_survey(edit self, due: Moment) {
+  @stage = :summarizing(none)
+  @survey_due = due
+  @depth = 0
 }
 
 // Whether this segment is ready for the reply to a query of this kind, asked at this time.
@@ -384,23 +441,31 @@ internal spec fn Segment.awaits(self, side: Side, query: Query, asked_at: Moment
   }
 }
 
-// The most replies that any one key in the range may still take. Each level of narrowing takes at
-// most two summaries, two reads and a split, and each recheck two reads.
+// The most replies that any one key in the range may still take.
 internal spec fn Segment.replies_left(self, options: Options) -> Int {
   claim result >= 0 and (result == 0) == @is_finished()
 
   levels = max(options.max_depth - @depth, 0)
-  rechecks = max(options.max_rechecks - @rechecks, 1)
-  after_reading = 5 * levels + 2 * options.max_rechecks
+  rechecks = max(options.max_rechecks - @rechecks, 0)
+  after_survey = rechecks * replies_per_recheck(options)
+  after_reading = replies_per_level * levels + after_survey
   match @stage {
     :summarizing(first) => after_reading + if first is none { 4 } else { 3 }
     :reading_target => after_reading + 2
     :reading_source(_) => after_reading + 1
-    :splitting(_, _) => 5 * max(levels, 1) + 2 * options.max_rechecks
-    :rereading_target(_) => 2 * rechecks
-    :rereading_source(_) => 2 * rechecks - 1
+    :splitting(_, _) => replies_per_level * max(levels, 1) + after_survey
+    :rereading_target(_) => max(rechecks, 1) * replies_per_recheck(options)
+    :rereading_source(_) => max(rechecks, 1) * replies_per_recheck(options) - 1
     :settled | :given_up => 0
   }
+}
+
+// Each level of narrowing takes at most two summaries, two reads and a split.
+const replies_per_level = 5
+
+// A recheck takes two reads by key, and may take a survey.
+spec fn replies_per_recheck(options: Options) -> Int {
+  2 + replies_per_level * options.max_depth + 4
 }
 
 spec fn Segment.has_doubt_about(self, key: RowKey) -> Bool { is_listed(key, @suspects, @findings) }

@@ -34,10 +34,6 @@ spec fn Segment.stage_rests_on(self, log: [Exchange], range: KeyRange, options: 
   }
 }
 
-spec fn Segment.has_compared_rows(self) -> Bool {
-  @stage is :rereading_target(_) | :rereading_source(_) | :settled or not @suspects.is_empty()
-}
-
 spec fn Segment.accounts_for(self, range: KeyRange, log: [Exchange]) -> Bool {
   every key: RowKey {
     if range.has(key) { @has_doubt_about(key) or was_seen_to_agree(key, log) }

@@ -23,6 +23,8 @@ pub data Reading {
   ended: Moment,
   // The keys for which either store returned more than one row.
   repeated: Set<RowKey> = Set(),
+  // Whether the rows were asked for by key, so that either store may have left some out.
+  is_by_key: Bool = false,
 }
 
 pub fn Reading.agrees_on(self, key: RowKey) -> Bool {
@@ -92,6 +94,18 @@ pub fn Reading.shows(self, suspect: Suspect) -> Bool {
     and @target.get(suspect.key) == suspect.target
     and @repeated.has(suspect.key) == suspect.is_repeated
 }
+
+// Whether this reading is enough to judge the suspect. One by key can show that a row differs or is
+// repeated. It can't show that a row agrees or is no longer repeated, since it may have left out
+// the row or a copy of it.
+pub fn Reading.can_judge(self, suspect: Suspect) -> Bool {
+  key = suspect.key
+  if not @is_by_key or @repeated.has(key) { return true }
+  is_known(key, @source) and is_known(key, @target) and not (suspect.is_repeated or @agrees_on(key))
+}
+
+// A store returns at least one row by key if it has any, so only an empty reply shows an absence.
+fn is_known(key: RowKey, reply: Map<RowKey, Row>) -> Bool { reply.has(key) or reply.is_empty() }
 
 pub type Verdict = caught_up | wrong(Finding) | undecided(Suspect)
 

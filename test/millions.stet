@@ -5,6 +5,10 @@ import copycheck { Check, KeyRange, Options, Query, Reply, Row, RowKey, Side, Su
 
 const row_count = 3_000_000
 
+// The owner allows a quarter more than it took when replies by key were taken to be whole.
+const most_queries = 6_653 * 5 / 4
+const most_rows = 65_028 * 5 / 4
+
 fn is_lost(id: Int) -> Bool { 1_000_000 <= id < 1_020_000 }
 fn is_truncated(id: Int) -> Bool { id % 30_011 == 7 and not is_lost(id) }
 
@@ -78,5 +82,6 @@ fn main() {
   if report.altered().map(id_of) != ids_where(is_truncated) { panic("the wrong rows are altered") }
   if not report.extra().is_empty() { panic("no row is extra") }
   if not report.ranges(:unchecked).is_empty() { panic("a range was left unchecked") }
-  if rows_read > row_count / 20 { panic("too many rows were read") }
+  if queries > most_queries { panic("too many queries were run") }
+  if rows_read > most_rows { panic("too many rows were read") }
 }
