@@ -1,8 +1,10 @@
 // Checks stores that hold more copies of a key than the row limit.
 
-import copycheck { Check, Options, Row, Side }
-import ./harness { Table, Tables, finish, report_on_change, rows_named }
-import /src/samples { id }
+import copycheck { Check, Options, Query, Row, RowKey, Side }
+import ./harness {
+  Table, Tables, finish, first_page, report_on, report_on_change, rows_named, run_on,
+}
+import /src/samples { id, named }
 
 const defaults = Options { delay: 1s }
 
@@ -38,4 +40,66 @@ test "a key's many copies may be removed within the delay, or before a retry" {
   expect finish(edit check, (side, query) => crowded.run(side, query)).repeated == [id(5)]
   check.retry()
   expect finish(edit check, (side, query) => sound.run(side, query)).status() is :matched
+}
+
+type Few = Int where 1 <= it <= 8
+type Many = Int where 2 <= it <= 70
+
+// How many rows a store has for a key.
+type Copies = nothing | one | several(Many)
+
+fn Copies.count(self) -> Int {
+  match self {
+    :nothing => 0
+    :one => 1
+    :several(count) => count
+  }
+}
+
+fn keys_in(query: Query) -> List<RowKey> {
+  match query {
+    :summary(range) | :every_nth_key(range, _) | :rows(range, _) =>
+      [range.from, range.until].filter_map(end => end)
+    :rows_by_key(keys) => keys.keys()
+  }
+}
+
+test "however many rows each key has, and in whatever pages, every one that differs is named" (
+  copies: List<(Copies, Copies)>,
+  row_limit: Few,
+  more_pieces: Few,
+  source_page: Few?,
+  target_page: Few?,
+  is_last_page: Bool,
+) {
+  var source = List<Row>(), target = List<Row>()
+  for number, (in_source, in_target) in copies {
+    source.grow_by(in_source.count(), named(number, "right"))
+    target.grow_by(in_target.count(), named(number, "right"))
+  }
+
+  supplied = Set.of((source + target).map(row => row.key))
+  options = Options { ..defaults, row_limit, fan_out: 1 + more_pieces, max_rechecks: 2 }
+  report = report_on(options, (side, query) => {
+    expect keys_in(query).all(key => supplied.has(key))
+    expect not (query is :rows(_, limit) and limit > row_limit + 1)
+    table = if side is :source { source } else { target }
+    is_reversed = is_last_page and query is not :every_nth_key(_, _)
+    reply = run_on(if is_reversed { table.reversed() } else { table }, query)
+    page = if side is :source { source_page } else { target_page }
+    if page is some(size) { first_page(reply, size) } else { reply }
+  })
+
+  expect report.undecided == report.repeated and report.caught_up == 0
+  expect report.ranges(:unchecked).all(range => report.repeated.any(key => range.has(key)))
+  for number, (in_source, in_target) in copies {
+    pair = (in_source.count(), in_target.count())
+    expect report.missing().has(id(number)) == (pair == (1, 0))
+    expect report.extra().has(id(number)) == (pair == (0, 1))
+    if pair.0 != pair.1 or pair.0 <= 1 {
+      expect report.repeated.has(id(number)) == (max(pair.0, pair.1) > 1)
+    }
+
+    expect pair.0 == pair.1 or not report.ranges(:matched).any(range => range.has(id(number)))
+  }
 }

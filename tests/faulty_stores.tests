@@ -96,30 +96,3 @@ test "a key with more rows than the limit leaves its range unchecked, and the re
   expect report.missing() == [id(39)]
   expect report.ranges(:unchecked) is [range] and range.has(id(5))
 }
-
-type Copies = Int where 0 <= it <= 3
-
-test "however many rows each key has, a check ends and accounts for every one that differs" (
-  copies: List<(Copies, Copies)>,
-  spare: Few,
-) {
-  var source = List<Row>(), target = List<Row>()
-  for number, (in_source, in_target) in copies {
-    source.grow_by(in_source, named(number, "right"))
-    target.grow_by(in_target, named(number, "right"))
-  }
-
-  // A range can always be split while no key has more than half of the limit.
-  report = report_on(Options { delay: 1s, row_limit: 5 + spare }, (side, query) => {
-    run_on(if side is :source { source } else { target }, query)
-  })
-
-  for number, pair in copies {
-    expect report.missing().has(id(number)) == (pair == (1, 0))
-    expect report.extra().has(id(number)) == (pair == (0, 1))
-    if pair.0 != pair.1 {
-      expect report.repeated.has(id(number)) == (max(pair.0, pair.1) > 1)
-      expect not report.ranges(:matched).any(range => range.has(id(number)))
-    }
-  }
-}
