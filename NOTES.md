@@ -13,9 +13,6 @@
   that's how a write that has just arrived looks. But so does a short reply whose count new rows made
   up, or a fingerprint of more than the fields. Waiting for equal summaries would catch those, but
   would leave busy ranges unchecked.
-- Should a key with more rows than `row_limit` be named? Today its range is split in vain until
-  `max_depth`, and left unchecked along with the rows just after it, and a retry doesn't help.
-  Cutting just past the key would mend that, but queries would then have keys that no store supplied.
 - Should a caller be able to give up on a request? Today one that always fails is offered forever,
   and if as many fail as the `limit` of `next`, no other range is checked either.
 
@@ -48,7 +45,9 @@
   by key only ever show a copy that differs.
 - A repeated key is read again like any row that differs, and the other rows in its range are judged
   as usual. Where both stores repeat the same rows, their summaries are equal, so it may not be seen.
-  A key with more than half of `row_limit` rows may leave a range unchecked, without being named.
+- A key with too many copies to read is cut off in a range of its own, which ends at the next key
+  that either store has. Its copies are never fetched in full, and it's rechecked by summaries. That
+  takes about two levels of `max_depth`, and if those have run out, the key isn't named.
 - While other ranges have work to do, a recheck that's due may wait up to a second longer.
 - A verdict is about the time of the reading. A matched range or a wrong row isn't looked at again,
   even after a resume or a retry.

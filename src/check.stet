@@ -285,7 +285,7 @@ pub spec fn Check.replies_left(self, key: RowKey) -> Int {
 }
 
 pub spec fn most_replies_for_a_key(options: Options) -> Int {
-  (5 * options.max_depth + 6) * (options.max_rechecks + 1)
+  (119 * options.max_depth + 6) * (options.max_rechecks + 1)
 }
 
 pub data UnreadableSave {}

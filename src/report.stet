@@ -18,7 +18,7 @@ pub data Report {
   findings: List<Finding>,
   // Rows that differed when they were last read, but may only have been in transit or are repeated.
   undecided: List<RowKey>,
-  // The undecided keys for which a store returned more than one row.
+  // The undecided keys for which a store has more than one row.
   repeated: List<RowKey> = [],
   // How many rows differed at first and then agreed.
   caught_up: Int,

@@ -16,6 +16,7 @@ import ./key { KeyRange, RowKey }
 import ./options { Options }
 import ./query { Exchange, Positive, Query, Refusal, Reply, Rows, Side }
 import ./row { Row, Summary }
+import ./search { Search, most_halvings }
 import ./suspect { Delay, Finding, Reading, Suspect, differ, includes }
 
 pub type Status = matched | mismatched | unchecked
@@ -33,6 +34,8 @@ pub type Stage =
   // The range or its rows kept changing, or its replies kept falling short or repeating a key, for
   // as long as the options allow.
   | given_up
+  // The range couldn't be split, since a sample of it had only its first key.
+  | searching(Search)
 
 // The first half of a Reading.
 pub data TargetRead {
@@ -60,6 +63,8 @@ pub type Segment {
   counted: Counts = Counts {},
   // When the survey may begin, if it's part of a recheck.
   survey_due: Moment? = none,
+  // Whether the suspect is a key with too many rows, so that the range has yet to be read.
+  is_crowded: Bool = false,
 }
   claim @suspects.is_empty() or @stage is not :settled
 
@@ -84,6 +89,7 @@ pub fn Segment.query(self, side: Side, range: KeyRange, options: Options) -> Que
   match @stage {
     :summarizing(_) => :summary(range)
     :splitting(_, piece_size) => :every_nth_key(range, piece_size)
+    :searching(search) => search.query(range, options)
     // The extra row shows whether the range has outgrown the limit since it was counted.
     :reading_target | :reading_source(_) => :rows(range, options.row_limit + 1)
     :rereading_target(_) | :rereading_source(_) =>
@@ -96,6 +102,7 @@ pub fn Segment.needs(self, side: Side) -> Bool {
   match @stage {
     :summarizing(first) => not (first is some((answered, _)) and answered == side)
     :splitting(larger, _) => side == larger
+    :searching(search) => side == search.side
     :reading_target | :rereading_target(_) => side is :target
     :reading_source(_) | :rereading_source(_) => side is :source
     :settled | :given_up => false
@@ -107,7 +114,7 @@ pub fn Segment.not_before(self) -> Moment? {
   match @stage {
     :rereading_target(due) => due
     :reading_source(target) | :rereading_source(target) => target.ended
-    :summarizing(_) | :splitting(_, _) | :reading_target => @survey_due
+    :summarizing(_) | :splitting(_, _) | :searching(_) | :reading_target => @survey_due
     :settled | :given_up => none
   }
 }
@@ -210,8 +217,25 @@ pub fn Segment.accept(edit self, take exchange: Exchange, options: Options) -> L
     :summarizing(first) => @compare_summaries(first, side, reply.into_summary(), options)
     :splitting(_, _) => {
       cuts = reply.into_keys(query)
-      @narrow()
-      return cuts
+      if crowded_key(cuts, query) is some(key) {
+        @stage = :searching(Search(key, :target, @counted.target))
+      } else {
+        @narrow()
+        return cuts
+      }
+    }
+    :searching(earlier) => {
+      var search = copy earlier
+      if not search.accept(reply, query) {
+        @stage = :searching(search)
+      } else if side is :target {
+        @stage = :searching(Search {
+          ..Search(search.crowded, :source, @counted.source),
+          next: search.next,
+        })
+      } else {
+        return @end_search(search, ended, options)
+      }
     }
     :reading_target => {
       rows = reply.into_rows(query)
@@ -259,7 +283,8 @@ fn Segment.piece(self, range: KeyRange, caught_up: Size) -> Segment {
 
 // Whether every key in the range has been seen to agree, apart from the suspects and the findings.
 fn Segment.has_compared_rows(self) -> Bool {
-  @stage is :rereading_target(_) | :rereading_source(_) | :settled or not @suspects.is_empty()
+  @stage is :rereading_target(_) | :rereading_source(_) | :settled
+    or not (@suspects.is_empty() or @is_crowded)
 }
 
 // Takes the work up again if it was given up on.
@@ -332,6 +357,30 @@ fn piece_size(count: Size, options: Options) -> Positive {
   max(count.ceil_div(options.fan_out), options.row_limit.ceil_div(2))
 }
 
+// Returns the first key of the range that was sampled, if the sample has that one and no other.
+fn crowded_key(sample: [RowKey], query: Query) -> RowKey? {
+  :every_nth_key(range, _) = query else return none
+  if sample.all(key => range.from == key) { sample.first() } else { none }
+}
+
+// Returns where to cut off the other keys. If there are none, the crowded key is a suspect.
+fn Segment.end_search(edit self, search: Search, now: Moment, options: Options) -> List<RowKey> {
+  // A suspect may be gone from both stores, and can't be cleared while it shares this range.
+  suspected = @suspects.map(suspect => suspect.key).filter(key => key != search.crowded).min()
+  if (search.next else suspected) is some(cut) {
+    @narrow()
+    return [cut]
+  }
+
+  @is_crowded = not @has_compared_rows()
+  if not @suspects.any(suspect => suspect.is_repeated) {
+    @suspects = [Suspect.crowded(search.crowded, now)]
+  }
+
+  @plan_recheck(options)
+  []
+}
+
 fn Segment.narrow(edit self) {
   @stage = :summarizing(none)
   @depth += 1
@@ -363,7 +412,9 @@ fn Segment.compare_rows(edit self, reading: Reading, options: Options) {
   if @has_compared_rows() {
     @judge_suspects(reading, options)
   } else {
+    @caught_up += @suspects.count(suspect => reading.agrees_on(suspect.key))
     @suspects = reading.suspects()
+    @is_crowded = false
   }
 
   @plan_recheck(options)
@@ -417,10 +468,20 @@ fn Segment.judge_suspects(edit self, reading: Reading, options: Options) {
 
 // Plans the next reading of the suspects, for the first moment that's past all of their delays.
 fn Segment.plan_recheck(edit self, options: Options) {
-  @stage = match @suspects.map(suspect => suspect.seen).max() {
-    none => :settled
-    some(_) if @rechecks >= options.max_rechecks => :given_up
-    some(seen) => :rereading_target(seen + options.delay + 1us)
+  seen = @suspects.map(suspect => suspect.seen).max() else {
+    @stage = :settled
+    return
+  }
+
+  due = seen + options.delay + 1us
+  if @rechecks >= options.max_rechecks {
+    @stage = :given_up
+  } else if @is_crowded {
+    // Asking by key would fetch every copy.
+    @rechecks += 1
+    @plan_survey(due)
+  } else {
+    @stage = :rereading_target(due)
   }
 }
 
@@ -435,6 +496,11 @@ internal spec fn Segment.awaits(self, side: Side, query: Query, asked_at: Moment
   @needs(side) and @waits_until(asked_at) is none and match @stage {
     :summarizing(_) => query is :summary(_)
     :splitting(_, _) => query is :every_nth_key(_, _)
+    :searching(search) => if search.halvings == 0 {
+      query is :rows(_, _)
+    } else {
+      query is :every_nth_key(_, _)
+    }
     :reading_target | :reading_source(_) => query is :rows(_, _)
     :rereading_target(_) | :rereading_source(_) => query is :rows_by_key(_)
     :settled | :given_up => false
@@ -449,19 +515,27 @@ internal spec fn Segment.replies_left(self, options: Options) -> Int {
   rechecks = max(options.max_rechecks - @rechecks, 0)
   after_survey = rechecks * replies_per_recheck(options)
   after_reading = replies_per_level * levels + after_survey
+  after_search = replies_per_level * max(levels - 1, 0) + 4 + after_survey
   match @stage {
     :summarizing(first) => after_reading + if first is none { 4 } else { 3 }
     :reading_target => after_reading + 2
     :reading_source(_) => after_reading + 1
-    :splitting(_, _) => replies_per_level * max(levels, 1) + after_survey
+    :splitting(_, _) => after_search + 2 * replies_per_search + 1
+    :searching(search) => after_search
+      + search.halvings
+      + 1
+      + if search.side is :target { replies_per_search } else { 0 }
     :rereading_target(_) => max(rechecks, 1) * replies_per_recheck(options)
     :rereading_source(_) => max(rechecks, 1) * replies_per_recheck(options) - 1
     :settled | :given_up => 0
   }
 }
 
-// Each level of narrowing takes at most two summaries, two reads and a split.
-const replies_per_level = 5
+const replies_per_search = most_halvings + 1
+
+// Each level of narrowing takes at most two summaries, two reads, a split and a search of each
+// store.
+const replies_per_level = 5 + 2 * replies_per_search
 
 // A recheck takes two reads by key, and may take a survey.
 spec fn replies_per_recheck(options: Options) -> Int {

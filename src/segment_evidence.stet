@@ -30,7 +30,12 @@ spec fn Segment.stage_rests_on(self, log: [Exchange], range: KeyRange, options: 
         and logged.query is :rows_by_key(_)
         and every suspect in @suspects { logged.query.covers(suspect.key) }
     }
-    :summarizing(none) | :splitting(_, _) | :rereading_target(_) | :settled | :given_up => true
+    :summarizing(none)
+      | :splitting(_, _)
+      | :searching(_)
+      | :rereading_target(_)
+      | :settled
+      | :given_up => true
   }
 }
 

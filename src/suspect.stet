@@ -47,6 +47,11 @@ pub type Suspect {
 
 pub Suspect is Bytes
 
+// A key that has too many rows to read.
+pub fn Suspect.crowded(key: RowKey, seen: Moment) -> Suspect {
+  Suspect { key, source: none, target: none, seen, is_repeated: true }
+}
+
 // A wrong row, with the evidence. The stores held these two rows in a reading that ended at
 // `first_seen`, and again in one that began at `confirmed`. A side is none if it had no such row.
 pub type Finding {

@@ -48,6 +48,8 @@ type Many = Int where 2 <= it <= 70
 // How many rows a store has for a key.
 type Copies = nothing | one | several(Many)
 
+type Keys = List<(Copies, Copies)> where it.size <= 40
+
 fn Copies.count(self) -> Int {
   match self {
     :nothing => 0
@@ -65,7 +67,7 @@ fn keys_in(query: Query) -> List<RowKey> {
 }
 
 test "however many rows each key has, and in whatever pages, every one that differs is named" (
-  copies: List<(Copies, Copies)>,
+  copies: Keys,
   row_limit: Few,
   more_pieces: Few,
   source_page: Few?,
@@ -102,4 +104,18 @@ test "however many rows each key has, and in whatever pages, every one that diff
 
     expect pair.0 == pair.1 or not report.ranges(:matched).any(range => range.has(id(number)))
   }
+}
+
+test "a key that becomes crowded during the delay doesn't keep a row that's gone from being cleared" {
+  rows = rows_named("right", 0, 1) + rows_named("right", 2, 3)
+  report = report_on_change(
+    defaults,
+    Tables { source: Table { rows }, target: Table { rows: rows_named("right", 1, 3) } },
+    Tables {
+      source: Table { rows },
+      target: Table { rows: copies_of(0, 300) + rows[1..], cap: 1 },
+    },
+  )
+
+  expect report.repeated == [id(0)] and report.undecided == [id(0)] and report.caught_up == 1
 }
