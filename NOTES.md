@@ -1,20 +1,7 @@
 # Notes
 
 ## Open questions
-- Should a row be called wrong if it has no version? No number of readings can tell damage from a row
-  that changes and changes back in step with them, so rule 3 can't hold without its condition. Today
-  such a row is blamed, since otherwise stores with no versions could never be shown to differ.
-- Should a damaged row that's also written to constantly be called wrong? Its disagreement can't be
-  told from a string of writes in transit, so today it's reported as undecided, and its range is
-  never matched.
-- Should a key that a store holds twice be called wrong? It's not missing, extra or altered, so today
-  it's reported as undecided and repeated, and its range isn't matched while it stays repeated.
-- Should a range be matched if its summaries differed and its rows then agree? Today it is, since
-  that's how a write that has just arrived looks. But so does a short reply whose count new rows made
-  up, or a fingerprint of more than the fields. Waiting for equal summaries would catch those, but
-  would leave busy ranges unchecked.
-- Should a caller be able to give up on a request? Today one that always fails is offered forever,
-  and if as many fail as the `limit` of `next`, no other range is checked either.
+None.
 
 ## Rules that must always hold
 1. Every key is in exactly one range, which is matched, mismatched or unchecked.
@@ -25,12 +12,17 @@
    A row needs none if no write ever gives it fields that it has had before.
 4. A range is called matched only if the two stores were seen to agree on it.
 5. Resuming a saved check never skips a range.
-6. A check ends if each request gets a reply that fits its query, whatever rows the stores hold.
+6. A check ends if each request gets a reply that fits its query or is given up on, whatever rows the
+   stores hold.
 7. A reply by key that's cut short never gets a bad row cleared or a good row blamed.
+8. Giving up never makes a key matched or a row wrong, and never takes a finding back.
 
 ## Other rules
 - The delay runs from the end of one reading to the start of the next, and has to be exceeded. A
   change to the row in either store starts it again.
+- A row with no version may be called wrong, though it only changes and changes back.
+- A damaged row that's always being written stays undecided, and its range isn't matched.
+- Whole rows that agree outrank summaries that differed.
 - The caller's clock is trusted. If it's set back, the check waits longer, and if it jumps forward,
   the wait is cut short.
 - A range's rows aren't compared if a store returns fewer than its summary counted. The range is
@@ -43,11 +35,14 @@
   after it agreed by key waits for the next recheck.
 - A row that differs and then gains a second copy is called wrong, and not repeated, if the replies
   by key only ever show a copy that differs.
-- A repeated key is read again like any row that differs, and the other rows in its range are judged
-  as usual. Where both stores repeat the same rows, their summaries are equal, so it may not be seen.
+- A repeated key is undecided, and not wrong. It's read again like any row that differs, and the
+  other rows in its range are judged as usual. Where both stores repeat the same rows, their
+  summaries are equal, so it may not be seen.
 - A key with too many copies to read is cut off in a range of its own, which ends at the next key
   that either store has. Its copies are never fetched in full, and it's rechecked by summaries. That
   takes about two levels of `max_depth`, and if those have run out, the key isn't named.
+- Giving up on a request stops all work on its range until a retry. The retry may offer the very same
+  request, and a late reply to it is then accepted.
 - While other ranges have work to do, a recheck that's due may wait up to a second longer.
 - A verdict is about the time of the reading. A matched range or a wrong row isn't looked at again,
   even after a resume or a retry.
