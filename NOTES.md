@@ -41,8 +41,8 @@ None.
 - A key with too many copies to read is cut off in a range of its own, which ends at the next key
   that either store has. Its copies are never fetched in full, and it's rechecked by summaries. That
   takes about two levels of `max_depth`, and if those have run out, the key isn't named.
-- Giving up on a request stops all work on its range until a retry. The retry may offer the very same
-  request, and a late reply to it is then accepted.
+- Giving up on a request stops all work on its range until a retry. Replies to the range's earlier
+  requests are refused even after that.
 - While other ranges have work to do, a recheck that's due may wait up to a second longer.
 - A verdict is about the time of the reading. A matched range or a wrong row isn't looked at again,
   even after a resume or a retry.

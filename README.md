@@ -50,23 +50,28 @@ fn main() {
 
 Read the store after `next` returns the request, and not from a cache or an older snapshot. Take the
 time for `answer` after the read. Requests can run in any order or all at once, and each is offered
-until it's answered, so a failed query can just be dropped. A query that always fails keeps the check
-from ending, so limit your tries. `answer` fails, and changes nothing, if a reply doesn't fit its
-query or is `:not_needed` any more.
+until it's answered, so a failed query can just be dropped. If one keeps failing, pass its request to
+`give_up`, or the check won't end. `answer` and `give_up` fail, and change nothing, if the request is
+`:not_needed` any more, as the other store's is once you've given up on their range. `answer` also
+refuses a reply that doesn't fit its query.
 
 | Call | What it does |
 |-|-|
 | `Check(options, cuts)` | Starts from the ranges between some keys, if one summary of a whole store would take too long. src/options.stet lists the options. |
 | `check.save()`, `Check.resume(saved)` | Turn a check into bytes and back, at any point. The bytes include the rows under inspection and the wrong ones, so guard them as you do the data. |
-| `check.retry()` | Gives another round to whatever was left unchecked or undecided. |
+| `check.give_up(request)` | Stops work on the request's range. Its wrong rows stay, and rows under suspicion are left undecided. The range is mismatched if it has a wrong row, and otherwise unchecked. |
+| `check.retry()` | Gives another round to whatever was left unchecked or undecided, or was given up on. |
 | `check.report()` | Returns what's known so far. |
 | `report.status()`, `report.ranges(status)` | Say what's `:matched`, `:mismatched` or `:unchecked`. |
 | `report.missing()`, `extra()`, `altered()` | Return the wrong rows' keys. `report.findings` has the rows themselves. |
 | `report.by_field()`, `by_pattern()`, `groups()` | Group the alterations by field, by pattern or by both. src/pattern.stet lists the patterns. |
 
 A check that's `:done` may still have unchecked ranges and `undecided` keys, where rows changed at
-every reading, where replies kept falling short, or where a store holds a key more than once, which
-`report.repeated` lists. Only a status of `:matched` says that the whole copy is good.
+every reading, where replies kept falling short, where you gave up, or where a store holds a key more
+than once, which `report.repeated` lists. Only a status of `:matched` says that the whole copy is good.
+
+If a check was saved by a release from before row counts were kept, start it afresh. It still loads,
+but it can't tell that a range's rows were cut short.
 
 ## Connecting a store
 

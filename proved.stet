@@ -16,7 +16,7 @@ pub proof fn resuming_skips_nothing(check: Check) { claim Check.resume(check.sav
 pub data Answer { request: Request, reply: Reply, now: Moment }
 
 // Everything that a caller can do to change a check.
-pub type Call = answer(Answer) | retry | save_and_resume
+pub type Call = answer(Answer) | give_up(Request) | retry | save_and_resume
 
 pub spec fn log_of(calls: [Call]) -> [Exchange] {
   calls.filter_map(call => if call is :answer(given) {
@@ -37,6 +37,7 @@ pub fn report_after(options: Options, cuts: [RowKey], calls: [Call]) -> Report {
 
     match call {
       :answer(given) => check.answer(given.request, given.reply, given.now) catch _ {}
+      :give_up(request) => check.give_up(request) catch _ {}
       :retry => check.retry()
       :save_and_resume => {
         resumed = Check.resume(check.save())
@@ -91,22 +92,31 @@ pub proof fn a_write_in_transit_is_not_damage(
   }
 }
 
-// A check can't go on forever: whatever the replies are, it accepts only so many about any one key.
+// A request, and its reply or none if the caller gives up on it.
+pub data Outcome { request: Request, reply: Reply?, now: Moment }
+
+// A check can't go on forever: whatever the replies are, only so many requests about any one key
+// can be answered or given up on.
 pub fn replies_run_out(
   key: RowKey,
   options: Options,
   cuts: [RowKey],
-  answers: [Answer],
+  outcomes: [Outcome],
 ) -> ProofOnly<Bool> {
   claim result
 
   var check = Check(options, cuts)
   spec var accepted = 0
-  for answer in answers {
+  for outcome in outcomes {
     invariant accepted + check.replies_left(key) <= most_replies_for_a_key(options)
 
-    check.answer(answer.request, answer.reply, answer.now) catch _ { continue }
-    spec accepted += if answer.request.is_about(key) { 1 } else { 0 }
+    if outcome.reply is some(reply) {
+      check.answer(outcome.request, reply, outcome.now) catch _ { continue }
+    } else {
+      check.give_up(outcome.request) catch _ { continue }
+    }
+
+    spec accepted += if outcome.request.is_about(key) { 1 } else { 0 }
   }
 
   proof_only(accepted <= most_replies_for_a_key(options))

@@ -36,6 +36,8 @@ pub type Request {
   asked_at: Moment,
   // This tells one reading of a range from the next. `asked_at` can't, if the clock is set back.
   not_before: Moment?,
+  // A request that was given up on stays refused, though a retry may ask the same thing.
+  retries: Size,
 }
 
 // Whether two requests ask for the same thing, so that a caller can skip one that's already
@@ -66,8 +68,8 @@ pub fn Check.new(options: Options, cuts: [RowKey] = []) -> Check {
 // Returns the status of the range that has this key.
 pub fn Check.status_of(self, key: RowKey) -> Status { @segments.value_at(key).status() }
 
-// Says what to do now, with at most `limit` requests. A request is offered until it's answered, so
-// there's nothing to report if a query fails or is lost.
+// Says what to do now, with at most `limit` requests. A request is offered until it's answered or
+// given up on, so there's nothing to report if a query fails or is lost.
 pub fn Check.next(self, now: Moment, limit: Positive = 64) -> Step {
   claim (result is :done) == every segment in @segments.values { segment.is_finished() }
   claim if result is :ask(requests) { 1 <= requests.size <= limit }
@@ -102,7 +104,15 @@ pub fn Check.next(self, now: Moment, limit: Positive = 64) -> Step {
     range = @segments.range(index)
     for side in [Side.source, Side.target] {
       query = segment.query(side, range, @options) else continue
-      requests.push(Request { side, query, range, asked_at: now, not_before: segment.not_before() })
+      requests.push(Request {
+        side,
+        query,
+        range,
+        asked_at: now,
+        not_before: segment.not_before(),
+        retries: segment.retries,
+      })
+
       if requests.size == limit { return :ask(requests) }
     }
   }
@@ -141,10 +151,8 @@ pub fn Check.answer(edit self, request: Request, take reply: Reply, now: Moment)
     }
   }
 
-  index = @segments.find_range(request.range) else fail :not_needed
+  index = @find_awaiting(request) else fail :not_needed
   var segment = @segments.values[index]
-  if segment.query(request.side, request.range, @options) != request.query { fail :not_needed }
-  if segment.not_before() != request.not_before { fail :not_needed }
 
   // If the clock was set back during the read, the later time is the safe one to wait from.
   began = request.asked_at
@@ -156,6 +164,50 @@ pub fn Check.answer(edit self, request: Request, take reply: Reply, now: Moment)
   @segments.set(index, segment)
   for cut in cuts.sorted() { @cut_at(cut) }
   @bookmark = @bookmark.moved_on(@segments.values, index, ended)
+}
+
+// Stops work on a request's range, for both stores, until a `retry`. The range keeps its wrong
+// rows, and any that were under suspicion are left undecided.
+pub fn Check.give_up(edit self, request: Request) fails Refusal {
+  claim succeeds == (old self).awaits(request)
+  claim if fails { identical(self, old self) }
+  claim every key: RowKey { @status_of(key) == (old self).status_of(key) }
+  claim every finding: Finding { @has_found(finding) == (old self).has_found(finding) }
+  claim every key: RowKey { @suspects(key) == (old self).suspects(key) }
+
+  // Nothing more is asked or accepted about this range, and the others carry on as they were.
+  claim if succeeds {
+    every other: Request {
+      @awaits(other) == ((old self).awaits(other) and other.range != request.range)
+    }
+  }
+
+  claim if succeeds {
+    every key: RowKey {
+      @replies_left(key) <= (old self).replies_left(key) - if request.is_about(key) { 1 } else { 0 }
+    }
+  }
+
+  claim every log: List<Exchange> {
+    if (old self).rests_on(log) { @rests_on(log) }
+  }
+
+  index = @find_awaiting(request) else fail :not_needed
+  var segment = @segments.values[index]
+  segment.give_up()
+  @segments.set(index, segment)
+  @bookmark = @bookmark.moved_on(@segments.values, index, request.asked_at)
+}
+
+// Returns the index of the segment that still needs a reply to this request.
+fn Check.find_awaiting(self, request: Request) -> Int? {
+  index = try @segments.find_range(request.range)
+  segment = @segments.values[index]
+  is_needed = segment.query(request.side, request.range, @options) == request.query
+    and segment.not_before() == request.not_before
+    and segment.retries == request.retries
+    and segment.waits_until(request.asked_at) is none
+  if is_needed { index } else { none }
 }
 
 // Makes a range begin at this key, and gives each half the suspects and findings that it has.
@@ -174,8 +226,8 @@ fn Bookmark.moved_on(self, segments: [Segment], answered: Size, now: Moment) -> 
   Bookmark { index, second: now.seconds() }
 }
 
-// Gives another round to the rows and ranges that kept changing, for when the writes have died
-// down.
+// Gives another round to the rows and ranges that kept changing or were given up on, for when the
+// writes have died down or a store has been mended.
 pub fn Check.retry(edit self) {
   claim every segment in @segments.values { segment.stage is not :given_up }
   claim every finding: Finding { @has_found(finding) == (old self).has_found(finding) }
@@ -269,6 +321,7 @@ pub spec fn Check.awaits(self, request: Request) -> Bool {
     @segments.range(index) == request.range
       and segment.query(request.side, request.range, @options) == request.query
       and segment.not_before() == request.not_before
+      and segment.retries == request.retries
       and segment.waits_until(request.asked_at) is none
   }
 }

@@ -32,7 +32,7 @@ pub type Stage =
   // Every row in the range has either agreed or been found wrong.
   | settled
   // The range or its rows kept changing, or its replies kept falling short or repeating a key, for
-  // as long as the options allow.
+  // as long as the options allow. Or the caller gave up on one of its requests.
   | given_up
   // The range couldn't be split, since a sample of it had only its first key.
   | searching(Search)
@@ -58,6 +58,7 @@ pub type Segment {
   pub readonly findings: List<Finding> = [],
   // How many suspects turned out to be writes in transit.
   pub readonly caught_up: Size = 0,
+  pub readonly retries: Size = 0,
   depth: Size = 0,
   rechecks: Size = 0,
   counted: Counts = Counts {},
@@ -287,6 +288,9 @@ fn Segment.has_compared_rows(self) -> Bool {
     or not (@suspects.is_empty() or @is_crowded)
 }
 
+// Stops the work, and keeps the suspects and the findings.
+pub fn Segment.give_up(edit self) { @stage = :given_up }
+
 // Takes the work up again if it was given up on.
 pub fn Segment.retry(edit self, options: Options) {
   claim identical(@findings, old @findings) and @status() == (old self).status()
@@ -298,6 +302,7 @@ pub fn Segment.retry(edit self, options: Options) {
   }
 
   if @stage is not :given_up { return }
+  @retries += 1
   @depth = 0
   @rechecks = 0
   if @suspects.is_empty() { @stage = :summarizing(none) } else { @plan_recheck(options) }

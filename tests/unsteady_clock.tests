@@ -1,4 +1,5 @@
-// Checks a sound replica by a clock that's often set back, with replies that arrive in any order.
+// Checks a sound replica by a clock that's often set back, with replies that arrive in any order,
+// and sometimes after their request was given up on and retried.
 
 import copycheck { Check, MemoryStore, Options, Reply, Request, Row }
 import random
@@ -45,6 +46,10 @@ test "however the clock is set back, a write in transit isn't blamed" (seed: u64
           check = Check(check.options)
           replies.clear()
         }
+      }
+      6 if rng.below(4) == 0 => if not replies.is_empty() {
+        check.give_up(replies[rng.below(replies.size)].0) catch :not_needed {}
+        check.retry()
       }
       else => if not replies.is_empty() {
         (request, reply) = replies.swap_remove(rng.below(replies.size))
