@@ -102,7 +102,10 @@ pub fn Check.next(self, now: Moment, limit: Positive = 64) -> Step {
     }
 
     range = @segments.range(index)
-    for side in [Side.source, Side.target] {
+    for at, side in [Side.source, Side.target] {
+      invariant requests.size < limit
+      invariant at == 0 or not requests.is_empty() or at == 1 and not segment.needs(:source)
+
       query = segment.query(side, range, @options) else continue
       requests.push(Request {
         side,
@@ -162,7 +165,33 @@ pub fn Check.answer(edit self, request: Request, take reply: Reply, now: Moment)
     @options,
   )
   @segments.set(index, segment)
-  for cut in cuts.sorted() { @cut_at(cut) }
+  spec uncut = self
+
+  // In any other order, each cut would have to move the ranges that the earlier ones made.
+  for cut in cuts.sorted() {
+    invariant @options == uncut.options
+    invariant every finding: Finding { @has_found(finding) == uncut.has_found(finding) }
+    invariant every key: RowKey { @replies_left(key) <= uncut.replies_left(key) }
+    invariant every key: RowKey {
+      if uncut.can_be_cut_at(key) { @can_be_cut_at(key) }
+    }
+
+    invariant every key: RowKey {
+      if request.range.has(key) {
+        @segments.range_at(key).is_within(request.range)
+      } else {
+        @status_of(key) == uncut.status_of(key)
+      }
+    }
+
+    invariant every log: List<Exchange> {
+      if uncut.rests_on(log) { @rests_on(log) }
+    }
+
+    if not request.range.has(cut) { panic("a range is only cut at keys that are in it") }
+    @cut_at(cut)
+  }
+
   @bookmark = @bookmark.moved_on(@segments.values, index, ended)
 }
 
@@ -212,10 +241,32 @@ fn Check.find_awaiting(self, request: Request) -> Int? {
 
 // Makes a range begin at this key, and gives each half the suspects and findings that it has.
 fn Check.cut_at(edit self, cut: RowKey) {
+  claim @options == old @options
+  claim every finding: Finding { @has_found(finding) == (old self).has_found(finding) }
+  claim every key: RowKey { @replies_left(key) <= (old self).replies_left(key) }
+  claim every key: RowKey {
+    if (old self).can_be_cut_at(key) { @can_be_cut_at(key) }
+  }
+
+  claim every key: RowKey {
+    @segments.range_at(key).is_within((old @segments).range_at(key))
+  }
+
+  claim every key: RowKey {
+    (old @segments).range_at(cut).has(key) or @status_of(key) == (old self).status_of(key)
+  }
+
+  claim every log: List<Exchange> {
+    if (old self).rests_on(log) and (old self).can_be_cut_at(cut) { @rests_on(log) }
+  }
+
   index = @segments.find(cut)
   if @segments.range(index).from == cut { return }
   (below, above) = @segments.values[index].halves(cut)
   @segments.split(index, cut, below, above)
+  prove @segments.range(index).is_overlap_of((old @segments).range(index), KeyRange { until: cut })
+  prove @segments.range(index + 1)
+    .is_overlap_of((old @segments).range(index), KeyRange { from: cut })
 }
 
 // Passes the segments that are finished or waiting. It starts again from the first once a second,
@@ -326,6 +377,8 @@ pub spec fn Check.awaits(self, request: Request) -> Bool {
   }
 }
 
+spec fn Check.can_be_cut_at(self, key: RowKey) -> Bool { @segments.value_at(key).can_be_cut() }
+
 pub spec fn Check.has_work_at(self, now: Moment) -> Bool {
   any segment in @segments.values { segment.is_due_at(now) }
 }
@@ -338,7 +391,7 @@ pub spec fn Check.replies_left(self, key: RowKey) -> Int {
 }
 
 pub spec fn most_replies_for_a_key(options: Options) -> Int {
-  (119 * options.max_depth + 6) * (options.max_rechecks + 1)
+  (119 * options.max_depth + 6) * (options.max_rechecks + 1) - 2
 }
 
 pub data UnreadableSave {}

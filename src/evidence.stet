@@ -32,8 +32,7 @@ pub spec fn was_counted(range: KeyRange, side: Side, at_most: Int, log: [Exchang
 pub spec fn tells_of(exchange: Exchange, key: RowKey, log: [Exchange]) -> Bool {
   exchange.query.covers(key) and match exchange.query {
     :rows(_, _) => is_whole(exchange, log)
-    :rows_by_key(_) =>
-      exchange.reply is :rows(rows) and (rows.is_empty() or exchange.reply.row(key) is not none)
+    :rows_by_key(_) => exchange.reply.has_no_rows() or exchange.reply.row(key) is not none
     :summary(_) | :every_nth_key(_, _) => false
   }
 }

@@ -104,6 +104,10 @@ pub spec fn KeyRange.is_within(self, other: KeyRange) -> Bool {
   }
 }
 
+pub spec fn KeyRange.is_overlap_of(self, a: KeyRange, b: KeyRange) -> Bool {
+  every key: RowKey { @has(key) == (a.has(key) and b.has(key)) }
+}
+
 KeyRange is Shown {
   fn text(self) -> Text {
     "{@from.map(key => "{key}") else ""}..{@until.map(key => "{key}") else ""}"

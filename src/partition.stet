@@ -40,6 +40,8 @@ pub fn Partition.find_range(self, range: KeyRange) -> Int? {
 
 pub fn Partition.value_at(self, key: RowKey) -> read V { @values[@find(key)] }
 
+pub spec fn Partition.range_at(self, key: RowKey) -> KeyRange { @range(@find(key)) }
+
 pub fn Partition.set(edit self, index: Int, take value: V) {
   require 0 <= index < @values.size
 
@@ -48,7 +50,15 @@ pub fn Partition.set(edit self, index: Int, take value: V) {
 
 // Replaces a range by the part of it that's below a cut, and the rest.
 pub fn Partition.split(edit self, index: Int, cut: RowKey, take below: V, take above: V) {
-  require 0 <= index < @values.size, @range(index).has(cut), @range(index).from != cut
+  proved require 0 <= index < @values.size, @range(index).has(cut), @range(index).from != cut
+  claim identical(@values, old @values[..index] + [old below, old above] + old @values[index + 1..])
+  claim @range(index) == KeyRange { from: (old self).range(index).from, until: cut }
+  claim @range(index + 1) == KeyRange { from: cut, until: (old self).range(index).until }
+  claim every at in 0..index { @range(at) == (old self).range(at) }
+  claim every at in index + 2..@values.size { @range(at) == (old self).range(at - 1) }
+  claim every key: RowKey {
+    @find(key) == (old self).find(key) + if key >= cut { 1 } else { 0 }
+  }
 
   @cuts.insert(index, cut)
   @values[index] = above

@@ -70,12 +70,14 @@ internal fn Reply.into_rows(take self, query: Query) -> Rows fails Refusal {
   claim succeeds == (old self is :rows(all) and every row in all { query.covers(row.key) })
   claim if succeeds { (old self).holds(result.by_key, result.repeated) }
   claim if succeeds { old self is :rows(all) and result.count == all.size }
+  claim if succeeds { (old self).has_no_rows() == result.by_key.is_empty() }
 
   :rows(rows) = take self else fail :wrong_kind
   count = rows.size
   var by_key = Map<RowKey, Row>(), repeated = Set<RowKey>()
   spec given = rows
   for at, row in take rows {
+    invariant by_key.is_empty() == (at == 0)
     invariant every key: RowKey { identical(by_key.get(key), row_in(given[..at], key)) }
     invariant every key: RowKey { by_key.has(key) == (copies_in(given[..at], key) > 0) }
     invariant every key: RowKey { repeated.has(key) == (copies_in(given[..at], key) > 1) }
@@ -94,6 +96,8 @@ internal spec fn Reply.holds(self, by_key: Map<RowKey, Row>, repeated: Set<RowKe
     identical(by_key.get(key), @row(key)) and repeated.has(key) == @repeats(key)
   }
 }
+
+internal spec fn Reply.has_no_rows(self) -> Bool { self is :rows(rows) and rows.is_empty() }
 
 internal spec fn Reply.repeats(self, key: RowKey) -> Bool {
   self is :rows(rows) and copies_in(rows, key) > 1

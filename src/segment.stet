@@ -68,6 +68,7 @@ pub type Segment {
   is_crowded: Bool = false,
 }
   claim @suspects.is_empty() or @stage is not :settled
+  claim not (@is_crowded and @stage is :rereading_target(_) | :rereading_source(_))
 
 pub Segment is Bytes
 
@@ -78,7 +79,11 @@ pub fn Segment.status(self) -> Status {
   if @stage is :settled { :matched } else { :unchecked }
 }
 
-pub fn Segment.is_finished(self) -> Bool { @stage is :settled | :given_up }
+pub fn Segment.is_finished(self) -> Bool {
+  claim result == not (@needs(:source) or @needs(:target))
+
+  @stage is :settled | :given_up
+}
 
 pub fn Segment.repeated_keys(self) -> List<RowKey> {
   @suspects.filter(suspect => suspect.is_repeated).map(suspect => suspect.key)
@@ -86,6 +91,8 @@ pub fn Segment.repeated_keys(self) -> List<RowKey> {
 
 // Returns what this segment needs from one store, if anything.
 pub fn Segment.query(self, side: Side, range: KeyRange, options: Options) -> Query? {
+  claim (result is not none) == @needs(side)
+
   if not @needs(side) { return none }
   match @stage {
     :summarizing(_) => :summary(range)
@@ -139,17 +146,9 @@ pub fn Segment.accept(edit self, take exchange: Exchange, options: Options) -> L
 
   claim if succeeds { @replies_left(options) < (old self).replies_left(options) }
 
-  claim if succeeds {
-    every cut in result {
-      (old exchange).query.covers(cut) and @stage is :summarizing(none)
-    }
-  }
+  claim if succeeds { result.is_empty() or @can_be_cut() }
 
   claim every finding in old @findings { includes(@findings, finding) }
-  claim if succeeds and @stage is :settled and @findings.is_empty() {
-    (old self).is_shown_to_match_by(old exchange)
-  }
-
   claim every finding in @findings {
     includes(old @findings, finding) or (old self).is_shown_wrong_by(finding, old exchange, options)
   }
@@ -157,20 +156,20 @@ pub fn Segment.accept(edit self, take exchange: Exchange, options: Options) -> L
   claim every suspect in @suspects {
     (any earlier in old @suspects { identical(earlier, suspect) })
       or (old self).is_shown_to_differ_by(suspect, old exchange, options)
+      or old @stage is :searching(search) and suspect.key == search.crowded and suspect.is_repeated
   }
 
   // No row that differs is overlooked, or forgotten before it's seen to agree.
-  claim if succeeds and old @stage is :reading_source(target) and @has_compared_rows() {
-    (old self).completes_a_reading(old exchange, options) and every key: RowKey {
-      @has_doubt_about(key) or target.agrees_with((old exchange).reply, key)
+  claim if (old self).has_compared_rows() { @has_compared_rows() }
+  claim if @has_compared_rows() and not (old self).has_compared_rows() {
+    every key: RowKey {
+      @has_doubt_about(key) or (old self).is_shown_to_agree_by(key, old exchange, options)
     }
   }
 
   claim every key: RowKey {
     if (old self).has_doubt_about(key) and not @has_doubt_about(key) {
-      old @stage is :rereading_source(target)
-        and (old self).completes_a_reading(old exchange, options)
-        and target.agrees_with((old exchange).reply, key)
+      (old self).is_shown_to_agree_by(key, old exchange, options)
     }
   }
 
@@ -178,6 +177,7 @@ pub fn Segment.accept(edit self, take exchange: Exchange, options: Options) -> L
   claim if succeeds and @stage is :reading_source(target) | :rereading_source(target) {
     (old exchange).side is :target
       and (old exchange).reply.holds(target.rows, target.repeated)
+      and (old exchange).reply.has_no_rows() == target.rows.is_empty()
       and target.began == (old exchange).began
       and target.ended == (old exchange).ended
   }
@@ -272,6 +272,24 @@ pub fn Segment.halves(self, cut: RowKey) -> (Segment, Segment) {
 }
 
 fn Segment.piece(self, range: KeyRange, caught_up: Size) -> Segment {
+  claim if @can_be_cut() { result.can_be_cut() }
+  claim every options: Options { result.replies_left(options) <= @replies_left(options) }
+  claim every finding: Finding {
+    includes(result.findings, finding) == (includes(@findings, finding) and range.has(finding.key))
+  }
+
+  claim every log: List<Exchange> {
+    every whole: KeyRange {
+      every part: KeyRange {
+        every options: Options {
+          if @rests_on(log, whole, options) and @can_be_cut() and part.is_overlap_of(whole, range) {
+            result.rests_on(log, part, options)
+          }
+        }
+      }
+    }
+  }
+
   suspects = @suspects.filter(suspect => range.has(suspect.key))
   Segment {
     ..self,
@@ -370,6 +388,8 @@ fn crowded_key(sample: [RowKey], query: Query) -> RowKey? {
 
 // Returns where to cut off the other keys. If there are none, the crowded key is a suspect.
 fn Segment.end_search(edit self, search: Search, now: Moment, options: Options) -> List<RowKey> {
+  proved require @stage is :searching(_)
+
   // A suspect may be gone from both stores, and can't be cleared while it shares this range.
   suspected = @suspects.map(suspect => suspect.key).filter(key => key != search.crowded).min()
   if (search.next else suspected) is some(cut) {
@@ -414,6 +434,8 @@ fn Segment.start_over(edit self, side: Side, row_count: Size, options: Options) 
 // Takes all of the range's rows. Only the first such reading looks for suspects, or a busy range
 // would never run out of them.
 fn Segment.compare_rows(edit self, reading: Reading, options: Options) {
+  proved require @stage is :reading_source(_)
+
   if @has_compared_rows() {
     @judge_suspects(reading, options)
   } else {
@@ -439,21 +461,30 @@ fn Segment.judge_suspects(edit self, reading: Reading, options: Options) {
     // A new finding is a suspect that this reading confirms.
     invariant every finding in @findings {
       includes(old @findings, finding)
-        or finding.outlasted(options.delay)
-          and any earlier in @suspects { finding.confirms(earlier, reading) }
+        or finding.outlasted(options.delay) and any earlier in @suspects {
+          finding.confirms(earlier, reading) and reading.can_judge(earlier)
+        }
     }
 
     // A suspect that stays is either unchanged, or starts again from this reading.
     invariant every latest in undecided {
       any earlier in @suspects {
         identical(earlier, latest)
-          or earlier.key == latest.key and reading.shows(latest) and latest.seen == reading.ended
+          or earlier.key == latest.key
+            and reading.can_judge(earlier)
+            and reading.shows(latest)
+            and latest.seen == reading.ended
       }
     }
 
     invariant every earlier in old @findings { is_listed(earlier.key, undecided, @findings) }
     invariant every judged in @suspects[..at] {
-      reading.agrees_on(judged.key) or is_listed(judged.key, undecided, @findings)
+      reading.agrees_on(judged.key) and not reading.is_by_key
+        or is_listed(judged.key, undecided, @findings)
+    }
+
+    invariant every judged in @suspects[..at] {
+      reading.can_judge(judged) or not undecided.is_empty()
     }
 
     if not reading.can_judge(suspect) {
@@ -547,6 +578,9 @@ spec fn replies_per_recheck(options: Options) -> Int {
   2 + replies_per_level * options.max_depth + 4
 }
 
+// Whether it holds nothing that's only true of its range as a whole.
+internal spec fn Segment.can_be_cut(self) -> Bool { @stage is :summarizing(none) | :settled }
+
 spec fn Segment.has_doubt_about(self, key: RowKey) -> Bool { is_listed(key, @suspects, @findings) }
 
 spec fn is_listed(key: RowKey, suspects: [Suspect], findings: [Finding]) -> Bool {
@@ -561,16 +595,28 @@ spec fn TargetRead.repeats_with(self, source: Reply, key: RowKey) -> Bool {
   @repeated.has(key) or source.repeats(key)
 }
 
-// Whether this exchange completes two equal summaries, or a reading in which nothing differs.
-spec fn Segment.is_shown_to_match_by(self, exchange: Exchange) -> Bool {
-  reply = exchange.reply
+// Whether this exchange completes two equal summaries, or a reading of the range in which the key's
+// rows agree. A reply by key never does.
+spec fn Segment.is_shown_to_agree_by(
+  self,
+  key: RowKey,
+  exchange: Exchange,
+  options: Options,
+) -> Bool {
   match @stage {
-    :summarizing(some((side, summary))) => side != exchange.side and reply == :summary(summary)
-    :reading_source(target) => exchange.side is :source
-      and every key: RowKey { target.agrees_with(reply, key) }
-    :rereading_source(target) => exchange.side is :source
-      and every suspect in @suspects { target.agrees_with(reply, suspect.key) }
+    :summarizing(some((side, summary))) =>
+      side != exchange.side and exchange.reply == :summary(summary)
+    :reading_source(target) =>
+      @completes_a_reading(exchange, options) and target.agrees_with(exchange.reply, key)
     else => false
+  }
+}
+
+// Whether neither half of the reading that this reply completes can have left out the key's row.
+spec fn Segment.is_told_of(self, key: RowKey, source: Reply) -> Bool {
+  if @stage is :rereading_source(target) {
+    (target.rows.has(key) or target.rows.is_empty())
+      and (source.row(key) is not none or source.has_no_rows())
   }
 }
 
@@ -595,6 +641,7 @@ spec fn Segment.is_shown_to_differ_by(
     and exchange.reply.row(suspect.key) == suspect.source
     and target.rows.get(suspect.key) == suspect.target
     and suspect.is_repeated == target.repeats_with(exchange.reply, suspect.key)
+    and (suspect.is_repeated or @is_told_of(suspect.key, exchange.reply))
     and suspect.seen == exchange.ended
     and (@stage is :reading_source(_) or any earlier in @suspects { earlier.key == suspect.key })
 }
@@ -606,8 +653,9 @@ spec fn Segment.is_shown_wrong_by(
   exchange: Exchange,
   options: Options,
 ) -> Bool {
-  @stage is :rereading_source(target)
+  @stage is :reading_source(target) | :rereading_source(target)
     and @completes_a_reading(exchange, options)
+    and @is_told_of(finding.key, exchange.reply)
     and exchange.reply.row(finding.key) == finding.source
     and target.rows.get(finding.key) == finding.target
     and not target.repeats_with(exchange.reply, finding.key)

@@ -19,23 +19,20 @@ internal spec fn Segment.rests_on(
 spec fn Segment.stage_rests_on(self, log: [Exchange], range: KeyRange, options: Options) -> Bool {
   match @stage {
     :summarizing(some((side, summary))) => was_summarized(range, side, summary, log)
+    :searching(search) => range.has(search.crowded)
     :reading_target => @counted.rests_on(log, range)
     :reading_source(target) => @counted.rests_on(log, range) and any logged in log {
       target.is_from(logged)
         and is_whole(logged, log)
         and logged.query == :rows(range, options.row_limit + 1)
     }
-    :rereading_source(target) => any logged in log {
+    :rereading_target(_) => not @suspects.is_empty()
+    :rereading_source(target) => not @suspects.is_empty() and any logged in log {
       target.is_from(logged)
         and logged.query is :rows_by_key(_)
         and every suspect in @suspects { logged.query.covers(suspect.key) }
     }
-    :summarizing(none)
-      | :splitting(_, _)
-      | :searching(_)
-      | :rereading_target(_)
-      | :settled
-      | :given_up => true
+    :summarizing(none) | :splitting(_, _) | :settled | :given_up => true
   }
 }
 
@@ -59,8 +56,7 @@ spec fn Counts.rests_on(self, log: [Exchange], range: KeyRange) -> Bool {
 
 spec fn TargetRead.is_from(self, exchange: Exchange) -> Bool {
   exchange.side is :target
-    and exchange.reply is :rows(rows)
-    and rows.is_empty() == @rows.is_empty()
+    and exchange.reply.has_no_rows() == @rows.is_empty()
     and @began == exchange.began
     and @ended == exchange.ended
     and every key: RowKey {
@@ -106,6 +102,7 @@ proof fn a_reading_is_logged(
   claim if before.stage is :reading_source(target) | :rereading_source(target)
       and before.completes_a_reading(exchange, options)
       and not target.repeats_with(exchange.reply, key)
+      and before.is_told_of(key, exchange.reply)
       and before.asks_for(key, range) {
     any logged in log {
       is_reading(logged, exchange, key, log)
@@ -150,7 +147,7 @@ proof fn a_new_finding_was_shown_wrong(
   }
 
   a_reading_is_logged(before, finding.key, exchange, log, range, options)
-  if before.stage is :rereading_source(target) {
+  if before.stage is :reading_source(target) | :rereading_source(target) {
     equal_rows_are_alike(target.rows.get(finding.key), finding.target)
   }
 }
@@ -165,22 +162,11 @@ proof fn agreement_is_logged(
   require before.is_ready_for(exchange, log, range, options)
 
   claim every key: RowKey {
-    if before.stage is :summarizing(_)
-        and before.is_shown_to_match_by(exchange)
-        and range.has(key) {
-      was_seen_to_agree(key, log)
-    }
-  }
-
-  claim every key: RowKey {
-    if before.stage is :reading_source(target) | :rereading_source(target)
-        and before.completes_a_reading(exchange, options)
-        and target.agrees_with(exchange.reply, key)
-        and before.asks_for(key, range) {
+    if before.is_shown_to_agree_by(key, exchange, options) and range.has(key) {
       was_seen_to_agree(key, log)
     }
   } by {
-    if before.stage is :reading_source(target) | :rereading_source(target) {
+    if before.stage is :reading_source(target) {
       prove every logged in log {
         if logged.reply.row(key) == target.rows.get(key)
             and not differ(exchange.reply.row(key), target.rows.get(key)) {
