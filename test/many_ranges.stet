@@ -44,11 +44,22 @@ fn time_to_start(cuts: [RowKey]) -> Duration {
   Clock.monotonic() - started
 }
 
+fn time_to_give_up(cuts: [RowKey]) -> Duration {
+  started = Clock.monotonic()
+  var check = Check(Options { delay: 1s }, cuts)
+  while check.next(Moment.epoch(), limit: 1) is :ask(requests) { check.give_up(requests[0]) }
+  Clock.monotonic() - started
+}
+
 fn main() {
   cuts = List.filled_by(row_count, RowKey.of_int)
   (in_order, reversed) = (time_to_start(cuts), time_to_start(cuts.reversed()))
   Console.print("cuts: {in_order} in order, and {reversed} reversed")
   if reversed > 20 * in_order + 1s { panic("unsorted cuts were too slow") }
+
+  giving_up = time_to_give_up(cuts)
+  Console.print("giving up on every range: {giving_up}")
+  if giving_up > 20 * in_order + 1s { panic("giving up was too slow") }
 
   var source = MemoryStore()
   for id in 0..row_count { source.put(Row { key: RowKey.of_int(id), fields: Map() }) }

@@ -3,6 +3,7 @@
 
 import copycheck { Check, Finding, MemoryStore, Options, Reply, Request, Row, RowKey }
 import random
+import ./harness { first_page }
 
 const delay = 10s
 const key_count = 40
@@ -111,6 +112,8 @@ type World {
   check: Check,
   saved: List<u8>,
   tick: Duration,
+  // The most rows in a reply by key.
+  cap: Size,
   jobs: List<Job> = [],
   now: Moment = Moment.epoch(),
 }
@@ -145,7 +148,9 @@ fn World.advance_a_job(edit self) {
     @check.answer(job.request, reply, @now) catch :not_needed {}
   } else {
     store = if job.request.side is :source { @stores.source } else { @stores.target }
-    @jobs.push(Job { request: job.request, reply: store.run(job.request.query) })
+    whole = store.run(job.request.query)
+    reply = if job.request.query is :rows_by_key(_) { first_page(whole, @cap) } else { whole }
+    @jobs.push(Job { request: job.request, reply })
   }
 }
 
@@ -168,7 +173,8 @@ test "all of the damage is found, and no write in transit is taken for it" (seed
 
   // Slow workers meet more writes, and quick ones would expose a wait that's a little too short.
   tick = if rng.below(2) == 0 { 1s } else { 1ms }
-  var world = World { rng, stores, saved: check.save(), check, tick }
+  cap = if rng.below(2) == 0 { 1 } else { key_count }
+  var world = World { rng, stores, saved: check.save(), check, tick, cap }
 
   world.run_to_end(is_written_to: true)
   expect world.stores.blamed_by(world.check) == world.stores.damaged
