@@ -68,12 +68,10 @@ pub fn Partition.split(edit self, index: Int, cut: RowKey, take below: V, take a
 // Makes a range begin at this key. Both halves keep the value that the range had.
 pub fn Partition.cut_at(edit self, cut: RowKey) {
   claim every key: RowKey { identical(@value_at(key), (old self).value_at(key)) }
-  claim @is_cut_from(old self, [cut])
 
   index = @find(cut)
   if index > 0 and @cuts[index - 1] == cut { return }
-  @cuts.insert(index, cut)
-  @values.insert(index, @values[index])
+  @split(index, cut, @values[index], @values[index])
 }
 
 pub fn Partition.cut_at_each(edit self, cuts: [RowKey]) {
@@ -82,25 +80,8 @@ pub fn Partition.cut_at_each(edit self, cuts: [RowKey]) {
     any earlier in old @values { identical(value, earlier) }
   }
 
-  claim every earlier in old @values {
-    any value in @values { identical(value, earlier) }
-  }
-
-  claim @is_cut_from(old self, cuts)
-
   // In any other order, each cut would have to move the ranges that the earlier ones made.
   for cut in cuts.sorted() { @cut_at(cut) }
-}
-
-// Whether each range has the value of an earlier one, and is all of it unless that had a cut.
-pub spec fn Partition.is_cut_from(self, earlier: Partition<V>, cuts: [RowKey]) -> Bool {
-  every index, value in @values {
-    any whole, earlier_value in earlier.values {
-      identical(value, earlier_value)
-        and (@range(index) == earlier.range(whole)
-          or any cut in cuts { earlier.range(whole).has(cut) })
-    }
-  }
 }
 
 // Replaces each value by its label, and joins neighbors whose labels are equal.
