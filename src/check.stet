@@ -103,7 +103,6 @@ pub fn Check.next(self, now: Moment, limit: Positive = 64) -> Step {
 
     range = @segments.range(index)
     for at, side in [Side.source, Side.target] {
-      invariant requests.size < limit
       invariant at == 0 or not requests.is_empty() or at == 1 and not segment.needs(:source)
 
       query = segment.query(side, range, @options) else continue

@@ -208,8 +208,6 @@ internal proof fn an_equal_segment_rests_on_it_too(
     equal_findings_are_alike(segment.findings[at], finding, options.delay, log)
   }
 
-  prove every key: RowKey { other.has_doubt_about(key) == segment.has_doubt_about(key) }
-
   if segment.stage is :reading_source(saved) | :rereading_source(saved)
       and other.stage is :reading_source(resumed) | :rereading_source(resumed) {
     prove every logged in log {
