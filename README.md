@@ -97,6 +97,8 @@ A store answers four queries. A range includes `from` and not `until`, and eithe
 - **Rows by key** may be cut short, so long as you return at least one row if there is any. What such
   a reply can't settle is read by range. A store that wrongly returns no rows by key **may get a row
   called missing or extra**. A `:rows_by_key` has at most twice `row_limit` keys.
+- **Every nth key** may be a rough sample. But the neighbors of a key with more copies than
+  `row_limit` are found by their positions, so a rough one may leave them unchecked.
 - **Versions.** If the source is being written to, set `Row.version` **in both stores** to something
   that changes with every write. Each may use its own, but the target's has to change even if it
   merges several writes that leave the row as it was. With no versions, a good row that changes and
@@ -109,30 +111,35 @@ memory, so with all 3 million wrong it takes about 25 s and 4 GB.
 
 ## What's proved
 
-These hold after any series of answers, retries and resumes, whatever the replies are. proved.stet
-has the laws, and src/evidence.stet says what counts as a reading.
+These hold after any series of answers, retries, resumes and requests that are given up on, whatever
+the replies are. proved.stet has the laws, and src/evidence.stet says what counts as a reading.
 
 - In every report, each possible key is in exactly one matched, mismatched or unchecked range.
 - A row is called wrong only if your replies from both stores showed it differing, and showed the
   same two rows again in a reading that was asked for more than the delay after the first was
-  answered.
-- A key is in a matched range only if your replies had equal summaries of a range around it, or the
-  same fields for it, or no row for it in either store. A reply doesn't count for a key that it
-  repeats, or if it reached its `limit`, or has fewer rows than that store's summaries of the range.
+  answered. A reply by key only shows a row to be absent if it has no rows at all.
+- A key is in a matched range only if your replies had equal summaries of a range around it, or if
+  both stores' rows of such a range had the same fields for it, or no row for it. A reply by key never
+  counts. Nor does a reply for a key that it repeats, or one that reached its `limit`, or has fewer
+  rows than that store's summaries of the range.
 - In a mismatched range, every key was seen to agree in that way, or is reported as wrong or
   undecided, and at least one is wrong.
-- A write in transit is never blamed, if the target is at most the delay behind, replies are whole,
-  and each store's version changes with every write. If just one store has versions, a good row can
-  only be blamed when that store doesn't have it.
+- A write in transit is never blamed, if the target is at most the delay behind, a range's rows are
+  whole, a reply by key has a row if there is one, and each store's version changes with every write.
+  If just one store has versions, a good row can only be blamed when that store doesn't have it.
 - No later reply or retry takes a finding back. Every finding reaches the report, under the right one
   of missing, extra and altered, and so does every undecided key. `report.findings` is in key order.
 - Resuming a save gives back an equal check, and a check is done only when every range has been
   settled or given up on.
-- A check ends if you answer its requests. A reply to one that's still needed is accepted if it's of
-  the right kind and has only keys that were asked about, and a wait always ends in requests.
-  Between retries, at most `5 * max_depth + 2 * max_rechecks + 4` replies are accepted about any one
-  key.
-- A refused reply changes nothing, and no reply changes the status of a key outside its range.
+- Giving up changes no key's status, no finding and no undecided key. It's refused, and changes
+  nothing, just if the request isn't needed. Afterwards no request for that range is needed, and the
+  other ranges' still are.
+- A check ends if you answer or give up on each request. A reply to one that's still needed is
+  accepted if it's of the right kind and has only keys that were asked about, and a wait always ends
+  in requests. Between retries, fewer than `(119 * max_depth + 6) * (max_rechecks + 1)` replies are
+  accepted about any one key.
+- A refused reply changes nothing, and no reply changes the status of a key outside its range. That a
+  range is only cut at its own keys is checked on every call.
 
 The proofs stop at your replies. They take your word for what each store held and when, and take
 equal summaries for equal rows. They're about calls that return: overflow and indexes are checked at
@@ -141,12 +148,15 @@ run time.
 The rest is only tested:
 - That a check reaches a verdict instead of leaving a range unchecked or a row undecided, and how few
   queries and rows and how little time that takes.
-- That a clock that's set back doesn't get a write in transit blamed.
+- That short replies by key lead to the findings that whole ones would, that a key with many copies
+  is named, and that every key in a query is one that you supplied.
+- That a clock that's set back doesn't get a write in transit blamed, and that a request that was
+  given up on stays refused after a retry.
 - The order of keys and which keys a range has, which the proofs share with the code.
 - Fingerprints, `MemoryStore`, and the refusal of a damaged save.
 - In a report: patterns, groups, `repeated`, `caught_up`, the printed text, the order of the other
   lists, and that no list has a key twice.
 
 One test runs a check against a live replica, with lost and repeated replies, with crashes, and with
-versions in one store or both. Others use stores that return pages or hold a key more than once. No
-real database has been tried.
+versions in one store or both. Others use stores that return pages, cut replies by key short, fail
+some queries or hold a key up to a billion times. No real database has been tried.

@@ -389,6 +389,7 @@ pub spec fn Check.replies_left(self, key: RowKey) -> Int {
   @segments.value_at(key).replies_left(@options)
 }
 
+// The first survey and each recheck's have `max_depth` levels, of at most 119 replies.
 pub spec fn most_replies_for_a_key(options: Options) -> Int {
   (119 * options.max_depth + 6) * (options.max_rechecks + 1) - 2
 }
