@@ -76,6 +76,36 @@ test "a reply by key that stops between two copies of a row doesn't clear it" {
   expect report.status() is :unchecked and report.repeated == [id(0)] and report.caught_up == 0
 }
 
+test "a new row that's held twice is repeated, whichever copy each reply by key has" {
+  copies = rows_named("one", 0, 1) + rows_named("other", 0, 1)
+  var check = Check(Options { ..defaults, max_rechecks: 2 }), asked = 0
+  read_once(
+    edit check,
+    (side, query) => run_on(if side is :source { [] } else { copies[..1] }, query),
+  )
+  step = each(0, 1)
+  report = finish(edit check, (side, query) => {
+    if side is :target { return run_on([], query) }
+    if query is not :rows_by_key(_) { return run_on(copies, query) }
+    asked += step
+    :rows([copies[asked % 2]])
+  })
+
+  expect report.repeated == [id(0)] and report.findings.is_empty()
+}
+
+test "a row that's seen to change by key gets a new delay, even if it changes back" {
+  source = Table { rows: [named(0, "on")] }
+  behind = Tables { source, target: Table { rows: [named(0, "off")] } }
+  in_step = Tables { source, target: source }
+  var check = Check(defaults)
+  report = finish(edit check, (side, query) => {
+    (if query is :rows_by_key(_) { in_step } else { behind }).run(side, query)
+  })
+
+  expect report.findings.is_empty() and report.undecided == [id(0)]
+}
+
 test "rows are still judged if their range has outgrown the limit since it was read" {
   // At first 0 and 1 are altered, 50 is extra and 99 is missing. Then 1 to 99 are put right.
   first = rows_named("right", 0, 2) + rows_named("right", 99, 100)
