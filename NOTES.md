@@ -1,14 +1,10 @@
 # Notes
 
 ## Open questions
-- Should a row that agrees by key be cleared at once? The reply may have stopped just short of a
-  second copy, which would break rule 7, so today it has to agree in a summary or a range's rows too.
-  A row that's written again between the two waits for the next recheck, so a very busy one is a
-  little likelier to be left undecided.
 - Should a row be read by range before it's called wrong? If it differs and then gains a second copy,
-  and short replies by key only show a copy that differs, today it's called wrong, where whole ones
-  would show it to be repeated. Reading its range again would tell, but would nearly double the rows
-  that test/millions.stet reads.
+  and a short reply by key shows only the first, today it's called wrong, where a whole reply would
+  show it to be repeated. Reading its range again would tell, but would nearly double the rows that
+  test/millions.stet reads.
 
 ## Rules that must always hold
 1. Every key is in exactly one range, which is matched, mismatched or unchecked.
@@ -35,10 +31,10 @@
 - A range's rows aren't compared if a store returns fewer than its summary counted. The range is
   halved and counted again, or just counted again if the reply was empty. That uses up `max_depth`,
   and then the range is left unchecked.
-- A reply by key never clears a row, since it may have left out the row or a second copy of it. If a
-  row seems to agree, seems no longer repeated, or is left out of a reply that has other rows, its
-  range is summarized again, and read or narrowed if need be. That's part of the same recheck, has a
-  `max_depth` of its own, and only judges the rows that differed.
+- A reply by key can only show that a row is unchanged or repeated, since it may have left out the
+  row or a second copy of it. For any other row, the range is summarized again, and read or narrowed
+  if need be. That's part of the same recheck, has a `max_depth` of its own, and only judges the rows
+  that differed. If it keeps contradicting the replies by key, the row is left undecided.
 - A repeated key is undecided, and not wrong. It's read again like any row that differs, and the
   other rows in its range are judged as usual. Where both stores repeat the same rows, their
   summaries are equal, so it may not be seen.

@@ -96,7 +96,8 @@ A store answers four queries. A range includes `from` and not `until`, and eithe
   leaves out **may be called matched**.
 - **Rows by key** may be cut short, so long as you return at least one row if there is any. What such
   a reply can't settle is read by range. A store that wrongly returns no rows by key **may get a row
-  called missing or extra**. A `:rows_by_key` has at most twice `row_limit` keys.
+  called missing or extra**, though it has arrived since it was first read. A `:rows_by_key` has at
+  most twice `row_limit` keys.
 - **Every nth key** may be a rough sample. But the neighbors of a key with more copies than
   `row_limit` are found by their positions, so a rough one may leave them unchecked.
 - **Versions.** If the source is being written to, set `Row.version` **in both stores** to something

@@ -16,6 +16,10 @@ fn Check.answer_all(edit self, source: MemoryStore, target: MemoryStore, now: In
   }
 }
 
+fn Check.answer_until_idle(edit self, source: MemoryStore, target: MemoryStore, now: Int) {
+  while @next(second(now)) is :ask(_) { @answer_all(source, target, now) }
+}
+
 test "equal stores take one summary each" {
   store = numbered_store(each(0, 500))
   var check = Check(small)
@@ -88,7 +92,7 @@ test "a reply from one recheck can't be used for the next" {
   for _ in 0..3 { check.answer_all(source, numbered_store(0), 0) }
   earlier = check.requests(11)[0]
   source.put(named(0, "changed"))
-  for _ in 0..2 { check.answer_all(source, numbered_store(0), 11) }
+  check.answer_until_idle(source, numbered_store(0), 11)
   expect check.requests(99)[0].query == earlier.query
   expect check.answer(earlier, :rows([]), second(99)) fails :not_needed
 }
@@ -109,7 +113,7 @@ test "nor can a slow reply from one recheck be used for the next after the clock
 
   // The clock goes back to 50, and another worker's reading sees a write that's in transit.
   source.put(Row { ..named(0, "in transit"), version: "2" })
-  for _ in 0..2 { check.answer_all(source, target, 50) }
+  check.answer_until_idle(source, target, 50)
   check.answer(slow, slow_reply, second(51)) catch :not_needed {}
 
   run_to_end(edit check, source, source)
@@ -181,9 +185,9 @@ test "a check ends though its last range never stops growing, and a retry can th
 test "a row that's put back and deleted again between readings is blamed only if it has no version" {
   has_versions = each(true, false)
   var target = MemoryStore(), check = Check(small)
-  for (now, version) in [(0, "1"), (0, "1"), (0, "1"), (11, "2"), (11, "2")] {
+  for (now, version) in [(0, "1"), (11, "2")] {
     target.put(Row { ..named(0, "same"), version: if has_versions { some(version) } else { none } })
-    check.answer_all(MemoryStore(), target, now)
+    check.answer_until_idle(MemoryStore(), target, now)
   }
 
   report = check.report()

@@ -1,8 +1,8 @@
 // The work on one range of keys: what to ask next, and what to make of each reply.
 //
 // A survey narrows the range by summaries until its rows can be read. The rows that differ are then
-// rechecked by key. If that isn't enough to judge them all, the recheck ends with another survey,
-// which is only about the suspects.
+// rechecked by key. If any has changed or may have been left out, the recheck ends with another
+// survey, which is only about the suspects.
 
 part segment_evidence
 
@@ -154,7 +154,7 @@ pub fn Segment.accept(edit self, take exchange: Exchange, options: Options) -> L
   }
 
   claim every suspect in @suspects {
-    (any earlier in old @suspects { identical(earlier, suspect) })
+    (any earlier in old @suspects { suspect.is_from(earlier) })
       or (old self).is_shown_to_differ_by(suspect, old exchange, options)
       or old @stage is :searching(search) and suspect.key == search.crowded and suspect.is_repeated
   }
@@ -469,7 +469,7 @@ fn Segment.judge_suspects(edit self, reading: Reading, options: Options) {
     // A suspect that stays is either unchanged, or starts again from this reading.
     invariant every latest in undecided {
       any earlier in @suspects {
-        identical(earlier, latest)
+        latest.is_from(earlier)
           or earlier.key == latest.key
             and reading.can_judge(earlier)
             and reading.shows(latest)
@@ -488,7 +488,7 @@ fn Segment.judge_suspects(edit self, reading: Reading, options: Options) {
     }
 
     if not reading.can_judge(suspect) {
-      undecided.push(suspect)
+      undecided.push(suspect.put_off(reading))
       continue
     }
 

@@ -11,9 +11,9 @@ fn Segment.give(edit self, side: Side, reply: Reply, began: Int = 0) {
   _ = @accept(exchange, limits)
 }
 
-fn Segment.give_counts(edit self, source: Size, target: Size) {
-  @give(:source, :summary(Summary { count: source, fingerprint: "a" }))
-  @give(:target, :summary(Summary { count: target, fingerprint: "b" }))
+fn Segment.give_counts(edit self, source: Size, target: Size, began: Int = 0) {
+  @give(:source, :summary(Summary { count: source, fingerprint: "a" }), began)
+  @give(:target, :summary(Summary { count: target, fingerprint: "b" }), began)
 }
 
 fn Segment.give_reading(edit self, source: List<Row>, target: List<Row>, began: Int) {
@@ -85,9 +85,11 @@ test "the source's read can't begin until the target's has ended" {
 
 test "a row that keeps changing leaves its range unchecked" {
   var segment = Segment()
-  segment.give_counts(1, 1)
   for round in 0..3 {
-    segment.give_reading([named(1, "{round + 1}")], [named(1, "{round}")], round * 20)
+    (source, target) = ([named(1, "{round + 1}")], [named(1, "{round}")])
+    if round > 0 { segment.give_reading(source, target, round * 20) }
+    segment.give_counts(1, 1, round * 20 + 2)
+    segment.give_reading(source, target, round * 20 + 3)
   }
 
   expect segment.is_finished() and segment.status() is :unchecked

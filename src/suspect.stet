@@ -42,6 +42,8 @@ pub type Suspect {
   // A store had several rows with this key. There's no one row to judge, so for as long as that
   // lasts, the key is neither cleared nor called wrong.
   pub readonly is_repeated: Bool = false,
+  // A reading by key has since shown other rows, so the next whole one starts the delay again.
+  has_changed: Bool = false,
 }
   claim @is_repeated or differ(@source, @target)
 
@@ -100,13 +102,31 @@ pub fn Reading.shows(self, suspect: Suspect) -> Bool {
     and @repeated.has(suspect.key) == suspect.is_repeated
 }
 
-// Whether this reading is enough to judge the suspect. One by key can show that a row differs or is
-// repeated. It can't show that a row agrees or is no longer repeated, since it may have left out
-// the row or a copy of it.
+// Whether this reading is enough to judge the suspect. One by key may have left out the row or a
+// copy of it, so it can only show that the key is repeated, or that nothing has changed.
 pub fn Reading.can_judge(self, suspect: Suspect) -> Bool {
   key = suspect.key
   if not @is_by_key or @repeated.has(key) { return true }
-  is_known(key, @source) and is_known(key, @target) and not (suspect.is_repeated or @agrees_on(key))
+  is_known(key, @source) and is_known(key, @target) and @shows(suspect) and not suspect.has_changed
+}
+
+// Keeps the suspect for another reading, noting any change that this one does show.
+pub fn Suspect.put_off(self, reading: Reading) -> Suspect {
+  claim result.is_from(self)
+
+  has_changed = @has_changed
+    or is_known(@key, reading.source) and reading.source.get(@key) != @source
+    or is_known(@key, reading.target) and reading.target.get(@key) != @target
+  Suspect { ..self, has_changed }
+}
+
+// Whether this is the same sighting as the other suspect.
+internal spec fn Suspect.is_from(self, other: Suspect) -> Bool {
+  @key == other.key
+    and identical(@source, other.source)
+    and identical(@target, other.target)
+    and @seen == other.seen
+    and @is_repeated == other.is_repeated
 }
 
 // A store returns at least one row by key if it has any, so only an empty reply shows an absence.
@@ -117,7 +137,10 @@ pub type Verdict = caught_up | wrong(Finding) | undecided(Suspect)
 pub fn Suspect.judge(self, reading: Reading, delay: Delay) -> Verdict {
   claim (result is :caught_up) == reading.agrees_on(@key)
   claim (result is :wrong(_))
-    == (reading.shows(self) and not @is_repeated and reading.began - @seen > delay)
+    == (reading.shows(self)
+      and not @is_repeated
+      and not @has_changed
+      and reading.began - @seen > delay)
   claim if result is :wrong(finding) { finding.confirms(self, reading) }
   claim if result is :undecided(suspect) { suspect.key == @key and reading.shows(suspect) }
   claim if result is :undecided(suspect) {
@@ -127,7 +150,7 @@ pub fn Suspect.judge(self, reading: Reading, delay: Delay) -> Verdict {
   latest = reading.suspect_at(@key) else return :caught_up
 
   // This is a new disagreement, which gets the whole delay to itself.
-  if not reading.shows(self) { return :undecided(latest) }
+  if @has_changed or not reading.shows(self) { return :undecided(latest) }
   if @is_repeated or reading.began - @seen <= delay { return :undecided(self) }
 
   :wrong(Finding {

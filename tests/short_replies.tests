@@ -50,7 +50,7 @@ test "damage isn't matched when both stores return no rows by key" {
   }.report()
 
   expect not report.ranges(:matched).any(range => range.has(id(150))) and report.caught_up == 0
-  expect report.altered() == [id(150)]
+  expect report.undecided == [id(150)]
 }
 
 test "a row that's really gone from both stores has caught up" {
@@ -200,11 +200,18 @@ fn Story.on(self, side: Side) -> (Held, Held) {
   if side is :source { @source } else { @target }
 }
 
-fn Story.first_outcome(self) -> Outcome { outcome_of(@source.0, @target.0) }
-
 // A row that agrees at the first reading isn't looked at again.
 fn Story.outcome(self) -> Outcome {
-  if @first_outcome() is :caught_up { :unlisted } else { outcome_of(@source.1, @target.1) }
+  if outcome_of(@source.0, @target.0) is :caught_up {
+    :unlisted
+  } else {
+    outcome_of(@source.1, @target.1)
+  }
+}
+
+// Whether a reply by key can show just the one row, or none, that the first reading did.
+fn may_look_unchanged(held: (Held, Held)) -> Bool {
+  held is (:right | :wrong, :twice) or held.0 == held.1 and held.0 is not :twice
 }
 
 // Keeps any of the rows of a reply by key, but at least one.
@@ -229,8 +236,9 @@ test "whichever rows a reply by key leaves out, each row that differed gets its 
       and (story.source.1, story.target.1) != (:twice, :twice)
   })
 
+  // The limit has room for both copies, so that the first reading is of every key.
   var rng = random.new(seed)
-  var check = Check(Options { ..defaults, row_limit: 3 + spare, max_rechecks: 2 })
+  var check = Check(Options { ..defaults, row_limit: 1 + spare, max_rechecks: 2 })
   read_once(edit check, (side, query) => {
     run_on(table_of(stories.map(story => story.on(side).0)), query)
   })
@@ -245,7 +253,7 @@ test "whichever rows a reply by key leaves out, each row that differed gets its 
     key = id(number)
     is_wrong = report.findings.any(finding => finding.key == key)
     outcome = story.outcome()
-    if outcome is :repeated and story.first_outcome() is not :repeated {
+    if outcome is :repeated and Side.all.all(side => may_look_unchanged(story.on(side))) {
       // No reply by key can show that a row that differs hasn't just gained a second copy.
       expect report.repeated.has(key) != is_wrong
     } else {
