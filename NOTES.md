@@ -1,10 +1,8 @@
 # Notes
 
 ## Open questions
-- Should a row be read by range before it's called wrong? If it differs and then gains a second copy,
-  and a short reply by key shows only the first, today it's called wrong, where a whole reply would
-  show it to be repeated. Reading its range again would tell, but would nearly double the rows that
-  test/millions.stet reads.
+- Should a mended key be taken out of `caught_up`, if it caught up before it was ever wrong? Today
+  that earlier write stays counted, since a check keeps only a count of them, and so do old saves.
 
 ## Rules that must always hold
 1. Every key is in exactly one range, which is matched, mismatched or unchecked.
@@ -19,6 +17,11 @@
    stores hold.
 7. A reply by key that's cut short never gets a bad row cleared or a good row blamed.
 8. Giving up never makes a key matched or a row wrong, and never takes a finding back.
+9. On stores at rest, applying the repair plan makes every wrong row agree, and changes no other row.
+10. A repair never changes a row that isn't just as the check read it.
+11. A row is called mended only if both stores were seen to agree on it after the caller asked to
+    verify again.
+12. A range is only cut at its own keys.
 
 ## Other rules
 - The delay runs from the end of one reading to the start of the next, and has to be exceeded. A
@@ -35,17 +38,31 @@
   row or a second copy of it. For any other row, the range is summarized again, and read or narrowed
   if need be. That's part of the same recheck, has a `max_depth` of its own, and only judges the rows
   that differed. If it keeps contradicting the replies by key, the row is left undecided.
+- A row that differs and then gains a second copy, which a short reply by key hides, may be called
+  wrong. The owner has accepted that.
 - A repeated key is undecided, and not wrong. It's read again like any row that differs, and the
   other rows in its range are judged as usual. Where both stores repeat the same rows, their
   summaries are equal, so it may not be seen.
 - A key with too many copies to read is cut off in a range of its own, which ends at the next key
   that either store has. Its copies are never fetched in full, and it's rechecked by summaries. That
   takes about two levels of `max_depth`, and if those have run out, the key isn't named.
-- Giving up on a request stops all work on its range until a retry. Replies to the range's earlier
-  requests are refused even after that.
+- Giving up on a request stops all work on its range until a retry or, if it's mismatched, until
+  it's verified again. Replies to the range's earlier requests are refused even after that.
 - While other ranges have work to do, a recheck that's due may wait up to a second longer.
-- A verdict is about the time of the reading. A matched range or a wrong row isn't looked at again,
-  even after a resume or a retry.
+- A verdict is about the time of the reading. A matched range is never looked at again. A wrong row
+  is looked at once each time the caller verifies again, and a retry only finishes a look that had
+  stopped.
+- Verifying again gives each mismatched range a new `max_depth` and `max_rechecks`. A row there that
+  was under suspicion stays undecided, and its delay starts again from the new reading.
+- If a range is split while it's verified again, a piece with no wrong row is unchecked until it has
+  been judged. A range whose wrong rows have all come under suspicion is unchecked too. It takes a
+  retry, and not another verification, to take up either if it's given up on.
+- A key that was once wrong never adds to `caught_up`. Any other adds one each time it catches up.
+- A mended key stops being listed if a later verification of its range finds that it differs.
+- A plan that has exactly as many deletes as are allowed is given. An update names its fields in
+  the order of their names.
+- `MemoryStore` adds a `+` to the version of a row that a repair updates, since a version has to
+  change with every write. An inserted row has the source's version.
 - A mismatched range has at least one wrong row, and may have good or undecided ones too.
 - A null, an empty text and an absent field all differ. The order of fields doesn't matter.
 - Each altered field gets one pattern, and truncation is the last to be tried. So `1.25` to `1.2` is
