@@ -9,6 +9,7 @@ import ./src/memory_store
 import ./src/options
 import ./src/pattern
 import ./src/query
+import ./src/repair
 import ./src/report
 import ./src/row
 import ./src/segment
@@ -47,6 +48,10 @@ pub type Alteration = alteration.Alteration
 pub type Group = alteration.Group
 pub type Cell = pattern.Cell
 pub type Pattern = pattern.Pattern
+
+// Repairing the target.
+pub type Repair = repair.Repair
+pub type TooManyDeletes = repair.TooManyDeletes
 
 // Only claims use this.
 pub type Exchange = query.Exchange

@@ -14,8 +14,12 @@ pub data Group { field: Text, pattern: Pattern, alterations: List<Alteration> }
 
 // Returns the fields in which two versions of a row differ, in the order of their names.
 pub fn between(source: Row, target: Row) -> List<Alteration> {
-  fields = Set.of(source.fields.keys() + target.fields.keys()).keys().sorted()
-  fields.filter_map(field => alteration_of(field, source, target))
+  fields_of(source, target).filter_map(field => alteration_of(field, source, target))
+}
+
+// Returns the names of the fields that either row has, in order.
+pub fn fields_of(a: Row, b: Row) -> List<Text> {
+  Set.of(a.fields.keys() + b.fields.keys()).keys().sorted()
 }
 
 fn alteration_of(field: Str, source_row: Row, target_row: Row) -> Alteration? {
@@ -25,7 +29,7 @@ fn alteration_of(field: Str, source_row: Row, target_row: Row) -> Alteration? {
   Alteration { key: source_row.key, field, pattern: pattern_of(source, target), source, target }
 }
 
-fn cell_of(row: Row, field: Str) -> Cell {
+pub fn cell_of(row: Row, field: Str) -> Cell {
   value = row.fields.get(field) else return :absent
   if value is some(text) { :text(text) } else { :null }
 }

@@ -6,6 +6,7 @@ import ./key { KeyRange, RowKey }
 import ./partition { Partition }
 import ./pattern { Pattern }
 import ./query { Exchange }
+import ./repair { Repair, TooManyDeletes }
 import ./segment { Segment, Status }
 import ./suspect { Delay, Finding, includes }
 
@@ -187,6 +188,17 @@ pub fn Report.by_pattern(self) -> Map<Pattern, List<Alteration>> {
 
 // Groups the alterations by field and pattern together, with the largest group first.
 pub fn Report.groups(self) -> List<Group> { alteration.grouped(@alterations()) }
+
+// Returns a repair for each wrong row: the deletes, then the updates and then the inserts, each in
+// key order. The limit is there because a check against an empty source would wipe the target.
+pub fn Report.repair_plan(self, max_deletes: Size) -> List<Repair> fails TooManyDeletes {
+  deletes = @findings.count(finding => finding.source is none)
+  if deletes > max_deletes { fail TooManyDeletes { deletes, max_deletes } }
+
+  var plan = @findings.map(finding => Repair.of(finding))
+  plan.sort_by_int(repair => repair.phase())
+  plan
+}
 
 // An overview for a person to read.
 Report is Shown {
