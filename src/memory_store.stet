@@ -1,7 +1,9 @@
 // A store that's held in memory, for demos and tests. It also shows what each query means.
 
 import ./key { KeyRange, RowKey }
+import ./pattern { Cell }
 import ./query { Query, Reply }
+import ./repair { Repair }
 import ./row { Row, Summary }
 
 pub type MemoryStore { rows: List<Row> }
@@ -23,6 +25,32 @@ pub fn MemoryStore.put(edit self, take row: Row) {
 
 pub fn MemoryStore.remove(edit self, key: RowKey) {
   if @find(key) is some(index) { @rows.remove(index) }
+}
+
+// Returns false, and skips the repair, unless the store holds just what the check read.
+pub fn MemoryStore.apply(edit self, repair: Repair) -> Bool {
+  if @get(repair.key()) != repair.expected() { return false }
+  match repair {
+    :delete(held) => @remove(held.key)
+    :update(held, changes) => @put(updated(held, changes))
+    :insert(row) => @put(row)
+  }
+
+  true
+}
+
+// An update is a write like any other, so it has to change the row's version.
+fn updated(row: Row, changes: Map<Text, Cell>) -> Row {
+  var fields = row.fields
+  for field, cell in changes {
+    match cell {
+      :text(text) => fields[field] = text
+      :null => fields[field] = none
+      :absent => fields.swap_remove(field)
+    }
+  }
+
+  Row { key: row.key, fields, version: row.version.map(version => "{version}+") }
 }
 
 pub fn MemoryStore.run(self, query: Query) -> Reply {

@@ -2,6 +2,7 @@ import ./check { Check }
 import ./memory_store { MemoryStore }
 import ./options { Options }
 import ./report { Report }
+import ./row { Row }
 import ./samples { id, noted, noted_store, row_with, run_to_end }
 
 fn report_on(source: MemoryStore, target: MemoryStore) -> Report {
@@ -43,4 +44,41 @@ test "an update names just the fields that differ" {
   target.put(row_with(1, [("d", "same"), ("c", "z"), ("b", "y"), ("a", none)]))
   [:update(_, changes)] = report_on(source, target).repair_plan(0) else panic("row 1 is altered")
   expect changes.into_list() == [("a", :text("x")), ("b", :null), ("c", :absent)]
+}
+
+// A row's fields, each of which may be null, and its version.
+data Held { fields: Map<Field, Text?>, version: Text? }
+
+type Field = a | b | c
+
+fn Held.at(self, number: Int) -> Row {
+  Row { ..row_with(number, @fields.map((field, value) => (field.name, value))), version: @version }
+}
+
+type Pair = same(Held) | apart(source: Held?, target: Held?)
+
+test "on stores at rest, a plan makes every wrong row agree, just once, and changes no other" (
+  pairs: List<Pair>,
+) {
+  var source = MemoryStore(), target = MemoryStore()
+  for number, pair in pairs {
+    (in_source, in_target) = match pair {
+      :same(held) => (some(held), some(Held { ..held, version: "the target's own" }))
+      :apart(first, second) => (first, second)
+    }
+
+    if in_source is some(held) { source.put(held.at(number)) }
+    if in_target is some(held) { target.put(held.at(number)) }
+  }
+
+  before = copy target
+  plan = report_on(source, target).repair_plan(pairs.size)
+  for repair in plan { expect target.apply(repair) }
+  for repair in plan { expect not target.apply(repair) }
+  for key in List.filled_by(pairs.size, id) {
+    expect target.get(key)?.fields == source.get(key)?.fields
+    if before.get(key)?.fields == source.get(key)?.fields {
+      expect target.get(key) == before.get(key)
+    }
+  }
 }
