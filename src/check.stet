@@ -36,7 +36,7 @@ pub type Request {
   asked_at: Moment,
   // This tells one reading of a range from the next. `asked_at` can't, if the clock is set back.
   not_before: Moment?,
-  // A request that was given up on stays refused, though a retry may ask the same thing.
+  // An earlier request stays refused, though a retry or a verification may ask the same thing.
   retries: Size,
 }
 
@@ -194,8 +194,8 @@ pub fn Check.answer(edit self, request: Request, take reply: Reply, now: Moment)
   @bookmark = @bookmark.moved_on(@segments.values, index, ended)
 }
 
-// Stops work on a request's range, for both stores, until a `retry`. The range keeps its wrong
-// rows, and any that were under suspicion are left undecided.
+// Stops work on a request's range, for both stores, until a `retry` or `verify_again` takes it up.
+// The range keeps its wrong rows, and any that were under suspicion are left undecided.
 pub fn Check.give_up(edit self, request: Request) fails Refusal {
   claim succeeds == (old self).awaits(request)
   claim if fails { identical(self, old self) }
@@ -289,6 +289,17 @@ pub fn Check.retry(edit self) {
   for index in 0..@segments.values.size {
     var segment = @segments.values[index]
     segment.retry(@options)
+    @segments.set(index, segment)
+  }
+}
+
+// Takes up every mismatched range again, to judge all of its keys afresh. A wrong row stays wrong
+// until new replies show otherwise, and replies to these ranges' earlier requests are refused.
+pub fn Check.verify_again(edit self) {
+  for index in 0..@segments.values.size {
+    if @segments.values[index].status() is not :mismatched { continue }
+    var segment = @segments.values[index]
+    segment.verify_again()
     @segments.set(index, segment)
   }
 }

@@ -2,7 +2,7 @@
 //
 // A survey narrows the range by summaries until its rows can be read. The rows that differ are then
 // rechecked by key. If any has changed or may have been left out, the recheck ends with another
-// survey, which is only about the suspects.
+// survey, which is only about the suspects. Verifying again starts over with a survey of every key.
 
 part segment_evidence
 
@@ -58,6 +58,7 @@ pub type Segment {
   pub readonly findings: List<Finding> = [],
   // How many suspects turned out to be writes in transit.
   pub readonly caught_up: Size = 0,
+  // How many times it has been retried or verified again.
   pub readonly retries: Size = 0,
   depth: Size = 0,
   rechecks: Size = 0,
@@ -66,9 +67,13 @@ pub type Segment {
   survey_due: Moment? = none,
   // Whether the suspect is a key with too many rows, so that the range has yet to be read.
   is_crowded: Bool = false,
+  // Whether the findings and suspects are from before the caller asked to verify again. They stand
+  // until the survey has judged every key afresh.
+  is_verifying: Bool = false,
 }
   claim @suspects.is_empty() or @stage is not :settled
   claim not (@is_crowded and @stage is :rereading_target(_) | :rereading_source(_))
+  claim not (@is_verifying and @stage is :rereading_target(_) | :rereading_source(_) | :settled)
 
 pub Segment is Bytes
 
@@ -303,7 +308,7 @@ fn Segment.piece(self, range: KeyRange, caught_up: Size) -> Segment {
 // Whether every key in the range has been seen to agree, apart from the suspects and the findings.
 fn Segment.has_compared_rows(self) -> Bool {
   @stage is :rereading_target(_) | :rereading_source(_) | :settled
-    or not (@suspects.is_empty() or @is_crowded)
+    or not (@suspects.is_empty() or @is_crowded or @is_verifying)
 }
 
 // Stops the work, and keeps the suspects and the findings.
@@ -323,7 +328,25 @@ pub fn Segment.retry(edit self, options: Options) {
   @retries += 1
   @depth = 0
   @rechecks = 0
-  if @suspects.is_empty() { @stage = :summarizing(none) } else { @plan_recheck(options) }
+  if @suspects.is_empty() or @is_verifying {
+    @stage = :summarizing(none)
+  } else {
+    @plan_recheck(options)
+  }
+}
+
+// Starts the work over, whatever stage it had reached.
+pub fn Segment.verify_again(edit self) {
+  @plan_survey(none)
+  @is_verifying = true
+  @retries += 1
+  @rechecks = 0
+}
+
+// Ends any verification, and keeps just the findings that its replies uphold.
+fn Segment.end_verification(edit self, is_upheld: fn(Finding) -> Bool) {
+  if @is_verifying { @findings.retain(is_upheld) }
+  @is_verifying = false
 }
 
 fn TargetRead.of(take rows: Rows, began: Moment, ended: Moment) -> TargetRead {
@@ -354,6 +377,7 @@ fn Segment.compare_summaries(
 
   // Summaries are also equal if both stores repeat a key.
   if summary == other and not @suspects.any(suspect => suspect.is_repeated) {
+    @end_verification(_ => false)
     @caught_up += @suspects.size
     @suspects.clear()
     @stage = :settled
@@ -390,20 +414,27 @@ fn crowded_key(sample: [RowKey], query: Query) -> RowKey? {
 fn Segment.end_search(edit self, search: Search, now: Moment, options: Options) -> List<RowKey> {
   proved require @stage is :searching(_)
 
-  // A suspect may be gone from both stores, and can't be cleared while it shares this range.
-  suspected = @suspects.map(suspect => suspect.key).filter(key => key != search.crowded).min()
-  if (search.next else suspected) is some(cut) {
+  // A row may be gone from both stores, and can't be cleared while it shares this range.
+  unjudged = @keys_to_judge().filter(key => key != search.crowded).min()
+  if (search.next else unjudged) is some(cut) {
     @narrow()
     return [cut]
   }
 
   @is_crowded = not @has_compared_rows()
+  @end_verification(_ => false)
   if not @suspects.any(suspect => suspect.is_repeated) {
     @suspects = [Suspect.crowded(search.crowded, now)]
   }
 
   @plan_recheck(options)
   []
+}
+
+// The keys that the survey under way has to clear or keep.
+fn Segment.keys_to_judge(self) -> List<RowKey> {
+  suspected = @suspects.map(suspect => suspect.key)
+  if @is_verifying { suspected + @findings.map(finding => finding.key) } else { suspected }
 }
 
 fn Segment.narrow(edit self) {
@@ -431,8 +462,8 @@ fn Segment.start_over(edit self, side: Side, row_count: Size, options: Options) 
   }
 }
 
-// Takes all of the range's rows. Only the first such reading looks for suspects, or a busy range
-// would never run out of them.
+// Takes all of the range's rows. Only the first such reading, and the first of each verification,
+// looks for suspects, or a busy range would never run out of them.
 fn Segment.compare_rows(edit self, reading: Reading, options: Options) {
   proved require @stage is :reading_source(_)
 
@@ -440,7 +471,10 @@ fn Segment.compare_rows(edit self, reading: Reading, options: Options) {
     @judge_suspects(reading, options)
   } else {
     @caught_up += @suspects.count(suspect => reading.agrees_on(suspect.key))
+    @end_verification(finding => reading.upholds(finding))
+    still_wrong = Set.of(@findings.map(finding => finding.key))
     @suspects = reading.suspects()
+    @suspects.retain(suspect => not still_wrong.has(suspect.key))
     @is_crowded = false
   }
 
@@ -521,7 +555,7 @@ fn Segment.plan_recheck(edit self, options: Options) {
   }
 }
 
-fn Segment.plan_survey(edit self, due: Moment) {
+fn Segment.plan_survey(edit self, due: Moment?) {
   @stage = :summarizing(none)
   @survey_due = due
   @depth = 0

@@ -102,6 +102,13 @@ pub fn Reading.shows(self, suspect: Suspect) -> Bool {
     and @repeated.has(suspect.key) == suspect.is_repeated
 }
 
+// Whether both sides still hold just the wrong row's two rows, including their versions.
+pub fn Reading.upholds(self, finding: Finding) -> Bool {
+  @source.get(finding.key) == finding.source
+    and @target.get(finding.key) == finding.target
+    and not @repeated.has(finding.key)
+}
+
 // Whether this reading is enough to judge the suspect. One by key may have left out the row or a
 // copy of it, so it can only show that the key is repeated, or that nothing has changed.
 pub fn Reading.can_judge(self, suspect: Suspect) -> Bool {

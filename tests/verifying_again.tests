@@ -1,0 +1,239 @@
+// Repairs the target, and verifies it again.
+
+import copycheck {
+  Check, KeyRange, MemoryStore, Options, Query, Reply, Report, Request, TooManyDeletes,
+}
+import ./harness { Table, Tables, finish, rows_named }
+import /src/samples { id, noted, noted_store, second }
+
+const defaults = Options { delay: 1s }
+
+// Two stores, a check of them and its clock.
+type Bench {
+  source: MemoryStore,
+  target: MemoryStore,
+  check: Check = Check(defaults),
+  now: Moment = second(0),
+}
+
+fn Bench.new(count: Int, altered: [Int] = []) -> Bench {
+  var bench = Bench { source: noted_store(count), target: noted_store(count) }
+  for number in altered { bench.target.put(noted(number, "row")) }
+  bench
+}
+
+fn Bench.reply_to(self, request: Request) -> Reply {
+  (if request.side is :source { @source } else { @target }).run(request.query)
+}
+
+fn Bench.requests(self) -> List<Request> {
+  :ask(requests) = @check.next(@now) else panic("nothing is due")
+  requests
+}
+
+// Answers requests with the clock standing still, and returns their queries.
+fn Bench.answer_until_idle(edit self) -> ignorable List<Query> {
+  var queries = List<Query>()
+  while @check.next(@now) is :ask(requests) {
+    for request in requests {
+      @check.answer(request, @reply_to(request), @now)
+      queries.push(request.query)
+    }
+  }
+
+  queries
+}
+
+fn Bench.finish(edit self) -> ignorable Report {
+  @answer_until_idle()
+  while @check.next(@now) is :wait_until(due) {
+    @now = due
+    @answer_until_idle()
+  }
+
+  @check.report()
+}
+
+// Verifies again, as far as it can get without a wait.
+fn Bench.verify(edit self) -> Report {
+  @check.verify_again()
+  @answer_until_idle()
+  @check.report()
+}
+
+// Applies a plan that has no deletes.
+fn Bench.repair(edit self) {
+  for repair in @check.report().repair_plan(0) { expect @target.apply(repair) }
+}
+
+fn Bench.expect_a_whole_delay(self) { expect @check.next(@now) == :wait_until(@now + 1s + 1us) }
+
+test "repaired rows stay wrong after a retry, and match after verifying again" {
+  var bench = Bench(10, altered: [5])
+  bench.target.remove(id(2))
+  bench.target.put(noted(12, "row 12"))
+  before = bench.finish()
+  expect before.repair_plan(0) fails TooManyDeletes { deletes: 1, .. }
+
+  plan = before.repair_plan(1)
+  expect plan == [
+    :delete(noted(12, "row 12")),
+    :update(noted(5, "row"), Map.of_pairs([("name", :text("row 5"))])),
+    :insert(noted(2, "row 2")),
+  ]
+
+  for repair in plan { expect bench.target.apply(repair) }
+  for repair in plan { expect not bench.target.apply(repair) }
+  bench.check.retry()
+  expect bench.finish() == before
+
+  bench.check.verify_again()
+  expect bench.check.report() == before
+  report = bench.finish()
+  expect report.status() is :matched and report.caught_up == 0 and report.repair_plan(0).is_empty()
+}
+
+test "a row that's written after the plan is made isn't repaired, and is judged afresh" {
+  var bench = Bench(10, altered: [3, 4, 6])
+  plan = bench.finish().repair_plan(0)
+  written = noted(3, "new", version: "2")
+  bench.source.put(written)
+  bench.target.put(written)
+  bench.target.put(noted(6, "row", version: "2"))
+  expect plan.map(repair => bench.target.apply(repair)) == [false, true, false]
+  expect bench.target.get(id(3)) == written
+
+  early = bench.verify()
+  expect early.undecided == [id(6)] and early.findings.is_empty()
+  bench.expect_a_whole_delay()
+  report = bench.finish()
+  expect report.altered() == [id(6)] and report.undecided.is_empty()
+}
+
+test "verifying again takes no wait for a row that's as it was, and leaves matched ranges alone" {
+  var bench = Bench(100_000, altered: [500, 90_000])
+  before = bench.finish()
+  expect bench.target.apply(before.repair_plan(0)[0])
+
+  bench.check.verify_again()
+  queries = bench.answer_until_idle()
+  expect bench.check.next(bench.now) is :done
+  mismatched = before.ranges(:mismatched)
+  expect queries.all(query => query is :summary(range) | :rows(range, _) and mismatched.has(range))
+  expect bench.check.status_of(id(500)) is :matched
+  expect bench.check.report().findings == before.findings[1..]
+
+  bench.repair()
+  bench.check.verify_again()
+  expect bench.answer_until_idle().all(query => query is :summary(_))
+  expect bench.check.report().status() is :matched
+}
+
+test "a careless repair that repeats a key and alters its neighbor is found out" {
+  var bench = Bench(10)
+  bench.target.remove(id(3))
+  bench.finish()
+  bench.target.put(noted(4, "row"))
+  :rows(source) = bench.source.run(:rows(KeyRange {}, 99)) else panic("rows were asked for")
+  tables = Tables {
+    source: Table { rows: source },
+    target: Table { rows: source[..4] + [source[3], noted(4, "row")] + source[5..] },
+  }
+
+  bench.check.verify_again()
+  while bench.check.next(bench.now, limit: 1) is :ask([request]) {
+    bench.check.answer(request, tables.run(request.side, request.query), bench.now)
+  }
+
+  early = bench.check.report()
+  expect early.undecided == [id(3), id(4)] and early.findings.is_empty()
+  bench.expect_a_whole_delay()
+
+  report = finish(edit bench.check, (side, query) => tables.run(side, query))
+  expect report.repeated == [id(3)] and report.undecided == [id(3)]
+  expect report.repair_plan(0)
+    == [:update(noted(4, "row"), Map.of_pairs([("name", :text("row 4"))]))]
+}
+
+test "a repair from a source that has since changed takes a second round" {
+  var bench = Bench(10)
+  bench.target.remove(id(3))
+  bench.finish()
+  bench.source.put(noted(3, "new", version: "2"))
+  bench.repair()
+
+  early = bench.verify()
+  expect early.undecided == [id(3)] and early.repair_plan(0).is_empty()
+  bench.expect_a_whole_delay()
+  expect bench.finish().altered() == [id(3)]
+
+  bench.repair()
+  report = bench.verify()
+  expect report.status() is :matched
+}
+
+test "a verification that's given up on leaves its row wrong, until a retry finishes it" {
+  var bench = Bench(10, altered: [3])
+  before = bench.finish()
+  bench.repair()
+  bench.check.verify_again()
+  bench.check.give_up(bench.requests()[0])
+  expect bench.check.next(bench.now) is :done and bench.check.report() == before
+
+  bench.check = Check.resume(bench.check.save())
+  if each(true, false) { bench.check.retry() } else { bench.check.verify_again() }
+  report = bench.finish()
+  expect report.status() is :matched
+}
+
+test "verifying again refuses the replies to an earlier verification" {
+  var bench = Bench(10, altered: [3])
+  bench.finish()
+  bench.check.verify_again()
+  taken = bench.requests().map(request => (request, bench.reply_to(request)))
+  bench.repair()
+  bench.check.verify_again()
+  for (request, reply) in taken {
+    expect bench.check.answer(request, reply, bench.now) fails :not_needed
+    expect bench.check.give_up(request) fails :not_needed
+  }
+
+  report = bench.finish()
+  expect report.status() is :matched
+}
+
+test "a summary from before a verification isn't compared with one from after it" {
+  var bench = Bench(10, altered: [3])
+  bench.finish()
+  bench.check.verify_again()
+  request = bench.requests()[0]
+  bench.check.answer(request, bench.reply_to(request), bench.now)
+  bench.repair()
+  bench.source.put(noted(3, "new", version: "2"))
+  expect bench.verify().undecided == [id(3)]
+}
+
+test "verifying again leaves alone the work on a range that has no wrong row" {
+  var bench = Bench(10, altered: [3])
+  bench.answer_until_idle()
+  saved = bench.check.save()
+  bench.check.verify_again()
+  expect bench.check.save() == saved
+}
+
+test "a wrong row that now has too many copies to read is undecided, and its neighbors are judged" {
+  rows = rows_named("right", 0, 10)
+  extra = rows_named("extra", 20, 21)
+  var tables = Tables {
+    source: Table { rows: rows[..each(4, 10)] },
+    target: Table { rows: rows[..3] + extra },
+  }
+
+  var check = Check(defaults)
+  before = finish(edit check, (side, query) => tables.run(side, query))
+  tables.target.rows = rows[..3] + List.filled(300, rows[3])
+  check.verify_again()
+  report = finish(edit check, (side, query) => tables.run(side, query))
+  expect report.repeated == [id(3)] and report.undecided == [id(3)]
+  expect report.missing() == before.missing()[1..] and report.extra().is_empty()
+}
