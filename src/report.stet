@@ -21,8 +21,10 @@ pub data Report {
   undecided: List<RowKey>,
   // The undecided keys for which a store has more than one row.
   repeated: List<RowKey> = [],
-  // How many rows differed at first and then agreed.
+  // How many rows differed at first and then agreed, without having been wrong.
   caught_up: Int,
+  // Keys that were once wrong, and are now neither wrong nor undecided.
+  mended: List<RowKey> = [],
 }
 
 internal fn Report.of(segments: Partition<Segment>) -> Report {
@@ -59,6 +61,7 @@ internal fn Report.of(segments: Partition<Segment>) -> Report {
     undecided: segments.values.flat_map(segment => segment.suspects.map(suspect => suspect.key)),
     repeated: segments.values.flat_map(segment => segment.repeated_keys()),
     caught_up: segments.values.sum(segment => segment.caught_up),
+    mended: segments.values.flat_map(segment => segment.mended_keys()),
   }
 }
 
@@ -204,12 +207,13 @@ pub fn Report.repair_plan(self, max_deletes: Size) -> List<Repair> fails TooMany
 Report is Shown {
   fn text(self) -> Text {
     repeats = if @repeated.is_empty() { "" } else { "\n  with a repeated key: {tally(@repeated)}" }
+    mended = if @mended.is_empty() { "" } else { "\nmended: {tally(@mended)}" }
     lines = [
       "status: {@status()}",
       "missing: {tally(@missing())}",
       "extra: {tally(@extra())}",
       "altered: {tally(@altered())}{@groups().map(group => "\n  {group}").join("")}",
-      "caught up: {@caught_up}",
+      "caught up: {@caught_up}{mended}",
       "undecided: {tally(@undecided)}{repeats}",
       "unchecked ranges: {tally(@ranges(:unchecked))}",
     ]

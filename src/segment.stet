@@ -56,7 +56,7 @@ pub type Segment {
   pub readonly stage: Stage = :summarizing(none),
   pub readonly suspects: List<Suspect> = [],
   pub readonly findings: List<Finding> = [],
-  // How many suspects turned out to be writes in transit.
+  // How many suspects turned out to be writes in transit, and had never been wrong.
   pub readonly caught_up: Size = 0,
   // How many times it has been retried or verified again.
   pub readonly retries: Size = 0,
@@ -70,6 +70,8 @@ pub type Segment {
   // Whether the findings and suspects are from before the caller asked to verify again. They stand
   // until the survey has judged every key afresh.
   is_verifying: Bool = false,
+  // Every key that was wrong when the caller asked to verify again.
+  once_wrong: Set<RowKey> = Set(),
 }
   claim @suspects.is_empty() or @stage is not :settled
   claim not (@is_crowded and @stage is :rereading_target(_) | :rereading_source(_))
@@ -92,6 +94,13 @@ pub fn Segment.is_finished(self) -> Bool {
 
 pub fn Segment.repeated_keys(self) -> List<RowKey> {
   @suspects.filter(suspect => suspect.is_repeated).map(suspect => suspect.key)
+}
+
+// Returns the keys that were once wrong, and are now neither wrong nor undecided, in order.
+pub fn Segment.mended_keys(self) -> List<RowKey> {
+  if @once_wrong.is_empty() { return [] }
+  doubted = @suspects.map(suspect => suspect.key) + @findings.map(finding => finding.key)
+  @once_wrong.difference(Set.of(doubted)).keys().sorted()
 }
 
 // Returns what this segment needs from one store, if anything.
@@ -302,6 +311,7 @@ fn Segment.piece(self, range: KeyRange, caught_up: Size) -> Segment {
     suspects,
     findings: @findings.filter(finding => range.has(finding.key)),
     caught_up,
+    once_wrong: @once_wrong.filter(key => range.has(key)),
   }
 }
 
@@ -339,6 +349,7 @@ pub fn Segment.retry(edit self, options: Options) {
 pub fn Segment.verify_again(edit self) {
   @plan_survey(none)
   @is_verifying = true
+  @once_wrong.extend(@findings.map(finding => finding.key))
   @retries += 1
   @rechecks = 0
 }
@@ -348,6 +359,9 @@ fn Segment.end_verification(edit self, is_upheld: fn(Finding) -> Bool) {
   if @is_verifying { @findings.retain(is_upheld) }
   @is_verifying = false
 }
+
+// A suspect that was once wrong is mended when it agrees, and doesn't count as caught up.
+fn Segment.was_never_wrong(self, suspect: Suspect) -> Bool { not @once_wrong.has(suspect.key) }
 
 fn TargetRead.of(take rows: Rows, began: Moment, ended: Moment) -> TargetRead {
   TargetRead { rows: rows.by_key, began, ended, repeated: rows.repeated }
@@ -378,7 +392,7 @@ fn Segment.compare_summaries(
   // Summaries are also equal if both stores repeat a key.
   if summary == other and not @suspects.any(suspect => suspect.is_repeated) {
     @end_verification(_ => false)
-    @caught_up += @suspects.size
+    @caught_up += @suspects.count(suspect => @was_never_wrong(suspect))
     @suspects.clear()
     @stage = :settled
     return
@@ -470,7 +484,9 @@ fn Segment.compare_rows(edit self, reading: Reading, options: Options) {
   if @has_compared_rows() {
     @judge_suspects(reading, options)
   } else {
-    @caught_up += @suspects.count(suspect => reading.agrees_on(suspect.key))
+    @caught_up += @suspects.count(
+      suspect => @was_never_wrong(suspect) and reading.agrees_on(suspect.key)
+    )
     @end_verification(finding => reading.upholds(finding))
     still_wrong = Set.of(@findings.map(finding => finding.key))
     @suspects = reading.suspects()
@@ -527,7 +543,7 @@ fn Segment.judge_suspects(edit self, reading: Reading, options: Options) {
     }
 
     match suspect.judge(reading, options.delay) {
-      :caught_up => @caught_up += 1
+      :caught_up => if @was_never_wrong(suspect) { @caught_up += 1 }
       :wrong(finding) => @findings.push(finding)
       :undecided(latest) => undecided.push(latest)
     }

@@ -68,7 +68,7 @@ fn Bench.repair(edit self) {
 
 fn Bench.expect_a_whole_delay(self) { expect @check.next(@now) == :wait_until(@now + 1s + 1us) }
 
-test "repaired rows stay wrong after a retry, and match after verifying again" {
+test "repaired rows stay wrong after a retry, and are mended after verifying again" {
   var bench = Bench(10, altered: [5])
   bench.target.remove(id(2))
   bench.target.put(noted(12, "row 12"))
@@ -91,6 +91,7 @@ test "repaired rows stay wrong after a retry, and match after verifying again" {
   expect bench.check.report() == before
   report = bench.finish()
   expect report.status() is :matched and report.caught_up == 0 and report.repair_plan(0).is_empty()
+  expect "{report}".contains("\ncaught up: 0\nmended: 3 (2, 5, 12)\nundecided: 0\n")
 }
 
 test "a row that's written after the plan is made isn't repaired, and is judged afresh" {
@@ -105,9 +106,11 @@ test "a row that's written after the plan is made isn't repaired, and is judged 
 
   early = bench.verify()
   expect early.undecided == [id(6)] and early.findings.is_empty()
+  expect early.mended == [id(3), id(4)]
   bench.expect_a_whole_delay()
   report = bench.finish()
   expect report.altered() == [id(6)] and report.undecided.is_empty()
+  expect report.mended == [id(3), id(4)]
 }
 
 test "verifying again takes no wait for a row that's as it was, and leaves matched ranges alone" {
@@ -120,13 +123,14 @@ test "verifying again takes no wait for a row that's as it was, and leaves match
   expect bench.check.next(bench.now) is :done
   mismatched = before.ranges(:mismatched)
   expect queries.all(query => query is :summary(range) | :rows(range, _) and mismatched.has(range))
-  expect bench.check.status_of(id(500)) is :matched
+  expect bench.check.status_of(id(500)) is :matched and bench.check.report().mended == [id(500)]
   expect bench.check.report().findings == before.findings[1..]
 
   bench.repair()
   bench.check.verify_again()
   expect bench.answer_until_idle().all(query => query is :summary(_))
-  expect bench.check.report().status() is :matched
+  report = bench.check.report()
+  expect report.status() is :matched and report.mended == [id(500), id(90_000)]
 }
 
 test "a careless repair that repeats a key and alters its neighbor is found out" {
@@ -150,7 +154,7 @@ test "a careless repair that repeats a key and alters its neighbor is found out"
   bench.expect_a_whole_delay()
 
   report = finish(edit bench.check, (side, query) => tables.run(side, query))
-  expect report.repeated == [id(3)] and report.undecided == [id(3)]
+  expect report.repeated == [id(3)] and report.undecided == [id(3)] and report.mended.is_empty()
   expect report.repair_plan(0)
     == [:update(noted(4, "row"), Map.of_pairs([("name", :text("row 4"))]))]
 }
@@ -169,7 +173,7 @@ test "a repair from a source that has since changed takes a second round" {
 
   bench.repair()
   report = bench.verify()
-  expect report.status() is :matched
+  expect report.status() is :matched and report.mended == [id(3)]
 }
 
 test "a verification that's given up on leaves its row wrong, until a retry finishes it" {
@@ -183,7 +187,8 @@ test "a verification that's given up on leaves its row wrong, until a retry fini
   bench.check = Check.resume(bench.check.save())
   if each(true, false) { bench.check.retry() } else { bench.check.verify_again() }
   report = bench.finish()
-  expect report.status() is :matched
+  expect report.status() is :matched and report.mended == [id(3)]
+  expect Check.resume(bench.check.save()).report() == report
 }
 
 test "verifying again refuses the replies to an earlier verification" {
@@ -199,7 +204,7 @@ test "verifying again refuses the replies to an earlier verification" {
   }
 
   report = bench.finish()
-  expect report.status() is :matched
+  expect report.status() is :matched and report.mended == [id(3)]
 }
 
 test "a summary from before a verification isn't compared with one from after it" {
@@ -236,4 +241,35 @@ test "a wrong row that now has too many copies to read is undecided, and its nei
   report = finish(edit check, (side, query) => tables.run(side, query))
   expect report.repeated == [id(3)] and report.undecided == [id(3)]
   expect report.missing() == before.missing()[1..] and report.extra().is_empty()
+  expect report.mended == [id(20)]
+}
+
+test "a row that was wrong and then catches up is mended, and only its neighbor has caught up" {
+  var bench = Bench(10, altered: [3, 7])
+  bench.finish()
+  writes = [noted(3, "new", version: "2"), noted(4, "new", version: "2")]
+  for row in writes { bench.source.put(row) }
+  expect bench.verify().undecided == [id(3), id(4)]
+
+  for row in writes { bench.target.put(row) }
+  is_all_well = each(true, false)
+  if is_all_well { bench.repair() }
+  if each(true, false) { bench.check.verify_again() }
+  report = bench.finish()
+  expect report.mended.has(id(3)) and not report.mended.has(id(4)) and report.caught_up == 1
+}
+
+test "a mended row that's damaged again stops being mended, until it's repaired again" {
+  var bench = Bench(10, altered: [3, 7])
+  expect bench.target.apply(bench.finish().repair_plan(0)[1])
+  expect bench.verify().mended == [id(7)]
+
+  bench.target.remove(id(7))
+  early = bench.verify()
+  expect early.mended.is_empty() and early.undecided == [id(7)]
+  expect bench.finish().missing() == [id(7)]
+
+  bench.repair()
+  report = bench.verify()
+  expect report.mended == [id(3), id(7)] and report.caught_up == 0
 }
