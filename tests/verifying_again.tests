@@ -1,5 +1,6 @@
 // Repairs the target, and verifies it again.
 
+import codec
 import copycheck {
   Check, KeyRange, MemoryStore, Options, Query, Reply, Report, Request, TooManyDeletes,
 }
@@ -272,4 +273,31 @@ test "a mended row that's damaged again stops being mended, until it's repaired 
   bench.repair()
   report = bench.verify()
   expect report.mended == [id(3), id(7)] and report.caught_up == 0
+}
+
+// The release before repairs saved this with row 3 altered, and row 7 waiting for a recheck.
+const earlier_save: List<Text> = [
+  "c45b965bdf91bab31d185f3e9fe49ddf1ae501d5fd5d59c9bad06e0c72362db883ee818d83e2df827c78b995a1",
+  "0a7712e118fc190c46244bba4cc95c9f60996738bfc1b89d1a82841e01a1061732d2392f9679a028ba7af7833c",
+  "6379a0e6e864446e616d6545726f772037446e6f7465466e6f746520378140f949018000000000000007413200",
+  "1a41420f8140f949018000000000000007e00000a1051732ae5779a085b528ba833c6379a0e6e864446e616d65",
+  "45726f772033446e6f7465466e6f746520338140f94901800000000000000341311a41420f8140f94901800000",
+  "000000000300833c6379a0e6e864446e616d6543726f77446e6f7465466e6f746520338140f949018000000000",
+  "00000341310082173228ba0a0900001a41420f6085a523973009bfafc73ef619000118401a40420f051082257f",
+  "a1a00101",
+]
+
+test "an earlier release's save can be resumed, repaired and verified again" {
+  var bench = Bench(10, altered: [3])
+  bench.source.put(noted(7, "row 7", version: "2"))
+  bench.target.remove(id(7))
+  bench.check = Check.resume(codec.from_hex(earlier_save.join("")) else panic("the save is in hex"))
+  bench.repair()
+  early = bench.verify()
+  expect early.mended == [id(3)] and early.undecided == [id(7)]
+  expect bench.finish().missing() == [id(7)]
+
+  bench.repair()
+  report = bench.verify()
+  expect report.status() is :matched and report.mended == [id(3), id(7)]
 }
