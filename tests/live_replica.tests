@@ -57,6 +57,8 @@ type Stores {
   target: MemoryStore = MemoryStore(),
   in_transit: Deque<Write> = Deque(),
   damaged: List<RowKey> = [],
+  // The damaged keys that have since been put right.
+  repaired: List<RowKey> = [],
   writes: Int = 0,
 }
 
@@ -115,6 +117,8 @@ type World {
   // The most rows in a reply by key.
   cap: Size,
   jobs: List<Job> = [],
+  // How many more times a caller may verify again, while the workers are busy.
+  verifications: Size = 0,
   now: Moment = Moment.epoch(),
 }
 
@@ -124,6 +128,11 @@ fn World.run_to_end(edit self, is_written_to: Bool) {
     match @rng.below(200) {
       0 => @check = Check.resume(@saved)
       1..=9 => @save_and_inspect()
+      10 if @verifications > 0 => {
+        @verifications -= 1
+        @check.verify_again()
+        @saved = @check.save()
+      }
       10..=39 => @now += @tick
       40..=79 => if is_written_to { @stores.write(edit @rng, @now) }
       80..=94 => match @check.next(@now, limit: 3) {
@@ -162,20 +171,25 @@ fn World.save_and_inspect(edit self) {
     key = RowKey.of_int(number)
     spans = report.spans.filter(span => span.range.has(key))
     expect spans.size == 1
-    expect not (@stores.damaged.has(key) and spans[0].status is :matched)
+    if @stores.damaged.has(key) and not @stores.repaired.has(key) {
+      expect spans[0].status is :mismatched | :unchecked and not report.mended.has(key)
+    }
   }
 }
 
-test "all of the damage is found, and no write in transit is taken for it" (seed: u64) {
+fn World.new(seed: u64, versions: Versions) -> World {
   var rng = random.new(seed)
-  stores = Stores(edit rng, each(Versions.all))
+  stores = Stores(edit rng, versions)
   check = Check(Options { delay, row_limit: 1 + rng.below(8), fan_out: 2 + rng.below(3) })
 
   // Slow workers meet more writes, and quick ones would expose a wait that's a little too short.
   tick = if rng.below(2) == 0 { 1s } else { 1ms }
   cap = if rng.below(2) == 0 { 1 } else { key_count }
-  var world = World { rng, stores, saved: check.save(), check, tick, cap }
+  World { rng, stores, saved: check.save(), check, tick, cap }
+}
 
+test "all of the damage is found, and no write in transit is taken for it" (seed: u64) {
+  var world = World(seed, each(Versions.all))
   world.run_to_end(is_written_to: true)
   expect world.stores.blamed_by(world.check) == world.stores.damaged
 
@@ -184,5 +198,39 @@ test "all of the damage is found, and no write in transit is taken for it" (seed
   world.run_to_end(is_written_to: false)
   report = world.check.report()
   expect world.stores.blamed_by(world.check) == world.stores.damaged
+  expect report.undecided.is_empty() and report.ranges(:unchecked).is_empty()
+}
+
+test "verifying again amid writes and late replies mends just the rows that were repaired" (
+  seed: u64,
+) {
+  var world = World(seed, each(Versions.copied, Versions.own))
+  world.verifications = 3
+  world.run_to_end(is_written_to: true)
+  expect world.stores.blamed_by(world.check) == world.stores.damaged
+  expect world.check.report().mended.is_empty()
+
+  // The workers still hold replies from before the repairs.
+  plan = world.check.report().repair_plan(key_count).filter(_ => world.rng.below(3) > 0)
+  world.check.verify_again()
+  if world.check.next(world.now) is :ask(requests) {
+    world.jobs.append(requests.map(request => Job { request }))
+    for _ in requests { world.advance_a_job() }
+  }
+
+  for repair in plan { expect world.stores.target.apply(repair) }
+  world.stores.repaired = plan.map(repair => repair.key()).sorted()
+  world.check.verify_again()
+  world.verifications = 3
+  world.save_and_inspect()
+  world.run_to_end(is_written_to: true)
+
+  world.check.retry()
+  world.save_and_inspect()
+  world.run_to_end(is_written_to: false)
+  report = world.check.report()
+  expect report.mended == world.stores.repaired
+  expect world.stores.blamed_by(world.check)
+    == world.stores.damaged.filter(key => not report.mended.has(key))
   expect report.undecided.is_empty() and report.ranges(:unchecked).is_empty()
 }

@@ -301,3 +301,15 @@ test "an earlier release's save can be resumed, repaired and verified again" {
   report = bench.verify()
   expect report.status() is :matched and report.mended == [id(3), id(7)]
 }
+
+test "a row that's already under suspicion gets a whole delay from the new reading" {
+  var bench = Bench(10, altered: [3, 7])
+  bench.finish()
+  bench.target.put(noted(7, "row", version: "2"))
+  expect bench.verify().undecided == [id(7)]
+
+  bench.now += 500ms
+  report = bench.verify()
+  expect report.altered() == [id(3)] and report.undecided == [id(7)]
+  bench.expect_a_whole_delay()
+}
