@@ -11,9 +11,9 @@ const row_count = 30_000
 // `tick` of its clock.
 data Caller { name: Str, limit: Positive, tick: Duration, delay: Delay }
 
-// Every row is missing, and gets a range of its own.
+// Every row is missing, and gets a range of its own. Then they're all put back and verified again.
 fn is_quick_for(caller: Caller, source: MemoryStore) -> Bool {
-  target = MemoryStore()
+  var target = MemoryStore(), is_repaired = false
   started = Clock.monotonic()
   var check = Check(Options { delay: caller.delay, row_limit: 1 })
   var now = Moment.epoch(), in_stores = 0s, rng = random.new(1)
@@ -28,13 +28,19 @@ fn is_quick_for(caller: Caller, source: MemoryStore) -> Bool {
         check.answer(request, reply, now)
       }
       :wait_until(due) => now = due + 1s
-      :done => break
+      :done if is_repaired => break
+      :done => {
+        if check.report().missing().size != row_count { panic("every row is missing") }
+        target = source
+        is_repaired = true
+        check.verify_again()
+      }
     }
   }
 
   in_check = Clock.monotonic() - started - in_stores
   Console.print("{caller.name}: {in_check} in the check, and {in_stores} in the stores")
-  if check.report().missing().size != row_count { panic("every row is missing") }
+  if check.report().mended.size != row_count { panic("every row is mended") }
   in_check <= 20 * in_stores
 }
 

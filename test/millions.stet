@@ -1,5 +1,6 @@
 // Checks three million rows that have scattered damage and a lost block, and resumes from a save
-// now and then. The rows are worked out from their keys, so only the check takes memory.
+// now and then. Then it plans the repairs, and verifies again before and after them. The rows are
+// worked out from their keys, so only the check takes memory.
 
 import copycheck { Check, KeyRange, Options, Query, Reply, Row, RowKey, Side, Summarizer }
 
@@ -60,6 +61,22 @@ fn ids_where(is_wanted: fn(Int) -> Bool) -> List<Int> {
   List.filled_by(row_count, id => id).filter(is_wanted)
 }
 
+// Returns how many rows it read. Once the target is repaired, it has the source's rows.
+fn verify_again(edit check: Check, now: Moment, is_repaired: Bool) -> Int {
+  check.verify_again()
+  var rows_read = 0
+  while check.next(now) is :ask(requests) {
+    for request in requests {
+      reply = run(if is_repaired { :source } else { request.side }, request.query)
+      if reply is :rows(rows) { rows_read += rows.size }
+      check.answer(request, reply, now)
+    }
+  }
+
+  if check.next(now) is not :done { panic("verifying again had to wait") }
+  rows_read
+}
+
 fn main() {
   var check = Check(Options { delay: 30s }), now = Moment.epoch(), queries = 0, rows_read = 0
   loop {
@@ -84,4 +101,16 @@ fn main() {
   if not report.ranges(:unchecked).is_empty() { panic("a range was left unchecked") }
   if queries > most_queries { panic("too many queries were run") }
   if rows_read > most_rows { panic("too many rows were read") }
+
+  planned = report.repair_plan(max_deletes: 0).map(repair => repair.key())
+  if planned != report.altered() + report.missing() { panic("the plan is for the wrong rows") }
+
+  if verify_again(edit check, now, is_repaired: false) > rows_read { panic("too much was reread") }
+  if check.report() != report { panic("the report changed, though the stores didn't") }
+
+  if verify_again(edit check, now, is_repaired: true) > 0 { panic("rows that agree were read") }
+  repaired = check.report()
+  Console.print("{repaired}")
+  if repaired.status() is not :matched { panic("the repaired target doesn't match") }
+  if repaired.mended != planned.sorted() { panic("the wrong rows are mended") }
 }
