@@ -16,7 +16,7 @@ pub proof fn resuming_skips_nothing(check: Check) { claim Check.resume(check.sav
 pub data Answer { request: Request, reply: Reply, now: Moment }
 
 // Everything that a caller can do to change a check.
-pub type Call = answer(Answer) | give_up(Request) | retry | save_and_resume
+pub type Call = answer(Answer) | give_up(Request) | retry | verify_again | save_and_resume
 
 pub spec fn log_of(calls: [Call]) -> [Exchange] {
   calls.filter_map(call => if call is :answer(given) {
@@ -39,6 +39,7 @@ pub fn report_after(options: Options, cuts: [RowKey], calls: [Call]) -> Report {
       :answer(given) => check.answer(given.request, given.reply, given.now) catch _ {}
       :give_up(request) => check.give_up(request) catch _ {}
       :retry => check.retry()
+      :verify_again => check.verify_again()
       :save_and_resume => {
         resumed = Check.resume(check.save())
         proof an_equal_check_rests_on_it_too(check, resumed, log_of(calls))

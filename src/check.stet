@@ -134,7 +134,11 @@ pub fn Check.answer(edit self, request: Request, take reply: Reply, now: Moment)
   claim succeeds == ((old self).awaits(request) and (old reply).fits(request.query))
   claim if fails { identical(self, old self) }
   claim every finding: Finding {
-    if (old self).has_found(finding) { @has_found(finding) }
+    if (old self).has_found(finding) { @has_found(finding) or (old self).is_verifying(finding) }
+  }
+
+  claim every finding: Finding {
+    if @is_verifying(finding) { (old self).is_verifying(finding) }
   }
 
   claim if succeeds {
@@ -170,6 +174,7 @@ pub fn Check.answer(edit self, request: Request, take reply: Reply, now: Moment)
   for cut in cuts.sorted() {
     invariant @options == uncut.options
     invariant every finding: Finding { @has_found(finding) == uncut.has_found(finding) }
+    invariant every finding: Finding { @is_verifying(finding) == uncut.is_verifying(finding) }
     invariant every key: RowKey { @replies_left(key) <= uncut.replies_left(key) }
     invariant every key: RowKey {
       if uncut.can_be_cut_at(key) { @can_be_cut_at(key) }
@@ -201,6 +206,7 @@ pub fn Check.give_up(edit self, request: Request) fails Refusal {
   claim if fails { identical(self, old self) }
   claim every key: RowKey { @status_of(key) == (old self).status_of(key) }
   claim every finding: Finding { @has_found(finding) == (old self).has_found(finding) }
+  claim every finding: Finding { @is_verifying(finding) == (old self).is_verifying(finding) }
   claim every key: RowKey { @suspects(key) == (old self).suspects(key) }
 
   // Nothing more is asked or accepted about this range, and the others carry on as they were.
@@ -242,6 +248,7 @@ fn Check.find_awaiting(self, request: Request) -> Int? {
 fn Check.cut_at(edit self, cut: RowKey) {
   claim @options == old @options
   claim every finding: Finding { @has_found(finding) == (old self).has_found(finding) }
+  claim every finding: Finding { @is_verifying(finding) == (old self).is_verifying(finding) }
   claim every key: RowKey { @replies_left(key) <= (old self).replies_left(key) }
   claim every key: RowKey {
     if (old self).can_be_cut_at(key) { @can_be_cut_at(key) }
@@ -281,6 +288,7 @@ fn Bookmark.moved_on(self, segments: [Segment], answered: Size, now: Moment) -> 
 pub fn Check.retry(edit self) {
   claim every segment in @segments.values { segment.stage is not :given_up }
   claim every finding: Finding { @has_found(finding) == (old self).has_found(finding) }
+  claim every finding: Finding { @is_verifying(finding) == (old self).is_verifying(finding) }
   claim every key: RowKey { @status_of(key) == (old self).status_of(key) }
   claim every log: List<Exchange> {
     if (old self).rests_on(log) { @rests_on(log) }
@@ -296,6 +304,21 @@ pub fn Check.retry(edit self) {
 // Takes up every mismatched range again, to judge all of its keys afresh. A wrong row stays wrong
 // until new replies show otherwise, and replies to these ranges' earlier requests are refused.
 pub fn Check.verify_again(edit self) {
+  claim every key: RowKey { @status_of(key) == (old self).status_of(key) }
+  claim every finding: Finding { @has_found(finding) == (old self).has_found(finding) }
+  claim every key: RowKey { @suspects(key) == (old self).suspects(key) }
+  claim every index, segment in old @segments.values {
+    if segment.status() is :mismatched {
+      @segments.values[index].stage is :summarizing(none)
+    } else {
+      identical(@segments.values[index], segment)
+    }
+  }
+
+  claim every log: List<Exchange> {
+    if (old self).rests_on(log) { @rests_on(log) }
+  }
+
   for index in 0..@segments.values.size {
     if @segments.values[index].status() is not :mismatched { continue }
     var segment = @segments.values[index]
@@ -368,6 +391,11 @@ pub proof fn an_equal_check_rests_on_it_too(check: Check, other: Check, log: [Ex
 
 pub spec fn Check.has_found(self, finding: Finding) -> Bool {
   any segment in @segments.values { includes(segment.findings, finding) }
+}
+
+// Whether the caller has asked to verify this finding again, and no replies have judged it yet.
+pub spec fn Check.is_verifying(self, finding: Finding) -> Bool {
+  any segment in @segments.values { segment.is_verifying and includes(segment.findings, finding) }
 }
 
 pub spec fn Check.suspects(self, key: RowKey) -> Bool {

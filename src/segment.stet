@@ -69,7 +69,7 @@ pub type Segment {
   is_crowded: Bool = false,
   // Whether the findings and suspects are from before the caller asked to verify again. They stand
   // until the survey has judged every key afresh.
-  is_verifying: Bool = false,
+  pub readonly is_verifying: Bool = false,
   // Every key that was wrong when the caller asked to verify again.
   once_wrong: Set<RowKey> = Set(),
 }
@@ -162,7 +162,13 @@ pub fn Segment.accept(edit self, take exchange: Exchange, options: Options) -> L
 
   claim if succeeds { result.is_empty() or @can_be_cut() }
 
-  claim every finding in old @findings { includes(@findings, finding) }
+  // Only a verification takes a finding back, and only if its replies show something else.
+  claim if @is_verifying { old @is_verifying and identical(@findings, old @findings) }
+  claim every finding in old @findings {
+    includes(@findings, finding)
+      or old @is_verifying and (old self).is_shown_outdated_by(finding, old exchange, options)
+  }
+
   claim every finding in @findings {
     includes(old @findings, finding) or (old self).is_shown_wrong_by(finding, old exchange, options)
   }
@@ -216,7 +222,7 @@ pub fn Segment.accept(edit self, take exchange: Exchange, options: Options) -> L
         a_new_finding_was_shown_wrong(old self, finding, old exchange, log, range, options)
       }
 
-      prove if @has_compared_rows() {
+      prove if @has_compared_rows() or @is_verifying {
         every key: RowKey {
           if range.has(key) { @has_doubt_about(key) or was_seen_to_agree(key, log) }
         }
@@ -287,6 +293,7 @@ pub fn Segment.halves(self, cut: RowKey) -> (Segment, Segment) {
 
 fn Segment.piece(self, range: KeyRange, caught_up: Size) -> Segment {
   claim if @can_be_cut() { result.can_be_cut() }
+  claim result.is_verifying == @is_verifying
   claim every options: Options { result.replies_left(options) <= @replies_left(options) }
   claim every finding: Finding {
     includes(result.findings, finding) == (includes(@findings, finding) and range.has(finding.key))
@@ -327,7 +334,7 @@ pub fn Segment.give_up(edit self) { @stage = :given_up }
 // Takes the work up again if it was given up on.
 pub fn Segment.retry(edit self, options: Options) {
   claim identical(@findings, old @findings) and @status() == (old self).status()
-  claim @stage is not :given_up
+  claim @stage is not :given_up and @is_verifying == old @is_verifying
   claim every log: List<Exchange> {
     every range: KeyRange {
       if (old self).rests_on(log, range, options) { @rests_on(log, range, options) }
@@ -347,6 +354,17 @@ pub fn Segment.retry(edit self, options: Options) {
 
 // Starts the work over, whatever stage it had reached.
 pub fn Segment.verify_again(edit self) {
+  claim identical(@findings, old @findings) and identical(@suspects, old @suspects)
+  claim every log: List<Exchange> {
+    every range: KeyRange {
+      every options: Options {
+        if (old self).rests_on(log, range, options) and not @findings.is_empty() {
+          @rests_on(log, range, options)
+        }
+      }
+    }
+  }
+
   @plan_survey(none)
   @is_verifying = true
   @once_wrong.extend(@findings.map(finding => finding.key))
@@ -479,26 +497,37 @@ fn Segment.start_over(edit self, side: Side, row_count: Size, options: Options) 
 // Takes all of the range's rows. Only the first such reading, and the first of each verification,
 // looks for suspects, or a busy range would never run out of them.
 fn Segment.compare_rows(edit self, reading: Reading, options: Options) {
-  proved require @stage is :reading_source(_)
-
-  if @has_compared_rows() {
-    @judge_suspects(reading, options)
-  } else {
-    @caught_up += @suspects.count(
-      suspect => @was_never_wrong(suspect) and reading.agrees_on(suspect.key)
-    )
-    @end_verification(finding => reading.upholds(finding))
-    still_wrong = Set.of(@findings.map(finding => finding.key))
-    @suspects = reading.suspects()
-    @suspects.retain(suspect => not still_wrong.has(suspect.key))
-    @is_crowded = false
+  proved require @stage is :reading_source(_), not reading.is_by_key
+  claim @follows_from(old self, reading, options.delay)
+  claim if not (old self).has_compared_rows() {
+    every key: RowKey { @has_doubt_about(key) or reading.agrees_on(key) }
   }
 
+  if @has_compared_rows() { @judge_suspects(reading, options) } else { @judge_afresh(reading) }
   @plan_recheck(options)
+}
+
+// Makes a suspect of each row that differs, unless it's already wrong in just that way.
+fn Segment.judge_afresh(edit self, reading: Reading) {
+  proved require @stage is :reading_source(_)
+  claim every suspect in @suspects { reading.shows(suspect) and suspect.seen == reading.ended }
+  claim every key: RowKey { @has_doubt_about(key) or reading.agrees_on(key) }
+
+  agreed = @suspects.count(suspect => reading.agrees_on(suspect.key) and @was_never_wrong(suspect))
+  @caught_up += agreed
+  @end_verification(finding => reading.upholds(finding))
+  still_wrong = Set.of(@findings.map(finding => finding.key))
+  var suspects = reading.suspects()
+  suspects.retain(suspect => not still_wrong.has(suspect.key))
+  @suspects = suspects
+  @is_crowded = false
 }
 
 // Takes the rows that were asked for by key.
 fn Segment.recheck(edit self, reading: Reading, options: Options) {
+  proved require @stage is :rereading_source(_), reading.is_by_key
+  claim @follows_from(old self, reading, options.delay)
+
   is_enough = @suspects.all(suspect => reading.can_judge(suspect))
   @judge_suspects(reading, options)
   @rechecks += 1
@@ -554,6 +583,8 @@ fn Segment.judge_suspects(edit self, reading: Reading, options: Options) {
 
 // Plans the next reading of the suspects, for the first moment that's past all of their delays.
 fn Segment.plan_recheck(edit self, options: Options) {
+  proved require not @is_verifying
+
   seen = @suspects.map(suspect => suspect.seen).max() else {
     @stage = :settled
     return
@@ -637,6 +668,34 @@ spec fn is_listed(key: RowKey, suspects: [Suspect], findings: [Finding]) -> Bool
   (any suspect in suspects { suspect.key == key }) or any finding in findings { finding.key == key }
 }
 
+// Whether a reading accounts for every change to the findings and the suspects.
+spec fn Segment.follows_from(self, before: Segment, reading: Reading, delay: Delay) -> Bool {
+  @has_compared_rows()
+    and not @is_verifying
+    and (every finding in before.findings {
+      includes(@findings, finding) or before.is_verifying and not reading.upholds(finding)
+    })
+    and (every finding in @findings {
+      includes(before.findings, finding)
+        or finding.outlasted(delay) and any earlier in before.suspects {
+          finding.confirms(earlier, reading) and reading.can_judge(earlier)
+        }
+    })
+    and (every suspect in @suspects {
+      (any earlier in before.suspects { suspect.is_from(earlier) })
+        or reading.shows(suspect)
+          and suspect.seen == reading.ended
+          and (not reading.is_by_key or any earlier in before.suspects {
+            earlier.key == suspect.key and reading.can_judge(earlier)
+          })
+    })
+    and every key: RowKey {
+      if before.has_doubt_about(key) {
+        @has_doubt_about(key) or reading.agrees_on(key) and not reading.is_by_key
+      }
+    }
+}
+
 spec fn TargetRead.agrees_with(self, source: Reply, key: RowKey) -> Bool {
   not (differ(source.row(key), @rows.get(key)) or @repeats_with(source, key))
 }
@@ -659,6 +718,25 @@ spec fn Segment.is_shown_to_agree_by(
     :reading_source(target) =>
       @completes_a_reading(exchange, options) and target.agrees_with(exchange.reply, key)
     else => false
+  }
+}
+
+// Whether this exchange shows that the stores agree on a wrong row, that either holds something
+// else for it, or that its key is repeated.
+spec fn Segment.is_shown_outdated_by(
+  self,
+  finding: Finding,
+  exchange: Exchange,
+  options: Options,
+) -> Bool {
+  key = finding.key
+  match @stage {
+    :reading_source(target) => @completes_a_reading(exchange, options)
+      and (exchange.reply.row(key) != finding.source
+        or target.rows.get(key) != finding.target
+        or target.repeats_with(exchange.reply, key))
+    :searching(search) => search.crowded == key
+    else => @is_shown_to_agree_by(key, exchange, options)
   }
 }
 

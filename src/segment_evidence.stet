@@ -13,7 +13,11 @@ internal spec fn Segment.rests_on(
     and (every finding in @findings {
       range.has(finding.key) and was_shown_wrong(finding, options.delay, log)
     })
-    and if @has_compared_rows() { @accounts_for(range, log) } else { @findings.is_empty() }
+    and if @has_compared_rows() or @is_verifying {
+      @accounts_for(range, log)
+    } else {
+      @findings.is_empty()
+    }
 }
 
 spec fn Segment.stage_rests_on(self, log: [Exchange], range: KeyRange, options: Options) -> Bool {
