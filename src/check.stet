@@ -21,6 +21,7 @@ pub type Check {
   claim every segment in @segments.values {
     every finding in segment.findings { finding.outlasted(@options.delay) }
   }
+  claim every index, segment in @segments.values { segment.lies_in(@segments.range(index)) }
 
 Check is Bytes
 
@@ -151,6 +152,11 @@ pub fn Check.answer(edit self, request: Request, take reply: Reply, now: Moment)
     request.range.has(key) or @status_of(key) == (old self).status_of(key)
   }
 
+  // A range is only cut at its own keys, so every other range keeps its ends.
+  claim every key: RowKey {
+    request.range.has(key) or @segments.range_at(key) == (old @segments).range_at(key)
+  }
+
   claim every log: List<Exchange> {
     if (old self).rests_on(log) and is_logged(request.exchange(old reply, now), log) {
       @rests_on(log)
@@ -185,6 +191,7 @@ pub fn Check.answer(edit self, request: Request, take reply: Reply, now: Moment)
         @segments.range_at(key).is_within(request.range)
       } else {
         @status_of(key) == uncut.status_of(key)
+          and @segments.range_at(key) == uncut.segments.range_at(key)
       }
     }
 
@@ -192,7 +199,8 @@ pub fn Check.answer(edit self, request: Request, take reply: Reply, now: Moment)
       if uncut.rests_on(log) { @rests_on(log) }
     }
 
-    if not request.range.has(cut) { panic("a range is only cut at keys that are in it") }
+    // This is the rule itself, and not just a step towards the claims.
+    prove request.range.has(cut)
     @cut_at(cut)
   }
 
@@ -246,6 +254,7 @@ fn Check.find_awaiting(self, request: Request) -> Int? {
 
 // Makes a range begin at this key, and gives each half the suspects and findings that it has.
 fn Check.cut_at(edit self, cut: RowKey) {
+  proved require @can_be_cut_at(cut)
   claim @options == old @options
   claim every finding: Finding { @has_found(finding) == (old self).has_found(finding) }
   claim every finding: Finding { @is_verifying(finding) == (old self).is_verifying(finding) }
@@ -259,11 +268,13 @@ fn Check.cut_at(edit self, cut: RowKey) {
   }
 
   claim every key: RowKey {
-    (old @segments).range_at(cut).has(key) or @status_of(key) == (old self).status_of(key)
+    (old @segments).range_at(cut).has(key)
+      or @status_of(key) == (old self).status_of(key)
+        and @segments.range_at(key) == (old @segments).range_at(key)
   }
 
   claim every log: List<Exchange> {
-    if (old self).rests_on(log) and (old self).can_be_cut_at(cut) { @rests_on(log) }
+    if (old self).rests_on(log) { @rests_on(log) }
   }
 
   index = @segments.find(cut)

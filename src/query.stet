@@ -71,6 +71,11 @@ internal fn Reply.into_rows(take self, query: Query) -> Rows fails Refusal {
   claim if succeeds { (old self).holds(result.by_key, result.repeated) }
   claim if succeeds { old self is :rows(all) and result.count == all.size }
   claim if succeeds { (old self).has_no_rows() == result.by_key.is_empty() }
+  claim if succeeds {
+    every key: RowKey {
+      if result.by_key.has(key) or result.repeated.has(key) { query.covers(key) }
+    }
+  }
 
   :rows(rows) = take self else fail :wrong_kind
   count = rows.size
@@ -78,6 +83,10 @@ internal fn Reply.into_rows(take self, query: Query) -> Rows fails Refusal {
   spec given = rows
   for at, row in take rows {
     invariant by_key.is_empty() == (at == 0)
+    invariant every key: RowKey {
+      if by_key.has(key) { query.covers(key) }
+    }
+
     invariant every key: RowKey { identical(by_key.get(key), row_in(given[..at], key)) }
     invariant every key: RowKey { by_key.has(key) == (copies_in(given[..at], key) > 0) }
     invariant every key: RowKey { repeated.has(key) == (copies_in(given[..at], key) > 1) }

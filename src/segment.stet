@@ -162,6 +162,15 @@ pub fn Segment.accept(edit self, take exchange: Exchange, options: Options) -> L
 
   claim if succeeds { result.is_empty() or @can_be_cut() }
 
+  // It holds only its range's keys, and is only cut at those.
+  claim every range: KeyRange {
+    if succeeds
+        and (old self).lies_in(range)
+        and (old self).query((old exchange).side, range, options) == (old exchange).query {
+      @lies_in(range) and every cut in result { range.has(cut) }
+    }
+  }
+
   // Only a verification takes a finding back, and only if its replies show something else.
   claim if @is_verifying { old @is_verifying and identical(@findings, old @findings) }
   claim every finding in old @findings {
@@ -202,6 +211,8 @@ pub fn Segment.accept(edit self, take exchange: Exchange, options: Options) -> L
       and target.ended == (old exchange).ended
   }
 
+  claim if succeeds { @stage_follows_from(old self, old exchange, options) }
+
   // All that it knows is in any log that has the replies that it accepted.
   claim every log: List<Exchange> {
     every range: KeyRange {
@@ -211,7 +222,7 @@ pub fn Segment.accept(edit self, take exchange: Exchange, options: Options) -> L
     }
   } by {
     if succeeds and (old self).is_ready_for(old exchange, log, range, options) {
-      prove @stage_rests_on(log, range, options)
+      a_new_stage_is_logged(old self, self, old exchange, log, range, options)
       prove every suspect in @suspects { range.has(suspect.key) and was_sighted(suspect, log) } by {
         a_new_suspect_was_sighted(old self, suspect, old exchange, log, range, options)
       }
@@ -294,6 +305,14 @@ pub fn Segment.halves(self, cut: RowKey) -> (Segment, Segment) {
 fn Segment.piece(self, range: KeyRange, caught_up: Size) -> Segment {
   claim if @can_be_cut() { result.can_be_cut() }
   claim result.is_verifying == @is_verifying
+  claim every whole: KeyRange {
+    every part: KeyRange {
+      if @lies_in(whole) and @can_be_cut() and part.is_overlap_of(whole, range) {
+        result.lies_in(part)
+      }
+    }
+  }
+
   claim every options: Options { result.replies_left(options) <= @replies_left(options) }
   claim every finding: Finding {
     includes(result.findings, finding) == (includes(@findings, finding) and range.has(finding.key))
@@ -503,6 +522,13 @@ fn Segment.compare_rows(edit self, reading: Reading, options: Options) {
     every key: RowKey { @has_doubt_about(key) or reading.agrees_on(key) }
   }
 
+  claim every range: KeyRange {
+    if (old self).lies_in(range)
+        and every key: RowKey { range.has(key) or reading.agrees_on(key) } {
+      @lies_in(range)
+    }
+  }
+
   if @has_compared_rows() { @judge_suspects(reading, options) } else { @judge_afresh(reading) }
   @plan_recheck(options)
 }
@@ -527,6 +553,9 @@ fn Segment.judge_afresh(edit self, reading: Reading) {
 fn Segment.recheck(edit self, reading: Reading, options: Options) {
   proved require @stage is :rereading_source(_), reading.is_by_key
   claim @follows_from(old self, reading, options.delay)
+  claim every range: KeyRange {
+    if (old self).lies_in(range) { @lies_in(range) }
+  }
 
   is_enough = @suspects.all(suspect => reading.can_judge(suspect))
   @judge_suspects(reading, options)
@@ -657,6 +686,20 @@ const replies_per_level = 5 + 2 * replies_per_search
 // A recheck takes two reads by key, and may take a survey.
 spec fn replies_per_recheck(options: Options) -> Int {
   2 + replies_per_level * options.max_depth + 4
+}
+
+// Whether every key that it holds, and might later be cut at, is in this range.
+internal spec fn Segment.lies_in(self, range: KeyRange) -> Bool {
+  (every suspect in @suspects { range.has(suspect.key) })
+    and (every finding in @findings { range.has(finding.key) })
+    and (every key in @once_wrong { range.has(key) })
+    and match @stage {
+      :searching(search) => range.has(search.crowded)
+        and if search.next is some(key) { range.has(key) }
+      :reading_source(target) => (every key, _ in target.rows { range.has(key) })
+        and every key in target.repeated { range.has(key) }
+      else => true
+    }
 }
 
 // Whether it holds nothing that's only true of its range as a whole.

@@ -23,7 +23,6 @@ internal spec fn Segment.rests_on(
 spec fn Segment.stage_rests_on(self, log: [Exchange], range: KeyRange, options: Options) -> Bool {
   match @stage {
     :summarizing(some((side, summary))) => was_summarized(range, side, summary, log)
-    :searching(search) => range.has(search.crowded)
     :reading_target => @counted.rests_on(log, range)
     :reading_source(target) => @counted.rests_on(log, range) and any logged in log {
       target.is_from(logged)
@@ -36,7 +35,34 @@ spec fn Segment.stage_rests_on(self, log: [Exchange], range: KeyRange, options: 
         and logged.query is :rows_by_key(_)
         and every suspect in @suspects { logged.query.covers(suspect.key) }
     }
-    :summarizing(none) | :splitting(_, _) | :settled | :given_up => true
+    :summarizing(none) | :splitting(_, _) | :searching(_) | :settled | :given_up => true
+  }
+}
+
+// Whether all that this stage holds is from the stage before it, or from the exchange.
+spec fn Segment.stage_follows_from(
+  self,
+  before: Segment,
+  exchange: Exchange,
+  options: Options,
+) -> Bool {
+  match @stage {
+    :summarizing(some((side, summary))) => before.stage is :summarizing(_)
+      and side == exchange.side
+      and exchange.reply == :summary(summary)
+    :reading_target => before.stage is :summarizing(some((side, first)))
+      and side != exchange.side
+      and exchange.reply is :summary(second)
+      and @counted.on(side) == first.count
+      and @counted.on(exchange.side) == second.count
+    :reading_source(_) => before.stage is :reading_target
+      and @counted == before.counted
+      and exchange.reply is :rows(rows)
+      and @counted.target <= rows.size <= options.row_limit
+    :rereading_target(_) => not @suspects.is_empty()
+    :rereading_source(_) =>
+      before.stage is :rereading_target(_) and identical(@suspects, before.suspects)
+    :summarizing(none) | :splitting(_, _) | :searching(_) | :settled | :given_up => true
   }
 }
 
@@ -78,6 +104,19 @@ internal spec fn Segment.is_ready_for(
   options: Options,
 ) -> Bool {
   @rests_on(log, range, options)
+    and @lies_in(range)
+    and @stage_is_ready_for(exchange, log, range, options)
+}
+
+// The same, of just the stage. A verification starts a new one, which needs nothing older.
+internal spec fn Segment.stage_is_ready_for(
+  self,
+  exchange: Exchange,
+  log: [Exchange],
+  range: KeyRange,
+  options: Options,
+) -> Bool {
+  @stage_rests_on(log, range, options)
     and is_logged(exchange, log)
     and @query(exchange.side, range, options) == exchange.query
     and exchange.reply.fits(exchange.query)
@@ -90,6 +129,23 @@ spec fn Segment.asks_for(self, key: RowKey, range: KeyRange) -> Bool {
   } else {
     any suspect in @suspects { suspect.key == key }
   }
+}
+
+proof fn a_new_stage_is_logged(
+  before: Segment,
+  after: Segment,
+  exchange: Exchange,
+  log: [Exchange],
+  range: KeyRange,
+  options: Options,
+) {
+  require before.stage_is_ready_for(exchange, log, range, options)
+  require after.stage_follows_from(before, exchange, options)
+  require if after.stage is :reading_source(target) | :rereading_source(target) {
+    target.is_from(exchange)
+  }
+
+  claim after.stage_rests_on(log, range, options)
 }
 
 // The target's half of the reading that an exchange completes is in the log too.
@@ -163,7 +219,7 @@ proof fn agreement_is_logged(
   range: KeyRange,
   options: Options,
 ) {
-  require before.is_ready_for(exchange, log, range, options)
+  require before.stage_is_ready_for(exchange, log, range, options)
 
   claim every key: RowKey {
     if before.is_shown_to_agree_by(key, exchange, options) and range.has(key) {
