@@ -3,10 +3,12 @@
 import ./src/check { Check, Request, an_equal_check_rests_on_it_too, most_replies_for_a_key }
 import ./src/evidence { is_logged, was_seen_to_agree }
 import ./src/key { RowKey }
+import ./src/memory_store { MemoryStore }
 import ./src/options { Options }
 import ./src/query { Exchange, Reply }
+import ./src/repair { TooManyDeletes }
 import ./src/report { Report }
-import ./src/suspect { Delay }
+import ./src/suspect { Delay, differ }
 import ./src/transit { Truth, a_healthy_row_with_a_version_is_not_blamed, has_versions, is_healthy }
 
 // A resumed check is the one that was saved, so it has all the same work left to do.
@@ -126,4 +128,49 @@ pub fn replies_run_out(
 // Nor can it stall: once a wait is over, it has something to ask.
 pub proof fn a_wait_ends_in_requests(check: Check, now: Moment, later: Moment) {
   claim if check.next(now) is :wait_until(due) and later >= due { check.next(later) is :ask(_) }
+}
+
+// If the stores still hold what the report found, its plan makes every wrong row agree, and changes
+// no other row. Returns the target as the plan leaves it.
+pub fn repaired(
+  report: Report,
+  max_deletes: Size,
+  source: MemoryStore,
+  target: MemoryStore,
+) -> MemoryStore fails TooManyDeletes {
+  require every finding in report.findings {
+    source.get(finding.key) == finding.source and target.get(finding.key) == finding.target
+  }
+
+  claim if succeeds {
+    every key: RowKey {
+      if any finding in report.findings { finding.key == key } {
+        not differ(source.get(key), result.get(key))
+      } else {
+        identical(result.get(key), target.get(key))
+      }
+    }
+  }
+
+  plan = report.repair_plan(max_deletes)
+  prove every repair in plan {
+    every finding in report.findings {
+      if repair.is_for(finding) { repair.key() == finding.key }
+    }
+  }
+
+  var store = copy target
+  for at, repair in plan {
+    invariant every key: RowKey {
+      if any done in plan[..at] { done.key() == key } {
+        not differ(source.get(key), store.get(key))
+      } else {
+        identical(store.get(key), target.get(key))
+      }
+    }
+
+    _ = store.apply(repair)
+  }
+
+  store
 }

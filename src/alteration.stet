@@ -19,6 +19,10 @@ pub fn between(source: Row, target: Row) -> List<Alteration> {
 
 // Returns the names of the fields that either row has, in order.
 pub fn fields_of(a: Row, b: Row) -> List<Text> {
+  claim every field: Text {
+    result.has(field) == (a.fields.has(field) or b.fields.has(field))
+  }
+
   Set.of(a.fields.keys() + b.fields.keys()).keys().sorted()
 }
 

@@ -1,21 +1,32 @@
 // A store that's held in memory, for demos and tests. It also shows what each query means.
 
+import ./alteration { cell_of }
 import ./key { KeyRange, RowKey }
 import ./pattern { Cell }
 import ./query { Query, Reply }
 import ./repair { Repair }
 import ./row { Row, Summary }
+import ./suspect { Finding, differ }
 
 pub type MemoryStore { rows: List<Row> }
   claim every i in 1..@rows.size { @rows[i - 1].key < @rows[i].key }
 
 pub fn MemoryStore.new() -> MemoryStore { MemoryStore { rows: [] } }
 
-pub fn MemoryStore.get(self, key: RowKey) -> read Row? { @rows[try @find(key)] }
+pub fn MemoryStore.get(self, key: RowKey) -> read Row? {
+  claim if result is some(row) { row.key == key }
+
+  @rows[try @find(key)]
+}
 
 // Adds a row, or replaces the one with its key. It's fastest to add rows in the order of their
 // keys.
 pub fn MemoryStore.put(edit self, take row: Row) {
+  claim identical(@get((old row).key), some(old row))
+  claim every key: RowKey {
+    key == (old row).key or identical(@get(key), (old self).get(key))
+  }
+
   if @find(row.key) is some(index) {
     @rows[index] = row
   } else {
@@ -24,11 +35,26 @@ pub fn MemoryStore.put(edit self, take row: Row) {
 }
 
 pub fn MemoryStore.remove(edit self, key: RowKey) {
+  claim @get(key) is none
+  claim every other: RowKey {
+    other == key or identical(@get(other), (old self).get(other))
+  }
+
   if @find(key) is some(index) { @rows.remove(index) }
 }
 
 // Returns false, and skips the repair, unless the store holds just what the check read.
 pub fn MemoryStore.apply(edit self, repair: Repair) -> Bool {
+  claim result == ((old self).get(repair.key()) == repair.expected())
+  claim result or identical(self, old self)
+  claim every key: RowKey {
+    key == repair.key() or identical(@get(key), (old self).get(key))
+  }
+
+  claim every finding: Finding {
+    if result and repair.is_for(finding) { not differ(finding.source, @get(repair.key())) }
+  }
+
   if @get(repair.key()) != repair.expected() { return false }
   match repair {
     :delete(held) => @remove(held.key)
@@ -41,8 +67,21 @@ pub fn MemoryStore.apply(edit self, repair: Repair) -> Bool {
 
 // An update is a write like any other, so it has to change the row's version.
 fn updated(row: Row, changes: Map<Text, Cell>) -> Row {
+  claim result.key == row.key
+  claim every field: Text {
+    cell_of(result, field) == (changes.get(field) else cell_of(row, field))
+  }
+
   var fields = row.fields
   for field, cell in changes {
+    invariant every name: Text {
+      if changes.get(name) is some(wanted) and not _rest.has(name) {
+        cell_of(Row { ..row, fields }, name) == wanted
+      } else {
+        fields.get(name) == row.fields.get(name)
+      }
+    }
+
     match cell {
       :text(text) => fields[field] = text
       :null => fields[field] = none
@@ -74,6 +113,9 @@ fn MemoryStore.rows_in(self, range: KeyRange) -> [Row] {
 }
 
 fn MemoryStore.find(self, key: RowKey) -> Int? {
+  claim if result is some(index) { 0 <= index < @rows.size }
+  claim every index, row in @rows { (row.key == key) == (result == index) }
+
   index = @count_before(key)
   if (try @rows.get(index)).key == key { index } else { none }
 }

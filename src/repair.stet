@@ -15,6 +15,8 @@ pub type Repair =
   | insert(Row)
 
 internal fn Repair.of(finding: Finding) -> Repair {
+  claim result.is_for(finding)
+
   match (finding.source, finding.target) {
     (none, some(held)) => :delete(held)
     (some(wanted), some(held)) => :update(held, changes_to(wanted, held))
@@ -24,8 +26,15 @@ internal fn Repair.of(finding: Finding) -> Repair {
 }
 
 fn changes_to(wanted: Row, held: Row) -> Map<Text, Cell> {
+  claim are_changes_to(wanted, held, result)
+
   var changes = Map<Text, Cell>()
-  for field in fields_of(wanted, held) {
+  fields = fields_of(wanted, held)
+  for at, field in fields {
+    invariant every name: Text {
+      changes.get(name) == if fields[..at].has(name) { change_to(wanted, held, name) } else { none }
+    }
+
     cell = cell_of(wanted, field)
     if cell != cell_of(held, field) { changes[field] = cell }
   }
@@ -54,6 +63,25 @@ internal fn Repair.phase(self) -> Int {
     :update(_, _) => 1
     :insert(_) => 2
   }
+}
+
+// Whether this repair expects the target's row, and turns it into the source's.
+pub spec fn Repair.is_for(self, finding: Finding) -> Bool {
+  identical(@expected(), finding.target) and match self {
+    :delete(_) => finding.source is none
+    :update(held, changes) =>
+      finding.source is some(wanted) and are_changes_to(wanted, held, changes)
+    :insert(row) => identical(finding.source, some(row))
+  }
+}
+
+// Whether these name just the fields that differ, each with what's wanted there.
+spec fn are_changes_to(wanted: Row, held: Row, changes: Map<Text, Cell>) -> Bool {
+  every field: Text { changes.get(field) == change_to(wanted, held, field) }
+}
+
+spec fn change_to(wanted: Row, held: Row, field: Text) -> Cell? {
+  if wanted.fields.get(field) == held.fields.get(field) { none } else { cell_of(wanted, field) }
 }
 
 // Why a plan was refused.

@@ -195,6 +195,28 @@ pub fn Report.groups(self) -> List<Group> { alteration.grouped(@alterations()) }
 // Returns a repair for each wrong row: the deletes, then the updates and then the inserts, each in
 // key order. The limit is there because a check against an empty source would wipe the target.
 pub fn Report.repair_plan(self, max_deletes: Size) -> List<Repair> fails TooManyDeletes {
+  spec extra = @findings.count(finding => finding.source is none)
+
+  claim if extra > max_deletes {
+    fails TooManyDeletes { deletes: extra, max_deletes }
+  } else {
+    succeeds
+  }
+
+  claim if succeeds { result.count(repair => repair is :delete(_)) <= max_deletes }
+  claim if succeeds { result.size == @findings.size }
+  claim if succeeds {
+    every finding in @findings {
+      any repair in result { repair.is_for(finding) }
+    }
+  }
+
+  claim if succeeds {
+    every repair in result {
+      any finding in @findings { repair.is_for(finding) }
+    }
+  }
+
   deletes = @findings.count(finding => finding.source is none)
   if deletes > max_deletes { fail TooManyDeletes { deletes, max_deletes } }
 
