@@ -1,6 +1,9 @@
 // Laws that span several calls. This file is only here for its proofs.
 
-import ./src/check { Check, Request, an_equal_check_rests_on_it_too, most_replies_for_a_key }
+import ./src/check {
+  Check, Request, an_equal_check_is_judged_alike, an_equal_check_rests_on_it_too,
+  most_replies_for_a_key,
+}
 import ./src/evidence { is_logged, was_seen_to_agree }
 import ./src/key { RowKey }
 import ./src/memory_store { MemoryStore }
@@ -128,6 +131,99 @@ pub fn replies_run_out(
 // Nor can it stall: once a wait is over, it has something to ask.
 pub proof fn a_wait_ends_in_requests(check: Check, now: Moment, later: Moment) {
   claim if check.next(now) is :wait_until(due) and later >= due { check.next(later) is :ask(_) }
+}
+
+// Makes a call. Returns false if that has a reply accepted that isn't in the log.
+fn make(
+  edit check: Check,
+  call: Call,
+  key: RowKey,
+  was_wrong: Bool,
+  log: [Exchange],
+) -> ProofOnly<Bool> {
+  claim succeeds
+  claim check.round_of(key) >= (old check).round_of(key)
+  claim if succeeds and result and (old check).is_judged_by(key, was_wrong, log) {
+    check.is_judged_by(key, was_wrong, log)
+  }
+
+  match call {
+    :answer(given) => {
+      check.answer(given.request, given.reply, given.now) catch _ { return proof_only(true) }
+      return proof_only(is_logged(given.request.exchange(given.reply, given.now), log))
+    }
+    :give_up(request) => check.give_up(request) catch _ {}
+    :retry => check.retry()
+    :verify_again => check.verify_again()
+    :save_and_resume => {
+      resumed = Check.resume(check.save())
+      proof an_equal_check_is_judged_alike(check, resumed, key, was_wrong, log)
+      check = resumed
+    }
+  }
+
+  proof_only(true)
+}
+
+// A key of a range that's verified again is only called mended or matched if the stores agreed on
+// it in replies that were accepted since. `log` is any list that has those, and need have no
+// others.
+pub fn only_new_replies_clear_a_key(
+  before: Check,
+  calls: [Call],
+  key: RowKey,
+  log: [Exchange],
+) -> ProofOnly<Bool> {
+  require before.status_of(key) is :mismatched
+
+  claim succeeds and result
+
+  was_wrong = before.report().findings.any(finding => finding.key == key)
+  var check = copy before
+  check.verify_again()
+  spec var is_all_logged = true
+  for call in calls {
+    invariant if is_all_logged { check.is_judged_by(key, was_wrong, log) }
+
+    is_in_log = make(edit check, call, key, was_wrong, log)
+    spec is_all_logged = is_all_logged and is_in_log
+  }
+
+  is_cleared = check.status_of(key) is :matched or was_wrong and check.report().mended.has(key)
+  proof_only(if is_cleared and is_all_logged { was_seen_to_agree(key, log) })
+}
+
+// Nor can those replies be to an earlier request, which stays refused whatever happens next.
+// Returns the check after all the calls, or none if the verification left the key's range alone.
+pub fn earlier_requests_stay_refused(
+  before: Check,
+  key: RowKey,
+  calls_before: [Call],
+  calls_after: [Call],
+) -> Check? {
+  claim succeeds
+  claim if succeeds and result is some(after) {
+    every request: Request {
+      if request.is_about(key) and before.awaits(request) { not after.awaits(request) }
+    }
+  }
+
+  var check = copy before
+  for call in calls_before {
+    invariant check.round_of(key) >= before.round_of(key)
+
+    _ = make(edit check, call, key, false, [])
+  }
+
+  if check.status_of(key) is not :mismatched { return none }
+  check.verify_again()
+  for call in calls_after {
+    invariant check.round_of(key) > before.round_of(key)
+
+    _ = make(edit check, call, key, false, [])
+  }
+
+  check
 }
 
 // If the stores still hold what the report found, its plan makes every wrong row agree, and changes

@@ -2,13 +2,15 @@
 
 import bytes { Bytes }
 import sha256
-import ./evidence { is_logged }
+import ./evidence { is_logged, was_seen_to_agree }
 import ./key { KeyRange, RowKey }
 import ./options { Options }
 import ./partition { Partition }
 import ./query { Exchange, Positive, Query, Refusal, Reply, Side }
 import ./report { Report, covers_once }
-import ./segment { Segment, Status, an_equal_segment_rests_on_it_too }
+import ./segment {
+  Segment, Status, an_equal_segment_rests_on_it_too, an_equal_stage_rests_on_it_too,
+}
 import ./suspect { Finding, includes }
 
 // A comparison of two stores. It reads neither them nor the clock: call `next` for requests, run
@@ -59,6 +61,7 @@ pub type Step =
 pub fn Check.new(options: Options, cuts: [RowKey] = []) -> Check {
   claim every key: RowKey { result.status_of(key) is :unchecked }
   claim every key: RowKey { result.replies_left(key) == most_replies_for_a_key(options) }
+  claim every key: RowKey { not result.was_wrong(key) }
   claim every log: List<Exchange> { result.rests_on(log) }
 
   var segments = Partition.whole(Segment())
@@ -163,6 +166,18 @@ pub fn Check.answer(edit self, request: Request, take reply: Reply, now: Moment)
     }
   }
 
+  claim every key: RowKey { @remembers(old self, key) }
+  claim every key: RowKey {
+    every was_wrong: Bool {
+      every log: List<Exchange> {
+        if (old self).is_judged_by(key, was_wrong, log)
+            and is_logged(request.exchange(old reply, now), log) {
+          @is_judged_by(key, was_wrong, log)
+        }
+      }
+    }
+  }
+
   index = @find_awaiting(request) else fail :not_needed
   var segment = @segments.values[index]
 
@@ -199,6 +214,15 @@ pub fn Check.answer(edit self, request: Request, take reply: Reply, now: Moment)
       if uncut.rests_on(log) { @rests_on(log) }
     }
 
+    invariant every key: RowKey { @remembers(uncut, key) }
+    invariant every key: RowKey {
+      every was_wrong: Bool {
+        every log: List<Exchange> {
+          if uncut.is_judged_by(key, was_wrong, log) { @is_judged_by(key, was_wrong, log) }
+        }
+      }
+    }
+
     // This is the rule itself, and not just a step towards the claims.
     prove request.range.has(cut)
     @cut_at(cut)
@@ -232,6 +256,15 @@ pub fn Check.give_up(edit self, request: Request) fails Refusal {
 
   claim every log: List<Exchange> {
     if (old self).rests_on(log) { @rests_on(log) }
+  }
+
+  claim every key: RowKey { @remembers(old self, key) }
+  claim every key: RowKey {
+    every was_wrong: Bool {
+      every log: List<Exchange> {
+        if (old self).is_judged_by(key, was_wrong, log) { @is_judged_by(key, was_wrong, log) }
+      }
+    }
   }
 
   index = @find_awaiting(request) else fail :not_needed
@@ -277,6 +310,15 @@ fn Check.cut_at(edit self, cut: RowKey) {
     if (old self).rests_on(log) { @rests_on(log) }
   }
 
+  claim every key: RowKey { @remembers(old self, key) }
+  claim every key: RowKey {
+    every was_wrong: Bool {
+      every log: List<Exchange> {
+        if (old self).is_judged_by(key, was_wrong, log) { @is_judged_by(key, was_wrong, log) }
+      }
+    }
+  }
+
   index = @segments.find(cut)
   if @segments.range(index).from == cut { return }
   (below, above) = @segments.values[index].halves(cut)
@@ -305,6 +347,15 @@ pub fn Check.retry(edit self) {
     if (old self).rests_on(log) { @rests_on(log) }
   }
 
+  claim every key: RowKey { @remembers(old self, key) }
+  claim every key: RowKey {
+    every was_wrong: Bool {
+      every log: List<Exchange> {
+        if (old self).is_judged_by(key, was_wrong, log) { @is_judged_by(key, was_wrong, log) }
+      }
+    }
+  }
+
   for index in 0..@segments.values.size {
     var segment = @segments.values[index]
     segment.retry(@options)
@@ -320,7 +371,7 @@ pub fn Check.verify_again(edit self) {
   claim every key: RowKey { @suspects(key) == (old self).suspects(key) }
   claim every index, segment in old @segments.values {
     if segment.status() is :mismatched {
-      @segments.values[index].stage is :summarizing(none)
+      @segments.values[index].is_verifying_after(segment)
     } else {
       identical(@segments.values[index], segment)
     }
@@ -330,7 +381,39 @@ pub fn Check.verify_again(edit self) {
     if (old self).rests_on(log) { @rests_on(log) }
   }
 
+  claim every key: RowKey {
+    @was_wrong(key) == ((old self).was_wrong(key) or @is_wrong(key))
+  }
+
+  claim every key: RowKey {
+    @round_of(key) == (old self).round_of(key) + if @status_of(key) is :mismatched { 1 } else { 0 }
+  }
+
+  // What happens next to a mismatched range's keys owes nothing to the replies so far.
+  claim every key: RowKey {
+    every log: List<Exchange> {
+      if @status_of(key) is :mismatched { @is_judged_by(key, (old self).is_wrong(key), log) }
+    }
+  }
+
+  claim every key: RowKey {
+    every was_wrong: Bool {
+      every log: List<Exchange> {
+        if (old self).is_judged_by(key, was_wrong, log) { @is_judged_by(key, was_wrong, log) }
+      }
+    }
+  }
+
   for index in 0..@segments.values.size {
+    invariant @segments.values.size == (old @segments).values.size
+    invariant every at, earlier in old @segments.values {
+      if at < index and earlier.status() is :mismatched {
+        @segments.values[at].is_verifying_after(earlier)
+      } else {
+        identical(@segments.values[at], earlier)
+      }
+    }
+
     if @segments.values[index].status() is not :mismatched { continue }
     var segment = @segments.values[index]
     segment.verify_again()
@@ -345,6 +428,21 @@ pub fn Check.report(self) -> Report {
   claim every finding: Finding { includes(result.findings, finding) == @has_found(finding) }
   claim every i in 1..result.findings.size { result.findings[i - 1].key <= result.findings[i].key }
   claim every key: RowKey { result.undecided.has(key) == @suspects(key) }
+  claim every key: RowKey {
+    result.mended.has(key) == (@was_wrong(key) and not @is_wrong(key) and not @suspects(key))
+  }
+
+  claim every key: RowKey {
+    every was_wrong: Bool {
+      every log: List<Exchange> {
+        if @is_judged_by(key, was_wrong, log)
+            and (@status_of(key) is :matched or was_wrong and result.mended.has(key)) {
+          was_seen_to_agree(key, log)
+        }
+      }
+    }
+  }
+
   claim every log: List<Exchange> {
     if @rests_on(log) { result.is_shown_by(log, @options.delay) }
   } by {
@@ -398,6 +496,55 @@ pub proof fn an_equal_check_rests_on_it_too(check: Check, other: Check, log: [Ex
       check.options,
     )
   }
+}
+
+// Whether this log is enough to show that the stores agreed on the key, should the check say so.
+pub spec fn Check.is_judged_by(self, key: RowKey, was_wrong: Bool, log: [Exchange]) -> Bool {
+  @segments.value_at(key).is_judged_by(key, was_wrong, log, @segments.range_at(key), @options)
+}
+
+pub proof fn an_equal_check_is_judged_alike(
+  check: Check,
+  other: Check,
+  key: RowKey,
+  was_wrong: Bool,
+  log: [Exchange],
+) {
+  require other == check
+
+  claim other.remembers(check, key)
+  claim if check.is_judged_by(key, was_wrong, log) { other.is_judged_by(key, was_wrong, log) }
+
+  index = check.segments.find(key)
+  prove other.segments.find(key) == index
+  if check.is_judged_by(key, was_wrong, log) {
+    an_equal_stage_rests_on_it_too(
+      check.segments.values[index],
+      other.segments.values[index],
+      log,
+      check.segments.range(index),
+      check.options,
+    )
+  }
+}
+
+pub spec fn Check.is_wrong(self, key: RowKey) -> Bool {
+  any segment in @segments.values {
+    any finding in segment.findings { finding.key == key }
+  }
+}
+
+// Whether the key was wrong at some call of `verify_again`.
+pub spec fn Check.was_wrong(self, key: RowKey) -> Bool {
+  @segments.value_at(key).once_wrong.has(key)
+}
+
+// How many times the key's range has been taken up again. A request is only needed in its own
+// round.
+pub spec fn Check.round_of(self, key: RowKey) -> Int { @segments.value_at(key).retries }
+
+pub spec fn Check.remembers(self, before: Check, key: RowKey) -> Bool {
+  @was_wrong(key) == before.was_wrong(key) and @round_of(key) >= before.round_of(key)
 }
 
 pub spec fn Check.has_found(self, finding: Finding) -> Bool {

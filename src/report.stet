@@ -51,6 +51,12 @@ internal fn Report.of(segments: Partition<Segment>) -> Report {
     }
   }
 
+  claim every key: RowKey {
+    result.mended.has(key) == any segment in segments.values {
+      segment.once_wrong.has(key) and not segment.has_doubt_about(key)
+    }
+  }
+
   // A segment has its findings in the order that they were confirmed.
   var findings = segments.values.flat_map(segment => segment.findings)
   findings.sort_with((a, b) => a.key < b.key)

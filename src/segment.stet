@@ -71,7 +71,7 @@ pub type Segment {
   // until the survey has judged every key afresh.
   pub readonly is_verifying: Bool = false,
   // Every key that was wrong when the caller asked to verify again.
-  once_wrong: Set<RowKey> = Set(),
+  pub readonly once_wrong: Set<RowKey> = Set(),
 }
   claim @suspects.is_empty() or @stage is not :settled
   claim not (@is_crowded and @stage is :rereading_target(_) | :rereading_source(_))
@@ -98,6 +98,10 @@ pub fn Segment.repeated_keys(self) -> List<RowKey> {
 
 // Returns the keys that were once wrong, and are now neither wrong nor undecided, in order.
 pub fn Segment.mended_keys(self) -> List<RowKey> {
+  claim every key: RowKey {
+    result.has(key) == (@once_wrong.has(key) and not @has_doubt_about(key))
+  }
+
   if @once_wrong.is_empty() { return [] }
   doubted = @suspects.map(suspect => suspect.key) + @findings.map(finding => finding.key)
   @once_wrong.difference(Set.of(doubted)).keys().sorted()
@@ -213,6 +217,26 @@ pub fn Segment.accept(edit self, take exchange: Exchange, options: Options) -> L
 
   claim if succeeds { @stage_follows_from(old self, old exchange, options) }
 
+  claim @retries == old @retries and identical(@once_wrong, old @once_wrong)
+  claim every log: List<Exchange> {
+    every range: KeyRange {
+      if succeeds and (old self).stage_is_ready_for(old exchange, log, range, options) {
+        every key: RowKey {
+          every was_wrong: Bool {
+            if range.has(key) and (old self).is_judged_by(key, was_wrong, log, range, options) {
+              @is_judged_by(key, was_wrong, log, range, options)
+            }
+          }
+        }
+      }
+    }
+  } by {
+    if succeeds and (old self).stage_is_ready_for(old exchange, log, range, options) {
+      a_new_stage_is_logged(old self, self, old exchange, log, range, options)
+      agreement_is_logged(old self, old exchange, log, range, options)
+    }
+  }
+
   // All that it knows is in any log that has the replies that it accepted.
   claim every log: List<Exchange> {
     every range: KeyRange {
@@ -304,7 +328,15 @@ pub fn Segment.halves(self, cut: RowKey) -> (Segment, Segment) {
 
 fn Segment.piece(self, range: KeyRange, caught_up: Size) -> Segment {
   claim if @can_be_cut() { result.can_be_cut() }
-  claim result.is_verifying == @is_verifying
+  claim result.is_verifying == @is_verifying and result.retries == @retries
+  claim if result.has_compared_rows() { @has_compared_rows() }
+  claim every key: RowKey {
+    if range.has(key) {
+      result.has_doubt_about(key) == @has_doubt_about(key)
+        and result.once_wrong.has(key) == @once_wrong.has(key)
+    }
+  }
+
   claim every whole: KeyRange {
     every part: KeyRange {
       if @lies_in(whole) and @can_be_cut() and part.is_overlap_of(whole, range) {
@@ -373,7 +405,7 @@ pub fn Segment.retry(edit self, options: Options) {
 
 // Starts the work over, whatever stage it had reached.
 pub fn Segment.verify_again(edit self) {
-  claim identical(@findings, old @findings) and identical(@suspects, old @suspects)
+  claim @is_verifying_after(old self)
   claim every log: List<Exchange> {
     every range: KeyRange {
       every options: Options {
@@ -688,6 +720,20 @@ spec fn replies_per_recheck(options: Options) -> Int {
   2 + replies_per_level * options.max_depth + 4
 }
 
+// Whether this is the other segment, with its work started over and nothing that it knew lost.
+internal spec fn Segment.is_verifying_after(self, before: Segment) -> Bool {
+  @is_verifying
+    and @stage is :summarizing(none)
+    and @not_before() is none
+    and @retries == before.retries + 1
+    and identical(@findings, before.findings)
+    and identical(@suspects, before.suspects)
+    and every key: RowKey {
+      @once_wrong.has(key)
+        == (before.once_wrong.has(key) or any finding in @findings { finding.key == key })
+    }
+}
+
 // Whether every key that it holds, and might later be cut at, is in this range.
 internal spec fn Segment.lies_in(self, range: KeyRange) -> Bool {
   (every suspect in @suspects { range.has(suspect.key) })
@@ -705,7 +751,9 @@ internal spec fn Segment.lies_in(self, range: KeyRange) -> Bool {
 // Whether it holds nothing that's only true of its range as a whole.
 internal spec fn Segment.can_be_cut(self) -> Bool { @stage is :summarizing(none) | :settled }
 
-spec fn Segment.has_doubt_about(self, key: RowKey) -> Bool { is_listed(key, @suspects, @findings) }
+internal spec fn Segment.has_doubt_about(self, key: RowKey) -> Bool {
+  is_listed(key, @suspects, @findings)
+}
 
 spec fn is_listed(key: RowKey, suspects: [Suspect], findings: [Finding]) -> Bool {
   (any suspect in suspects { suspect.key == key }) or any finding in findings { finding.key == key }

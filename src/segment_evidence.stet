@@ -20,7 +20,12 @@ internal spec fn Segment.rests_on(
     }
 }
 
-spec fn Segment.stage_rests_on(self, log: [Exchange], range: KeyRange, options: Options) -> Bool {
+internal spec fn Segment.stage_rests_on(
+  self,
+  log: [Exchange],
+  range: KeyRange,
+  options: Options,
+) -> Bool {
   match @stage {
     :summarizing(some((side, summary))) => was_summarized(range, side, summary, log)
     :reading_target => @counted.rests_on(log, range)
@@ -64,6 +69,23 @@ spec fn Segment.stage_follows_from(
       before.stage is :rereading_target(_) and identical(@suspects, before.suspects)
     :summarizing(none) | :splitting(_, _) | :searching(_) | :settled | :given_up => true
   }
+}
+
+// Whether this log would show any agreement on the key that the segment reports. It can leave out
+// all that came before a verification. Until the range has been compared, only a key that was wrong
+// has anything to report.
+internal spec fn Segment.is_judged_by(
+  self,
+  key: RowKey,
+  was_wrong: Bool,
+  log: [Exchange],
+  range: KeyRange,
+  options: Options,
+) -> Bool {
+  @stage_rests_on(log, range, options)
+    and if was_wrong or @has_compared_rows() {
+      @has_doubt_about(key) or was_seen_to_agree(key, log)
+    }
 }
 
 spec fn Segment.accounts_for(self, range: KeyRange, log: [Exchange]) -> Bool {
@@ -268,6 +290,20 @@ internal proof fn an_equal_segment_rests_on_it_too(
     equal_findings_are_alike(segment.findings[at], finding, options.delay, log)
   }
 
+  an_equal_stage_rests_on_it_too(segment, other, log, range, options)
+}
+
+internal proof fn an_equal_stage_rests_on_it_too(
+  segment: Segment,
+  other: Segment,
+  log: [Exchange],
+  range: KeyRange,
+  options: Options,
+) {
+  require segment.stage_rests_on(log, range, options), other == segment
+
+  claim other.stage_rests_on(log, range, options)
+
   if segment.stage is :reading_source(saved) | :rereading_source(saved)
       and other.stage is :reading_source(resumed) | :rereading_source(resumed) {
     prove every logged in log {
@@ -278,6 +314,4 @@ internal proof fn an_equal_segment_rests_on_it_too(
       }
     }
   }
-
-  prove other.stage_rests_on(log, range, options)
 }
