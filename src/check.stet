@@ -389,6 +389,10 @@ pub fn Check.verify_again(edit self) {
     @round_of(key) == (old self).round_of(key) + if @status_of(key) is :mismatched { 1 } else { 0 }
   }
 
+  claim every key: RowKey {
+    if @status_of(key) is :mismatched { @replies_left(key) == most_replies_for_a_key(@options) }
+  }
+
   // What happens next to a mismatched range's keys owes nothing to the replies so far.
   claim every key: RowKey {
     every log: List<Exchange> {

@@ -725,6 +725,8 @@ internal spec fn Segment.is_verifying_after(self, before: Segment) -> Bool {
   @is_verifying
     and @stage is :summarizing(none)
     and @not_before() is none
+    and @depth == 0
+    and @rechecks == 0
     and @retries == before.retries + 1
     and identical(@findings, before.findings)
     and identical(@suspects, before.suspects)
