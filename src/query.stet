@@ -83,10 +83,6 @@ internal fn Reply.into_rows(take self, query: Query) -> Rows fails Refusal {
   spec given = rows
   for at, row in take rows {
     invariant by_key.is_empty() == (at == 0)
-    invariant every key: RowKey {
-      if by_key.has(key) { query.covers(key) }
-    }
-
     invariant every key: RowKey { identical(by_key.get(key), row_in(given[..at], key)) }
     invariant every key: RowKey { by_key.has(key) == (copies_in(given[..at], key) > 0) }
     invariant every key: RowKey { repeated.has(key) == (copies_in(given[..at], key) > 1) }

@@ -67,8 +67,18 @@ internal fn Report.of(segments: Partition<Segment>) -> Report {
     undecided: segments.values.flat_map(segment => segment.suspects.map(suspect => suspect.key)),
     repeated: segments.values.flat_map(segment => segment.repeated_keys()),
     caught_up: segments.values.sum(segment => segment.caught_up),
-    mended: segments.values.flat_map(segment => segment.mended_keys()),
+    mended: mended_keys_of(segments.values),
   }
+}
+
+fn mended_keys_of(segments: [Segment]) -> List<RowKey> {
+  claim every key: RowKey {
+    result.has(key) == any segment in segments {
+      segment.once_wrong.has(key) and not segment.has_doubt_about(key)
+    }
+  }
+
+  segments.flat_map(segment => segment.mended_keys())
 }
 
 fn spans_of(statuses: Partition<Status>) -> List<Span> {
