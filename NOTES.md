@@ -68,4 +68,6 @@
 - Each altered field gets one pattern, and truncation is the last to be tried. So `1.25` to `1.2` is
   rounded, and a lost trailing space is a change of whitespace.
 - A printed report escapes control characters and direction marks in keys, field names and values.
+- A save from before a verification knows nothing of it, and may accept replies to that range's
+  requests from either side of the call. So a caller whose workers outlive a crash saves after it.
 - A save doesn't record which stores it's about, so the caller has to resume it on the same two.

@@ -5,7 +5,8 @@ A Stet package that verifies a migration or a replica without reading both store
 It asks you for counts and fingerprints of key ranges, splits the ranges that disagree, and asks for
 rows once they are few. A row that differs is read again after your replication delay, to tell real
 damage from a write in transit. You get the missing, extra and altered keys, with the alterations
-grouped by field and pattern. This is what demo/main.stet prints:
+grouped by field and pattern, and can then repair the target and verify just those ranges again.
+This is what demo/main.stet prints:
 
     status: mismatched
     missing: 1 (1200)
@@ -60,11 +61,14 @@ refuses a reply that doesn't fit its query.
 | `Check(options, cuts)` | Starts from the ranges between some keys, if one summary of a whole store would take too long. src/options.stet lists the options. |
 | `check.save()`, `Check.resume(saved)` | Turn a check into bytes and back, at any point. The bytes include the rows under inspection and the wrong ones, so guard them as you do the data. |
 | `check.give_up(request)` | Stops work on the request's range. Its wrong rows stay, and rows under suspicion are left undecided. The range is mismatched if it has a wrong row, and otherwise unchecked. |
-| `check.retry()` | Gives another round to whatever was left unchecked or undecided, or was given up on. |
+| `check.retry()` | Gives another round to whatever was left unchecked or undecided, or was given up on. It looks at a wrong row only to finish a verification that had stopped. |
+| `check.verify_again()` | Takes up every mismatched range again, to judge all of its keys afresh. |
 | `check.report()` | Returns what's known so far. |
 | `report.status()`, `report.ranges(status)` | Say what's `:matched`, `:mismatched` or `:unchecked`. |
 | `report.missing()`, `extra()`, `altered()` | Return the wrong rows' keys. `report.findings` has the rows themselves. |
 | `report.by_field()`, `by_pattern()`, `groups()` | Group the alterations by field, by pattern or by both. src/pattern.stet lists the patterns. |
+| `report.repair_plan(max_deletes)` | Returns a repair for each wrong row. |
+| `report.mended` | Lists the keys that were once wrong, and are now neither wrong nor undecided. |
 
 A check that's `:done` may still have unchecked ranges and `undecided` keys, where rows changed at
 every reading, where replies kept falling short, where you gave up, or where a store holds a key more
@@ -72,6 +76,59 @@ than once, which `report.repeated` lists. Only a status of `:matched` says that 
 
 If a check was saved by a release from before row counts were kept, start it afresh. It still loads,
 but it can't tell that a range's rows were cut short.
+
+## Repairing the target
+
+You can ask for a plan at any point, and that changes nothing. Apply it, verify again, and then run
+the same loop as before. Do that as often as you like.
+
+```stet
+for repair in check.report().repair_plan(max_deletes: 100) {
+  if not target.apply(repair) { Console.print("{repair.key()} has changed, and was skipped") }
+}
+
+check.verify_again()
+```
+
+A plan has the deletes, then the updates and then the inserts, each in key order. If it has more
+deletes than you allow, as a check against an empty source would, it fails with `TooManyDeletes`,
+which says how many it has.
+
+| Repair | What to do | In SQL, roughly |
+|-|-|-|
+| `:delete(held)` | Delete the extra row. | `delete from t where id = $key` |
+| `:update(held, changes)` | Set each field in `changes` to its `:text(…)` or to `:null`, or remove it if it's `:absent`. | `update t set name = $name where id = $key` |
+| `:insert(row)` | Insert the row as the source had it. | `insert into t values (…) on conflict do nothing` |
+
+**Apply a repair only if the target still holds just `repair.expected()`,** which is the row that the
+check read, with its version, or none. Otherwise skip it, or you may overwrite a later write. In a
+real store, the test and the write have to be one transaction:
+
+```sql
+begin;
+select * from t where id = $key for update;
+-- Make Rows of that as you do for a query. Unless there's just the expected row, with the same
+-- fields and version, or no row where none is expected, roll back and skip the repair.
+update t set name = $name, version = version + 1 where id = $key;
+commit;
+```
+
+`for update` can't lock a row that isn't there, so an insert relies on a unique key. If the table has
+none, lock the table. A repair is a write like any other, so it has to change the row's version.
+
+That only guards the target. **The source may have changed since it was read,** so a repair may write
+old fields, put back a row that has been deleted, or delete one that has been added. Only verifying
+again can show that.
+
+`verify_again` leaves the other ranges alone, and refuses replies to the mismatched ones' earlier
+requests. A wrong row stays wrong until new replies show otherwise:
+
+- If the stores agree on it, it's mended, and isn't counted as caught up. The printed report then has
+  a line such as `mended: 3 (2, 5, 12)`.
+- If both hold just what they held, it stays wrong, with no new wait.
+- If it differs in another way, even by a version, it's undecided and out of the plan, and gets the
+  whole delay like any other row. So does a neighbor that a repair damaged. A key that's now repeated
+  stays undecided.
 
 ## Connecting a store
 
@@ -107,13 +164,16 @@ A store answers four queries. A range includes `from` and not `until`, and eithe
   deleted and put back can still be called extra, and with them on the target alone, missing.
 
 test/millions.stet checks 3 million rows, of which 20,100 are wrong, by reading 65,000 from the two
-stores. Optimized, that takes about 4 s and 33 MB, including the stores' work. Wrong rows are kept in
-memory, so with all 3 million wrong it takes about 25 s and 4 GB.
+stores. Optimized, that takes about 4 s and 33 MB, including the stores' work, and planning and
+verifying twice more take under a second. Wrong rows are kept in memory, so with all 3 million wrong
+a check takes about 25 s and 4 GB. A plan for them takes about 5 s and 1 GB more, and verifying again
+3 to 7 s.
 
 ## What's proved
 
-These hold after any series of answers, retries, resumes and requests that are given up on, whatever
-the replies are. proved.stet has the laws, and src/evidence.stet says what counts as a reading.
+These hold after any series of answers, retries, verifications, resumes and requests that are given
+up on, whatever the replies are. proved.stet has the laws, and src/evidence.stet says what counts as
+a reading.
 
 - In every report, each possible key is in exactly one matched, mismatched or unchecked range.
 - A row is called wrong only if your replies from both stores showed it differing, and showed the
@@ -128,8 +188,23 @@ the replies are. proved.stet has the laws, and src/evidence.stet says what count
 - A write in transit is never blamed, if the target is at most the delay behind, a range's rows are
   whole, a reply by key has a row if there is one, and each store's version changes with every write.
   If just one store has versions, a good row can only be blamed when that store doesn't have it.
-- No later reply or retry takes a finding back. Every finding reaches the report, under the right one
-  of missing, extra and altered, and so does every undecided key. `report.findings` is in key order.
+- No reply or retry takes a finding back, unless you've asked to verify it again. Even then it takes
+  equal summaries, a reading of the range that shows other rows or a repeated key, or a search that
+  found the key crowded with copies.
+- Every finding reaches the report, under the right one of missing, extra and altered, and so does
+  every undecided key. `report.findings` is in key order.
+- A plan has a repair for each finding, and no others. Each expects the target's row as it was read,
+  and an update names just the fields that differ. A plan is refused just if it has more deletes than
+  you allow, and the refusal has their number.
+- `MemoryStore` applies a repair just if it holds the expected row, and otherwise changes nothing. If
+  both stores still hold what was found, applying a plan makes every wrong row agree, and changes no
+  other row. Your own store's way of applying one is up to you.
+- Verifying again starts the work on every mismatched range over, and leaves the others as they were.
+  The call itself changes no status, finding or undecided key. Those ranges' earlier requests are
+  refused from then on.
+- The mended keys are just those that were wrong when you verified again, and are now neither wrong
+  nor undecided. Such a key is only mended, and any key of a range that's verified again is only
+  matched, if the stores were seen to agree on it in replies that were accepted after that call.
 - Resuming a save gives back an equal check, and a check is done only when every range has been
   settled or given up on.
 - Giving up changes no key's status, no finding and no undecided key. It's refused, and changes
@@ -137,10 +212,10 @@ the replies are. proved.stet has the laws, and src/evidence.stet says what count
   other ranges' still are.
 - A check ends if you answer or give up on each request. A reply to one that's still needed is
   accepted if it's of the right kind and has only keys that were asked about, and a wait always ends
-  in requests. Between retries, fewer than `(119 * max_depth + 6) * (max_rechecks + 1)` replies are
-  accepted about any one key.
-- A refused reply changes nothing, and no reply changes the status of a key outside its range. That a
-  range is only cut at its own keys is checked on every call.
+  in requests. Between retries and verifications, fewer than
+  `(119 * max_depth + 6) * (max_rechecks + 1)` replies are accepted about any one key.
+- A refused reply changes nothing, and no reply changes the status of a key outside its range. A
+  range is only cut at its own keys.
 
 The proofs stop at your replies. They take your word for what each store held and when, and take
 equal summaries for equal rows. They're about calls that return: overflow and indexes are checked at
@@ -154,10 +229,13 @@ The rest is only tested:
 - That a clock that's set back doesn't get a write in transit blamed, and that a request that was
   given up on stays refused after a retry.
 - The order of keys and which keys a range has, which the proofs share with the code.
-- Fingerprints, `MemoryStore`, and the refusal of a damaged save.
+- That verifying again does mend a row that agrees, and takes no wait for one that's as it was.
+- The order of a plan, and that earlier releases' saves load.
+- Fingerprints, `MemoryStore`'s replies and versions, and the refusal of a damaged save.
 - In a report: patterns, groups, `repeated`, `caught_up`, the printed text, the order of the other
   lists, and that no list has a key twice.
 
 One test runs a check against a live replica, with lost and repeated replies, with crashes, and with
-versions in one store or both. Others use stores that return pages, cut replies by key short, fail
-some queries or hold a key up to a billion times. No real database has been tried.
+versions in one store or both, and another repairs that replica and verifies it again. Others use
+stores that return pages, cut replies by key short, fail some queries or hold a key up to a billion
+times. No real database has been tried.
