@@ -68,6 +68,7 @@
 - Each altered field gets one pattern, and truncation is the last to be tried. So `1.25` to `1.2` is
   rounded, and a lost trailing space is a change of whitespace.
 - A printed report escapes control characters and direction marks in keys, field names and values.
-- A save from before a verification knows nothing of it, and may accept replies to that range's
-  requests from either side of the call. So a caller whose workers outlive a crash saves after it.
+- A check that's resumed from a save made before a verification can't tell that verification's
+  requests from those of its own next one. So if workers can outlive a crash, the caller has to save
+  just after verifying again.
 - A save doesn't record which stores it's about, so the caller has to resume it on the same two.

@@ -121,7 +121,8 @@ old fields, put back a row that has been deleted, or delete one that has been ad
 again can show that.
 
 `verify_again` leaves the other ranges alone, and refuses replies to the mismatched ones' earlier
-requests. A wrong row stays wrong until new replies show otherwise:
+requests. If your workers can outlive a crash, save just after it, so that this holds after a resume
+too. A wrong row stays wrong until new replies show otherwise:
 
 - If the stores agree on it, it's mended, and isn't counted as caught up. The printed report then has
   a line such as `mended: 3 (2, 5, 12)`.
