@@ -1,13 +1,14 @@
 # Notes
 
 ## Open questions
-- Should a mended key be taken out of `caught_up`, if it caught up before it was ever wrong? Today
-  that earlier write stays counted, since a check keeps only a count of them, and so do old saves.
+- Should a row that's already wrong stay so when the delay is made longer than its disagreement was
+  seen to last? The ticket doesn't say. Rules 2 and 3 would break if it did, and a plan could then
+  overwrite a write in transit, so today it goes back under suspicion.
 
 ## Rules that must always hold
 1. Every key is in exactly one range, which is matched, mismatched or unchecked.
 2. A row is called wrong only after it was read from both stores, and the disagreement outlasted
-   the allowed delay.
+   the allowed delay. That's the delay that the check has now.
 3. A write that is only in transit is never reported as damage, if the target keeps to the delay and
    each store gives the row a version that changes with every write. The versions needn't be alike.
    A row needs none if no write ever gives it fields that it has had before.
@@ -22,10 +23,19 @@
 11. A row is called mended only if both stores were seen to agree on it after the caller asked to
     verify again.
 12. A range is only cut at its own keys.
+13. Changing the delay never makes the check read a matched range again.
+14. A check whose delay is never changed takes the same queries and gives the same report as it did
+    before the delay could be changed.
 
 ## Other rules
 - The delay runs from the end of one reading to the start of the next, and has to be exceeded. A
   change to the row in either store starts it again.
+- When the delay is changed, rows under suspicion wait for the new one, from the reading that they
+  were waiting from. That uses up none of their rechecks. A recheck that has had a reply carries on
+  if it began late enough for the new delay. Any other starts again, and its requests are refused.
+- A wrong row whose two readings weren't more than the new delay apart is undecided again, and waits
+  from the first of them. Its range gets a new `max_rechecks`, unless it was given up on, and then it
+  stays so. Shortening the delay again doesn't make the row wrong without a recheck.
 - A row with no version may be called wrong, though it only changes and changes back.
 - A damaged row that's always being written stays undecided, and its range isn't matched.
 - Whole rows that agree outrank summaries that differed.
@@ -50,14 +60,16 @@
   it's verified again. Replies to the range's earlier requests are refused even after that.
 - While other ranges have work to do, a recheck that's due may wait up to a second longer.
 - A verdict is about the time of the reading. A matched range is never looked at again. A wrong row
-  is looked at once each time the caller verifies again, and a retry only finishes a look that had
-  stopped.
+  is looked at once each time the caller verifies again or a longer delay puts it back under
+  suspicion, and a retry only finishes a look that had stopped.
 - Verifying again gives each mismatched range a new `max_depth` and `max_rechecks`. A row there that
   was under suspicion stays undecided, and its delay starts again from the new reading.
 - If a range is split while it's verified again, a piece with no wrong row is unchecked until it has
   been judged. A range whose wrong rows have all come under suspicion is unchecked too. It takes a
   retry, and not another verification, to take up either if it's given up on.
-- A key that was once wrong never adds to `caught_up`. Any other adds one each time it catches up.
+- A key that was wrong when the caller verified again never adds to `caught_up` after that. Any other
+  adds one each time it catches up, even if a shorter delay had it called wrong. A write that caught
+  up before its key was ever wrong stays counted, even if the key is later mended.
 - A mended key stops being listed if a later verification of its range finds that it differs.
 - A plan that has exactly as many deletes as are allowed is given. An update names its fields in
   the order of their names.
