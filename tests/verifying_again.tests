@@ -4,56 +4,11 @@ import codec
 import copycheck {
   Check, KeyRange, MemoryStore, Options, Query, Reply, Report, Request, TooManyDeletes,
 }
+import ./bench { Bench }
 import ./harness { Table, Tables, finish, rows_named }
 import /src/samples { id, noted, noted_store, second }
 
 const defaults = Options { delay: 1s }
-
-// Two stores, a check of them and its clock.
-type Bench {
-  source: MemoryStore,
-  target: MemoryStore,
-  check: Check = Check(defaults),
-  now: Moment = second(0),
-}
-
-fn Bench.new(count: Int, altered: [Int] = []) -> Bench {
-  var bench = Bench { source: noted_store(count), target: noted_store(count) }
-  for number in altered { bench.target.put(noted(number, "row")) }
-  bench
-}
-
-fn Bench.reply_to(self, request: Request) -> Reply {
-  (if request.side is :source { @source } else { @target }).run(request.query)
-}
-
-fn Bench.requests(self) -> List<Request> {
-  :ask(requests) = @check.next(@now) else panic("nothing is due")
-  requests
-}
-
-// Answers requests with the clock standing still, and returns their queries.
-fn Bench.answer_until_idle(edit self) -> ignorable List<Query> {
-  var queries = List<Query>()
-  while @check.next(@now) is :ask(requests) {
-    for request in requests {
-      @check.answer(request, @reply_to(request), @now)
-      queries.push(request.query)
-    }
-  }
-
-  queries
-}
-
-fn Bench.finish(edit self) -> ignorable Report {
-  @answer_until_idle()
-  while @check.next(@now) is :wait_until(due) {
-    @now = due
-    @answer_until_idle()
-  }
-
-  @check.report()
-}
 
 // Verifies again, as far as it can get without a wait.
 fn Bench.verify(edit self) -> Report {
