@@ -11,7 +11,7 @@ import ./report { Report, covers_once }
 import ./segment {
   Segment, Status, an_equal_segment_rests_on_it_too, an_equal_stage_rests_on_it_too,
 }
-import ./suspect { Finding, includes }
+import ./suspect { Delay, Finding, includes }
 
 // A comparison of two stores. It reads neither them nor the clock: call `next` for requests, run
 // them, and pass each reply to `answer`.
@@ -39,7 +39,8 @@ pub type Request {
   asked_at: Moment,
   // This tells one reading of a range from the next. `asked_at` can't, if the clock is set back.
   not_before: Moment?,
-  // An earlier request stays refused, though a retry or a verification may ask the same thing.
+  // An earlier request stays refused, though a retry, a verification or a recheck that's been moved
+  // may ask the same thing.
   retries: Size,
 }
 
@@ -423,6 +424,21 @@ pub fn Check.verify_again(edit self) {
     segment.verify_again()
     @segments.set(index, segment)
   }
+}
+
+// Changes the allowed delay. Rows under suspicion wait for the new one, from the reading that they
+// were already waiting from, so a recheck's earlier requests may be refused.
+pub fn Check.set_delay(edit self, delay: Delay) {
+  if delay == @options.delay { return }
+  @options.delay = delay
+  for index in 0..@segments.values.size {
+    var segment = @segments.values[index]
+    segment.set_delay(delay)
+    @segments.set(index, segment)
+  }
+
+  // A recheck may now be due anywhere.
+  @bookmark = Bookmark {}
 }
 
 // Returns what has been found so far. It can be called at any point.

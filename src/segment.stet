@@ -58,7 +58,7 @@ pub type Segment {
   pub readonly findings: List<Finding> = [],
   // How many suspects turned out to be writes in transit, and had never been wrong.
   pub readonly caught_up: Size = 0,
-  // How many times it has been retried or verified again.
+  // How many times it has been retried or verified again, or has had its recheck moved.
   pub readonly retries: Size = 0,
   depth: Size = 0,
   rechecks: Size = 0,
@@ -423,6 +423,52 @@ pub fn Segment.verify_again(edit self) {
   @rechecks = 0
 }
 
+// Has the suspects wait for a new delay. A first survey and a verification don't depend on it.
+pub fn Segment.set_delay(edit self, delay: Delay) {
+  if @is_rechecking() and not @has_waited_for(delay) { @move_recheck(delay) }
+}
+
+// Whether the work that's planned or under way is a recheck of the suspects.
+fn Segment.is_rechecking(self) -> Bool {
+  not (@suspects.is_empty() or @is_verifying or @stage is :given_up)
+}
+
+// Whether the recheck is under way, and began late enough for this delay. A suspect that the
+// recheck itself has seen is waiting for the next one.
+fn Segment.has_waited_for(self, delay: Delay) -> Bool {
+  began = @recheck_began() else return false
+  @suspects.all(suspect => suspect.seen >= began or began - suspect.seen > delay)
+}
+
+// Returns a time that the recheck's reading is no earlier than, or none if it may still be waiting.
+fn Segment.recheck_began(self) -> Moment? {
+  match @stage {
+    :rereading_source(target) => target.began
+    :summarizing(none) if @is_crowded => none
+    :summarizing(_) | :splitting(_, _) | :searching(_) | :reading_target | :reading_source(_) =>
+      @survey_due
+    :rereading_target(_) | :settled | :given_up => none
+  }
+}
+
+// Plans the same recheck for another time, and drops whatever it has read.
+fn Segment.move_recheck(edit self, delay: Delay) {
+  proved require not @is_verifying
+
+  due = @recheck_due(delay) else return
+
+  // With another delay, two rechecks can be due at one time, so that can't tell them apart.
+  @retries += 1
+  if @is_crowded {
+    @plan_survey(due)
+    return
+  }
+
+  // A recheck is counted once it has been read by key, and that now has to be done again.
+  if @stage is not :rereading_target(_) | :rereading_source(_) { @rechecks -= 1 }
+  @stage = :rereading_target(due)
+}
+
 // Ends any verification, and keeps just the findings that its replies uphold.
 fn Segment.end_verification(edit self, is_upheld: fn(Finding) -> Bool) {
   if @is_verifying { @findings.retain(is_upheld) }
@@ -642,16 +688,21 @@ fn Segment.judge_suspects(edit self, reading: Reading, options: Options) {
   @suspects = undecided
 }
 
-// Plans the next reading of the suspects, for the first moment that's past all of their delays.
+// Returns the first moment that's past all of the suspects' delays, if there are any suspects.
+fn Segment.recheck_due(self, delay: Delay) -> Moment? {
+  seen = try @suspects.map(suspect => suspect.seen).max()
+  seen + delay + 1us
+}
+
+// Plans the next reading of the suspects.
 fn Segment.plan_recheck(edit self, options: Options) {
   proved require not @is_verifying
 
-  seen = @suspects.map(suspect => suspect.seen).max() else {
+  due = @recheck_due(options.delay) else {
     @stage = :settled
     return
   }
 
-  due = seen + options.delay + 1us
   if @rechecks >= options.max_rechecks {
     @stage = :given_up
   } else if @is_crowded {

@@ -9,6 +9,8 @@ pub data Bench {
   target: MemoryStore,
   check: Check = Check(Options { delay: 1s }),
   now: Moment = second(0),
+  // Every request that has been answered.
+  answered: List<Request> = [],
 }
 
 pub fn Bench.new(count: Int, altered: [Int] = []) -> Bench {
@@ -26,12 +28,17 @@ pub fn Bench.requests(self) -> List<Request> {
   requests
 }
 
+pub fn Bench.answer(edit self, request: Request) {
+  @check.answer(request, @reply_to(request), @now)
+  @answered.push(request)
+}
+
 // Answers requests with the clock standing still, and returns their queries.
 pub fn Bench.answer_until_idle(edit self) -> ignorable List<Query> {
   var queries = List<Query>()
   while @check.next(@now) is :ask(requests) {
     for request in requests {
-      @check.answer(request, @reply_to(request), @now)
+      @answer(request)
       queries.push(request.query)
     }
   }
