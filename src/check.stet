@@ -427,7 +427,8 @@ pub fn Check.verify_again(edit self) {
 }
 
 // Changes the allowed delay. Rows under suspicion wait for the new one, from the reading that they
-// were already waiting from, so a recheck's earlier requests may be refused.
+// were already waiting from, so a recheck's earlier requests may be refused. A wrong row whose two
+// readings weren't more than the new delay apart comes under suspicion again.
 pub fn Check.set_delay(edit self, delay: Delay) {
   if delay == @options.delay { return }
   @options.delay = delay

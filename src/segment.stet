@@ -425,7 +425,25 @@ pub fn Segment.verify_again(edit self) {
 
 // Has the suspects wait for a new delay. A first survey and a verification don't depend on it.
 pub fn Segment.set_delay(edit self, delay: Delay) {
-  if @is_rechecking() and not @has_waited_for(delay) { @move_recheck(delay) }
+  if @findings.any(finding => not finding.outlasted(delay)) {
+    @reopen_findings(delay)
+  } else if @is_rechecking() and not @has_waited_for(delay) {
+    @move_recheck(delay)
+  }
+}
+
+// A row that hasn't been seen to differ for longer than the delay may only be in transit, so it's a
+// suspect again. Its rechecks came too soon, and aren't counted.
+fn Segment.reopen_findings(edit self, delay: Delay) {
+  too_soon = @findings.filter(finding => not finding.outlasted(delay))
+  var suspects = @suspects + too_soon.map(finding => finding.as_suspect())
+  suspects.sort_with((a, b) => a.key < b.key)
+  @suspects = suspects
+  @findings.retain(finding => finding.outlasted(delay))
+  if @is_rechecking() {
+    @move_recheck(delay)
+    @rechecks = 0
+  }
 }
 
 // Whether the work that's planned or under way is a recheck of the suspects.
@@ -465,7 +483,7 @@ fn Segment.move_recheck(edit self, delay: Delay) {
   }
 
   // A recheck is counted once it has been read by key, and that now has to be done again.
-  if @stage is not :rereading_target(_) | :rereading_source(_) { @rechecks -= 1 }
+  if @stage is not :rereading_target(_) | :rereading_source(_) | :settled { @rechecks -= 1 }
   @stage = :rereading_target(due)
 }
 

@@ -169,6 +169,11 @@ pub fn Suspect.judge(self, reading: Reading, delay: Delay) -> Verdict {
   })
 }
 
+// The suspect that this finding began as, for when it has to wait out a longer delay.
+internal fn Finding.as_suspect(self) -> Suspect {
+  Suspect { key: @key, source: @source, target: @target, seen: @first_seen }
+}
+
 // Whether this finding is the suspect's disagreement, seen again in a later reading.
 internal spec fn Finding.confirms(self, suspect: Suspect, reading: Reading) -> Bool {
   @began_as(suspect) and @confirmed == reading.began and reading.shows(suspect)
@@ -182,7 +187,7 @@ internal spec fn Finding.began_as(self, suspect: Suspect) -> Bool {
     and @first_seen == suspect.seen
 }
 
-pub spec fn Finding.outlasted(self, delay: Delay) -> Bool { @confirmed - @first_seen > delay }
+pub fn Finding.outlasted(self, delay: Delay) -> Bool { @confirmed - @first_seen > delay }
 
 // Like `has`, but it also tells apart rows whose fields are in another order.
 pub spec fn includes(findings: [Finding], wanted: Finding) -> Bool {
