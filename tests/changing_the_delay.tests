@@ -1,6 +1,7 @@
 // Changes the delay of a check that has already begun.
 
-import copycheck { Check, Delay, Options, Query, Request, Side }
+import copycheck { Check, Delay, Options, Query, Request, Side, Step }
+import random
 import ./bench { Bench }
 import ./harness { Table, Tables, finish, read_once, rows_named }
 import /src/samples { id, noted, second }
@@ -306,4 +307,49 @@ test "a verification carries on, though a longer delay leaves its range with no 
   report = bench.finish()
   expect report.mended == [id(3)] and report.altered() == [id(4)] and report.caught_up == 0
   expect bench.now == just_past(160)
+}
+
+test "on stores at rest, a check ends as if it had started with its last delay" (seed: u64) {
+  rows = rows_named("right", 0, 20)
+  tables = Tables {
+    source: Table { rows: rows[..19], cap: 1 },
+    target: Table {
+      rows: rows_named("wrong", 0, 3) + rows[4..10] + List.filled(9, rows[10]) + rows[11..],
+      cap: 1,
+    },
+  }
+
+  var rng = random.new(seed), now = second(0)
+  var check = Check(Options {
+    delay: 5s,
+    row_limit: 1 + rng.below(8),
+    fan_out: 2 + rng.below(3),
+    max_rechecks: 1 + rng.below(2),
+  })
+
+  for _ in 0..rng.below(400) {
+    step = check.next(now)
+    if rng.below(8) == 0 or step is :done {
+      before = check.report()
+      delay = rng.below(60) * 1s
+      check.set_delay(delay)
+      check = Check.resume(check.save())
+      expect check.report().ranges(:matched) == before.ranges(:matched)
+      expect check.report().findings
+        == before.findings.filter(finding => finding.confirmed - finding.first_seen > delay)
+    } else if step is :ask(requests) {
+      request = requests[rng.below(requests.size)]
+      expect rows.all(
+        row => not request.query.covers(row.key) or check.status_of(row.key) is not :matched
+      )
+      check.answer(request, tables.run(request.side, request.query), now)
+    } else if step is :wait_until(due) {
+      now = due
+    }
+  }
+
+  report = finish(edit check, (side, query) => tables.run(side, query))
+  expected = tables.report(check.options)
+  expect report.undecided == expected.undecided
+  expect "{report}" == "{expected}"
 }

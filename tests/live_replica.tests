@@ -119,6 +119,8 @@ type World {
   jobs: List<Job> = [],
   // How many more times a caller may verify again, while the workers are busy.
   verifications: Size = 0,
+  // How many more times it may guess at the delay, which may be too short.
+  guesses: Size = 0,
   now: Moment = Moment.epoch(),
 }
 
@@ -132,6 +134,10 @@ fn World.run_to_end(edit self, is_written_to: Bool) {
         @verifications -= 1
         @check.verify_again()
         @saved = @check.save()
+      }
+      11..=13 if @guesses > 0 => {
+        @guesses -= 1
+        @check.set_delay(@rng.below(2 * delay.seconds()) * 1s)
       }
       10..=39 => @now += @tick
       40..=79 => if is_written_to { @stores.write(edit @rng, @now) }
@@ -166,7 +172,10 @@ fn World.advance_a_job(edit self) {
 fn World.save_and_inspect(edit self) {
   @saved = @check.save()
   report = @check.report()
-  expect @stores.blamed_by(@check).all(key => @stores.damaged.has(key))
+  if @check.options.delay >= delay {
+    expect @stores.blamed_by(@check).all(key => @stores.damaged.has(key))
+  }
+
   for number in -1..=key_count + 10 {
     key = RowKey.of_int(number)
     spans = report.spans.filter(span => span.range.has(key))
@@ -232,5 +241,27 @@ test "verifying again amid writes and late replies mends just the rows that were
   expect report.mended == world.stores.repaired
   expect world.stores.blamed_by(world.check)
     == world.stores.damaged.filter(key => not report.mended.has(key))
+  expect report.undecided.is_empty() and report.ranges(:unchecked).is_empty()
+}
+
+test "whatever delays were guessed before, a long enough one leaves just the damage blamed" (
+  seed: u64,
+) {
+  var world = World(seed, each(Versions.copied, Versions.own))
+  world.check.set_delay(0s)
+  world.saved = world.check.save()
+  world.guesses = world.rng.below(30)
+  world.run_to_end(is_written_to: true)
+
+  world.guesses = 0
+  world.check.set_delay(delay)
+  world.save_and_inspect()
+  world.run_to_end(is_written_to: true)
+
+  world.check.retry()
+  world.save_and_inspect()
+  world.run_to_end(is_written_to: false)
+  report = world.check.report()
+  expect world.stores.blamed_by(world.check) == world.stores.damaged
   expect report.undecided.is_empty() and report.ranges(:unchecked).is_empty()
 }

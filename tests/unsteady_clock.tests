@@ -22,6 +22,7 @@ fn Replica.run(self, request: Request, now: Moment) -> Reply {
 }
 
 test "however the clock is set back, a write in transit isn't blamed" (seed: u64) {
+  is_delay_changed = each(false, true)
   var rng = random.new(seed), now = Moment.epoch(), set_back_by = 0s
   var replica = Replica { writes: [now] }, replies = List<(Request, Reply)>()
   var check = Check(Options { delay, max_rechecks: 1000 })
@@ -51,6 +52,7 @@ test "however the clock is set back, a write in transit isn't blamed" (seed: u64
         check.give_up(replies[rng.below(replies.size)].0) catch :not_needed {}
         check.retry()
       }
+      7 if is_delay_changed and rng.below(2) == 0 => check.set_delay(delay + rng.below(4) * 10s)
       else => if not replies.is_empty() {
         (request, reply) = replies.swap_remove(rng.below(replies.size))
         check.answer(request, reply, clock) catch :not_needed {}

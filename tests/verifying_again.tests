@@ -257,6 +257,16 @@ test "an earlier release's save can be resumed, repaired and verified again" {
   expect report.status() is :matched and report.mended == [id(3), id(7)]
 }
 
+test "an earlier release's save can be given a new delay" {
+  var bench = Bench(10, altered: [3])
+  bench.check = Check.resume(codec.from_hex(earlier_save.join("")) else panic("the save is in hex"))
+  bench.check.set_delay(60s)
+  expect bench.check.report().undecided == [id(3), id(7)]
+  expect bench.check.next(second(59)) is :wait_until(_)
+  report = bench.finish()
+  expect report.altered() == [id(3)] and report.caught_up == 1
+}
+
 test "a row that's already under suspicion gets a whole delay from the new reading" {
   var bench = Bench(10, altered: [3, 7])
   bench.finish()
