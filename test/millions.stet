@@ -1,6 +1,6 @@
 // Checks three million rows that have scattered damage and a lost block, and resumes from a save
-// now and then. Then it plans the repairs, and verifies again before and after them. The rows are
-// worked out from their keys, so only the check takes memory.
+// now and then. Then it makes the delay longer, plans the repairs, and verifies again before and
+// after them. The rows are worked out from their keys, so only the check takes memory.
 
 import copycheck { Check, KeyRange, Options, Query, Reply, Row, RowKey, Side, Summarizer }
 
@@ -77,6 +77,21 @@ fn verify_again(edit check: Check, now: Moment, is_repaired: Bool) -> Int {
   rows_read
 }
 
+// Has every wrong row wait for a longer delay, and returns the time at which that's over.
+fn wait_longer(edit check: Check, now: Moment) -> Moment {
+  check.set_delay(1h)
+  if not check.report().findings.is_empty() { panic("a row is wrong that hasn't waited") }
+  :wait_until(due) = check.next(now) else panic("the check didn't wait")
+  while check.next(due) is :ask(requests) {
+    for request in requests {
+      if request.query is not :rows_by_key(_) { panic("a range was read again") }
+      check.answer(request, run(request.side, request.query), due)
+    }
+  }
+
+  due
+}
+
 fn main() {
   var check = Check(Options { delay: 30s }), now = Moment.epoch(), queries = 0, rows_read = 0
   loop {
@@ -93,6 +108,7 @@ fn main() {
     }
   }
 
+  now = wait_longer(edit check, now)
   report = check.report()
   Console.print("{report}\n{queries} queries returned {rows_read} rows")
   if report.missing().map(id_of) != ids_where(is_lost) { panic("the wrong rows are missing") }
