@@ -21,7 +21,13 @@ pub proof fn resuming_skips_nothing(check: Check) { claim Check.resume(check.sav
 pub data Answer { request: Request, reply: Reply, now: Moment }
 
 // Everything that a caller can do to change a check.
-pub type Call = answer(Answer) | give_up(Request) | retry | verify_again | save_and_resume
+pub type Call =
+  | answer(Answer)
+  | give_up(Request)
+  | retry
+  | verify_again
+  | set_delay(Delay)
+  | save_and_resume
 
 pub spec fn log_of(calls: [Call]) -> [Exchange] {
   calls.filter_map(call => if call is :answer(given) {
@@ -31,20 +37,28 @@ pub spec fn log_of(calls: [Call]) -> [Exchange] {
   })
 }
 
-// After any calls at all, the report says only what the replies and their times show. The next two
-// laws follow from that.
+// The delay that was set last, or else the one that the check started with.
+pub spec fn delay_after(first: Delay, calls: [Call]) -> Delay {
+  last = calls.last() else return first
+  if last is :set_delay(delay) { delay } else { delay_after(first, calls[..calls.size - 1]) }
+}
+
+// After any calls at all, the report says only what the replies and their times show, by the latest
+// delay. The next two laws follow from that.
 pub fn report_after(options: Options, cuts: [RowKey], calls: [Call]) -> Report {
-  claim succeeds and result.is_shown_by(log_of(calls), options.delay)
+  claim succeeds and result.is_shown_by(log_of(calls), delay_after(options.delay, calls))
 
   var check = Check(options, cuts)
-  for call in calls {
-    invariant check.options == options and check.rests_on(log_of(calls))
+  for at, call in calls {
+    invariant check.options.delay == delay_after(options.delay, calls[..at])
+    invariant check.rests_on(log_of(calls))
 
     match call {
       :answer(given) => check.answer(given.request, given.reply, given.now) catch _ {}
       :give_up(request) => check.give_up(request) catch _ {}
       :retry => check.retry()
       :verify_again => check.verify_again()
+      :set_delay(delay) => check.set_delay(delay)
       :save_and_resume => {
         resumed = Check.resume(check.save())
         proof an_equal_check_rests_on_it_too(check, resumed, log_of(calls))
@@ -155,6 +169,7 @@ fn make(
     :give_up(request) => check.give_up(request) catch _ {}
     :retry => check.retry()
     :verify_again => check.verify_again()
+    :set_delay(delay) => check.set_delay(delay)
     :save_and_resume => {
       resumed = Check.resume(check.save())
       proof an_equal_check_is_judged_alike(check, resumed, key, was_wrong, log)

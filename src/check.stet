@@ -430,6 +430,25 @@ pub fn Check.verify_again(edit self) {
 // were already waiting from, so a recheck's earlier requests may be refused. A wrong row whose two
 // readings weren't more than the new delay apart comes under suspicion again.
 pub fn Check.set_delay(edit self, delay: Delay) {
+  claim @options == Options { ..old @options, delay }
+  claim if delay == old @options.delay { identical(self, old self) }
+  claim every finding: Finding {
+    @has_found(finding) == ((old self).has_found(finding) and finding.outlasted(delay))
+  }
+
+  claim every log: List<Exchange> {
+    if (old self).rests_on(log) { @rests_on(log) }
+  }
+
+  claim every key: RowKey { @remembers(old self, key) }
+  claim every key: RowKey {
+    every was_wrong: Bool {
+      every log: List<Exchange> {
+        if (old self).is_judged_by(key, was_wrong, log) { @is_judged_by(key, was_wrong, log) }
+      }
+    }
+  }
+
   if delay == @options.delay { return }
   @options.delay = delay
   for index in 0..@segments.values.size {

@@ -425,7 +425,40 @@ pub fn Segment.verify_again(edit self) {
 
 // Has the suspects wait for a new delay. A first survey and a verification don't depend on it.
 pub fn Segment.set_delay(edit self, delay: Delay) {
-  if @findings.any(finding => not finding.outlasted(delay)) {
+  claim @keeps_to(delay, old self)
+  claim every range: KeyRange {
+    if (old self).lies_in(range) { @lies_in(range) }
+  }
+
+  claim every log: List<Exchange> {
+    every range: KeyRange {
+      every options: Options {
+        if (old self).rests_on(log, range, options) {
+          @rests_on(log, range, Options { ..options, delay })
+        }
+      }
+    }
+  } by {
+    if (old self).rests_on(log, range, options) {
+      prove every suspect in @suspects { range.has(suspect.key) and was_sighted(suspect, log) }
+    }
+  }
+
+  claim every log: List<Exchange> {
+    every range: KeyRange {
+      every options: Options {
+        every key: RowKey {
+          every was_wrong: Bool {
+            if (old self).is_judged_by(key, was_wrong, log, range, options) {
+              @is_judged_by(key, was_wrong, log, range, Options { ..options, delay })
+            }
+          }
+        }
+      }
+    }
+  }
+
+  if @findings.any(finding => finding.is_too_soon_for(delay)) {
     @reopen_findings(delay)
   } else if @is_rechecking() and not @has_waited_for(delay) {
     @move_recheck(delay)
@@ -435,15 +468,23 @@ pub fn Segment.set_delay(edit self, delay: Delay) {
 // A row that hasn't been seen to differ for longer than the delay may only be in transit, so it's a
 // suspect again. Its rechecks came too soon, and aren't counted.
 fn Segment.reopen_findings(edit self, delay: Delay) {
-  too_soon = @findings.filter(finding => not finding.outlasted(delay))
+  claim every suspect in @suspects {
+    (any earlier in old @suspects { suspect.is_from(earlier) })
+      or any finding in old @findings { finding.began_as(suspect) }
+  }
+
+  too_soon = @findings.filter(finding => finding.is_too_soon_for(delay))
   var suspects = @suspects + too_soon.map(finding => finding.as_suspect())
   suspects.sort_with((a, b) => a.key < b.key)
+  due = recheck_due(suspects, delay) else return
   @suspects = suspects
-  @findings.retain(finding => finding.outlasted(delay))
-  if @is_rechecking() {
-    @move_recheck(delay)
-    @rechecks = 0
-  }
+  @findings.retain(finding => not finding.is_too_soon_for(delay))
+  if @is_verifying or @stage is :given_up { return }
+
+  @stage = :rereading_target(due)
+  @is_crowded = false
+  @retries += 1
+  @rechecks = 0
 }
 
 // Whether the work that's planned or under way is a recheck of the suspects.
@@ -473,7 +514,7 @@ fn Segment.recheck_began(self) -> Moment? {
 fn Segment.move_recheck(edit self, delay: Delay) {
   proved require not @is_verifying
 
-  due = @recheck_due(delay) else return
+  due = recheck_due(@suspects, delay) else return
 
   // With another delay, two rechecks can be due at one time, so that can't tell them apart.
   @retries += 1
@@ -483,7 +524,7 @@ fn Segment.move_recheck(edit self, delay: Delay) {
   }
 
   // A recheck is counted once it has been read by key, and that now has to be done again.
-  if @stage is not :rereading_target(_) | :rereading_source(_) | :settled { @rechecks -= 1 }
+  if @stage is not :rereading_target(_) | :rereading_source(_) { @rechecks -= 1 }
   @stage = :rereading_target(due)
 }
 
@@ -707,8 +748,8 @@ fn Segment.judge_suspects(edit self, reading: Reading, options: Options) {
 }
 
 // Returns the first moment that's past all of the suspects' delays, if there are any suspects.
-fn Segment.recheck_due(self, delay: Delay) -> Moment? {
-  seen = try @suspects.map(suspect => suspect.seen).max()
+fn recheck_due(suspects: [Suspect], delay: Delay) -> Moment? {
+  seen = try suspects.map(suspect => suspect.seen).max()
   seen + delay + 1us
 }
 
@@ -716,7 +757,7 @@ fn Segment.recheck_due(self, delay: Delay) -> Moment? {
 fn Segment.plan_recheck(edit self, options: Options) {
   proved require not @is_verifying
 
-  due = @recheck_due(options.delay) else {
+  due = recheck_due(@suspects, options.delay) else {
     @stage = :settled
     return
   }
@@ -803,6 +844,19 @@ internal spec fn Segment.is_verifying_after(self, before: Segment) -> Bool {
       @once_wrong.has(key)
         == (before.once_wrong.has(key) or any finding in @findings { finding.key == key })
     }
+}
+
+// Whether this is the other segment, with just the findings that have outlasted a new delay. The
+// rest are suspects again.
+internal spec fn Segment.keeps_to(self, delay: Delay, before: Segment) -> Bool {
+  (every finding: Finding {
+    includes(@findings, finding)
+      == (includes(before.findings, finding) and finding.outlasted(delay))
+  })
+    and (every key: RowKey { @has_doubt_about(key) == before.has_doubt_about(key) })
+    and @is_verifying == before.is_verifying
+    and @retries >= before.retries
+    and identical(@once_wrong, before.once_wrong)
 }
 
 // Whether every key that it holds, and might later be cut at, is in this range.

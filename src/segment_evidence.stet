@@ -83,7 +83,7 @@ internal spec fn Segment.is_judged_by(
   options: Options,
 ) -> Bool {
   @stage_rests_on(log, range, options)
-    and if was_wrong or @has_compared_rows() {
+    and if was_wrong or @has_compared_rows() or not (@findings.is_empty() or @is_verifying) {
       @has_doubt_about(key) or was_seen_to_agree(key, log)
     }
 }

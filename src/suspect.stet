@@ -169,6 +169,11 @@ pub fn Suspect.judge(self, reading: Reading, delay: Delay) -> Verdict {
   })
 }
 
+// Whether the row was read again too soon to rule out a write that takes this long.
+internal fn Finding.is_too_soon_for(self, delay: Delay) -> Bool {
+  @confirmed - @first_seen <= delay
+}
+
 // The suspect that this finding began as, for when it has to wait out a longer delay.
 internal fn Finding.as_suspect(self) -> Suspect {
   Suspect { key: @key, source: @source, target: @target, seen: @first_seen }
@@ -187,7 +192,7 @@ internal spec fn Finding.began_as(self, suspect: Suspect) -> Bool {
     and @first_seen == suspect.seen
 }
 
-pub fn Finding.outlasted(self, delay: Delay) -> Bool { @confirmed - @first_seen > delay }
+pub spec fn Finding.outlasted(self, delay: Delay) -> Bool { @confirmed - @first_seen > delay }
 
 // Like `has`, but it also tells apart rows whose fields are in another order.
 pub spec fn includes(findings: [Finding], wanted: Finding) -> Bool {
