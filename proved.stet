@@ -2,7 +2,6 @@
 
 import ./src/check {
   Check, Request, an_equal_check_is_judged_alike, an_equal_check_rests_on_it_too,
-  most_replies_for_a_key,
 }
 import ./src/evidence { is_logged, was_seen_to_agree }
 import ./src/key { RowKey }
@@ -11,6 +10,7 @@ import ./src/options { Options }
 import ./src/query { Exchange, Reply }
 import ./src/repair { TooManyDeletes }
 import ./src/report { Report }
+import ./src/segment { most_replies_for_a_key }
 import ./src/suspect { Delay, differ }
 import ./src/transit { Truth, a_healthy_row_with_a_version_is_not_blamed, has_versions, is_healthy }
 

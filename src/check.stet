@@ -10,6 +10,7 @@ import ./query { Exchange, Positive, Query, Refusal, Reply, Side }
 import ./report { Report, covers_once }
 import ./segment {
   Segment, Status, an_equal_segment_rests_on_it_too, an_equal_stage_rests_on_it_too,
+  most_replies_for_a_key,
 }
 import ./suspect { Delay, Finding, includes }
 
@@ -436,6 +437,34 @@ pub fn Check.set_delay(edit self, delay: Delay) {
     @has_found(finding) == ((old self).has_found(finding) and finding.outlasted(delay))
   }
 
+  claim every key: RowKey {
+    (@is_wrong(key) or @suspects(key)) == ((old self).is_wrong(key) or (old self).suspects(key))
+  }
+
+  claim delay == old @options.delay or every index, segment in old @segments.values {
+    @segments.values[index].carries_on_from(segment, delay)
+  }
+
+  // A matched range stays so, and nothing is asked about it.
+  claim every key: RowKey {
+    (@status_of(key) is :matched) == ((old self).status_of(key) is :matched)
+  }
+
+  claim every key: RowKey {
+    every request: Request {
+      if request.is_about(key) and @awaits(request) { (old self).status_of(key) is not :matched }
+    }
+  }
+
+  claim every key: RowKey {
+    @replies_left(key) <= max((old self).replies_left(key), most_replies_for_a_key(@options))
+  }
+
+  // Only a recheck's requests stop being needed.
+  claim every request: Request {
+    if (old self).awaits(request) { @awaits(request) or @is_rechecking(request.range) }
+  }
+
   claim every log: List<Exchange> {
     if (old self).rests_on(log) { @rests_on(log) }
   }
@@ -452,6 +481,36 @@ pub fn Check.set_delay(edit self, delay: Delay) {
   if delay == @options.delay { return }
   @options.delay = delay
   for index in 0..@segments.values.size {
+    invariant @segments.values.size == (old @segments).values.size
+    invariant every at, earlier in old @segments.values {
+      if at < index {
+        @segments.values[at].carries_on_from(earlier, delay)
+          and @segments.values[at].keeps_to(delay, earlier)
+      } else {
+        identical(@segments.values[at], earlier)
+      }
+    }
+
+    invariant every log: List<Exchange> {
+      if (old self).rests_on(log) {
+        every at, segment in @segments.values {
+          segment.rests_on(
+            log,
+            @segments.range(at),
+            if at < index { @options } else { old @options },
+          )
+        }
+      }
+    }
+
+    invariant every key: RowKey {
+      every was_wrong: Bool {
+        every log: List<Exchange> {
+          if (old self).is_judged_by(key, was_wrong, log) { @is_judged_by(key, was_wrong, log) }
+        }
+      }
+    }
+
     var segment = @segments.values[index]
     segment.set_delay(delay)
     @segments.set(index, segment)
@@ -613,6 +672,12 @@ pub spec fn Check.awaits(self, request: Request) -> Bool {
   }
 }
 
+pub spec fn Check.is_rechecking(self, range: KeyRange) -> Bool {
+  any index, segment in @segments.values {
+    @segments.range(index) == range and segment.may_recheck()
+  }
+}
+
 spec fn Check.can_be_cut_at(self, key: RowKey) -> Bool { @segments.value_at(key).can_be_cut() }
 
 pub spec fn Check.has_work_at(self, now: Moment) -> Bool {
@@ -624,11 +689,6 @@ pub spec fn Check.replies_left(self, key: RowKey) -> Int {
   claim result >= 0
 
   @segments.value_at(key).replies_left(@options)
-}
-
-// The first survey and each recheck's have `max_depth` levels, of at most 119 replies.
-pub spec fn most_replies_for_a_key(options: Options) -> Int {
-  (119 * options.max_depth + 6) * (options.max_rechecks + 1) - 2
 }
 
 pub data UnreadableSave {}

@@ -425,7 +425,11 @@ pub fn Segment.verify_again(edit self) {
 
 // Has the suspects wait for a new delay. A first survey and a verification don't depend on it.
 pub fn Segment.set_delay(edit self, delay: Delay) {
-  claim @keeps_to(delay, old self)
+  claim @keeps_to(delay, old self) and @carries_on_from(old self, delay)
+  claim every options: Options {
+    @replies_left(options) <= max((old self).replies_left(options), most_replies_for_a_key(options))
+  }
+
   claim every range: KeyRange {
     if (old self).lies_in(range) { @lies_in(range) }
   }
@@ -819,6 +823,11 @@ internal spec fn Segment.replies_left(self, options: Options) -> Int {
   }
 }
 
+// The first survey and each recheck's have `max_depth` levels, of at most 119 replies.
+pub spec fn most_replies_for_a_key(options: Options) -> Int {
+  (119 * options.max_depth + 6) * (options.max_rechecks + 1) - 2
+}
+
 const replies_per_search = most_halvings + 1
 
 // Each level of narrowing takes at most two summaries, two reads, a split and a search of each
@@ -857,6 +866,44 @@ internal spec fn Segment.keeps_to(self, delay: Delay, before: Segment) -> Bool {
     and @is_verifying == before.is_verifying
     and @retries >= before.retries
     and identical(@once_wrong, before.once_wrong)
+}
+
+// Whether this has the other segment's work left to do, with only a recheck moved or added for a
+// new delay, and no recheck used up.
+internal spec fn Segment.carries_on_from(self, before: Segment, delay: Delay) -> Bool {
+  (@stage is :given_up) == (before.stage is :given_up)
+    and (@status() is :matched) == (before.status() is :matched)
+    and @rechecks_finished() <= before.rechecks_finished()
+    and if @may_recheck() {
+      @waits_just_past(delay) or identical(self, before) and not @is_about_to_recheck()
+    } else {
+      identical(@stage, before.stage)
+        and @not_before() == before.not_before()
+        and @retries == before.retries
+        and (@is_verifying or @stage is :given_up or identical(self, before))
+    }
+}
+
+// Whether it has rows in doubt, and is neither being verified again nor given up on.
+internal spec fn Segment.may_recheck(self) -> Bool {
+  not (@suspects.is_empty() or @is_verifying or @stage is :given_up)
+}
+
+spec fn Segment.is_about_to_recheck(self) -> Bool {
+  if @is_crowded { @stage is :summarizing(none) } else { @stage is :rereading_target(_) }
+}
+
+spec fn Segment.waits_just_past(self, delay: Delay) -> Bool {
+  @is_about_to_recheck()
+    and @not_before() is some(due)
+    and (every suspect in @suspects { due >= suspect.seen + delay + 1us })
+    and any suspect in @suspects { due == suspect.seen + delay + 1us }
+}
+
+// A recheck is counted before its survey, so it isn't finished while that's under way.
+spec fn Segment.rechecks_finished(self) -> Int {
+  is_surveying = @stage is not :rereading_target(_) | :rereading_source(_) | :settled
+  if @may_recheck() and is_surveying { max(@rechecks - 1, 0) } else { @rechecks }
 }
 
 // Whether every key that it holds, and might later be cut at, is in this range.
