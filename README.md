@@ -63,6 +63,7 @@ refuses a reply that doesn't fit its query.
 | `check.give_up(request)` | Stops work on the request's range. Its wrong rows stay, and rows under suspicion are left undecided. The range is mismatched if it has a wrong row, and otherwise unchecked. |
 | `check.retry()` | Gives another round to whatever was left unchecked or undecided, or was given up on. It looks at a wrong row only to finish a verification that had stopped. |
 | `check.verify_again()` | Takes up every mismatched range again, to judge all of its keys afresh. |
+| `check.set_delay(delay)` | Changes the allowed delay, at any point. `check.options` shows it, and a save keeps it. |
 | `check.report()` | Returns what's known so far. |
 | `report.status()`, `report.ranges(status)` | Say what's `:matched`, `:mismatched` or `:unchecked`. |
 | `report.missing()`, `extra()`, `altered()` | Return the wrong rows' keys. `report.findings` has the rows themselves. |
@@ -76,6 +77,24 @@ than once, which `report.repeated` lists. Only a status of `:matched` says that 
 
 If a check was saved by a release from before row counts were kept, start it afresh. It still loads,
 but it can't tell that a range's rows were cut short.
+
+## Changing the delay
+
+If you learn that the replica runs more or less behind than you guessed, call `check.set_delay(60s)`
+and carry on with the loop. No matched range is read again, and no recheck is used up.
+
+- Rows under suspicion wait for the new delay, from the reading that they were already waiting from.
+  Call `next` again, since an earlier `:wait_until` is out of date, and a check that was `:done` may
+  have work again.
+- **A longer delay can take a finding back.** A wrong row whose two readings weren't more than the new
+  delay apart may only have been in transit. It's undecided and out of the plan until it has been read
+  again, and counts as caught up if it then agrees.
+- Requests that you've taken are still accepted, but a recheck's may be `:not_needed`. So if you set
+  a different delay between every `next` and its `answer`, no recheck may ever finish.
+- A range that was given up on stays so, until a retry or a verification takes it up.
+
+If you've applied repairs, call `verify_again` **before** you make the delay longer. A range that's
+left with no wrong row isn't mismatched, so a later verification wouldn't take it up.
 
 ## Repairing the target
 
@@ -165,16 +184,16 @@ A store answers four queries. A range includes `from` and not `until`, and eithe
   deleted and put back can still be called extra, and with them on the target alone, missing.
 
 test/millions.stet checks 3 million rows, of which 20,100 are wrong, by reading 65,000 from the two
-stores. Optimized, that takes about 4 s and 33 MB, including the stores' work, and planning and
-verifying twice more take under a second. Wrong rows are kept in memory, so with all 3 million wrong
+stores. Optimized, that takes about 4 s and 33 MB, including the stores' work, and a longer delay,
+planning and verifying twice more take under a second. Wrong rows are kept in memory, so with all 3 million wrong
 a check takes about 25 s and 4 GB. A plan for them takes about 5 s and 1 GB more, and verifying again
-3 to 7 s.
+3 to 7 s. A longer delay that takes them all back takes about 1 s to set.
 
 ## What's proved
 
-These hold after any series of answers, retries, verifications, resumes and requests that are given
-up on, whatever the replies are. proved.stet has the laws, and src/evidence.stet says what counts as
-a reading.
+These hold after any series of answers, retries, verifications, changes of the delay, resumes and
+requests that are given up on, whatever the replies are. "The delay" is the one that was set last.
+proved.stet has the laws, and src/evidence.stet says what counts as a reading.
 
 - In every report, each possible key is in exactly one matched, mismatched or unchecked range.
 - A row is called wrong only if your replies from both stores showed it differing, and showed the
@@ -192,6 +211,12 @@ a reading.
 - No reply or retry takes a finding back, unless you've asked to verify it again. Even then it takes
   equal summaries, a reading of the range that shows other rows or a repeated key, or a search that
   found the key crowded with copies.
+- Changing the delay takes back just the findings that haven't outlasted the new one, and their keys
+  are undecided. It leaves the other options alone, and setting the same delay changes nothing.
+- After that call, the matched keys and the ranges that are given up on are the same as before, no
+  request about a matched key is needed, and no range has used more rechecks. Only a recheck's
+  requests stop being needed. A recheck that's waiting is due just past the new delay, from the last
+  reading that its rows wait from, and one that's under way is either moved there or left as it was.
 - Every finding reaches the report, under the right one of missing, extra and altered, and so does
   every undecided key. `report.findings` is in key order.
 - A plan has a repair for each finding, and no others. Each expects the target's row as it was read,
@@ -213,7 +238,7 @@ a reading.
   other ranges' still are.
 - A check ends if you answer or give up on each request. A reply to one that's still needed is
   accepted if it's of the right kind and has only keys that were asked about, and a wait always ends
-  in requests. Between retries and verifications, fewer than
+  in requests. Between retries, verifications and changes of the delay, fewer than
   `(119 * max_depth + 6) * (max_rechecks + 1)` replies are accepted about any one key.
 - A refused reply changes nothing, and no reply changes the status of a key outside its range. A
   range is only cut at its own keys.
@@ -231,12 +256,14 @@ The rest is only tested:
   given up on stays refused after a retry.
 - The order of keys and which keys a range has, which the proofs share with the code.
 - That verifying again does mend a row that agrees, and takes no wait for one that's as it was.
+- That a recheck that's under way is moved just if it began too soon for a new delay, and that a row
+  whose finding is taken back waits from its first reading.
 - The order of a plan, and that earlier releases' saves load.
 - Fingerprints, `MemoryStore`'s replies and versions, and the refusal of a damaged save.
 - In a report: patterns, groups, `repeated`, `caught_up`, the printed text, the order of the other
   lists, and that no list has a key twice.
 
 One test runs a check against a live replica, with lost and repeated replies, with crashes, and with
-versions in one store or both, and another repairs that replica and verifies it again. Others use
-stores that return pages, cut replies by key short, fail some queries or hold a key up to a billion
-times. No real database has been tried.
+versions in one store or both, another repairs that replica and verifies it again, and a third keeps
+changing its delay. Others use stores that return pages, cut replies by key short, fail some queries
+or hold a key up to a billion times. No real database has been tried.
