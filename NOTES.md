@@ -3,7 +3,8 @@
 ## Open questions
 - Should a row that's already wrong stay so when the delay is made longer than its disagreement was
   seen to last? The ticket doesn't say. Rules 2 and 3 would break if it did, and a plan could then
-  overwrite a write in transit, so today it goes back under suspicion.
+  overwrite a write in transit, so today it goes back under suspicion. A range that's left with no
+  wrong row is then unchecked, and a later verification doesn't take it up.
 
 ## Rules that must always hold
 1. Every key is in exactly one range, which is matched, mismatched or unchecked.
@@ -32,7 +33,8 @@
   change to the row in either store starts it again.
 - When the delay is changed, rows under suspicion wait for the new one, from the reading that they
   were waiting from. That uses up none of their rechecks. A recheck that has had a reply carries on
-  if it began late enough for the new delay. Any other starts again, and its requests are refused.
+  if it began late enough for the new delay. Any other starts again, and its requests are refused. So
+  may that of a key with too many copies to read.
 - A wrong row whose two readings weren't more than the new delay apart is undecided again, and waits
   from the first of them. Its range gets a new `max_rechecks`, unless it was given up on, and then it
   stays so. Shortening the delay again doesn't make the row wrong without a recheck.

@@ -256,8 +256,8 @@ The rest is only tested:
   given up on stays refused after a retry.
 - The order of keys and which keys a range has, which the proofs share with the code.
 - That verifying again does mend a row that agrees, and takes no wait for one that's as it was.
-- That a recheck that's under way is moved just if it began too soon for a new delay, and that a row
-  whose finding is taken back waits from its first reading.
+- That a recheck that's under way is moved if it began too soon for a new delay, and that a row whose
+  finding is taken back waits from its first reading.
 - The order of a plan, and that earlier releases' saves load.
 - Fingerprints, `MemoryStore`'s replies and versions, and the refusal of a damaged save.
 - In a report: patterns, groups, `repeated`, `caught_up`, the printed text, the order of the other
