@@ -69,7 +69,7 @@ refuses a reply that doesn't fit its query.
 | `report.missing()`, `extra()`, `altered()` | Return the wrong rows' keys. `report.findings` has the rows themselves. |
 | `report.by_field()`, `by_pattern()`, `groups()` | Group the alterations by field, by pattern or by both. src/pattern.stet lists the patterns. |
 | `report.repair_plan(max_deletes)` | Returns a repair for each wrong row. |
-| `report.mended` | Lists the keys that were once wrong, and are now neither wrong nor undecided. |
+| `report.mended` | Lists the keys that were wrong when you verified again, and are now neither wrong nor undecided. |
 
 A check that's `:done` may still have unchecked ranges and `undecided` keys, where rows changed at
 every reading, where replies kept falling short, where you gave up, or where a store holds a key more
@@ -191,34 +191,54 @@ a check takes about 25 s and 4 GB. A plan for them takes about 5 s and 1 GB more
 
 ## What's proved
 
-These hold after any series of answers, retries, verifications, changes of the delay, resumes and
-requests that are given up on, whatever the replies are. "The delay" is the one that was set last.
-proved.stet has the laws, and src/evidence.stet says what counts as a reading.
+These hold whatever the replies are, after any series of calls. "The delay" is the one that was set
+last. A *reading* is a read of the target and then of the source. A range has *stopped* if you gave
+up on it, or if the check ran out of `max_rechecks` or `max_depth` there, as it does where a key is
+repeated or a row keeps changing. proved.stet has the laws, and src/evidence.stet their terms.
 
+**Verdicts**
 - In every report, each possible key is in exactly one matched, mismatched or unchecked range.
-- A row is called wrong only if your replies from both stores showed it differing, and showed the
-  same two rows again in a reading that was asked for more than the delay after the first was
-  answered. A reply by key only shows a row to be absent if it has no rows at all.
-- A key is in a matched range only if your replies had equal summaries of a range around it, or if
-  both stores' rows of such a range had the same fields for it, or no row for it. A reply by key never
-  counts. Nor does a reply for a key that it repeats, or one that reached its `limit`, or has fewer
-  rows than that store's summaries of the range.
+- A row is called wrong only if one reading showed it differing, and another showed the same two rows.
+  The second was asked for more than the delay after the first was answered. A reply by key only shows
+  a row to be absent if it has no rows at all.
+- A key is matched only if the stores were seen to agree on it: they gave equal summaries of a range
+  around it, or a reading of that range had the same fields for it on both sides, or no row. A reply
+  by key never counts. Nor does one that repeats the key, reaches its `limit`, or has fewer rows than
+  that store's summaries of the range.
 - In a mismatched range, every key was seen to agree in that way, or is reported as wrong or
   undecided, and at least one is wrong.
 - A write in transit is never blamed, if the target is at most the delay behind, a range's rows are
   whole, a reply by key has a row if there is one, and each store's version changes with every write.
   If just one store has versions, a good row can only be blamed when that store doesn't have it.
 - No reply or retry takes a finding back, unless you've asked to verify it again. Even then it takes
-  equal summaries, a reading of the range that shows other rows or a repeated key, or a search that
-  found the key crowded with copies.
-- Changing the delay takes back just the findings that haven't outlasted the new one, and their keys
-  are undecided. It leaves the other options alone, and setting the same delay changes nothing.
-- After that call, the matched keys and the ranges that are given up on are the same as before, no
-  request about a matched key is needed, and no range has used more rechecks. Only a recheck's
-  requests stop being needed. A recheck that's waiting is due just past the new delay, from the last
-  reading that its rows wait from, and one that's under way is either moved there or left as it was.
+  equal summaries, a reading of the range that shows other rows, or a key that's found to be repeated.
 - Every finding reaches the report, under the right one of missing, extra and altered, and so does
   every undecided key. `report.findings` is in key order.
+
+**Running a check**
+- Resuming a save gives back the check as it was when it was saved.
+- A check is done only when every range has been judged in full or has stopped.
+- A check ends if you answer or give up on each request. A reply to one that's still needed is
+  accepted if it's of the right kind and has only keys that were asked about, and a wait always ends
+  in requests. Between retries, verifications and changes of the delay, fewer than
+  `(119 * max_depth + 6) * (max_rechecks + 1)` replies are accepted about any one key.
+- A refused reply changes nothing, and no reply changes the status of a key outside its range. A
+  range is only cut at its own keys.
+- Giving up changes no key's status, no finding and no undecided key. Afterwards no request for that
+  range is needed, and the other ranges' still are. It's refused just if the request isn't needed, and
+  then changes nothing.
+
+**Changing the delay**
+- It takes back just the findings that haven't outlasted the new delay, and their keys are undecided.
+  It leaves the other options alone, and setting the same delay changes nothing.
+- The same keys are matched as before, and no request about them is needed. No recheck is used up,
+  and only a recheck's requests stop being needed.
+- A recheck that's waiting is due just past the new delay, counted from the latest reading that any
+  of its rows waits from. One that's under way either starts again then, or carries on.
+- The same ranges have stopped as before. **So a finding that's taken back in one stays undecided,
+  even if you never gave up.** Call `retry` to have it read again.
+
+**Repairing and verifying again**
 - A plan has a repair for each finding, and no others. Each expects the target's row as it was read,
   and an update names just the fields that differ. A plan is refused just if it has more deletes than
   you allow, and the refusal has their number.
@@ -229,25 +249,18 @@ proved.stet has the laws, and src/evidence.stet says what counts as a reading.
   The call itself changes no status, finding or undecided key. Those ranges' earlier requests are
   refused from then on.
 - The mended keys are just those that were wrong when you verified again, and are now neither wrong
-  nor undecided. Such a key is only mended, and any key of a range that's verified again is only
-  matched, if the stores were seen to agree on it in replies that were accepted after that call.
-- Resuming a save gives back an equal check, and a check is done only when every range has been
-  settled or given up on.
-- Giving up changes no key's status, no finding and no undecided key. It's refused, and changes
-  nothing, just if the request isn't needed. Afterwards no request for that range is needed, and the
-  other ranges' still are.
-- A check ends if you answer or give up on each request. A reply to one that's still needed is
-  accepted if it's of the right kind and has only keys that were asked about, and a wait always ends
-  in requests. Between retries, verifications and changes of the delay, fewer than
-  `(119 * max_depth + 6) * (max_rechecks + 1)` replies are accepted about any one key.
-- A refused reply changes nothing, and no reply changes the status of a key outside its range. A
-  range is only cut at its own keys.
+  nor undecided.
+- In a range that's verified again, a wrong row is only mended, and a key only matched, if the stores
+  were seen to agree on it in replies that were accepted after that call.
 
-The proofs stop at your replies. They take your word for what each store held and when, and take
-equal summaries for equal rows. They're about calls that return: overflow and indexes are checked at
-run time.
+**Where the proofs stop**
+- They take your word for what each store held and when, and take equal summaries for equal rows.
+- "Seen to agree" means once, and not in the latest replies. A recheck only judges the rows that
+  differed, so **a row that's damaged after it agreed can end up matched, even if the recheck read it.**
+- Resuming an older save forgets the calls made since, and nothing is proved about those.
+- They're about calls that return: overflow and indexes are checked at run time.
 
-The rest is only tested:
+**Only tested**
 - That a check reaches a verdict instead of leaving a range unchecked or a row undecided, and how few
   queries and rows and how little time that takes.
 - That short replies by key lead to the findings that whole ones would, that a key with many copies
@@ -256,8 +269,9 @@ The rest is only tested:
   given up on stays refused after a retry.
 - The order of keys and which keys a range has, which the proofs share with the code.
 - That verifying again does mend a row that agrees, and takes no wait for one that's as it was.
-- That a recheck that's under way is moved if it began too soon for a new delay, and that a row whose
-  finding is taken back waits from its first reading.
+- That a recheck that's under way starts again if it began too soon for a new delay, and that a row
+  whose finding is taken back waits from its first reading. If its range is being verified again, it
+  waits from the new reading instead.
 - The order of a plan, and that earlier releases' saves load.
 - Fingerprints, `MemoryStore`'s replies and versions, and the refusal of a damaged save.
 - In a report: patterns, groups, `repeated`, `caught_up`, the printed text, the order of the other
