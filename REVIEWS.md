@@ -78,3 +78,66 @@ README.md or NOTES.md allows or warns of the first two, but they could hurt a us
   has no limit. When the target's altered row 3 gained 5,000 copies during the wait, each of the five
   rechecks fetched them all. NOTES.md's "never fetched in full" only holds for copies that were there
   when the range was first read.
+
+## 2027-01-09, at d1534f0
+
+This looked where the review above didn't, and saw three small bugs. None of them blames a good row
+or calls a bad one matched. The code hasn't changed, so the three above still stand.
+
+### What was tried
+All by callers that aren't committed.
+
+- 60,000 saves made partway by five earlier releases, on stores with pages and repeated keys. Each was
+  resumed as it was, with a shorter delay, with a longer one, and with a verification. All were right
+  after retries, apart from the first release's on stores that return pages (the first gap below).
+- 30,000 random checks that never change the delay, run by this release and the one before. They took
+  the same queries and gave the same reports.
+- A real database, SQLite, from a project that took the package by `stet add`. The keys had two
+  columns, with odd texts and the extreme numbers, and the target ran 4 s behind. Three checks were
+  saved after every batch, repaired as README.md says and verified again, and all were right.
+- 3,000 checks whose samples of keys were random or off by one, options at their limits, and saves
+  with a million wrong rows. All were right, and none was slow.
+- About 80 pairs of values with a known pattern, and the limits that README.md and NOTES.md name.
+
+### Bugs
+The options are the defaults, the delay is 5 s, rows have versions and the clock starts at 0 s.
+
+**1. A recheck that's due waits until the ranges with lower keys are nearly finished.**
+- Input: both stores have 0 to 1,000,009, and every row whose key ends in 05 is altered. There's one
+  cut, at 1,000,000. The caller runs README.md's loop, and each query takes 10 ms.
+- Right answer: 1,000,005 is first read by 0.39 s, so it's rechecked at about 6 or 7 s. NOTES.md says
+  that while other ranges have work to do, a recheck that's due "may wait up to a second longer".
+- What it did: the recheck's first query ran at 245 s, in a check that took 257 s. Until then the row
+  is undecided, so a report or a plan that's taken along the way leaves it out.
+
+**2. Applying a plan to a large `MemoryStore` takes minutes.**
+- Input: the source has 0 to 2,999,999, and the target lacks every 150th row. Run the check, and then
+  README.md's loop of `target.apply(repair)`, which has 20,000 inserts in key order.
+- Right answer: seconds. The store is meant for demos and tests, but README.md times a check of this
+  size, with as many wrong rows, at 4 s.
+- What it did, optimized: the inserts took 107 s. With 10,000 in a million rows they took 14 s.
+
+**3. Two different numbers can be called the same.**
+- Input: a field is `48210111` in the source and `4821011` in the target, as an account number would
+  be in a column that's one character too narrow.
+- Right answer: truncated, which is what `48210112` to `4821011` gets.
+- What it did: the row is altered, but it's grouped as "same number or time, written another way",
+  which reads as harmless. So is `10010101` to `1001001`. Few numbers are affected.
+
+### Gaps for the owner to decide
+README.md or NOTES.md warns of all but the last. The limits that a ticket has accepted are left out.
+
+- **A save from before row counts were kept loads with no warning, and can end matched.** Both stores
+  have 0 to 199, with 150 altered, and return pages of 100 rows. Saved by f516e43 just after the first
+  summaries, and resumed today, the check ends matched. A new one finds 150. The owner has accepted
+  "start it afresh", but no call tells a caller that a save is that old. Should `resume` refuse it?
+- **A save that's resumed on other stores can end matched.** A check of 0 to 999, with 3 altered, was
+  saved while it waited. Resumed on another target, which lacks 500 to 999, it ends matched, with 1
+  caught up. That's an easy slip with several replicas. Should a save hold a name for its stores?
+- **A clock that jumps forward gets a write in transit blamed.** With a delay of 60 s and a jump of an
+  hour just after the first reading, a row that had no time to arrive was called altered. README.md's
+  loop uses `Clock.now()`, and only NOTES.md warns of this.
+- **An empty target can be called matched, if the source's rows are short-lived.** The source always
+  has 1,000 rows, each of which lasts 30 s, as sessions might. Nothing ever reaches the target, and the
+  delay is 60 s. The check ends matched, with 1,000 caught up, though both of its counts were 1,000
+  against 0. This is the first gap of the review above, but needs no damage during the check.
