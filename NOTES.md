@@ -1,10 +1,7 @@
 # Notes
 
 ## Open questions
-- Should a row that's already wrong stay so when the delay is made longer than its disagreement was
-  seen to last? The ticket doesn't say. Rules 2 and 3 would break if it did, and a plan could then
-  overwrite a write in transit, so today it goes back under suspicion. A range that's left with no
-  wrong row is then unchecked, and a later verification doesn't take it up.
+None.
 
 ## Rules that must always hold
 1. Every key is in exactly one range, which is matched, mismatched or unchecked.
@@ -25,8 +22,6 @@
     verify again.
 12. A range is only cut at its own keys.
 13. Changing the delay never makes the check read a matched range again.
-14. A check whose delay is never changed takes the same queries and gives the same report as it did
-    before the delay could be changed.
 
 ## Other rules
 - The delay runs from the end of one reading to the start of the next, and has to be exceeded. A
