@@ -47,6 +47,13 @@ test "times" {
   expect of_texts("2026-03-04", "2026-03-05") is :other
 }
 
+test "two numbers aren't compared as times, but a number and a date are" {
+  expect of_texts("48210111", "4821011") is :truncated
+  expect of_texts("10010101", "1001001") is :other
+  expect of_texts("20260304", "2026-03-04") is :reformatted
+  expect of_texts("10.50", "10.5") is :reformatted
+}
+
 test "texts" {
   expect of_texts("Bartholomew", "Bartholo") is :truncated
   expect of_texts("Zoë Smith", "Zo\u{fffd}") is :truncated
