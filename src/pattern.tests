@@ -1,3 +1,5 @@
+import time { Date }
+
 fn of_texts(before: Str, after: Str) -> Pattern { pattern_of(:text(before), :text(after)) }
 
 test "nulls and absent fields" {
@@ -69,6 +71,28 @@ test "texts" {
 
 test "a text that lost its end is truncated" (kept: Text, lost: Text) {
   expect of_texts("{kept}x{lost}y", "{kept}x") is :truncated
+}
+
+type FourDigits = Int where 1000 <= it <= 9999
+
+// Few numbers can be read as dates, so these are drawn on purpose.
+fn numbers_that_spell(date: Date) -> List<Int> {
+  [date.year * 10_000 + date.month * 100 + date.day, date.year * 1000 + date.day_of_year()]
+}
+
+test "a whole number that's replaced by another was either truncated or changed" (
+  year: FourDigits,
+  day: u8,
+  others: (Size, Size),
+) {
+  date = Date.of(year, 1, 1)?.plus_days(day) else panic("the date is in that year")
+  numbers = numbers_that_spell(date) + [others.0, others.1]
+  for before in numbers {
+    for after in numbers.filter(number => number != before) {
+      expected: Pattern = if "{before}".starts_with("{after}") { :truncated } else { :other }
+      expect of_texts("{before}", "{after}") == expected
+    }
+  }
 }
 
 test "any two texts can be compared" (before: Text, after: Text) {
