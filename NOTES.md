@@ -76,6 +76,8 @@ None.
 - A null, an empty text and an absent field all differ. The order of fields doesn't matter.
 - Each altered field gets one pattern, and truncation is the last to be tried. So `1.25` to `1.2` is
   rounded, and a lost trailing space is a change of whitespace.
+- Two values that are both plain numbers are never compared as times. `20260304` is still the same
+  time as `2026-03-04`.
 - A printed report escapes control characters and direction marks in keys, field names and values.
 - A check that's resumed from a save made before a verification can't tell that verification's
   requests from those of its own next one. So if workers can outlive a crash, the caller has to save

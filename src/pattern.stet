@@ -44,7 +44,14 @@ pub fn pattern_of(source: Cell, target: Cell) -> Pattern {
   :text(before) = source else return :null_replaced
   if after.is_empty() { return :emptied }
 
-  number_pattern(before, after) else time_pattern(before, after) else text_pattern(before, after)
+  // Digits alone can spell a date, and two different numbers can spell the same one.
+  by_value = if Number.parse(before) is some(held) and Number.parse(after) is some(copied) {
+    number_pattern(held, copied)
+  } else {
+    time_pattern(before, after)
+  }
+
+  by_value else text_pattern(before, after)
 }
 
 // A decimal number, with no zeros at the end of its fraction.
@@ -68,9 +75,7 @@ fn Number.units(self, places: Size) -> Nat? {
   Nat.parse_decimal("0{@whole}{@fraction.first_bytes(places)}")
 }
 
-fn number_pattern(before: Str, after: Str) -> Pattern? {
-  source = try Number.parse(before)
-  target = try Number.parse(after)
+fn number_pattern(source: Number, target: Number) -> Pattern? {
   places = target.fraction.size
   if places > source.fraction.size { return none }
 
