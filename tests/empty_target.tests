@@ -1,6 +1,7 @@
 // Checks targets that have no rows in a range, while the source's rows come and go.
 
-import copycheck { Check, MemoryStore, Options, Report }
+import copycheck { Check, KeyRange, MemoryStore, Options, Request }
+import random
 import ./bench { Bench }
 import /src/samples { id, noted, second }
 
@@ -57,4 +58,72 @@ test "a row that a recheck finds in the source, and not in an empty target, gets
   report = bench.finish()
   expect bench.now == second(10) + 2us
   expect if arrives { report.status() is :matched } else { report.missing() == [id(4)] }
+}
+
+const key_count = 16
+
+fn count_in(store: MemoryStore, range: KeyRange) -> Size {
+  :summary(summary) = store.run(:summary(range)) else panic("a summary was asked for")
+  summary.count
+}
+
+// Answers a request, and the other store's if it's then asked the same. Returns the range that they
+// were both asked about, if there is one.
+fn Bench.look(edit self, request: Request) -> KeyRange? {
+  @answer(request)
+  :ask(requests) = @check.next(@now) else return none
+  @answer(
+    try requests.first_where(other => other.query == request.query and not other.repeats(request))
+  )
+  if request.query is :summary(range) | :rows(range, _) { range } else { none }
+}
+
+// The source loses and gains rows. The target may copy some of that, or lose all that it has.
+fn Bench.churn(edit self, edit rng: random.Rng, copies_in_four: Int) {
+  if rng.below(8) == 0 { @target = MemoryStore() }
+  for number in 0..key_count {
+    if rng.below(3) == 0 { @source.remove(id(number)) }
+    if rng.below(4) == 0 { @source.put(noted(number, "row", version: "{@now}")) }
+    if rng.below(4) >= copies_in_four { continue }
+    if @source.get(id(number)) is some(row) { @target.put(row) } else { @target.remove(id(number)) }
+  }
+}
+
+test "no key is matched if the last look at its range found rows in the source and none in the target" (
+  seed: u64,
+) {
+  var rng = random.new(seed), bench = Bench(0), in_empty_range = Set<Int>()
+  copies_in_four = rng.below(4)
+  bench.check = Check(Options {
+    delay: 5s,
+    row_limit: 1 + rng.below(8),
+    fan_out: 2 + rng.below(3),
+    max_rechecks: 1 + rng.below(4),
+    max_depth: 1 + rng.below(4),
+  })
+
+  bench.churn(edit rng, copies_in_four)
+  for _ in 0..200 {
+    match (rng.below(40), bench.check.next(bench.now)) {
+      (0, _) => bench.check.verify_again()
+      (1, _) => bench.check.set_delay(rng.below(20) * 1s)
+      (2, _) => bench.check = Check.resume(bench.check.save())
+      (3, :ask(requests)) => bench.check.give_up(requests[0])
+      (4..=7, _) => bench.churn(edit rng, copies_in_four)
+      (_, :ask(requests)) => if bench.look(requests[rng.below(requests.size)]) is some(range) {
+        is_empty = count_in(bench.source, range) > 0 and count_in(bench.target, range) == 0
+        for number in 0..key_count {
+          if not range.has(id(number)) { continue }
+          if is_empty { in_empty_range.add(number) } else { in_empty_range.swap_remove(number) }
+        }
+      }
+      (_, :wait_until(due)) => {
+        bench.now = due
+        bench.churn(edit rng, copies_in_four)
+      }
+      (_, :done) => bench.check.retry()
+    }
+
+    expect in_empty_range.all(number => bench.check.status_of(id(number)) is not :matched)
+  }
 }
