@@ -22,6 +22,8 @@ None.
     verify again.
 12. A range is only cut at its own keys.
 13. Changing the delay never makes the check read a matched range again.
+14. A range isn't matched if, at the check's last look at it, the source had rows there and the target
+    had none.
 
 ## Other rules
 - The delay runs from the end of one reading to the start of the next, and has to be exceeded. A
@@ -45,6 +47,10 @@ None.
   row or a second copy of it. For any other row, the range is summarized again, and read or narrowed
   if need be. That's part of the same recheck, has a `max_depth` of its own, and only judges the rows
   that differed. If it keeps contradicting the replies by key, the row is left undecided.
+- But if that recheck finds rows in the source and none in the target, it reads the whole range, and
+  each row that differs comes under suspicion unless it's already in doubt. That's so even if the
+  target gains rows before they're read. The range gets no extra rechecks, so rows that its last one
+  finds are left undecided.
 - A row that differs and then gains a second copy, which a short reply by key hides, may be called
   wrong. The owner has accepted that.
 - A repeated key is undecided, and not wrong. It's read again like any row that differs, and the

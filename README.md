@@ -75,6 +75,11 @@ A check that's `:done` may still have unchecked ranges and `undecided` keys, whe
 every reading, where replies kept falling short, where you gave up, or where a store holds a key more
 than once, which `report.repeated` lists. Only a status of `:matched` says that the whole copy is good.
 
+**A row that lasts less than the delay can't be called missing,** since it's gone before it's read
+again. So a target that drops only some such rows may match. One that has no rows at all in a range
+doesn't: a recheck that finds it so puts the source's new rows under suspicion too, and if none of
+them lasts, the range ends unchecked.
+
 If a check was saved by a release from before row counts were kept, start it afresh. It still loads,
 but it can't tell that a range's rows were cut short.
 

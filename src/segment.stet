@@ -2,7 +2,8 @@
 //
 // A survey narrows the range by summaries until its rows can be read. The rows that differ are then
 // rechecked by key. If any has changed or may have been left out, the recheck ends with another
-// survey, which is only about the suspects. Verifying again starts over with a survey of every key.
+// survey, which is only about the suspects unless it finds the target empty. Verifying again starts
+// over with a survey of every key.
 
 part segment_evidence
 
@@ -52,6 +53,8 @@ fn Counts.on(self, side: Side) -> Size {
   if side is :source { @source } else { @target }
 }
 
+fn Counts.is_target_empty(self) -> Bool { @source > 0 and @target == 0 }
+
 pub type Segment {
   pub readonly stage: Stage = :summarizing(none),
   pub readonly suspects: List<Suspect> = [],
@@ -72,7 +75,15 @@ pub type Segment {
   pub readonly is_verifying: Bool = false,
   // Every key that was wrong when the caller asked to verify again.
   pub readonly once_wrong: Set<RowKey> = Set(),
+  // Whether the source had rows and the target none, at the last look at the range or at an earlier
+  // one of a survey that's still under way.
+  pub readonly found_target_empty: Bool = false,
 }
+  // A range isn't matched if its target was found empty.
+  claim if @found_target_empty
+      and @stage is :rereading_target(_) | :rereading_source(_) | :settled {
+        not (@suspects.is_empty() and @findings.is_empty())
+      }
   claim @suspects.is_empty() or @stage is not :settled
   claim not (@is_crowded and @stage is :rereading_target(_) | :rereading_source(_))
   claim not (@is_verifying and @stage is :rereading_target(_) | :rereading_source(_) | :settled)
@@ -103,8 +114,13 @@ pub fn Segment.mended_keys(self) -> List<RowKey> {
   }
 
   if @once_wrong.is_empty() { return [] }
-  doubted = @suspects.map(suspect => suspect.key) + @findings.map(finding => finding.key)
-  @once_wrong.difference(Set.of(doubted)).keys().sorted()
+  @once_wrong.difference(@doubted_keys()).keys().sorted()
+}
+
+fn Segment.doubted_keys(self) -> Set<RowKey> {
+  claim every key: RowKey { result.has(key) == @has_doubt_about(key) }
+
+  Set.of(@suspects.map(suspect => suspect.key) + @findings.map(finding => finding.key))
 }
 
 // Returns what this segment needs from one store, if anything.
@@ -257,7 +273,7 @@ pub fn Segment.accept(edit self, take exchange: Exchange, options: Options) -> L
         a_new_finding_was_shown_wrong(old self, finding, old exchange, log, range, options)
       }
 
-      prove if @has_compared_rows() or @is_verifying {
+      prove if @has_compared_rows() or @is_verifying or not @findings.is_empty() {
         every key: RowKey {
           if range.has(key) { @has_doubt_about(key) or was_seen_to_agree(key, log) }
         }
@@ -323,11 +339,14 @@ pub fn Segment.accept(edit self, take exchange: Exchange, options: Options) -> L
 
 // Returns the work on the keys below a cut, and on the rest.
 pub fn Segment.halves(self, cut: RowKey) -> (Segment, Segment) {
+  proved require @can_be_cut()
+
   (@piece(KeyRange { until: cut }, @caught_up), @piece(KeyRange { from: cut }, 0))
 }
 
 fn Segment.piece(self, range: KeyRange, caught_up: Size) -> Segment {
-  claim if @can_be_cut() { result.can_be_cut() }
+  proved require @can_be_cut()
+  claim result.can_be_cut()
   claim result.is_verifying == @is_verifying and result.retries == @retries
   claim if result.has_compared_rows() { @has_compared_rows() }
   claim every key: RowKey {
@@ -339,9 +358,7 @@ fn Segment.piece(self, range: KeyRange, caught_up: Size) -> Segment {
 
   claim every whole: KeyRange {
     every part: KeyRange {
-      if @lies_in(whole) and @can_be_cut() and part.is_overlap_of(whole, range) {
-        result.lies_in(part)
-      }
+      if @lies_in(whole) and part.is_overlap_of(whole, range) { result.lies_in(part) }
     }
   }
 
@@ -354,7 +371,7 @@ fn Segment.piece(self, range: KeyRange, caught_up: Size) -> Segment {
     every whole: KeyRange {
       every part: KeyRange {
         every options: Options {
-          if @rests_on(log, whole, options) and @can_be_cut() and part.is_overlap_of(whole, range) {
+          if @rests_on(log, whole, options) and part.is_overlap_of(whole, range) {
             result.rests_on(log, part, options)
           }
         }
@@ -363,9 +380,10 @@ fn Segment.piece(self, range: KeyRange, caught_up: Size) -> Segment {
   }
 
   suspects = @suspects.filter(suspect => range.has(suspect.key))
+  is_judged = @has_compared_rows() and suspects.is_empty() and not @found_target_empty
   Segment {
     ..self,
-    stage: if @has_compared_rows() and suspects.is_empty() { :settled } else { @stage },
+    stage: if is_judged { :settled } else { @stage },
     suspects,
     findings: @findings.filter(finding => range.has(finding.key)),
     caught_up,
@@ -569,6 +587,7 @@ fn Segment.compare_summaries(
 
   // Summaries are also equal if both stores repeat a key.
   if summary == other and not @suspects.any(suspect => suspect.is_repeated) {
+    @found_target_empty = false
     @end_verification(_ => false)
     @caught_up += @suspects.count(suspect => @was_never_wrong(suspect))
     @suspects.clear()
@@ -576,6 +595,7 @@ fn Segment.compare_summaries(
     return
   }
 
+  @found_target_empty = @counted.is_target_empty() or @found_target_empty and @depth > 0
   count = max(summary.count, other.count)
   @stage = if count <= options.row_limit {
     :reading_target
@@ -611,6 +631,12 @@ fn Segment.end_search(edit self, search: Search, now: Moment, options: Options) 
   if (search.next else unjudged) is some(cut) {
     @narrow()
     return [cut]
+  }
+
+  // A key that's already wrong stays so, until the caller verifies it again.
+  if not @is_verifying and @findings.any(finding => finding.key == search.crowded) {
+    @stage = :given_up
+    return []
   }
 
   @is_crowded = not @has_compared_rows()
@@ -654,11 +680,13 @@ fn Segment.start_over(edit self, side: Side, row_count: Size, options: Options) 
   }
 }
 
-// Takes all of the range's rows. Only the first such reading, and the first of each verification,
-// looks for suspects, or a busy range would never run out of them.
+// Takes all of the range's rows. A recheck doesn't look for new suspects, or a busy range would
+// never run out of them. But it does if the target is empty, since that may not be getting any
+// rows.
 fn Segment.compare_rows(edit self, reading: Reading, options: Options) {
   proved require @stage is :reading_source(_), not reading.is_by_key
   claim @follows_from(old self, reading, options.delay)
+  claim @has_compared_rows() and not @is_verifying
   claim if not (old self).has_compared_rows() {
     every key: RowKey { @has_doubt_about(key) or reading.agrees_on(key) }
   }
@@ -670,7 +698,15 @@ fn Segment.compare_rows(edit self, reading: Reading, options: Options) {
     }
   }
 
-  if @has_compared_rows() { @judge_suspects(reading, options) } else { @judge_afresh(reading) }
+  is_target_empty = reading.target.is_empty() and not reading.source.is_empty()
+  if @has_compared_rows() {
+    @judge_suspects(reading, options)
+    if is_target_empty or @found_target_empty { @add_suspects(reading) }
+  } else {
+    @judge_afresh(reading)
+  }
+
+  @found_target_empty = is_target_empty
   @plan_recheck(options)
 }
 
@@ -683,17 +719,35 @@ fn Segment.judge_afresh(edit self, reading: Reading) {
   agreed = @suspects.count(suspect => reading.agrees_on(suspect.key) and @was_never_wrong(suspect))
   @caught_up += agreed
   @end_verification(finding => reading.upholds(finding))
-  still_wrong = Set.of(@findings.map(finding => finding.key))
-  var suspects = reading.suspects()
-  suspects.retain(suspect => not still_wrong.has(suspect.key))
-  @suspects = suspects
+  @suspects.clear()
+  @add_suspects(reading)
   @is_crowded = false
+}
+
+// Makes a suspect of each row that differs, and isn't already in doubt.
+fn Segment.add_suspects(edit self, reading: Reading) {
+  proved require @stage is :reading_source(_)
+  claim every suspect in @suspects {
+    (any earlier in old @suspects { identical(suspect, earlier) })
+      or reading.shows(suspect) and suspect.seen == reading.ended
+  }
+
+  claim every key: RowKey {
+    @has_doubt_about(key) == ((old self).has_doubt_about(key) or not reading.agrees_on(key))
+  }
+
+  doubted = @doubted_keys()
+  var suspects = reading.suspects()
+  suspects.retain(suspect => not doubted.has(suspect.key))
+  @suspects.append(suspects)
+  @suspects.sort_with((a, b) => a.key < b.key)
 }
 
 // Takes the rows that were asked for by key.
 fn Segment.recheck(edit self, reading: Reading, options: Options) {
   proved require @stage is :rereading_source(_), reading.is_by_key
   claim @follows_from(old self, reading, options.delay)
+  claim @has_compared_rows() and not @is_verifying
   claim every range: KeyRange {
     if (old self).lies_in(range) { @lies_in(range) }
   }
@@ -705,6 +759,16 @@ fn Segment.recheck(edit self, reading: Reading, options: Options) {
 }
 
 fn Segment.judge_suspects(edit self, reading: Reading, options: Options) {
+  proved require @stage is :reading_source(_)
+    or @stage is :rereading_source(_) and reading.is_by_key
+  claim @follows_from(old self, reading, options.delay)
+  claim every finding in old @findings { includes(@findings, finding) }
+  claim every key: RowKey {
+    if @has_doubt_about(key) { (old self).has_doubt_about(key) }
+  }
+
+  claim every suspect in old @suspects { reading.can_judge(suspect) or not @suspects.is_empty() }
+
   var undecided = List<Suspect>()
   for at, suspect in @suspects {
     // A new finding is a suspect that this reading confirms.
@@ -760,6 +824,7 @@ fn recheck_due(suspects: [Suspect], delay: Delay) -> Moment? {
 // Plans the next reading of the suspects.
 fn Segment.plan_recheck(edit self, options: Options) {
   proved require not @is_verifying
+  proved require not (@found_target_empty and @suspects.is_empty() and @findings.is_empty())
 
   due = recheck_due(@suspects, options.delay) else {
     @stage = :settled
@@ -921,7 +986,9 @@ internal spec fn Segment.lies_in(self, range: KeyRange) -> Bool {
 }
 
 // Whether it holds nothing that's only true of its range as a whole.
-internal spec fn Segment.can_be_cut(self) -> Bool { @stage is :summarizing(none) | :settled }
+internal spec fn Segment.can_be_cut(self) -> Bool {
+  @stage is :summarizing(none) or @stage is :settled and not @found_target_empty
+}
 
 internal spec fn Segment.has_doubt_about(self, key: RowKey) -> Bool {
   is_listed(key, @suspects, @findings)
@@ -933,11 +1000,9 @@ spec fn is_listed(key: RowKey, suspects: [Suspect], findings: [Finding]) -> Bool
 
 // Whether a reading accounts for every change to the findings and the suspects.
 spec fn Segment.follows_from(self, before: Segment, reading: Reading, delay: Delay) -> Bool {
-  @has_compared_rows()
-    and not @is_verifying
-    and (every finding in before.findings {
-      includes(@findings, finding) or before.is_verifying and not reading.upholds(finding)
-    })
+  (every finding in before.findings {
+    includes(@findings, finding) or before.is_verifying and not reading.upholds(finding)
+  })
     and (every finding in @findings {
       includes(before.findings, finding)
         or finding.outlasted(delay) and any earlier in before.suspects {

@@ -74,7 +74,7 @@ pub spec fn differ(source: Row?, target: Row?) -> Bool { source?.fields != targe
 pub fn Reading.suspects(self) -> List<Suspect> {
   claim every suspect in result { @shows(suspect) and suspect.seen == @ended }
   claim every key: RowKey {
-    @agrees_on(key) or any suspect in result { suspect.key == key }
+    @agrees_on(key) != any suspect in result { suspect.key == key }
   }
 
   keys = Set.of(@source.keys() + @target.keys() + @repeated.keys()).keys().sorted()

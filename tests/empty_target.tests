@@ -3,6 +3,7 @@
 import copycheck { Check, KeyRange, MemoryStore, Options, Request }
 import random
 import ./bench { Bench }
+import ./harness { Table, Tables, finish, ids, read_once, rows_named }
 import /src/samples { id, noted, second }
 
 // A source that always has 1,000 rows. Every 30 ms it loses its lowest key and gains the next one.
@@ -58,6 +59,58 @@ test "a row that a recheck finds in the source, and not in an empty target, gets
   report = bench.finish()
   expect bench.now == second(10) + 2us
   expect if arrives { report.status() is :matched } else { report.missing() == [id(4)] }
+}
+
+test "the last recheck leaves such a row undecided, until a retry" {
+  var bench = waiting_with(Options { delay: 5s, max_rechecks: 1 })
+  expect bench.finish().undecided == [id(4)] and bench.now == second(5) + 1us
+
+  bench.check.retry()
+  expect bench.finish().missing() == [id(4)] and bench.now == second(10) + 2us
+}
+
+test "the rows stay under suspicion if just one of them arrives before they're read" {
+  var bench = waiting_with(Options { delay: 5s, row_limit: each(2, 256) })
+  for number in 0..3 { bench.source.put(noted(number, "row {number}")) }
+  for _ in 0..4 { bench.answer(bench.requests()[0]) }
+  bench.target.put(noted(0, "row 0"))
+  expect bench.finish().missing() == [id(1), id(2), id(4)]
+}
+
+test "a recheck that finds any row in the target judges just the rows that differed" {
+  var bench = waiting_with(Options { delay: 5s })
+  bench.target.put(noted(2, "row 2"))
+  expect bench.finish().status() is :matched and bench.now == second(5) + 1us
+}
+
+test "rows that are already in doubt keep their readings, though the range is split" {
+  var bench = Bench { ..Bench(0), check: Check(Options { delay: 5s, row_limit: each(4, 256) }) }
+  for number in [0, 10, 20] { bench.source.put(noted(number, "row")) }
+  bench.answer_until_idle()
+  bench.source.remove(id(0))
+  for number in 1..10 { bench.source.put(noted(number, "row")) }
+  report = bench.finish()
+  expect report.missing() == ids(1, 11) + [id(20)] and report.caught_up == 1
+  expect report.findings.filter(finding => finding.first_seen == second(0)).size == 2
+}
+
+test "a key with many copies that such a recheck finds isn't asked for by key, or doubted twice" {
+  rows = rows_named("right", 0, 3)
+  var tables = Tables { source: Table { rows: rows[..2] }, target: Table { rows: [] } }
+  var check = Check(Options { delay: 5s })
+  read_once(edit check, (side, query) => tables.run(side, query))
+
+  // The recheck by key finds 1 missing, and its survey then finds the copies.
+  crowded = each(1, 2)
+  report = finish(edit check, (side, query) => {
+    expect not (query is :rows_by_key(keys) and keys.has(id(2)))
+    copies = if query is :rows_by_key(_) { 0 } else { 300 }
+    tables.source.rows = [rows[1]] + List.filled(copies, rows[crowded])
+    tables.run(side, query)
+  })
+
+  expect report.missing() == [id(1)] and report.undecided == report.repeated
+  expect report.repeated == ids(2, crowded + 1)
 }
 
 const key_count = 16

@@ -183,7 +183,7 @@ fn table_of(held: [Held]) -> List<Row> {
   List.filled_by(held.size, number => rows_for(number, held[number])).flat_map(rows => rows)
 }
 
-type Outcome = unlisted | caught_up | missing | extra | altered | repeated
+type Outcome = unlisted | caught_up | missing | extra | altered | repeated | undecided
 
 table outcome_of(source: Held, target: Held) -> Outcome {
   :twice   | _        => :repeated
@@ -200,13 +200,15 @@ fn Story.on(self, side: Side) -> (Held, Held) {
   if side is :source { @source } else { @target }
 }
 
-// A row that agrees at the first reading isn't looked at again.
-fn Story.outcome(self) -> Outcome {
-  if outcome_of(@source.0, @target.0) is :caught_up {
-    :unlisted
-  } else {
-    outcome_of(@source.1, @target.1)
-  }
+fn Story.differed(self) -> Bool { outcome_of(@source.0, @target.0) is not :caught_up }
+
+// A row that agrees at the first reading is only looked at again if a recheck finds its range's
+// target empty. If that was the last recheck, there's none left to call it missing.
+fn Story.outcome(self, found_target_empty: Bool, was_rechecked: Bool) -> Outcome {
+  latest = outcome_of(@source.1, @target.1)
+  if @differed() { return latest }
+  if not found_target_empty or latest is :caught_up { return :unlisted }
+  if latest is :missing and not was_rechecked { :undecided } else { latest }
 }
 
 // Whether a reply by key can show just the one row, or none, that the first reading did.
@@ -243,17 +245,35 @@ test "whichever rows a reply by key leaves out, each row that differed gets its 
     run_on(table_of(stories.map(story => story.on(side).0)), query)
   })
 
+  var queries = List<Query>()
   report = finish(edit check, (side, query) => {
+    queries.push(query)
     cut_short(query, run_on(table_of(stories.map(story => story.on(side).1)), query), edit rng)
   })
 
-  expect report.caught_up == stories.count(story => story.outcome() is :caught_up)
-  expect report.undecided == report.repeated
+  target = table_of(stories.map(story => story.target.1))
+  of_empty_ranges =
+    queries.filter(query => query is :summary(_) and not target.any(row => query.covers(row.key)))
+  outcomes = List.filled_by(
+    stories.size,
+    number => stories[number].outcome(
+      found_target_empty: of_empty_ranges.any(query => query.covers(id(number))),
+      was_rechecked: queries.any(query => query is :rows_by_key(keys) and keys.has(id(number))),
+    ),
+  )
+
+  expect report.caught_up == outcomes.count(outcome => outcome is :caught_up)
+  expect report.undecided == ids(0, stories.size).filter(key => {
+    report.repeated.has(key) or key.as_int() is some(number) and outcomes[number] is :undecided
+  })
+
   for number, story in stories {
     key = id(number)
     is_wrong = report.findings.any(finding => finding.key == key)
-    outcome = story.outcome()
-    if outcome is :repeated and Side.all.all(side => may_look_unchanged(story.on(side))) {
+    outcome = outcomes[number]
+    if outcome is :repeated
+        and story.differed()
+        and Side.all.all(side => may_look_unchanged(story.on(side))) {
       // No reply by key can show that a row that differs hasn't just gained a second copy.
       expect report.repeated.has(key) != is_wrong
     } else {
