@@ -88,4 +88,6 @@ None.
 - A check that's resumed from a save made before a verification can't tell that verification's
   requests from those of its own next one. So if workers can outlive a crash, the caller has to save
   just after verifying again.
+- If an earlier release's save has a range matched though its last counts showed an empty target,
+  it's unchecked when it's resumed, and is looked at again.
 - A save doesn't record which stores it's about, so the caller has to resume it on the same two.

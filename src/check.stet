@@ -26,7 +26,7 @@ pub type Check {
   }
   claim every index, segment in @segments.values { segment.lies_in(@segments.range(index)) }
 
-Check is Bytes
+Check is Bytes { is_saved = true }
 
 // The segment at which `next` starts to look for work, and the second in which it was put there.
 // It only saves time, since `next` goes round all the segments until it has enough requests.

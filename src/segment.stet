@@ -5,7 +5,7 @@
 // survey, which is only about the suspects unless it finds the target empty. Verifying again starts
 // over with a survey of every key.
 
-part segment_evidence
+part segment_evidence, segment_upgrade
 
 import bytes { Bytes }
 import ./evidence {
@@ -88,7 +88,11 @@ pub type Segment {
   claim not (@is_crowded and @stage is :rereading_target(_) | :rereading_source(_))
   claim not (@is_verifying and @stage is :rereading_target(_) | :rereading_source(_) | :settled)
 
-pub Segment is Bytes
+pub Segment is Bytes {
+  is_saved = true
+  version = 2
+  fn upgrade(take old: SegmentV1) -> Segment { old.upgraded() }
+}
 
 pub fn Segment.new() -> Segment { Segment {} }
 
