@@ -35,6 +35,8 @@ None.
 - A wrong row whose two readings weren't more than the new delay apart is undecided again, and waits
   from the first of them. Its range gets a new `max_rechecks`, unless it was given up on, and then it
   stays so. Shortening the delay again doesn't make the row wrong without a recheck.
+- If that leaves a range with more than twice `row_limit` rows under suspicion, as only an empty
+  target's rechecks can, they aren't asked for by key. The whole range is judged afresh when it's due.
 - A row with no version may be called wrong, though it only changes and changes back.
 - A damaged row that's always being written stays undecided, and its range isn't matched.
 - Whole rows that agree outrank summaries that differed.

@@ -512,7 +512,7 @@ pub fn Check.set_delay(edit self, delay: Delay) {
     }
 
     var segment = @segments.values[index]
-    segment.set_delay(delay)
+    segment.set_delay(delay, @options.row_limit)
     @segments.set(index, segment)
   }
 

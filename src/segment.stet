@@ -14,7 +14,7 @@ import ./evidence {
   was_summarized,
 }
 import ./key { KeyRange, RowKey }
-import ./options { Options }
+import ./options { Options, RowLimit }
 import ./query { Exchange, Positive, Query, Refusal, Reply, Rows, Side }
 import ./row { Row, Summary }
 import ./search { Search, most_halvings }
@@ -68,7 +68,7 @@ pub type Segment {
   counted: Counts = Counts {},
   // When the survey may begin, if it's part of a recheck.
   survey_due: Moment? = none,
-  // Whether the suspect is a key with too many rows, so that the range has yet to be read.
+  // Whether the suspects have too many rows to ask for by key, so that the range has to be read.
   is_crowded: Bool = false,
   // Whether the findings and suspects are from before the caller asked to verify again. They stand
   // until the survey has judged every key afresh.
@@ -446,7 +446,7 @@ pub fn Segment.verify_again(edit self) {
 }
 
 // Has the suspects wait for a new delay. A first survey and a verification don't depend on it.
-pub fn Segment.set_delay(edit self, delay: Delay) {
+pub fn Segment.set_delay(edit self, delay: Delay, row_limit: RowLimit) {
   claim @keeps_to(delay, old self) and @carries_on_from(old self, delay)
   claim every options: Options {
     @replies_left(options) <= max((old self).replies_left(options), most_replies_for_a_key(options))
@@ -485,7 +485,7 @@ pub fn Segment.set_delay(edit self, delay: Delay) {
   }
 
   if @findings.any(finding => finding.is_too_soon_for(delay)) {
-    @reopen_findings(delay)
+    @reopen_findings(delay, row_limit)
   } else if @is_rechecking() and not @has_waited_for(delay) {
     @move_recheck(delay)
   }
@@ -493,7 +493,7 @@ pub fn Segment.set_delay(edit self, delay: Delay) {
 
 // A row that hasn't been seen to differ for longer than the delay may only be in transit, so it's a
 // suspect again. Its rechecks came too soon, and aren't counted.
-fn Segment.reopen_findings(edit self, delay: Delay) {
+fn Segment.reopen_findings(edit self, delay: Delay, row_limit: RowLimit) {
   claim every suspect in @suspects {
     (any earlier in old @suspects { suspect.is_from(earlier) })
       or any finding in old @findings { finding.began_as(suspect) }
@@ -505,12 +505,14 @@ fn Segment.reopen_findings(edit self, delay: Delay) {
   due = recheck_due(suspects, delay) else return
   @suspects = suspects
   @findings.retain(finding => not finding.is_too_soon_for(delay))
+
+  // Rechecks of an empty target can find more wrong rows than one reading has room for.
+  if @suspects.size.ceil_div(2) > row_limit { @is_crowded = true }
   if @is_verifying or @stage is :given_up { return }
 
-  @stage = :rereading_target(due)
-  @is_crowded = false
   @retries += 1
   @rechecks = 0
+  @recheck_at(due)
 }
 
 // Whether the work that's planned or under way is a recheck of the suspects.
@@ -592,6 +594,7 @@ fn Segment.compare_summaries(
   // Summaries are also equal if both stores repeat a key.
   if summary == other and not @suspects.any(suspect => suspect.is_repeated) {
     @found_target_empty = false
+    @is_crowded = false
     @end_verification(_ => false)
     @caught_up += @suspects.count(suspect => @was_never_wrong(suspect))
     @suspects.clear()
@@ -835,9 +838,11 @@ fn Segment.plan_recheck(edit self, options: Options) {
     return
   }
 
-  if @rechecks >= options.max_rechecks {
-    @stage = :given_up
-  } else if @is_crowded {
+  if @rechecks >= options.max_rechecks { @stage = :given_up } else { @recheck_at(due) }
+}
+
+fn Segment.recheck_at(edit self, due: Moment) {
+  if @is_crowded {
     // Asking by key would fetch every copy.
     @rechecks += 1
     @plan_survey(due)

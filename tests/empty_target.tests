@@ -114,6 +114,26 @@ test "a key with many copies that such a recheck finds isn't asked for by key, o
   expect report.repeated == ids(2, crowded + 1)
 }
 
+test "a longer delay doesn't ask for too many keys, though several rechecks each found wrong rows" {
+  var bench = Bench { ..Bench(0), check: Check(Options { delay: 5s, row_limit: 2 }) }
+
+  // Each even row lasts until it has been found missing, and each odd one doesn't.
+  for round in 0..5 {
+    bench.source = MemoryStore()
+    for number in [2 * round, 2 * round + 1] { bench.source.put(noted(number, "row")) }
+    bench.answer_until_idle()
+    bench.now += 6s
+    bench.source.remove(id(2 * round + 1))
+    for _ in 0..2 { bench.answer(bench.requests()[0]) }
+  }
+
+  expect bench.check.report().missing().size == 5
+  bench.check.set_delay(60s)
+  report = bench.finish()
+  expect bench.answered.all(request => not (request.query is :rows_by_key(keys) and keys.size > 4))
+  expect report.missing() == [id(8)] and report.undecided.is_empty()
+}
+
 // A release that let an empty target match saved these two. Its recheck had counted 4 and 5 in the
 // source and was about to split their range, and it then went on to call that matched.
 const saved_in_recheck: List<Text> = [
