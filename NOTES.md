@@ -24,6 +24,8 @@ None.
 13. Changing the delay never makes the check read a matched range again.
 14. A range isn't matched if, at the check's last look at it, the source had rows there and the target
     had none.
+15. With no replies between them, the order of a longer delay and a verification makes no difference
+    to the report that the check ends with.
 
 ## Other rules
 - The delay runs from the end of one reading to the start of the next, and has to be exceeded. A
@@ -61,18 +63,20 @@ None.
 - A key with too many copies to read is cut off in a range of its own, which ends at the next key
   that either store has. Its copies are never fetched in full, and it's rechecked by summaries. That
   takes about two levels of `max_depth`, and if those have run out, the key isn't named.
-- Giving up on a request stops all work on its range until a retry or, if it's mismatched, until
-  it's verified again. Replies to the range's earlier requests are refused even after that.
+- Giving up on a request stops all work on its range until a retry or a verification takes it
+  up. Replies to the range's earlier requests are refused even after that.
 - While other ranges have work to do, a recheck that's due may wait up to a second longer.
 - A verdict is about the time of the reading. A matched range is never looked at again. A wrong row
   is looked at once each time the caller verifies again or a longer delay puts it back under
   suspicion, and a retry only finishes a look that had stopped.
-- Verifying again gives each mismatched range a new `max_depth` and `max_rechecks`. A row there that
+- Verifying again also takes up a range with a row whose finding was taken back and hasn't been judged
+  since. A recheck has judged it once it finds it agreeing, wrong, repeated or differing in a new way.
+- Verifying again gives each range that it takes up a new `max_depth` and `max_rechecks`. A row there that
   was under suspicion stays undecided, and its delay starts again from the new reading.
 - If a range is split while it's verified again, a piece with no wrong row is unchecked until it has
-  been judged. A range whose wrong rows have all come under suspicion is unchecked too. It takes a
+  been judged. A range whose wrong rows it has all found changed is unchecked too. It takes a
   retry, and not another verification, to take up either if it's given up on.
-- A key that was wrong when the caller verified again never adds to `caught_up` after that. Any other
+- A key that was wrong or taken back when the caller verified again never adds to `caught_up` after that. Any other
   adds one each time it catches up, even if a shorter delay had it called wrong. A write that caught
   up before its key was ever wrong stays counted, even if the key is later mended.
 - A mended key stops being listed if a later verification of its range finds that it differs.

@@ -62,14 +62,14 @@ refuses a reply that doesn't fit its query.
 | `check.save()`, `Check.resume(saved)` | Turn a check into bytes and back, at any point. The bytes include the rows under inspection and the wrong ones, so guard them as you do the data. |
 | `check.give_up(request)` | Stops work on the request's range. Its wrong rows stay, and rows under suspicion are left undecided. The range is mismatched if it has a wrong row, and otherwise unchecked. |
 | `check.retry()` | Gives another round to whatever was left unchecked or undecided, or was given up on. It looks at a wrong row only to finish a verification that had stopped. |
-| `check.verify_again()` | Takes up every mismatched range again, to judge all of its keys afresh. |
+| `check.verify_again()` | Takes up every mismatched range again, to judge all of its keys afresh. It does the same where a finding was taken back and hasn't been judged since. |
 | `check.set_delay(delay)` | Changes the allowed delay, at any point. `check.options` shows it, and a save keeps it. |
 | `check.report()` | Returns what's known so far. |
 | `report.status()`, `report.ranges(status)` | Say what's `:matched`, `:mismatched` or `:unchecked`. |
 | `report.missing()`, `extra()`, `altered()` | Return the wrong rows' keys. `report.findings` has the rows themselves. |
 | `report.by_field()`, `by_pattern()`, `groups()` | Group the alterations by field, by pattern or by both. src/pattern.stet lists the patterns. |
 | `report.repair_plan(max_deletes)` | Returns a repair for each wrong row. |
-| `report.mended` | Lists the keys that were wrong when you verified again, and are now neither wrong nor undecided. |
+| `report.mended` | Lists the keys that were wrong or taken back when you verified again, and are now neither wrong nor undecided. |
 
 A check that's `:done` may still have unchecked ranges and `undecided` keys, where rows changed at
 every reading, where replies kept falling short, where you gave up, or where a store holds a key more
@@ -98,8 +98,8 @@ and carry on with the loop. No matched range is read again, and no recheck is us
   a different delay between every `next` and its `answer`, no recheck may ever finish.
 - A range that was given up on stays so, until a retry or a verification takes it up.
 
-If you've applied repairs, call `verify_again` **before** you make the delay longer. A range that's
-left with no wrong row isn't mismatched, so a later verification wouldn't take it up.
+If you've applied repairs, you can call `verify_again` before or after you make the delay longer, so
+long as you answer no request in between. It also takes up a range whose findings were taken back.
 
 ## Repairing the target
 
@@ -144,8 +144,8 @@ That only guards the target. **The source may have changed since it was read,** 
 old fields, put back a row that has been deleted, or delete one that has been added. Only verifying
 again can show that.
 
-`verify_again` leaves the other ranges alone, and refuses replies to the mismatched ones' earlier
-requests. If your workers can outlive a crash, save just after it, so that this holds after a resume
+`verify_again` leaves the other ranges alone, and refuses replies to earlier requests about those that it
+takes up. If your workers can outlive a crash, save just after it, so that this holds after a resume
 too. A wrong row stays wrong until new replies show otherwise:
 
 - If the stores agree on it, it's mended, and isn't counted as caught up. The printed report then has

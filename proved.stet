@@ -152,7 +152,7 @@ fn make(
   edit check: Check,
   call: Call,
   key: RowKey,
-  was_wrong: Bool,
+  was_wrong: ProofOnly<Bool>,
   log: [Exchange],
 ) -> ProofOnly<Bool> {
   claim succeeds
@@ -189,56 +189,56 @@ pub fn only_new_replies_clear_a_key(
   key: RowKey,
   log: [Exchange],
 ) -> ProofOnly<Bool> {
-  require before.status_of(key) is :mismatched
-
+  proved require before.would_verify(key)
   claim succeeds and result
 
-  was_wrong = before.report().findings.any(finding => finding.key == key)
+  spec was_wrong = before.has_blamed(key)
   var check = copy before
   check.verify_again()
   spec var is_all_logged = true
   for call in calls {
     invariant if is_all_logged { check.is_judged_by(key, was_wrong, log) }
 
-    is_in_log = make(edit check, call, key, was_wrong, log)
+    is_in_log = make(edit check, call, key, proof_only(was_wrong), log)
     spec is_all_logged = is_all_logged and is_in_log
   }
 
-  is_cleared = check.status_of(key) is :matched or was_wrong and check.report().mended.has(key)
+  is_mended = check.report().mended.has(key)
+  spec is_cleared = check.status_of(key) is :matched or was_wrong and is_mended
   proof_only(if is_cleared and is_all_logged { was_seen_to_agree(key, log) })
 }
 
 // Nor can those replies be to an earlier request, which stays refused whatever happens next.
-// Returns the check after all the calls, or none if the verification left the key's range alone.
 pub fn earlier_requests_stay_refused(
   before: Check,
   key: RowKey,
   calls_before: [Call],
   calls_after: [Call],
-) -> Check? {
-  claim succeeds
-  claim if succeeds and result is some(after) {
-    every request: Request {
-      if request.is_about(key) and before.awaits(request) { not after.awaits(request) }
-    }
-  }
+) -> ProofOnly<Bool> {
+  claim succeeds and result
 
   var check = copy before
   for call in calls_before {
     invariant check.round_of(key) >= before.round_of(key)
 
-    _ = make(edit check, call, key, false, [])
+    _ = make(edit check, call, key, proof_only(false), [])
   }
 
-  if check.status_of(key) is not :mismatched { return none }
+  spec is_taken_up = check.would_verify(key)
   check.verify_again()
   for call in calls_after {
-    invariant check.round_of(key) > before.round_of(key)
+    invariant if is_taken_up { check.round_of(key) > before.round_of(key) }
 
-    _ = make(edit check, call, key, false, [])
+    _ = make(edit check, call, key, proof_only(false), [])
   }
 
-  check
+  proof_only(
+    every request: Request {
+      if is_taken_up and request.is_about(key) and before.awaits(request) {
+        not check.awaits(request)
+      }
+    }
+  )
 }
 
 // If the stores still hold what the report found, its plan makes every wrong row agree, and changes

@@ -365,14 +365,15 @@ pub fn Check.retry(edit self) {
   }
 }
 
-// Takes up every mismatched range again, to judge all of its keys afresh. A wrong row stays wrong
-// until new replies show otherwise, and replies to these ranges' earlier requests are refused.
+// Takes up every mismatched range again, to judge all of its keys afresh, and any range with a row
+// whose finding was taken back and hasn't been judged since. A wrong row stays wrong until new
+// replies show otherwise, and replies to these ranges' earlier requests are refused.
 pub fn Check.verify_again(edit self) {
   claim every key: RowKey { @status_of(key) == (old self).status_of(key) }
   claim every finding: Finding { @has_found(finding) == (old self).has_found(finding) }
   claim every key: RowKey { @suspects(key) == (old self).suspects(key) }
   claim every index, segment in old @segments.values {
-    if segment.status() is :mismatched {
+    if segment.can_be_verified() {
       @segments.values[index].is_verifying_after(segment)
     } else {
       identical(@segments.values[index], segment)
@@ -384,21 +385,21 @@ pub fn Check.verify_again(edit self) {
   }
 
   claim every key: RowKey {
-    @was_wrong(key) == ((old self).was_wrong(key) or @is_wrong(key))
+    @was_wrong(key) == ((old self).was_wrong(key) or (old self).has_blamed(key))
   }
 
   claim every key: RowKey {
-    @round_of(key) == (old self).round_of(key) + if @status_of(key) is :mismatched { 1 } else { 0 }
+    @round_of(key) == (old self).round_of(key) + if (old self).would_verify(key) { 1 } else { 0 }
   }
 
   claim every key: RowKey {
-    if @status_of(key) is :mismatched { @replies_left(key) == most_replies_for_a_key(@options) }
+    if (old self).would_verify(key) { @replies_left(key) == most_replies_for_a_key(@options) }
   }
 
-  // What happens next to a mismatched range's keys owes nothing to the replies so far.
+  // What happens next to those ranges' keys owes nothing to the replies so far.
   claim every key: RowKey {
     every log: List<Exchange> {
-      if @status_of(key) is :mismatched { @is_judged_by(key, (old self).is_wrong(key), log) }
+      if (old self).would_verify(key) { @is_judged_by(key, (old self).has_blamed(key), log) }
     }
   }
 
@@ -413,14 +414,14 @@ pub fn Check.verify_again(edit self) {
   for index in 0..@segments.values.size {
     invariant @segments.values.size == (old @segments).values.size
     invariant every at, earlier in old @segments.values {
-      if at < index and earlier.status() is :mismatched {
+      if at < index and earlier.can_be_verified() {
         @segments.values[at].is_verifying_after(earlier)
       } else {
         identical(@segments.values[at], earlier)
       }
     }
 
-    if @segments.values[index].status() is not :mismatched { continue }
+    if not @segments.values[index].can_be_verified() { continue }
     var segment = @segments.values[index]
     segment.verify_again()
     @segments.set(index, segment)
@@ -443,6 +444,12 @@ pub fn Check.set_delay(edit self, delay: Delay) {
 
   claim delay == old @options.delay or every index, segment in old @segments.values {
     @segments.values[index].carries_on_from(segment, delay)
+  }
+
+  // A verification takes up the same ranges as before, and can mend the same rows.
+  claim every key: RowKey {
+    @would_verify(key) == (old self).would_verify(key)
+      and @has_blamed(key) == (old self).has_blamed(key)
   }
 
   // A matched range stays so, and nothing is asked about it.
@@ -633,7 +640,21 @@ pub spec fn Check.is_wrong(self, key: RowKey) -> Bool {
   }
 }
 
-// Whether the key was wrong at some call of `verify_again`.
+// Whether the key is wrong, or its finding was taken back and it hasn't been judged since.
+pub spec fn Check.has_blamed(self, key: RowKey) -> Bool {
+  claim if @is_wrong(key) { result }
+
+  @segments.value_at(key).has_blamed(key)
+}
+
+// Whether `verify_again` would take up the key's range.
+pub spec fn Check.would_verify(self, key: RowKey) -> Bool {
+  claim if @status_of(key) is :mismatched or @has_blamed(key) { result }
+
+  @segments.value_at(key).can_be_verified()
+}
+
+// Whether the key was blamed at some call of `verify_again`.
 pub spec fn Check.was_wrong(self, key: RowKey) -> Bool {
   @segments.value_at(key).once_wrong.has(key)
 }

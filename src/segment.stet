@@ -73,7 +73,7 @@ pub type Segment {
   // Whether the findings and suspects are from before the caller asked to verify again. They stand
   // until the survey has judged every key afresh.
   pub readonly is_verifying: Bool = false,
-  // Every key that was wrong when the caller asked to verify again.
+  // Every key that was wrong or had been taken back when the caller asked to verify again.
   pub readonly once_wrong: Set<RowKey> = Set(),
   // Whether the source had rows and the target none, at the last look at the range or at an earlier
   // one of a survey that's still under way.
@@ -105,6 +105,11 @@ pub fn Segment.is_finished(self) -> Bool {
   claim result == not (@needs(:source) or @needs(:target))
 
   @stage is :settled | :given_up
+}
+
+// Whether it has a wrong row, or one whose finding was taken back and that has yet to be judged.
+pub fn Segment.can_be_verified(self) -> Bool {
+  not @findings.is_empty() or @suspects.any(suspect => suspect.is_taken_back)
 }
 
 pub fn Segment.repeated_keys(self) -> List<RowKey> {
@@ -277,7 +282,7 @@ pub fn Segment.accept(edit self, take exchange: Exchange, options: Options) -> L
         a_new_finding_was_shown_wrong(old self, finding, old exchange, log, range, options)
       }
 
-      prove if @has_compared_rows() or @is_verifying or not @findings.is_empty() {
+      prove if @has_compared_rows() or @is_verifying or @can_be_verified() {
         every key: RowKey {
           if range.has(key) { @has_doubt_about(key) or was_seen_to_agree(key, log) }
         }
@@ -431,7 +436,7 @@ pub fn Segment.verify_again(edit self) {
   claim every log: List<Exchange> {
     every range: KeyRange {
       every options: Options {
-        if (old self).rests_on(log, range, options) and not @findings.is_empty() {
+        if (old self).rests_on(log, range, options) and @can_be_verified() {
           @rests_on(log, range, options)
         }
       }
@@ -441,6 +446,7 @@ pub fn Segment.verify_again(edit self) {
   @plan_survey(none)
   @is_verifying = true
   @once_wrong.extend(@findings.map(finding => finding.key))
+  @once_wrong.extend(@suspects.filter(suspect => suspect.is_taken_back).map(suspect => suspect.key))
   @retries += 1
   @rechecks = 0
 }
@@ -924,8 +930,7 @@ internal spec fn Segment.is_verifying_after(self, before: Segment) -> Bool {
     and identical(@findings, before.findings)
     and identical(@suspects, before.suspects)
     and every key: RowKey {
-      @once_wrong.has(key)
-        == (before.once_wrong.has(key) or any finding in @findings { finding.key == key })
+      @once_wrong.has(key) == (before.once_wrong.has(key) or @has_blamed(key))
     }
 }
 
@@ -937,6 +942,8 @@ internal spec fn Segment.keeps_to(self, delay: Delay, before: Segment) -> Bool {
       == (includes(before.findings, finding) and finding.outlasted(delay))
   })
     and (every key: RowKey { @has_doubt_about(key) == before.has_doubt_about(key) })
+    and (every key: RowKey { @has_blamed(key) == before.has_blamed(key) })
+    and @can_be_verified() == before.can_be_verified()
     and @is_verifying == before.is_verifying
     and @retries >= before.retries
     and identical(@once_wrong, before.once_wrong)
@@ -1001,6 +1008,12 @@ internal spec fn Segment.can_be_cut(self) -> Bool {
 
 internal spec fn Segment.has_doubt_about(self, key: RowKey) -> Bool {
   is_listed(key, @suspects, @findings)
+}
+
+// Whether the key is wrong, or its finding was taken back and it hasn't been judged since.
+internal spec fn Segment.has_blamed(self, key: RowKey) -> Bool {
+  (any finding in @findings { finding.key == key })
+    or any suspect in @suspects { suspect.key == key and suspect.is_taken_back }
 }
 
 spec fn is_listed(key: RowKey, suspects: [Suspect], findings: [Finding]) -> Bool {

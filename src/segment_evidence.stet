@@ -13,9 +13,7 @@ internal spec fn Segment.rests_on(
     and (every finding in @findings {
       range.has(finding.key) and was_shown_wrong(finding, options.delay, log)
     })
-    and if @has_compared_rows() or @is_verifying or not @findings.is_empty() {
-      @accounts_for(range, log)
-    }
+    and if @has_compared_rows() or @is_verifying or @can_be_verified() { @accounts_for(range, log) }
 }
 
 internal spec fn Segment.stage_rests_on(

@@ -44,6 +44,8 @@ pub type Suspect {
   pub readonly is_repeated: Bool = false,
   // A reading by key has since shown other rows, so the next whole one starts the delay again.
   has_changed: Bool = false,
+  // The row was wrong until a longer delay took that back, and hasn't been judged since.
+  pub readonly is_taken_back: Bool = false,
 }
   claim @is_repeated or differ(@source, @target)
 
@@ -134,6 +136,7 @@ internal spec fn Suspect.is_from(self, other: Suspect) -> Bool {
     and identical(@target, other.target)
     and @seen == other.seen
     and @is_repeated == other.is_repeated
+    and @is_taken_back == other.is_taken_back
 }
 
 // A store returns at least one row by key if it has any, so only an empty reply shows an absence.
@@ -176,7 +179,7 @@ internal fn Finding.is_too_soon_for(self, delay: Delay) -> Bool {
 
 // The suspect that this finding began as, for when it has to wait out a longer delay.
 internal fn Finding.as_suspect(self) -> Suspect {
-  Suspect { key: @key, source: @source, target: @target, seen: @first_seen }
+  Suspect { key: @key, source: @source, target: @target, seen: @first_seen, is_taken_back: true }
 }
 
 // Whether this finding is the suspect's disagreement, seen again in a later reading.

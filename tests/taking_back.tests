@@ -31,6 +31,17 @@ test "a careless repair is found out, though the delay is made longer too" {
   expect bench.now == second(160) + 1us
 }
 
+test "a verification takes up a row that was taken back, until a recheck has judged it" {
+  var bench = done_at(100)
+  bench.target.put(noted(3, "row", version: "2"))
+  bench.check.set_delay(60s)
+  replies = each(0..=6)
+  for _ in 0..replies { bench.answer(bench.requests()[0]) }
+  saved = bench.check.save()
+  bench.check.verify_again()
+  expect (bench.check.save() == saved) == (replies == 6)
+}
+
 const key_count = 12
 
 // A check of two tables, which is stopped at some point. `rows` has the target's rows for each key.
