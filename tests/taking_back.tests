@@ -42,6 +42,28 @@ test "a verification takes up a row that was taken back, until a recheck has jud
   expect (bench.check.save() == saved) == (replies == 6)
 }
 
+test "a row that a verification finds just as it was waits from its first reading" {
+  (seconds, due) = each((100, second(100)), (20, second(60) + 1us))
+  var bench = done_at(seconds)
+  lengthen_and_verify(edit bench.check, is_delay_first: each(true, false))
+  expect bench.finish().altered() == [id(3)] and bench.now == due
+}
+
+test "it's wrong again at once if that's over, though a neighbor has a whole delay to wait" {
+  var bench = done_at(100)
+  bench.target.put(noted(4, "row", version: "2"))
+  lengthen_and_verify(edit bench.check, is_delay_first: each(true, false))
+  bench.answer_until_idle()
+  expect bench.check.report().altered() == [id(3)] and bench.check.report().undecided == [id(4)]
+}
+
+test "if it differs in another way, even by a version, it gets the whole delay" {
+  var bench = done_at(100)
+  bench.target.put(noted(3, "row", version: "2"))
+  lengthen_and_verify(edit bench.check, is_delay_first: each(true, false))
+  expect bench.finish().altered() == [id(3)] and bench.now == second(160) + 1us
+}
+
 const key_count = 12
 
 // A check of two tables, which is stopped at some point. `rows` has the target's rows for each key.
