@@ -165,3 +165,25 @@ test "a longer delay and a verification lead to one report in either order, what
     report.mended.has(key) or report.undecided.has(key) or wrong_keys(report).has(key)
   })
 }
+
+test "a wrong row that doesn't change keeps its first reading, whatever calls follow" (seed: u64) {
+  var world = World(seed)
+  unchanged = world.check.report().findings.filter(finding => {
+    world.run(:target, :rows_by_key(Set.of([finding.key])))
+      == :rows([finding.target].filter_map(row => row))
+  })
+
+  for _ in 0..100 {
+    match world.rng.below(12) {
+      0 => world.check.verify_again()
+      1 => world.check.set_delay(world.rng.below(200) * 1s)
+      2 => world.now += 10s
+      else => _ = world.step()
+    }
+
+    findings = world.check.report().findings
+    expect unchanged.all(
+      was => findings.all(now => now.key != was.key or now.first_seen == was.first_seen)
+    )
+  }
+}
