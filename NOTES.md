@@ -72,7 +72,9 @@ None.
 - Verifying again also takes up a range with a row whose finding was taken back and hasn't been judged
   since. A recheck has judged it once it finds it agreeing, wrong, repeated or differing in a new way.
 - Verifying again gives each range that it takes up a new `max_depth` and `max_rechecks`. A row there that
-  was under suspicion stays undecided, and its delay starts again from the new reading.
+  was under suspicion stays undecided, and its delay starts again from the new reading. But one whose
+  finding was taken back still waits from its first reading, if every reading since has found it just
+  as it was. If that wait is over, the verification's own reading calls it wrong.
 - If a range is split while it's verified again, a piece with no wrong row is unchecked until it has
   been judged. A range whose wrong rows it has all found changed is unchecked too. It takes a
   retry, and not another verification, to take up either if it's given up on.

@@ -150,7 +150,8 @@ too. A wrong row stays wrong until new replies show otherwise:
 
 - If the stores agree on it, it's mended, and isn't counted as caught up. The printed report then has
   a line such as `mended: 3 (2, 5, 12)`.
-- If both hold just what they held, it stays wrong, with no new wait.
+- If both hold just what they held, it stays wrong, with no new wait. If a longer delay has taken its
+  finding back, it still waits from its first reading.
 - If it differs in another way, even by a version, it's undecided and out of the plan, and gets the
   whole delay like any other row. So does a neighbor that a repair damaged. A key that's now repeated
   stays undecided.

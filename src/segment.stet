@@ -712,28 +712,21 @@ fn Segment.compare_rows(edit self, reading: Reading, options: Options) {
   }
 
   is_target_empty = reading.target.is_empty() and not reading.source.is_empty()
-  if @has_compared_rows() {
-    @judge_suspects(reading, options)
-    if is_target_empty or @found_target_empty { @add_suspects(reading) }
-  } else {
-    @judge_afresh(reading)
-  }
-
+  is_afresh = not @has_compared_rows()
+  if is_afresh { @start_afresh(reading) }
+  @judge_suspects(reading, options)
+  if is_afresh or is_target_empty or @found_target_empty { @add_suspects(reading) }
   @found_target_empty = is_target_empty
   @plan_recheck(options)
 }
 
-// Makes a suspect of each row that differs, unless it's already wrong in just that way.
-fn Segment.judge_afresh(edit self, reading: Reading) {
+// Forgets what this reading is to judge anew. A row that still differs gets a whole delay from it,
+// unless it was found wrong before and is just as it was.
+fn Segment.start_afresh(edit self, reading: Reading) {
   proved require @stage is :reading_source(_)
-  claim every suspect in @suspects { reading.shows(suspect) and suspect.seen == reading.ended }
-  claim every key: RowKey { @has_doubt_about(key) or reading.agrees_on(key) }
 
-  agreed = @suspects.count(suspect => reading.agrees_on(suspect.key) and @was_never_wrong(suspect))
-  @caught_up += agreed
   @end_verification(finding => reading.upholds(finding))
-  @suspects.clear()
-  @add_suspects(reading)
+  @suspects.retain(suspect => suspect.is_taken_back or reading.agrees_on(suspect.key))
   @is_crowded = false
 }
 
