@@ -177,7 +177,7 @@ fn draw_rows(edit rng: random.Rng, number: Int) -> List<Row> {
   }
 }
 
-fn World.new(seed: u64) -> World {
+fn World.new(seed: u64, may_give_up: Bool = true) -> World {
   var rng = random.new(seed)
   check = Check(Options {
     delay: 5s,
@@ -195,7 +195,7 @@ fn World.new(seed: u64) -> World {
       (1, _) => world.check.retry()
       (2, _) => world.check.set_delay(world.rng.below(10) * 1s)
       (3, _) => world.change_target()
-      (4, :ask(requests)) => world.check.give_up(requests[0])
+      (4, :ask(requests)) if may_give_up => world.check.give_up(requests[0])
       else => _ = world.step()
     }
   }
@@ -284,4 +284,34 @@ test "a wrong row that doesn't change keeps its first reading, whatever calls fo
       was => findings.all(now => now.key != was.key or now.first_seen == was.first_seen)
     )
   }
+}
+
+test "unless the caller gives up, each row that's taken back is read again before the check is done" (
+  seed: u64,
+) {
+  var world = World(seed, may_give_up: false)
+  if world.rng.below(2) == 0 {
+    world.change_target()
+    world.check.verify_again()
+    for _ in 0..world.rng.below(100) { _ = world.step() }
+  }
+
+  var unread = wrong_keys(world.check.report())
+  world.check.set_delay(1h)
+  expect world.check.report().findings.is_empty()
+  if world.rng.below(4) == 0 { world.check.verify_again() }
+  world.check = Check.resume(world.check.save())
+  loop {
+    if world.check.next(world.now, limit: 1) is :ask([request])
+        and request.side is :source
+        and request.query is :rows(_, _) | :rows_by_key(_) {
+      unread.retain(key => not request.query.covers(key))
+    }
+
+    if not world.step() { break }
+  }
+
+  // Summaries are enough to show that a row agrees, or that it has too many copies to read.
+  report = world.check.report()
+  expect unread.all(key => world.check.status_of(key) is :matched or report.repeated.has(key))
 }
