@@ -26,6 +26,8 @@ None.
     had none.
 15. With no replies between them, the order of a longer delay and a verification makes no difference
     to the report that the check ends with.
+16. A finding that's taken back is looked at again before the check is done, unless the caller gives
+    up on its range.
 
 ## Other rules
 - The delay runs from the end of one reading to the start of the next, and has to be exceeded. A
@@ -35,8 +37,11 @@ None.
   if it began late enough for the new delay. Any other starts again, and its requests are refused. So
   may that of a key with too many copies to read.
 - A wrong row whose two readings weren't more than the new delay apart is undecided again, and waits
-  from the first of them. Its range gets a new `max_rechecks`, unless it was given up on, and then it
-  stays so. Shortening the delay again doesn't make the row wrong without a recheck.
+  from the first of them. It's rechecked with its range's other suspects, once they're all due. The
+  range gets a new `max_rechecks`, even if the check had stopped there by itself, but one that the
+  caller gave up on stays so. Shortening the delay again doesn't make the row wrong without a recheck.
+- If a verification runs out of `max_depth` before it has read such a row, the row is rechecked by
+  key, and the verification then has one more try. That uses up a recheck.
 - If that leaves a range with more than twice `row_limit` rows under suspicion, as only an empty
   target's rechecks can, they aren't asked for by key. The whole range is judged afresh when it's due.
 - A row with no version may be called wrong, though it only changes and changes back.
@@ -98,4 +103,6 @@ None.
   just after verifying again.
 - If an earlier release's save has a range matched though its last counts showed an empty target,
   it's unchecked when it's resumed, and is looked at again.
+- An earlier release's save doesn't say why a range stopped, so each counts as given up on. Nor does
+  it say which undecided rows had a finding taken back, so they count as any other.
 - A save doesn't record which stores it's about, so the caller has to resume it on the same two.

@@ -96,7 +96,8 @@ and carry on with the loop. No matched range is read again, and no recheck is us
   again, and counts as caught up if it then agrees.
 - Requests that you've taken are still accepted, but a recheck's may be `:not_needed`. So if you set
   a different delay between every `next` and its `answer`, no recheck may ever finish.
-- A range that was given up on stays so, until a retry or a verification takes it up.
+- Such a row is read again when it's due, even where the check had stopped by itself. Only a range
+  that you gave up on stays so, until a retry or a verification takes it up.
 
 If you've applied repairs, you can call `verify_again` before or after you make the delay longer, so
 long as you answer no request in between. It also takes up a range whose findings were taken back.

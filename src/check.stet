@@ -140,11 +140,11 @@ pub fn Check.answer(edit self, request: Request, take reply: Reply, now: Moment)
   claim succeeds == ((old self).awaits(request) and (old reply).fits(request.query))
   claim if fails { identical(self, old self) }
   claim every finding: Finding {
-    if (old self).has_found(finding) { @has_found(finding) or (old self).is_verifying(finding) }
+    if (old self).has_found(finding) { @has_found(finding) or (old self).is_verifying(finding.key) }
   }
 
-  claim every finding: Finding {
-    if @is_verifying(finding) { (old self).is_verifying(finding) }
+  claim every key: RowKey {
+    if @is_verifying(key) { (old self).is_verifying(key) }
   }
 
   claim if succeeds {
@@ -197,7 +197,7 @@ pub fn Check.answer(edit self, request: Request, take reply: Reply, now: Moment)
   for cut in cuts.sorted() {
     invariant @options == uncut.options
     invariant every finding: Finding { @has_found(finding) == uncut.has_found(finding) }
-    invariant every finding: Finding { @is_verifying(finding) == uncut.is_verifying(finding) }
+    invariant every key: RowKey { @is_verifying(key) == uncut.is_verifying(key) }
     invariant every key: RowKey { @replies_left(key) <= uncut.replies_left(key) }
     invariant every key: RowKey {
       if uncut.can_be_cut_at(key) { @can_be_cut_at(key) }
@@ -240,7 +240,7 @@ pub fn Check.give_up(edit self, request: Request) fails Refusal {
   claim if fails { identical(self, old self) }
   claim every key: RowKey { @status_of(key) == (old self).status_of(key) }
   claim every finding: Finding { @has_found(finding) == (old self).has_found(finding) }
-  claim every finding: Finding { @is_verifying(finding) == (old self).is_verifying(finding) }
+  claim every key: RowKey { @is_verifying(key) == (old self).is_verifying(key) }
   claim every key: RowKey { @suspects(key) == (old self).suspects(key) }
 
   // Nothing more is asked or accepted about this range, and the others carry on as they were.
@@ -292,7 +292,7 @@ fn Check.cut_at(edit self, cut: RowKey) {
   proved require @can_be_cut_at(cut)
   claim @options == old @options
   claim every finding: Finding { @has_found(finding) == (old self).has_found(finding) }
-  claim every finding: Finding { @is_verifying(finding) == (old self).is_verifying(finding) }
+  claim every key: RowKey { @is_verifying(key) == (old self).is_verifying(key) }
   claim every key: RowKey { @replies_left(key) <= (old self).replies_left(key) }
   claim every key: RowKey {
     if (old self).can_be_cut_at(key) { @can_be_cut_at(key) }
@@ -341,9 +341,9 @@ fn Bookmark.moved_on(self, segments: [Segment], answered: Size, now: Moment) -> 
 // Gives another round to the rows and ranges that kept changing or were given up on, for when the
 // writes have died down or a store has been mended.
 pub fn Check.retry(edit self) {
-  claim every segment in @segments.values { segment.stage is not :given_up }
+  claim every segment in @segments.values { not segment.has_stopped() }
   claim every finding: Finding { @has_found(finding) == (old self).has_found(finding) }
-  claim every finding: Finding { @is_verifying(finding) == (old self).is_verifying(finding) }
+  claim every key: RowKey { @is_verifying(key) == (old self).is_verifying(key) }
   claim every key: RowKey { @status_of(key) == (old self).status_of(key) }
   claim every log: List<Exchange> {
     if (old self).rests_on(log) { @rests_on(log) }
@@ -440,6 +440,13 @@ pub fn Check.set_delay(edit self, delay: Delay) {
 
   claim every key: RowKey {
     (@is_wrong(key) or @suspects(key)) == ((old self).is_wrong(key) or (old self).suspects(key))
+  }
+
+  // A finding that's taken back leaves work to do on its key, unless the caller gave up there.
+  claim every finding: Finding {
+    if (old self).has_found(finding) and not @has_found(finding) {
+      @replies_left(finding.key) > 0 or (old self).was_given_up_on(finding.key)
+    }
   }
 
   claim delay == old @options.delay or every index, segment in old @segments.values {
@@ -671,9 +678,11 @@ pub spec fn Check.has_found(self, finding: Finding) -> Bool {
   any segment in @segments.values { includes(segment.findings, finding) }
 }
 
-// Whether the caller has asked to verify this finding again, and no replies have judged it yet.
-pub spec fn Check.is_verifying(self, finding: Finding) -> Bool {
-  any segment in @segments.values { segment.is_verifying and includes(segment.findings, finding) }
+// Whether the caller has asked to verify the key's range again, and no replies have judged it yet.
+pub spec fn Check.is_verifying(self, key: RowKey) -> Bool { @segments.value_at(key).is_verifying }
+
+pub spec fn Check.was_given_up_on(self, key: RowKey) -> Bool {
+  @segments.value_at(key).stage is :given_up
 }
 
 pub spec fn Check.suspects(self, key: RowKey) -> Bool {

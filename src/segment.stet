@@ -33,7 +33,9 @@ pub type Stage =
   // Every row in the range has either agreed or been found wrong.
   | settled
   // The range or its rows kept changing, or its replies kept falling short or repeating a key, for
-  // as long as the options allow. Or the caller gave up on one of its requests.
+  // as long as the options allow.
+  | ran_out
+  // The caller gave up on one of its requests. Earlier releases also saved this for `ran_out`.
   | given_up
   // The range couldn't be split, since a sample of it had only its first key.
   | searching(Search)
@@ -86,7 +88,7 @@ pub type Segment {
       }
   claim @suspects.is_empty() or @stage is not :settled
   claim not (@is_crowded and @stage is :rereading_target(_) | :rereading_source(_))
-  claim not (@is_verifying and @stage is :rereading_target(_) | :rereading_source(_) | :settled)
+  claim not (@is_verifying and @stage is :settled)
 
 pub Segment is Bytes {
   is_saved = true
@@ -104,13 +106,15 @@ pub fn Segment.status(self) -> Status {
 pub fn Segment.is_finished(self) -> Bool {
   claim result == not (@needs(:source) or @needs(:target))
 
-  @stage is :settled | :given_up
+  @stage is :settled | :ran_out | :given_up
 }
 
-// Whether it has a wrong row, or one whose finding was taken back and that has yet to be judged.
-pub fn Segment.can_be_verified(self) -> Bool {
-  not @findings.is_empty() or @suspects.any(suspect => suspect.is_taken_back)
-}
+pub fn Segment.has_stopped(self) -> Bool { @stage is :ran_out | :given_up }
+
+pub fn Segment.can_be_verified(self) -> Bool { not @findings.is_empty() or @has_taken_back() }
+
+// Whether it has a row whose finding was taken back, and that has yet to be judged.
+fn Segment.has_taken_back(self) -> Bool { @suspects.any(suspect => suspect.is_taken_back) }
 
 pub fn Segment.repeated_keys(self) -> List<RowKey> {
   @suspects.filter(suspect => suspect.is_repeated).map(suspect => suspect.key)
@@ -145,7 +149,7 @@ pub fn Segment.query(self, side: Side, range: KeyRange, options: Options) -> Que
     :reading_target | :reading_source(_) => :rows(range, options.row_limit + 1)
     :rereading_target(_) | :rereading_source(_) =>
       :rows_by_key(Set.of(@suspects.map(suspect => suspect.key)))
-    :settled | :given_up => none
+    :settled | :ran_out | :given_up => none
   }
 }
 
@@ -156,7 +160,7 @@ pub fn Segment.needs(self, side: Side) -> Bool {
     :searching(search) => side == search.side
     :reading_target | :rereading_target(_) => side is :target
     :reading_source(_) | :rereading_source(_) => side is :source
-    :settled | :given_up => false
+    :settled | :ran_out | :given_up => false
   }
 }
 
@@ -166,7 +170,7 @@ pub fn Segment.not_before(self) -> Moment? {
     :rereading_target(due) => due
     :reading_source(target) | :rereading_source(target) => target.ended
     :summarizing(_) | :splitting(_, _) | :searching(_) | :reading_target => @survey_due
-    :settled | :given_up => none
+    :settled | :ran_out | :given_up => none
   }
 }
 
@@ -201,7 +205,10 @@ pub fn Segment.accept(edit self, take exchange: Exchange, options: Options) -> L
   }
 
   // Only a verification takes a finding back, and only if its replies show something else.
-  claim if @is_verifying { old @is_verifying and identical(@findings, old @findings) }
+  claim if @is_verifying {
+    old @is_verifying and every finding in old @findings { includes(@findings, finding) }
+  }
+
   claim every finding in old @findings {
     includes(@findings, finding)
       or old @is_verifying and (old self).is_shown_outdated_by(finding, old exchange, options)
@@ -242,6 +249,7 @@ pub fn Segment.accept(edit self, take exchange: Exchange, options: Options) -> L
 
   claim if succeeds { @stage_follows_from(old self, old exchange, options) }
 
+  claim if succeeds { @stage is not :given_up }
   claim @retries == old @retries and identical(@once_wrong, old @once_wrong)
   claim every log: List<Exchange> {
     every range: KeyRange {
@@ -340,7 +348,7 @@ pub fn Segment.accept(edit self, take exchange: Exchange, options: Options) -> L
       Reading { ..target.followed_by(reply.into_rows(query), ended), is_by_key: true },
       options,
     )
-    :settled | :given_up => panic("a finished segment needs neither side")
+    :settled | :ran_out | :given_up => panic("a finished segment needs neither side")
   }
 
   []
@@ -402,24 +410,26 @@ fn Segment.piece(self, range: KeyRange, caught_up: Size) -> Segment {
 
 // Whether every key in the range has been seen to agree, apart from the suspects and the findings.
 fn Segment.has_compared_rows(self) -> Bool {
-  @stage is :rereading_target(_) | :rereading_source(_) | :settled
-    or not (@suspects.is_empty() or @is_crowded or @is_verifying)
+  if @is_verifying { return false }
+  @is_reading_by_key() or @stage is :settled or not (@suspects.is_empty() or @is_crowded)
 }
+
+fn Segment.is_reading_by_key(self) -> Bool { @stage is :rereading_target(_) | :rereading_source(_) }
 
 // Stops the work, and keeps the suspects and the findings.
 pub fn Segment.give_up(edit self) { @stage = :given_up }
 
-// Takes the work up again if it was given up on.
+// Takes the work up again if it has stopped.
 pub fn Segment.retry(edit self, options: Options) {
   claim identical(@findings, old @findings) and @status() == (old self).status()
-  claim @stage is not :given_up and @is_verifying == old @is_verifying
+  claim not @has_stopped() and @is_verifying == old @is_verifying
   claim every log: List<Exchange> {
     every range: KeyRange {
       if (old self).rests_on(log, range, options) { @rests_on(log, range, options) }
     }
   }
 
-  if @stage is not :given_up { return }
+  if not @has_stopped() { return }
   @retries += 1
   @depth = 0
   @rechecks = 0
@@ -505,6 +515,7 @@ fn Segment.reopen_findings(edit self, delay: Delay, row_limit: RowLimit) {
       or any finding in old @findings { finding.began_as(suspect) }
   }
 
+  is_surveyed = @is_verifying and not (@is_reading_by_key() or @has_stopped())
   too_soon = @findings.filter(finding => finding.is_too_soon_for(delay))
   var suspects = @suspects + too_soon.map(finding => finding.as_suspect())
   suspects.sort_with((a, b) => a.key < b.key)
@@ -514,16 +525,19 @@ fn Segment.reopen_findings(edit self, delay: Delay, row_limit: RowLimit) {
 
   // Rechecks of an empty target can find more wrong rows than one reading has room for.
   if @suspects.size.ceil_div(2) > row_limit { @is_crowded = true }
-  if @is_verifying or @stage is :given_up { return }
+  if @stage is :given_up { return }
+
+  // A verification's survey will read these rows, or else recheck them when it runs out.
+  @rechecks = 0
+  if is_surveyed { return }
 
   @retries += 1
-  @rechecks = 0
   @recheck_at(due)
 }
 
 // Whether the work that's planned or under way is a recheck of the suspects.
 fn Segment.is_rechecking(self) -> Bool {
-  not (@suspects.is_empty() or @is_verifying or @stage is :given_up)
+  not (@suspects.is_empty() or @has_stopped()) and (@is_reading_by_key() or not @is_verifying)
 }
 
 // Whether the recheck is under way, and began late enough for this delay. A suspect that the
@@ -540,14 +554,12 @@ fn Segment.recheck_began(self) -> Moment? {
     :summarizing(none) if @is_crowded => none
     :summarizing(_) | :splitting(_, _) | :searching(_) | :reading_target | :reading_source(_) =>
       @survey_due
-    :rereading_target(_) | :settled | :given_up => none
+    :rereading_target(_) | :settled | :ran_out | :given_up => none
   }
 }
 
 // Plans the same recheck for another time, and drops whatever it has read.
 fn Segment.move_recheck(edit self, delay: Delay) {
-  proved require not @is_verifying
-
   due = recheck_due(@suspects, delay) else return
 
   // With another delay, two rechecks can be due at one time, so that can't tell them apart.
@@ -558,7 +570,7 @@ fn Segment.move_recheck(edit self, delay: Delay) {
   }
 
   // A recheck is counted once it has been read by key, and that now has to be done again.
-  if @stage is not :rereading_target(_) | :rereading_source(_) { @rechecks -= 1 }
+  if not @is_reading_by_key() { @rechecks -= 1 }
   @stage = :rereading_target(due)
 }
 
@@ -610,15 +622,22 @@ fn Segment.compare_summaries(
 
   @found_target_empty = @counted.is_target_empty() or @found_target_empty and @depth > 0
   count = max(summary.count, other.count)
-  @stage = if count <= options.row_limit {
-    :reading_target
+  if count <= options.row_limit {
+    @stage = :reading_target
   } else if @depth < options.max_depth {
-    :splitting(
-      if summary.count > other.count { side } else { other_side },
-      piece_size(count, options),
-    )
+    larger = if summary.count > other.count { side } else { other_side }
+    @stage = :splitting(larger, piece_size(count, options))
   } else {
-    :given_up
+    @run_out_of_depth(options)
+  }
+}
+
+// Stops the work, unless a row whose finding was taken back has yet to be rechecked.
+fn Segment.run_out_of_depth(edit self, options: Options) {
+  if @rechecks == 0 and @has_taken_back() and recheck_due(@suspects, options.delay) is some(due) {
+    @recheck_at(due)
+  } else {
+    @stage = :ran_out
   }
 }
 
@@ -648,7 +667,7 @@ fn Segment.end_search(edit self, search: Search, now: Moment, options: Options) 
 
   // A key that's already wrong stays so, until the caller verifies it again.
   if not @is_verifying and @findings.any(finding => finding.key == search.crowded) {
-    @stage = :given_up
+    @stage = :ran_out
     return []
   }
 
@@ -684,7 +703,7 @@ fn Segment.is_whole(self, side: Side, row_count: Size, options: Options) -> Bool
 fn Segment.start_over(edit self, side: Side, row_count: Size, options: Options) {
   counted = @counted.on(side)
   if @depth >= options.max_depth {
-    @stage = :given_up
+    @run_out_of_depth(options)
   } else if 0 < row_count < counted {
     // If the store returns pages, asking again wouldn't help, but half of the range may fit in one.
     @stage = :splitting(side, counted.ceil_div(2))
@@ -753,12 +772,15 @@ fn Segment.add_suspects(edit self, reading: Reading) {
 fn Segment.recheck(edit self, reading: Reading, options: Options) {
   proved require @stage is :rereading_source(_), reading.is_by_key
   claim @follows_from(old self, reading, options.delay)
-  claim @has_compared_rows() and not @is_verifying
+  claim @has_compared_rows() == (old self).has_compared_rows()
+    and @is_verifying == old @is_verifying
+  claim every finding in old @findings { includes(@findings, finding) }
   claim every range: KeyRange {
     if (old self).lies_in(range) { @lies_in(range) }
   }
 
-  is_enough = @suspects.all(suspect => reading.can_judge(suspect))
+  // A verification still has to read the other keys.
+  is_enough = not @is_verifying and @suspects.all(suspect => reading.can_judge(suspect))
   @judge_suspects(reading, options)
   @rechecks += 1
   if is_enough { @plan_recheck(options) } else { @plan_survey(reading.ended) }
@@ -837,7 +859,7 @@ fn Segment.plan_recheck(edit self, options: Options) {
     return
   }
 
-  if @rechecks >= options.max_rechecks { @stage = :given_up } else { @recheck_at(due) }
+  if @rechecks >= options.max_rechecks { @stage = :ran_out } else { @recheck_at(due) }
 }
 
 fn Segment.recheck_at(edit self, due: Moment) {
@@ -868,7 +890,7 @@ internal spec fn Segment.awaits(self, side: Side, query: Query, asked_at: Moment
     }
     :reading_target | :reading_source(_) => query is :rows(_, _)
     :rereading_target(_) | :rereading_source(_) => query is :rows_by_key(_)
-    :settled | :given_up => false
+    :settled | :ran_out | :given_up => false
   }
 }
 
@@ -892,7 +914,7 @@ internal spec fn Segment.replies_left(self, options: Options) -> Int {
       + if search.side is :target { replies_per_search } else { 0 }
     :rereading_target(_) => max(rechecks, 1) * replies_per_recheck(options)
     :rereading_source(_) => max(rechecks, 1) * replies_per_recheck(options) - 1
-    :settled | :given_up => 0
+    :settled | :ran_out | :given_up => 0
   }
 }
 
@@ -946,6 +968,8 @@ internal spec fn Segment.keeps_to(self, delay: Delay, before: Segment) -> Bool {
 // new delay, and no recheck used up.
 internal spec fn Segment.carries_on_from(self, before: Segment, delay: Delay) -> Bool {
   (@stage is :given_up) == (before.stage is :given_up)
+    and (@stage is :ran_out)
+      == (before.stage is :ran_out and not before.has_found_too_soon_for(delay))
     and (@status() is :matched) == (before.status() is :matched)
     and @rechecks_finished() <= before.rechecks_finished()
     and if @may_recheck() {
@@ -958,9 +982,14 @@ internal spec fn Segment.carries_on_from(self, before: Segment, delay: Delay) ->
     }
 }
 
-// Whether it has rows in doubt, and is neither being verified again nor given up on.
+spec fn Segment.has_found_too_soon_for(self, delay: Delay) -> Bool {
+  any finding in @findings { not finding.outlasted(delay) }
+}
+
+// Whether it has rows in doubt, hasn't stopped, and isn't in a verification's survey.
 internal spec fn Segment.may_recheck(self) -> Bool {
-  not (@suspects.is_empty() or @is_verifying or @stage is :given_up)
+  not (@suspects.is_empty() or @stage is :ran_out | :given_up)
+    and (@stage is :rereading_target(_) | :rereading_source(_) or not @is_verifying)
 }
 
 spec fn Segment.is_about_to_recheck(self) -> Bool {

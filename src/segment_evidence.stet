@@ -36,7 +36,7 @@ internal spec fn Segment.stage_rests_on(
         and logged.query is :rows_by_key(_)
         and every suspect in @suspects { logged.query.covers(suspect.key) }
     }
-    :summarizing(none) | :splitting(_, _) | :searching(_) | :settled | :given_up => true
+    :summarizing(none) | :splitting(_, _) | :searching(_) | :settled | :ran_out | :given_up => true
   }
 }
 
@@ -63,7 +63,7 @@ spec fn Segment.stage_follows_from(
     :rereading_target(_) => not @suspects.is_empty()
     :rereading_source(_) =>
       before.stage is :rereading_target(_) and identical(@suspects, before.suspects)
-    :summarizing(none) | :splitting(_, _) | :searching(_) | :settled | :given_up => true
+    :summarizing(none) | :splitting(_, _) | :searching(_) | :settled | :ran_out | :given_up => true
   }
 }
 
