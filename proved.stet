@@ -209,13 +209,19 @@ pub fn only_new_replies_clear_a_key(
 }
 
 // Nor can those replies be to an earlier request, which stays refused whatever happens next.
+// Returns the check just before the verification, and after all the calls.
 pub fn earlier_requests_stay_refused(
   before: Check,
   key: RowKey,
   calls_before: [Call],
   calls_after: [Call],
-) -> ProofOnly<Bool> {
-  claim succeeds and result
+) -> (Check, Check) {
+  claim succeeds
+  claim if succeeds and result.0.would_verify(key) {
+    every request: Request {
+      if request.is_about(key) and before.awaits(request) { not result.1.awaits(request) }
+    }
+  }
 
   var check = copy before
   for call in calls_before {
@@ -224,21 +230,15 @@ pub fn earlier_requests_stay_refused(
     _ = make(edit check, call, key, proof_only(false), [])
   }
 
-  spec is_taken_up = check.would_verify(key)
+  unverified = copy check
   check.verify_again()
   for call in calls_after {
-    invariant if is_taken_up { check.round_of(key) > before.round_of(key) }
+    invariant if unverified.would_verify(key) { check.round_of(key) > before.round_of(key) }
 
     _ = make(edit check, call, key, proof_only(false), [])
   }
 
-  proof_only(
-    every request: Request {
-      if is_taken_up and request.is_about(key) and before.awaits(request) {
-        not check.awaits(request)
-      }
-    }
-  )
+  (unverified, check)
 }
 
 // If the stores still hold what the report found, its plan makes every wrong row agree, and changes

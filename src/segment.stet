@@ -461,7 +461,7 @@ pub fn Segment.verify_again(edit self) {
   @rechecks = 0
 }
 
-// Has the suspects wait for a new delay. A first survey and a verification don't depend on it.
+// Has the suspects wait for a new delay. A first survey doesn't depend on it, nor a verification's.
 pub fn Segment.set_delay(edit self, delay: Delay, row_limit: RowLimit) {
   claim @keeps_to(delay, old self) and @carries_on_from(old self, delay)
   claim every options: Options {
@@ -507,37 +507,50 @@ pub fn Segment.set_delay(edit self, delay: Delay, row_limit: RowLimit) {
   }
 }
 
-// A row that hasn't been seen to differ for longer than the delay may only be in transit, so it's a
-// suspect again. Its rechecks came too soon, and aren't counted.
+// Takes back the findings that came too soon, and has them rechecked. Their earlier rechecks aren't
+// counted.
 fn Segment.reopen_findings(edit self, delay: Delay, row_limit: RowLimit) {
+  proved require @has_found_too_soon_for(delay)
+
+  // A verification's first survey carries on, since it will read these rows, or else recheck them
+  // when it runs out. Any other work starts again, unless the caller gave up on it.
+  if not @is_starting_to_verify() and @stage is not :given_up { @stage = :ran_out }
+  @take_back_findings(delay)
+
+  // Rechecks of an empty target can find more wrong rows than one reading has room for.
+  if @suspects.size.ceil_div(2) > row_limit { @is_crowded = true }
+  if @stage is :ran_out and recheck_due(@suspects, delay) is some(due) {
+    @retries += 1
+    @rechecks = 0
+    @recheck_at(due)
+  }
+}
+
+// A row that hasn't been seen to differ for longer than the delay may only be in transit, so it's a
+// suspect again.
+fn Segment.take_back_findings(edit self, delay: Delay) {
+  proved require @has_found_too_soon_for(delay), @stage is not :settled
+  claim @keeps_to(delay, old self) and @has_taken_back()
   claim every suspect in @suspects {
     (any earlier in old @suspects { suspect.is_from(earlier) })
       or any finding in old @findings { finding.began_as(suspect) }
   }
 
-  is_surveyed = @is_verifying and not (@is_reading_by_key() or @has_stopped())
   too_soon = @findings.filter(finding => finding.is_too_soon_for(delay))
   var suspects = @suspects + too_soon.map(finding => finding.as_suspect())
   suspects.sort_with((a, b) => a.key < b.key)
-  due = recheck_due(suspects, delay) else return
   @suspects = suspects
   @findings.retain(finding => not finding.is_too_soon_for(delay))
-
-  // Rechecks of an empty target can find more wrong rows than one reading has room for.
-  if @suspects.size.ceil_div(2) > row_limit { @is_crowded = true }
-  if @stage is :given_up { return }
-
-  // A verification's survey will read these rows, or else recheck them when it runs out.
-  @rechecks = 0
-  if is_surveyed { return }
-
-  @retries += 1
-  @recheck_at(due)
 }
 
 // Whether the work that's planned or under way is a recheck of the suspects.
 fn Segment.is_rechecking(self) -> Bool {
-  not (@suspects.is_empty() or @has_stopped()) and (@is_reading_by_key() or not @is_verifying)
+  not (@suspects.is_empty() or @has_stopped() or @is_starting_to_verify())
+}
+
+// Whether a verification's first survey is under way.
+fn Segment.is_starting_to_verify(self) -> Bool {
+  @is_verifying and @rechecks == 0 and not (@is_reading_by_key() or @has_stopped())
 }
 
 // Whether the recheck is under way, and began late enough for this delay. A suspect that the
@@ -599,6 +612,8 @@ fn Segment.compare_summaries(
   summary: Summary,
   options: Options,
 ) {
+  proved require @stage is :summarizing(_)
+
   (other_side, other) = first else {
     @stage = :summarizing((side, summary))
     return
@@ -863,6 +878,8 @@ fn Segment.plan_recheck(edit self, options: Options) {
 }
 
 fn Segment.recheck_at(edit self, due: Moment) {
+  proved require not @suspects.is_empty()
+
   if @is_crowded {
     // Asking by key would fetch every copy.
     @rechecks += 1
@@ -978,7 +995,7 @@ internal spec fn Segment.carries_on_from(self, before: Segment, delay: Delay) ->
       identical(@stage, before.stage)
         and @not_before() == before.not_before()
         and @retries == before.retries
-        and (@is_verifying or @stage is :given_up or identical(self, before))
+        and (@is_starting_to_verify() or @stage is :given_up or identical(self, before))
     }
 }
 
@@ -986,10 +1003,12 @@ spec fn Segment.has_found_too_soon_for(self, delay: Delay) -> Bool {
   any finding in @findings { not finding.outlasted(delay) }
 }
 
-// Whether it has rows in doubt, hasn't stopped, and isn't in a verification's survey.
+// Whether it has rows in doubt, hasn't stopped, and isn't in a verification's first survey.
 internal spec fn Segment.may_recheck(self) -> Bool {
   not (@suspects.is_empty() or @stage is :ran_out | :given_up)
-    and (@stage is :rereading_target(_) | :rereading_source(_) or not @is_verifying)
+    and (@stage is :rereading_target(_) | :rereading_source(_)
+      or not @is_verifying
+      or @rechecks > 0)
 }
 
 spec fn Segment.is_about_to_recheck(self) -> Bool {
