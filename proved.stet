@@ -157,6 +157,7 @@ fn make(
 ) -> ProofOnly<Bool> {
   claim succeeds
   claim check.round_of(key) >= (old check).round_of(key)
+  claim call is :answer(_) or check.found_target_empty(key) == (old check).found_target_empty(key)
   claim if succeeds and result and (old check).is_judged_by(key, was_wrong, log) {
     check.is_judged_by(key, was_wrong, log)
   }
@@ -239,6 +240,32 @@ pub fn earlier_requests_stay_refused(
   }
 
   (unverified, check)
+}
+
+// A key isn't matched if, at the last look at its range, the source had rows there and the target
+// had none.
+pub fn an_empty_target_is_not_matched(
+  before: Check,
+  calls: [Call],
+  key: RowKey,
+) -> ProofOnly<Bool> {
+  claim succeeds and result
+
+  var check = copy before
+  spec var was_empty = false
+  for call in calls {
+    invariant if was_empty { check.found_target_empty(key) }
+
+    if call is :answer(given) {
+      spec is_empty = check.is_target_empty_at(key, given.request, given.reply, given.now)
+      check.answer(given.request, given.reply, given.now) catch _ { continue }
+      spec was_empty = is_empty else was_empty
+    } else {
+      _ = make(edit check, call, key, proof_only(false), [])
+    }
+  }
+
+  proof_only(if was_empty { check.status_of(key) is not :matched })
 }
 
 // If the stores still hold what the report found, its plan makes every wrong row agree, and changes

@@ -168,6 +168,14 @@ pub fn Check.answer(edit self, request: Request, take reply: Reply, now: Moment)
     }
   }
 
+  claim every key: RowKey {
+    if succeeds
+        and ((old self).is_target_empty_at(key, request, old reply, now)
+          else (old self).found_target_empty(key)) {
+      @found_target_empty(key)
+    }
+  }
+
   claim every key: RowKey { @remembers(old self, key) }
   claim every key: RowKey {
     every was_wrong: Bool {
@@ -216,6 +224,7 @@ pub fn Check.answer(edit self, request: Request, take reply: Reply, now: Moment)
       if uncut.rests_on(log) { @rests_on(log) }
     }
 
+    invariant every key: RowKey { @found_target_empty(key) == uncut.found_target_empty(key) }
     invariant every key: RowKey { @remembers(uncut, key) }
     invariant every key: RowKey {
       every was_wrong: Bool {
@@ -258,6 +267,10 @@ pub fn Check.give_up(edit self, request: Request) fails Refusal {
 
   claim every log: List<Exchange> {
     if (old self).rests_on(log) { @rests_on(log) }
+  }
+
+  claim every key: RowKey {
+    @found_target_empty(key) == (old self).found_target_empty(key)
   }
 
   claim every key: RowKey { @remembers(old self, key) }
@@ -312,6 +325,10 @@ fn Check.cut_at(edit self, cut: RowKey) {
     if (old self).rests_on(log) { @rests_on(log) }
   }
 
+  claim every key: RowKey {
+    @found_target_empty(key) == (old self).found_target_empty(key)
+  }
+
   claim every key: RowKey { @remembers(old self, key) }
   claim every key: RowKey {
     every was_wrong: Bool {
@@ -349,6 +366,10 @@ pub fn Check.retry(edit self) {
     if (old self).rests_on(log) { @rests_on(log) }
   }
 
+  claim every key: RowKey {
+    @found_target_empty(key) == (old self).found_target_empty(key)
+  }
+
   claim every key: RowKey { @remembers(old self, key) }
   claim every key: RowKey {
     every was_wrong: Bool {
@@ -382,6 +403,10 @@ pub fn Check.verify_again(edit self) {
 
   claim every log: List<Exchange> {
     if (old self).rests_on(log) { @rests_on(log) }
+  }
+
+  claim every key: RowKey {
+    @found_target_empty(key) == (old self).found_target_empty(key)
   }
 
   claim every key: RowKey {
@@ -481,6 +506,10 @@ pub fn Check.set_delay(edit self, delay: Delay) {
 
   claim every log: List<Exchange> {
     if (old self).rests_on(log) { @rests_on(log) }
+  }
+
+  claim every key: RowKey {
+    @found_target_empty(key) == (old self).found_target_empty(key)
   }
 
   claim every key: RowKey { @remembers(old self, key) }
@@ -626,6 +655,7 @@ pub proof fn an_equal_check_is_judged_alike(
   require other == check
 
   claim other.remembers(check, key)
+  claim other.found_target_empty(key) == check.found_target_empty(key)
   claim if check.is_judged_by(key, was_wrong, log) { other.is_judged_by(key, was_wrong, log) }
 
   index = check.segments.find(key)
@@ -680,6 +710,25 @@ pub spec fn Check.has_found(self, finding: Finding) -> Bool {
 
 // Whether the caller has asked to verify the key's range again, and no replies have judged it yet.
 pub spec fn Check.is_verifying(self, key: RowKey) -> Bool { @segments.value_at(key).is_verifying }
+
+// Whether the source has rows in the key's range and the target none, at the look that this reply
+// completes. It's none if the reply doesn't complete a look at that range.
+pub spec fn Check.is_target_empty_at(
+  self,
+  key: RowKey,
+  request: Request,
+  reply: Reply,
+  now: Moment,
+) -> Bool? {
+  if not request.is_about(key) { return none }
+  @segments.value_at(key).is_target_empty_at(request.exchange(reply, now), @options)
+}
+
+pub spec fn Check.found_target_empty(self, key: RowKey) -> Bool {
+  claim if result { @status_of(key) is not :matched }
+
+  @segments.value_at(key).found_target_empty
+}
 
 pub spec fn Check.was_given_up_on(self, key: RowKey) -> Bool {
   @segments.value_at(key).stage is :given_up

@@ -238,6 +238,12 @@ pub fn Segment.accept(edit self, take exchange: Exchange, options: Options) -> L
     }
   }
 
+  // An empty target is noted, and only another look can clear that.
+  claim if succeeds
+      and ((old self).is_target_empty_at(old exchange, options) else old @found_target_empty) {
+    @found_target_empty
+  }
+
   // What's kept for the second half of a reading is what the target replied.
   claim if succeeds and @stage is :reading_source(target) | :rereading_source(target) {
     (old exchange).side is :target
@@ -365,6 +371,7 @@ fn Segment.piece(self, range: KeyRange, caught_up: Size) -> Segment {
   proved require @can_be_cut()
   claim result.can_be_cut()
   claim result.is_verifying == @is_verifying and result.retries == @retries
+  claim result.found_target_empty == @found_target_empty
   claim if result.has_compared_rows() { @has_compared_rows() }
   claim every key: RowKey {
     if range.has(key) {
@@ -734,6 +741,7 @@ fn Segment.compare_rows(edit self, reading: Reading, options: Options) {
   proved require @stage is :reading_source(_), not reading.is_by_key
   claim @follows_from(old self, reading, options.delay)
   claim @has_compared_rows() and not @is_verifying
+  claim @found_target_empty == (reading.target.is_empty() and not reading.source.is_empty())
   claim if not (old self).has_compared_rows() {
     every key: RowKey { @has_doubt_about(key) or reading.agrees_on(key) }
   }
@@ -959,6 +967,7 @@ internal spec fn Segment.is_verifying_after(self, before: Segment) -> Bool {
     and @depth == 0
     and @rechecks == 0
     and @retries == before.retries + 1
+    and @found_target_empty == before.found_target_empty
     and identical(@findings, before.findings)
     and identical(@suspects, before.suspects)
     and every key: RowKey {
@@ -977,6 +986,7 @@ internal spec fn Segment.keeps_to(self, delay: Delay, before: Segment) -> Bool {
     and (every key: RowKey { @has_blamed(key) == before.has_blamed(key) })
     and @can_be_verified() == before.can_be_verified()
     and @is_verifying == before.is_verifying
+    and @found_target_empty == before.found_target_empty
     and @retries >= before.retries
     and identical(@once_wrong, before.once_wrong)
 }
@@ -1109,6 +1119,20 @@ spec fn Segment.is_shown_to_agree_by(
     :reading_source(target) =>
       @completes_a_reading(exchange, options) and target.agrees_with(exchange.reply, key)
     else => false
+  }
+}
+
+// Whether the source has rows and the target none, at the look that this exchange completes, if it
+// completes one. A look is both stores' summaries of the range, or a reading of it.
+internal spec fn Segment.is_target_empty_at(self, exchange: Exchange, options: Options) -> Bool? {
+  match @stage {
+    :summarizing(some((side, first))) if exchange.reply is :summary(second) => match side {
+      :source => first.count > 0 and second.count == 0
+      :target => second.count > 0 and first.count == 0
+    }
+    :reading_source(target) if @completes_a_reading(exchange, options) =>
+      target.rows.is_empty() and not exchange.reply.has_no_rows()
+    else => none
   }
 }
 
