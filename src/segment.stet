@@ -81,7 +81,7 @@ pub type Segment {
   // one of a survey that's still under way.
   pub readonly found_target_empty: Bool = false,
 }
-  // A range isn't matched if its target was found empty.
+  // Once its empty target has been read, a range has a row in doubt, and so isn't matched.
   claim if @found_target_empty
       and @stage is :rereading_target(_) | :rereading_source(_) | :settled {
         not (@suspects.is_empty() and @findings.is_empty())
@@ -111,6 +111,7 @@ pub fn Segment.is_finished(self) -> Bool {
 
 pub fn Segment.has_stopped(self) -> Bool { @stage is :ran_out | :given_up }
 
+// Whether `verify_again` is to take it up.
 pub fn Segment.can_be_verified(self) -> Bool { not @findings.is_empty() or @has_taken_back() }
 
 // Whether it has a row whose finding was taken back, and that has yet to be judged.
@@ -487,10 +488,6 @@ pub fn Segment.set_delay(edit self, delay: Delay, row_limit: RowLimit) {
         }
       }
     }
-  } by {
-    if (old self).rests_on(log, range, options) {
-      prove every suspect in @suspects { range.has(suspect.key) and was_sighted(suspect, log) }
-    }
   }
 
   claim every log: List<Exchange> {
@@ -734,9 +731,8 @@ fn Segment.start_over(edit self, side: Side, row_count: Size, options: Options) 
   }
 }
 
-// Takes all of the range's rows. A recheck doesn't look for new suspects, or a busy range would
-// never run out of them. But it does if the target is empty, since that may not be getting any
-// rows.
+// Takes all of the range's rows. A recheck only looks for new suspects if the target is empty, and
+// so may be getting no rows at all. Otherwise a busy range would never run out of them.
 fn Segment.compare_rows(edit self, reading: Reading, options: Options) {
   proved require @stage is :reading_source(_), not reading.is_by_key
   claim @follows_from(old self, reading, options.delay)
@@ -766,6 +762,14 @@ fn Segment.compare_rows(edit self, reading: Reading, options: Options) {
 // unless it was found wrong before and is just as it was.
 fn Segment.start_afresh(edit self, reading: Reading) {
   proved require @stage is :reading_source(_)
+  claim every finding: Finding {
+    includes(@findings, finding)
+      == (includes(old @findings, finding) and (reading.upholds(finding) or not old @is_verifying))
+  }
+
+  claim every suspect in @suspects {
+    any earlier in old @suspects { identical(suspect, earlier) }
+  }
 
   @end_verification(finding => reading.upholds(finding))
   @suspects.retain(suspect => suspect.is_taken_back or reading.agrees_on(suspect.key))

@@ -26,10 +26,10 @@ pub SegmentV1 is Bytes
 // be looked at again.
 fn SegmentV1.upgraded(take self) -> Segment {
   is_empty = @counted.is_target_empty()
-  is_unsound = is_empty and @stage is :settled and @findings.is_empty()
+  is_wrongly_matched = is_empty and @stage is :settled and @findings.is_empty()
   found_target_empty = is_empty and @stage is not :rereading_target(_) | :rereading_source(_)
   Segment {
-    stage: if is_unsound { :summarizing(none) } else { take @stage },
+    stage: if is_wrongly_matched { :summarizing(none) } else { take @stage },
     suspects: take @suspects,
     findings: take @findings,
     caught_up: @caught_up,
