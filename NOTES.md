@@ -42,8 +42,9 @@ None.
   caller gave up on stays so. Shortening the delay again doesn't make the row wrong without a recheck.
 - If a verification runs out of `max_depth` before it has read such a row, the row is rechecked by
   key, and the verification then has one more try. That uses up a recheck.
-- If that leaves a range with more than twice `row_limit` rows under suspicion, as only an empty
-  target's rechecks can, they aren't asked for by key. The whole range is judged afresh when it's due.
+- If taking findings back leaves a range with more than twice `row_limit` rows under suspicion, as
+  only an empty target's rechecks can, they aren't asked for by key. The whole range is judged afresh
+  when it's due.
 - A row with no version may be called wrong, though it only changes and changes back.
 - A damaged row that's always being written stays undecided, and its range isn't matched.
 - Whole rows that agree outrank summaries that differed.
@@ -76,17 +77,18 @@ None.
   suspicion, and a retry only finishes a look that had stopped.
 - Verifying again also takes up a range with a row whose finding was taken back and hasn't been judged
   since. A recheck has judged it once it finds it agreeing, wrong, repeated or differing in a new way.
-- Verifying again gives each range that it takes up a new `max_depth` and `max_rechecks`. A row there that
-  was under suspicion stays undecided, and its delay starts again from the new reading. But one whose
-  finding was taken back still waits from its first reading, if every reading since has found it just
-  as it was. If that wait is over, the verification's own reading calls it wrong.
+- Verifying again gives each range that it takes up a new `max_depth` and `max_rechecks`. A row there
+  that was under suspicion stays undecided, and its delay starts again from the new reading. But one
+  whose finding was taken back still waits from its first reading, if every reading since has found
+  it just as it was. If that wait is over, the verification's own reading calls it wrong.
 - If a range is split while it's verified again, a piece with no wrong row is unchecked until it has
   been judged. A range whose wrong rows it has all found changed is unchecked too. It takes a
   retry, and not another verification, to take up either if it's given up on.
-- A key that was wrong or taken back when the caller verified again never adds to `caught_up` after that. Any other
-  adds one each time it catches up, even if a shorter delay had it called wrong. A write that caught
-  up before its key was ever wrong stays counted, even if the key is later mended.
-- A mended key stops being listed if a later verification of its range finds that it differs.
+- A key that was wrong or taken back when the caller verified again never adds to `caught_up` after
+  that. Any other adds one each time it catches up, even if a shorter delay had it called wrong. A
+  write that caught up before its key was ever wrong stays counted, even if the key is later mended.
+- A mended key stops being listed if a later verification of its range finds that it differs, or a
+  recheck finds it in the source and the range's target empty.
 - A plan that has exactly as many deletes as are allowed is given. An update names its fields in
   the order of their names.
 - `MemoryStore` adds a `+` to the version of a row that a repair updates, since a version has to
@@ -101,8 +103,6 @@ None.
 - A check that's resumed from a save made before a verification can't tell that verification's
   requests from those of its own next one. So if workers can outlive a crash, the caller has to save
   just after verifying again.
-- If an earlier release's save has a range matched though its last counts showed an empty target,
-  it's unchecked when it's resumed, and is looked at again.
-- An earlier release's save doesn't say why a range stopped, so each counts as given up on. Nor does
-  it say which undecided rows had a finding taken back, so they count as any other.
+- An earlier release's save doesn't say which undecided rows had a finding taken back, so they count
+  as any other.
 - A save doesn't record which stores it's about, so the caller has to resume it on the same two.

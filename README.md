@@ -81,7 +81,9 @@ doesn't: a recheck that finds it so puts the source's new rows under suspicion t
 them lasts, the range ends unchecked.
 
 If a check was saved by a release from before row counts were kept, start it afresh. It still loads,
-but it can't tell that a range's rows were cut short.
+but it can't tell that a range's rows were cut short. If one was saved before empty targets were
+noticed, a range that it had matched against one is looked at again. Where such a save had stopped, it
+counts as given up on, so call `retry` after you make the delay longer.
 
 ## Changing the delay
 
@@ -93,11 +95,11 @@ and carry on with the loop. No matched range is read again, and no recheck is us
   have work again.
 - **A longer delay can take a finding back.** A wrong row whose two readings weren't more than the new
   delay apart may only have been in transit. It's undecided and out of the plan until it has been read
-  again, and counts as caught up if it then agrees.
+  again, and counts as caught up if it then agrees. It's read when it's due, even where the check had
+  stopped by itself.
 - Requests that you've taken are still accepted, but a recheck's may be `:not_needed`. So if you set
   a different delay between every `next` and its `answer`, no recheck may ever finish.
-- Such a row is read again when it's due, even where the check had stopped by itself. Only a range
-  that you gave up on stays so, until a retry or a verification takes it up.
+- Only a range that you gave up on stays so, until a retry or a verification takes it up.
 
 If you've applied repairs, you can call `verify_again` before or after you make the delay longer, so
 long as you answer no request in between. It also takes up a range whose findings were taken back.
@@ -199,9 +201,11 @@ a check takes about 25 s and 4 GB. A plan for them takes about 5 s and 1 GB more
 ## What's proved
 
 These hold whatever the replies are, after any series of calls. "The delay" is the one that was set
-last. A *reading* is a read of the target and then of the source. A range has *stopped* if you gave
-up on it, or if the check ran out of `max_rechecks` or `max_depth` there, as it does where a key is
-repeated or a row keeps changing. proved.stet has the laws, and src/evidence.stet their terms.
+last. A *reading* is a read of the target and then of the source, and a *look* at a range is a reading
+of all its rows or both stores' summaries of it. A range has *stopped* if you gave up on it, or if the
+check ran out of `max_rechecks` or `max_depth` there, as it does where a key is repeated or a row keeps
+changing. A row counts as *taken back* from when a longer delay takes its finding back until it's
+judged again. proved.stet has the laws, and src/evidence.stet their terms.
 
 **Verdicts**
 - In every report, each possible key is in exactly one matched, mismatched or unchecked range.
@@ -212,6 +216,8 @@ repeated or a row keeps changing. proved.stet has the laws, and src/evidence.ste
   around it, or a reading of that range had the same fields for it on both sides, or no row. A reply
   by key never counts. Nor does one that repeats the key, reaches its `limit`, or has fewer rows than
   that store's summaries of the range.
+- A key isn't matched if, at the last look at its range, the source had rows there and the target had
+  none.
 - In a mismatched range, every key was seen to agree in that way, or is reported as wrong or
   undecided, and at least one is wrong.
 - A write in transit is never blamed, if the target is at most the delay behind, a range's rows are
@@ -242,8 +248,9 @@ repeated or a row keeps changing. proved.stet has the laws, and src/evidence.ste
   and only a recheck's requests stop being needed.
 - A recheck that's waiting is due just past the new delay, counted from the latest reading that any
   of its rows waits from. One that's under way either starts again then, or carries on.
-- The same ranges have stopped as before. **So a finding that's taken back in one stays undecided,
-  even if you never gave up.** Call `retry` to have it read again.
+- A range in which a finding is taken back has work to do again, unless you gave up on it. Every other
+  range has stopped just if it had before.
+- A verification takes up the same ranges as it would have before, and can mend the same rows.
 
 **Repairing and verifying again**
 - A plan has a repair for each finding, and no others. Each expects the target's row as it was read,
@@ -252,18 +259,19 @@ repeated or a row keeps changing. proved.stet has the laws, and src/evidence.ste
 - `MemoryStore` applies a repair just if it holds the expected row, and otherwise changes nothing. If
   both stores still hold what was found, applying a plan makes every wrong row agree, and changes no
   other row. Your own store's way of applying one is up to you.
-- Verifying again starts the work on every mismatched range over, and leaves the others as they were.
-  The call itself changes no status, finding or undecided key. Those ranges' earlier requests are
-  refused from then on.
-- The mended keys are just those that were wrong when you verified again, and are now neither wrong
-  nor undecided.
-- In a range that's verified again, a wrong row is only mended, and a key only matched, if the stores
+- Verifying again starts the work over on every range with a row that's wrong or taken back, and leaves
+  the others as they were. The call itself changes no status, finding or undecided key. Those ranges'
+  earlier requests are refused from then on.
+- The mended keys are just those that were wrong or taken back when you verified again, and are now
+  neither wrong nor undecided.
+- In a range that's verified again, such a row is only mended, and a key only matched, if the stores
   were seen to agree on it in replies that were accepted after that call.
 
 **Where the proofs stop**
 - They take your word for what each store held and when, and take equal summaries for equal rows.
-- "Seen to agree" means once, and not in the latest replies. A recheck only judges the rows that
-  differed, so **a row that's damaged after it agreed can end up matched, even if the recheck read it.**
+- "Seen to agree" means once, and not in the latest replies. Unless it finds the target empty, a
+  recheck only judges the rows that differed, so **a row that's damaged after it agreed can end up
+  matched, even if the recheck read it.**
 - Resuming an older save forgets the calls made since, and nothing is proved about those.
 - They're about calls that return: overflow and indexes are checked at run time.
 
@@ -277,8 +285,10 @@ repeated or a row keeps changing. proved.stet has the laws, and src/evidence.ste
 - The order of keys and which keys a range has, which the proofs share with the code.
 - That verifying again does mend a row that agrees, and takes no wait for one that's as it was.
 - That a recheck that's under way starts again if it began too soon for a new delay, and that a row
-  whose finding is taken back waits from its first reading. If its range is being verified again, it
-  waits from the new reading instead.
+  whose finding is taken back waits from its first reading, even if a verification finds it as it was.
+- That such a row is read again before the check is done, and counts as taken back until it's judged.
+- That a longer delay and a verification lead to the same report in either order.
+- That a recheck that finds the target empty puts each of the source's rows under suspicion.
 - The order of a plan, and that earlier releases' saves load.
 - Fingerprints, `MemoryStore`'s replies and versions, and the refusal of a damaged save.
 - In a report: patterns, groups, `repeated`, `caught_up`, the printed text, the order of the other
