@@ -67,11 +67,12 @@ None.
   other rows in its range are judged as usual. Where both stores repeat the same rows, their
   summaries are equal, so it may not be seen.
 - A key with too many copies to read is cut off in a range of its own, which ends at the next key
-  that either store has. Its copies are never fetched in full, and it's rechecked by summaries. That
-  takes about two levels of `max_depth`, and if those have run out, the key isn't named.
+  that either store has. It's rechecked by summaries, and its copies are only fetched in full if it
+  gained them while under suspicion. Cutting it off takes about two levels of `max_depth`, and if
+  those have run out, the key isn't named.
 - Giving up on a request stops all work on its range until a retry or a verification takes it
   up. Replies to the range's earlier requests are refused even after that.
-- While other ranges have work to do, a recheck that's due may wait up to a second longer.
+- A recheck that's due may wait until the ranges with lower keys have no work to do.
 - A verdict is about the time of the reading. A matched range is never looked at again. A wrong row
   is looked at once each time the caller verifies again or a longer delay puts it back under
   suspicion, and a retry only finishes a look that had stopped.
