@@ -1,6 +1,7 @@
 // A check that a test can run a little at a time.
 
-import copycheck { Check, MemoryStore, Options, Query, Reply, Report, Request }
+import copycheck { Check, MemoryStore, Options, Query, Reply, Report, Request, Side }
+import ./running { answer_until_idle, requests_at, run_to_end }
 import /src/samples { noted, noted_store, second }
 
 // Two stores, a check of them and its clock.
@@ -9,9 +10,12 @@ pub data Bench {
   target: MemoryStore,
   check: Check = Check(Options { delay: 1s }),
   now: Moment = second(0),
-  // Every request that has been answered.
-  answered: List<Request> = [],
+  // Every query that has been answered.
+  answered: List<(Side, Query)> = [],
 }
+
+// A bench takes as many requests at once as `next` gives by default.
+const batch_size = 64
 
 pub fn Bench.new(count: Int, altered: [Int] = []) -> Bench {
   var bench = Bench { source: noted_store(count), target: noted_store(count) }
@@ -19,39 +23,35 @@ pub fn Bench.new(count: Int, altered: [Int] = []) -> Bench {
   bench
 }
 
-pub fn Bench.reply_to(self, request: Request) -> Reply {
-  (if request.side is :source { @source } else { @target }).run(request.query)
+fn reply_from(source: MemoryStore, target: MemoryStore, side: Side, query: Query) -> Reply {
+  (if side is :source { source } else { target }).run(query)
 }
 
-pub fn Bench.requests(self) -> List<Request> {
-  :ask(requests) = @check.next(@now) else panic("nothing is due")
-  requests
+pub fn Bench.reply_to(self, request: Request) -> Reply {
+  reply_from(@source, @target, request.side, request.query)
 }
+
+pub fn Bench.requests(self) -> List<Request> { requests_at(@check, @now) }
 
 pub fn Bench.answer(edit self, request: Request) {
   @check.answer(request, @reply_to(request), @now)
-  @answered.push(request)
+  @answered.push((request.side, request.query))
 }
 
 // Answers requests with the clock standing still, and returns their queries.
 pub fn Bench.answer_until_idle(edit self) -> ignorable List<Query> {
-  var queries = List<Query>()
-  while @check.next(@now) is :ask(requests) {
-    for request in requests {
-      @answer(request)
-      queries.push(request.query)
-    }
-  }
+  earlier = @answered.size
+  answer_until_idle(edit @check, (side, query) => {
+    @answered.push((side, query))
+    reply_from(@source, @target, side, query)
+  }, @now, batch_size)
 
-  queries
+  @answered[earlier..].map(((_, query)) => query)
 }
 
 pub fn Bench.finish(edit self) -> ignorable Report {
-  @answer_until_idle()
-  while @check.next(@now) is :wait_until(due) {
-    @now = due
-    @answer_until_idle()
-  }
-
-  @check.report()
+  run_to_end(edit @check, edit @now, (side, query) => {
+    @answered.push((side, query))
+    reply_from(@source, @target, side, query)
+  }, batch_size)
 }

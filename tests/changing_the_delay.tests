@@ -3,7 +3,8 @@
 import copycheck { Check, Delay, Options, Query, Request, Side, Step }
 import random
 import ./bench { Bench }
-import ./harness { Table, Tables, finish, read_once, rows_named }
+import ./running { answer_until_idle, finish }
+import ./tables { Table, Tables, rows_named }
 import /src/samples { id, noted, second }
 
 fn just_past(seconds: Int) -> Moment { second(seconds) + 1us }
@@ -26,10 +27,6 @@ fn Bench.set_delay_at(edit self, seconds: Int, delay: Delay) {
 
 fn Bench.expect_a_wait_until(self, due: Moment) { expect @check.next(@now) == :wait_until(due) }
 
-fn Bench.queries(self) -> List<(Side, Query)> {
-  @answered.map(request => (request.side, request.query))
-}
-
 fn Bench.expect_refusal_of(edit self, request: Request) {
   expect @check.answer(request, @reply_to(request), @now) fails :not_needed
 }
@@ -42,7 +39,7 @@ test "a shorter delay brings the recheck forward" {
   expect report.altered() == [id(3)] and bench.now == just_past(5)
 
   var unchanged = started_with(Options { delay: 5s })
-  expect unchanged.finish() == report and unchanged.queries() == bench.queries()
+  expect unchanged.finish() == report and unchanged.answered == bench.answered
 }
 
 test "a longer delay puts the recheck off, until a slow write has arrived" {
@@ -197,7 +194,7 @@ test "a key with many copies waits for the new delay too, and still isn't asked 
   sound = Tables { source: Table { rows }, target: Table { rows } }
   crowded = Tables { ..sound, target: Table { rows: rows + List.filled(300, rows[9]) } }
   var check = Check(Options { delay: 5s, max_rechecks: 1 })
-  read_once(edit check, (side, query) => crowded.run(side, query))
+  answer_until_idle(edit check, (side, query) => crowded.run(side, query))
   for _ in 0..each(0..4) {
     :ask(requests) = check.next(second(6)) else panic("the recheck is due")
     check.answer(requests[0], crowded.run(requests[0].side, requests[0].query), second(6))

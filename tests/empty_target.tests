@@ -4,7 +4,8 @@ import codec
 import copycheck { Check, KeyRange, MemoryStore, Options, Request }
 import random
 import ./bench { Bench }
-import ./harness { Table, Tables, finish, ids, read_once, rows_named }
+import ./running { answer_until_idle, finish }
+import ./tables { Table, Tables, ids, rows_named }
 import /src/samples { id, noted, second }
 
 // A source that always has 1,000 rows. Every 30 ms it loses its lowest key and gains the next one.
@@ -99,7 +100,7 @@ test "a key with many copies that such a recheck finds isn't asked for by key, o
   rows = rows_named("right", 0, 3)
   var tables = Tables { source: Table { rows: rows[..2] }, target: Table { rows: [] } }
   var check = Check(Options { delay: 5s })
-  read_once(edit check, (side, query) => tables.run(side, query))
+  answer_until_idle(edit check, (side, query) => tables.run(side, query))
 
   // The recheck by key finds 1 missing, and its survey then finds the copies.
   crowded = each(1, 2)
@@ -130,7 +131,7 @@ test "a longer delay doesn't ask for too many keys, though several rechecks each
   expect bench.check.report().missing().size == 5
   bench.check.set_delay(60s)
   report = bench.finish()
-  expect bench.answered.all(request => not (request.query is :rows_by_key(keys) and keys.size > 4))
+  expect bench.answered.all(((_, query)) => not (query is :rows_by_key(keys) and keys.size > 4))
   expect report.missing() == [id(8)] and report.undecided.is_empty()
 }
 

@@ -1,7 +1,8 @@
 // Checks stores whose replies aren't all that they should be.
 
 import copycheck { Check, MemoryStore, Options, Row, RowKey, Side }
-import ./harness { finish, first_page, report_on, run_on }
+import ./running { finish, report_on }
+import ./tables { first_page, run_on }
 import /src/samples { id, named, numbered_store }
 
 test "a bad row past the first page is found, if both stores cut their replies short" {

@@ -2,15 +2,11 @@
 
 import copycheck { Check, KeyRange, MemoryStore, Options, Query, Request }
 import random
-import ./harness { Table, Tables, finish, ids, read_once, rows_named }
+import ./running { answer_until_idle, finish, requests_at }
+import ./tables { Table, Tables, ids, rows_named }
 import /src/samples { id, named, numbered_store, run_to_end, second }
 
 const defaults = Options { delay: 1s }
-
-fn first_request(check: Check, now: Moment) -> Request {
-  :ask(requests) = check.next(now) else panic("nothing is due")
-  requests[0]
-}
 
 test "queries that always fail don't hold up the other ranges, and can be retried after a save" {
   source = numbered_store(10_000)
@@ -55,8 +51,8 @@ test "giving up on a recheck leaves its row undecided, until a retry" {
   }
 
   var check = Check(defaults)
-  read_once(edit check, (side, query) => tables.run(side, query))
-  request = first_request(check, second(2))
+  answer_until_idle(edit check, (side, query) => tables.run(side, query))
+  request = requests_at(check, second(2))[0]
   check.give_up(request)
   report = check.report()
   expect check.next(second(2)) is :done and report.status() is :unchecked
@@ -81,7 +77,7 @@ test "giving up on one store's request stops the other's" {
 
 test "a request that has been answered can't be given up on" {
   var check = Check(defaults)
-  request = first_request(check, second(0))
+  request = requests_at(check, second(0))[0]
   check.answer(request, MemoryStore().run(request.query), second(0))
   saved = check.save()
   expect check.give_up(request) fails :not_needed

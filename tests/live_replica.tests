@@ -3,7 +3,7 @@
 
 import copycheck { Check, Finding, MemoryStore, Options, Reply, Request, Row, RowKey }
 import random
-import ./harness { first_page }
+import ./tables { first_page }
 
 const delay = 10s
 const key_count = 40

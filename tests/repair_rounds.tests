@@ -2,7 +2,7 @@
 
 import copycheck { Check, Options, Query, Reply, Report, Row, Side }
 import random
-import ./harness { first_page, run_on }
+import ./tables { first_page, run_on }
 import /src/samples { id, noted, second }
 
 const key_count = 12

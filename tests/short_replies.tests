@@ -3,7 +3,8 @@
 import codec
 import copycheck { Check, Options, Query, Reply, Row, Side }
 import random
-import ./harness { Table, Tables, finish, ids, read_once, report_on_change, rows_named, run_on }
+import ./running { answer_until_idle, finish }
+import ./tables { Table, Tables, ids, report_on_change, rows_named, run_on }
 import /src/samples { id, named }
 
 const defaults = Options { delay: 1s }
@@ -79,7 +80,7 @@ test "a reply by key that stops between two copies of a row doesn't clear it" {
 test "a new row that's held twice is repeated, whichever copy each reply by key has" {
   copies = rows_named("one", 0, 1) + rows_named("other", 0, 1)
   var check = Check(Options { ..defaults, max_rechecks: 2 }), asked = 0
-  read_once(
+  answer_until_idle(
     edit check,
     (side, query) => run_on(if side is :source { [] } else { copies[..1] }, query),
   )
@@ -131,7 +132,7 @@ test "a slow summary from before a row differed can't clear it" {
   tables = Tables { source: Table { rows, cap: 0 }, target: Table { rows: [] } }
   var check = Check(defaults)
   :ask(slow) = check.next(Moment.epoch() + 1h) else panic("nothing is due")
-  read_once(edit check, (side, query) => tables.run(side, query))
+  answer_until_idle(edit check, (side, query) => tables.run(side, query))
   now = Moment.epoch() + 2s
   while check.next(now) is :ask([request]) {
     check.answer(request, tables.run(request.side, request.query), now)
@@ -241,7 +242,7 @@ test "whichever rows a reply by key leaves out, each row that differed gets its 
   // The limit has room for both copies, so that the first reading is of every key.
   var rng = random.new(seed)
   var check = Check(Options { ..defaults, row_limit: 1 + spare, max_rechecks: 2 })
-  read_once(edit check, (side, query) => {
+  answer_until_idle(edit check, (side, query) => {
     run_on(table_of(stories.map(story => story.on(side).0)), query)
   })
 

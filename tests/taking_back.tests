@@ -3,7 +3,8 @@
 import copycheck { Check, Options, Query, Reply, Report, Row, RowKey, Side }
 import random
 import ./bench { Bench }
-import ./harness { Table, Tables, first_page, ids, rows_named, run_on }
+import ./running { run_to_end, take_turn }
+import ./tables { Table, Tables, first_page, ids, rows_named, run_on }
 import /src/samples { id, noted, second }
 
 // Both stores have 0 to 9, and the check has found 3 altered.
@@ -164,8 +165,11 @@ test "a wrong row is rechecked when it's due, though its range has grown too lar
 
 const key_count = 12
 
-// A check of two tables, which is stopped at some point. `rows` has the target's rows for each key.
-type World { rng: random.Rng, check: Check, rows: List<List<Row>>, page: Size, now: Moment }
+// `rows` has the target's rows for each key, and `page` is the most that it returns.
+type Stores { rows: List<List<Row>>, page: Size = key_count }
+
+// A check of those stores, which is stopped at some point.
+type World { rng: random.Rng, check: Check, stores: Stores, now: Moment }
 
 // The source has one right row for each key. The target may have none, a wrong one or several.
 fn draw_rows(edit rng: random.Rng, number: Int) -> List<Row> {
@@ -188,7 +192,7 @@ fn World.new(seed: u64, may_give_up: Bool = true) -> World {
   })
 
   rows = List.filled_by(key_count, number => draw_rows(edit rng, number))
-  var world = World { rng, check, rows, page: key_count, now: second(0) }
+  var world = World { rng, check, stores: Stores { rows }, now: second(0) }
   for _ in 0..world.rng.below(300) {
     match (world.rng.below(60), world.check.next(world.now)) {
       (0, _) => world.check.verify_again()
@@ -207,13 +211,13 @@ fn World.new(seed: u64, may_give_up: Bool = true) -> World {
 // Repairs some rows and damages others. The target may also begin to return short pages.
 fn World.change_target(edit self) {
   for number in 0..key_count {
-    if @rng.below(4) == 0 { @rows[number] = draw_rows(edit @rng, number) }
+    if @rng.below(4) == 0 { @stores.rows[number] = draw_rows(edit @rng, number) }
   }
 
-  @page = if @rng.below(2) == 0 { 1 + @rng.below(3) } else { key_count }
+  @stores.page = if @rng.below(2) == 0 { 1 + @rng.below(3) } else { key_count }
 }
 
-fn World.run(self, side: Side, query: Query) -> Reply {
+fn Stores.run(self, side: Side, query: Query) -> Reply {
   if side is :target {
     return first_page(run_on(@rows.flat_map(rows => rows), query), @page)
   }
@@ -223,18 +227,11 @@ fn World.run(self, side: Side, query: Query) -> Reply {
 
 // Answers a request or waits for one. Returns false if the check is done.
 fn World.step(edit self) -> Bool {
-  match @check.next(@now, limit: 1) {
-    :ask(requests) => @check.answer(requests[0], @run(requests[0].side, requests[0].query), @now)
-    :wait_until(due) => @now = due
-    :done => return false
-  }
-
-  true
+  take_turn(edit @check, edit @now, (side, query) => @stores.run(side, query))
 }
 
 fn World.finish(edit self) -> Report {
-  while @step() {}
-  @check.report()
+  run_to_end(edit @check, edit @now, (side, query) => @stores.run(side, query))
 }
 
 fn wrong_keys(report: Report) -> List<RowKey> { report.findings.map(finding => finding.key) }
@@ -252,7 +249,7 @@ test "a longer delay and a verification lead to one report in either order, what
   expect other.finish() == report and other.now == world.now
 
   // No damage in a range that had a wrong row is matched, and no wrong row is forgotten.
-  for number, rows in world.rows {
+  for number, rows in world.stores.rows {
     if rows != [noted(number, "right")]
         and before.ranges(:mismatched).any(range => range.has(id(number))) {
       expect world.check.status_of(id(number)) is not :matched
@@ -267,7 +264,7 @@ test "a longer delay and a verification lead to one report in either order, what
 test "a wrong row that doesn't change keeps its first reading, whatever calls follow" (seed: u64) {
   var world = World(seed)
   unchanged = world.check.report().findings.filter(finding => {
-    world.run(:target, :rows_by_key(Set.of([finding.key])))
+    world.stores.run(:target, :rows_by_key(Set.of([finding.key])))
       == :rows([finding.target].filter_map(row => row))
   })
 

@@ -5,7 +5,8 @@ import copycheck {
   Check, KeyRange, MemoryStore, Options, Query, Reply, Report, Request, TooManyDeletes,
 }
 import ./bench { Bench }
-import ./harness { Table, Tables, finish, rows_named }
+import ./running { finish }
+import ./tables { Table, Tables, rows_named }
 import /src/samples { id, noted, noted_store, second }
 
 const defaults = Options { delay: 1s }

@@ -1,35 +1,8 @@
-// Stores that misbehave, and a loop that runs a check on them.
+// Stores that misbehave: they may hold a key more than once, or cut their replies short.
 
 import copycheck { Check, Options, Query, Reply, Report, Row, RowKey, Side, Summary }
+import ./running { answer_until_idle, finish }
 import /src/samples { id, named }
-
-// A check that takes more replies than this is taken to go on forever.
-const reply_limit = 100_000
-
-pub fn report_on(options: Options, run: fn(Side, Query) -> Reply) -> Report {
-  var check = Check(options)
-  finish(edit check, run)
-}
-
-pub fn finish(edit check: Check, run: fn(Side, Query) -> Reply) -> Report {
-  var now = Moment.epoch()
-  for _ in 0..reply_limit {
-    match check.next(now, limit: 1) {
-      :ask(requests) => check.answer(requests[0], run(requests[0].side, requests[0].query), now)
-      :wait_until(due) => now = due
-      :done => return check.report()
-    }
-  }
-
-  panic("the check didn't end")
-}
-
-// Answers requests until the check first has to wait, so that a test can then change the stores.
-pub fn read_once(edit check: Check, run: fn(Side, Query) -> Reply) {
-  while check.next(Moment.epoch(), limit: 1) is :ask(requests) {
-    check.answer(requests[0], run(requests[0].side, requests[0].query), Moment.epoch())
-  }
-}
 
 pub fn first_page(reply: Reply, page_size: Size) -> Reply {
   match reply {
@@ -76,7 +49,7 @@ pub fn Tables.run(self, side: Side, query: Query) -> Reply {
 // Checks tables that are as `before` for the first reading, and as `after` from then on.
 pub fn report_on_change(options: Options, before: Tables, after: Tables) -> Report {
   var check = Check(options)
-  read_once(edit check, (side, query) => before.run(side, query))
+  answer_until_idle(edit check, (side, query) => before.run(side, query))
   finish(edit check, (side, query) => after.run(side, query))
 }
 
