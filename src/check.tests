@@ -1,38 +1,43 @@
 import ./memory_store { MemoryStore }
 import ./row { Row }
-import ./samples { id, named, numbered_store, run_to_end, second }
+import ./samples { id, named, numbered_store, second }
+import /tests/bench { Bench, reply_from }
+import /tests/running { finish, requests_at, take_turn }
 
 const small = Options { delay: 10s, row_limit: 8, fan_out: 4 }
 
 fn Check.requests(self, now: Int = 0, limit: Positive = 64) -> List<Request> {
-  :ask(requests) = @next(second(now), limit) else panic("nothing is due")
-  requests
+  requests_at(self, second(now), limit)
 }
 
 fn Check.answer_all(edit self, source: MemoryStore, target: MemoryStore, now: Int) {
   for request in @requests(now) {
-    store = if request.side is :source { source } else { target }
-    @answer(request, store.run(request.query), second(now))
+    @answer(request, reply_from(source, target, request.side, request.query), second(now))
   }
 }
 
-fn Check.answer_until_idle(edit self, source: MemoryStore, target: MemoryStore, now: Int) {
-  while @next(second(now)) is :ask(_) { @answer_all(source, target, now) }
+fn small_bench(take source: MemoryStore, take target: MemoryStore = MemoryStore()) -> Bench {
+  Bench { source, target, check: Check(small) }
 }
 
 test "equal stores take one summary each" {
   store = numbered_store(each(0, 500))
-  var check = Check(small)
-  expect run_to_end(edit check, store, store).size == 2
-  expect check.status_of(id(-1)) is :matched
+  var bench = small_bench(store, store)
+  bench.finish()
+  expect bench.answered.size == 2 and bench.check.status_of(id(-1)) is :matched
 }
 
 test "a bad row is located by reading just the rows around it" {
   source = numbered_store(1000)
-  var target = copy source, check = Check(small)
+  var target = copy source, check = Check(small), rows_read = 0
   target.put(named(617, "damaged"))
-  replies = run_to_end(edit check, source, target)
-  expect replies.sum(reply => if reply is :rows(rows) { rows.size } else { 0 }) == 2 * 4 + 2
+  finish(edit check, (side, query) => {
+    reply = reply_from(source, target, side, query)
+    if reply is :rows(rows) { rows_read += rows.size }
+    reply
+  })
+
+  expect rows_read == 2 * 4 + 2
   expect check.status_of(id(617)) is :mismatched and check.status_of(id(600)) is :matched
 }
 
@@ -88,13 +93,14 @@ test "a recheck that comes due isn't put off until the other ranges have been re
 }
 
 test "a reply from one recheck can't be used for the next" {
-  var source = numbered_store(1), check = Check(small)
-  for _ in 0..3 { check.answer_all(source, numbered_store(0), 0) }
-  earlier = check.requests(11)[0]
-  source.put(named(0, "changed"))
-  check.answer_until_idle(source, numbered_store(0), 11)
-  expect check.requests(99)[0].query == earlier.query
-  expect check.answer(earlier, :rows([]), second(99)) fails :not_needed
+  var bench = small_bench(numbered_store(1))
+  bench.answer_until_idle()
+  bench.now = second(11)
+  earlier = bench.requests()[0]
+  bench.source.put(named(0, "changed"))
+  bench.answer_until_idle()
+  expect bench.check.requests(99)[0].query == earlier.query
+  expect bench.check.answer(earlier, :rows([]), second(99)) fails :not_needed
 }
 
 test "a clock that's set back during a read doesn't shorten the delay" {
@@ -106,18 +112,19 @@ test "a clock that's set back during a read doesn't shorten the delay" {
 }
 
 test "nor can a slow reply from one recheck be used for the next after the clock is set back" {
-  var source = numbered_store(1), target = MemoryStore(), check = Check(small)
-  for _ in 0..3 { check.answer_all(source, target, 0) }
-  slow = check.requests(100)[0]
-  slow_reply = target.run(slow.query)
+  var bench = small_bench(numbered_store(1))
+  bench.answer_until_idle()
+  slow = bench.check.requests(100)[0]
+  slow_reply = bench.reply_to(slow)
 
   // The clock goes back to 50, and another worker's reading sees a write that's in transit.
-  source.put(Row { ..named(0, "in transit"), version: "2" })
-  check.answer_until_idle(source, target, 50)
-  check.answer(slow, slow_reply, second(51)) catch :not_needed {}
+  bench.now = second(50)
+  bench.source.put(Row { ..named(0, "in transit"), version: "2" })
+  bench.answer_until_idle()
+  bench.check.answer(slow, slow_reply, second(51)) catch :not_needed {}
 
-  run_to_end(edit check, source, source)
-  expect check.report().missing().is_empty()
+  bench.target = bench.source
+  expect bench.finish().missing().is_empty()
 }
 
 test "a check that's resumed after every answer carries on just as it would have" {
@@ -128,13 +135,12 @@ test "a check that's resumed after every answer carries on just as it would have
     resumed = Check.resume(check.save())
     expect resumed.next(now) == check.next(now) and resumed.report() == check.report()
     check = resumed
-    match check.next(now, limit: 1) {
-      :ask(requests) => {
-        store = if requests[0].side is :source { source } else { target }
-        check.answer(requests[0], store.run(requests[0].query), now)
-      }
-      :wait_until(due) => now = due
-      :done => break
+    if not take_turn(
+      edit check,
+      edit now,
+      (side, query) => reply_from(source, target, side, query),
+    ) {
+      break
     }
   }
 
@@ -162,7 +168,7 @@ test "a check ends though a row never stops changing, and a retry can then judge
   expect check.report().missing() == [id(0)] and check.report().undecided == [id(1)]
 
   check.retry()
-  run_to_end(edit check, source, numbered_store(0))
+  finish(edit check, (side, query) => reply_from(source, numbered_store(0), side, query))
   expect check.report().missing() == [id(0), id(1)] and check.report().undecided.is_empty()
 }
 
@@ -178,19 +184,21 @@ test "a check ends though its last range never stops growing, and a retry can th
   expect report.ranges(:unchecked) is [tail] and tail.from is not none and tail.until is none
 
   check.retry()
-  run_to_end(edit check, numbered_store(size), numbered_store(size))
+  finish(edit check, (_, query) => numbered_store(size).run(query))
   expect check.report().status() is :matched
 }
 
 test "a row that's put back and deleted again between readings is blamed only if it has no version" {
   has_versions = each(true, false)
-  var target = MemoryStore(), check = Check(small)
-  for (now, version) in [(0, "1"), (11, "2")] {
-    target.put(Row { ..named(0, "same"), version: if has_versions { some(version) } else { none } })
-    check.answer_until_idle(MemoryStore(), target, now)
+  var bench = small_bench(MemoryStore())
+  for written in ["1", "2"] {
+    version = if has_versions { some(written) } else { none }
+    bench.target.put(Row { ..named(0, "same"), version })
+    bench.answer_until_idle()
+    bench.now += 11s
   }
 
-  report = check.report()
+  report = bench.check.report()
   expect (if has_versions { report.undecided } else { report.extra() }) == [id(0)]
 }
 

@@ -1,14 +1,12 @@
-import ./check { Check }
 import ./memory_store { MemoryStore }
-import ./options { Options }
 import ./report { Report }
 import ./row { Row }
-import ./samples { id, noted, noted_store, row_with, run_to_end }
+import ./samples { id, noted, noted_store, row_with }
+import /tests/bench { Bench }
 
 fn report_on(source: MemoryStore, target: MemoryStore) -> Report {
-  var check = Check(Options { delay: 1s })
-  run_to_end(edit check, source, target)
-  check.report()
+  var bench = Bench { source, target }
+  bench.finish()
 }
 
 test "a plan has the deletes, the updates and then the inserts, each in key order" {

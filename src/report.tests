@@ -2,7 +2,13 @@ import ./check { Check }
 import ./memory_store { MemoryStore }
 import ./options { Options }
 import ./row { Row }
-import ./samples { id, named, numbered_store, run_to_end, second }
+import ./samples { id, named, numbered_store }
+import /tests/bench { Bench, bench_of }
+
+fn report_of(take check: Check, source: MemoryStore, target: MemoryStore) -> Report {
+  var bench = Bench { source, target, check }
+  bench.finish()
+}
 
 test "a new check has checked nothing" {
   report = Check(Options { delay: 1s }, [id(3)]).report()
@@ -14,8 +20,7 @@ test "neighboring ranges with one status are reported as one" {
   source = numbered_store(1000)
   var target = copy source, check = Check(Options { delay: 1s, row_limit: 10, fan_out: 10 })
   for number in [345, 351] { target.remove(id(number)) }
-  run_to_end(edit check, source, target)
-  report = check.report()
+  report = report_of(check, source, target)
   expect report.ranges(:mismatched).map(range => "{range}") == ["340..360"]
   expect report.ranges(:matched).map(range => "{range}") == ["..340", "360.."]
 }
@@ -38,8 +43,7 @@ test "it finds exactly the damage that was done" (
   }
 
   var check = Check(Options { delay: 0s, row_limit, fan_out: 1 + more_pieces }, cuts.map(id))
-  run_to_end(edit check, source, target)
-  report = check.report()
+  report = report_of(check, source, target)
   for (fate, keys) in [
     (Fate.missing, report.missing()),
     (Fate.extra, report.extra()),
@@ -63,8 +67,7 @@ test "a report groups its alterations, and gives an overview" {
   var target = numbered_store(27), check = Check(Options { delay: 1s })
   target.remove(id(4))
   for (number, name) in [(7, "ROW 7"), (11, "row"), (12, "row")] { target.put(named(number, name)) }
-  run_to_end(edit check, source, target)
-  report = check.report()
+  report = report_of(check, source, target)
   expect report.by_field().map((field, changes) => "{field} {changes.size}") == ["name 3"]
   expect report.by_pattern().map((kind, changes) => "{kind} {changes.size}")
     == ["case_changed 1", "truncated 2"]
@@ -82,18 +85,12 @@ test "a report groups its alterations, and gives an overview" {
 }
 
 test "a wrong row that's confirmed later than its neighbors is still listed in key order" {
-  var source = numbered_store(3), check = Check(Options { delay: 1s })
-  while check.next(second(0)) is :ask(requests) {
-    for request in requests {
-      reply = (if request.side is :source { source } else { MemoryStore() }).run(request.query)
-      check.answer(request, reply, second(0))
-    }
-  }
+  var bench = Bench { source: numbered_store(3), target: MemoryStore() }
+  bench.answer_until_idle()
 
   // This write restarts the first row's delay.
-  source.put(named(0, "changed"))
-  run_to_end(edit check, source, MemoryStore())
-  expect check.report().missing() == [id(0), id(1), id(2)]
+  bench.source.put(named(0, "changed"))
+  expect bench.finish().missing() == [id(0), id(1), id(2)]
 }
 
 // For how many seconds of the check a row goes on being written to.
@@ -103,25 +100,22 @@ test "whenever each row stops changing, every list is in key order and has no ke
   rows: List<(Fate, BusyFor)>,
   row_limit: Few,
 ) {
-  var check = Check(Options { delay: 500ms, row_limit: 2 * row_limit }), now = 0
-  while check.next(second(now)) is not :done {
-    var source = MemoryStore(), target = MemoryStore()
+  var bench = Bench {
+    ..bench_of(0),
+    check: Check(Options { delay: 500ms, row_limit: 2 * row_limit }),
+  }
+
+  while bench.check.next(bench.now) is not :done {
     for number, (fate, busy_for) in rows {
-      row = named(number, "write {min(now, busy_for)}")
-      if fate is not :extra { source.put(row) }
+      row = named(number, "write {min(bench.now.seconds(), busy_for)}")
+      if fate is not :extra { bench.source.put(row) }
       if fate is not :missing {
-        target.put(if fate is :altered { named(number, "") } else { row })
+        bench.target.put(if fate is :altered { named(number, "") } else { row })
       }
     }
 
-    while check.next(second(now)) is :ask(requests) {
-      for request in requests {
-        store = if request.side is :source { source } else { target }
-        check.answer(request, store.run(request.query), second(now))
-      }
-    }
-
-    report = check.report()
+    bench.answer_until_idle()
+    report = bench.check.report()
     for keys in [
       report.findings.map(finding => finding.key),
       report.missing(),
@@ -133,7 +127,7 @@ test "whenever each row stops changing, every list is in key order and has no ke
       expect keys == Set.of(keys).keys().sorted()
     }
 
-    now += 1
+    bench.now += 1s
   }
 }
 
@@ -143,8 +137,7 @@ test "a row's text can't add a line to the overview, or control a terminal" {
   var source = MemoryStore(), target = MemoryStore(), check = Check(Options { delay: 1s })
   source.put(Row { key, fields: Map.of_pairs([(text, text)]) })
   target.put(Row { key, fields: Map() })
-  run_to_end(edit check, source, target)
-  lines = "{check.report()}".lines()
+  lines = "{report_of(check, source, target)}".lines()
   expect lines.size == 8 and lines[4].contains("field dropped in 1 row")
   expect not lines.any(line => line.chars.any(character => character.is_unsafe_to_print()))
 }

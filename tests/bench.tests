@@ -1,13 +1,21 @@
 // A check that a test can run a little at a time.
 
-import copycheck { Check, MemoryStore, Options, Query, Reply, Report, Request, Side }
+import copycheck { Check, Options, Query, Reply, Report, Request, Side }
 import ./running { answer_until_idle, requests_at, run_to_end }
+import /src/memory_store { MemoryStore }
 import /src/samples { noted, noted_store, second }
 
+// A store is a MemoryStore, or a Table if it has to misbehave.
+pub trait Store: Owned + Copy { reply_to(self, query: Query) -> Reply }
+
+pub MemoryStore is Store {
+  fn reply_to(self, query: Query) -> Reply { @run(query) }
+}
+
 // Two stores, a check of them and its clock.
-pub data Bench {
-  source: MemoryStore,
-  target: MemoryStore,
+pub data Bench<S: Store = MemoryStore> {
+  source: S,
+  target: S,
   check: Check = Check(Options { delay: 1s }),
   now: Moment = second(0),
   // Every query that has been answered.
@@ -17,14 +25,15 @@ pub data Bench {
 // A bench takes as many requests at once as `next` gives by default.
 const batch_size = 64
 
-pub fn Bench.new(count: Int, altered: [Int] = []) -> Bench {
+// Both stores have the rows from 0 up to `count`, and some of them are altered in the target.
+pub fn bench_of(count: Int, altered: [Int] = []) -> Bench {
   var bench = Bench { source: noted_store(count), target: noted_store(count) }
   for number in altered { bench.target.put(noted(number, "row")) }
   bench
 }
 
-fn reply_from(source: MemoryStore, target: MemoryStore, side: Side, query: Query) -> Reply {
-  (if side is :source { source } else { target }).run(query)
+pub fn reply_from<S: Store>(source: S, target: S, side: Side, query: Query) -> Reply {
+  (if side is :source { source } else { target }).reply_to(query)
 }
 
 pub fn Bench.reply_to(self, request: Request) -> Reply {

@@ -1,9 +1,9 @@
 // Changes the delay of a check that has already begun.
 
-import copycheck { Check, Delay, Options, Query, Request, Side, Step }
+import copycheck { Check, Delay, Options, Query, Request }
 import random
-import ./bench { Bench }
-import ./running { answer_until_idle, finish }
+import ./bench { Bench, bench_of }
+import ./running { finish }
 import ./tables { Table, Tables, rows_named }
 import /src/samples { id, noted, second }
 
@@ -11,7 +11,7 @@ fn just_past(seconds: Int) -> Moment { second(seconds) + 1us }
 
 // Both stores have 0 to 9, with 3 altered.
 fn started_with(options: Options) -> Bench {
-  Bench { ..Bench(10, altered: [3]), check: Check(options) }
+  Bench { ..bench_of(10, altered: [3]), check: Check(options) }
 }
 
 fn waiting_with(options: Options) -> Bench {
@@ -72,7 +72,7 @@ test "a new delay survives a save, and the other options stay as they were" {
 }
 
 test "changing the delay again and again uses up no recheck, and reads no matched range" {
-  var bench = Bench(100_000, altered: [90_000])
+  var bench = bench_of(100_000, altered: [90_000])
   bench.check = Check(Options { delay: 5s, max_rechecks: 1 })
   bench.answer_until_idle()
   for delay in [10s, 2s, 30s] { bench.set_delay_at(1, delay) }
@@ -191,25 +191,23 @@ test "a slow reply to one recheck can't be used for the next, though both fall d
 
 test "a key with many copies waits for the new delay too, and still isn't asked for by key" {
   rows = rows_named("right", 0, 10)
-  sound = Tables { source: Table { rows }, target: Table { rows } }
-  crowded = Tables { ..sound, target: Table { rows: rows + List.filled(300, rows[9]) } }
-  var check = Check(Options { delay: 5s, max_rechecks: 1 })
-  answer_until_idle(edit check, (side, query) => crowded.run(side, query))
-  for _ in 0..each(0..4) {
-    :ask(requests) = check.next(second(6)) else panic("the recheck is due")
-    check.answer(requests[0], crowded.run(requests[0].side, requests[0].query), second(6))
-  }
+  var bench = Tables {
+    source: Table { rows },
+    target: Table { rows: rows + List.filled(300, rows[9]) },
+  }.bench(Options { delay: 5s, max_rechecks: 1 })
+
+  bench.answer_until_idle()
+  bench.now = second(6)
+  for _ in 0..each(0..4) { bench.answer(bench.requests()[0]) }
 
   for seconds in [60, 2, 30] {
-    check.set_delay(seconds * 1s)
-    expect check.next(second(0)) == :wait_until(just_past(seconds))
+    bench.set_delay_at(0, seconds * 1s)
+    bench.expect_a_wait_until(just_past(seconds))
   }
 
-  report = finish(edit check, (side, query) => {
-    expect query is not :rows_by_key(_)
-    sound.run(side, query)
-  })
-
+  bench.target = bench.source
+  report = bench.finish()
+  expect bench.answered.all(((_, query)) => query is not :rows_by_key(_))
   expect report.status() is :matched and report.caught_up == 1
 }
 
@@ -258,7 +256,7 @@ test "a row that's under suspicion again has all of its rechecks" {
 
 // At 6 s, 3 is found wrong, and 2 and 7 have changed. Their next recheck is due by 12 s.
 fn partly_judged() -> Bench {
-  var bench = Bench { ..Bench(10, altered: [2, 3, 7]), check: Check(Options { delay: 5s }) }
+  var bench = Bench { ..bench_of(10, altered: [2, 3, 7]), check: Check(Options { delay: 5s }) }
   bench.answer_until_idle()
   for number in [2, 7] { bench.target.put(noted(number, "row", version: "2")) }
   bench.now = second(6)

@@ -1,6 +1,6 @@
 // Checks stores that hold more copies of a key than the row limit.
 
-import copycheck { Check, Options, Query, Row, RowKey, Side }
+import copycheck { Check, Options, Query, Row, RowKey }
 import ./running { finish, report_on }
 import ./tables { Table, Tables, first_page, report_on_change, rows_named, run_on }
 import /src/samples { id, named }

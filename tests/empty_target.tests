@@ -3,7 +3,7 @@
 import codec
 import copycheck { Check, KeyRange, MemoryStore, Options, Request }
 import random
-import ./bench { Bench }
+import ./bench { Bench, bench_of }
 import ./running { answer_until_idle, finish }
 import ./tables { Table, Tables, ids, rows_named }
 import /src/samples { id, noted, second }
@@ -18,7 +18,7 @@ fn queue_at(now: Moment) -> MemoryStore {
 
 // Checks that source, against a target that's this far behind or else always empty.
 fn queue_checked(lag: Duration?) -> Bench {
-  var bench = Bench { ..Bench(0), check: Check(Options { delay: 60s }) }
+  var bench = Bench { ..bench_of(0), check: Check(Options { delay: 60s }) }
   loop {
     bench.source = queue_at(bench.now)
     if lag is some(behind) { bench.target = queue_at(bench.now - behind) }
@@ -42,7 +42,7 @@ test "a target that's only a little behind on them matches at the first recheck"
 
 // The target is empty. The source had just 3 when it was first read, and now has just 4.
 fn waiting_with(options: Options) -> Bench {
-  var bench = Bench { ..Bench(0), check: Check(options) }
+  var bench = Bench { ..bench_of(0), check: Check(options) }
   bench.source.put(noted(3, "row 3"))
   bench.answer_until_idle()
   bench.source.remove(id(3))
@@ -86,7 +86,7 @@ test "a recheck that finds any row in the target judges just the rows that diffe
 }
 
 test "rows that are already in doubt keep their readings, though the range is split" {
-  var bench = Bench { ..Bench(0), check: Check(Options { delay: 5s, row_limit: each(4, 256) }) }
+  var bench = Bench { ..bench_of(0), check: Check(Options { delay: 5s, row_limit: each(4, 256) }) }
   for number in [0, 10, 20] { bench.source.put(noted(number, "row")) }
   bench.answer_until_idle()
   bench.source.remove(id(0))
@@ -116,7 +116,7 @@ test "a key with many copies that such a recheck finds isn't asked for by key, o
 }
 
 test "a longer delay doesn't ask for too many keys, though several rechecks each found wrong rows" {
-  var bench = Bench { ..Bench(0), check: Check(Options { delay: 5s, row_limit: 2 }) }
+  var bench = Bench { ..bench_of(0), check: Check(Options { delay: 5s, row_limit: 2 }) }
 
   // Each even row lasts until it has been found missing, and each odd one doesn't.
   for round in 0..5 {
@@ -157,7 +157,7 @@ test "an earlier release's save doesn't leave an empty target matched" {
   check = Check.resume(codec.from_hex(hex) else panic("the save is in hex"))
   expect check.report().status() is :unchecked
 
-  var bench = Bench { ..Bench(0), check, now: second(6) }
+  var bench = Bench { ..bench_of(0), check, now: second(6) }
   for number in [4, 5] { bench.source.put(noted(number, "row {number}")) }
   report = bench.finish()
   expect report.missing() == [id(4), id(5)] and report.caught_up == 1
@@ -182,20 +182,27 @@ fn Bench.look(edit self, request: Request) -> KeyRange? {
 }
 
 // The source loses and gains rows. The target may copy some of that, or lose all that it has.
-fn Bench.churn(edit self, edit rng: random.Rng, copies_in_four: Int) {
-  if rng.below(8) == 0 { @target = MemoryStore() }
+fn churn(edit bench: Bench, edit rng: random.Rng, copies_in_four: Int) {
+  if rng.below(8) == 0 { bench.target = MemoryStore() }
   for number in 0..key_count {
-    if rng.below(3) == 0 { @source.remove(id(number)) }
-    if rng.below(4) == 0 { @source.put(noted(number, "row", version: "{@now}")) }
+    if rng.below(3) == 0 { bench.source.remove(id(number)) }
+    if rng.below(4) == 0 {
+      bench.source.put(noted(number, "row", version: "{bench.now}"))
+    }
+
     if rng.below(4) >= copies_in_four { continue }
-    if @source.get(id(number)) is some(row) { @target.put(row) } else { @target.remove(id(number)) }
+    if bench.source.get(id(number)) is some(row) {
+      bench.target.put(row)
+    } else {
+      bench.target.remove(id(number))
+    }
   }
 }
 
 test "no key is matched if the last look at its range found rows in the source and none in the target" (
   seed: u64,
 ) {
-  var rng = random.new(seed), bench = Bench(0), in_empty_range = Set<Int>()
+  var rng = random.new(seed), bench = bench_of(0), in_empty_range = Set<Int>()
   copies_in_four = rng.below(4)
   bench.check = Check(Options {
     delay: 5s,
@@ -205,14 +212,14 @@ test "no key is matched if the last look at its range found rows in the source a
     max_depth: 1 + rng.below(4),
   })
 
-  bench.churn(edit rng, copies_in_four)
+  churn(edit bench, edit rng, copies_in_four)
   for _ in 0..200 {
     match (rng.below(40), bench.check.next(bench.now)) {
       (0, _) => bench.check.verify_again()
       (1, _) => bench.check.set_delay(rng.below(20) * 1s)
       (2, _) => bench.check = Check.resume(bench.check.save())
       (3, :ask(requests)) => bench.check.give_up(requests[0])
-      (4..=7, _) => bench.churn(edit rng, copies_in_four)
+      (4..=7, _) => churn(edit bench, edit rng, copies_in_four)
       (_, :ask(requests)) => if bench.look(requests[rng.below(requests.size)]) is some(range) {
         is_empty = count_in(bench.source, range) > 0 and count_in(bench.target, range) == 0
         for number in 0..key_count {
@@ -222,7 +229,7 @@ test "no key is matched if the last look at its range found rows in the source a
       }
       (_, :wait_until(due)) => {
         bench.now = due
-        bench.churn(edit rng, copies_in_four)
+        churn(edit bench, edit rng, copies_in_four)
       }
       (_, :done) => bench.check.retry()
     }

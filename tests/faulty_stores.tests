@@ -1,6 +1,6 @@
 // Checks stores whose replies aren't all that they should be.
 
-import copycheck { Check, MemoryStore, Options, Row, RowKey, Side }
+import copycheck { Check, MemoryStore, Options, RowKey, Side }
 import ./running { finish, report_on }
 import ./tables { first_page, run_on }
 import /src/samples { id, named, numbered_store }

@@ -1,42 +1,34 @@
 // Checks stores on which some queries always fail.
 
-import copycheck { Check, KeyRange, MemoryStore, Options, Query, Request }
+import copycheck { Check, KeyRange, MemoryStore, Options, Query }
 import random
+import ./bench { bench_of }
 import ./running { answer_until_idle, finish, requests_at }
 import ./tables { Table, Tables, ids, rows_named }
-import /src/samples { id, named, numbered_store, run_to_end, second }
+import /src/samples { id, second }
 
 const defaults = Options { delay: 1s }
 
 test "queries that always fail don't hold up the other ranges, and can be retried after a save" {
-  source = numbered_store(10_000)
-  var target = copy source, now = second(0)
-  target.put(named(9000, "damaged"))
-  var check = Check(defaults, List.filled_by(99, at => id(100 * (at + 1))))
-  loop {
-    match check.next(now) {
-      :ask(requests) => for request in requests {
-        if request.side is :target and is_below(request.query, 6400) {
-          check.give_up(request)
-        } else {
-          store = if request.side is :source { source } else { target }
-          check.answer(request, store.run(request.query), now)
-        }
-      }
-      :wait_until(due) => now = due
-      :done => break
+  var bench = bench_of(10_000, altered: [9000])
+  bench.check = Check(defaults, List.filled_by(99, at => id(100 * (at + 1))))
+  while bench.check.next(bench.now) is :ask(requests) {
+    for request in requests {
+      is_failing = request.side is :target and is_below(request.query, 6400)
+      if is_failing { bench.check.give_up(request) } else { bench.answer(request) }
     }
   }
 
-  expect check.report().altered() == [id(9000)]
-  expect check.report().ranges(:unchecked) == [KeyRange { until: id(6400) }]
+  early = bench.finish()
+  expect early.altered() == [id(9000)]
+  expect early.ranges(:unchecked) == [KeyRange { until: id(6400) }]
 
-  var resumed = Check.resume(check.save())
-  expect resumed.next(now) is :done
-  resumed.retry()
-  run_to_end(edit resumed, source, target)
-  expect resumed.report().ranges(:matched)[0] == KeyRange { until: id(9000) }
-  expect resumed.report().altered() == [id(9000)] and resumed.report().ranges(:unchecked).is_empty()
+  bench.check = Check.resume(bench.check.save())
+  expect bench.check.next(bench.now) is :done
+  bench.check.retry()
+  report = bench.finish()
+  expect report.ranges(:matched)[0] == KeyRange { until: id(9000) }
+  expect report.altered() == [id(9000)] and report.ranges(:unchecked).is_empty()
 }
 
 fn is_below(query: Query, number: Int) -> Bool {

@@ -1,6 +1,7 @@
 // Stores that misbehave: they may hold a key more than once, or cut their replies short.
 
 import copycheck { Check, Options, Query, Reply, Report, Row, RowKey, Side, Summary }
+import ./bench { Bench, Store }
 import ./running { answer_until_idle, finish }
 import /src/samples { id, named }
 
@@ -38,12 +39,21 @@ pub fn ids(from: Int, until: Int) -> List<RowKey> {
 // A table, and the most rows that it returns to a query by key.
 pub data Table { rows: List<Row>, cap: Size? = none }
 
+pub Table is Store {
+  fn reply_to(self, query: Query) -> Reply {
+    reply = run_on(@rows, query)
+    if query is :rows_by_key(_) and @cap is some(cap) { first_page(reply, cap) } else { reply }
+  }
+}
+
 pub data Tables { source: Table, target: Table }
 
 pub fn Tables.run(self, side: Side, query: Query) -> Reply {
-  table = if side is :source { @source } else { @target }
-  reply = run_on(table.rows, query)
-  if query is :rows_by_key(_) and table.cap is some(cap) { first_page(reply, cap) } else { reply }
+  (if side is :source { @source } else { @target }).reply_to(query)
+}
+
+pub fn Tables.bench(self, options: Options) -> Bench<Table> {
+  Bench { source: @source, target: @target, check: Check(options) }
 }
 
 // Checks tables that are as `before` for the first reading, and as `after` from then on.

@@ -2,14 +2,14 @@
 
 import copycheck { Check, Options, Query, Reply, Report, Row, RowKey, Side }
 import random
-import ./bench { Bench }
+import ./bench { Bench, bench_of }
 import ./running { run_to_end, take_turn }
 import ./tables { Table, Tables, first_page, ids, rows_named, run_on }
 import /src/samples { id, noted, second }
 
 // Both stores have 0 to 9, and the check has found 3 altered.
 fn done_at(seconds: Int) -> Bench {
-  var bench = Bench { ..Bench(10, altered: [3]), check: Check(Options { delay: 5s }) }
+  var bench = Bench { ..bench_of(10, altered: [3]), check: Check(Options { delay: 5s }) }
   expect bench.finish().altered() == [id(3)]
   bench.now = second(seconds)
   bench
@@ -66,87 +66,81 @@ test "if it differs in another way, even by a version, it gets the whole delay" 
 }
 
 // Both stores have 0 to 9. The target has 3 altered, and holds 7 twice.
-fn with_a_repeated_key() -> Tables {
+fn with_a_repeated_key() -> Bench<Table> {
   rows = rows_named("right", 0, 10)
   Tables {
     source: Table { rows },
     target: Table { rows: rows[..3] + rows_named("wrong", 3, 4) + rows[4..8] + rows[7..] },
-  }
-}
-
-// Answers requests with the clock standing still.
-fn answer_at(now: Moment, edit check: Check, tables: Tables) {
-  while check.next(now, limit: 1) is :ask([request]) {
-    check.answer(request, tables.run(request.side, request.query), now)
-  }
-}
-
-fn finish_from(start: Moment, edit check: Check, tables: Tables) -> ignorable Report {
-  answer_at(start, edit check, tables)
-  while check.next(start) is :wait_until(due) { answer_at(due, edit check, tables) }
-  check.report()
+  }.bench(Options { delay: 5s })
 }
 
 test "a wrong row beside a repeated key is rechecked, though the check had stopped there" {
-  tables = with_a_repeated_key()
-  var check = Check(Options { delay: 5s })
-  before = finish_from(second(0), edit check, tables)
+  var bench = with_a_repeated_key()
+  before = bench.finish()
   expect before.altered() == [id(3)] and before.undecided == [id(7)]
 
-  check = Check.resume(check.save())
-  check.set_delay(60s)
-  answer_at(second(100), edit check, tables)
-  expect check.report().altered() == [id(3)]
-  report = finish_from(second(100), edit check, tables)
+  bench.check = Check.resume(bench.check.save())
+  bench.now = second(100)
+  bench.check.set_delay(60s)
+  bench.answer_until_idle()
+  expect bench.check.report().altered() == [id(3)]
+  report = bench.finish()
   expect report.status() is :mismatched and report.undecided == [id(7)]
   expect report.repair_plan(0).size == 1
 }
 
 test "if the caller gave up there, it waits for a retry or a verification" {
-  tables = with_a_repeated_key()
-  var check = Check(Options { delay: 5s })
-  answer_at(second(0), edit check, tables)
-  while check.report().altered().is_empty() {
-    :ask([request]) = check.next(second(5) + 1us) else panic("the recheck is due")
-    check.answer(request, tables.run(request.side, request.query), second(5) + 1us)
+  var bench = with_a_repeated_key()
+  bench.answer_until_idle()
+  bench.now = second(5) + 1us
+  while bench.check.report().altered().is_empty() {
+    [request] = bench.requests() else panic("just the recheck is due")
+    bench.answer(request)
   }
 
-  :ask([next]) = check.next(second(6)) else panic("7 is to be read again")
-  check.give_up(next)
-  check = Check.resume(check.save())
-  check.set_delay(60s)
-  expect check.next(second(100)) is :done and check.report().undecided == [id(3), id(7)]
+  bench.now = second(6)
+  [next] = bench.requests() else panic("7 is to be read again")
+  bench.check.give_up(next)
+  bench.check = Check.resume(bench.check.save())
+  bench.now = second(100)
+  bench.check.set_delay(60s)
+  expect bench.check.next(bench.now) is :done and bench.check.report().undecided == [id(3), id(7)]
 
-  if each(true, false) { check.retry() } else { check.verify_again() }
-  answer_at(second(100), edit check, tables)
-  expect check.report().altered() == [id(3)]
+  if each(true, false) { bench.check.retry() } else { bench.check.verify_again() }
+  bench.answer_until_idle()
+  expect bench.check.report().altered() == [id(3)]
 }
 
 // Row 199 gets a new value every second, which arrives 30 s late.
-fn Bench.run_with_a_busy_row(edit self) -> ignorable Report {
+fn run_with_a_busy_row(edit bench: Bench) -> ignorable Report {
   loop {
-    @source.put(noted(199, "{@now.seconds()}", version: "{@now.seconds()}"))
-    @target.put(noted(199, "{@now.seconds() - 30}", version: "{@now.seconds() - 30}"))
-    @answer_until_idle()
-    :wait_until(due) = @check.next(@now) else return @check.report()
-    @now = due
+    written = bench.now.seconds()
+    bench.source.put(noted(199, "{written}", version: "{written}"))
+    bench.target.put(noted(199, "{written - 30}", version: "{written - 30}"))
+    bench.answer_until_idle()
+    :wait_until(due) = bench.check.next(bench.now) else return bench.check.report()
+    bench.now = due
   }
 }
 
 test "wrong rows beside a busy one are rechecked, though the check had stopped there" {
   altered = List.filled_by(150, number => number)
-  var bench = Bench { ..Bench(200, altered), check: Check(Options { delay: 5s }) }
-  expect bench.run_with_a_busy_row().altered() == ids(0, 150)
+  var bench = Bench { ..bench_of(200, altered), check: Check(Options { delay: 5s }) }
+  expect run_with_a_busy_row(edit bench).altered() == ids(0, 150)
 
   bench.now = second(99)
   bench.check.set_delay(60s)
-  report = bench.run_with_a_busy_row()
+  report = run_with_a_busy_row(edit bench)
   expect report.altered() == ids(0, 150) and report.undecided == [id(199)]
   expect report.findings.all(finding => finding.confirmed == second(99))
 }
 
 test "a wrong row is rechecked when it's due, though its range has grown too large to verify" {
-  var bench = Bench { ..Bench(10, altered: [3]), check: Check(Options { delay: 5s, max_depth: 0 }) }
+  var bench = Bench {
+    ..bench_of(10, altered: [3]),
+    check: Check(Options { delay: 5s, max_depth: 0 }),
+  }
+
   bench.finish()
   for number in 10..300 { bench.source.put(noted(number, "row")) }
   bench.check.verify_again()

@@ -1,15 +1,10 @@
 // Repairs the target, and verifies it again.
 
 import codec
-import copycheck {
-  Check, KeyRange, MemoryStore, Options, Query, Reply, Report, Request, TooManyDeletes,
-}
-import ./bench { Bench }
-import ./running { finish }
-import ./tables { Table, Tables, rows_named }
-import /src/samples { id, noted, noted_store, second }
-
-const defaults = Options { delay: 1s }
+import copycheck { Check, Report, TooManyDeletes }
+import ./bench { Bench, bench_of }
+import ./tables { Table, rows_named }
+import /src/samples { id, noted, second }
 
 // Verifies again, as far as it can get without a wait.
 fn Bench.verify(edit self) -> Report {
@@ -19,14 +14,14 @@ fn Bench.verify(edit self) -> Report {
 }
 
 // Applies a plan that has no deletes.
-fn Bench.repair(edit self) {
-  for repair in @check.report().repair_plan(0) { expect @target.apply(repair) }
+fn apply_plan(edit bench: Bench) {
+  for repair in bench.check.report().repair_plan(0) { expect bench.target.apply(repair) }
 }
 
 fn Bench.expect_a_whole_delay(self) { expect @check.next(@now) == :wait_until(@now + 1s + 1us) }
 
 test "repaired rows stay wrong after a retry, and are mended after verifying again" {
-  var bench = Bench(10, altered: [5])
+  var bench = bench_of(10, altered: [5])
   bench.target.remove(id(2))
   bench.target.put(noted(12, "row 12"))
   before = bench.finish()
@@ -52,7 +47,7 @@ test "repaired rows stay wrong after a retry, and are mended after verifying aga
 }
 
 test "a row that's written after the plan is made isn't repaired, and is judged afresh" {
-  var bench = Bench(10, altered: [3, 4, 6])
+  var bench = bench_of(10, altered: [3, 4, 6])
   plan = bench.finish().repair_plan(0)
   written = noted(3, "new", version: "2")
   bench.source.put(written)
@@ -71,7 +66,7 @@ test "a row that's written after the plan is made isn't repaired, and is judged 
 }
 
 test "verifying again takes no wait for a row that's as it was, and leaves matched ranges alone" {
-  var bench = Bench(100_000, altered: [500, 90_000])
+  var bench = bench_of(100_000, altered: [500, 90_000])
   before = bench.finish()
   expect bench.target.apply(before.repair_plan(0)[0])
 
@@ -83,7 +78,7 @@ test "verifying again takes no wait for a row that's as it was, and leaves match
   expect bench.check.status_of(id(500)) is :matched and bench.check.report().mended == [id(500)]
   expect bench.check.report().findings == before.findings[1..]
 
-  bench.repair()
+  apply_plan(edit bench)
   bench.check.verify_again()
   expect bench.answer_until_idle().all(query => query is :summary(_))
   report = bench.check.report()
@@ -91,52 +86,42 @@ test "verifying again takes no wait for a row that's as it was, and leaves match
 }
 
 test "a careless repair that repeats a key and alters its neighbor is found out" {
-  var bench = Bench(10)
-  bench.target.remove(id(3))
+  rows = List.filled_by(10, number => noted(number, "row {number}"))
+  var bench = Bench { source: Table { rows }, target: Table { rows: rows[..3] + rows[4..] } }
   bench.finish()
-  bench.target.put(noted(4, "row"))
-  :rows(source) = bench.source.run(:rows(KeyRange {}, 99)) else panic("rows were asked for")
-  tables = Tables {
-    source: Table { rows: source },
-    target: Table { rows: source[..4] + [source[3], noted(4, "row")] + source[5..] },
-  }
+  bench.target.rows = rows[..4] + [rows[3], noted(4, "row")] + rows[5..]
 
-  bench.check.verify_again()
-  while bench.check.next(bench.now, limit: 1) is :ask([request]) {
-    bench.check.answer(request, tables.run(request.side, request.query), bench.now)
-  }
-
-  early = bench.check.report()
+  early = bench.verify()
   expect early.undecided == [id(3), id(4)] and early.findings.is_empty()
   bench.expect_a_whole_delay()
 
-  report = finish(edit bench.check, (side, query) => tables.run(side, query))
+  report = bench.finish()
   expect report.repeated == [id(3)] and report.undecided == [id(3)] and report.mended.is_empty()
   expect report.repair_plan(0)
     == [:update(noted(4, "row"), Map.of_pairs([("name", :text("row 4"))]))]
 }
 
 test "a repair from a source that has since changed takes a second round" {
-  var bench = Bench(10)
+  var bench = bench_of(10)
   bench.target.remove(id(3))
   bench.finish()
   bench.source.put(noted(3, "new", version: "2"))
-  bench.repair()
+  apply_plan(edit bench)
 
   early = bench.verify()
   expect early.undecided == [id(3)] and early.repair_plan(0).is_empty()
   bench.expect_a_whole_delay()
   expect bench.finish().altered() == [id(3)]
 
-  bench.repair()
+  apply_plan(edit bench)
   report = bench.verify()
   expect report.status() is :matched and report.mended == [id(3)]
 }
 
 test "a verification that's given up on leaves its row wrong, until a retry finishes it" {
-  var bench = Bench(10, altered: [3])
+  var bench = bench_of(10, altered: [3])
   before = bench.finish()
-  bench.repair()
+  apply_plan(edit bench)
   bench.check.verify_again()
   bench.check.give_up(bench.requests()[0])
   expect bench.check.next(bench.now) is :done and bench.check.report() == before
@@ -149,11 +134,11 @@ test "a verification that's given up on leaves its row wrong, until a retry fini
 }
 
 test "verifying again refuses the replies to an earlier verification" {
-  var bench = Bench(10, altered: [3])
+  var bench = bench_of(10, altered: [3])
   bench.finish()
   bench.check.verify_again()
   taken = bench.requests().map(request => (request, bench.reply_to(request)))
-  bench.repair()
+  apply_plan(edit bench)
   bench.check.verify_again()
   for (request, reply) in taken {
     expect bench.check.answer(request, reply, bench.now) fails :not_needed
@@ -165,18 +150,18 @@ test "verifying again refuses the replies to an earlier verification" {
 }
 
 test "a summary from before a verification isn't compared with one from after it" {
-  var bench = Bench(10, altered: [3])
+  var bench = bench_of(10, altered: [3])
   bench.finish()
   bench.check.verify_again()
   request = bench.requests()[0]
   bench.check.answer(request, bench.reply_to(request), bench.now)
-  bench.repair()
+  apply_plan(edit bench)
   bench.source.put(noted(3, "new", version: "2"))
   expect bench.verify().undecided == [id(3)]
 }
 
 test "verifying again leaves alone the work on a range that has no wrong row" {
-  var bench = Bench(10, altered: [3])
+  var bench = bench_of(10, altered: [3])
   bench.answer_until_idle()
   saved = bench.check.save()
   bench.check.verify_again()
@@ -186,23 +171,22 @@ test "verifying again leaves alone the work on a range that has no wrong row" {
 test "a wrong row that now has too many copies to read is undecided, and its neighbors are judged" {
   rows = rows_named("right", 0, 10)
   extra = rows_named("extra", 20, 21)
-  var tables = Tables {
+  var bench = Bench {
     source: Table { rows: rows[..each(4, 10)] },
     target: Table { rows: rows[..3] + extra },
   }
 
-  var check = Check(defaults)
-  before = finish(edit check, (side, query) => tables.run(side, query))
-  tables.target.rows = rows[..3] + List.filled(300, rows[3])
-  check.verify_again()
-  report = finish(edit check, (side, query) => tables.run(side, query))
+  before = bench.finish()
+  bench.target.rows = rows[..3] + List.filled(300, rows[3])
+  bench.check.verify_again()
+  report = bench.finish()
   expect report.repeated == [id(3)] and report.undecided == [id(3)]
   expect report.missing() == before.missing()[1..] and report.extra().is_empty()
   expect report.mended == [id(20)]
 }
 
 test "a row that was wrong and then catches up is mended, and only its neighbor has caught up" {
-  var bench = Bench(10, altered: [3, 7])
+  var bench = bench_of(10, altered: [3, 7])
   bench.finish()
   writes = [noted(3, "new", version: "2"), noted(4, "new", version: "2")]
   for row in writes { bench.source.put(row) }
@@ -210,14 +194,14 @@ test "a row that was wrong and then catches up is mended, and only its neighbor 
 
   for row in writes { bench.target.put(row) }
   is_all_well = each(true, false)
-  if is_all_well { bench.repair() }
+  if is_all_well { apply_plan(edit bench) }
   if each(true, false) { bench.check.verify_again() }
   report = bench.finish()
   expect report.mended.has(id(3)) and not report.mended.has(id(4)) and report.caught_up == 1
 }
 
 test "a mended row that's damaged again stops being mended, until it's repaired again" {
-  var bench = Bench(10, altered: [3, 7])
+  var bench = bench_of(10, altered: [3, 7])
   expect bench.target.apply(bench.finish().repair_plan(0)[1])
   expect bench.verify().mended == [id(7)]
 
@@ -226,7 +210,7 @@ test "a mended row that's damaged again stops being mended, until it's repaired 
   expect early.mended.is_empty() and early.undecided == [id(7)]
   expect bench.finish().missing() == [id(7)]
 
-  bench.repair()
+  apply_plan(edit bench)
   report = bench.verify()
   expect report.mended == [id(3), id(7)] and report.caught_up == 0
 }
@@ -244,22 +228,22 @@ const earlier_save: List<Text> = [
 ]
 
 test "an earlier release's save can be resumed, repaired and verified again" {
-  var bench = Bench(10, altered: [3])
+  var bench = bench_of(10, altered: [3])
   bench.source.put(noted(7, "row 7", version: "2"))
   bench.target.remove(id(7))
   bench.check = Check.resume(codec.from_hex(earlier_save.join("")) else panic("the save is in hex"))
-  bench.repair()
+  apply_plan(edit bench)
   early = bench.verify()
   expect early.mended == [id(3)] and early.undecided == [id(7)]
   expect bench.finish().missing() == [id(7)]
 
-  bench.repair()
+  apply_plan(edit bench)
   report = bench.verify()
   expect report.status() is :matched and report.mended == [id(3), id(7)]
 }
 
 test "an earlier release's save can be given a new delay" {
-  var bench = Bench(10, altered: [3])
+  var bench = bench_of(10, altered: [3])
   bench.check = Check.resume(codec.from_hex(earlier_save.join("")) else panic("the save is in hex"))
   bench.check.set_delay(60s)
   expect bench.check.report().undecided == [id(3), id(7)]
@@ -269,7 +253,7 @@ test "an earlier release's save can be given a new delay" {
 }
 
 test "a row that's already under suspicion gets a whole delay from the new reading" {
-  var bench = Bench(10, altered: [3, 7])
+  var bench = bench_of(10, altered: [3, 7])
   bench.finish()
   bench.target.put(noted(7, "row", version: "2"))
   expect bench.verify().undecided == [id(7)]
