@@ -100,11 +100,7 @@ test "whenever each row stops changing, every list is in key order and has no ke
   rows: List<(Fate, BusyFor)>,
   row_limit: Few,
 ) {
-  var bench = Bench {
-    ..bench_of(0),
-    check: Check(Options { delay: 500ms, row_limit: 2 * row_limit }),
-  }
-
+  var bench = bench_of(0, options: Options { delay: 500ms, row_limit: 2 * row_limit })
   while bench.check.next(bench.now) is not :done {
     for number, (fate, busy_for) in rows {
       row = named(number, "write {min(bench.now.seconds(), busy_for)}")

@@ -3,7 +3,7 @@
 import copycheck { Check, Options, Query, Reply, Report, Request, Side }
 import ./running { answer_until_idle, requests_at, run_to_end }
 import /src/memory_store { MemoryStore }
-import /src/samples { noted, noted_store, second }
+import /src/samples { id, noted, noted_store, second }
 
 // A store is a MemoryStore, or a Table if it has to misbehave.
 pub trait Store: Owned + Copy { reply_to(self, query: Query) -> Reply }
@@ -12,11 +12,13 @@ pub MemoryStore is Store {
   fn reply_to(self, query: Query) -> Reply { @run(query) }
 }
 
+const defaults = Options { delay: 1s }
+
 // Two stores, a check of them and its clock.
 pub data Bench<S: Store = MemoryStore> {
   source: S,
   target: S,
-  check: Check = Check(Options { delay: 1s }),
+  check: Check = Check(defaults),
   now: Moment = second(0),
   // Every query that has been answered.
   answered: List<(Side, Query)> = [],
@@ -26,11 +28,29 @@ pub data Bench<S: Store = MemoryStore> {
 const batch_size = 64
 
 // Both stores have the rows from 0 up to `count`, and some of them are altered in the target.
-pub fn bench_of(count: Int, altered: [Int] = []) -> Bench {
-  var bench = Bench { source: noted_store(count), target: noted_store(count) }
-  for number in altered { bench.target.put(noted(number, "row")) }
+pub fn bench_of(count: Int, altered: [Int] = [], options: Options = defaults) -> Bench {
+  var target = noted_store(count)
+  for number in altered { target.put(noted(number, "row")) }
+  Bench { source: noted_store(count), target, check: Check(options) }
+}
+
+// How far a check has been run.
+pub type Progress = started | waiting | done
+
+// Both stores have 0 to 9, with 3 altered.
+pub fn with_3_altered(progress: Progress, options: Options = Options { delay: 5s }) -> Bench {
+  var bench = bench_of(10, [3], options)
+  match progress {
+    :started => {}
+    :waiting => bench.answer_until_idle()
+    :done => { expect bench.finish().altered() == [id(3)] }
+  }
+
   bench
 }
+
+// Returns the bench with its clock set to this time.
+pub fn Bench.at(take self, seconds: Int) -> Bench<S> { Bench { ..self, now: second(seconds) } }
 
 pub fn reply_from<S: Store>(source: S, target: S, side: Side, query: Query) -> Reply {
   (if side is :source { source } else { target }).reply_to(query)

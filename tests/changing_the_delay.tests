@@ -2,23 +2,12 @@
 
 import copycheck { Check, Delay, Options, Query, Request }
 import random
-import ./bench { Bench, bench_of }
+import ./bench { Bench, bench_of, with_3_altered }
 import ./running { finish }
-import ./tables { Table, Tables, rows_named }
+import ./tables { Table, Tables, every_kind_of_damage, ids, rows_named }
 import /src/samples { id, noted, second }
 
 fn just_past(seconds: Int) -> Moment { second(seconds) + 1us }
-
-// Both stores have 0 to 9, with 3 altered.
-fn started_with(options: Options) -> Bench {
-  Bench { ..bench_of(10, altered: [3]), check: Check(options) }
-}
-
-fn waiting_with(options: Options) -> Bench {
-  var bench = started_with(options)
-  bench.answer_until_idle()
-  bench
-}
 
 fn Bench.set_delay_at(edit self, seconds: Int, delay: Delay) {
   @now = second(seconds)
@@ -32,18 +21,18 @@ fn Bench.expect_refusal_of(edit self, request: Request) {
 }
 
 test "a shorter delay brings the recheck forward" {
-  var bench = waiting_with(Options { delay: 60s })
+  var bench = with_3_altered(:waiting, Options { delay: 60s })
   bench.set_delay_at(2, 5s)
   bench.expect_a_wait_until(just_past(5))
   report = bench.finish()
   expect report.altered() == [id(3)] and bench.now == just_past(5)
 
-  var unchanged = started_with(Options { delay: 5s })
+  var unchanged = with_3_altered(:started, Options { delay: 5s })
   expect unchanged.finish() == report and unchanged.answered == bench.answered
 }
 
 test "a longer delay puts the recheck off, until a slow write has arrived" {
-  var bench = waiting_with(Options { delay: 5s })
+  var bench = with_3_altered(:waiting, Options { delay: 5s })
   bench.set_delay_at(2, 60s)
   for seconds in [2, 6, 30, 60] {
     bench.now = second(seconds)
@@ -56,14 +45,14 @@ test "a longer delay puts the recheck off, until a slow write has arrived" {
 }
 
 test "if the new delay has already passed, the recheck is due at once" {
-  var bench = waiting_with(Options { delay: 60s })
+  var bench = with_3_altered(:waiting, Options { delay: 60s })
   bench.set_delay_at(20, 5s)
   bench.answer_until_idle()
   expect bench.check.next(second(20)) is :done and bench.check.report().altered() == [id(3)]
 }
 
 test "a new delay survives a save, and the other options stay as they were" {
-  var bench = waiting_with(Options { delay: 60s, row_limit: 4 })
+  var bench = with_3_altered(:waiting, Options { delay: 60s, row_limit: 4 })
   bench.check = Check.resume(bench.check.save())
   bench.check.set_delay(5s)
   bench.check = Check.resume(bench.check.save())
@@ -85,7 +74,7 @@ test "changing the delay again and again uses up no recheck, and reads no matche
 }
 
 test "requests that were taken are still accepted, and so is a recheck's if the delay is the same" {
-  var bench = started_with(Options { delay: 60s })
+  var bench = with_3_altered(:started, Options { delay: 60s })
   taken = bench.requests()
   expect taken.size == 2
   bench.check.set_delay(5s)
@@ -102,7 +91,7 @@ test "requests that were taken are still accepted, and so is a recheck's if the 
 }
 
 test "a range that was given up on stays so, and a retry uses the new delay" {
-  var bench = waiting_with(Options { delay: 60s })
+  var bench = with_3_altered(:waiting, Options { delay: 60s })
   bench.now = just_past(60)
   bench.check.give_up(bench.requests()[0])
   bench.check.set_delay(5s)
@@ -113,7 +102,7 @@ test "a range that was given up on stays so, and a retry uses the new delay" {
 }
 
 test "a verification uses the new delay" {
-  var bench = started_with(Options { delay: 60s })
+  var bench = with_3_altered(:started, Options { delay: 60s })
   bench.finish()
   bench.check.set_delay(5s)
   bench.target.put(noted(3, "row 3", version: "2"))
@@ -125,18 +114,18 @@ test "a verification uses the new delay" {
 }
 
 test "the delay may be none at all, or as good as forever" {
-  var bench = waiting_with(Options { delay: 5s, max_rechecks: 1 })
+  var bench = with_3_altered(:waiting, Options { delay: 5s, max_rechecks: 1 })
   forever = Duration.from_ms(Int.max_value())
   bench.check.set_delay(forever)
   expect bench.check.next(bench.now)
-    == waiting_with(Options { delay: forever }).check.next(bench.now)
+    == with_3_altered(:waiting, Options { delay: forever }).check.next(bench.now)
   bench.check.set_delay(0s)
   expect bench.finish().altered() == [id(3)] and bench.now == just_past(0)
 }
 
 // The recheck of a row that has caught up takes two reads by key and then two summaries.
 fn rechecking_at(seconds: Int, replies: Int) -> Bench {
-  var bench = waiting_with(Options { delay: 5s, max_rechecks: 1 })
+  var bench = with_3_altered(:waiting, Options { delay: 5s, max_rechecks: 1 })
   bench.target.put(noted(3, "row 3"))
   bench.now = second(seconds)
   for _ in 0..replies { bench.answer(bench.requests()[0]) }
@@ -161,7 +150,7 @@ test "a recheck that began late enough for the new delay carries on" {
 }
 
 test "a row that keeps changing gets just its rechecks, wherever the delay is changed" {
-  var bench = waiting_with(Options { delay: 5s, max_rechecks: 2 })
+  var bench = with_3_altered(:waiting, Options { delay: 5s, max_rechecks: 2 })
   interrupted_after = each(0..6)
   for round in 1..=2 {
     bench.source.put(noted(3, "write {round}", version: "{round + 1}"))
@@ -176,7 +165,7 @@ test "a row that keeps changing gets just its rechecks, wherever the delay is ch
 }
 
 test "a slow reply to one recheck can't be used for the next, though both fall due at one time" {
-  var bench = waiting_with(Options { delay: 60s })
+  var bench = with_3_altered(:waiting, Options { delay: 60s })
   bench.now = second(100)
   slow = bench.requests()[0]
 
@@ -211,14 +200,8 @@ test "a key with many copies waits for the new delay too, and still isn't asked 
   expect report.status() is :matched and report.caught_up == 1
 }
 
-fn done_with(options: Options) -> Bench {
-  var bench = started_with(options)
-  bench.finish()
-  bench
-}
-
 test "a row that was called wrong too soon for the new delay is undecided, and out of the plan" {
-  var bench = done_with(Options { delay: 5s, max_rechecks: 1 })
+  var bench = with_3_altered(:done, Options { delay: 5s, max_rechecks: 1 })
   bench.set_delay_at(10, 60s)
   bench.check = Check.resume(bench.check.save())
   early = bench.check.report()
@@ -236,7 +219,7 @@ test "a row that was called wrong too soon for the new delay is undecided, and o
 }
 
 test "a row stays wrong just if its readings were more than the new delay apart" {
-  var bench = waiting_with(Options { delay: 5s })
+  var bench = with_3_altered(:waiting, Options { delay: 5s })
   bench.now = second(20)
   before = bench.finish()
   bench.check.set_delay(20s - 1us)
@@ -248,7 +231,7 @@ test "a row stays wrong just if its readings were more than the new delay apart"
 }
 
 test "a row that's under suspicion again has all of its rechecks" {
-  var bench = done_with(Options { delay: 5s, max_rechecks: 2 })
+  var bench = with_3_altered(:done, Options { delay: 5s, max_rechecks: 2 })
   bench.check.set_delay(60s)
   bench.target.put(noted(3, "row", version: "2"))
   expect bench.finish().altered() == [id(3)] and bench.now == just_past(120) + 1us
@@ -256,7 +239,7 @@ test "a row that's under suspicion again has all of its rechecks" {
 
 // At 6 s, 3 is found wrong, and 2 and 7 have changed. Their next recheck is due by 12 s.
 fn partly_judged() -> Bench {
-  var bench = Bench { ..bench_of(10, altered: [2, 3, 7]), check: Check(Options { delay: 5s }) }
+  var bench = bench_of(10, altered: [2, 3, 7], options: Options { delay: 5s })
   bench.answer_until_idle()
   for number in [2, 7] { bench.target.put(noted(number, "row", version: "2")) }
   bench.now = second(6)
@@ -289,7 +272,7 @@ test "a range that was given up on stays so, though its wrong row is undecided a
 }
 
 test "a verification carries on, though a longer delay leaves its range with no wrong row" {
-  var bench = done_with(Options { delay: 5s })
+  var bench = with_3_altered(:done, Options { delay: 5s })
   bench.target.put(noted(3, "row 3", version: "2"))
   bench.target.put(noted(4, "row", version: "2"))
   bench.now = second(100)
@@ -305,15 +288,7 @@ test "a verification carries on, though a longer delay leaves its range with no 
 }
 
 test "on stores at rest, a check ends as if it had started with its last delay" (seed: u64) {
-  rows = rows_named("right", 0, 20)
-  tables = Tables {
-    source: Table { rows: rows[..19], cap: 1 },
-    target: Table {
-      rows: rows_named("wrong", 0, 3) + rows[4..10] + List.filled(9, rows[10]) + rows[11..],
-      cap: 1,
-    },
-  }
-
+  tables = every_kind_of_damage()
   var rng = random.new(seed), now = second(0)
   var check = Check(Options {
     delay: 5s,
@@ -334,9 +309,8 @@ test "on stores at rest, a check ends as if it had started with its last delay" 
         == before.findings.filter(finding => finding.confirmed - finding.first_seen > delay)
     } else if step is :ask(requests) {
       request = requests[rng.below(requests.size)]
-      expect rows.all(
-        row => not request.query.covers(row.key) or check.status_of(row.key) is not :matched
-      )
+      expect ids(0, 20)
+        .all(key => not request.query.covers(key) or check.status_of(key) is not :matched)
       check.answer(request, tables.run(request.side, request.query), now)
     } else if step is :wait_until(due) {
       now = due

@@ -18,7 +18,7 @@ fn queue_at(now: Moment) -> MemoryStore {
 
 // Checks that source, against a target that's this far behind or else always empty.
 fn queue_checked(lag: Duration?) -> Bench {
-  var bench = Bench { ..bench_of(0), check: Check(Options { delay: 60s }) }
+  var bench = bench_of(0, options: Options { delay: 60s })
   loop {
     bench.source = queue_at(bench.now)
     if lag is some(behind) { bench.target = queue_at(bench.now - behind) }
@@ -41,7 +41,7 @@ test "a target that's only a little behind on them matches at the first recheck"
 }
 
 // The target is empty. The source had just 3 when it was first read, and now has just 4.
-fn waiting_with(options: Options) -> Bench {
+fn with_3_replaced_by_4(options: Options) -> Bench {
   var bench = Bench { ..bench_of(0), check: Check(options) }
   bench.source.put(noted(3, "row 3"))
   bench.answer_until_idle()
@@ -52,7 +52,7 @@ fn waiting_with(options: Options) -> Bench {
 }
 
 test "a row that a recheck finds in the source, and not in an empty target, gets the delay" {
-  var bench = waiting_with(Options { delay: 5s })
+  var bench = with_3_replaced_by_4(Options { delay: 5s })
   bench.answer_until_idle()
   expect bench.check.report().undecided == [id(4)]
 
@@ -64,7 +64,7 @@ test "a row that a recheck finds in the source, and not in an empty target, gets
 }
 
 test "the last recheck leaves such a row undecided, until a retry" {
-  var bench = waiting_with(Options { delay: 5s, max_rechecks: 1 })
+  var bench = with_3_replaced_by_4(Options { delay: 5s, max_rechecks: 1 })
   expect bench.finish().undecided == [id(4)] and bench.now == second(5) + 1us
 
   bench.check.retry()
@@ -72,7 +72,7 @@ test "the last recheck leaves such a row undecided, until a retry" {
 }
 
 test "the rows stay under suspicion if just one of them arrives before they're read" {
-  var bench = waiting_with(Options { delay: 5s, row_limit: each(2, 256) })
+  var bench = with_3_replaced_by_4(Options { delay: 5s, row_limit: each(2, 256) })
   for number in 0..3 { bench.source.put(noted(number, "row {number}")) }
   for _ in 0..4 { bench.answer(bench.requests()[0]) }
   bench.target.put(noted(0, "row 0"))
@@ -80,13 +80,13 @@ test "the rows stay under suspicion if just one of them arrives before they're r
 }
 
 test "a recheck that finds any row in the target judges just the rows that differed" {
-  var bench = waiting_with(Options { delay: 5s })
+  var bench = with_3_replaced_by_4(Options { delay: 5s })
   bench.target.put(noted(2, "row 2"))
   expect bench.finish().status() is :matched and bench.now == second(5) + 1us
 }
 
 test "rows that are already in doubt keep their readings, though the range is split" {
-  var bench = Bench { ..bench_of(0), check: Check(Options { delay: 5s, row_limit: each(4, 256) }) }
+  var bench = bench_of(0, options: Options { delay: 5s, row_limit: each(4, 256) })
   for number in [0, 10, 20] { bench.source.put(noted(number, "row")) }
   bench.answer_until_idle()
   bench.source.remove(id(0))
@@ -116,7 +116,7 @@ test "a key with many copies that such a recheck finds isn't asked for by key, o
 }
 
 test "a longer delay doesn't ask for too many keys, though several rechecks each found wrong rows" {
-  var bench = Bench { ..bench_of(0), check: Check(Options { delay: 5s, row_limit: 2 }) }
+  var bench = bench_of(0, options: Options { delay: 5s, row_limit: 2 })
 
   // Each even row lasts until it has been found missing, and each odd one doesn't.
   for round in 0..5 {

@@ -4,7 +4,7 @@ import copycheck { Check, KeyRange, MemoryStore, Options, Query }
 import random
 import ./bench { bench_of }
 import ./running { answer_until_idle, finish, requests_at }
-import ./tables { Table, Tables, ids, rows_named }
+import ./tables { Table, Tables, every_kind_of_damage, ids, rows_named }
 import /src/samples { id, second }
 
 const defaults = Options { delay: 1s }
@@ -79,15 +79,7 @@ test "a request that has been answered can't be given up on" {
 test "whichever requests are given up on, nothing that's known changes and retries find it all" (
   seed: u64,
 ) {
-  rows = rows_named("right", 0, 20)
-  tables = Tables {
-    source: Table { rows: rows[..19], cap: 1 },
-    target: Table {
-      rows: rows_named("wrong", 0, 3) + rows[4..10] + List.filled(9, rows[10]) + rows[11..],
-      cap: 1,
-    },
-  }
-
+  tables = every_kind_of_damage()
   var rng = random.new(seed), now = second(0)
   var check = Check(Options { ..defaults, row_limit: 1 + rng.below(8), fan_out: 2 + rng.below(3) })
   for _ in 0..300 {

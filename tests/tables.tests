@@ -56,6 +56,18 @@ pub fn Tables.bench(self, options: Options) -> Bench<Table> {
   Bench { source: @source, target: @target, check: Check(options) }
 }
 
+// 0 to 2 are altered, 3 is missing, 10 is repeated and 19 is extra. A reply by key has one row.
+pub fn every_kind_of_damage() -> Tables {
+  rows = rows_named("right", 0, 20)
+  Tables {
+    source: Table { rows: rows[..19], cap: 1 },
+    target: Table {
+      rows: rows_named("wrong", 0, 3) + rows[4..10] + List.filled(9, rows[10]) + rows[11..],
+      cap: 1,
+    },
+  }
+}
+
 // Checks tables that are as `before` for the first reading, and as `after` from then on.
 pub fn report_on_change(options: Options, before: Tables, after: Tables) -> Report {
   var check = Check(options)

@@ -2,18 +2,10 @@
 
 import copycheck { Check, Options, Query, Reply, Report, Row, RowKey, Side }
 import random
-import ./bench { Bench, bench_of }
+import ./bench { Bench, bench_of, with_3_altered }
 import ./running { run_to_end, take_turn }
 import ./tables { Table, Tables, first_page, ids, rows_named, run_on }
 import /src/samples { id, noted, second }
-
-// Both stores have 0 to 9, and the check has found 3 altered.
-fn done_at(seconds: Int) -> Bench {
-  var bench = Bench { ..bench_of(10, altered: [3]), check: Check(Options { delay: 5s }) }
-  expect bench.finish().altered() == [id(3)]
-  bench.now = second(seconds)
-  bench
-}
 
 // Sets the delay to 60 s and verifies again, in one order or the other, with a save between them.
 fn lengthen_and_verify(edit check: Check, is_delay_first: Bool) {
@@ -23,7 +15,7 @@ fn lengthen_and_verify(edit check: Check, is_delay_first: Bool) {
 }
 
 test "a careless repair is found out, though the delay is made longer too" {
-  var bench = done_at(100)
+  var bench = with_3_altered(:done).at(100)
   bench.target.put(noted(3, "row 3", version: "2"))
   bench.target.put(noted(4, "row", version: "2"))
   lengthen_and_verify(edit bench.check, is_delay_first: each(true, false))
@@ -33,7 +25,7 @@ test "a careless repair is found out, though the delay is made longer too" {
 }
 
 test "a verification takes up a row that was taken back, until a recheck has judged it" {
-  var bench = done_at(100)
+  var bench = with_3_altered(:done).at(100)
   bench.target.put(noted(3, "row", version: "2"))
   bench.check.set_delay(60s)
   replies = each(0..=6)
@@ -45,13 +37,13 @@ test "a verification takes up a row that was taken back, until a recheck has jud
 
 test "a row that a verification finds just as it was waits from its first reading" {
   (seconds, due) = each((100, second(100)), (20, second(60) + 1us))
-  var bench = done_at(seconds)
+  var bench = with_3_altered(:done).at(seconds)
   lengthen_and_verify(edit bench.check, is_delay_first: each(true, false))
   expect bench.finish().altered() == [id(3)] and bench.now == due
 }
 
 test "it's wrong again at once if that's over, though a neighbor has a whole delay to wait" {
-  var bench = done_at(100)
+  var bench = with_3_altered(:done).at(100)
   bench.target.put(noted(4, "row", version: "2"))
   lengthen_and_verify(edit bench.check, is_delay_first: each(true, false))
   bench.answer_until_idle()
@@ -59,7 +51,7 @@ test "it's wrong again at once if that's over, though a neighbor has a whole del
 }
 
 test "if it differs in another way, even by a version, it gets the whole delay" {
-  var bench = done_at(100)
+  var bench = with_3_altered(:done).at(100)
   bench.target.put(noted(3, "row", version: "2"))
   lengthen_and_verify(edit bench.check, is_delay_first: each(true, false))
   expect bench.finish().altered() == [id(3)] and bench.now == second(160) + 1us
@@ -125,7 +117,7 @@ fn run_with_a_busy_row(edit bench: Bench) -> ignorable Report {
 
 test "wrong rows beside a busy one are rechecked, though the check had stopped there" {
   altered = List.filled_by(150, number => number)
-  var bench = Bench { ..bench_of(200, altered), check: Check(Options { delay: 5s }) }
+  var bench = bench_of(200, altered, options: Options { delay: 5s })
   expect run_with_a_busy_row(edit bench).altered() == ids(0, 150)
 
   bench.now = second(99)
@@ -136,12 +128,7 @@ test "wrong rows beside a busy one are rechecked, though the check had stopped t
 }
 
 test "a wrong row is rechecked when it's due, though its range has grown too large to verify" {
-  var bench = Bench {
-    ..bench_of(10, altered: [3]),
-    check: Check(Options { delay: 5s, max_depth: 0 }),
-  }
-
-  bench.finish()
+  var bench = with_3_altered(:done, Options { delay: 5s, max_depth: 0 })
   for number in 10..300 { bench.source.put(noted(number, "row")) }
   bench.check.verify_again()
   if each(true, false) { bench.finish() }
