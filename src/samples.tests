@@ -25,6 +25,8 @@ pub fn noted_store(count: Int) -> MemoryStore {
 
 pub fn second(number: Int) -> Moment { Moment.from_seconds(number) }
 
+pub fn just_past(seconds: Int) -> Moment { second(seconds) + 1us }
+
 pub fn numbered_store(count: Int) -> MemoryStore {
   var store = MemoryStore()
   for number in 0..count { store.put(named(number, "row {number}")) }

@@ -1,6 +1,7 @@
-// Checks that the work for each reply doesn't grow with the number of ranges, however a caller runs
-// the loop. The check is timed against the stores, turn by turn, so that a busy machine slows both
-// alike.
+// Checks that the work for each reply stays small with 30,000 ranges, for a caller that gives no
+// cuts and takes a few requests at a time. Very many cuts, or taking all requests at once, do slow
+// it, as README.md says. The check is timed against the stores, turn by turn, so that a busy
+// machine slows both alike.
 
 import copycheck { Check, Delay, MemoryStore, Options, Positive, Row, RowKey }
 import random

@@ -1,6 +1,6 @@
 // A check that a test can run a little at a time.
 
-import copycheck { Check, Options, Query, Reply, Report, Request, Side }
+import copycheck { Check, Delay, Options, Query, Reply, Report, Request, Side }
 import ./running { answer_until_idle, requests_at, run_to_end }
 import /src/memory_store { MemoryStore }
 import /src/samples { id, noted, noted_store, second }
@@ -83,4 +83,23 @@ pub fn Bench.finish(edit self) -> ignorable Report {
     @answered.push((side, query))
     reply_from(@source, @target, side, query)
   }, batch_size)
+}
+
+pub fn Bench.set_delay_at(edit self, seconds: Int, delay: Delay) {
+  @now = second(seconds)
+  @check.set_delay(delay)
+}
+
+pub fn Bench.expect_a_wait_until(self, due: Moment) { expect @check.next(@now) == :wait_until(due) }
+
+// Verifies again, as far as it can get without a wait.
+pub fn Bench.verify(edit self) -> Report {
+  @check.verify_again()
+  @answer_until_idle()
+  @check.report()
+}
+
+// Applies a plan that has no deletes.
+pub fn apply_plan(edit bench: Bench) {
+  for repair in bench.check.report().repair_plan(0) { expect bench.target.apply(repair) }
 }

@@ -1,20 +1,12 @@
-// Changes the delay of a check that has already begun.
+// Changes the delay of a check that has already begun. taking_back.tests has what that does to the
+// rows that have been found wrong.
 
-import copycheck { Check, Delay, Options, Query, Request }
+import copycheck { Check, Options, Query, Request }
 import random
 import ./bench { Bench, bench_of, with_3_altered }
 import ./running { finish }
 import ./tables { Table, Tables, every_kind_of_damage, ids, rows_named }
-import /src/samples { id, noted, second }
-
-fn just_past(seconds: Int) -> Moment { second(seconds) + 1us }
-
-fn Bench.set_delay_at(edit self, seconds: Int, delay: Delay) {
-  @now = second(seconds)
-  @check.set_delay(delay)
-}
-
-fn Bench.expect_a_wait_until(self, due: Moment) { expect @check.next(@now) == :wait_until(due) }
+import /src/samples { id, just_past, noted, second }
 
 fn Bench.expect_refusal_of(edit self, request: Request) {
   expect @check.answer(request, @reply_to(request), @now) fails :not_needed
@@ -198,93 +190,6 @@ test "a key with many copies waits for the new delay too, and still isn't asked 
   report = bench.finish()
   expect bench.answered.all(((_, query)) => query is not :rows_by_key(_))
   expect report.status() is :matched and report.caught_up == 1
-}
-
-test "a row that was called wrong too soon for the new delay is undecided, and out of the plan" {
-  var bench = with_3_altered(:done, Options { delay: 5s, max_rechecks: 1 })
-  bench.set_delay_at(10, 60s)
-  bench.check = Check.resume(bench.check.save())
-  early = bench.check.report()
-  expect early.status() is :unchecked and early.undecided == [id(3)]
-  expect early.repair_plan(0).is_empty()
-  bench.expect_a_wait_until(just_past(60))
-
-  if each(true, false) {
-    bench.target.put(noted(3, "row 3"))
-    report = bench.finish()
-    expect report.status() is :matched and report.caught_up == 1 and report.mended.is_empty()
-  } else {
-    expect bench.finish().altered() == [id(3)] and bench.now == just_past(60)
-  }
-}
-
-test "a row stays wrong just if its readings were more than the new delay apart" {
-  var bench = with_3_altered(:waiting, Options { delay: 5s })
-  bench.now = second(20)
-  before = bench.finish()
-  bench.check.set_delay(20s - 1us)
-  expect bench.check.next(bench.now) is :done and bench.check.report() == before
-
-  bench.check.set_delay(20s)
-  expect bench.check.report().undecided == [id(3)]
-  bench.expect_a_wait_until(just_past(20))
-}
-
-test "a row that's under suspicion again has all of its rechecks" {
-  var bench = with_3_altered(:done, Options { delay: 5s, max_rechecks: 2 })
-  bench.check.set_delay(60s)
-  bench.target.put(noted(3, "row", version: "2"))
-  expect bench.finish().altered() == [id(3)] and bench.now == just_past(120) + 1us
-}
-
-// At 6 s, 3 is found wrong, and 2 and 7 have changed. Their next recheck is due by 12 s.
-fn partly_judged() -> Bench {
-  var bench = bench_of(10, altered: [2, 3, 7], options: Options { delay: 5s })
-  bench.answer_until_idle()
-  for number in [2, 7] { bench.target.put(noted(number, "row", version: "2")) }
-  bench.now = second(6)
-  bench.answer_until_idle()
-  bench.now = second(12)
-  expect bench.check.report().altered() == [id(3)]
-  bench
-}
-
-test "a row that's under suspicion again joins its neighbors' recheck, though that had begun" {
-  var bench = partly_judged()
-  bench.now = second(100)
-  bench.answer(bench.requests()[0])
-  bench.check.set_delay(60s)
-  keys = [id(2), id(3), id(7)]
-  expect bench.check.report().undecided == keys
-  expect bench.answer_until_idle() == List.filled(2, Query.rows_by_key(Set.of(keys)))
-  expect bench.check.report().altered() == keys
-}
-
-test "a range that was given up on stays so, though its wrong row is undecided again" {
-  var bench = partly_judged()
-  bench.check.give_up(bench.requests()[0])
-  bench.check.set_delay(60s)
-  expect bench.check.next(second(100)) is :done
-  expect bench.check.report().undecided == [id(2), id(3), id(7)]
-
-  bench.check.retry()
-  expect bench.finish().altered() == [id(2), id(3), id(7)] and bench.now == just_past(66)
-}
-
-test "a verification carries on, though a longer delay leaves its range with no wrong row" {
-  var bench = with_3_altered(:done, Options { delay: 5s })
-  bench.target.put(noted(3, "row 3", version: "2"))
-  bench.target.put(noted(4, "row", version: "2"))
-  bench.now = second(100)
-  bench.check.verify_again()
-  for _ in 0..each(0..4) { bench.answer(bench.requests()[0]) }
-  taken = bench.requests()
-  bench.check.set_delay(60s)
-  expect bench.check.report().undecided == [id(3)] and bench.requests() == taken
-
-  report = bench.finish()
-  expect report.mended == [id(3)] and report.altered() == [id(4)] and report.caught_up == 0
-  expect bench.now == just_past(160)
 }
 
 test "on stores at rest, a check ends as if it had started with its last delay" (seed: u64) {

@@ -1,6 +1,5 @@
 // Checks targets that have no rows in a range, while the source's rows come and go.
 
-import codec
 import copycheck { Check, KeyRange, MemoryStore, Options, Request }
 import random
 import ./bench { Bench, bench_of }
@@ -133,34 +132,6 @@ test "a longer delay doesn't ask for too many keys, though several rechecks each
   report = bench.finish()
   expect bench.answered.all(((_, query)) => not (query is :rows_by_key(keys) and keys.size > 4))
   expect report.missing() == [id(8)] and report.undecided.is_empty()
-}
-
-// A release that let an empty target match saved these two. Its recheck had counted 4 and 5 in the
-// source and was about to split their range, and it then went on to call that matched.
-const saved_in_recheck: List<Text> = [
-  "92f363484dae046cc13c179fb84222b9bab554b8c6e8b85c8426e3da943df32d83ee818d83e2df827c78b995a1",
-  "0cd2057712e118fc19012b0c46244bba4cc95c9f60996738bf60c2c027c017320101a1061732d2392f9679a028",
-  "ba7af7833c6379a0e6e864446e616d6545726f772033446e6f7465466e6f746520338140f94901800000000000",
-  "0003413101008140f949018000000000000003e0000000600082173228ba020000001a808d5b6085a523973009",
-  "bfafc73ef60118401a404b4c051082257fa1a00600",
-]
-
-const saved_as_matched: List<Text> = [
-  "523aace3d953fd33c5e6a1f19c6fea8b186c0b6b6d83a725e8eb8575a8d0b13883ee818d83e2df827c78b995a2",
-  "0cd2057712e118fc19012b0c46244bba4cc95c9f60996738bf60c0c66701600000600082173228ba010001011a",
-  "808d5b60c0c66701600000600082173228ba020001001a808d5ba10140f94901800000000000000585a5239730",
-  "09bfafc73ef60118401a404b4c051082257fa1a00602",
-]
-
-test "an earlier release's save doesn't leave an empty target matched" {
-  hex = (if each(true, false) { saved_in_recheck } else { saved_as_matched }).join("")
-  check = Check.resume(codec.from_hex(hex) else panic("the save is in hex"))
-  expect check.report().status() is :unchecked
-
-  var bench = Bench { ..bench_of(0), check, now: second(6) }
-  for number in [4, 5] { bench.source.put(noted(number, "row {number}")) }
-  report = bench.finish()
-  expect report.missing() == [id(4), id(5)] and report.caught_up == 1
 }
 
 const key_count = 16

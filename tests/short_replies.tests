@@ -1,6 +1,5 @@
 // Checks stores that return only some of the rows that are asked for by key.
 
-import codec
 import copycheck { Check, Options, Query, Reply, Row, Side }
 import random
 import ./running { answer_until_idle, finish }
@@ -140,30 +139,6 @@ test "a slow summary from before a row differed can't clear it" {
 
   expect check.next(now) is :ask(again) and again[0].repeats(slow[0])
   expect check.answer(slow[0], run_on([], slow[0].query), now) fails :not_needed
-}
-
-// The release that took every reply by key to be whole saved this in the middle of a recheck of
-// keys 0 and 1, just after the target had left out 1.
-const earlier_save: List<Text> = [
-  "6e03c0365bb0e2a5fd3a000c66e8689184381829db2ffb6df9a433988f1721c383ee818d83e2df827c78b995a1",
-  "077712e118fc19244bc95c9f609967c1c220841020e76aaf990ba5601a80841e628140f9490180000000000000",
-  "00833c6379a0e6e862446e616d654577726f6e678140f9490180000000000000004577726f6e671a80841e00a2",
-  "0517322f9679a028ba7af7833c6379a0e6e862446e616d654572696768748140f9490180000000000000004572",
-  "69676874008140f949018000000000000000833c6379a0e6e862446e616d654577726f6e678140f94901800000",
-  "00000000004577726f6e6700833c6379a0e6e862446e616d654572696768748140f94901800000000000000145",
-  "7269676874008140f949018000000000000001e0006082173228ba020100006085a523973009bfafc73ef61900",
-  "0118401a40420f051082257fa1a00200",
-]
-
-test "a short reply in an earlier release's save doesn't get a good row blamed" {
-  var check = Check.resume(codec.from_hex(earlier_save.join("")) else panic("the save is in hex"))
-  tables = Tables {
-    source: Table { rows: rows_named("right", 0, 2) },
-    target: Table { rows: rows_named("wrong", 0, 1) + rows_named("right", 1, 2), cap: 1 },
-  }
-
-  report = finish(edit check, (side, query) => tables.run(side, query))
-  expect report.altered() == [id(0)] and report.missing().is_empty() and report.caught_up == 1
 }
 
 // What a store has for one key.

@@ -5,7 +5,94 @@ import random
 import ./bench { Bench, bench_of, with_3_altered }
 import ./running { run_to_end, take_turn }
 import ./tables { Table, Tables, first_page, ids, rows_named, run_on }
-import /src/samples { id, noted, second }
+import /src/samples { id, just_past, noted, second }
+
+test "a row that was called wrong too soon for the new delay is undecided, and out of the plan" {
+  var bench = with_3_altered(:done, Options { delay: 5s, max_rechecks: 1 })
+  bench.set_delay_at(10, 60s)
+  bench.check = Check.resume(bench.check.save())
+  early = bench.check.report()
+  expect early.status() is :unchecked and early.undecided == [id(3)]
+  expect early.repair_plan(0).is_empty()
+  bench.expect_a_wait_until(just_past(60))
+
+  if each(true, false) {
+    bench.target.put(noted(3, "row 3"))
+    report = bench.finish()
+    expect report.status() is :matched and report.caught_up == 1 and report.mended.is_empty()
+  } else {
+    expect bench.finish().altered() == [id(3)] and bench.now == just_past(60)
+  }
+}
+
+test "a row stays wrong just if its readings were more than the new delay apart" {
+  var bench = with_3_altered(:waiting, Options { delay: 5s })
+  bench.now = second(20)
+  before = bench.finish()
+  bench.check.set_delay(20s - 1us)
+  expect bench.check.next(bench.now) is :done and bench.check.report() == before
+
+  bench.check.set_delay(20s)
+  expect bench.check.report().undecided == [id(3)]
+  bench.expect_a_wait_until(just_past(20))
+}
+
+test "a row that's under suspicion again has all of its rechecks" {
+  var bench = with_3_altered(:done, Options { delay: 5s, max_rechecks: 2 })
+  bench.check.set_delay(60s)
+  bench.target.put(noted(3, "row", version: "2"))
+  expect bench.finish().altered() == [id(3)] and bench.now == just_past(120) + 1us
+}
+
+// At 6 s, 3 is found wrong, and 2 and 7 have changed. Their next recheck is due by 12 s.
+fn partly_judged() -> Bench {
+  var bench = bench_of(10, altered: [2, 3, 7], options: Options { delay: 5s })
+  bench.answer_until_idle()
+  for number in [2, 7] { bench.target.put(noted(number, "row", version: "2")) }
+  bench.now = second(6)
+  bench.answer_until_idle()
+  bench.now = second(12)
+  expect bench.check.report().altered() == [id(3)]
+  bench
+}
+
+test "a row that's under suspicion again joins its neighbors' recheck, though that had begun" {
+  var bench = partly_judged()
+  bench.now = second(100)
+  bench.answer(bench.requests()[0])
+  bench.check.set_delay(60s)
+  keys = [id(2), id(3), id(7)]
+  expect bench.check.report().undecided == keys
+  expect bench.answer_until_idle() == List.filled(2, Query.rows_by_key(Set.of(keys)))
+  expect bench.check.report().altered() == keys
+}
+
+test "a range that was given up on stays so, though its wrong row is undecided again" {
+  var bench = partly_judged()
+  bench.check.give_up(bench.requests()[0])
+  bench.check.set_delay(60s)
+  expect bench.check.next(second(100)) is :done
+  expect bench.check.report().undecided == [id(2), id(3), id(7)]
+
+  bench.check.retry()
+  expect bench.finish().altered() == [id(2), id(3), id(7)] and bench.now == just_past(66)
+}
+
+test "a verification carries on, though a longer delay leaves its range with no wrong row" {
+  var bench = with_3_altered(:done, Options { delay: 5s })
+  bench.target.put(noted(3, "row 3", version: "2"))
+  bench.target.put(noted(4, "row", version: "2"))
+  bench.now = second(100)
+  bench.check.verify_again()
+  for _ in 0..each(0..4) { bench.answer(bench.requests()[0]) }
+  taken = bench.requests()
+  bench.check.set_delay(60s)
+  expect bench.check.report().undecided == [id(3)] and bench.requests() == taken
+
+  report = bench.finish()
+  expect report.mended == [id(3)] and report.altered() == [id(4)] and report.caught_up == 0
+  expect bench.now == just_past(160)
+}
 
 // Sets the delay to 60 s and verifies again, in one order or the other, with a save between them.
 fn lengthen_and_verify(edit check: Check, is_delay_first: Bool) {
@@ -21,7 +108,7 @@ test "a careless repair is found out, though the delay is made longer too" {
   lengthen_and_verify(edit bench.check, is_delay_first: each(true, false))
   report = bench.finish()
   expect report.mended == [id(3)] and report.altered() == [id(4)] and report.caught_up == 0
-  expect bench.now == second(160) + 1us
+  expect bench.now == just_past(160)
 }
 
 test "a verification takes up a row that was taken back, until a recheck has judged it" {
@@ -36,7 +123,7 @@ test "a verification takes up a row that was taken back, until a recheck has jud
 }
 
 test "a row that a verification finds just as it was waits from its first reading" {
-  (seconds, due) = each((100, second(100)), (20, second(60) + 1us))
+  (seconds, due) = each((100, second(100)), (20, just_past(60)))
   var bench = with_3_altered(:done).at(seconds)
   lengthen_and_verify(edit bench.check, is_delay_first: each(true, false))
   expect bench.finish().altered() == [id(3)] and bench.now == due
@@ -54,7 +141,7 @@ test "if it differs in another way, even by a version, it gets the whole delay" 
   var bench = with_3_altered(:done).at(100)
   bench.target.put(noted(3, "row", version: "2"))
   lengthen_and_verify(edit bench.check, is_delay_first: each(true, false))
-  expect bench.finish().altered() == [id(3)] and bench.now == second(160) + 1us
+  expect bench.finish().altered() == [id(3)] and bench.now == just_past(160)
 }
 
 // Both stores have 0 to 9. The target has 3 altered, and holds 7 twice.
@@ -84,7 +171,7 @@ test "a wrong row beside a repeated key is rechecked, though the check had stopp
 test "if the caller gave up there, it waits for a retry or a verification" {
   var bench = with_a_repeated_key()
   bench.answer_until_idle()
-  bench.now = second(5) + 1us
+  bench.now = just_past(5)
   while bench.check.report().altered().is_empty() {
     [request] = bench.requests() else panic("just the recheck is due")
     bench.answer(request)
@@ -135,7 +222,7 @@ test "a wrong row is rechecked when it's due, though its range has grown too lar
   bench.check.set_delay(each(60s, 90s))
   bench.answer_until_idle()
   bench.check.set_delay(60s)
-  expect bench.finish().altered() == [id(3)] and bench.now == second(60) + 1us
+  expect bench.finish().altered() == [id(3)] and bench.now == just_past(60)
 
   // The verification is still to be finished.
   for number in 10..300 { bench.source.remove(id(number)) }

@@ -1,22 +1,9 @@
 // Repairs the target, and verifies it again.
 
-import codec
 import copycheck { Check, Report, TooManyDeletes }
-import ./bench { Bench, bench_of }
+import ./bench { Bench, apply_plan, bench_of }
 import ./tables { Table, rows_named }
 import /src/samples { id, noted, second }
-
-// Verifies again, as far as it can get without a wait.
-fn Bench.verify(edit self) -> Report {
-  @check.verify_again()
-  @answer_until_idle()
-  @check.report()
-}
-
-// Applies a plan that has no deletes.
-fn apply_plan(edit bench: Bench) {
-  for repair in bench.check.report().repair_plan(0) { expect bench.target.apply(repair) }
-}
 
 fn Bench.expect_a_whole_delay(self) { expect @check.next(@now) == :wait_until(@now + 1s + 1us) }
 
@@ -213,43 +200,6 @@ test "a mended row that's damaged again stops being mended, until it's repaired 
   apply_plan(edit bench)
   report = bench.verify()
   expect report.mended == [id(3), id(7)] and report.caught_up == 0
-}
-
-// The release before repairs saved this with row 3 altered, and row 7 waiting for a recheck.
-const earlier_save: List<Text> = [
-  "c45b965bdf91bab31d185f3e9fe49ddf1ae501d5fd5d59c9bad06e0c72362db883ee818d83e2df827c78b995a1",
-  "0a7712e118fc190c46244bba4cc95c9f60996738bfc1b89d1a82841e01a1061732d2392f9679a028ba7af7833c",
-  "6379a0e6e864446e616d6545726f772037446e6f7465466e6f746520378140f949018000000000000007413200",
-  "1a41420f8140f949018000000000000007e00000a1051732ae5779a085b528ba833c6379a0e6e864446e616d65",
-  "45726f772033446e6f7465466e6f746520338140f94901800000000000000341311a41420f8140f94901800000",
-  "000000000300833c6379a0e6e864446e616d6543726f77446e6f7465466e6f746520338140f949018000000000",
-  "00000341310082173228ba0a0900001a41420f6085a523973009bfafc73ef619000118401a40420f051082257f",
-  "a1a00101",
-]
-
-test "an earlier release's save can be resumed, repaired and verified again" {
-  var bench = bench_of(10, altered: [3])
-  bench.source.put(noted(7, "row 7", version: "2"))
-  bench.target.remove(id(7))
-  bench.check = Check.resume(codec.from_hex(earlier_save.join("")) else panic("the save is in hex"))
-  apply_plan(edit bench)
-  early = bench.verify()
-  expect early.mended == [id(3)] and early.undecided == [id(7)]
-  expect bench.finish().missing() == [id(7)]
-
-  apply_plan(edit bench)
-  report = bench.verify()
-  expect report.status() is :matched and report.mended == [id(3), id(7)]
-}
-
-test "an earlier release's save can be given a new delay" {
-  var bench = bench_of(10, altered: [3])
-  bench.check = Check.resume(codec.from_hex(earlier_save.join("")) else panic("the save is in hex"))
-  bench.check.set_delay(60s)
-  expect bench.check.report().undecided == [id(3), id(7)]
-  expect bench.check.next(second(59)) is :wait_until(_)
-  report = bench.finish()
-  expect report.altered() == [id(3)] and report.caught_up == 1
 }
 
 test "a row that's already under suspicion gets a whole delay from the new reading" {

@@ -1,0 +1,100 @@
+// Resumes checks that earlier releases saved, oldest first.
+
+import codec
+import copycheck { Check }
+import ./bench { Bench, apply_plan, bench_of }
+import ./running { finish }
+import ./tables { Table, Tables, rows_named }
+import /src/samples { id, noted, second }
+
+fn resumed(hex: [Text]) -> Check {
+  Check.resume(codec.from_hex(hex.join("")) else panic("the save is in hex"))
+}
+
+// The release that took every reply by key to be whole saved this in the middle of a recheck of
+// keys 0 and 1, just after the target had left out 1.
+const saved_after_a_short_reply: List<Text> = [
+  "6e03c0365bb0e2a5fd3a000c66e8689184381829db2ffb6df9a433988f1721c383ee818d83e2df827c78b995a1",
+  "077712e118fc19244bc95c9f609967c1c220841020e76aaf990ba5601a80841e628140f9490180000000000000",
+  "00833c6379a0e6e862446e616d654577726f6e678140f9490180000000000000004577726f6e671a80841e00a2",
+  "0517322f9679a028ba7af7833c6379a0e6e862446e616d654572696768748140f9490180000000000000004572",
+  "69676874008140f949018000000000000000833c6379a0e6e862446e616d654577726f6e678140f94901800000",
+  "00000000004577726f6e6700833c6379a0e6e862446e616d654572696768748140f94901800000000000000145",
+  "7269676874008140f949018000000000000001e0006082173228ba020100006085a523973009bfafc73ef61900",
+  "0118401a40420f051082257fa1a00200",
+]
+
+test "a short reply in an earlier release's save doesn't get a good row blamed" {
+  var check = resumed(saved_after_a_short_reply)
+  tables = Tables {
+    source: Table { rows: rows_named("right", 0, 2) },
+    target: Table { rows: rows_named("wrong", 0, 1) + rows_named("right", 1, 2), cap: 1 },
+  }
+
+  report = finish(edit check, (side, query) => tables.run(side, query))
+  expect report.altered() == [id(0)] and report.missing().is_empty() and report.caught_up == 1
+}
+
+// The release before repairs saved this with row 3 altered, and row 7 waiting for a recheck.
+const saved_before_repairs: List<Text> = [
+  "c45b965bdf91bab31d185f3e9fe49ddf1ae501d5fd5d59c9bad06e0c72362db883ee818d83e2df827c78b995a1",
+  "0a7712e118fc190c46244bba4cc95c9f60996738bfc1b89d1a82841e01a1061732d2392f9679a028ba7af7833c",
+  "6379a0e6e864446e616d6545726f772037446e6f7465466e6f746520378140f949018000000000000007413200",
+  "1a41420f8140f949018000000000000007e00000a1051732ae5779a085b528ba833c6379a0e6e864446e616d65",
+  "45726f772033446e6f7465466e6f746520338140f94901800000000000000341311a41420f8140f94901800000",
+  "000000000300833c6379a0e6e864446e616d6543726f77446e6f7465466e6f746520338140f949018000000000",
+  "00000341310082173228ba0a0900001a41420f6085a523973009bfafc73ef619000118401a40420f051082257f",
+  "a1a00101",
+]
+
+test "an earlier release's save can be resumed, repaired and verified again" {
+  var bench = bench_of(10, altered: [3])
+  bench.source.put(noted(7, "row 7", version: "2"))
+  bench.target.remove(id(7))
+  bench.check = resumed(saved_before_repairs)
+  apply_plan(edit bench)
+  early = bench.verify()
+  expect early.mended == [id(3)] and early.undecided == [id(7)]
+  expect bench.finish().missing() == [id(7)]
+
+  apply_plan(edit bench)
+  report = bench.verify()
+  expect report.status() is :matched and report.mended == [id(3), id(7)]
+}
+
+test "an earlier release's save can be given a new delay" {
+  var bench = bench_of(10, altered: [3])
+  bench.check = resumed(saved_before_repairs)
+  bench.check.set_delay(60s)
+  expect bench.check.report().undecided == [id(3), id(7)]
+  expect bench.check.next(second(59)) is :wait_until(_)
+  report = bench.finish()
+  expect report.altered() == [id(3)] and report.caught_up == 1
+}
+
+// A release that let an empty target match saved these two. Its recheck had counted 4 and 5 in the
+// source and was about to split their range, and it then went on to call that matched.
+const saved_with_an_empty_target: List<Text> = [
+  "92f363484dae046cc13c179fb84222b9bab554b8c6e8b85c8426e3da943df32d83ee818d83e2df827c78b995a1",
+  "0cd2057712e118fc19012b0c46244bba4cc95c9f60996738bf60c2c027c017320101a1061732d2392f9679a028",
+  "ba7af7833c6379a0e6e864446e616d6545726f772033446e6f7465466e6f746520338140f94901800000000000",
+  "0003413101008140f949018000000000000003e0000000600082173228ba020000001a808d5b6085a523973009",
+  "bfafc73ef60118401a404b4c051082257fa1a00600",
+]
+
+const saved_as_matched: List<Text> = [
+  "523aace3d953fd33c5e6a1f19c6fea8b186c0b6b6d83a725e8eb8575a8d0b13883ee818d83e2df827c78b995a2",
+  "0cd2057712e118fc19012b0c46244bba4cc95c9f60996738bf60c0c66701600000600082173228ba010001011a",
+  "808d5b60c0c66701600000600082173228ba020001001a808d5ba10140f94901800000000000000585a5239730",
+  "09bfafc73ef60118401a404b4c051082257fa1a00602",
+]
+
+test "an earlier release's save doesn't leave an empty target matched" {
+  check = resumed(if each(true, false) { saved_with_an_empty_target } else { saved_as_matched })
+  expect check.report().status() is :unchecked
+
+  var bench = Bench { ..bench_of(0), check, now: second(6) }
+  for number in [4, 5] { bench.source.put(noted(number, "row {number}")) }
+  report = bench.finish()
+  expect report.missing() == [id(4), id(5)] and report.caught_up == 1
+}
