@@ -134,6 +134,21 @@ test "a longer delay doesn't ask for too many keys, though several rechecks each
   expect report.missing() == [id(8)] and report.undecided.is_empty()
 }
 
+test "a mended row stops being mended if a recheck finds that the target has lost all of its rows" {
+  var bench = bench_of(10, altered: [3, 7], options: Options { delay: 5s })
+  bench.finish()
+  bench.target.put(noted(3, "row 3", version: "2"))
+  bench.target.put(noted(7, "row", version: "2"))
+  bench.now = second(100)
+  early = bench.verify()
+  expect early.mended == [id(3)] and early.undecided == [id(7)]
+
+  bench.target = MemoryStore()
+  report = bench.finish()
+  expect report.missing() == ids(0, 10) and report.mended.is_empty() and report.caught_up == 0
+  expect bench.now == second(110) + 2us
+}
+
 const key_count = 16
 
 fn count_in(store: MemoryStore, range: KeyRange) -> Size {

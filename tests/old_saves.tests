@@ -98,3 +98,33 @@ test "an earlier release's save doesn't leave an empty target matched" {
   report = bench.finish()
   expect report.missing() == [id(4), id(5)] and report.caught_up == 1
 }
+
+// That release didn't say why a range had stopped. It saved this when it was done, with 3 altered
+// and no rechecks left for 7, which the target holds twice.
+const saved_after_running_out: List<Text> = [
+  "c2910d846400a9e2c009bd0b779794021462850a24e72925365c017c7f3170be83ee818d83e2df827c78b995a1",
+  "0cd2057712e118fc19012b0c46244bba4cc95c9f60996738bf60c0108205a1061732d2392f9679a028ba7af783",
+  "3c6379a0e6e862446e616d654572696768748140f94901800000000000000745726967687400008140f9490180",
+  "00000000000007833c6379a0e6e862446e616d654572696768748140f949018000000000000007457269676874",
+  "010000a1051732ae5779a085b528ba833c6379a0e6e862446e616d654572696768748140f94901800000000000",
+  "00034572696768741a414b4c8140f94901800000000000000300833c6379a0e6e862446e616d654577726f6e67",
+  "8140f9490180000000000000034577726f6e670082173228ba0a0b0000e06085a523973009bfafc73ef6190001",
+  "18401a404b4c051082257fa1a00501",
+]
+
+test "a range that had stopped in an earlier release's save counts as given up on" {
+  rows = rows_named("right", 0, 10)
+  var bench = Bench {
+    source: Table { rows },
+    target: Table { rows: rows[..3] + rows_named("wrong", 3, 4) + rows[4..8] + rows[7..] },
+    check: resumed(saved_after_running_out),
+  }
+
+  expect bench.check.report().altered() == [id(3)] and bench.check.report().undecided == [id(7)]
+  bench.set_delay_at(100, 60s)
+  expect bench.check.next(bench.now) is :done and bench.check.report().undecided == [id(3), id(7)]
+
+  bench.check.retry()
+  report = bench.finish()
+  expect report.altered() == [id(3)] and report.undecided == [id(7)] and bench.now == second(100)
+}

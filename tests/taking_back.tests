@@ -37,6 +37,17 @@ test "a row stays wrong just if its readings were more than the new delay apart"
   bench.expect_a_wait_until(just_past(20))
 }
 
+test "setting the delay straight back doesn't make the row wrong again without a recheck" {
+  var bench = with_3_altered(:done).at(10)
+  bench.check.set_delay(60s)
+  bench.check.set_delay(5s)
+  early = bench.check.report()
+  expect early.undecided == [id(3)] and early.repair_plan(0).is_empty()
+
+  expect bench.answer_until_idle().size == 2
+  expect bench.check.next(second(10)) is :done and bench.check.report().altered() == [id(3)]
+}
+
 test "a row that's under suspicion again has all of its rechecks" {
   var bench = with_3_altered(:done, Options { delay: 5s, max_rechecks: 2 })
   bench.check.set_delay(60s)
