@@ -128,3 +128,64 @@ test "a range that had stopped in an earlier release's save counts as given up o
   report = bench.finish()
   expect report.altered() == [id(3)] and report.undecided == [id(7)] and bench.now == second(100)
 }
+
+// A later release saved these two, with a `max_rechecks` of 2 and a target that lacked row 0. The
+// first recheck had yet to begin, and had then found by key that the row had changed.
+const saved_before_a_recheck: List<Text> = [
+  "959279aab32c3721ae727b9debc6e1a0ae39a6dee399e86aabfd271b0ebffca883ee818d83e2df827c78b995a1",
+  "0e0000d2057712e118fc19012b0c46244bba4cc95c9f6099677b9838bf0260c1b89d1a414b4c00a1071732d239",
+  "0b502f9679a028ba7af7833c6379a0e6e862446e616d654572696768748140f949018000000000000000457269",
+  "6768740000008140f949018000000000000000e0000000600082173228ba0100000001e06085a523973009bfaf",
+  "c73ef619000118401a404b4c021082257fa1a00001",
+]
+
+const saved_in_a_recheck: List<Text> = [
+  "2478784a79309e2ff4a13aa53954ab194115717d52585c3e8a26c1e69f4ee1d183ee818d83e2df827c78b995a1",
+  "0e0000d2057712e118fc19012b0c46244bba4cc95c9f6099677b9838bf0260c18d05e001a1071732d2390b502f",
+  "9679a028ba7af7833c6379a0e6e862446e616d654572696768748140f949018000000000000000457269676874",
+  "0100008140f949018000000000000000e0000000600082173228ba01000000011a414b4c6085a523973009bfaf",
+  "c73ef619000118401a404b4c021082257fa1a00500",
+]
+
+test "a recheck in an earlier release's save counts as one of its two" {
+  check = resumed(if each(true, false) { saved_before_a_recheck } else { saved_in_a_recheck })
+  var bench = Bench { ..bench_of(0), check }
+  for seconds in [10, 20] {
+    bench.now = second(seconds)
+    bench.source.put(noted(0, "written at {seconds}"))
+    expect not bench.answer_until_idle().is_empty()
+  }
+
+  expect bench.check.next(bench.now) is :done and bench.check.report().undecided == [id(0)]
+}
+
+// It saved these two after a delay of 60 s took back the finding that row 0 is missing. The range
+// had grown too large to verify. The verification had just begun, and had then rechecked 0 by key.
+const saved_in_a_verification: List<Text> = [
+  "813af4fb079e099dd4dcaa40d18d5dcc66bf5ebda105baedebc7d5bc27c2d8c383ee818d83e2df827c78b995a1",
+  "0e0000d2057712e118fc19012b0c46244bba4cc95c9f6099677b9838bf02618140f949018000000000000000c1",
+  "8d05e000a1071732d2390b502f9679a028ba7af7833c6379a0e6e862446e616d654572696768748140f9490180",
+  "000000000000004572696768740001008140f949018000000000000000e0000101600082173228ba0100000001",
+  "e06085a523973009bfafc73ef601001b00879303051082257fa1a00000",
+]
+
+const saved_in_its_recheck: List<Text> = [
+  "517ec5f44498c5827bdd261c1bbf5b46eb2266267d7d91fcfea778cfd49f79e483ee818d83e2df827c78b995a1",
+  "0e0000d2057712e118fc19012b0c46244bba4cc95c9f6099677b9838bf02618140f949018000000000000000c1",
+  "8d05e001600101a1051732ae5779a085b528ba833c6379a0e6e862446e616d654572696768748140f949018000",
+  "0000000000004572696768741b018793038140f94901800000000000000000e00082173228ba02000000011b01",
+  "8793036085a523973009bfafc73ef601001b00879303051082257fa1a0183c00",
+]
+
+test "a verification in an earlier release's save rechecks its row once, and a retry ends it" {
+  is_rechecked = each(false, true)
+  rows = rows_named("right", 0, 2)
+  check = resumed(if is_rechecked { saved_in_its_recheck } else { saved_in_a_verification })
+  var bench = Bench { source: Table { rows }, target: Table { rows: [] }, check }
+  expect bench.finish().missing() == [id(0)]
+  expect bench.answered.size == if is_rechecked { 2 } else { 6 }
+
+  bench.target = bench.source
+  bench.check.retry()
+  expect bench.finish().mended == [id(0)]
+}
