@@ -5,7 +5,8 @@
 // survey, which is only about the suspects unless it finds the target empty. Verifying again starts
 // over with a survey of every key.
 
-part segment_evidence, segment_upgrade
+part segment/upgrade
+part segment/specs/state, segment/specs/replies, segment/specs/progress, segment/specs/evidence
 
 import bytes { Bytes }
 import ./evidence {
@@ -905,308 +906,4 @@ fn Segment.plan_survey(edit self, due: Moment?) {
   @stage = :summarizing(none)
   @survey_due = due
   @depth = 0
-}
-
-// Whether this segment is ready for the reply to a query of this kind, asked at this time.
-internal spec fn Segment.awaits(self, side: Side, query: Query, asked_at: Moment) -> Bool {
-  @needs(side) and @waits_until(asked_at) is none and match @stage {
-    :summarizing(_) => query is :summary(_)
-    :splitting(_, _) => query is :every_nth_key(_, _)
-    :searching(search) => if search.halvings == 0 {
-      query is :rows(_, _)
-    } else {
-      query is :every_nth_key(_, _)
-    }
-    :reading_target | :reading_source(_) => query is :rows(_, _)
-    :rereading_target(_) | :rereading_source(_) => query is :rows_by_key(_)
-    :settled | :ran_out | :given_up => false
-  }
-}
-
-// The most replies that any one key in the range may still take.
-internal spec fn Segment.replies_left(self, options: Options) -> Int {
-  claim result >= 0 and (result == 0) == @is_finished()
-
-  levels = max(options.max_depth - @depth, 0)
-  rechecks = max(options.max_rechecks - @rechecks, 0)
-  after_survey = rechecks * replies_per_recheck(options)
-  after_reading = replies_per_level * levels + after_survey
-  after_search = replies_per_level * max(levels - 1, 0) + 4 + after_survey
-  match @stage {
-    :summarizing(first) => after_reading + if first is none { 4 } else { 3 }
-    :reading_target => after_reading + 2
-    :reading_source(_) => after_reading + 1
-    :splitting(_, _) => after_search + 2 * replies_per_search + 1
-    :searching(search) => after_search
-      + search.halvings
-      + 1
-      + if search.side is :target { replies_per_search } else { 0 }
-    :rereading_target(_) => max(rechecks, 1) * replies_per_recheck(options)
-    :rereading_source(_) => max(rechecks, 1) * replies_per_recheck(options) - 1
-    :settled | :ran_out | :given_up => 0
-  }
-}
-
-// The first survey and each recheck's have `max_depth` levels, of at most 119 replies.
-pub spec fn most_replies_for_a_key(options: Options) -> Int {
-  (119 * options.max_depth + 6) * (options.max_rechecks + 1) - 2
-}
-
-const replies_per_search = most_halvings + 1
-
-// Each level of narrowing takes at most two summaries, two reads, a split and a search of each
-// store.
-const replies_per_level = 5 + 2 * replies_per_search
-
-// A recheck takes two reads by key, and may take a survey.
-spec fn replies_per_recheck(options: Options) -> Int {
-  2 + replies_per_level * options.max_depth + 4
-}
-
-// Whether this is the other segment, with its work started over and nothing that it knew lost.
-internal spec fn Segment.is_verifying_after(self, before: Segment) -> Bool {
-  @is_verifying
-    and @stage is :summarizing(none)
-    and @not_before() is none
-    and @depth == 0
-    and @rechecks == 0
-    and @retries == before.retries + 1
-    and @found_target_empty == before.found_target_empty
-    and identical(@findings, before.findings)
-    and identical(@suspects, before.suspects)
-    and every key: RowKey {
-      @once_wrong.has(key) == (before.once_wrong.has(key) or @has_blamed(key))
-    }
-}
-
-// Whether this is the other segment, with just the findings that have outlasted a new delay. The
-// rest are suspects again.
-internal spec fn Segment.keeps_to(self, delay: Delay, before: Segment) -> Bool {
-  (every finding: Finding {
-    includes(@findings, finding)
-      == (includes(before.findings, finding) and finding.outlasted(delay))
-  })
-    and (every key: RowKey { @has_doubt_about(key) == before.has_doubt_about(key) })
-    and (every key: RowKey { @has_blamed(key) == before.has_blamed(key) })
-    and @can_be_verified() == before.can_be_verified()
-    and @is_verifying == before.is_verifying
-    and @found_target_empty == before.found_target_empty
-    and @retries >= before.retries
-    and identical(@once_wrong, before.once_wrong)
-}
-
-// Whether this has the other segment's work left to do, with only a recheck moved or added for a
-// new delay, and no recheck used up.
-internal spec fn Segment.carries_on_from(self, before: Segment, delay: Delay) -> Bool {
-  (@stage is :given_up) == (before.stage is :given_up)
-    and (@stage is :ran_out)
-      == (before.stage is :ran_out and not before.has_found_too_soon_for(delay))
-    and (@status() is :matched) == (before.status() is :matched)
-    and @rechecks_finished() <= before.rechecks_finished()
-    and if @may_recheck() {
-      @waits_just_past(delay) or identical(self, before) and not @is_about_to_recheck()
-    } else {
-      identical(@stage, before.stage)
-        and @not_before() == before.not_before()
-        and @retries == before.retries
-        and (@is_starting_to_verify() or @stage is :given_up or identical(self, before))
-    }
-}
-
-spec fn Segment.has_found_too_soon_for(self, delay: Delay) -> Bool {
-  any finding in @findings { not finding.outlasted(delay) }
-}
-
-// Whether it has rows in doubt, hasn't stopped, and isn't in a verification's first survey.
-internal spec fn Segment.may_recheck(self) -> Bool {
-  not (@suspects.is_empty() or @stage is :ran_out | :given_up)
-    and (@stage is :rereading_target(_) | :rereading_source(_)
-      or not @is_verifying
-      or @rechecks > 0)
-}
-
-spec fn Segment.is_about_to_recheck(self) -> Bool {
-  if @is_crowded { @stage is :summarizing(none) } else { @stage is :rereading_target(_) }
-}
-
-spec fn Segment.waits_just_past(self, delay: Delay) -> Bool {
-  @is_about_to_recheck()
-    and @not_before() is some(due)
-    and (every suspect in @suspects { due >= suspect.seen + delay + 1us })
-    and any suspect in @suspects { due == suspect.seen + delay + 1us }
-}
-
-// A recheck is counted before its survey, so it isn't finished while that's under way.
-spec fn Segment.rechecks_finished(self) -> Int {
-  is_surveying = @stage is not :rereading_target(_) | :rereading_source(_) | :settled
-  if @may_recheck() and is_surveying { max(@rechecks - 1, 0) } else { @rechecks }
-}
-
-// Whether every key that it holds, and might later be cut at, is in this range.
-internal spec fn Segment.lies_in(self, range: KeyRange) -> Bool {
-  (every suspect in @suspects { range.has(suspect.key) })
-    and (every finding in @findings { range.has(finding.key) })
-    and (every key in @once_wrong { range.has(key) })
-    and match @stage {
-      :searching(search) => range.has(search.crowded)
-        and if search.next is some(key) { range.has(key) }
-      :reading_source(target) => (every key, _ in target.rows { range.has(key) })
-        and every key in target.repeated { range.has(key) }
-      else => true
-    }
-}
-
-// Whether it holds nothing that's only true of its range as a whole.
-internal spec fn Segment.can_be_cut(self) -> Bool {
-  @stage is :summarizing(none) or @stage is :settled and not @found_target_empty
-}
-
-internal spec fn Segment.has_doubt_about(self, key: RowKey) -> Bool {
-  is_listed(key, @suspects, @findings)
-}
-
-// Whether the key is wrong, or its finding was taken back and it hasn't been judged since.
-internal spec fn Segment.has_blamed(self, key: RowKey) -> Bool {
-  (any finding in @findings { finding.key == key })
-    or any suspect in @suspects { suspect.key == key and suspect.is_taken_back }
-}
-
-spec fn is_listed(key: RowKey, suspects: [Suspect], findings: [Finding]) -> Bool {
-  (any suspect in suspects { suspect.key == key }) or any finding in findings { finding.key == key }
-}
-
-// Whether a reading accounts for every change to the findings and the suspects.
-spec fn Segment.follows_from(self, before: Segment, reading: Reading, delay: Delay) -> Bool {
-  (every finding in before.findings {
-    includes(@findings, finding) or before.is_verifying and not reading.upholds(finding)
-  })
-    and (every finding in @findings {
-      includes(before.findings, finding)
-        or finding.outlasted(delay) and any earlier in before.suspects {
-          finding.confirms(earlier, reading) and reading.can_judge(earlier)
-        }
-    })
-    and (every suspect in @suspects {
-      (any earlier in before.suspects { suspect.is_from(earlier) })
-        or reading.shows(suspect)
-          and suspect.seen == reading.ended
-          and (not reading.is_by_key or any earlier in before.suspects {
-            earlier.key == suspect.key and reading.can_judge(earlier)
-          })
-    })
-    and every key: RowKey {
-      if before.has_doubt_about(key) {
-        @has_doubt_about(key) or reading.agrees_on(key) and not reading.is_by_key
-      }
-    }
-}
-
-spec fn TargetRead.agrees_with(self, source: Reply, key: RowKey) -> Bool {
-  not (differ(source.row(key), @rows.get(key)) or @repeats_with(source, key))
-}
-
-spec fn TargetRead.repeats_with(self, source: Reply, key: RowKey) -> Bool {
-  @repeated.has(key) or source.repeats(key)
-}
-
-// Whether this exchange completes two equal summaries, or a reading of the range in which the key's
-// rows agree. A reply by key never does.
-spec fn Segment.is_shown_to_agree_by(
-  self,
-  key: RowKey,
-  exchange: Exchange,
-  options: Options,
-) -> Bool {
-  match @stage {
-    :summarizing(some((side, summary))) =>
-      side != exchange.side and exchange.reply == :summary(summary)
-    :reading_source(target) =>
-      @completes_a_reading(exchange, options) and target.agrees_with(exchange.reply, key)
-    else => false
-  }
-}
-
-// Whether the source has rows and the target none, at the look that this exchange completes, if it
-// completes one. A look is both stores' summaries of the range, or a reading of it.
-internal spec fn Segment.is_target_empty_at(self, exchange: Exchange, options: Options) -> Bool? {
-  match @stage {
-    :summarizing(some((side, first))) if exchange.reply is :summary(second) => match side {
-      :source => first.count > 0 and second.count == 0
-      :target => second.count > 0 and first.count == 0
-    }
-    :reading_source(target) if @completes_a_reading(exchange, options) =>
-      target.rows.is_empty() and not exchange.reply.has_no_rows()
-    else => none
-  }
-}
-
-// Whether this exchange shows that the stores agree on a wrong row, that either holds something
-// else for it, or that its key is repeated.
-spec fn Segment.is_shown_outdated_by(
-  self,
-  finding: Finding,
-  exchange: Exchange,
-  options: Options,
-) -> Bool {
-  key = finding.key
-  match @stage {
-    :reading_source(target) => @completes_a_reading(exchange, options)
-      and (exchange.reply.row(key) != finding.source
-        or target.rows.get(key) != finding.target
-        or target.repeats_with(exchange.reply, key))
-    :searching(search) => search.crowded == key
-    else => @is_shown_to_agree_by(key, exchange, options)
-  }
-}
-
-// Whether neither half of the reading that this reply completes can have left out the key's row.
-spec fn Segment.is_told_of(self, key: RowKey, source: Reply) -> Bool {
-  if @stage is :rereading_source(target) {
-    (target.rows.has(key) or target.rows.is_empty())
-      and (source.row(key) is not none or source.has_no_rows())
-  }
-}
-
-// Whether this is the source's half of a reading, begun after the target's had ended.
-spec fn Segment.completes_a_reading(self, exchange: Exchange, options: Options) -> Bool {
-  @stage is :reading_source(target) | :rereading_source(target)
-    and exchange.side is :source
-    and exchange.began >= target.ended
-    and exchange.reply is :rows(rows)
-    and (@stage is :rereading_source(_) or @counted.source <= rows.size <= options.row_limit)
-}
-
-// Whether the suspect's rows are the ones in the reading that this exchange completes.
-spec fn Segment.is_shown_to_differ_by(
-  self,
-  suspect: Suspect,
-  exchange: Exchange,
-  options: Options,
-) -> Bool {
-  @stage is :reading_source(target) | :rereading_source(target)
-    and @completes_a_reading(exchange, options)
-    and exchange.reply.row(suspect.key) == suspect.source
-    and target.rows.get(suspect.key) == suspect.target
-    and suspect.is_repeated == target.repeats_with(exchange.reply, suspect.key)
-    and (suspect.is_repeated or @is_told_of(suspect.key, exchange.reply))
-    and suspect.seen == exchange.ended
-    and (@stage is :reading_source(_) or any earlier in @suspects { earlier.key == suspect.key })
-}
-
-// Whether the finding's rows are a suspect's, and were read again from each side after the delay.
-spec fn Segment.is_shown_wrong_by(
-  self,
-  finding: Finding,
-  exchange: Exchange,
-  options: Options,
-) -> Bool {
-  @stage is :reading_source(target) | :rereading_source(target)
-    and @completes_a_reading(exchange, options)
-    and @is_told_of(finding.key, exchange.reply)
-    and exchange.reply.row(finding.key) == finding.source
-    and target.rows.get(finding.key) == finding.target
-    and not target.repeats_with(exchange.reply, finding.key)
-    and target.began == finding.confirmed
-    and finding.outlasted(options.delay)
-    and any suspect in @suspects { finding.began_as(suspect) }
 }
