@@ -5,7 +5,7 @@
 // survey, which is only about the suspects unless it finds the target empty. Verifying again starts
 // over with a survey of every key.
 
-part segment/upgrade
+part segment/survey, segment/crowded_key, segment/upgrade
 part segment/specs/state, segment/specs/replies, segment/specs/progress, segment/specs/evidence
 
 import bytes { Bytes }
@@ -362,61 +362,6 @@ pub fn Segment.accept(edit self, take exchange: Exchange, options: Options) -> L
   []
 }
 
-// Returns the work on the keys below a cut, and on the rest.
-pub fn Segment.halves(self, cut: RowKey) -> (Segment, Segment) {
-  proved require @can_be_cut()
-
-  (@piece(KeyRange { until: cut }, @caught_up), @piece(KeyRange { from: cut }, 0))
-}
-
-fn Segment.piece(self, range: KeyRange, caught_up: Size) -> Segment {
-  proved require @can_be_cut()
-  claim result.can_be_cut()
-  claim result.is_verifying == @is_verifying and result.retries == @retries
-  claim result.found_target_empty == @found_target_empty
-  claim if result.has_compared_rows() { @has_compared_rows() }
-  claim every key: RowKey {
-    if range.has(key) {
-      result.has_doubt_about(key) == @has_doubt_about(key)
-        and result.once_wrong.has(key) == @once_wrong.has(key)
-    }
-  }
-
-  claim every whole: KeyRange {
-    every part: KeyRange {
-      if @lies_in(whole) and part.is_overlap_of(whole, range) { result.lies_in(part) }
-    }
-  }
-
-  claim every options: Options { result.replies_left(options) <= @replies_left(options) }
-  claim every finding: Finding {
-    includes(result.findings, finding) == (includes(@findings, finding) and range.has(finding.key))
-  }
-
-  claim every log: List<Exchange> {
-    every whole: KeyRange {
-      every part: KeyRange {
-        every options: Options {
-          if @rests_on(log, whole, options) and part.is_overlap_of(whole, range) {
-            result.rests_on(log, part, options)
-          }
-        }
-      }
-    }
-  }
-
-  suspects = @suspects.filter(suspect => range.has(suspect.key))
-  is_judged = @has_compared_rows() and suspects.is_empty() and not @found_target_empty
-  Segment {
-    ..self,
-    stage: if is_judged { :settled } else { @stage },
-    suspects,
-    findings: @findings.filter(finding => range.has(finding.key)),
-    caught_up,
-    once_wrong: @once_wrong.filter(key => range.has(key)),
-  }
-}
-
 // Whether every key in the range has been seen to agree, apart from the suspects and the findings.
 fn Segment.has_compared_rows(self) -> Bool {
   if @is_verifying { return false }
@@ -610,192 +555,6 @@ fn TargetRead.followed_by(self, take source: Rows, ended: Moment) -> Reading {
   Reading { target: @rows, source: source.by_key, began: @began, ended, repeated }
 }
 
-fn Segment.compare_summaries(
-  edit self,
-  first: (Side, Summary)?,
-  side: Side,
-  summary: Summary,
-  options: Options,
-) {
-  proved require @stage is :summarizing(_)
-
-  (other_side, other) = first else {
-    @stage = :summarizing((side, summary))
-    return
-  }
-
-  @counted = match side {
-    :source => Counts { source: summary.count, target: other.count }
-    :target => Counts { source: other.count, target: summary.count }
-  }
-
-  // Summaries are also equal if both stores repeat a key.
-  if summary == other and not @suspects.any(suspect => suspect.is_repeated) {
-    @found_target_empty = false
-    @is_crowded = false
-    @end_verification(_ => false)
-    @caught_up += @suspects.count(suspect => @was_never_wrong(suspect))
-    @suspects.clear()
-    @stage = :settled
-    return
-  }
-
-  @found_target_empty = @counted.is_target_empty() or @found_target_empty and @depth > 0
-  count = max(summary.count, other.count)
-  if count <= options.row_limit {
-    @stage = :reading_target
-  } else if @depth < options.max_depth {
-    larger = if summary.count > other.count { side } else { other_side }
-    @stage = :splitting(larger, piece_size(count, options))
-  } else {
-    @run_out_of_depth(options)
-  }
-}
-
-// Stops the work, unless a row whose finding was taken back has yet to be rechecked.
-fn Segment.run_out_of_depth(edit self, options: Options) {
-  if @rechecks == 0 and @has_taken_back() and recheck_due(@suspects, options.delay) is some(due) {
-    @recheck_at(due)
-  } else {
-    @stage = :ran_out
-  }
-}
-
-// Pieces of less than half the row limit would cost more in summaries than they'd save in rows.
-fn piece_size(count: Size, options: Options) -> Positive {
-  claim if count > options.row_limit { result < count }
-
-  max(count.ceil_div(options.fan_out), options.row_limit.ceil_div(2))
-}
-
-// Returns the first key of the range that was sampled, if the sample has that one and no other.
-fn crowded_key(sample: [RowKey], query: Query) -> RowKey? {
-  :every_nth_key(range, _) = query else return none
-  if sample.all(key => range.from == key) { sample.first() } else { none }
-}
-
-// Returns where to cut off the other keys. If there are none, the crowded key is a suspect.
-fn Segment.end_search(edit self, search: Search, now: Moment, options: Options) -> List<RowKey> {
-  proved require @stage is :searching(_)
-
-  // A row may be gone from both stores, and can't be cleared while it shares this range.
-  unjudged = @keys_to_judge().filter(key => key != search.crowded).min()
-  if (search.next else unjudged) is some(cut) {
-    @narrow()
-    return [cut]
-  }
-
-  // A key that's already wrong stays so, until the caller verifies it again.
-  if not @is_verifying and @findings.any(finding => finding.key == search.crowded) {
-    @stage = :ran_out
-    return []
-  }
-
-  @is_crowded = not @has_compared_rows()
-  @end_verification(_ => false)
-  if not @suspects.any(suspect => suspect.is_repeated) {
-    @suspects = [Suspect.crowded(search.crowded, now)]
-  }
-
-  @plan_recheck(options)
-  []
-}
-
-// The keys that the survey under way has to clear or keep.
-fn Segment.keys_to_judge(self) -> List<RowKey> {
-  suspected = @suspects.map(suspect => suspect.key)
-  if @is_verifying { suspected + @findings.map(finding => finding.key) } else { suspected }
-}
-
-fn Segment.narrow(edit self) {
-  @stage = :summarizing(none)
-  @depth += 1
-}
-
-// Whether a reply of this many rows can be taken for all that the store has in the range. With
-// fewer than were counted, it may have been cut short, and with more than the limit, the range has
-// grown.
-fn Segment.is_whole(self, side: Side, row_count: Size, options: Options) -> Bool {
-  @counted.on(side) <= row_count <= options.row_limit
-}
-
-// Sets aside a reply that may hold only some of the range's rows.
-fn Segment.start_over(edit self, side: Side, row_count: Size, options: Options) {
-  counted = @counted.on(side)
-  if @depth >= options.max_depth {
-    @run_out_of_depth(options)
-  } else if 0 < row_count < counted {
-    // If the store returns pages, asking again wouldn't help, but half of the range may fit in one.
-    @stage = :splitting(side, counted.ceil_div(2))
-  } else {
-    @narrow()
-  }
-}
-
-// Takes all of the range's rows. A recheck only looks for new suspects if the target is empty, and
-// so may be getting no rows at all. Otherwise a busy range would never run out of them.
-fn Segment.compare_rows(edit self, reading: Reading, options: Options) {
-  proved require @stage is :reading_source(_), not reading.is_by_key
-  claim @follows_from(old self, reading, options.delay)
-  claim @has_compared_rows() and not @is_verifying
-  claim @found_target_empty == (reading.target.is_empty() and not reading.source.is_empty())
-  claim if not (old self).has_compared_rows() {
-    every key: RowKey { @has_doubt_about(key) or reading.agrees_on(key) }
-  }
-
-  claim every range: KeyRange {
-    if (old self).lies_in(range)
-        and every key: RowKey { range.has(key) or reading.agrees_on(key) } {
-      @lies_in(range)
-    }
-  }
-
-  is_target_empty = reading.target.is_empty() and not reading.source.is_empty()
-  is_afresh = not @has_compared_rows()
-  if is_afresh { @start_afresh(reading) }
-  @judge_suspects(reading, options)
-  if is_afresh or is_target_empty or @found_target_empty { @add_suspects(reading) }
-  @found_target_empty = is_target_empty
-  @plan_recheck(options)
-}
-
-// Forgets what this reading is to judge anew. A row that still differs gets a whole delay from it,
-// unless it was found wrong before and is just as it was.
-fn Segment.start_afresh(edit self, reading: Reading) {
-  proved require @stage is :reading_source(_)
-  claim every finding: Finding {
-    includes(@findings, finding)
-      == (includes(old @findings, finding) and (reading.upholds(finding) or not old @is_verifying))
-  }
-
-  claim every suspect in @suspects {
-    any earlier in old @suspects { identical(suspect, earlier) }
-  }
-
-  @end_verification(finding => reading.upholds(finding))
-  @suspects.retain(suspect => suspect.is_taken_back or reading.agrees_on(suspect.key))
-  @is_crowded = false
-}
-
-// Makes a suspect of each row that differs, and isn't already in doubt.
-fn Segment.add_suspects(edit self, reading: Reading) {
-  proved require @stage is :reading_source(_)
-  claim every suspect in @suspects {
-    (any earlier in old @suspects { identical(suspect, earlier) })
-      or reading.shows(suspect) and suspect.seen == reading.ended
-  }
-
-  claim every key: RowKey {
-    @has_doubt_about(key) == ((old self).has_doubt_about(key) or not reading.agrees_on(key))
-  }
-
-  doubted = @doubted_keys()
-  var suspects = reading.suspects()
-  suspects.retain(suspect => not doubted.has(suspect.key))
-  @suspects.append(suspects)
-  @suspects.sort_with((a, b) => a.key < b.key)
-}
-
 // Takes the rows that were asked for by key.
 fn Segment.recheck(edit self, reading: Reading, options: Options) {
   proved require @stage is :rereading_source(_), reading.is_by_key
@@ -900,10 +659,4 @@ fn Segment.recheck_at(edit self, due: Moment) {
   } else {
     @stage = :rereading_target(due)
   }
-}
-
-fn Segment.plan_survey(edit self, due: Moment?) {
-  @stage = :summarizing(none)
-  @survey_due = due
-  @depth = 0
 }

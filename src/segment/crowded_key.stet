@@ -1,0 +1,43 @@
+// Cuts off a key that has too many copies to read, in a range of its own. src/search.stet finds
+// where that range ends.
+
+part of segment
+
+// Returns the first key of the range that was sampled, if the sample has that one and no other.
+fn crowded_key(sample: [RowKey], query: Query) -> RowKey? {
+  :every_nth_key(range, _) = query else return none
+  if sample.all(key => range.from == key) { sample.first() } else { none }
+}
+
+// Returns where to cut off the other keys. If there are none, the crowded key is a suspect.
+fn Segment.end_search(edit self, search: Search, now: Moment, options: Options) -> List<RowKey> {
+  proved require @stage is :searching(_)
+
+  // A row may be gone from both stores, and can't be cleared while it shares this range.
+  unjudged = @keys_to_judge().filter(key => key != search.crowded).min()
+  if (search.next else unjudged) is some(cut) {
+    @narrow()
+    return [cut]
+  }
+
+  // A key that's already wrong stays so, until the caller verifies it again.
+  if not @is_verifying and @findings.any(finding => finding.key == search.crowded) {
+    @stage = :ran_out
+    return []
+  }
+
+  @is_crowded = not @has_compared_rows()
+  @end_verification(_ => false)
+  if not @suspects.any(suspect => suspect.is_repeated) {
+    @suspects = [Suspect.crowded(search.crowded, now)]
+  }
+
+  @plan_recheck(options)
+  []
+}
+
+// The keys that the survey under way has to clear or keep.
+fn Segment.keys_to_judge(self) -> List<RowKey> {
+  suspected = @suspects.map(suspect => suspect.key)
+  if @is_verifying { suspected + @findings.map(finding => finding.key) } else { suspected }
+}
