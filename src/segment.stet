@@ -5,7 +5,8 @@
 // survey, which is only about the suspects unless it finds the target empty. Verifying again starts
 // over with a survey of every key.
 
-part segment/survey, segment/crowded_key, segment/upgrade
+part segment/survey, segment/crowded_key, segment/recheck, segment/verification, segment/delay
+part segment/upgrade
 part segment/specs/state, segment/specs/replies, segment/specs/progress, segment/specs/evidence
 
 import bytes { Bytes }
@@ -112,24 +113,8 @@ pub fn Segment.is_finished(self) -> Bool {
 
 pub fn Segment.has_stopped(self) -> Bool { @stage is :ran_out | :given_up }
 
-// Whether `verify_again` is to take it up.
-pub fn Segment.can_be_verified(self) -> Bool { not @findings.is_empty() or @has_taken_back() }
-
-// Whether it has a row whose finding was taken back, and that has yet to be judged.
-fn Segment.has_taken_back(self) -> Bool { @suspects.any(suspect => suspect.is_taken_back) }
-
 pub fn Segment.repeated_keys(self) -> List<RowKey> {
   @suspects.filter(suspect => suspect.is_repeated).map(suspect => suspect.key)
-}
-
-// Returns the keys that were once wrong, and are now neither wrong nor undecided, in order.
-pub fn Segment.mended_keys(self) -> List<RowKey> {
-  claim every key: RowKey {
-    result.has(key) == (@once_wrong.has(key) and not @has_doubt_about(key))
-  }
-
-  if @once_wrong.is_empty() { return [] }
-  @once_wrong.difference(@doubted_keys()).keys().sorted()
 }
 
 fn Segment.doubted_keys(self) -> Set<RowKey> {
@@ -394,158 +379,6 @@ pub fn Segment.retry(edit self, options: Options) {
   }
 }
 
-// Starts the work over, whatever stage it had reached.
-pub fn Segment.verify_again(edit self) {
-  claim @is_verifying_after(old self)
-  claim every log: List<Exchange> {
-    every range: KeyRange {
-      every options: Options {
-        if (old self).rests_on(log, range, options) and @can_be_verified() {
-          @rests_on(log, range, options)
-        }
-      }
-    }
-  }
-
-  @plan_survey(none)
-  @is_verifying = true
-  @once_wrong.extend(@findings.map(finding => finding.key))
-  @once_wrong.extend(@suspects.filter(suspect => suspect.is_taken_back).map(suspect => suspect.key))
-  @retries += 1
-  @rechecks = 0
-}
-
-// Has the suspects wait for a new delay. A first survey doesn't depend on it, nor a verification's.
-pub fn Segment.set_delay(edit self, delay: Delay, row_limit: RowLimit) {
-  claim @keeps_to(delay, old self) and @carries_on_from(old self, delay)
-  claim every options: Options {
-    @replies_left(options) <= max((old self).replies_left(options), most_replies_for_a_key(options))
-  }
-
-  claim every range: KeyRange {
-    if (old self).lies_in(range) { @lies_in(range) }
-  }
-
-  claim every log: List<Exchange> {
-    every range: KeyRange {
-      every options: Options {
-        if (old self).rests_on(log, range, options) {
-          @rests_on(log, range, Options { ..options, delay })
-        }
-      }
-    }
-  }
-
-  claim every log: List<Exchange> {
-    every range: KeyRange {
-      every options: Options {
-        every key: RowKey {
-          every was_wrong: Bool {
-            if (old self).is_judged_by(key, was_wrong, log, range, options) {
-              @is_judged_by(key, was_wrong, log, range, Options { ..options, delay })
-            }
-          }
-        }
-      }
-    }
-  }
-
-  if @findings.any(finding => finding.is_too_soon_for(delay)) {
-    @reopen_findings(delay, row_limit)
-  } else if @is_rechecking() and not @has_waited_for(delay) {
-    @move_recheck(delay)
-  }
-}
-
-// Takes back the findings that came too soon, and has them rechecked. Their earlier rechecks aren't
-// counted.
-fn Segment.reopen_findings(edit self, delay: Delay, row_limit: RowLimit) {
-  proved require @has_found_too_soon_for(delay)
-
-  // A verification's first survey carries on, since it will read these rows, or else recheck them
-  // when it runs out. Any other work starts again, unless the caller gave up on it.
-  if not @is_starting_to_verify() and @stage is not :given_up { @stage = :ran_out }
-  @take_back_findings(delay)
-
-  // Rechecks of an empty target can find more wrong rows than one reading has room for.
-  if @suspects.size.ceil_div(2) > row_limit { @is_crowded = true }
-  if @stage is :ran_out and recheck_due(@suspects, delay) is some(due) {
-    @retries += 1
-    @rechecks = 0
-    @recheck_at(due)
-  }
-}
-
-// A row that hasn't been seen to differ for longer than the delay may only be in transit, so it's a
-// suspect again.
-fn Segment.take_back_findings(edit self, delay: Delay) {
-  proved require @has_found_too_soon_for(delay), @stage is not :settled
-  claim @keeps_to(delay, old self) and @has_taken_back()
-  claim every suspect in @suspects {
-    (any earlier in old @suspects { suspect.is_from(earlier) })
-      or any finding in old @findings { finding.began_as(suspect) }
-  }
-
-  too_soon = @findings.filter(finding => finding.is_too_soon_for(delay))
-  var suspects = @suspects + too_soon.map(finding => finding.as_suspect())
-  suspects.sort_with((a, b) => a.key < b.key)
-  @suspects = suspects
-  @findings.retain(finding => not finding.is_too_soon_for(delay))
-}
-
-// Whether the work that's planned or under way is a recheck of the suspects.
-fn Segment.is_rechecking(self) -> Bool {
-  not (@suspects.is_empty() or @has_stopped() or @is_starting_to_verify())
-}
-
-// Whether a verification's first survey is under way.
-fn Segment.is_starting_to_verify(self) -> Bool {
-  @is_verifying and @rechecks == 0 and not (@is_reading_by_key() or @has_stopped())
-}
-
-// Whether the recheck is under way, and began late enough for this delay. A suspect that the
-// recheck itself has seen is waiting for the next one.
-fn Segment.has_waited_for(self, delay: Delay) -> Bool {
-  began = @recheck_began() else return false
-  @suspects.all(suspect => suspect.seen >= began or began - suspect.seen > delay)
-}
-
-// Returns a time that the recheck's reading is no earlier than, or none if it may still be waiting.
-fn Segment.recheck_began(self) -> Moment? {
-  match @stage {
-    :rereading_source(target) => target.began
-    :summarizing(none) if @is_crowded => none
-    :summarizing(_) | :splitting(_, _) | :searching(_) | :reading_target | :reading_source(_) =>
-      @survey_due
-    :rereading_target(_) | :settled | :ran_out | :given_up => none
-  }
-}
-
-// Plans the same recheck for another time, and drops whatever it has read.
-fn Segment.move_recheck(edit self, delay: Delay) {
-  due = recheck_due(@suspects, delay) else return
-
-  // With another delay, two rechecks can be due at one time, so that can't tell them apart.
-  @retries += 1
-  if @is_crowded {
-    @plan_survey(due)
-    return
-  }
-
-  // A recheck is counted once it has been read by key, and that now has to be done again.
-  if not @is_reading_by_key() { @rechecks -= 1 }
-  @stage = :rereading_target(due)
-}
-
-// Ends any verification, and keeps just the findings that its replies uphold.
-fn Segment.end_verification(edit self, is_upheld: fn(Finding) -> Bool) {
-  if @is_verifying { @findings.retain(is_upheld) }
-  @is_verifying = false
-}
-
-// A suspect that was once wrong is mended when it agrees, and doesn't count as caught up.
-fn Segment.was_never_wrong(self, suspect: Suspect) -> Bool { not @once_wrong.has(suspect.key) }
-
 fn TargetRead.of(take rows: Rows, began: Moment, ended: Moment) -> TargetRead {
   TargetRead { rows: rows.by_key, began, ended, repeated: rows.repeated }
 }
@@ -553,110 +386,4 @@ fn TargetRead.of(take rows: Rows, began: Moment, ended: Moment) -> TargetRead {
 fn TargetRead.followed_by(self, take source: Rows, ended: Moment) -> Reading {
   repeated = @repeated.union(source.repeated)
   Reading { target: @rows, source: source.by_key, began: @began, ended, repeated }
-}
-
-// Takes the rows that were asked for by key.
-fn Segment.recheck(edit self, reading: Reading, options: Options) {
-  proved require @stage is :rereading_source(_), reading.is_by_key
-  claim @follows_from(old self, reading, options.delay)
-  claim @has_compared_rows() == (old self).has_compared_rows()
-    and @is_verifying == old @is_verifying
-  claim every finding in old @findings { includes(@findings, finding) }
-  claim every range: KeyRange {
-    if (old self).lies_in(range) { @lies_in(range) }
-  }
-
-  // A verification still has to read the other keys.
-  is_enough = not @is_verifying and @suspects.all(suspect => reading.can_judge(suspect))
-  @judge_suspects(reading, options)
-  @rechecks += 1
-  if is_enough { @plan_recheck(options) } else { @plan_survey(reading.ended) }
-}
-
-fn Segment.judge_suspects(edit self, reading: Reading, options: Options) {
-  proved require @stage is :reading_source(_)
-    or @stage is :rereading_source(_) and reading.is_by_key
-  claim @follows_from(old self, reading, options.delay)
-  claim every finding in old @findings { includes(@findings, finding) }
-  claim every key: RowKey {
-    if @has_doubt_about(key) { (old self).has_doubt_about(key) }
-  }
-
-  claim every suspect in old @suspects { reading.can_judge(suspect) or not @suspects.is_empty() }
-
-  var undecided = List<Suspect>()
-  for at, suspect in @suspects {
-    // A new finding is a suspect that this reading confirms.
-    invariant every finding in @findings {
-      includes(old @findings, finding)
-        or finding.outlasted(options.delay) and any earlier in @suspects {
-          finding.confirms(earlier, reading) and reading.can_judge(earlier)
-        }
-    }
-
-    // A suspect that stays is either unchanged, or starts again from this reading.
-    invariant every latest in undecided {
-      any earlier in @suspects {
-        latest.is_from(earlier)
-          or earlier.key == latest.key
-            and reading.can_judge(earlier)
-            and reading.shows(latest)
-            and latest.seen == reading.ended
-      }
-    }
-
-    invariant every earlier in old @findings { is_listed(earlier.key, undecided, @findings) }
-    invariant every judged in @suspects[..at] {
-      reading.agrees_on(judged.key) and not reading.is_by_key
-        or is_listed(judged.key, undecided, @findings)
-    }
-
-    invariant every judged in @suspects[..at] {
-      reading.can_judge(judged) or not undecided.is_empty()
-    }
-
-    if not reading.can_judge(suspect) {
-      undecided.push(suspect.put_off(reading))
-      continue
-    }
-
-    match suspect.judge(reading, options.delay) {
-      :caught_up => if @was_never_wrong(suspect) { @caught_up += 1 }
-      :wrong(finding) => @findings.push(finding)
-      :undecided(latest) => undecided.push(latest)
-    }
-  }
-
-  @suspects = undecided
-}
-
-// Returns the first moment that's past all of the suspects' delays, if there are any suspects.
-fn recheck_due(suspects: [Suspect], delay: Delay) -> Moment? {
-  seen = try suspects.map(suspect => suspect.seen).max()
-  seen + delay + 1us
-}
-
-// Plans the next reading of the suspects.
-fn Segment.plan_recheck(edit self, options: Options) {
-  proved require not @is_verifying
-  proved require not (@found_target_empty and @suspects.is_empty() and @findings.is_empty())
-
-  due = recheck_due(@suspects, options.delay) else {
-    @stage = :settled
-    return
-  }
-
-  if @rechecks >= options.max_rechecks { @stage = :ran_out } else { @recheck_at(due) }
-}
-
-fn Segment.recheck_at(edit self, due: Moment) {
-  proved require not @suspects.is_empty()
-
-  if @is_crowded {
-    // Asking by key would fetch every copy.
-    @rechecks += 1
-    @plan_survey(due)
-  } else {
-    @stage = :rereading_target(due)
-  }
 }

@@ -1,0 +1,46 @@
+// A verification judges all of a range's keys afresh, once the caller has repaired its wrong rows.
+
+part of segment
+
+// Whether `verify_again` is to take it up.
+pub fn Segment.can_be_verified(self) -> Bool { not @findings.is_empty() or @has_taken_back() }
+
+// Whether it has a row whose finding was taken back, and that has yet to be judged.
+fn Segment.has_taken_back(self) -> Bool { @suspects.any(suspect => suspect.is_taken_back) }
+
+// Starts the work over, whatever stage it had reached.
+pub fn Segment.verify_again(edit self) {
+  claim @is_verifying_after(old self)
+  claim every log: List<Exchange> {
+    every range: KeyRange {
+      every options: Options {
+        if (old self).rests_on(log, range, options) and @can_be_verified() {
+          @rests_on(log, range, options)
+        }
+      }
+    }
+  }
+
+  @plan_survey(none)
+  @is_verifying = true
+  @once_wrong.extend(@findings.map(finding => finding.key))
+  @once_wrong.extend(@suspects.filter(suspect => suspect.is_taken_back).map(suspect => suspect.key))
+  @retries += 1
+  @rechecks = 0
+}
+
+// Ends any verification, and keeps just the findings that its replies uphold.
+fn Segment.end_verification(edit self, is_upheld: fn(Finding) -> Bool) {
+  if @is_verifying { @findings.retain(is_upheld) }
+  @is_verifying = false
+}
+
+// Returns the keys that were once wrong, and are now neither wrong nor undecided, in order.
+pub fn Segment.mended_keys(self) -> List<RowKey> {
+  claim every key: RowKey {
+    result.has(key) == (@once_wrong.has(key) and not @has_doubt_about(key))
+  }
+
+  if @once_wrong.is_empty() { return [] }
+  @once_wrong.difference(@doubted_keys()).keys().sorted()
+}
