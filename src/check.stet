@@ -42,7 +42,7 @@ pub type Request {
   not_before: Moment?,
   // An earlier request stays refused, though a retry, a verification or a recheck that's been moved
   // may ask the same thing.
-  retries: Size,
+  round: Size,
 }
 
 // Whether two requests ask for the same thing, so that a caller can skip one that's already
@@ -118,7 +118,7 @@ pub fn Check.next(self, now: Moment, limit: Positive = 64) -> Step {
         range,
         asked_at: now,
         not_before: segment.not_before(),
-        retries: segment.retries,
+        round: segment.round,
       })
 
       if requests.size == limit { return :ask(requests) }
@@ -295,7 +295,7 @@ fn Check.find_awaiting(self, request: Request) -> Int? {
   segment = @segments.values[index]
   is_needed = segment.query(request.side, request.range, @options) == request.query
     and segment.not_before() == request.not_before
-    and segment.retries == request.retries
+    and segment.round == request.round
     and segment.waits_until(request.asked_at) is none
   if is_needed { index } else { none }
 }
@@ -698,7 +698,7 @@ pub spec fn Check.was_wrong(self, key: RowKey) -> Bool {
 
 // How many times the key's range has been taken up again. A request is only needed in its own
 // round.
-pub spec fn Check.round_of(self, key: RowKey) -> Int { @segments.value_at(key).retries }
+pub spec fn Check.round_of(self, key: RowKey) -> Int { @segments.value_at(key).round }
 
 pub spec fn Check.remembers(self, before: Check, key: RowKey) -> Bool {
   @was_wrong(key) == before.was_wrong(key) and @round_of(key) >= before.round_of(key)
@@ -709,7 +709,7 @@ pub spec fn Check.has_found(self, finding: Finding) -> Bool {
 }
 
 // Whether the caller has asked to verify the key's range again, and no replies have judged it yet.
-pub spec fn Check.is_verifying(self, key: RowKey) -> Bool { @segments.value_at(key).is_verifying }
+pub spec fn Check.is_verifying(self, key: RowKey) -> Bool { @segments.value_at(key).is_verifying() }
 
 // Whether the source has rows in the key's range and the target none, at the look that this reply
 // completes. It's none if the reply doesn't complete a look at that range.
@@ -746,7 +746,7 @@ pub spec fn Check.awaits(self, request: Request) -> Bool {
     @segments.range(index) == request.range
       and segment.query(request.side, request.range, @options) == request.query
       and segment.not_before() == request.not_before
-      and segment.retries == request.retries
+      and segment.round == request.round
       and segment.waits_until(request.asked_at) is none
   }
 }

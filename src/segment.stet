@@ -1,9 +1,7 @@
 // The work on one range of keys: what to ask next, and what to make of each reply.
 //
-// A survey narrows the range by summaries until its rows can be read. The rows that differ are then
-// rechecked by key. If any has changed or may have been left out, the recheck ends with another
-// survey, which is only about the suspects unless it finds the target empty. Verifying again starts
-// over with a survey of every key.
+// The work goes in passes, and each pass goes through stages. `accept` hands each reply to the part
+// that has its stage's job. The terms that the claims use are in segment/specs/.
 
 part segment/survey, segment/crowded_key, segment/recheck, segment/verification, segment/delay
 part segment/upgrade
@@ -24,6 +22,20 @@ import ./suspect { Delay, Finding, Reading, Suspect, differ, includes }
 
 pub type Status = matched | mismatched | unchecked
 
+// Why the range is being read.
+pub type Pass =
+  // A survey of every key, which makes a suspect of each row that differs.
+  | first_survey
+  // A reading of the suspects after the delay, and any survey that it takes to judge them.
+  | recheck
+  // A survey that judges every key afresh, since the caller asked to verify again. The findings and
+  // suspects are from before that call, and stand until it ends.
+  | verification
+  // A verification has yet to reach a row whose finding was taken back, and has run out of depth.
+  // The suspects are rechecked, and that recheck's survey is the verification's one more try.
+  | recheck_in_verification
+
+// The step that the pass has reached, or why there are no more.
 pub type Stage =
   // Holds whichever side's summary came first.
   | summarizing(first: (Side, Summary)?)
@@ -60,23 +72,25 @@ fn Counts.on(self, side: Side) -> Size {
 fn Counts.is_target_empty(self) -> Bool { @source > 0 and @target == 0 }
 
 pub type Segment {
+  // The pass that's planned or under way. If the work has stopped, it's the one that's unfinished.
+  pass: Pass = :first_survey,
   pub readonly stage: Stage = :summarizing(none),
   pub readonly suspects: List<Suspect> = [],
   pub readonly findings: List<Finding> = [],
   // How many suspects turned out to be writes in transit, and had never been wrong.
   pub readonly caught_up: Size = 0,
-  // How many times it has been retried or verified again, or has had its recheck moved.
-  pub readonly retries: Size = 0,
+  // A request is only needed in the round in which it was made. A retry or a verification begins a
+  // new round, and so does a change of delay that moves or adds a recheck.
+  pub readonly round: Size = 0,
+  // How many times this survey has narrowed the range.
   depth: Size = 0,
+  // How many rechecks have ended, out of `max_rechecks`.
   rechecks: Size = 0,
   counted: Counts = Counts {},
-  // When the survey may begin, if it's part of a recheck.
+  // The earliest that the survey may begin, if a recheck has set a time.
   survey_due: Moment? = none,
   // Whether the suspects have too many rows to ask for by key, so that the range has to be read.
   is_crowded: Bool = false,
-  // Whether the findings and suspects are from before the caller asked to verify again. They stand
-  // until the survey has judged every key afresh.
-  pub readonly is_verifying: Bool = false,
   // Every key that was wrong or had been taken back when the caller asked to verify again.
   pub readonly once_wrong: Set<RowKey> = Set(),
   // Whether the source had rows and the target none, at the last look at the range or at an earlier
@@ -90,12 +104,16 @@ pub type Segment {
       }
   claim @suspects.is_empty() or @stage is not :settled
   claim not (@is_crowded and @stage is :rereading_target(_) | :rereading_source(_))
-  claim not (@is_verifying and @stage is :settled)
+  claim not (@pass is :verification | :recheck_in_verification and @stage is :settled)
+  claim @suspects.is_empty() or @pass is not :first_survey
+  claim if @stage is :rereading_target(_) | :rereading_source(_) {
+    @pass is :recheck | :recheck_in_verification
+  }
 
 pub Segment is Bytes {
   is_saved = true
-  version = 2
-  fn upgrade(take old: SegmentV1) -> Segment { old.upgraded() }
+  version = 3
+  fn upgrade(take old: SegmentV2) -> Segment { old.upgraded() }
 }
 
 pub fn Segment.new() -> Segment { Segment {} }
@@ -112,6 +130,12 @@ pub fn Segment.is_finished(self) -> Bool {
 }
 
 pub fn Segment.has_stopped(self) -> Bool { @stage is :ran_out | :given_up }
+
+pub fn Segment.is_verifying(self) -> Bool { @pass is :verification | :recheck_in_verification }
+
+fn Segment.is_rechecking(self) -> Bool {
+  @pass is :recheck | :recheck_in_verification and not @is_finished()
+}
 
 pub fn Segment.repeated_keys(self) -> List<RowKey> {
   @suspects.filter(suspect => suspect.is_repeated).map(suspect => suspect.key)
@@ -192,13 +216,14 @@ pub fn Segment.accept(edit self, take exchange: Exchange, options: Options) -> L
   }
 
   // Only a verification takes a finding back, and only if its replies show something else.
-  claim if @is_verifying {
-    old @is_verifying and every finding in old @findings { includes(@findings, finding) }
+  claim if @is_verifying() {
+    (old self).is_verifying() and every finding in old @findings { includes(@findings, finding) }
   }
 
   claim every finding in old @findings {
     includes(@findings, finding)
-      or old @is_verifying and (old self).is_shown_outdated_by(finding, old exchange, options)
+      or (old self).is_verifying()
+        and (old self).is_shown_outdated_by(finding, old exchange, options)
   }
 
   claim every finding in @findings {
@@ -243,7 +268,7 @@ pub fn Segment.accept(edit self, take exchange: Exchange, options: Options) -> L
   claim if succeeds { @stage_follows_from(old self, old exchange, options) }
 
   claim if succeeds { @stage is not :given_up }
-  claim @retries == old @retries and identical(@once_wrong, old @once_wrong)
+  claim @round == old @round and identical(@once_wrong, old @once_wrong)
   claim every log: List<Exchange> {
     every range: KeyRange {
       if succeeds and (old self).stage_is_ready_for(old exchange, log, range, options) {
@@ -283,7 +308,7 @@ pub fn Segment.accept(edit self, take exchange: Exchange, options: Options) -> L
         a_new_finding_was_shown_wrong(old self, finding, old exchange, log, range, options)
       }
 
-      prove if @has_compared_rows() or @is_verifying or @can_be_verified() {
+      prove if @has_compared_rows() or @is_verifying() or @can_be_verified() {
         every key: RowKey {
           if range.has(key) { @has_doubt_about(key) or was_seen_to_agree(key, log) }
         }
@@ -347,21 +372,13 @@ pub fn Segment.accept(edit self, take exchange: Exchange, options: Options) -> L
   []
 }
 
-// Whether every key in the range has been seen to agree, apart from the suspects and the findings.
-fn Segment.has_compared_rows(self) -> Bool {
-  if @is_verifying { return false }
-  @is_reading_by_key() or @stage is :settled or not (@suspects.is_empty() or @is_crowded)
-}
-
-fn Segment.is_reading_by_key(self) -> Bool { @stage is :rereading_target(_) | :rereading_source(_) }
-
 // Stops the work, and keeps the suspects and the findings.
 pub fn Segment.give_up(edit self) { @stage = :given_up }
 
 // Takes the work up again if it has stopped.
 pub fn Segment.retry(edit self, options: Options) {
   claim identical(@findings, old @findings) and @status() == (old self).status()
-  claim not @has_stopped() and @is_verifying == old @is_verifying
+  claim not @has_stopped() and @is_verifying() == (old self).is_verifying()
   claim every log: List<Exchange> {
     every range: KeyRange {
       if (old self).rests_on(log, range, options) { @rests_on(log, range, options) }
@@ -369,14 +386,28 @@ pub fn Segment.retry(edit self, options: Options) {
   }
 
   if not @has_stopped() { return }
-  @retries += 1
+  @start_again()
+  if @is_verifying() {
+    @pass = :verification
+  } else if @suspects.is_empty() {
+    @pass = :first_survey
+  } else {
+    @schedule_recheck(options.delay)
+  }
+}
+
+// Drops the work that's under way, and gives the range a new `max_depth` and `max_rechecks`.
+fn Segment.start_again(edit self) {
+  @stage = :summarizing(none)
+  @round += 1
   @depth = 0
   @rechecks = 0
-  if @suspects.is_empty() or @is_verifying {
-    @stage = :summarizing(none)
-  } else {
-    @plan_recheck(options)
-  }
+}
+
+// Ends a pass that has judged its rows. All that can follow is a recheck, if there are suspects.
+fn Segment.end_pass(edit self) {
+  if @is_rechecking() { @rechecks += 1 }
+  @pass = :recheck
 }
 
 fn TargetRead.of(take rows: Rows, began: Moment, ended: Moment) -> TargetRead {

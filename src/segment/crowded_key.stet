@@ -21,13 +21,14 @@ fn Segment.end_search(edit self, search: Search, now: Moment, options: Options) 
   }
 
   // A key that's already wrong stays so, until the caller verifies it again.
-  if not @is_verifying and @findings.any(finding => finding.key == search.crowded) {
+  if not @is_verifying() and @findings.any(finding => finding.key == search.crowded) {
     @stage = :ran_out
     return []
   }
 
-  @is_crowded = not @has_compared_rows()
-  @end_verification(_ => false)
+  @is_crowded = not @is_only_about_suspects()
+  @verify_findings(_ => false)
+  @end_pass()
   if not @suspects.any(suspect => suspect.is_repeated) {
     @suspects = [Suspect.crowded(search.crowded, now)]
   }
@@ -39,5 +40,5 @@ fn Segment.end_search(edit self, search: Search, now: Moment, options: Options) 
 // The keys that the survey under way has to clear or keep.
 fn Segment.keys_to_judge(self) -> List<RowKey> {
   suspected = @suspects.map(suspect => suspect.key)
-  if @is_verifying { suspected + @findings.map(finding => finding.key) } else { suspected }
+  if @is_verifying() { suspected + @findings.map(finding => finding.key) } else { suspected }
 }

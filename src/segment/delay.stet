@@ -49,24 +49,22 @@ pub fn Segment.set_delay(edit self, delay: Delay, row_limit: RowLimit) {
 fn Segment.reopen_findings(edit self, delay: Delay, row_limit: RowLimit) {
   proved require @has_found_too_soon_for(delay)
 
-  // A verification's first survey carries on, since it will read these rows, or else recheck them
+  // A verification that's under way carries on, since it will read these rows, or else recheck them
   // when it runs out. Any other work starts again, unless the caller gave up on it.
-  if not @is_starting_to_verify() and @stage is not :given_up { @stage = :ran_out }
-  @take_back_findings(delay)
-
-  // Rechecks of an empty target can find more wrong rows than one reading has room for.
-  if @suspects.size.ceil_div(2) > row_limit { @is_crowded = true }
-  if @stage is :ran_out and recheck_due(@suspects, delay) is some(due) {
-    @retries += 1
-    @rechecks = 0
-    @recheck_at(due)
+  if @stage is :given_up or @pass is :verification and not @has_stopped() {
+    @take_back_findings(delay, row_limit)
+  } else {
+    @start_again()
+    @take_back_findings(delay, row_limit)
+    @schedule_recheck(delay)
   }
 }
 
 // A row that hasn't been seen to differ for longer than the delay may only be in transit, so it's a
 // suspect again.
-fn Segment.take_back_findings(edit self, delay: Delay) {
-  proved require @has_found_too_soon_for(delay), @stage is not :settled
+fn Segment.take_back_findings(edit self, delay: Delay, row_limit: RowLimit) {
+  proved require @has_found_too_soon_for(delay)
+  proved require @stage is not :settled | :rereading_target(_) | :rereading_source(_)
   claim @keeps_to(delay, old self) and @has_taken_back()
   claim every suspect in @suspects {
     (any earlier in old @suspects { suspect.is_from(earlier) })
@@ -78,16 +76,10 @@ fn Segment.take_back_findings(edit self, delay: Delay) {
   suspects.sort_with((a, b) => a.key < b.key)
   @suspects = suspects
   @findings.retain(finding => not finding.is_too_soon_for(delay))
-}
+  if @pass is :first_survey { @pass = :recheck }
 
-// Whether the work that's planned or under way is a recheck of the suspects.
-fn Segment.is_rechecking(self) -> Bool {
-  not (@suspects.is_empty() or @has_stopped() or @is_starting_to_verify())
-}
-
-// Whether a verification's first survey is under way.
-fn Segment.is_starting_to_verify(self) -> Bool {
-  @is_verifying and @rechecks == 0 and not (@is_reading_by_key() or @has_stopped())
+  // Rechecks of an empty target can find more wrong rows than one reading has room for.
+  if @suspects.size.ceil_div(2) > row_limit { @is_crowded = true }
 }
 
 // Whether the recheck is under way, and began late enough for this delay. A suspect that the
@@ -110,16 +102,9 @@ fn Segment.recheck_began(self) -> Moment? {
 
 // Plans the same recheck for another time, and drops whatever it has read.
 fn Segment.move_recheck(edit self, delay: Delay) {
-  due = recheck_due(@suspects, delay) else return
+  if @suspects.is_empty() { return }
 
   // With another delay, two rechecks can be due at one time, so that can't tell them apart.
-  @retries += 1
-  if @is_crowded {
-    @plan_survey(due)
-    return
-  }
-
-  // A recheck is counted once it has been read by key, and that now has to be done again.
-  if not @is_reading_by_key() { @rechecks -= 1 }
-  @stage = :rereading_target(due)
+  @round += 1
+  @schedule_recheck(delay)
 }

@@ -3,35 +3,30 @@
 
 part of segment
 
-// Plans the next reading of the suspects.
+// Plans the next reading of the suspects, if there are any and the rechecks haven't run out.
 fn Segment.plan_recheck(edit self, options: Options) {
-  proved require not @is_verifying
+  proved require not @is_verifying()
   proved require not (@found_target_empty and @suspects.is_empty() and @findings.is_empty())
 
-  due = recheck_due(@suspects, options.delay) else {
+  if @suspects.is_empty() {
     @stage = :settled
-    return
+  } else if @rechecks >= options.max_rechecks {
+    @stage = :ran_out
+  } else {
+    @schedule_recheck(options.delay)
   }
-
-  if @rechecks >= options.max_rechecks { @stage = :ran_out } else { @recheck_at(due) }
 }
 
-// Returns the first moment that's past all of the suspects' delays, if there are any suspects.
-fn recheck_due(suspects: [Suspect], delay: Delay) -> Moment? {
-  seen = try suspects.map(suspect => suspect.seen).max()
-  seen + delay + 1us
-}
-
-fn Segment.recheck_at(edit self, due: Moment) {
+// Has a recheck begin at the first moment that's past all of the suspects' delays.
+fn Segment.schedule_recheck(edit self, delay: Delay) {
   proved require not @suspects.is_empty()
 
-  if @is_crowded {
-    // Asking by key would fetch every copy.
-    @rechecks += 1
-    @plan_survey(due)
-  } else {
-    @stage = :rereading_target(due)
-  }
+  seen = @suspects.map(suspect => suspect.seen).max() else panic("there's a suspect")
+  due = seen + delay + 1us
+  if @pass is :verification { @pass = :recheck_in_verification }
+
+  // If the range is crowded, asking by key would fetch every copy.
+  if @is_crowded { @plan_survey(due) } else { @stage = :rereading_target(due) }
 }
 
 // Takes the rows that were asked for by key.
@@ -39,17 +34,21 @@ fn Segment.recheck(edit self, reading: Reading, options: Options) {
   proved require @stage is :rereading_source(_), reading.is_by_key
   claim @follows_from(old self, reading, options.delay)
   claim @has_compared_rows() == (old self).has_compared_rows()
-    and @is_verifying == old @is_verifying
+    and @is_verifying() == (old self).is_verifying()
   claim every finding in old @findings { includes(@findings, finding) }
   claim every range: KeyRange {
     if (old self).lies_in(range) { @lies_in(range) }
   }
 
   // A verification still has to read the other keys.
-  is_enough = not @is_verifying and @suspects.all(suspect => reading.can_judge(suspect))
+  is_enough = not @is_verifying() and @suspects.all(suspect => reading.can_judge(suspect))
   @judge_suspects(reading, options)
-  @rechecks += 1
-  if is_enough { @plan_recheck(options) } else { @plan_survey(reading.ended) }
+  if is_enough {
+    @end_pass()
+    @plan_recheck(options)
+  } else {
+    @plan_survey(reading.ended)
+  }
 }
 
 fn Segment.judge_suspects(edit self, reading: Reading, options: Options) {

@@ -8,6 +8,12 @@ fn Segment.plan_survey(edit self, due: Moment?) {
   @depth = 0
 }
 
+// Whether the survey can leave the other keys as they were judged. That's so in a recheck, unless
+// the range is crowded, or is a piece that was only kept because its target was empty.
+fn Segment.is_only_about_suspects(self) -> Bool {
+  @pass is :recheck and not (@is_crowded or @suspects.is_empty())
+}
+
 fn Segment.compare_summaries(
   edit self,
   first: (Side, Summary)?,
@@ -31,14 +37,19 @@ fn Segment.compare_summaries(
   if summary == other and not @suspects.any(suspect => suspect.is_repeated) {
     @found_target_empty = false
     @is_crowded = false
-    @end_verification(_ => false)
+    @verify_findings(_ => false)
     @caught_up += @suspects.count(suspect => @was_never_wrong(suspect))
     @suspects.clear()
+    @end_pass()
     @stage = :settled
     return
   }
 
-  @found_target_empty = @counted.is_target_empty() or @found_target_empty and @depth > 0
+  // Once a survey has found the target empty, all of the source's rows have to be compared, even if
+  // a few arrive while the range is narrowed. So only a new survey's first counts can clear that.
+  is_same_survey = @depth > 0
+  @found_target_empty = @counted.is_target_empty() or @found_target_empty and is_same_survey
+
   count = max(summary.count, other.count)
   if count <= options.row_limit {
     @stage = :reading_target
@@ -72,7 +83,7 @@ pub fn Segment.halves(self, cut: RowKey) -> (Segment, Segment) {
 fn Segment.piece(self, range: KeyRange, caught_up: Size) -> Segment {
   proved require @can_be_cut()
   claim result.can_be_cut()
-  claim result.is_verifying == @is_verifying and result.retries == @retries
+  claim result.is_verifying() == @is_verifying() and result.round == @round
   claim result.found_target_empty == @found_target_empty
   claim if result.has_compared_rows() { @has_compared_rows() }
   claim every key: RowKey {
@@ -106,7 +117,7 @@ fn Segment.piece(self, range: KeyRange, caught_up: Size) -> Segment {
   }
 
   suspects = @suspects.filter(suspect => range.has(suspect.key))
-  is_judged = @has_compared_rows() and suspects.is_empty() and not @found_target_empty
+  is_judged = @is_only_about_suspects() and suspects.is_empty() and not @found_target_empty
   Segment {
     ..self,
     stage: if is_judged { :settled } else { @stage },
@@ -139,8 +150,8 @@ fn Segment.start_over(edit self, side: Side, row_count: Size, options: Options) 
 
 // Stops the work, unless a row whose finding was taken back has yet to be rechecked.
 fn Segment.run_out_of_depth(edit self, options: Options) {
-  if @rechecks == 0 and @has_taken_back() and recheck_due(@suspects, options.delay) is some(due) {
-    @recheck_at(due)
+  if @pass is :verification and @has_taken_back() {
+    @schedule_recheck(options.delay)
   } else {
     @stage = :ran_out
   }
@@ -151,7 +162,7 @@ fn Segment.run_out_of_depth(edit self, options: Options) {
 fn Segment.compare_rows(edit self, reading: Reading, options: Options) {
   proved require @stage is :reading_source(_), not reading.is_by_key
   claim @follows_from(old self, reading, options.delay)
-  claim @has_compared_rows() and not @is_verifying
+  claim @has_compared_rows() and not @is_verifying()
   claim @found_target_empty == (reading.target.is_empty() and not reading.source.is_empty())
   claim if not (old self).has_compared_rows() {
     every key: RowKey { @has_doubt_about(key) or reading.agrees_on(key) }
@@ -165,9 +176,10 @@ fn Segment.compare_rows(edit self, reading: Reading, options: Options) {
   }
 
   is_target_empty = reading.target.is_empty() and not reading.source.is_empty()
-  is_afresh = not @has_compared_rows()
+  is_afresh = not @is_only_about_suspects()
   if is_afresh { @start_afresh(reading) }
   @judge_suspects(reading, options)
+  @end_pass()
   if is_afresh or is_target_empty or @found_target_empty { @add_suspects(reading) }
   @found_target_empty = is_target_empty
   @plan_recheck(options)
@@ -179,21 +191,22 @@ fn Segment.start_afresh(edit self, reading: Reading) {
   proved require @stage is :reading_source(_)
   claim every finding: Finding {
     includes(@findings, finding)
-      == (includes(old @findings, finding) and (reading.upholds(finding) or not old @is_verifying))
+      == (includes(old @findings, finding)
+        and (reading.upholds(finding) or not (old self).is_verifying()))
   }
 
   claim every suspect in @suspects {
     any earlier in old @suspects { identical(suspect, earlier) }
   }
 
-  @end_verification(finding => reading.upholds(finding))
+  @verify_findings(finding => reading.upholds(finding))
   @suspects.retain(suspect => suspect.is_taken_back or reading.agrees_on(suspect.key))
   @is_crowded = false
 }
 
 // Makes a suspect of each row that differs, and isn't already in doubt.
 fn Segment.add_suspects(edit self, reading: Reading) {
-  proved require @stage is :reading_source(_)
+  proved require @stage is :reading_source(_), @pass is :recheck
   claim every suspect in @suspects {
     (any earlier in old @suspects { identical(suspect, earlier) })
       or reading.shows(suspect) and suspect.seen == reading.ended

@@ -21,18 +21,18 @@ pub fn Segment.verify_again(edit self) {
     }
   }
 
-  @plan_survey(none)
-  @is_verifying = true
+  @start_again()
+  @pass = :verification
+  @survey_due = none
   @once_wrong.extend(@findings.map(finding => finding.key))
   @once_wrong.extend(@suspects.filter(suspect => suspect.is_taken_back).map(suspect => suspect.key))
-  @retries += 1
-  @rechecks = 0
 }
 
-// Ends any verification, and keeps just the findings that its replies uphold.
-fn Segment.end_verification(edit self, is_upheld: fn(Finding) -> Bool) {
-  if @is_verifying { @findings.retain(is_upheld) }
-  @is_verifying = false
+// A verification keeps just the findings that its replies uphold. No other pass drops one.
+fn Segment.verify_findings(edit self, is_upheld: fn(Finding) -> Bool) {
+  proved require @stage is :summarizing(_) | :searching(_) | :reading_source(_)
+
+  if @is_verifying() { @findings.retain(is_upheld) }
 }
 
 // Returns the keys that were once wrong, and are now neither wrong nor undecided, in order.

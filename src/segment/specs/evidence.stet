@@ -13,7 +13,9 @@ internal spec fn Segment.rests_on(
     and (every finding in @findings {
       range.has(finding.key) and was_shown_wrong(finding, options.delay, log)
     })
-    and if @has_compared_rows() or @is_verifying or @can_be_verified() { @accounts_for(range, log) }
+    and if @has_compared_rows() or @is_verifying() or @can_be_verified() {
+      @accounts_for(range, log)
+    }
 }
 
 internal spec fn Segment.stage_rests_on(
@@ -79,7 +81,7 @@ internal spec fn Segment.is_judged_by(
   options: Options,
 ) -> Bool {
   @stage_rests_on(log, range, options)
-    and if was_wrong or @has_compared_rows() or not (@findings.is_empty() or @is_verifying) {
+    and if was_wrong or @has_compared_rows() or not (@findings.is_empty() or @is_verifying()) {
       @has_doubt_about(key) or was_seen_to_agree(key, log)
     }
 }

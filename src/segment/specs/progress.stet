@@ -7,8 +7,9 @@ internal spec fn Segment.replies_left(self, options: Options) -> Int {
   claim result >= 0 and (result == 0) == @is_finished()
 
   levels = max(options.max_depth - @depth, 0)
-  rechecks = max(options.max_rechecks - @rechecks, 0)
-  after_survey = rechecks * replies_per_recheck(options)
+  unfinished = max(options.max_rechecks - @rechecks, 1)
+  later_rechecks = unfinished - if @pass is :recheck | :recheck_in_verification { 1 } else { 0 }
+  after_survey = later_rechecks * replies_per_recheck(options)
   after_reading = replies_per_level * levels + after_survey
   after_search = replies_per_level * max(levels - 1, 0) + 4 + after_survey
   match @stage {
@@ -20,8 +21,8 @@ internal spec fn Segment.replies_left(self, options: Options) -> Int {
       + search.halvings
       + 1
       + if search.side is :target { replies_per_search } else { 0 }
-    :rereading_target(_) => max(rechecks, 1) * replies_per_recheck(options)
-    :rereading_source(_) => max(rechecks, 1) * replies_per_recheck(options) - 1
+    :rereading_target(_) => after_survey + replies_per_recheck(options)
+    :rereading_source(_) => after_survey + replies_per_recheck(options) - 1
     :settled | :ran_out | :given_up => 0
   }
 }

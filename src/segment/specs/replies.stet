@@ -21,7 +21,7 @@ internal spec fn Segment.awaits(self, side: Side, query: Query, asked_at: Moment
 // Whether a reading accounts for every change to the findings and the suspects.
 spec fn Segment.follows_from(self, before: Segment, reading: Reading, delay: Delay) -> Bool {
   (every finding in before.findings {
-    includes(@findings, finding) or before.is_verifying and not reading.upholds(finding)
+    includes(@findings, finding) or before.is_verifying() and not reading.upholds(finding)
   })
     and (every finding in @findings {
       includes(before.findings, finding)

@@ -21,6 +21,13 @@ internal spec fn Segment.can_be_cut(self) -> Bool {
   @stage is :summarizing(none) or @stage is :settled and not @found_target_empty
 }
 
+// Whether every key in the range has been seen to agree, apart from the suspects and the findings.
+spec fn Segment.has_compared_rows(self) -> Bool {
+  if @is_verifying() { return false }
+  @stage is :rereading_target(_) | :rereading_source(_) | :settled
+    or not (@suspects.is_empty() or @is_crowded)
+}
+
 internal spec fn Segment.has_doubt_about(self, key: RowKey) -> Bool {
   is_listed(key, @suspects, @findings)
 }
@@ -37,12 +44,12 @@ spec fn is_listed(key: RowKey, suspects: [Suspect], findings: [Finding]) -> Bool
 
 // Whether this is the other segment, with its work started over and nothing that it knew lost.
 internal spec fn Segment.is_verifying_after(self, before: Segment) -> Bool {
-  @is_verifying
+  @pass is :verification
     and @stage is :summarizing(none)
     and @not_before() is none
     and @depth == 0
     and @rechecks == 0
-    and @retries == before.retries + 1
+    and @round == before.round + 1
     and @found_target_empty == before.found_target_empty
     and identical(@findings, before.findings)
     and identical(@suspects, before.suspects)
@@ -61,9 +68,9 @@ internal spec fn Segment.keeps_to(self, delay: Delay, before: Segment) -> Bool {
     and (every key: RowKey { @has_doubt_about(key) == before.has_doubt_about(key) })
     and (every key: RowKey { @has_blamed(key) == before.has_blamed(key) })
     and @can_be_verified() == before.can_be_verified()
-    and @is_verifying == before.is_verifying
+    and @is_verifying() == before.is_verifying()
     and @found_target_empty == before.found_target_empty
-    and @retries >= before.retries
+    and @round >= before.round
     and identical(@once_wrong, before.once_wrong)
 }
 
@@ -74,14 +81,16 @@ internal spec fn Segment.carries_on_from(self, before: Segment, delay: Delay) ->
     and (@stage is :ran_out)
       == (before.stage is :ran_out and not before.has_found_too_soon_for(delay))
     and (@status() is :matched) == (before.status() is :matched)
-    and @rechecks_finished() <= before.rechecks_finished()
+    and @rechecks <= before.rechecks
     and if @may_recheck() {
       @waits_just_past(delay) or identical(self, before) and not @is_about_to_recheck()
     } else {
       identical(@stage, before.stage)
         and @not_before() == before.not_before()
-        and @retries == before.retries
-        and (@is_starting_to_verify() or @stage is :given_up or identical(self, before))
+        and @round == before.round
+        and (@pass is :verification and @stage is not :ran_out
+          or @stage is :given_up
+          or identical(self, before))
     }
 }
 
@@ -91,10 +100,7 @@ spec fn Segment.has_found_too_soon_for(self, delay: Delay) -> Bool {
 
 // Whether it has rows in doubt, hasn't stopped, and isn't in a verification's first survey.
 internal spec fn Segment.may_recheck(self) -> Bool {
-  not (@suspects.is_empty() or @stage is :ran_out | :given_up)
-    and (@stage is :rereading_target(_) | :rereading_source(_)
-      or not @is_verifying
-      or @rechecks > 0)
+  not (@suspects.is_empty() or @stage is :ran_out | :given_up or @pass is :verification)
 }
 
 spec fn Segment.is_about_to_recheck(self) -> Bool {
@@ -106,10 +112,4 @@ spec fn Segment.waits_just_past(self, delay: Delay) -> Bool {
     and @not_before() is some(due)
     and (every suspect in @suspects { due >= suspect.seen + delay + 1us })
     and any suspect in @suspects { due == suspect.seen + delay + 1us }
-}
-
-// A recheck is counted before its survey, so it isn't finished while that's under way.
-spec fn Segment.rechecks_finished(self) -> Int {
-  is_surveying = @stage is not :rereading_target(_) | :rereading_source(_) | :settled
-  if @may_recheck() and is_surveying { max(@rechecks - 1, 0) } else { @rechecks }
 }
