@@ -322,44 +322,10 @@ pub fn Segment.accept(edit self, take exchange: Exchange, options: Options) -> L
   if not @needs(side) or @waits_until(began) is not none { fail :not_needed }
   match @stage {
     :summarizing(first) => @compare_summaries(first, side, reply.into_summary(), options)
-    :splitting(_, _) => {
-      cuts = reply.into_keys(query)
-      if crowded_key(cuts, query) is some(key) {
-        @stage = :searching(Search(key, :target, @counted.target))
-      } else {
-        @narrow()
-        return cuts
-      }
-    }
-    :searching(earlier) => {
-      var search = copy earlier
-      if not search.accept(reply, query) {
-        @stage = :searching(search)
-      } else if side is :target {
-        @stage = :searching(Search {
-          ..Search(search.crowded, :source, @counted.source),
-          next: search.next,
-        })
-      } else {
-        return @end_search(search, ended, options)
-      }
-    }
-    :reading_target => {
-      rows = reply.into_rows(query)
-      if @is_whole(side, rows.count, options) {
-        @stage = :reading_source(TargetRead.of(rows, began, ended))
-      } else {
-        @start_over(side, rows.count, options)
-      }
-    }
-    :reading_source(target) => {
-      rows = reply.into_rows(query)
-      if @is_whole(side, rows.count, options) {
-        @compare_rows(target.followed_by(rows, ended), options)
-      } else {
-        @start_over(side, rows.count, options)
-      }
-    }
+    :splitting(_, _) => return @accept_sample(reply.into_keys(query), query)
+    :searching(search) => return @continue_search(search, reply, query, ended, options)
+    :reading_target | :reading_source(_) =>
+      @accept_rows(side, reply.into_rows(query), began, ended, options)
     :rereading_target(_) =>
       @stage = :rereading_source(TargetRead.of(reply.into_rows(query), began, ended))
     :rereading_source(target) => @recheck(

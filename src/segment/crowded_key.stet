@@ -9,6 +9,30 @@ fn crowded_key(sample: [RowKey], query: Query) -> RowKey? {
   if sample.all(key => range.from == key) { sample.first() } else { none }
 }
 
+// Takes a reply to the search, which is of the target and then of the source. Returns where to cut
+// the range, once both are over.
+fn Segment.continue_search(
+  edit self,
+  take search: Search,
+  take reply: Reply,
+  query: Query,
+  now: Moment,
+  options: Options,
+) -> List<RowKey> fails Refusal {
+  proved require @stage is :searching(_)
+
+  if not search.accept(reply, query) {
+    @stage = :searching(search)
+  } else if search.side is :target {
+    of_source = Search(search.crowded, :source, @counted.source)
+    @stage = :searching(Search { ..of_source, next: search.next })
+  } else {
+    return @end_search(search, now, options)
+  }
+
+  []
+}
+
 // Returns where to cut off the other keys. If there are none, the crowded key is a suspect.
 fn Segment.end_search(edit self, search: Search, now: Moment, options: Options) -> List<RowKey> {
   proved require @stage is :searching(_)

@@ -68,6 +68,17 @@ fn piece_size(count: Size, options: Options) -> Positive {
   max(count.ceil_div(options.fan_out), options.row_limit.ceil_div(2))
 }
 
+// Takes a sample of the range's keys, and returns where to cut it.
+fn Segment.accept_sample(edit self, take sample: List<RowKey>, query: Query) -> List<RowKey> {
+  if crowded_key(sample, query) is some(key) {
+    @stage = :searching(Search(key, :target, @counted.target))
+    return []
+  }
+
+  @narrow()
+  sample
+}
+
 fn Segment.narrow(edit self) {
   @stage = :summarizing(none)
   @depth += 1
@@ -128,6 +139,26 @@ fn Segment.piece(self, range: KeyRange, caught_up: Size) -> Segment {
   }
 }
 
+// Takes one store's rows of the range. The target's are kept until the source's have come.
+fn Segment.accept_rows(
+  edit self,
+  side: Side,
+  take rows: Rows,
+  began: Moment,
+  ended: Moment,
+  options: Options,
+) {
+  proved require @stage is :reading_target | :reading_source(_)
+
+  if not @is_whole(side, rows.count, options) {
+    @set_aside(side, rows.count, options)
+  } else if @stage is :reading_source(target) {
+    @compare_rows(target.followed_by(rows, ended), options)
+  } else {
+    @stage = :reading_source(TargetRead.of(rows, began, ended))
+  }
+}
+
 // Whether a reply of this many rows can be taken for all that the store has in the range. With
 // fewer than were counted, it may have been cut short, and with more than the limit, the range has
 // grown.
@@ -136,7 +167,7 @@ fn Segment.is_whole(self, side: Side, row_count: Size, options: Options) -> Bool
 }
 
 // Sets aside a reply that may hold only some of the range's rows.
-fn Segment.start_over(edit self, side: Side, row_count: Size, options: Options) {
+fn Segment.set_aside(edit self, side: Side, row_count: Size, options: Options) {
   counted = @counted.on(side)
   if @depth >= options.max_depth {
     @run_out_of_depth(options)
