@@ -198,124 +198,24 @@ pub fn Segment.is_due_at(self, now: Moment) -> Bool {
 // Takes the reply to `query`. Returns the keys at which to cut the range.
 pub fn Segment.accept(edit self, take exchange: Exchange, options: Options) -> List<RowKey>
     fails Refusal {
-  claim if (old self).awaits((old exchange).side, (old exchange).query, (old exchange).began) {
-    succeeds == (old exchange).reply.fits((old exchange).query)
-  }
+  spec before = old self
+  spec given = old exchange
 
-  claim if succeeds { @replies_left(options) < (old self).replies_left(options) }
-
-  claim if succeeds { result.is_empty() or @can_be_cut() }
-
-  // It holds only its range's keys, and is only cut at those.
-  claim every range: KeyRange {
-    if succeeds
-        and (old self).lies_in(range)
-        and (old self).query((old exchange).side, range, options) == (old exchange).query {
-      @lies_in(range) and every cut in result { range.has(cut) }
-    }
-  }
-
-  // Only a verification takes a finding back, and only if its replies show something else.
-  claim if @is_verifying() {
-    (old self).is_verifying() and every finding in old @findings { includes(@findings, finding) }
-  }
-
-  claim every finding in old @findings {
-    includes(@findings, finding)
-      or (old self).is_verifying()
-        and (old self).is_shown_outdated_by(finding, old exchange, options)
-  }
-
-  claim every finding in @findings {
-    includes(old @findings, finding) or (old self).is_shown_wrong_by(finding, old exchange, options)
-  }
-
-  claim every suspect in @suspects {
-    (any earlier in old @suspects { suspect.is_from(earlier) })
-      or (old self).is_shown_to_differ_by(suspect, old exchange, options)
-      or old @stage is :searching(search) and suspect.key == search.crowded and suspect.is_repeated
-  }
-
-  // No row that differs is overlooked, or forgotten before it's seen to agree.
-  claim if (old self).has_compared_rows() { @has_compared_rows() }
-  claim if @has_compared_rows() and not (old self).has_compared_rows() {
-    every key: RowKey {
-      @has_doubt_about(key) or (old self).is_shown_to_agree_by(key, old exchange, options)
-    }
-  }
-
-  claim every key: RowKey {
-    if (old self).has_doubt_about(key) and not @has_doubt_about(key) {
-      (old self).is_shown_to_agree_by(key, old exchange, options)
-    }
-  }
-
-  // An empty target is noted, and only another look can clear that.
-  claim if succeeds
-      and ((old self).is_target_empty_at(old exchange, options) else old @found_target_empty) {
-    @found_target_empty
-  }
-
-  // What's kept for the second half of a reading is what the target replied.
-  claim if succeeds and @stage is :reading_source(target) | :rereading_source(target) {
-    (old exchange).side is :target
-      and (old exchange).reply.holds(target.rows, target.repeated)
-      and (old exchange).reply.has_no_rows() == target.rows.is_empty()
-      and target.began == (old exchange).began
-      and target.ended == (old exchange).ended
-  }
-
-  claim if succeeds { @stage_follows_from(old self, old exchange, options) }
-
+  claim if before.awaits(given) { succeeds == given.reply.fits(given.query) }
+  claim @round == before.round and identical(@once_wrong, before.once_wrong)
+  claim @findings_follow_from(before, given, options)
+  claim @suspects_follow_from(before, given, options)
+  claim @overlooks_no_row(before, given, options)
+  claim @blames_no_row_early(before)
   claim if succeeds { @stage is not :given_up }
-  claim @round == old @round and identical(@once_wrong, old @once_wrong)
-  claim every log: List<Exchange> {
-    every range: KeyRange {
-      if succeeds and (old self).stage_is_ready_for(old exchange, log, range, options) {
-        every key: RowKey {
-          every was_wrong: Bool {
-            if range.has(key) and (old self).is_judged_by(key, was_wrong, log, range, options) {
-              @is_judged_by(key, was_wrong, log, range, options)
-            }
-          }
-        }
-      }
-    }
-  } by {
-    if succeeds and (old self).stage_is_ready_for(old exchange, log, range, options) {
-      a_new_stage_is_logged(old self, self, old exchange, log, range, options)
-      agreement_is_logged(old self, old exchange, log, range, options)
-    }
-  }
-
-  // All that it knows is in any log that has the replies that it accepted.
-  claim every log: List<Exchange> {
-    every range: KeyRange {
-      if succeeds and (old self).is_ready_for(old exchange, log, range, options) {
-        @rests_on(log, range, options)
-      }
-    }
-  } by {
-    if succeeds and (old self).is_ready_for(old exchange, log, range, options) {
-      a_new_stage_is_logged(old self, self, old exchange, log, range, options)
-      prove every suspect in @suspects { range.has(suspect.key) and was_sighted(suspect, log) } by {
-        a_new_suspect_was_sighted(old self, suspect, old exchange, log, range, options)
-      }
-
-      prove every finding in @findings {
-        range.has(finding.key) and was_shown_wrong(finding, options.delay, log)
-      } by {
-        a_new_finding_was_shown_wrong(old self, finding, old exchange, log, range, options)
-      }
-
-      prove if @has_compared_rows() or @is_verifying() or @can_be_verified() {
-        every key: RowKey {
-          if range.has(key) { @has_doubt_about(key) or was_seen_to_agree(key, log) }
-        }
-      } by {
-        agreement_is_logged(old self, old exchange, log, range, options)
-      }
-    }
+  claim if succeeds { @stage_follows_from(before, given, options) }
+  claim if succeeds { @holds_the_targets_reply(given) }
+  claim if succeeds { @notes_an_empty_target(before, given, options) }
+  claim if succeeds { @keeps_to_its_range(before, given, result, options) }
+  claim if succeeds { result.is_empty() or @can_be_cut() }
+  claim if succeeds { @replies_left(options) < before.replies_left(options) }
+  claim if succeeds { @needs_no_other_evidence(before, given, options) } by {
+    if succeeds { a_reply_is_evidence_enough(before, self, given, options) }
   }
 
   Exchange { side, query, reply, began, ended } = take exchange

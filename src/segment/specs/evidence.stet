@@ -42,33 +42,6 @@ internal spec fn Segment.stage_rests_on(
   }
 }
 
-// Whether all that this stage holds is from the stage before it, or from the exchange.
-spec fn Segment.stage_follows_from(
-  self,
-  before: Segment,
-  exchange: Exchange,
-  options: Options,
-) -> Bool {
-  match @stage {
-    :summarizing(some((side, summary))) => before.stage is :summarizing(_)
-      and side == exchange.side
-      and exchange.reply == :summary(summary)
-    :reading_target => before.stage is :summarizing(some((side, first)))
-      and side != exchange.side
-      and exchange.reply is :summary(second)
-      and @counted.on(side) == first.count
-      and @counted.on(exchange.side) == second.count
-    :reading_source(_) => before.stage is :reading_target
-      and @counted == before.counted
-      and exchange.reply is :rows(rows)
-      and @counted.target <= rows.size <= options.row_limit
-    :rereading_target(_) => not @suspects.is_empty()
-    :rereading_source(_) =>
-      before.stage is :rereading_target(_) and identical(@suspects, before.suspects)
-    :summarizing(none) | :splitting(_, _) | :searching(_) | :settled | :ran_out | :given_up => true
-  }
-}
-
 // Whether this log would show any agreement on the key that the segment reports. It can leave out
 // all that came before a verification. Until the range has been compared, only a key that was wrong
 // has anything to report.
@@ -142,12 +115,104 @@ internal spec fn Segment.stage_is_ready_for(
     and exchange.reply.fits(exchange.query)
 }
 
+// Whether any log that backed the segment before, and has the exchange, backs it now.
+spec fn Segment.needs_no_other_evidence(
+  self,
+  before: Segment,
+  exchange: Exchange,
+  options: Options,
+) -> Bool {
+  @stays_judged_by_its_log(before, exchange, options) and every log: List<Exchange> {
+    every range: KeyRange {
+      if before.is_ready_for(exchange, log, range, options) { @rests_on(log, range, options) }
+    }
+  }
+}
+
+// The same, of a log that may leave out all that came before a verification.
+spec fn Segment.stays_judged_by_its_log(
+  self,
+  before: Segment,
+  exchange: Exchange,
+  options: Options,
+) -> Bool {
+  every log: List<Exchange> {
+    every range: KeyRange {
+      if before.stage_is_ready_for(exchange, log, range, options) {
+        every key: RowKey {
+          every was_wrong: Bool {
+            if range.has(key) and before.is_judged_by(key, was_wrong, log, range, options) {
+              @is_judged_by(key, was_wrong, log, range, options)
+            }
+          }
+        }
+      }
+    }
+  }
+}
+
 // Whether the reading that's under way is of this key.
 spec fn Segment.asks_for(self, key: RowKey, range: KeyRange) -> Bool {
   if @stage is :reading_source(_) {
     range.has(key)
   } else {
     any suspect in @suspects { suspect.key == key }
+  }
+}
+
+proof fn a_reply_is_evidence_enough(
+  before: Segment,
+  after: Segment,
+  exchange: Exchange,
+  options: Options,
+) {
+  require after.findings_follow_from(before, exchange, options)
+  require after.suspects_follow_from(before, exchange, options)
+  require after.overlooks_no_row(before, exchange, options), after.blames_no_row_early(before)
+  require after.stage_follows_from(before, exchange, options)
+  require after.holds_the_targets_reply(exchange)
+
+  claim after.needs_no_other_evidence(before, exchange, options)
+
+  prove every log: List<Exchange> {
+    every range: KeyRange {
+      if before.stage_is_ready_for(exchange, log, range, options) {
+        after.stage_rests_on(log, range, options) and every key: RowKey {
+          if before.is_shown_to_agree_by(key, exchange, options) and range.has(key) {
+            was_seen_to_agree(key, log)
+          }
+        }
+      }
+    }
+  } by {
+    if before.stage_is_ready_for(exchange, log, range, options) {
+      a_new_stage_is_logged(before, after, exchange, log, range, options)
+      agreement_is_logged(before, exchange, log, range, options)
+    }
+  }
+
+  prove every log: List<Exchange> {
+    every range: KeyRange {
+      if before.is_ready_for(exchange, log, range, options) { after.rests_on(log, range, options) }
+    }
+  } by {
+    if before.is_ready_for(exchange, log, range, options) {
+      prove every suspect in after.suspects {
+        range.has(suspect.key) and was_sighted(suspect, log)
+      } by {
+        a_new_suspect_was_sighted(before, suspect, exchange, log, range, options)
+      }
+
+      prove every finding in after.findings {
+        range.has(finding.key) and was_shown_wrong(finding, options.delay, log)
+      } by {
+        a_new_finding_was_shown_wrong(before, finding, exchange, log, range, options)
+      }
+
+      prove if after.has_compared_rows() or after.is_verifying() or after.can_be_verified() {
+        after.accounts_for(range, log)
+      }
+    }
   }
 }
 

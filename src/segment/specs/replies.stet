@@ -2,9 +2,10 @@
 
 part of segment
 
-// Whether this segment is ready for the reply to a query of this kind, asked at this time.
-internal spec fn Segment.awaits(self, side: Side, query: Query, asked_at: Moment) -> Bool {
-  @needs(side) and @waits_until(asked_at) is none and match @stage {
+// Whether this segment is ready for the reply to a query of this kind, asked when this one was.
+internal spec fn Segment.awaits(self, exchange: Exchange) -> Bool {
+  query = exchange.query
+  @needs(exchange.side) and @waits_until(exchange.began) is none and match @stage {
     :summarizing(_) => query is :summary(_)
     :splitting(_, _) => query is :every_nth_key(_, _)
     :searching(search) => if search.halvings == 0 {
@@ -15,6 +16,135 @@ internal spec fn Segment.awaits(self, side: Side, query: Query, asked_at: Moment
     :reading_target | :reading_source(_) => query is :rows(_, _)
     :rereading_target(_) | :rereading_source(_) => query is :rows_by_key(_)
     :settled | :ran_out | :given_up => false
+  }
+}
+
+// Whether the exchange shows each new finding to be wrong. Only a verification drops a finding, as
+// it ends, and only if its replies show something else.
+spec fn Segment.findings_follow_from(
+  self,
+  before: Segment,
+  exchange: Exchange,
+  options: Options,
+) -> Bool {
+  (if @is_verifying() {
+    before.is_verifying() and every finding in before.findings { includes(@findings, finding) }
+  })
+    and (every finding in before.findings {
+      includes(@findings, finding)
+        or before.is_verifying() and before.is_shown_outdated_by(finding, exchange, options)
+    })
+    and every finding in @findings {
+      includes(before.findings, finding) or before.is_shown_wrong_by(finding, exchange, options)
+    }
+}
+
+// Whether each suspect is an earlier one, a row that the exchange shows to differ, or a crowded
+// key.
+spec fn Segment.suspects_follow_from(
+  self,
+  before: Segment,
+  exchange: Exchange,
+  options: Options,
+) -> Bool {
+  every suspect in @suspects {
+    (any earlier in before.suspects { suspect.is_from(earlier) })
+      or before.is_shown_to_differ_by(suspect, exchange, options)
+      or before.stage is :searching(search)
+        and suspect.key == search.crowded
+        and suspect.is_repeated
+  }
+}
+
+// Whether no row that differs is overlooked, or forgotten before it's seen to agree.
+spec fn Segment.overlooks_no_row(
+  self,
+  before: Segment,
+  exchange: Exchange,
+  options: Options,
+) -> Bool {
+  (if before.has_compared_rows() { @has_compared_rows() })
+    and (if @has_compared_rows() and not before.has_compared_rows() {
+      every key: RowKey {
+        @has_doubt_about(key) or before.is_shown_to_agree_by(key, exchange, options)
+      }
+    })
+    and every key: RowKey {
+      if before.has_doubt_about(key) and not @has_doubt_about(key) {
+        before.is_shown_to_agree_by(key, exchange, options)
+      }
+    }
+}
+
+// Whether no row is blamed before the others have been compared. A verification that ends without
+// comparing them keeps no finding.
+spec fn Segment.blames_no_row_early(self, before: Segment) -> Bool {
+  if @has_compared_rows() or @is_verifying() { return true }
+  if before.is_verifying() { return @findings.is_empty() }
+  identical(@findings, before.findings) and if @has_taken_back() { before.has_taken_back() }
+}
+
+// Whether an empty target is noted. Only another look can clear that.
+spec fn Segment.notes_an_empty_target(
+  self,
+  before: Segment,
+  exchange: Exchange,
+  options: Options,
+) -> Bool {
+  is_empty = before.is_target_empty_at(exchange, options) else before.found_target_empty
+  if is_empty { @found_target_empty }
+}
+
+// Whether it still holds only its range's keys, and is only to be cut at those.
+spec fn Segment.keeps_to_its_range(
+  self,
+  before: Segment,
+  exchange: Exchange,
+  cuts: [RowKey],
+  options: Options,
+) -> Bool {
+  every range: KeyRange {
+    if before.lies_in(range) and before.query(exchange.side, range, options) == exchange.query {
+      @lies_in(range) and every cut in cuts { range.has(cut) }
+    }
+  }
+}
+
+// Whether anything that's kept for the second half of a reading is what the target replied.
+spec fn Segment.holds_the_targets_reply(self, exchange: Exchange) -> Bool {
+  if @stage is :reading_source(target) | :rereading_source(target) {
+    exchange.side is :target
+      and exchange.reply.holds(target.rows, target.repeated)
+      and exchange.reply.has_no_rows() == target.rows.is_empty()
+      and target.began == exchange.began
+      and target.ended == exchange.ended
+  }
+}
+
+// Whether all that this stage holds is from the stage before it, or from the exchange.
+spec fn Segment.stage_follows_from(
+  self,
+  before: Segment,
+  exchange: Exchange,
+  options: Options,
+) -> Bool {
+  match @stage {
+    :summarizing(some((side, summary))) => before.stage is :summarizing(_)
+      and side == exchange.side
+      and exchange.reply == :summary(summary)
+    :reading_target => before.stage is :summarizing(some((side, first)))
+      and side != exchange.side
+      and exchange.reply is :summary(second)
+      and @counted.on(side) == first.count
+      and @counted.on(exchange.side) == second.count
+    :reading_source(_) => before.stage is :reading_target
+      and @counted == before.counted
+      and exchange.reply is :rows(rows)
+      and @counted.target <= rows.size <= options.row_limit
+    :rereading_target(_) => not @suspects.is_empty()
+    :rereading_source(_) =>
+      before.stage is :rereading_target(_) and identical(@suspects, before.suspects)
+    :summarizing(none) | :splitting(_, _) | :searching(_) | :settled | :ran_out | :given_up => true
   }
 }
 
