@@ -147,25 +147,29 @@ pub proof fn a_wait_ends_in_requests(check: Check, now: Moment, later: Moment) {
   claim if check.next(now) is :wait_until(due) and later >= due { check.next(later) is :ask(_) }
 }
 
-// Makes a call. Returns false if that has a reply accepted that isn't in the log.
-fn make(
-  edit check: Check,
-  call: Call,
-  key: RowKey,
-  was_wrong: ProofOnly<Bool>,
-  log: [Exchange],
-) -> ProofOnly<Bool> {
+// Whether the log has this call's reply, if it has one.
+spec fn Call.is_in(self, log: [Exchange]) -> Bool {
+  if self is :answer(given) {
+    is_logged(given.request.exchange(given.reply, given.now), log)
+  }
+}
+
+// Returns whether the call had a reply accepted.
+fn apply_call(edit check: Check, call: Call) -> ignorable Bool {
   claim succeeds
-  claim check.round_of(key) >= (old check).round_of(key)
-  claim call is :answer(_) or check.found_target_empty(key) == (old check).found_target_empty(key)
-  claim if succeeds and result and (old check).is_judged_by(key, was_wrong, log) {
-    check.is_judged_by(key, was_wrong, log)
+  claim every key: RowKey { check.round_of(key) >= (old check).round_of(key) }
+  claim call is :answer(_) or every key: RowKey {
+    check.found_target_empty(key) == (old check).found_target_empty(key)
+  }
+
+  claim every log: List<Exchange> {
+    if succeeds and (not result or call.is_in(log)) { check.is_still_judged_by(log, old check) }
   }
 
   match call {
     :answer(given) => {
-      check.answer(given.request, given.reply, given.now) catch _ { return proof_only(true) }
-      return proof_only(is_logged(given.request.exchange(given.reply, given.now), log))
+      check.answer(given.request, given.reply, given.now) catch _ { return false }
+      return true
     }
     :give_up(request) => check.give_up(request) catch _ {}
     :retry => check.retry()
@@ -173,12 +177,12 @@ fn make(
     :set_delay(delay) => check.set_delay(delay)
     :save_and_resume => {
       resumed = Check.resume(check.save())
-      proof an_equal_check_is_judged_alike(check, resumed, key, was_wrong, log)
+      proof an_equal_check_is_judged_alike(check, resumed)
       check = resumed
     }
   }
 
-  proof_only(true)
+  false
 }
 
 // A key of a range that's verified again is only called mended or matched if the stores agreed on
@@ -200,8 +204,8 @@ pub fn only_new_replies_clear_a_key(
   for call in calls {
     invariant if is_all_logged { check.is_judged_by(key, was_wrong, log) }
 
-    is_in_log = make(edit check, call, key, proof_only(was_wrong), log)
-    spec is_all_logged = is_all_logged and is_in_log
+    is_accepted = apply_call(edit check, call)
+    spec is_all_logged = is_all_logged and (not is_accepted or call.is_in(log))
   }
 
   is_mended = check.report().mended.has(key)
@@ -228,7 +232,7 @@ pub fn earlier_requests_stay_refused(
   for call in calls_before {
     invariant check.round_of(key) >= before.round_of(key)
 
-    _ = make(edit check, call, key, proof_only(false), [])
+    apply_call(edit check, call)
   }
 
   unverified = copy check
@@ -236,7 +240,7 @@ pub fn earlier_requests_stay_refused(
   for call in calls_after {
     invariant if unverified.would_verify(key) { check.round_of(key) > before.round_of(key) }
 
-    _ = make(edit check, call, key, proof_only(false), [])
+    apply_call(edit check, call)
   }
 
   (unverified, check)
@@ -261,7 +265,7 @@ pub fn an_empty_target_is_not_matched(
       check.answer(given.request, given.reply, given.now) catch _ { continue }
       spec was_empty = is_empty else was_empty
     } else {
-      _ = make(edit check, call, key, proof_only(false), [])
+      apply_call(edit check, call)
     }
   }
 

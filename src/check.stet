@@ -27,6 +27,12 @@ pub type Check {
     every finding in segment.findings { finding.outlasted(@options.delay) }
   }
   claim every index, segment in @segments.values { segment.lies_in(@segments.range(index)) }
+  // Only a reply tells a check anything about the stores.
+  claim every method except [answer] { @has_learned_nothing_since(old self) }
+  // A verification adds to the keys that were once wrong, and its own claims say how.
+  claim every method except [verify_again] {
+    every key: RowKey { @remembers(old self, key) }
+  }
 
 Check is Bytes { is_saved = true }
 
@@ -164,10 +170,9 @@ pub fn Check.answer(edit self, request: Request, take reply: Reply, now: Moment)
     request.range.has(key) or @segments.range_at(key) == (old @segments).range_at(key)
   }
 
+  // All that it learns is in this reply.
   claim every log: List<Exchange> {
-    if (old self).rests_on(log) and is_logged(request.exchange(old reply, now), log) {
-      @rests_on(log)
-    }
+    if is_logged(request.exchange(old reply, now), log) { @is_still_backed_by(log, old self) }
   }
 
   claim every key: RowKey {
@@ -175,18 +180,6 @@ pub fn Check.answer(edit self, request: Request, take reply: Reply, now: Moment)
         and ((old self).is_target_empty_at(key, request, old reply, now)
           else (old self).found_target_empty(key)) {
       @found_target_empty(key)
-    }
-  }
-
-  claim every key: RowKey { @remembers(old self, key) }
-  claim every key: RowKey {
-    every was_wrong: Bool {
-      every log: List<Exchange> {
-        if (old self).is_judged_by(key, was_wrong, log)
-            and is_logged(request.exchange(old reply, now), log) {
-          @is_judged_by(key, was_wrong, log)
-        }
-      }
     }
   }
 
@@ -222,19 +215,8 @@ pub fn Check.answer(edit self, request: Request, take reply: Reply, now: Moment)
       }
     }
 
-    invariant every log: List<Exchange> {
-      if uncut.rests_on(log) { @rests_on(log) }
-    }
-
-    invariant every key: RowKey { @found_target_empty(key) == uncut.found_target_empty(key) }
+    invariant @has_learned_nothing_since(uncut)
     invariant every key: RowKey { @remembers(uncut, key) }
-    invariant every key: RowKey {
-      every was_wrong: Bool {
-        every log: List<Exchange> {
-          if uncut.is_judged_by(key, was_wrong, log) { @is_judged_by(key, was_wrong, log) }
-        }
-      }
-    }
 
     // This is the rule itself, and not just a step towards the claims.
     prove request.range.has(cut)
@@ -264,23 +246,6 @@ pub fn Check.give_up(edit self, request: Request) fails Refusal {
   claim if succeeds {
     every key: RowKey {
       @replies_left(key) <= (old self).replies_left(key) - if request.is_about(key) { 1 } else { 0 }
-    }
-  }
-
-  claim every log: List<Exchange> {
-    if (old self).rests_on(log) { @rests_on(log) }
-  }
-
-  claim every key: RowKey {
-    @found_target_empty(key) == (old self).found_target_empty(key)
-  }
-
-  claim every key: RowKey { @remembers(old self, key) }
-  claim every key: RowKey {
-    every was_wrong: Bool {
-      every log: List<Exchange> {
-        if (old self).is_judged_by(key, was_wrong, log) { @is_judged_by(key, was_wrong, log) }
-      }
     }
   }
 
@@ -323,23 +288,6 @@ fn Check.cut_at(edit self, cut: RowKey) {
         and @segments.range_at(key) == (old @segments).range_at(key)
   }
 
-  claim every log: List<Exchange> {
-    if (old self).rests_on(log) { @rests_on(log) }
-  }
-
-  claim every key: RowKey {
-    @found_target_empty(key) == (old self).found_target_empty(key)
-  }
-
-  claim every key: RowKey { @remembers(old self, key) }
-  claim every key: RowKey {
-    every was_wrong: Bool {
-      every log: List<Exchange> {
-        if (old self).is_judged_by(key, was_wrong, log) { @is_judged_by(key, was_wrong, log) }
-      }
-    }
-  }
-
   index = @segments.find(cut)
   if @segments.range(index).from == cut { return }
   (below, above) = @segments.values[index].halves(cut)
@@ -347,6 +295,13 @@ fn Check.cut_at(edit self, cut: RowKey) {
   prove @segments.range(index).is_overlap_of((old @segments).range(index), KeyRange { until: cut })
   prove @segments.range(index + 1)
     .is_overlap_of((old @segments).range(index), KeyRange { from: cut })
+
+  // The two halves of `is_still_backed_by` are quicker to prove apart.
+  prove every log: List<Exchange> {
+    if (old self).rests_on(log) { @rests_on(log) }
+  }
+
+  prove every log: List<Exchange> { @is_still_judged_by(log, old self) }
 }
 
 // Passes the segments that are finished or waiting. It starts again from the first once a second,
@@ -364,22 +319,6 @@ pub fn Check.retry(edit self) {
   claim every finding: Finding { @has_found(finding) == (old self).has_found(finding) }
   claim every key: RowKey { @is_verifying(key) == (old self).is_verifying(key) }
   claim every key: RowKey { @status_of(key) == (old self).status_of(key) }
-  claim every log: List<Exchange> {
-    if (old self).rests_on(log) { @rests_on(log) }
-  }
-
-  claim every key: RowKey {
-    @found_target_empty(key) == (old self).found_target_empty(key)
-  }
-
-  claim every key: RowKey { @remembers(old self, key) }
-  claim every key: RowKey {
-    every was_wrong: Bool {
-      every log: List<Exchange> {
-        if (old self).is_judged_by(key, was_wrong, log) { @is_judged_by(key, was_wrong, log) }
-      }
-    }
-  }
 
   for index in 0..@segments.values.size {
     var segment = @segments.values[index]
@@ -403,14 +342,6 @@ pub fn Check.verify_again(edit self) {
     }
   }
 
-  claim every log: List<Exchange> {
-    if (old self).rests_on(log) { @rests_on(log) }
-  }
-
-  claim every key: RowKey {
-    @found_target_empty(key) == (old self).found_target_empty(key)
-  }
-
   claim every key: RowKey {
     @was_wrong(key) == ((old self).was_wrong(key) or (old self).has_blamed(key))
   }
@@ -427,14 +358,6 @@ pub fn Check.verify_again(edit self) {
   claim every key: RowKey {
     every log: List<Exchange> {
       if (old self).would_verify(key) { @is_judged_by(key, (old self).has_blamed(key), log) }
-    }
-  }
-
-  claim every key: RowKey {
-    every was_wrong: Bool {
-      every log: List<Exchange> {
-        if (old self).is_judged_by(key, was_wrong, log) { @is_judged_by(key, was_wrong, log) }
-      }
     }
   }
 
@@ -506,23 +429,6 @@ pub fn Check.set_delay(edit self, delay: Delay) {
     if (old self).awaits(request) { @awaits(request) or @may_recheck(request.range) }
   }
 
-  claim every log: List<Exchange> {
-    if (old self).rests_on(log) { @rests_on(log) }
-  }
-
-  claim every key: RowKey {
-    @found_target_empty(key) == (old self).found_target_empty(key)
-  }
-
-  claim every key: RowKey { @remembers(old self, key) }
-  claim every key: RowKey {
-    every was_wrong: Bool {
-      every log: List<Exchange> {
-        if (old self).is_judged_by(key, was_wrong, log) { @is_judged_by(key, was_wrong, log) }
-      }
-    }
-  }
-
   if delay == @options.delay { return }
   @options.delay = delay
   for index in 0..@segments.values.size {
@@ -548,13 +454,7 @@ pub fn Check.set_delay(edit self, delay: Delay) {
       }
     }
 
-    invariant every key: RowKey {
-      every was_wrong: Bool {
-        every log: List<Exchange> {
-          if (old self).is_judged_by(key, was_wrong, log) { @is_judged_by(key, was_wrong, log) }
-        }
-      }
-    }
+    invariant every log: List<Exchange> { @is_still_judged_by(log, old self) }
 
     var segment = @segments.values[index]
     segment.set_delay(delay, @options.row_limit)

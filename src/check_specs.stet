@@ -39,29 +39,54 @@ pub spec fn Check.is_judged_by(self, key: RowKey, was_wrong: Bool, log: [Exchang
   @segments.value_at(key).is_judged_by(key, was_wrong, log, @segments.range_at(key), @options)
 }
 
-pub proof fn an_equal_check_is_judged_alike(
-  check: Check,
-  other: Check,
-  key: RowKey,
-  was_wrong: Bool,
-  log: [Exchange],
-) {
+pub spec fn Check.is_still_judged_by(self, log: [Exchange], before: Check) -> Bool {
+  every key: RowKey {
+    every was_wrong: Bool {
+      if before.is_judged_by(key, was_wrong, log) { @is_judged_by(key, was_wrong, log) }
+    }
+  }
+}
+
+// Whether this log backs as much as it did before, be that the whole check or some keys' verdicts.
+pub spec fn Check.is_still_backed_by(self, log: [Exchange], before: Check) -> Bool {
+  @is_still_judged_by(log, before) and if before.rests_on(log) { @rests_on(log) }
+}
+
+// Whether the check needs no more replies to back it than before, and knows of the same empty
+// ranges.
+pub spec fn Check.has_learned_nothing_since(self, before: Check) -> Bool {
+  (every log: List<Exchange> { @is_still_backed_by(log, before) })
+    and every key: RowKey { @found_target_empty(key) == before.found_target_empty(key) }
+}
+
+pub proof fn an_equal_check_is_judged_alike(check: Check, other: Check) {
   require other == check
 
-  claim other.remembers(check, key)
-  claim other.found_target_empty(key) == check.found_target_empty(key)
-  claim if check.is_judged_by(key, was_wrong, log) { other.is_judged_by(key, was_wrong, log) }
+  claim every key: RowKey { other.remembers(check, key) }
+  claim every key: RowKey {
+    other.found_target_empty(key) == check.found_target_empty(key)
+  }
 
-  index = check.segments.find(key)
-  prove other.segments.find(key) == index
-  if check.is_judged_by(key, was_wrong, log) {
-    an_equal_stage_rests_on_it_too(
-      check.segments.values[index],
-      other.segments.values[index],
-      log,
-      check.segments.range(index),
-      check.options,
-    )
+  claim every log: List<Exchange> { other.is_still_judged_by(log, check) }
+
+  prove every key: RowKey { other.segments.find(key) == check.segments.find(key) }
+  prove every log: List<Exchange> {
+    every index, segment in check.segments.values {
+      if segment.stage_rests_on(log, check.segments.range(index), check.options) {
+        other.segments.values[index].stage_rests_on(log, other.segments.range(index), other.options)
+      }
+    }
+  } by {
+    range = check.segments.range(index)
+    if segment.stage_rests_on(log, range, check.options) {
+      an_equal_stage_rests_on_it_too(
+        segment,
+        other.segments.values[index],
+        log,
+        range,
+        check.options,
+      )
+    }
   }
 }
 
@@ -94,6 +119,7 @@ pub spec fn Check.was_wrong(self, key: RowKey) -> Bool {
 // round.
 pub spec fn Check.round_of(self, key: RowKey) -> Int { @segments.value_at(key).round }
 
+// Whether the key counts as once wrong just if it did before, and its round hasn't gone back.
 pub spec fn Check.remembers(self, before: Check, key: RowKey) -> Bool {
   @was_wrong(key) == before.was_wrong(key) and @round_of(key) >= before.round_of(key)
 }
