@@ -1,30 +1,24 @@
 # copycheck
 
-A Stet package that verifies a migration or a replica without reading both stores in full.
+copycheck is a Stet package that verifies a migration or a replica. Use it when a *target* store should
+hold the same millions of rows as its *source*, and reading both in full would be too slow.
 
-It asks you for counts and fingerprints of key ranges, splits the ranges that disagree, and asks for
-rows once they are few. A row that differs is read again after your replication delay, to tell real
-damage from a write in transit. You get the missing, extra and altered keys, with the alterations
-grouped by field and pattern, and can then repair the target and verify just those ranges again.
-This is what demo/main.stet prints:
+A check asks you for counts and fingerprints of key ranges, splits the ranges that disagree, and asks
+for rows once they are few. A row that differs may only be a write in transit, so it's *under
+suspicion* until your replication delay has passed, and is then *rechecked*. If neither store has
+changed it, it's *wrong*, and the report has a *finding* for it. If it has changed and still differs,
+it waits again. You get the missing, extra and altered keys, with the alterations grouped by field and
+pattern. You can then repair the target, and verify just those ranges again.
 
-    status: mismatched
-    missing: 1 (1200)
-    extra: 1 (77000)
-    altered: 4 (9000, 31000, 31001, 31002)
-      name: truncated in 3 rows (31000: "Customer 31000" -> "Customer 3")
-      balance: rounded in 1 row (9000: "10.25" -> "10.00")
-    caught up: 1
-    undecided: 0
-    unchecked ranges: 0
+## Running a check
 
-## Using it
-
-Add it with `stet add DIR local/copycheck`, where DIR is this folder. The package never touches a
-store, a file or the clock, so you run the loop:
+The package never touches a store, a file or the clock, so you run the loop. This program is
+demo/first_check.stet:
 
 ```stet
-import local/copycheck { Check, MemoryStore, Options, Row, RowKey }
+// Checks a copy of one row, which was cut short.
+
+import copycheck { Check, MemoryStore, Options, Row, RowKey }
 import tasks
 
 fn main() {
@@ -49,8 +43,25 @@ fn main() {
 }
 ```
 
+Run it from this folder. It waits out the two seconds of its delay, and then prints its report:
+
+```
+$ stet run demo/first_check.stet
+status: mismatched
+missing: 0
+extra: 0
+altered: 1 (1)
+  name: truncated in 1 row (1: "Bartholomew" -> "Bartholo")
+caught up: 0
+undecided: 0
+unchecked ranges: 0
+```
+
+demo/main.stet is a larger example. To use the package in your own project, run
+`stet add DIR local/copycheck`, where DIR is this folder, and import `local/copycheck`.
+
 Read the store after `next` returns the request, and not from a cache or an older snapshot. Take the
-time for `answer` after the read. Requests can run in any order or all at once, and each is offered
+time for `answer` after the read. The requests can run in any order or side by side, and each is offered
 until it's answered, so a failed query can just be dropped. If one keeps failing, pass its request to
 `give_up`, or the check won't end. `answer` and `give_up` fail, and change nothing, if the request is
 `:not_needed` any more, as the other store's is once you've given up on their range. `answer` also
@@ -73,17 +84,8 @@ refuses a reply that doesn't fit its query.
 
 A check that's `:done` may still have unchecked ranges and `undecided` keys, where rows changed at
 every reading, where replies kept falling short, where you gave up, or where a store holds a key more
-than once, which `report.repeated` lists. Only a status of `:matched` says that the whole copy is good.
-
-**A row that lasts less than the delay can't be called missing,** since it's gone before it's read
-again. So a target that drops only some such rows may match. One that has no rows at all in a range
-doesn't: a recheck that finds it so puts the source's new rows under suspicion too, and if none of
-them lasts, the range ends unchecked.
-
-If a check was saved by a release from before row counts were kept, start it afresh. It still loads,
-but it can't tell that a range's rows were cut short. If one was saved before empty targets were
-noticed, a range that it had matched against one is looked at again. Where such a save had stopped, it
-counts as given up on, so call `retry` after you make the delay longer.
+than once, which `report.repeated` lists. Only a status of `:matched` says that the stores were seen to
+agree on every key. Read [Limits](#limits) before you rely on it.
 
 ## Changing the delay
 
@@ -173,128 +175,166 @@ A store answers four queries. A range includes `from` and not `until`, and eithe
 - **Keys** are numbers, texts or several of them: `RowKey.of([:text("eu"), :int(7)])`. `columns()`,
   `as_int()` and `as_text()` read one back. Every key in a query is one that you supplied. Compare
   texts by their bytes, as with `collate "C"`, and write a binary key in hex.
-- **Fields** are texts or nulls. Write a value the same way for both stores.
+- **Fields** are texts or nulls. Write a value the same way for both stores. A null, an empty text and
+  an absent field all differ, and the order of the fields doesn't matter.
 - **Fingerprints** can be anything that covers the keys and fields and is worked out alike on both
   sides. A range whose summaries are equal isn't read, so use a good hash. `Summarizer` has one.
 - **A range's rows** have to be whole. If your store returns pages, fetch them all, up to `limit`. A
   reply with fewer rows than the range's summary counted is noticed, and the range is split until its
-  rows fit. A short reply can't be noticed if new rows make up the count, and a bad row that it
-  leaves out **may be called matched**.
+  rows fit.
 - **Rows by key** may be cut short, so long as you return at least one row if there is any. What such
-  a reply can't settle is read by range. A store that wrongly returns no rows by key **may get a row
-  called missing or extra**, though it has arrived since it was first read. A `:rows_by_key` has at
-  most twice `row_limit` keys.
-- **Every nth key** may be a rough sample. But the neighbors of a key with more copies than
-  `row_limit` are found by their positions, so a rough one may leave them unchecked.
+  a reply can't settle is read by range. A `:rows_by_key` has at most twice `row_limit` keys.
+- **Every nth key** may be a rough sample.
 - **Versions.** If the source is being written to, set `Row.version` **in both stores** to something
   that changes with every write. Each may use its own, but the target's has to change even if it
-  merges several writes that leave the row as it was. With no versions, a good row that changes and
-  changes back in step with the check can be blamed. With them on the source alone, one that's
-  deleted and put back can still be called extra, and with them on the target alone, missing.
+  merges several writes that leave the row as it was.
 
-test/millions.stet checks 3 million rows, of which 20,100 are wrong, by reading 65,000 from the two
-stores. Optimized, that takes about 4 s and 33 MB, including the stores' work, and a longer delay,
-planning and verifying twice more take under a second. Wrong rows are kept in memory, so with all 3 million wrong
-a check takes about 25 s and 4 GB. A plan for them takes about 5 s and 1 GB more, and verifying again
-3 to 7 s. A longer delay that takes them all back takes about 1 s to set.
+## Limits
+
+**A bad copy can end matched** in these cases.
+- A row is damaged after it agreed. A matched range is never read again, and a recheck only judges the
+  rows that differed, even if it reads others. It takes a new check to be sure of finding such damage.
+- The target drops only rows that last less than the delay, so they're gone before their recheck. If a
+  recheck finds a range's target empty, it does put the source's new rows under suspicion too, and the
+  range ends unchecked if that goes on. But a target that nothing reaches can still match, if the
+  source's short-lived rows leave each range empty in turn. That has been seen with five scattered
+  keys and a `row_limit` of 2.
+- A save is resumed on other stores. It doesn't record which two it's about.
+- A save is from the first release, which kept no row counts. It still loads, but it can't tell that a
+  range's rows were cut short, so start such a check afresh.
+- A reply of a range's rows leaves out a bad row, and new rows make up the count.
+- Two ranges that differ have the same count and fingerprint.
+- Both stores repeat the same rows. Their summaries are equal, so the repeated key may not be seen.
+
+**A good row can be blamed** in these cases.
+- The target is further behind than the delay, or your clock jumps forward and cuts the wait short. A
+  clock that's set back only makes the check wait longer.
+- The rows have no versions, and one changes and changes back in step with the check. With versions in
+  the source alone, a row that's deleted and put back can still be called extra, and with them in the
+  target alone, missing.
+- A store wrongly returns no rows by key. A row may then be called missing or extra, though it has
+  arrived since it was first read.
+
+**Repeated keys** are left undecided, and have limits of their own.
+- A key that gains many copies while it's under suspicion is fetched in full, since a query by key has
+  no limit.
+- If a row under suspicion gains a second copy, and a short reply by key hides that, the row may be
+  called wrong instead of repeated.
+- The neighbors of a key with more copies than `row_limit` are found by their positions, so a rough
+  sample of every nth key may leave them unchecked.
+
+**Some ways of running a check are slow.** test/millions.stet shows the usual cost. It checks 3 million
+rows, of which 20,100 are wrong, by reading 65,000 from the two stores. Optimized, that takes about 4 s
+and 33 MB, including the stores' work.
+- Very many cuts slow the check, and so does raising `next`'s `limit` of 64 to take all requests at
+  once. On 100 million rows the check's own work took 3 s, but 8 s with 10,000 cuts, 100 s with
+  100,000 cuts, and 80 s with all requests at once.
+- A recheck that's due can wait for the ranges with lower keys, and its rows are undecided until then.
+  One that was due at 5 s ran at 55 s.
+- Wrong rows are kept in memory. With all 3 million wrong, a check takes about 25 s and 4 GB. A plan
+  for them takes about 5 s and 1 GB more, verifying again takes 3 to 7 s, and setting a longer delay
+  takes about 1 s.
+- Inserts into a large `MemoryStore` are slow, unless they're at its end. Putting 10,000 into a million
+  rows took 13 s. The store is meant for demos and tests.
+
+**Saved data** has these other limits.
+- A `RowKey` that you decode from damaged bytes can panic when it's read or printed. `Check.resume`
+  tests a checksum, and refuses a damaged save.
+- Earlier releases' saves load, but those releases can't read this one's.
+- In a save from before empty targets were noticed, a range that was matched against one is looked at
+  again. Such a save doesn't say which undecided rows had a finding taken back, so they count as any
+  other. Nor does it say why a range stopped, so that counts as given up on, and you have to call
+  `retry` after you make the delay longer.
 
 ## What's proved
 
-These hold whatever the replies are, after any series of calls. "The delay" is the one that was set
-last. A *reading* is a read of the target and then of the source, and a *look* at a range is a reading
-of all its rows or both stores' summaries of it. A range has *stopped* if you gave up on it, or if the
-check ran out of `max_rechecks` or `max_depth` there, as it does where a key is repeated or a row keeps
-changing. A row counts as *taken back* from when a longer delay takes its finding back until it's
-judged again. proved.stet has the laws, and src/evidence.stet their terms.
+These promises hold whatever the replies are, and after any series of calls.
+
+1. **Every key is accounted for.** In every report, each possible key is in exactly one matched,
+   mismatched or unchecked range.
+2. **A row is only called wrong if it outlasted the delay.** Both stores were read directly, twice, and
+   showed the same two differing rows. The second reading was asked for more than the current delay
+   after the first was answered.
+3. **A key is only matched if the stores were seen to agree on it,** by equal summaries of a range
+   around it, or by a reading of that range's rows.
+4. **A write in transit is never blamed,** so long as the target keeps to the delay, each store's
+   version changes with every write, a range's rows are whole, and a reply by key has a row if there
+   is one.
+5. **Resuming a save skips nothing.** It gives back the check as it was when it was saved.
+6. **A check ends** if you answer or give up on each request.
+7. **A repair plan mends just the wrong rows.** If two `MemoryStore`s still hold what was found,
+   applying it makes every wrong row agree, and changes no other row.
+
+The proofs take your word for what each store held and when, and take equal summaries for equal rows.
+"Seen to agree" means once, and not in the latest replies. Resuming an older save forgets the calls
+made since, and nothing is proved about those. The proofs are about calls that return, since overflow
+and indexes are checked at run time.
+
+### In more detail
+
+The rules below are proved too. proved.stet and the claims in src/check.stet have their exact words.
 
 **Verdicts**
-- In every report, each possible key is in exactly one matched, mismatched or unchecked range.
-- A row is called wrong only if one reading showed it differing, and another showed the same two rows.
-  The second was asked for more than the delay after the first was answered. A reply by key only shows
-  a row to be absent if it has no rows at all.
-- A key is matched only if the stores were seen to agree on it: they gave equal summaries of a range
-  around it, or a reading of that range had the same fields for it on both sides, or no row. A reply
-  by key never counts. Nor does one that repeats the key, reaches its `limit`, or has fewer rows than
-  that store's summaries of the range.
-- A key isn't matched if, at the last look at its range, the source had rows there and the target had
-  none.
-- In a mismatched range, every key was seen to agree in that way, or is reported as wrong or
-  undecided, and at least one is wrong.
-- A write in transit is never blamed, if the target is at most the delay behind, a range's rows are
-  whole, a reply by key has a row if there is one, and each store's version changes with every write.
-  If just one store has versions, a good row can only be blamed when that store doesn't have it.
-- No reply or retry takes a finding back, unless you've asked to verify it again. Even then it takes
+- A reply by key never shows that the stores agree, and only shows a row to be absent if it has no rows
+  at all. Nor does a reading show agreement if it repeats the key, reaches its `limit`, or has fewer
+  rows than that store's summaries of the range.
+- A key isn't matched if the last summaries or reading of its range found rows in the source and none
+  in the target.
+- A mismatched range has a wrong row, and each of its other keys was seen to agree, or is reported as
+  wrong or undecided.
+- If just one store has versions, a write in transit can only be blamed when that store lacks the row.
+- No reply or retry removes a finding, unless you've asked to verify it again. Even then it takes
   equal summaries, a reading of the range that shows other rows, or a key that's found to be repeated.
-- Every finding reaches the report, under the right one of missing, extra and altered, and so does
-  every undecided key. `report.findings` is in key order.
+- Every undecided key reaches the report, and so does every finding, under the right one of missing,
+  extra and altered. `report.findings` is in key order.
 
-**Running a check**
-- Resuming a save gives back the check as it was when it was saved.
-- A check is done only when every range has been judged in full or has stopped.
-- A check ends if you answer or give up on each request. A reply to one that's still needed is
-  accepted if it's of the right kind and has only keys that were asked about, and a wait always ends
-  in requests. Between retries, verifications and changes of the delay, fewer than
+**Requests**
+- A reply to a request that's still needed is accepted if it fits its query, and a wait always ends in
+  requests. Between retries, verifications and changes of the delay, fewer than
   `(119 * max_depth + 6) * (max_rechecks + 1)` replies are accepted about any one key.
-- A refused reply changes nothing, and no reply changes the status of a key outside its range. A
+- A call that's refused changes nothing, and no reply changes the status of a key outside its range. A
   range is only cut at its own keys.
-- Giving up changes no key's status, no finding and no undecided key. Afterwards no request for that
-  range is needed, and the other ranges' still are. It's refused just if the request isn't needed, and
-  then changes nothing.
+- Giving up changes no status, finding or undecided key, and stops just that range's requests.
 
 **Changing the delay**
-- It takes back just the findings that haven't outlasted the new delay, and their keys are undecided.
-  It leaves the other options alone, and setting the same delay changes nothing.
-- The same keys are matched as before, and no request about them is needed. No recheck is used up,
-  and only a recheck's requests stop being needed.
-- A recheck that's waiting is due just past the new delay, counted from the latest reading that any
-  of its rows waits from. One that's under way either starts again then, or carries on.
-- A range in which a finding is taken back has work to do again, unless you gave up on it. Every other
-  range has stopped just if it had before.
+- It takes back just the findings that haven't outlasted the new delay. Their keys are undecided, and
+  their ranges have work again, unless you gave up on them. No other range starts or stops.
+- It changes no other option and no matched key, and uses up no recheck. Only a recheck's requests stop
+  being needed, and setting the same delay changes nothing.
+- A recheck that's waiting is due just past the new delay, counted from the latest reading that any of
+  its rows waits from. One that's under way either starts again then, or carries on.
 - A verification takes up the same ranges as it would have before, and can mend the same rows.
 
 **Repairing and verifying again**
 - A plan has a repair for each finding, and no others. Each expects the target's row as it was read,
-  and an update names just the fields that differ. A plan is refused just if it has more deletes than
-  you allow, and the refusal has their number.
-- `MemoryStore` applies a repair just if it holds the expected row, and otherwise changes nothing. If
-  both stores still hold what was found, applying a plan makes every wrong row agree, and changes no
-  other row. Your own store's way of applying one is up to you.
-- Verifying again starts the work over on every range with a row that's wrong or taken back, and leaves
-  the others as they were. The call itself changes no status, finding or undecided key. Those ranges'
-  earlier requests are refused from then on.
-- The mended keys are just those that were wrong or taken back when you verified again, and are now
-  neither wrong nor undecided.
-- In a range that's verified again, such a row is only mended, and a key only matched, if the stores
-  were seen to agree on it in replies that were accepted after that call.
+  and an update names just the fields that differ. A plan is refused just if it has too many deletes.
+- `MemoryStore` applies a repair just if it holds the expected row. Your own store's way is up to you.
+- Verifying again restarts just the ranges with a row that's wrong or taken back, and refuses their
+  earlier requests from then on. The call itself changes no status, finding or undecided key.
+- The mended keys are just those rows that are now neither wrong nor undecided. In those ranges, a row
+  is only mended, and a key only matched, if the stores agreed on it in replies accepted since the call.
 
-**Where the proofs stop**
-- They take your word for what each store held and when, and take equal summaries for equal rows.
-- "Seen to agree" means once, and not in the latest replies. Unless it finds the target empty, a
-  recheck only judges the rows that differed, so **a row that's damaged after it agreed can end up
-  matched, even if the recheck read it.**
-- Resuming an older save forgets the calls made since, and nothing is proved about those.
-- They're about calls that return: overflow and indexes are checked at run time.
+## What's only tested
 
-**Only tested**
-- That a check reaches a verdict instead of leaving a range unchecked or a row undecided, and how few
-  queries and rows and how little time that takes.
-- That short replies by key lead to the findings that whole ones would, that a key with many copies
-  is named, and that every key in a query is one that you supplied.
-- That a clock that's set back doesn't get a write in transit blamed, and that a request that was
-  given up on stays refused after a retry.
-- The order of keys and which keys a range has, which the proofs share with the code.
-- That verifying again does mend a row that agrees, and takes no wait for one that's as it was.
-- That a recheck that's under way starts again if it began too soon for a new delay, and that a row
-  whose finding is taken back waits from its first reading, even if a verification finds it as it was.
-- That such a row is read again before the check is done, and counts as taken back until it's judged.
-- That a longer delay and a verification lead to the same report in either order.
-- That a recheck that finds the target empty puts each of the source's rows under suspicion.
-- The order of a plan, and that earlier releases' saves load.
-- Fingerprints, `MemoryStore`'s replies and versions, and the refusal of a damaged save.
-- In a report: patterns, groups, `repeated`, `caught_up`, the printed text, the order of the other
-  lists, and that no list has a key twice.
+- A check reaches a verdict where it can, and takes few queries, few rows and little time.
+- Short replies by key lead to the findings that whole ones would, a key with many copies is named, and
+  every key in a query is one that you supplied.
+- A clock that's set back doesn't get a write in transit blamed, and a request that was given up on
+  stays refused after a retry.
+- Keys are in the right order, and a range has the right keys. The proofs share both with the code.
+- Verifying again does mend a row that agrees, and takes no wait for one that's as it was.
+- A recheck starts again if it began too soon for a new delay.
+- A row whose finding is taken back keeps its first reading, counts as taken back until it's judged,
+  and is read again before the check is done.
+- A longer delay and a verification lead to the same report in either order.
+- A recheck that finds the target empty puts each of the source's rows under suspicion.
+- Earlier releases' saves load and carry on, and a damaged save is refused.
+- Fingerprints, `MemoryStore`'s replies and versions, and the order of a plan are as described.
+- A report has the right patterns, groups, `repeated`, `caught_up` and printed text. Its other lists
+  are in key order, and no list has a key twice.
 
-One test runs a check against a live replica, with lost and repeated replies, with crashes, and with
-versions in one store or both, another repairs that replica and verifies it again, and a third keeps
-changing its delay. Others use stores that return pages, cut replies by key short, fail some queries
-or hold a key up to a billion times. No real database has been tried.
+One test runs a check against a simulated live replica, with lost and repeated replies and crashes.
+Others repair that replica, keep changing its delay, or use stores that return pages, cut replies
+short, fail some queries or hold a key up to a billion times. No test uses a real database.
+
+To run the proofs and the tests, use `stet prove --thorough` and `stet test --thorough --scripts`.
