@@ -30,80 +30,39 @@ None.
     up on its range.
 
 ## Other rules
-- The delay runs from the end of one reading to the start of the next, and has to be exceeded. A
-  change to the row in either store starts it again.
-- When the delay is changed, rows under suspicion wait for the new one, from the reading that they
-  were waiting from. That uses up none of their rechecks. A recheck that has had a reply carries on
-  if it began late enough for the new delay. Any other starts again, and its requests are refused. So
-  may that of a key with too many copies to read.
-- A wrong row whose two readings weren't more than the new delay apart is undecided again, and waits
-  from the first of them. It's rechecked with its range's other suspects, once they're all due. The
-  range gets a new `max_rechecks`, even if the check had stopped there by itself, but one that the
-  caller gave up on stays so. Shortening the delay again doesn't make the row wrong without a recheck.
-- If a verification runs out of `max_depth` before it has read such a row, the row is rechecked by
-  key, and the verification then has one more try. That uses up a recheck.
-- If taking findings back leaves a range with more than twice `row_limit` rows under suspicion, as
-  only an empty target's rechecks can, they aren't asked for by key. The whole range is judged afresh
-  when it's due.
-- A row with no version may be called wrong, though it only changes and changes back.
-- A damaged row that's always being written stays undecided, and its range isn't matched.
 - Whole rows that agree outrank summaries that differed.
-- The caller's clock is trusted. If it's set back, the check waits longer, and if it jumps forward,
-  the wait is cut short.
-- A range's rows aren't compared if a store returns fewer than its summary counted. The range is
-  halved and counted again, or just counted again if the reply was empty. That uses up `max_depth`,
-  and then the range is left unchecked.
-- A reply by key can only show that a row is unchanged or repeated, since it may have left out the
-  row or a second copy of it. For any other row, the range is summarized again, and read or narrowed
-  if need be. That's part of the same recheck, has a `max_depth` of its own, and only judges the rows
-  that differed. If it keeps contradicting the replies by key, the row is left undecided.
-- But if that recheck finds rows in the source and none in the target, it reads the whole range, and
-  each row that differs comes under suspicion unless it's already in doubt. That's so even if the
-  target gains rows before they're read. The range gets no extra rechecks, so rows that its last one
-  finds are left undecided.
-- A row that differs and then gains a second copy, which a short reply by key hides, may be called
-  wrong. The owner has accepted that.
-- A repeated key is undecided, and not wrong. It's read again like any row that differs, and the
-  other rows in its range are judged as usual. Where both stores repeat the same rows, their
-  summaries are equal, so it may not be seen.
-- A key with too many copies to read is cut off in a range of its own, which ends at the next key
-  that either store has. It's rechecked by summaries, and its copies are only fetched in full if it
-  gained them while under suspicion. Cutting it off takes about two levels of `max_depth`, and if
-  those have run out, the key isn't named.
-- Giving up on a request stops all work on its range until a retry or a verification takes it
-  up. Replies to the range's earlier requests are refused even after that.
-- A recheck that's due may wait until the ranges with lower keys have no work to do.
-- A verdict is about the time of the reading. A matched range is never looked at again. A wrong row
-  is looked at once each time the caller verifies again or a longer delay puts it back under
-  suspicion, and a retry only finishes a look that had stopped.
-- Verifying again also takes up a range with a row whose finding was taken back and hasn't been judged
-  since. A recheck has judged it once it finds it agreeing, wrong, repeated or differing in a new way.
-- Verifying again gives each range that it takes up a new `max_depth` and `max_rechecks`. A row there
-  that was under suspicion stays undecided, and its delay starts again from the new reading. But one
-  whose finding was taken back still waits from its first reading, if every reading since has found
-  it just as it was. If that wait is over, the verification's own reading calls it wrong.
-- If a range is split while it's verified again, a piece with no wrong row is unchecked until it has
-  been judged. A range whose wrong rows it has all found changed is unchecked too. It takes a
-  retry, and not another verification, to take up either if it's given up on.
-- A key that was wrong or taken back when the caller verified again never adds to `caught_up` after
-  that. Any other adds one each time it catches up, even if a shorter delay had it called wrong. A
-  write that caught up before its key was ever wrong stays counted, even if the key is later mended.
+- If a store returns fewer of a range's rows than it counted, the range is halved and counted again,
+  or just counted again if the reply was empty. Each try uses a level of `max_depth`.
+- A reply by key can only show that a row is unchanged or repeated. For any other row, the same
+  recheck summarizes the range again, and reads or narrows it, with a `max_depth` of its own. If that
+  keeps contradicting the replies by key, the row is left undecided.
+- Once a recheck has found the target empty, each row that differs comes under suspicion, even if the
+  target gains rows before they're read. Rows that are already in doubt keep their readings. The range
+  gets no extra rechecks, so rows that its last one finds are left undecided.
+- A repeated key is rechecked like any row that differs, and its neighbors are judged as usual. One
+  with too many copies to read is cut off in a range that ends at either store's next key, and is
+  rechecked by summaries. That takes about two levels of `max_depth`, or else the key isn't named.
+- When the delay is changed, a recheck carries on only if it has had a reply and began late enough for
+  the new delay. That of a key with too many copies to read may start again even so.
+- A row whose finding is taken back is rechecked with its range's other suspects, once they're all
+  due, and the range gets a new `max_rechecks`. If that makes more than twice `row_limit` suspects, the
+  whole range is judged afresh instead. Shortening the delay again doesn't spare the row its recheck.
+- Such a row has been judged once a recheck finds it agreeing, wrong, repeated or differing in a new
+  way. A verification's own reading calls it wrong, if every reading has found it unchanged and its
+  wait is over. If the verification runs out of `max_depth` first, the row is rechecked by key, and the
+  verification has one more try. That uses up a recheck.
+- Verifying again gives each range that it takes up a new `max_depth` and `max_rechecks`. Any other row
+  there that was under suspicion stays undecided, and its delay starts again from the new reading.
+- During a verification, a piece of the range that has no wrong row is unchecked until it has been
+  judged, and so is a range whose wrong rows have all changed. If the caller gives up on either, it
+  takes a retry, and not another verification, to take it up.
+- A key adds one to `caught_up` each time it catches up, even if a shorter delay had it called wrong.
+  It adds no more once it has been wrong or taken back at a verification, but what it added stays.
 - A mended key stops being listed if a later verification of its range finds that it differs, or a
   recheck finds it in the source and the range's target empty.
-- A plan that has exactly as many deletes as are allowed is given. An update names its fields in
-  the order of their names.
-- `MemoryStore` adds a `+` to the version of a row that a repair updates, since a version has to
-  change with every write. An inserted row has the source's version.
-- A mismatched range has at least one wrong row, and may have good or undecided ones too.
-- A null, an empty text and an absent field all differ. The order of fields doesn't matter.
+- An update names its fields in the order of their names. `MemoryStore` adds a `+` to the version of a
+  row that it updates, and an inserted row has the source's version.
 - Each altered field gets one pattern, and truncation is the last to be tried. So `1.25` to `1.2` is
-  rounded, and a lost trailing space is a change of whitespace.
-- Two values that are both plain numbers are never compared as times. `20260304` is still the same
-  time as `2026-03-04`.
+  rounded, and a lost trailing space is a change of whitespace. Two plain numbers are never compared
+  as times, though `20260304` is the same time as `2026-03-04`.
 - A printed report escapes control characters and direction marks in keys, field names and values.
-- A check that's resumed from a save made before a verification can't tell that verification's
-  requests from those of its own next one. So if workers can outlive a crash, the caller has to save
-  just after verifying again.
-- An earlier release's save doesn't say which undecided rows had a finding taken back, so they count
-  as any other.
-- A save doesn't record which stores it's about, so the caller has to resume it on the same two.
