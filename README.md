@@ -261,7 +261,8 @@ These promises hold whatever the replies are, and after any series of calls.
    version changes with every write, a range's rows are whole, and a reply by key has a row if there
    is one.
 5. **Resuming a save skips nothing.** It gives back the check as it was when it was saved.
-6. **A check ends** if you answer or give up on each request.
+6. **A check ends** if you answer or give up on each request. It's only done once every range has been
+   judged in full, or has stopped because you gave up on it or the check could get no further there.
 7. **A repair plan mends just the wrong rows.** If two `MemoryStore`s still hold what was found,
    applying it makes every wrong row agree, and changes no other row.
 
@@ -311,8 +312,9 @@ The rules below are proved too. proved.stet and the claims in src/check.stet hav
 - `MemoryStore` applies a repair just if it holds the expected row. Your own store's way is up to you.
 - Verifying again restarts just the ranges with a row that's wrong or taken back, and refuses their
   earlier requests from then on. The call itself changes no status, finding or undecided key.
-- The mended keys are just those rows that are now neither wrong nor undecided. In those ranges, a row
-  is only mended, and a key only matched, if the stores agreed on it in replies accepted since the call.
+- The mended keys are just those that were wrong or taken back at such a call, and are now neither
+  wrong nor undecided. In those ranges, such a row is only mended, and a key only matched, if the stores
+  were seen to agree on it in replies that were accepted after the call.
 
 ## What's only tested
 
