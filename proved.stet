@@ -51,6 +51,8 @@ pub fn report_after(options: Options, cuts: [RowKey], calls: [Call]) -> Report {
   var check = Check(options, cuts)
   for at, call in calls {
     invariant check.options.delay == delay_after(options.delay, calls[..at])
+
+    // No call lets the check know anything that isn't in the replies.
     invariant check.rests_on(log_of(calls))
 
     match call {

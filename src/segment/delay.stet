@@ -48,6 +48,7 @@ pub fn Segment.set_delay(edit self, delay: Delay, row_limit: RowLimit) {
 // counted.
 fn Segment.reopen_findings(edit self, delay: Delay, row_limit: RowLimit) {
   proved require @has_found_too_soon_for(delay)
+  claim @carries_on_from(old self, delay)
 
   // A verification that's under way carries on, since it will read these rows, or else recheck them
   // when it runs out. Any other work starts again, unless the caller gave up on it.

@@ -208,10 +208,6 @@ proof fn a_reply_is_evidence_enough(
       } by {
         a_new_finding_was_shown_wrong(before, finding, exchange, log, range, options)
       }
-
-      prove if after.has_compared_rows() or after.is_verifying() or after.can_be_verified() {
-        after.accounts_for(range, log)
-      }
     }
   }
 }
