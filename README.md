@@ -225,7 +225,7 @@ A store answers four queries. A range includes `from` and not `until`, and eithe
 
 **Some ways of running a check are slow.** test/millions.stet shows the usual cost. It checks 3 million
 rows, of which 20,100 are wrong, by reading 65,000 from the two stores. Optimized, that takes about 4 s
-and 33 MB, including the stores' work.
+and under 60 MB, including the stores' work.
 - Very many cuts slow the check, and so does raising `next`'s `limit` of 64 to take all requests at
   once. On 100 million rows the check's own work took 3 s, but 8 s with 10,000 cuts, 100 s with
   100,000 cuts, and 80 s with all requests at once.
