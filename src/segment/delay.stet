@@ -13,15 +13,7 @@ pub fn Segment.set_delay(edit self, delay: Delay, row_limit: RowLimit) {
     if (old self).lies_in(range) { @lies_in(range) }
   }
 
-  claim every log: List<Exchange> {
-    every range: KeyRange {
-      every options: Options {
-        if (old self).rests_on(log, range, options) {
-          @rests_on(log, range, Options { ..options, delay })
-        }
-      }
-    }
-  }
+  claim @rests_on_the_same_logs(old self, delay)
 
   claim every log: List<Exchange> {
     every range: KeyRange {
@@ -48,7 +40,8 @@ pub fn Segment.set_delay(edit self, delay: Delay, row_limit: RowLimit) {
 // counted.
 fn Segment.reopen_findings(edit self, delay: Delay, row_limit: RowLimit) {
   proved require @has_found_too_soon_for(delay)
-  claim @carries_on_from(old self, delay)
+  claim @keeps_to(delay, old self) and @carries_on_from(old self, delay)
+  claim @rests_on_the_same_logs(old self, delay)
 
   // A verification that's under way carries on, since it will read these rows, or else recheck them
   // when it runs out. Any other work starts again, unless the caller gave up on it.

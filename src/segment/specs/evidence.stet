@@ -151,6 +151,19 @@ spec fn Segment.stays_judged_by_its_log(
   }
 }
 
+// Whether any log that backed the segment before backs it with a new delay.
+spec fn Segment.rests_on_the_same_logs(self, before: Segment, delay: Delay) -> Bool {
+  every log: List<Exchange> {
+    every range: KeyRange {
+      every options: Options {
+        if before.rests_on(log, range, options) {
+          @rests_on(log, range, Options { ..options, delay })
+        }
+      }
+    }
+  }
+}
+
 // Whether the reading that's under way is of this key.
 spec fn Segment.asks_for(self, key: RowKey, range: KeyRange) -> Bool {
   if @stage is :reading_source(_) {
